@@ -1,0 +1,24 @@
+// These tests run the real main on a simulated machine.
+import server/scenarios { CommandResult, run_command }
+
+const small = "blocks 12\nfile a 0-1 3\nfile b 2\nfile c 6 10\npin 10-11\n"
+
+fn with_tool(scene: fn()) {
+  scenarios.run(main, autostart: false, files: [("small", small)], scene)
+}
+
+test "a volume comes from a file or from standard input" with scenarios {
+  with_tool(() => {
+    expect run_command("run small") == CommandResult { stdout: "5 fragments\n" }
+    expect run_command("run -", input: small) == run_command("run small")
+  })
+}
+
+test "each failure has its exit code" with scenarios {
+  with_tool(() => {
+    expect run_command("run -", input: "blocks 4\nfile a 4")
+      == CommandResult { exit_code: 1, stderr: "defrag: line 2: 4 goes past the end of the disk\n" }
+    expect run_command("run x")
+      == CommandResult { exit_code: 2, stderr: "defrag: \"x\": no such file or folder\n" }
+  })
+}

@@ -1,0 +1,20 @@
+// A run of consecutive blocks, which includes `start` and leaves out `end`.
+pub data Span { start: Int, end: Int }
+
+pub fn Span.size(self) -> Int { @end - @start }
+
+// Writes the first and the last block, as in "3-7", or just "3" for a single block.
+pub Span is Shown {
+  fn text(self) -> Text {
+    if @size() == 1 { "{@start}" } else { "{@start}-{@end - 1}" }
+  }
+}
+
+// Adds a span to a list, or makes the last one longer if the new one carries straight on from it.
+pub fn append_span(edit spans: List<Span>, span: Span) {
+  if edit spans.last() is some(last) and last.end == span.start {
+    last.end = span.end
+  } else {
+    spans.push(span)
+  }
+}

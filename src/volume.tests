@@ -1,0 +1,45 @@
+test "a volume with every kind of line" {
+  volume = parse("# A sample.\nblocks 32\r\n\nfile report 0-3 20 9-11\n  file empty\npin 30-31 20")
+  expect volume.block_count == 32 and volume.fragments() == 3
+  expect volume.files.map(file => "{file.name} {file.pieces}")
+    == ["report [0-3, 20, 9-11]", "empty []"]
+  expect "{volume.pins}" == "[20, 30-31]"
+}
+
+test "pieces that follow on are one fragment, but only within a file and in reading order" {
+  expect parse("blocks 9\nfile a 0-2 3 4-5").fragments() == 1
+  expect parse("blocks 9\nfile a 3-5 0-2").fragments() == 2
+  expect parse("blocks 9\nfile a 0-2\nfile b 3-5").fragments() == 2
+}
+
+test "pins may overlap" {
+  expect "{parse("blocks 20\npin 2-9 4-5 15\npin 10 0").pins}" == "[0, 2-10, 15]"
+}
+
+fn message(input: [u8]) -> Text {
+  _ = parse(input) catch e { return "{e}" }
+  "accepted"
+}
+
+test "each mistake is named" {
+  no_size = "a volume has to begin with its size, as in \"blocks 1000\""
+  expect message("") == no_size
+  for line in ["file a 1", "blocks", "blocks -1", "blocks 1 2", "blocks 99999999999999999999"] {
+    expect message(line) == "line 1: {no_size}"
+  }
+
+  expect message([0xff]) == "line 1: this isn't UTF-8 text"
+  expect message("blocks 9\nblocks 9")
+    == "line 2: expected \"file NAME BLOCKS...\" or \"pin BLOCKS...\""
+  expect message("blocks 9\nfile") == "line 2: the file has no name"
+  expect message("blocks 9\nfile a\nfile a") == "line 3: there's already a file named a"
+  for word in ["x", "5-4", "-4", "4-", "1-2-3"] {
+    expect message("blocks 9\npin {word}")
+      == "line 2: {word} isn't a block such as 7, or a rising range such as 7-12"
+  }
+
+  expect message("blocks 9\nfile a 7-8") == "accepted"
+  expect message("blocks 9\nfile a 7-9") == "line 2: 7-9 goes past the end of the disk"
+  expect message("blocks 9\nfile a 0-8\nfile b 4") == "block 4 is in a and again in b"
+  expect message("blocks 9\nfile a 4 4") == "block 4 is in a and again in a"
+}

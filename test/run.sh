@@ -1,0 +1,5 @@
+#!/bin/sh
+# Tries the built program, $PROGRAM, in an empty folder.
+set -eu
+
+printf 'blocks 8\nfile a 0 2\n' | "$PROGRAM" run - | grep -qx '2 fragments'
