@@ -60,9 +60,33 @@ pub fn parse(input: [u8]) -> Volume fails Invalid {
   }
 
   block_count = reader.block_count else fail Invalid { line: none, problem: :no_block_count }
-  check_no_block_is_shared(reader.files) catch problem { fail Invalid { line: none, problem } }
-  Volume { block_count, files: take reader.files, pins: merged(take reader.pins) }
+  Volume(block_count, take reader.files, take reader.pins) catch problem {
+    fail Invalid { line: none, problem }
+  }
 }
+
+// The spans have to be on the disk.
+pub fn Volume.new(block_count: Size, take files: List<File>, take pins: List<Span>) -> Volume {
+  check_no_block_is_shared(files)
+  Volume { block_count, files, pins: merged(pins) }
+}
+
+// Writes the text that `parse` reads.
+pub Volume is Shown {
+  fn text(self) -> Text {
+    var text = "blocks {@block_count}\n"
+    for file in @files {
+      text.add("file {file.name}")
+      for piece in file.pieces { text.add(" {piece}") }
+      text.push('\n')
+    }
+
+    for pin in @pins { text.add("pin {pin}\n") }
+    text
+  }
+}
+
+pub fn File.size(self) -> Int { @pieces.sum(piece => piece.size()) }
 
 pub fn Volume.fragments(self) -> Int { @files.sum(file => file.pieces.size) }
 

@@ -16,6 +16,11 @@ test "pins may overlap" {
   expect "{parse("blocks 20\npin 2-9 4-5 15\npin 10 0").pins}" == "[0, 2-10, 15]"
 }
 
+test "a volume is written as it's read" {
+  text = "blocks 32\nfile report 0-3 20 9-11\nfile empty\npin 20\npin 30-31\n"
+  expect "{parse(text)}" == text
+}
+
 fn message(input: [u8]) -> Text {
   _ = parse(input) catch e { return "{e}" }
   "accepted"

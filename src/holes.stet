@@ -1,0 +1,72 @@
+// The free space, as holes that can be found by place or by size. No two holes touch.
+import sorted
+import ./marks { Marks }
+import ./span { Span }
+
+pub type Holes {
+  starts: Marks,
+  ends: Marks,
+  by_size: sorted.SortedSet<(Int, Int)>,  // each hole's size and start
+}
+
+// Returns the holes of a disk that's full.
+pub fn Holes.new(block_count: Int) -> Holes {
+  Holes { starts: Marks(block_count), ends: Marks(block_count), by_size: sorted.SortedSet.new() }
+}
+
+// Returns the first hole that has `block` or lies beyond it.
+pub fn Holes.first_from(self, block: Int) -> Span? {
+  end = try @ends.at_least(block + 1)
+  Span { start: @start_of_hole(end), end }
+}
+
+// Returns the smallest hole of at least `size` blocks. Of several, it's the first on the disk.
+pub fn Holes.best_fit(self, size: Int) -> Span? {
+  @by_size.iter().at_least((size, 0)).first().map(hole_of)
+}
+
+pub fn Holes.largest(self) -> Span? { @by_size.last().map(hole_of) }
+
+// Frees blocks that are in use.
+pub fn Holes.release(edit self, span: Span) {
+  var hole = span
+  if @ends.has(span.start) {
+    hole.start = @start_of_hole(span.start)
+    @remove(Span { start: hole.start, end: span.start })
+  }
+
+  if @starts.has(span.end) {
+    hole.end = @ends.at_least(span.end + 1) else panic("a hole has an end")
+    @remove(Span { start: span.end, end: hole.end })
+  }
+
+  @add(hole)
+}
+
+// Takes blocks that are free.
+pub fn Holes.occupy(edit self, span: Span) {
+  hole = @first_from(span.start) else panic("only free blocks are occupied")
+  if span.start < hole.start or span.end > hole.end { panic("only free blocks are occupied") }
+
+  @remove(hole)
+  if hole.start < span.start { @add(Span { start: hole.start, end: span.start }) }
+  if span.end < hole.end { @add(Span { start: span.end, end: hole.end }) }
+}
+
+fn Holes.start_of_hole(self, end: Int) -> Int {
+  @starts.at_most(end - 1) else panic("a hole has a start")
+}
+
+fn Holes.add(edit self, hole: Span) {
+  @starts.add(hole.start)
+  @ends.add(hole.end)
+  _ = @by_size.add((hole.size(), hole.start))
+}
+
+fn Holes.remove(edit self, hole: Span) {
+  @starts.remove(hole.start)
+  @ends.remove(hole.end)
+  _ = @by_size.remove((hole.size(), hole.start))
+}
+
+fn hole_of(key: (Int, Int)) -> Span { Span { start: key.1, end: key.1 + key.0 } }
