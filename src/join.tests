@@ -1,0 +1,55 @@
+import ./disk { Disk }
+import ./landing { landings }
+import ./picture { picture_of, volume_of }
+
+// Joins the file a at the cheapest landing that works, and returns the copies and the new picture.
+fn joined(picture: Str, budget: Size = 99) -> Text? {
+  volume = volume_of(picture)
+  var layout = Layout(volume), disk = Disk(volume, budget)
+  var holes = layout.free_space(volume.pins)
+  run = layout.pieces(layout.files[0])
+  for landing in landings(layout, holes, run, budget) {
+    if join(edit layout, edit holes, run, landing.start, budget) is some(moves) {
+      disk.run(moves)
+      after = disk.volume(volume)
+      expect hole_list(holes) == hole_list(Layout(after).free_space(after.pins))
+      return "{disk.copies}: {picture_of(after)}"
+    }
+
+    expect hole_list(holes) == hole_list(layout.free_space(volume.pins))
+  }
+
+  none
+}
+
+fn hole_list(holes: Holes) -> List<Span> {
+  var found = List<Span>()
+  while holes.first_from(found.last()?.end else 0) is some(hole) { found.push(hole) }
+  found
+}
+
+test "the largest piece stays, if there's room around it" {
+  expect joined("a0 a1 a2 . . a3") == "1: a0 a1 a2 a3 . ."
+  expect joined("a0 . . a1 a2 a3") == "1: . . a0 a1 a2 a3"
+  expect joined("a4 . a1 a2 a3 . a0") == "2: . a0 a1 a2 a3 a4 ."
+}
+
+test "a file goes to the smallest hole that fits" {
+  expect joined("a0 ! a1 ! . . . ! . .") == "2: . ! . ! . . . ! a0 a1"
+}
+
+test "a pinned piece stays, whatever its size" {
+  expect joined("a0 a1 . . . a2!") == "2: . . . a0 a1 a2!"
+  expect joined("a0! . a1! . . .") is none
+  expect joined("a0! ! a1 . . .") is none
+  expect joined("a0! . a2! a1") == "1: a0! a1 a2! ."
+}
+
+test "a file's own pieces make way for each other" {
+  expect joined("a0 a1 a2 . a3 a4") == "2: a0 a1 a2 a3 a4 ."
+  expect joined("a0! a2 a1 .") == "3: a0! a1 a2 ."
+}
+
+test "the copy that a swap adds counts against the budget" {
+  expect joined("a0! a2 a1 .", budget: 2) is none
+}

@@ -1,0 +1,46 @@
+// Small volumes for tests, drawn with a word for each block:
+//
+//   a0   the first block of the file a, which goes on with a1
+//   a0!  the same, pinned
+//   !    a pinned block that no file has
+//   .    a free block
+import ./volume { Volume }
+
+pub fn volume_of(picture: Str) -> Volume {
+  words = picture.words().list()
+  var text = "blocks {words.size}\n"
+  for letter in "abcdefgh".chars {
+    var line = "", index = 0
+    while words.find_where(word => word.trim_suffix("!") == "{letter}{index}") is some(block) {
+      line.add(" {block}")
+      index += 1
+    }
+
+    if index > 0 { text.add("file {letter}{line}\n") }
+  }
+
+  for block, word in words {
+    if word.ends_with("!") { text.add("pin {block}\n") }
+  }
+
+  volume.parse(text) catch e { panic("{e}") }
+}
+
+pub fn picture_of(drawn: Volume) -> Text {
+  var words: List<Text> = List.filled(drawn.block_count, "")
+  for file in drawn.files {
+    var index = 0
+    for piece in file.pieces {
+      for block in piece.start..piece.end {
+        words[block] = "{file.name}{index}"
+        index += 1
+      }
+    }
+  }
+
+  for pin in drawn.pins {
+    for block in pin.start..pin.end { words[block].add("!") }
+  }
+
+  words.map(word => if word.is_empty() { "." } else { word[..] }).join(" ")
+}
