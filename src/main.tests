@@ -9,16 +9,16 @@ fn with_tool(scene: fn()) {
 
 test "a volume comes from a file or from standard input" with scenarios {
   with_tool(() => {
-    expect run_command("run small") == CommandResult { stdout: "5 fragments\n" }
-    expect run_command("run -", input: small) == run_command("run small")
+    expect run_command("run small -b 9") == CommandResult { stdout: "5 -> 3 fragments\n" }
+    expect run_command("run - -b 9", input: small) == run_command("run small -b 9")
   })
 }
 
 test "each failure has its exit code" with scenarios {
   with_tool(() => {
-    expect run_command("run -", input: "blocks 4\nfile a 4")
+    expect run_command("run - -b 9", input: "blocks 4\nfile a 4")
       == CommandResult { exit_code: 1, stderr: "defrag: line 2: 4 goes past the end of the disk\n" }
-    expect run_command("run x")
+    expect run_command("run x -b 9")
       == CommandResult { exit_code: 2, stderr: "defrag: \"x\": no such file or folder\n" }
   })
 }

@@ -1,0 +1,130 @@
+import random
+import ./disk { Disk }
+import ./picture { picture_of, volume_of }
+
+// Returns the number of copies, and a picture of what they leave.
+fn planned(picture: Str, budget: Size = 99) -> Text {
+  volume = volume_of(picture)
+  var disk = Disk(volume, budget)
+  plan(volume, budget, group => disk.run(group))
+  "{disk.copies}: {picture_of(disk.volume(volume))}"
+}
+
+test "the budget goes to the file that saves the most seeks per block" {
+  // a saves one seek for two blocks, and b saves two.
+  picture = "a0 a1 . . a2 a3 ! b0 . . ! b1 ! b2"
+  expect planned(picture, budget: 2) == "2: a0 a1 . . a2 a3 ! b0 b1 b2 ! . ! ."
+  expect planned(picture, budget: 3) == planned(picture, budget: 2)
+  expect planned(picture, budget: 4) == "4: a0 a1 a2 a3 . . ! b0 b1 b2 ! . ! ."
+}
+
+test "nothing moves without a budget, a free block or something to gain" {
+  expect planned("a0 . a1", budget: 0) == "0: a0 . a1"
+  expect planned("a1 a0") == "0: a1 a0"
+  expect planned(". a0 a1 . b0 .") == "0: . a0 a1 . b0 ."
+  expect planned("") == "0: "
+}
+
+test "an offer that has gone stale waits its turn again" {
+  // a and b both want block 1. Once a has it, b would cost two blocks and c only one.
+  expect planned("a0 . b1 ! a1 ! b0 ! . . ! c0 . c1", budget: 3)
+    == "2: a0 a1 b1 ! . ! b0 ! . . ! c0 c1 ."
+}
+
+// This is a plain disk, written from the spec's words. A block is free, or has a file's block.
+type Model { cells: List<(Int, Int)?>, pinned: List<Bool>, slots: List<(Int, Int)> }
+
+fn model_of(volume: Volume) -> Model {
+  var model = Model {
+    cells: List.filled_by(volume.block_count, _ => none),
+    pinned: List.filled(volume.block_count, false),
+    slots: [],
+  }
+
+  for number, file in volume.files {
+    for index, block in file.pieces.flat_map(
+      piece => List.filled_by(piece.size(), i => piece.start + i)
+    ) {
+      model.cells[block] = (number, index)
+      model.slots.push((number, index))
+    }
+  }
+
+  for pin in volume.pins { model.pinned[pin.start..pin.end].fill(true) }
+  model
+}
+
+fn Model.fragments(self) -> Int {
+  var count = 0
+  for block, cell in @cells {
+    (file, index) = cell else continue
+    if block == 0 or @cells[block - 1] != (file, index - 1) { count += 1 }
+  }
+
+  count
+}
+
+// Plans, and checks every rule on the model as the moves are made.
+fn check_rules(volume: Volume, budget: Size) {
+  var model = model_of(volume), disk = Disk(volume, budget), copies = 0
+  plan(volume, budget, group => {
+    fragments_before = model.fragments()
+    for move in group {
+      from = model.cells.find(model.slots[move.slot]) else panic("no block is lost")
+      expect model.cells[move.to] is none and not model.pinned[move.to] and not model.pinned[from]
+      model.cells.swap(from, move.to)
+      copies += 1
+    }
+
+    expect copies <= budget and model.fragments() < fragments_before
+    disk.run(group)
+  })
+
+  after = disk.volume(volume)
+  expect model_of(after) == model
+  expect disk.copies == copies
+  expect disk.fragments == model.fragments() and after.fragments() == model.fragments()
+}
+
+// Draws a disk of short pieces in any order, with as few as no free blocks.
+fn random_picture(seed: u32) -> Text {
+  var rng = random.new(seed), stretches = List<List<Text>>()
+  pin_chance = F64(rng.below(3)) * 0.08
+  for letter in "abcde"[..1 + rng.below(5)].chars {
+    var index = 0
+    for _ in 0..1 + rng.below(6) {
+      var piece = List<Text>()
+      for _ in 0..1 + rng.below(4) {
+        piece.push("{letter}{index}{if rng.chance(pin_chance) { "!" } else { "" }}")
+        index += 1
+      }
+
+      stretches.push(piece)
+    }
+  }
+
+  for _ in 0..rng.below(3) { stretches.push(["!"]) }
+  for _ in 0..rng.below(6) { stretches.push(List.filled(1 + rng.below(4), ".")) }
+  rng.shuffle(edit stretches)
+  stretches.flat_map(words => words).join(" ")
+}
+
+test "every rule holds on a random disk" (seed: u32, budget: u8) {
+  check_rules(volume_of(random_picture(seed)), budget)
+}
+
+test "every rule holds for every arrangement of a tiny disk" {
+  for last in ["b2", "b2!", "!", "."] {
+    words: List<Str> = ["a0", "a1", "b0", "b1", ".", last]
+    for arrangement in 0..720 {
+      var left = copy words, code = arrangement, picture = ""
+      while not left.is_empty() {
+        choices = left.size
+        picture.add("{left.remove(code % choices)} ")
+        code /= choices
+      }
+
+      for budget in [2, 99] { check_rules(volume_of(picture), budget) }
+    }
+  }
+}
