@@ -22,3 +22,12 @@ test "each failure has its exit code" with scenarios {
       == CommandResult { exit_code: 2, stderr: "defrag: \"x\": no such file or folder\n" }
   })
 }
+
+test "a sample can be defragmented" with scenarios {
+  with_tool(() => {
+    made = run_command("sample --files 3 --full 50 --pinned 0 --seed 7")
+    expect made.stdout == "{sample.scattered(3, 50, 0, 7)}"
+    expect run_command("run - -b 9", input: made.stdout).exit_code == 0
+    expect run_command("sample --full 0").exit_code == 2
+  })
+}

@@ -1,0 +1,24 @@
+import ./volume
+
+test "a sample has the files and the free space that were asked for" (
+  count: u8,
+  full: Fullness,
+  pinned: Percent,
+  seed: Int,
+) {
+  sample = scattered(count, full, pinned, seed)
+  used = sample.files.sum(file => file.size())
+  expect sample.files.size == count
+  expect sample.block_count == used * 100 / full
+  expect "{volume.parse("{sample}")}" == "{sample}"
+}
+
+test "the seed chooses the sample" {
+  expect "{scattered(9, 80, 5, seed: 1)}" == "{scattered(9, 80, 5, seed: 1)}"
+  expect "{scattered(9, 80, 5, seed: 1)}" != "{scattered(9, 80, 5, seed: 2)}"
+}
+
+test "a sample has pins only if they're asked for" {
+  expect scattered(9, 80, pinned: 0, seed: 1).pins.is_empty()
+  expect scattered(9, 80, pinned: 100, seed: 1).pins.size >= 9
+}
