@@ -1,13 +1,14 @@
-// Works out the moves that bring a run of pieces to its landing area.
+// Works out the moves that bring a run of pieces to its landing area, and clear that area first.
 import ./disk { Move }
 import ./holes { Holes }
-import ./landing { area_of, shifts_of }
+import ./landing { area_of, obstacle_from, shifts_of }
 import ./layout { Layout, Piece, Shift }
 import ./schedule { schedule }
 import ./span { Span }
 
 // Returns the moves that join the run at a landing's `start`, and records them in the layout and
-// the holes. If they'd take more than `budget` copies, it returns none and changes nothing.
+// the holes. If an obstacle has nowhere to go, or the moves would take more than `budget` copies,
+// it returns none and changes nothing.
 pub fn join(
   edit layout: Layout,
   edit holes: Holes,
@@ -15,26 +16,70 @@ pub fn join(
   start: Int,
   budget: Int,
 ) -> List<Move>? {
-  area = area_of(run, start)
-  shifts = shifts_of(run, start)
   var trial = Trial {}
-  trial.occupy_free_parts(edit holes, area)
-  trial.release_pieces(edit holes, shifts, area)
-
-  spare = holes.largest() else panic("a join frees as many blocks as it takes")
-  moves = schedule(shifts, spare.start)
-  if moves.size > budget {
-    trial.undo(edit holes)
-    return none
+  if trial.arrange(layout, edit holes, run, start) is some(shifts) {
+    spare = holes.largest() else panic("a join frees as many blocks as it takes")
+    moves = schedule(shifts, spare.start)
+    if moves.size <= budget {
+      layout.apply(shifts)
+      return moves
+    }
   }
 
-  layout.apply(shifts)
-  moves
+  trial.undo(edit holes)
+  none
 }
 
 // Changes to the holes that may have to be taken back.
 type Trial { changes: List<Change> = [] }
 type Change = occupied(Span) | released(Span)
+
+// Finds a place for each obstacle, and leaves the holes as they'll be after the shifts.
+fn Trial.arrange(
+  edit self,
+  layout: Layout,
+  edit holes: Holes,
+  run: [Piece],
+  start: Int,
+) -> List<Shift>? {
+  area = area_of(run, start)
+  own_shifts = shifts_of(run, start)
+  @occupy_free_parts(edit holes, area)
+
+  // Space that's free already is tried first, since trading places with the run takes extra copies.
+  var shifts = List<Shift>(), homeless = List<Piece>()
+  for obstacle in obstacles_largest_first(layout, run, area) {
+    if @rehouse(edit holes, obstacle) is some(shift) {
+      shifts.push(shift)
+    } else {
+      homeless.push(obstacle)
+    }
+  }
+
+  shifts.append(own_shifts)
+  for shift in shifts { @release_outside(edit holes, shift.piece.blocks(), area) }
+  for obstacle in homeless { @release_outside(edit holes, obstacle.blocks(), area) }
+  for obstacle in homeless { shifts.push(try @rehouse(edit holes, obstacle)) }
+  shifts
+}
+
+fn obstacles_largest_first(layout: Layout, run: [Piece], area: Span) -> List<Piece> {
+  var obstacles = List<Piece>(), block = area.start
+  while obstacle_from(layout, run, area, block) is some(obstacle) {
+    obstacles.push(obstacle)
+    block = obstacle.blocks().end
+  }
+
+  obstacles.sort_by(obstacle => -obstacle.size)
+  obstacles
+}
+
+fn Trial.rehouse(edit self, edit holes: Holes, obstacle: Piece) -> Shift? {
+  hole = try holes.best_fit(obstacle.size)
+  shift = Shift { piece: obstacle, to: hole.start }
+  @occupy(edit holes, shift.target())
+  shift
+}
 
 fn Trial.occupy(edit self, edit holes: Holes, span: Span) {
   holes.occupy(span)
@@ -52,17 +97,14 @@ fn Trial.occupy_free_parts(edit self, edit holes: Holes, area: Span) {
   }
 }
 
-// Frees the blocks that the pieces leave, apart from those in the landing area.
-fn Trial.release_pieces(edit self, edit holes: Holes, shifts: [Shift], area: Span) {
-  for shift in shifts {
-    left = shift.piece.blocks()
-    if left.start < area.start {
-      @release(edit holes, Span { start: left.start, end: min(left.end, area.start) })
-    }
+// Frees the blocks that a piece leaves, apart from those in the landing area.
+fn Trial.release_outside(edit self, edit holes: Holes, left: Span, area: Span) {
+  if left.start < area.start {
+    @release(edit holes, Span { start: left.start, end: min(left.end, area.start) })
+  }
 
-    if left.end > area.end {
-      @release(edit holes, Span { start: max(left.start, area.end), end: left.end })
-    }
+  if left.end > area.end {
+    @release(edit holes, Span { start: max(left.start, area.end), end: left.end })
   }
 }
 

@@ -53,3 +53,28 @@ test "a file's own pieces make way for each other" {
 test "the copy that a swap adds counts against the budget" {
   expect joined("a0! a2 a1 .", budget: 2) is none
 }
+
+test "a small obstacle is shifted to the smallest hole that fits" {
+  expect joined("a0 a1 a2 b0 a3 ! . . ! .") == "2: a0 a1 a2 a3 . ! . . ! b0"
+}
+
+test "an obstacle is shifted whole, even if only its edge is in the way" {
+  expect joined("a0! a1 b0 b1 ! a2 ! . .") == "3: a0! a1 a2 . ! . ! b0 b1"
+}
+
+test "an obstacle stays if it's pinned, or larger than the run" {
+  expect joined("a0! a1 b0 b1! a2 . .") is none
+  expect joined("a0! b0 b1 b2 a1 . . .") is none
+}
+
+test "a hole is widened when no piece can stay" {
+  expect joined("! a0 ! a1 ! . b0 ! .") == "3: ! . ! . ! a0 a1 ! b0"
+}
+
+test "with one free block, an obstacle trades places with the run" {
+  expect joined("a0! a1 b0 b1 ! a2 a3 ! .") == "6: a0! a1 a2 a3 ! b0 b1 ! ."
+}
+
+test "an obstacle with nowhere to go stops the join" {
+  expect joined("a0! b0 b1 ! a1 ! a2 ! .") is none
+}
