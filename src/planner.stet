@@ -1,11 +1,17 @@
 // Chooses what to join, and in what order: the most seeks saved per block moved goes first.
+//
+// In a pass, each file makes an offer to be joined whole. If it can't be, it's split into shorter
+// runs, which make offers of their own. Joins free space for other joins, so passes are repeated.
 import ./disk { Move }
 import ./holes { Holes }
 import ./join { join }
 import ./landing { landings }
-import ./layout { Layout }
+import ./layout { Layout, Piece }
 import ./span { Span }
 import ./volume { Volume }
+
+// A longer run than this is only split near its middle, to keep the splitting from being quadratic.
+const short_run = 16
 
 // Passes each group of moves to `carry_out` as it's chosen.
 pub fn plan<E>(volume: Volume, budget: Int, carry_out: fn([Move]) fails E) {
@@ -15,10 +21,21 @@ pub fn plan<E>(volume: Volume, budget: Int, carry_out: fn([Move]) fails E) {
   // A block can only be copied to a free one.
   if planner.holes.largest() is none { return }
 
-  for file in 0..volume.files.size { planner.offer(planner.layout.files[file]) }
-  while planner.offers.pop(is_better) is some(offer) {
-    if planner.take_up(offer) is some(group) { carry_out(group) }
+  var seams = planner.seams()
+  while seams > 0 and planner.budget > 0 {
+    for file in 0..volume.files.size { planner.offer(planner.layout.files[file]) }
+    while planner.offers.pop(is_better) is some(offer) {
+      if planner.take_up(offer) is some(group) { carry_out(group) }
+    }
+
+    seams_before = replace(edit seams, planner.seams())
+    if has_stalled(seams_before, seams) { break }
   }
+}
+
+// A pass looks at every seam, so a long series of passes that each mend a few would take too long.
+fn has_stalled(seams_before: Int, seams: Int) -> Bool {
+  (seams_before - seams) * 100 < seams_before
 }
 
 // Joining the pieces that have these slots would save `seeks`, and move `cost` blocks.
@@ -42,11 +59,18 @@ type Planner {
   offers: Heap<Offer> = Heap(),
 }
 
+// Counts the places where one piece of a file ends and its next begins.
+fn Planner.seams(self) -> Int {
+  @layout.files.sum(file => max(@layout.pieces(file).size - 1, 0))
+}
+
 fn Planner.offer(edit self, slots: Span) {
   run = @layout.pieces(slots)
   if run.size < 2 { return }
   if landings(@layout, @holes, run, @budget).first() is some(cheapest) {
     @offers.push(Offer { slots, seeks: run.size - 1, cost: cheapest.cost }, is_better)
+  } else {
+    @offer_parts(run)
   }
 }
 
@@ -67,5 +91,21 @@ fn Planner.take_up(edit self, offer: Offer) -> List<Move>? {
     }
   }
 
+  @offer_parts(run)
   none
+}
+
+// Splits a run at the piece that's hardest to move. Both parts keep that piece, so that either can
+// be joined to it, and every seam is still in a part.
+fn Planner.offer_parts(edit self, run: [Piece]) {
+  if run.size < 3 { return }
+  margin = if run.size > short_run { run.size / 4 } else { 0 }
+  middle = run[margin..run.size - margin]
+  hardest = middle.find_max_by(piece => (@layout.has_pin(piece.blocks()), piece.size))
+    else panic("a run has a middle")
+
+  // If that piece is at an end, its neighbor is shared in its place.
+  shared = run[(margin + hardest).clamp(1, run.size - 2)]
+  @offer(Span { start: run[0].slot, end: shared.slot + 1 })
+  @offer(Span { start: shared.slot, end: run[run.size - 1].slot + 1 })
 }

@@ -31,6 +31,20 @@ test "an offer that has gone stale waits its turn again" {
     == "2: a0 a1 b1 ! . ! b0 ! . . ! c0 c1 ."
 }
 
+test "a file with two pins is joined to each of them" {
+  expect planned("a0! . ! a1 ! . a3! a2 !") == "2: a0! a1 ! . ! a2 a3! . !"
+}
+
+test "a file that's too dear to join whole is joined in part" {
+  expect planned("a0 a1 a2 ! a3 . ! a4 ! . . . . .", budget: 1)
+    == "1: a0 a1 a2 ! a3 a4 ! . ! . . . . ."
+}
+
+test "a later pass uses the space that an earlier one freed" {
+  // b's second piece is too large to be an obstacle, so a has to wait until it has left.
+  expect planned("a0! b1 b2 b3 ! a1 ! b0! . . .") == "4: a0! a1 . . ! . ! b0! b1 b2 b3"
+}
+
 // This is a plain disk, written from the spec's words. A block is free, or has a file's block.
 type Model { cells: List<(Int, Int)?>, pinned: List<Bool>, slots: List<(Int, Int)> }
 
