@@ -1,7 +1,8 @@
 // Chooses what to join, and in what order: the most seeks saved per block moved goes first.
 //
-// In a pass, each file makes an offer to be joined whole. If it can't be, it's split into shorter
-// runs, which make offers of their own. Joins free space for other joins, so passes are repeated.
+// A pass has a price, which is the most blocks that it will move for one seek. Each file makes an
+// offer to be joined whole. If it can't be at that price, it's split into shorter runs, which make
+// offers of their own. Passes are repeated at higher prices, and use the space that others freed.
 import ./disk { Move }
 import ./holes { Holes }
 import ./join { join }
@@ -14,7 +15,7 @@ import ./volume { Volume }
 const short_run = 16
 
 // Passes each group of moves to `carry_out` as it's chosen.
-pub fn plan<E>(volume: Volume, budget: Int, carry_out: fn([Move]) fails E) {
+pub fn plan<E>(volume: Volume, budget: Size, carry_out: fn([Move]) fails E) {
   layout = Layout(volume)
   var planner = Planner { holes: layout.free_space(volume.pins), layout, budget }
 
@@ -23,14 +24,23 @@ pub fn plan<E>(volume: Volume, budget: Int, carry_out: fn([Move]) fails E) {
 
   var seams = planner.seams()
   while seams > 0 and planner.budget > 0 {
+    planner.price = next_price(planner.price, planner.budget, seams)
+    is_any_price = planner.price == planner.budget
     for file in 0..volume.files.size { planner.offer(planner.layout.files[file]) }
     while planner.offers.pop(is_better) is some(offer) {
       if planner.take_up(offer) is some(group) { carry_out(group) }
     }
 
     seams_before = replace(edit seams, planner.seams())
-    if has_stalled(seams_before, seams) { break }
+    if is_any_price and has_stalled(seams_before, seams) { break }
   }
+}
+
+// Too high a price spends a small budget on whole files, when parts of them would save more. Too
+// low a price joins parts, and then moves them again to join the whole. On sample volumes, twice
+// the budget for each seam did best.
+fn next_price(price: Int, budget: Int, seams: Int) -> Int {
+  min(max(max(2 * price, 2 * budget / seams), 1), budget)
 }
 
 // A pass looks at every seam, so a long series of passes that each mend a few would take too long.
@@ -56,6 +66,7 @@ type Planner {
   layout: Layout,
   holes: Holes,
   budget: Int,  // what's left of it
+  price: Int = 0,
   offers: Heap<Offer> = Heap(),
 }
 
@@ -64,10 +75,14 @@ fn Planner.seams(self) -> Int {
   @layout.files.sum(file => max(@layout.pieces(file).size - 1, 0))
 }
 
+fn Planner.max_cost(self, run: [Piece]) -> Int {
+  Int(min(i128(@price) * (run.size - 1), i128(@budget)))
+}
+
 fn Planner.offer(edit self, slots: Span) {
   run = @layout.pieces(slots)
   if run.size < 2 { return }
-  if landings(@layout, @holes, run, @budget).first() is some(cheapest) {
+  if landings(@layout, @holes, run, @max_cost(run)).first() is some(cheapest) {
     @offers.push(Offer { slots, seeks: run.size - 1, cost: cheapest.cost }, is_better)
   } else {
     @offer_parts(run)
@@ -78,7 +93,7 @@ fn Planner.offer(edit self, slots: Span) {
 fn Planner.take_up(edit self, offer: Offer) -> List<Move>? {
   run = @layout.pieces(offer.slots)
   if run.size < 2 { return none }
-  for landing in landings(@layout, @holes, run, @budget) {
+  for landing in landings(@layout, @holes, run, @max_cost(run)) {
     now = Offer { slots: offer.slots, seeks: run.size - 1, cost: landing.cost }
     if is_much_worse(now, offer) {
       @offers.push(now, is_better)

@@ -1,6 +1,7 @@
 import random
 import ./disk { Disk }
 import ./picture { picture_of, volume_of }
+import ./volume
 
 // Returns the number of copies, and a picture of what they leave.
 fn planned(picture: Str, budget: Size = 99) -> Text {
@@ -43,6 +44,24 @@ test "a file that's too dear to join whole is joined in part" {
 test "a later pass uses the space that an earlier one freed" {
   // b's second piece is too large to be an obstacle, so a has to wait until it has left.
   expect planned("a0! b1 b2 b3 ! a1 ! b0! . . .") == "4: a0! a1 . . ! . ! b0! b1 b2 b3"
+}
+
+test "a small budget buys the cheap parts of files before any whole one" {
+  // One file could be joined whole for 9 copies, to save 4 seeks. Their three tails save 9 for
+  // that.
+  before = volume.parse("""
+    blocks 90
+    file a 0-5 15-20 25 27 29
+    file b 30-35 45-50 55 57 59
+    file c 60-65 75-80 85 87 89
+    """)
+  var disk = Disk(before, 9)
+  plan(before, 9, group => disk.run(group))
+  expect before.fragments() - disk.fragments == 9
+}
+
+test "the largest budget is no trouble" {
+  expect planned("a0 . . ! a1 ! a2", budget: 1 << 56) == "2: a0 a1 a2 ! . ! ."
 }
 
 // This is a plain disk, written from the spec's words. A block is free, or has a file's block.
