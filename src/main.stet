@@ -4,6 +4,7 @@ import io
 import system
 import ./disk { Disk }
 import ./planner { plan }
+import ./report { Outcome, report }
 import ./sample
 import ./volume
 
@@ -29,9 +30,20 @@ Sample is cli.Cli { full as "--full PERCENT", pinned as "--pinned PERCENT" }
 
 fn run(input: Path?, options: Run) {
   before = volume.parse(io.reader_or_stdin(input).read_all())
-  var disk = Disk(before, options.budget)
-  plan(before, options.budget, group => disk.run(group))
-  io.write_stdout("{before.fragments()} -> {disk.fragments} fragments\n")
+  var disk = Disk(before, options.budget), groups = 0
+  plan(before, options.budget, group => {
+    disk.run(group)
+    groups += 1
+  })
+
+  after = disk.volume(before)
+  io.write_stdout(report(Outcome {
+    before,
+    after,
+    budget: options.budget,
+    copies: disk.copies,
+    groups,
+  }))
 }
 
 fn print_sample(options: Sample) {

@@ -7,10 +7,44 @@ fn with_tool(scene: fn()) {
   scenarios.run(main, autostart: false, files: [("small", small)], scene)
 }
 
-test "a volume comes from a file or from standard input" with scenarios {
+test "a run prints both maps and the counts" with scenarios {
+  expected = """
+    Before: 5 fragments, 2 of 3 files fragmented
+       0  aaBa..c...##
+
+    After: 3 fragments, 0 of 3 files fragmented
+       0  AAA.B....C##
+
+    A whole file   a fragmented file   # pinned   . free
+
+    File  Blocks  Fragments before  After
+    A a        3                 2      1
+    C c        2                 2      1
+    B b        1                 1      1
+
+    Saved 2 seeks with 3 block copies in 2 groups, of a budget of 9.
+
+    """
   with_tool(() => {
-    expect run_command("run small -b 9") == CommandResult { stdout: "5 -> 3 fragments\n" }
-    expect run_command("run - -b 9", input: small) == run_command("run small -b 9")
+    expect run_command("run small -b 9") == CommandResult { stdout: expected }
+    expect run_command("run - -b 9", input: small) == CommandResult { stdout: expected }
+  })
+}
+
+test "an empty disk has nothing to list" with scenarios {
+  with_tool(() => {
+    output = run_command("run - -b 0", input: "blocks 0").stdout
+    expect output.starts_with("Before: 0 fragments, 0 of 0 files fragmented\n\nAfter: 0 fragments")
+    expect output.ends_with(
+      "free\n\nSaved 0 seeks with 0 block copies in 0 groups, of a budget of 0.\n"
+    )
+  })
+}
+
+test "only ten files are listed" with scenarios {
+  with_tool(() => {
+    made = run_command("sample --files 12")
+    expect run_command("run - -b 50", input: made.stdout).stdout.contains("\nand 2 more files\n")
   })
 }
 

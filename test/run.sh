@@ -2,4 +2,4 @@
 # Tries the built program, $PROGRAM, in an empty folder.
 set -eu
 
-printf 'blocks 8\nfile a 0 2\n' | "$PROGRAM" run - -b 1 | grep -qx '2 -> 1 fragments'
+printf 'blocks 8\nfile a 0 2\n' | "$PROGRAM" run - -b 1 | grep -q '^After: 1 fragment,'

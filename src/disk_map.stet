@@ -1,0 +1,85 @@
+// Draws a volume as rows of characters. A small one gets a character for each block, and a large
+// one is scaled down to fit.
+import ./span { Span }
+import ./volume { Volume }
+
+const columns = 64
+const max_cells = 16 * columns
+
+// For a cell that's up to one, two, three or four quarters fragmented files.
+const shades: [Char; 4] = ['░', '▒', '▓', '█']
+
+pub fn is_scaled(volume: Volume) -> Bool { blocks_per_cell(volume) > 1 }
+
+// The letter of the file with this index. The letters begin again after Z.
+pub fn letter(index: Int, is_whole: Bool) -> Char {
+  first: u8 = if is_whole { 'A' } else { 'a' }
+  Char(first + u8(index % 26))
+}
+
+// Each row begins with the number of its first block.
+pub fn draw(volume: Volume) -> Text {
+  cells = if is_scaled(volume) { scaled_cells(volume) } else { block_cells(volume) }
+  label_width = "{volume.block_count}".size + 2
+  var text = ""
+  for first in 0..cells.size by columns {
+    text.add("{first * blocks_per_cell(volume)}".pad_start(label_width) + "  ")
+    for cell in cells[first..min(first + columns, cells.size)] { text.push_char(cell) }
+    text.push('\n')
+  }
+
+  text
+}
+
+pub fn legend(volume: Volume) -> Text {
+  if not is_scaled(volume) {
+    return "A whole file   a fragmented file   # pinned   . free\n"
+  }
+
+  "Each character is {blocks_per_cell(volume).with_noun("block")}.\n"
+    + "= whole files   ░▒▓█ more and more fragmented files   # pinned   . free\n"
+}
+
+fn blocks_per_cell(volume: Volume) -> Int { max(volume.block_count.ceil_div(max_cells), 1) }
+
+fn block_cells(volume: Volume) -> List<Char> {
+  var cells: List<Char> = List.filled(volume.block_count, '.')
+  for index, file in volume.files {
+    for piece in file.pieces {
+      cells[piece.start..piece.end].fill(letter(index, is_whole: file.pieces.size == 1))
+    }
+  }
+
+  for pin in volume.pins { cells[pin.start..pin.end].fill('#') }
+  cells
+}
+
+fn scaled_cells(volume: Volume) -> List<Char> {
+  scale = blocks_per_cell(volume)
+  var whole = List.filled(volume.block_count.ceil_div(scale), 0)
+  var fragmented = copy whole, pinned = copy whole
+  for file in volume.files {
+    edit counts = if file.pieces.size == 1 { whole } else { fragmented }
+    for piece in file.pieces { count_blocks(edit counts, piece, scale) }
+  }
+
+  for pin in volume.pins { count_blocks(edit pinned, pin, scale) }
+  List.filled_by(whole.size, cell => {
+    size = min(scale, volume.block_count - cell * scale)
+    symbol(size, whole[cell], fragmented[cell], pinned[cell])
+  })
+}
+
+// Adds to each cell's count the blocks that the span has in it.
+fn count_blocks(edit counts: [Int], span: Span, scale: Int) {
+  for cell in span.start / scale..span.end.ceil_div(scale) {
+    counts[cell] += min(span.end, (cell + 1) * scale) - max(span.start, cell * scale)
+  }
+}
+
+// Fragmented files are what the map is for, so they show from a twentieth of a cell up.
+fn symbol(size: Int, whole: Int, fragmented: Int, pinned: Int) -> Char {
+  if 2 * pinned > size { return '#' }
+  if 20 * fragmented >= size { return shades[(4 * fragmented).ceil_div(size) - 1] }
+  if 2 * (whole + fragmented + pinned) < size { '.' } else { '=' }
+}

@@ -1,0 +1,25 @@
+import ./volume
+
+test "a small disk has a character for each block" {
+  expect draw(volume.parse("blocks 70\nfile x 0-1 3\nfile y 2\nfile z 62-65\npin 10-11 65"))
+    == "   0  aaBa......##{".".repeat(50)}CC\n  64  C#....\n"
+  expect draw(volume.parse("blocks 0")) == ""
+}
+
+test "the letters begin again after Z" {
+  expect letter(25, is_whole: true) == 'Z' and letter(26, is_whole: false) == 'a'
+}
+
+test "a large disk is scaled to 16 rows" {
+  large = volume.parse("blocks 10240\nfile whole 0-24\nfile split 37-55 70\npin 80-95")
+  rows = draw(large)
+  expect rows.lines().size == 16
+  expect rows.lines()[0] == "      0  ===▒█▓.░##{".".repeat(54)}"
+  expect rows.lines()[15] == "   9600  {".".repeat(64)}"
+  expect legend(large).starts_with("Each character is 10 blocks.")
+}
+
+test "scaling begins above 1,024 blocks, and the last cell may be short" {
+  expect not is_scaled(volume.parse("blocks 1024"))
+  expect draw(volume.parse("blocks 1025\npin 1024")).lines().last() == "  1024  #"
+}
