@@ -7,7 +7,7 @@ import ./span { Span, append_span }
 import ./volume { File, Volume }
 
 // Copies a slot's data to a free block, and frees the block that it was in.
-pub data Move { slot: Int, to: Int }
+pub data Move { slot: Int, from: Int, to: Int }
 
 type State = free | used | pinned
 
@@ -113,18 +113,18 @@ pub fn Disk.run(edit self, group: [Move]) {
     invariant reads_the_same(old self, self) and keeps_pins(old self, self)
     invariant @copies == old @copies + done and @budget == old @budget
 
-    @move_block(move.slot, move.to)
+    @move_block(move.slot, move.from, move.to)
   }
 
   if @fragments >= fragments_before { panic("a group of moves has to lower the fragments") }
 }
 
-fn Disk.move_block(edit self, slot: Int, to: Int) {
+fn Disk.move_block(edit self, slot: Int, from: Int, to: Int) {
   claim reads_the_same(old self, self) and keeps_pins(old self, self)
   claim @blocks == (old @blocks).with_item_at(slot, to)
   claim @copies == old @copies + 1 and @budget == old @budget
 
-  from = @blocks[slot]
+  if from != @blocks[slot] { panic("a move has to start where its slot is") }
   if @copies == @budget { panic("a move has to be within the budget") }
   if @states[from] == :pinned { panic("a move can't take a pinned block") }
   if @states[to] != :free { panic("a move has to go to a free block") }

@@ -6,16 +6,16 @@ import ./volume
 // The slots 0 to 2 are a's, 3 is b's, and 4 and 5 are c's. The blocks 4, 5 and 7 to 9 are free.
 const small = "blocks 12\nfile a 0-1 3\nfile b 2\nfile c 6 10\npin 10-11\n"
 
-fn move(slot: Int, to: Int) -> Move { Move { slot, to } }
+fn move(slot: Int, from: Int, to: Int) -> Move { Move { slot, from, to } }
 
 test "a group moves the data, and is counted" {
   before = volume.parse(small)
   var disk = Disk(before, budget: 3)
   expect disk.fragments == 5
 
-  disk.run([move(3, 4), move(2, 2)])
+  disk.run([move(3, 2, 4), move(2, 3, 2)])
   expect disk.fragments == 4 and disk.copies == 2
-  disk.run([move(4, 9)])
+  disk.run([move(4, 6, 9)])
   expect disk.fragments == 3 and disk.copies == 3
 
   expect disk.blocks.map(block => disk.contents[block]) == [1, 2, 3, 4, 5, 6]
@@ -35,12 +35,13 @@ fn outcome(budget: Size, group: [Move]) -> Text {
 }
 
 test "the disk refuses a group that would break a rule" {
-  sim.allow_panics(6)
-  expect outcome(2, [move(3, 4), move(2, 2)]) == "accepted"
-  expect outcome(1, [move(3, 4), move(2, 2)]).contains("within the budget")
-  expect outcome(9, [move(2, 2)]).contains("to a free block")
-  expect outcome(9, [move(3, 11)]).contains("to a free block")
-  expect outcome(9, [move(5, 7)]).contains("a pinned block")
-  expect outcome(9, [move(3, 4)]).contains("lower the fragments")
+  sim.allow_panics(7)
+  expect outcome(2, [move(3, 2, 4), move(2, 3, 2)]) == "accepted"
+  expect outcome(1, [move(3, 2, 4), move(2, 3, 2)]).contains("within the budget")
+  expect outcome(9, [move(2, 3, 2)]).contains("to a free block")
+  expect outcome(9, [move(3, 2, 11)]).contains("to a free block")
+  expect outcome(9, [move(5, 10, 7)]).contains("a pinned block")
+  expect outcome(9, [move(3, 2, 4)]).contains("lower the fragments")
+  expect outcome(9, [move(4, 3, 9)]).contains("where its slot is")
   expect outcome(9, []).contains("lower the fragments")
 }

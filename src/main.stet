@@ -3,6 +3,7 @@ import cli
 import io
 import system
 import ./disk { Disk }
+import ./move_list
 import ./planner { plan }
 import ./report { Outcome, report }
 import ./sample
@@ -14,7 +15,9 @@ type Command =
   | sample(Sample)                    // print a made-up volume to try
 
 data Run {
-  budget: Size,  // the most blocks that may be copied
+  budget: Size,      // the most blocks that may be copied
+  out: cli.File?,    // save the new volume here
+  moves: cli.File?,  // list the block copies here
 }
 
 data Sample {
@@ -25,25 +28,41 @@ data Sample {
 }
 
 Command is cli.Cli
-Run is cli.Cli { budget as "-b --budget COPIES" }
+
+Run is cli.Cli {
+  budget as "-b --budget COPIES", out as "-o --out FILE", moves as "--moves FILE"
+}
+
 Sample is cli.Cli { full as "--full PERCENT", pinned as "--pinned PERCENT" }
 
-fn run(input: Path?, options: Run) {
+// The list of moves would replace a volume.
+type MovesClash {}
+
+fn run(input: Path?, budget: Size, out: Path?, moves: Path?) {
+  check_apart(moves, input)
+  check_apart(moves, out)
   before = volume.parse(io.reader_or_stdin(input).read_all())
-  var disk = Disk(before, options.budget), groups = 0
-  plan(before, options.budget, group => {
+
+  var disk = Disk(before, budget), groups = 0, listed = ""
+  plan(before, budget, group => {
     disk.run(group)
     groups += 1
+    if moves is not none { move_list.add_group(edit listed, groups, group) }
   })
 
+  // The volume is saved last, so that a run that fails can be repeated even if it's saving in
+  // place.
   after = disk.volume(before)
-  io.write_stdout(report(Outcome {
-    before,
-    after,
-    budget: options.budget,
-    copies: disk.copies,
-    groups,
-  }))
+  if moves is some(path) { io.save_or_print(path, add => add(listed)) }
+  check_apart(moves, out)  // Two names of a new file can only be matched once it exists.
+  if out is some(path) { io.save_or_print(path, add => add("{after}")) }
+  io.write_stdout(report(Outcome { before, after, budget, copies: disk.copies, groups }))
+}
+
+fn check_apart(moves: Path?, volume_path: Path?) {
+  if moves is some(first) and volume_path is some(second) and io.is_same_file(first, second) {
+    fail MovesClash {}
+  }
 }
 
 fn print_sample(options: Sample) {
@@ -53,7 +72,8 @@ fn print_sample(options: Sample) {
 
 fn execute(command: Command) {
   match command {
-    :run(input, options) => run(input.path(), options)
+    :run(input, options) =>
+      run(input.path(), options.budget, options.out?.path(), options.moves?.path())
     :sample(options) => print_sample(options)
   }
 }
@@ -67,6 +87,7 @@ fn main() -> u8 {
   execute(command) catch e {
     return match e {
       volume.Invalid(invalid) => report_error(1, "{invalid}")
+      MovesClash(_) => report_error(2, "--moves needs a file of its own")
       io.Error(error) => report_error(2, "{error}")
     }
   }

@@ -1,5 +1,5 @@
 // These tests run the real main on a simulated machine.
-import server/scenarios { CommandResult, run_command }
+import server/scenarios { CommandResult, check_all_or_nothing, read_file, run_command }
 
 const small = "blocks 12\nfile a 0-1 3\nfile b 2\nfile c 6 10\npin 10-11\n"
 
@@ -64,4 +64,27 @@ test "a sample can be defragmented" with scenarios {
     expect run_command("run - -b 9", input: made.stdout).exit_code == 0
     expect run_command("sample --full 0").exit_code == 2
   })
+}
+
+test "the new volume and the moves are saved only when asked for" with scenarios {
+  with_tool(() => {
+    expect run_command("run small -b 9 --out new --moves list") == run_command("run small -b 9")
+    expect read_file("small") == small
+    expect read_file("new") == "blocks 12\nfile a 0-2\nfile b 4\nfile c 9-10\npin 10-11\n"
+    expect read_file("list") == "group 1\ncopy 6 to 9\ngroup 2\ncopy 2 to 4\ncopy 3 to 2\n"
+  })
+}
+
+test "the moves never replace a volume" with scenarios {
+  refusal = CommandResult { exit_code: 2, stderr: "defrag: --moves needs a file of its own\n" }
+  with_tool(() => {
+    expect run_command("run small -b 9 --moves ./small") == refusal
+    expect run_command("run - -b 9 --moves small --out small", input: small) == refusal
+    expect run_command("run small -b 9 --moves new --out ./new") == refusal
+    expect read_file("small") == small
+  })
+}
+
+test "whatever fails, a volume that's saved in place is the old one or the new one" with scenarios {
+  with_tool(() => check_all_or_nothing("run small -b 9 --out small", reads: ["run small -b 0"]))
 }

@@ -103,9 +103,9 @@ fn check_rules(volume: Volume, budget: Size) {
   plan(volume, budget, group => {
     fragments_before = model.fragments()
     for move in group {
-      from = model.cells.find(model.slots[move.slot]) else panic("no block is lost")
-      expect model.cells[move.to] is none and not model.pinned[move.to] and not model.pinned[from]
-      model.cells.swap(from, move.to)
+      expect model.cells[move.from] == model.slots[move.slot] and model.cells[move.to] is none
+      expect not model.pinned[move.from] and not model.pinned[move.to]
+      model.cells.swap(move.from, move.to)
       copies += 1
     }
 

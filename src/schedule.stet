@@ -21,8 +21,9 @@ pub fn schedule(shifts: [Shift], spare: Int) -> List<Move> {
       }
 
       if block == first_block and chain.first() is some(first) {
-        ring_moves.push(Move { slot: first.slot, to: spare })
-        for move in reverse chain { ring_moves.push(move) }
+        ring_moves.push(Move { ..first, to: spare })
+        for move in reverse chain[1..] { ring_moves.push(move) }
+        ring_moves.push(Move { ..first, from: spare })
       } else {
         for move in reverse chain { moves.push(move) }
       }
@@ -61,5 +62,5 @@ fn Waiting.take_move_from(edit self, block: Int) -> Move? {
   offset = block - shift.piece.start
   if offset >= shift.piece.size { return none }
   if replace(edit @is_taken[@first_flags[index] + offset], true) { return none }
-  Move { slot: shift.piece.slot + offset, to: shift.to + offset }
+  Move { slot: shift.piece.slot + offset, from: block, to: shift.to + offset }
 }

@@ -41,8 +41,8 @@ test "any rearrangement works with one free block" (sizes: List<u8>, seed: u16) 
   slots[0] = none
   moves = schedule(shifts, spare: block_count - 1)
   for move in moves {
-    expect slots[move.to] is none
-    slots.swap(slots.find(move.slot) else panic("no slot is lost"), move.to)
+    expect slots[move.from] == move.slot and slots[move.to] is none
+    slots.swap(move.from, move.to)
   }
 
   expect slots == expected
