@@ -20,6 +20,16 @@ pub fn Holes.first_from(self, block: Int) -> Span? {
   Span { start: @start_of_hole(end), end }
 }
 
+pub fn Holes.free_in(self, area: Span) -> Int {
+  var free = 0, block = area.start
+  while block < area.end and @first_from(block) is some(hole) and hole.start < area.end {
+    free += min(hole.end, area.end) - max(hole.start, area.start)
+    block = hole.end
+  }
+
+  free
+}
+
 // Returns the smallest hole of at least `size` blocks. Of several, it's the first on the disk.
 pub fn Holes.best_fit(self, size: Int) -> Span? {
   @by_size.iter().at_least((size, 0)).first().map(hole_of)

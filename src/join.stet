@@ -1,7 +1,7 @@
 // Works out the moves that bring a run of pieces to its landing area, and clear that area first.
 import ./disk { Move }
 import ./holes { Holes }
-import ./landing { area_of, obstacle_from, shifts_of }
+import ./landing { area_of, shifts_of }
 import ./layout { Layout, Piece, Shift }
 import ./schedule { schedule }
 import ./span { Span }
@@ -63,11 +63,12 @@ fn Trial.arrange(
   shifts
 }
 
+// An obstacle is any piece that touches the area, and isn't in the run.
 fn obstacles_largest_first(layout: Layout, run: [Piece], area: Span) -> List<Piece> {
   var obstacles = List<Piece>(), block = area.start
-  while obstacle_from(layout, run, area, block) is some(obstacle) {
-    obstacles.push(obstacle)
-    block = obstacle.blocks().end
+  while block < area.end and layout.first_from(block) is some(piece) and piece.start < area.end {
+    if not run[0].slot <= piece.slot < run[0].slot + area.size() { obstacles.push(piece) }
+    block = piece.blocks().end
   }
 
   obstacles.sort_by(obstacle => -obstacle.size)

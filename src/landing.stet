@@ -33,7 +33,7 @@ pub fn landings(layout: Layout, holes: Holes, run: [Piece], max_cost: Int) -> Li
     }
   }
 
-  var found = starts.filter_map(start => landing_at(layout, run, start, limit))
+  var found = starts.filter_map(start => landing_at(layout, holes, run, start, limit))
   found.sort_by(landing => landing.cost)
   found
 }
@@ -46,17 +46,6 @@ fn holes_to_widen(holes: Holes, run: [Piece]) -> List<Span> {
     holes.first_from(run[0].start),
     holes.first_from(run[run.size - 1].start),
   ].filter_map(hole => hole)
-}
-
-// Returns the first obstacle in the area from `block` on. That's any piece that isn't in the run.
-pub fn obstacle_from(layout: Layout, run: [Piece], area: Span, block: Int) -> Piece? {
-  var at = block
-  while at < area.end and layout.first_from(at) is some(piece) and piece.start < area.end {
-    if not run[0].slot <= piece.slot < run[0].slot + area.size() { return piece }
-    at = piece.blocks().end
-  }
-
-  none
 }
 
 pub fn area_of(run: [Piece], start: Int) -> Span { Span { start, end: start + size_of(run) } }
@@ -78,31 +67,33 @@ fn size_of(run: [Piece]) -> Int {
 // Returns where the run has to begin for `anchor` to stay where it is.
 fn start_around(run: [Piece], anchor: Piece) -> Int { anchor.start - (anchor.slot - run[0].slot) }
 
-fn landing_at(layout: Layout, run: [Piece], start: Int, max_cost: Int) -> Landing? {
+// This is the planner's hottest code, so it finds the cost without visiting the obstacles. They are
+// all the pieces that touch the area, less the run's own.
+fn landing_at(layout: Layout, holes: Holes, run: [Piece], start: Int, max_cost: Int) -> Landing? {
   area = area_of(run, start)
   if area.start < 0 or area.end > layout.block_count { return none }
 
-  var cost = 0
+  var own_moved = 0, own_touching = 0
   for piece in run {
+    if piece.blocks().overlaps(area) { own_touching += piece.size }
     shift = shift_of(run, start, piece) else continue
-    cost += piece.size
-    if cost > max_cost or layout.has_pin(piece.blocks()) or layout.has_pin(shift.target()) {
+    own_moved += piece.size
+    if own_moved > max_cost or layout.has_pin(piece.blocks()) or layout.has_pin(shift.target()) {
       return none
     }
   }
 
-  // An obstacle is shifted whole, so that clearing it never adds a fragment.
-  var block = area.start
-  while obstacle_from(layout, run, area, block) is some(obstacle) {
-    cost += obstacle.size
-    if cost > max_cost or not is_small(obstacle, area) or layout.has_pin(obstacle.blocks()) {
-      return none
-    }
-
-    block = obstacle.blocks().end
-  }
-
-  Landing { start, cost }
+  overhang = (try overhang_at(layout, area, area.start)) + (try overhang_at(layout, area, area.end))
+  touching = area.size() - holes.free_in(area) + overhang
+  cost = own_moved + touching - own_touching
+  if cost > max_cost { none } else { Landing { start, cost } }
 }
 
-fn is_small(obstacle: Piece, area: Span) -> Bool { obstacle.size <= area.size() }
+// Returns how far a piece sticks out over one edge of the area, or none if it can't be shifted. An
+// obstacle is shifted whole, so that clearing it never adds a fragment, and only if it's small.
+fn overhang_at(layout: Layout, area: Span, edge: Int) -> Int? {
+  piece = layout.blocks_from(edge) else return 0
+  if piece.start >= edge { return 0 }
+  if piece.size() > area.size() or layout.has_pin(piece) { return none }
+  if edge == area.start { edge - piece.start } else { piece.end - edge }
+}

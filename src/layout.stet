@@ -22,6 +22,7 @@ pub type Layout {
   pins: Marks,
   first_slots: Marks,   // each piece's first slot, and the number of slots
   first_blocks: Marks,  // each piece's first block
+  end_blocks: Marks,    // the block after each piece
   block_of: List<Int>,  // only kept for first slots
   slot_of: List<Int>,   // only kept for first blocks
 }
@@ -35,6 +36,7 @@ pub fn Layout.new(volume: Volume) -> Layout {
     pins: Marks(volume.block_count),
     first_slots: Marks(slot_count),
     first_blocks: Marks(volume.block_count),
+    end_blocks: Marks(volume.block_count),
     block_of: List.filled(slot_count, 0),
     slot_of: List.filled(volume.block_count, 0),
   }
@@ -44,7 +46,7 @@ pub fn Layout.new(volume: Volume) -> Layout {
     layout.files.push(Span { start: slot, end: slot + file.size() })
     layout.file_starts.add(slot)
     for piece in file.pieces {
-      layout.put(slot, piece.start)
+      layout.put(slot, piece)
       slot += piece.size()
     }
   }
@@ -73,12 +75,15 @@ pub fn Layout.pieces(self, slots: Span) -> List<Piece> {
 
 // Returns the first piece that has `block` or lies beyond it.
 pub fn Layout.first_from(self, block: Int) -> Piece? {
-  if @first_blocks.at_most(block) is some(start) {
-    piece = @piece_at(start)
-    if piece.blocks().end > block { return piece }
-  }
+  blocks = try @blocks_from(block)
+  Piece { slot: @slot_of[blocks.start], start: blocks.start, size: blocks.size() }
+}
 
-  @piece_at(try @first_blocks.at_least(block))
+// Returns just that piece's blocks. It's much quicker, since the marks are small enough to stay in
+// the processor's cache.
+pub fn Layout.blocks_from(self, block: Int) -> Span? {
+  end = try @end_blocks.at_least(block + 1)
+  Span { start: @first_blocks.at_most(end - 1) else panic("a piece has a first block"), end }
 }
 
 pub fn Layout.has_pin(self, blocks: Span) -> Bool {
@@ -87,8 +92,12 @@ pub fn Layout.has_pin(self, blocks: Span) -> Bool {
 
 // Records shifts that all happen at once. Pieces of a file that end up in order become one.
 pub fn Layout.apply(edit self, shifts: [Shift]) {
-  for shift in shifts { @first_blocks.remove(shift.piece.start) }
-  for shift in shifts { @put(shift.piece.slot, shift.to) }
+  for shift in shifts {
+    @first_blocks.remove(shift.piece.start)
+    @end_blocks.remove(shift.piece.blocks().end)
+  }
+
+  for shift in shifts { @put(shift.piece.slot, shift.target()) }
   for shift in shifts {
     @merge_at(shift.piece.slot)
     @merge_at(shift.piece.slot + shift.piece.size)
@@ -99,8 +108,7 @@ pub fn Layout.apply(edit self, shifts: [Shift]) {
 pub fn Layout.free_space(self, pins: [Span]) -> Holes {
   var holes = Holes(@block_count), block = 0, pins_passed = 0
   while block < @block_count {
-    var next_used = Span { start: @block_count, end: @block_count }
-    if @first_from(block) is some(piece) { next_used = piece.blocks() }
+    var next_used = @blocks_from(block) else Span { start: @block_count, end: @block_count }
     if pins.get(pins_passed) is some(pin) and pin.start <= next_used.start {
       next_used = pin
       pins_passed += 1
@@ -113,11 +121,12 @@ pub fn Layout.free_space(self, pins: [Span]) -> Holes {
   holes
 }
 
-fn Layout.put(edit self, slot: Int, start: Int) {
+fn Layout.put(edit self, slot: Int, blocks: Span) {
   @first_slots.add(slot)
-  @first_blocks.add(start)
-  @block_of[slot] = start
-  @slot_of[start] = slot
+  @first_blocks.add(blocks.start)
+  @end_blocks.add(blocks.end)
+  @block_of[slot] = blocks.start
+  @slot_of[blocks.start] = slot
 }
 
 // If a piece begins at `slot` and carries straight on from the one before it, makes them one.
@@ -127,12 +136,8 @@ fn Layout.merge_at(edit self, slot: Int) {
   if @block_of[slot] - @block_of[previous] == slot - previous {
     @first_slots.remove(slot)
     @first_blocks.remove(@block_of[slot])
+    @end_blocks.remove(@block_of[slot])
   }
-}
-
-fn Layout.piece_at(self, start: Int) -> Piece {
-  slot = @slot_of[start]
-  Piece { slot, start, size: @size_from(slot) }
 }
 
 fn Layout.size_from(self, slot: Int) -> Int {

@@ -4,6 +4,7 @@
 //   a0!  the same, pinned
 //   !    a pinned block that no file has
 //   .    a free block
+import random
 import ./volume { Volume }
 
 pub fn volume_of(picture: Str) -> Volume {
@@ -43,4 +44,27 @@ pub fn picture_of(drawn: Volume) -> Text {
   }
 
   words.map(word => if word.is_empty() { "." } else { word[..] }).join(" ")
+}
+
+// Draws a disk of short pieces in any order, with as few as no free blocks.
+pub fn random_picture(seed: u32) -> Text {
+  var rng = random.new(seed), stretches = List<List<Text>>()
+  pin_chance = F64(rng.below(3)) * 0.08
+  for letter in "abcde"[..1 + rng.below(5)].chars {
+    var index = 0
+    for _ in 0..1 + rng.below(6) {
+      var piece = List<Text>()
+      for _ in 0..1 + rng.below(4) {
+        piece.push("{letter}{index}{if rng.chance(pin_chance) { "!" } else { "" }}")
+        index += 1
+      }
+
+      stretches.push(piece)
+    }
+  }
+
+  for _ in 0..rng.below(3) { stretches.push(["!"]) }
+  for _ in 0..rng.below(6) { stretches.push(List.filled(1 + rng.below(4), ".")) }
+  rng.shuffle(edit stretches)
+  stretches.flat_map(words => words).join(" ")
 }

@@ -1,6 +1,5 @@
-import random
 import ./disk { Disk }
-import ./picture { picture_of, volume_of }
+import ./picture { picture_of, random_picture, volume_of }
 import ./volume
 
 // Returns the number of copies, and a picture of what they leave.
@@ -117,29 +116,6 @@ fn check_rules(volume: Volume, budget: Size) {
   expect model_of(after) == model
   expect disk.copies == copies
   expect disk.fragments == model.fragments() and after.fragments() == model.fragments()
-}
-
-// Draws a disk of short pieces in any order, with as few as no free blocks.
-fn random_picture(seed: u32) -> Text {
-  var rng = random.new(seed), stretches = List<List<Text>>()
-  pin_chance = F64(rng.below(3)) * 0.08
-  for letter in "abcde"[..1 + rng.below(5)].chars {
-    var index = 0
-    for _ in 0..1 + rng.below(6) {
-      var piece = List<Text>()
-      for _ in 0..1 + rng.below(4) {
-        piece.push("{letter}{index}{if rng.chance(pin_chance) { "!" } else { "" }}")
-        index += 1
-      }
-
-      stretches.push(piece)
-    }
-  }
-
-  for _ in 0..rng.below(3) { stretches.push(["!"]) }
-  for _ in 0..rng.below(6) { stretches.push(List.filled(1 + rng.below(4), ".")) }
-  rng.shuffle(edit stretches)
-  stretches.flat_map(words => words).join(" ")
 }
 
 test "every rule holds on a random disk" (seed: u32, budget: u8) {
