@@ -1,17 +1,26 @@
 // The free space, as holes that can be found by place or by size. No two holes touch.
-import sorted
 import ./marks { Marks }
 import ./span { Span }
 
 pub type Holes {
   starts: Marks,
   ends: Marks,
-  by_size: sorted.SortedSet<(Int, Int)>,  // each hole's size and start
+  sizes: Marks,  // the sizes that some hole has
+
+  // For each size, a stack of the starts of its holes. A hole that has gone stays in its stack
+  // until it comes to the top, which saves searching for it. The top of a stack is always a real
+  // hole.
+  stacks: Map<Int, List<Int>>,
 }
 
 // Returns the holes of a disk that's full.
 pub fn Holes.new(block_count: Int) -> Holes {
-  Holes { starts: Marks(block_count), ends: Marks(block_count), by_size: sorted.SortedSet.new() }
+  Holes {
+    starts: Marks(block_count),
+    ends: Marks(block_count),
+    sizes: Marks(block_count),
+    stacks: Map(),
+  }
 }
 
 // Returns the first hole that has `block` or lies beyond it.
@@ -30,12 +39,12 @@ pub fn Holes.free_in(self, area: Span) -> Int {
   free
 }
 
-// Returns the smallest hole of at least `size` blocks. Of several, it's the first on the disk.
+// Returns the smallest hole of at least `size` blocks.
 pub fn Holes.best_fit(self, size: Int) -> Span? {
-  @by_size.iter().at_least((size, 0)).first().map(hole_of)
+  @sizes.at_least(size).map(found => @hole_of_size(found))
 }
 
-pub fn Holes.largest(self) -> Span? { @by_size.last().map(hole_of) }
+pub fn Holes.largest(self) -> Span? { @sizes.last().map(size => @hole_of_size(size)) }
 
 // Frees blocks that are in use.
 pub fn Holes.release(edit self, span: Span) {
@@ -70,13 +79,26 @@ fn Holes.start_of_hole(self, end: Int) -> Int {
 fn Holes.add(edit self, hole: Span) {
   @starts.add(hole.start)
   @ends.add(hole.end)
-  _ = @by_size.add((hole.size(), hole.start))
+  @sizes.add(hole.size())
+  @stacks.get_or_insert(hole.size(), []).push(hole.start)
 }
 
 fn Holes.remove(edit self, hole: Span) {
   @starts.remove(hole.start)
   @ends.remove(hole.end)
-  _ = @by_size.remove((hole.size(), hole.start))
+  edit stack = @stacks.get(hole.size()) else panic("a hole is in its stack")
+  if stack.last() != hole.start { return }
+
+  _ = stack.pop()
+  while stack.last() is some(start) {
+    if @starts.has(start) and @ends.at_least(start + 1) == start + hole.size() { return }
+    _ = stack.pop()
+  }
+
+  @sizes.remove(hole.size())
 }
 
-fn hole_of(key: (Int, Int)) -> Span { Span { start: key.1, end: key.1 + key.0 } }
+fn Holes.hole_of_size(self, size: Int) -> Span {
+  start = @stacks.get(size)?.last() else panic("a marked size has a hole")
+  Span { start, end: start + size }
+}

@@ -25,10 +25,13 @@ test "holes agree with a flag for each block" (steps: List<(Block, Block)>) {
 
     runs = free_runs(is_free)
     expect holes.largest().map(hole => hole.size()) == runs.map(run => run.size()).max()
+    if holes.largest() is some(hole) { expect runs.has(hole) }
     expect holes.free_in(Span { start: 3, end: 12 }) == is_free[3..12].count(free => free)
     for n in 0..=disk_size {
       expect holes.first_from(n) == runs.first_where(run => run.end > n)
-      expect holes.best_fit(n + 1) == runs.filter(run => run.size() > n).min_by(run => run.size())
+      fit = holes.best_fit(n + 1)
+      expect fit?.size() == runs.map(run => run.size()).filter(size => size > n).min()
+      if fit is some(hole) { expect runs.has(hole) }
     }
   }
 }

@@ -72,3 +72,5 @@ pub fn Marks.at_most(self, n: Int) -> Int? {
 
   none
 }
+
+pub fn Marks.last(self) -> Int? { @at_most(@levels[0].size * 64 - 1) }
