@@ -22,10 +22,12 @@ pub fn plan<E>(volume: Volume, budget: Size, carry_out: fn([Move]) fails E) {
   // A block can only be copied to a free one.
   if planner.holes.largest() is none { return }
 
+  // A join moves at most its run, obstacles of the same size, and one more as large at each edge.
+  dearest_join = 4 * (planner.layout.files.map(file => file.size()).max() else 0)
   var seams = planner.seams()
   while seams > 0 and planner.budget > 0 {
     planner.price = next_price(planner.price, planner.budget, seams)
-    is_any_price = planner.price == planner.budget
+    is_any_price = planner.price >= min(planner.budget, dearest_join)
     for file in 0..volume.files.size { planner.offer(planner.layout.files[file]) }
     while planner.offers.pop(is_better) is some(offer) {
       if planner.take_up(offer) is some(group) { carry_out(group) }
