@@ -56,7 +56,8 @@ fn run(input: Path?, budget: Size, out: Path?, moves: Path?) {
   if moves is some(path) { io.save_or_print(path, add => add(listed)) }
   check_apart(moves, out)  // Two names of a new file can only be matched once it exists.
   if out is some(path) { io.save_or_print(path, add => add("{after}")) }
-  io.write_stdout(report(Outcome { before, after, budget, copies: disk.copies, groups }))
+  outcome = Outcome { before, after, budget, copies: disk.copies, groups }
+  io.with_stdout(add => add(report(outcome)))
 }
 
 fn check_apart(moves: Path?, volume_path: Path?) {
@@ -67,7 +68,7 @@ fn check_apart(moves: Path?, volume_path: Path?) {
 
 fn print_sample(options: Sample) {
   scattered = sample.scattered(options.files, options.full, options.pinned, options.seed)
-  io.write_stdout("{scattered}")
+  io.with_stdout(add => add("{scattered}"))
 }
 
 fn execute(command: Command) {

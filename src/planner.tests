@@ -122,6 +122,15 @@ test "every rule holds on a random disk" (seed: u32, budget: u8) {
   check_rules(volume_of(random_picture(seed)), budget)
 }
 
+// A planner that did nothing would keep every rule.
+test "with no pins and plenty of room and budget, every file ends up whole" (seed: u32) {
+  unpinned = random_picture(seed).replace(" !", " .").trim_prefix("!").replace("!", "")
+  before = volume_of(unpinned + " .".repeat(400))
+  var disk = Disk(before, 9999)
+  plan(before, 9999, group => disk.run(group))
+  expect disk.fragments == before.files.size
+}
+
 test "every rule holds for every arrangement of a tiny disk" {
   for last in ["b2", "b2!", "!", "."] {
     words: List<Str> = ["a0", "a1", "b0", "b1", ".", last]

@@ -1,5 +1,9 @@
 #!/bin/sh
-# Tries the built program, $PROGRAM, in an empty folder.
+# Tries the built program, $PROGRAM, with real pipes. It runs in an empty folder.
 set -eu
 
 printf 'blocks 8\nfile a 0 2\n' | "$PROGRAM" run - -b 1 | grep -q '^After: 1 fragment,'
+
+# A reader that leaves early isn't an error to report.
+"$PROGRAM" sample --files 20000 2> err | head -n 1 | grep -q '^blocks '
+test ! -s err
