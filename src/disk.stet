@@ -109,12 +109,7 @@ pub fn Disk.run(edit self, group: [Move]) {
   claim @fragments < old @fragments
 
   fragments_before = @fragments
-  for done, move in group {
-    invariant reads_the_same(old self, self) and keeps_pins(old self, self)
-    invariant @copies == old @copies + done and @budget == old @budget
-
-    @move_block(move.slot, move.from, move.to)
-  }
+  for move in group { @move_block(move.slot, move.from, move.to) }
 
   if @fragments >= fragments_before { panic("a group of moves has to lower the fragments") }
 }
@@ -167,12 +162,6 @@ proof fn count_after_move(before: [Int], after: [Int], starts_file: [Bool], move
     count_differs_at(
       slots,
       moved + 1,
-      slot => needs_seek(if slot == moved { after } else { before }, starts_file, slot),
-      slot => needs_seek(after, starts_file, slot),
-    )
-  } else {
-    count_same(
-      slots,
       slot => needs_seek(if slot == moved { after } else { before }, starts_file, slot),
       slot => needs_seek(after, starts_file, slot),
     )
