@@ -114,6 +114,7 @@ fn check_rules(volume: Volume, budget: Size) {
 
   after = disk.volume(volume)
   expect model_of(after) == model
+  for index, file in after.files { expect file.pieces.size <= volume.files[index].pieces.size }
   expect disk.copies == copies
   expect disk.fragments == model.fragments() and after.fragments() == model.fragments()
 }
