@@ -1,5 +1,8 @@
 import ./disk { Disk }
 import ./picture { picture_of, random_picture, volume_of }
+import ./plain_planner { BlockMove, plain_plan }
+import ./sample
+import ./varied { varied_volume }
 import ./volume
 
 // Returns the number of copies, and a picture of what they leave.
@@ -146,4 +149,26 @@ test "every rule holds for every arrangement of a tiny disk" {
       for budget in [2, 99] { check_rules(volume_of(picture), budget) }
     }
   }
+}
+
+fn check_against_plain(volume: Volume, budget: Size) {
+  var groups = List<List<BlockMove>>()
+  plan(volume, budget, group => {
+    groups.push(group.map(move => BlockMove { slot: move.slot, from: move.from, to: move.to }))
+  })
+
+  files = volume.files.map(file => file.pieces)
+  expect groups == plain_plan(volume.block_count, files, volume.pins, budget)
+}
+
+test "the moves are the plain planner's, on volumes of many shapes" (seed: u32, budget: u8) {
+  set_time_limit(120s)
+  varied = volume.parse(varied_volume(seed))
+  check_against_plain(varied, budget)
+  check_against_plain(varied, 1_000_000)
+}
+
+test "the moves are the plain planner's, on samples" {
+  set_time_limit(120s)
+  check_against_plain(sample.scattered(40, each(75, 90, 98), 4, seed: 1), each(40, 400, 1 << 30))
 }

@@ -1,0 +1,292 @@
+// A plain version of the planner, which the real one has to match move for move. It keeps the
+// pieces and the holes in lists, and searches them from end to end.
+import ./span { Span }
+
+pub data BlockMove { slot: Int, from: Int, to: Int }
+
+type Piece { file: Int, slot: Int, start: Int, size: Int }
+type Shift { piece: Piece, to: Int }
+type Landing { start: Int, cost: Int }
+type Offer { slots: Span, seeks: Int, cost: Int }
+type Change = occupied(Span) | released(Span)
+
+type Planner {
+  block_count: Int,
+  pins: List<Span>,
+  pieces: List<Piece> = [],  // in order of slot
+  holes: List<Span> = [],    // the newest is last
+  changes: List<Change> = [],
+  offers: List<Offer> = [],
+  budget: Int,
+  price: Int = 0,
+}
+
+// Returns the groups of moves for files that have these pieces.
+pub fn plain_plan(
+  block_count: Int,
+  files: [List<Span>],
+  pins: [Span],
+  budget: Int,
+) -> List<List<BlockMove>> {
+  var planner = Planner { block_count, pins: copy pins, budget }, groups = List<List<BlockMove>>()
+  var file_slots = List<Span>(), slot = 0
+  for file, spans in files {
+    file_slots.push(span_at(slot, spans.sum(span => span.size())))
+    for span in spans {
+      planner.pieces.push(Piece { file, slot, start: span.start, size: span.size() })
+      slot += span.size()
+    }
+  }
+
+  var block = 0
+  for used in (files.flatten() + copy pins + [span_at(block_count, 0)]).sorted_by(s => s.start) {
+    if block < used.start { planner.holes.push(Span { start: block, end: used.start }) }
+    block = max(block, used.end)
+  }
+
+  if planner.holes.is_empty() { return groups }
+  dearest_join = 4 * (file_slots.map(slots => slots.size()).max() else 0)
+  var seams = planner.seams()
+  while seams > 0 and planner.budget > 0 {
+    planner.price = min(max(max(2 * planner.price, 2 * planner.budget / seams), 1), planner.budget)
+    is_any_price = planner.price >= min(planner.budget, dearest_join)
+    for slots in file_slots {
+      if slots.size() > 0 { planner.offer(slots) }
+    }
+
+    while best_offer(planner.offers) is some(index) {
+      if planner.take_up(planner.offers.remove(index)) is some(group) { groups.push(group) }
+    }
+
+    seams_before = replace(edit seams, planner.seams())
+    if is_any_price and (seams_before - seams) * 100 < seams_before { break }
+  }
+
+  groups
+}
+
+fn span_at(start: Int, size: Int) -> Span { Span { start, end: start + size } }
+fn Piece.blocks(self) -> Span { span_at(@start, @size) }
+fn size_of(run: [Piece]) -> Int { run.sum(piece => piece.size) }
+
+fn best_offer(offers: [Offer]) -> Int? {
+  if offers.is_empty() { return none }
+  var best = 0
+  for index, a in offers {
+    b = offers[best]
+    if (b.seeks * a.cost, a.cost, a.slots.start) < (a.seeks * b.cost, b.cost, b.slots.start) {
+      best = index
+    }
+  }
+
+  best
+}
+
+fn Planner.seams(self) -> Int { @pieces.size - @pieces.chunks_by(piece => piece.file).size }
+
+fn Planner.run(self, slots: Span) -> List<Piece> {
+  @pieces.filter(piece => span_at(piece.slot, piece.size).overlaps(slots))
+}
+
+fn Planner.has_pin(self, blocks: Span) -> Bool { @pins.any(pin => pin.overlaps(blocks)) }
+
+fn Planner.offer(edit self, slots: Span) {
+  run = @run(slots)
+  if run.size < 2 { return }
+  if @landings(run).first() is some(cheapest) {
+    @offers.push(Offer { slots, seeks: run.size - 1, cost: cheapest.cost })
+  } else {
+    @offer_parts(run)
+  }
+}
+
+fn Planner.offer_parts(edit self, run: [Piece]) {
+  if run.size < 3 { return }
+  margin = if run.size > 16 { run.size / 4 } else { 0 }
+  middle = run[margin..run.size - margin]
+  hardest = middle.find_max_by(piece => (@has_pin(piece.blocks()), piece.size)) else panic("empty")
+  shared = run[(margin + hardest).clamp(1, run.size - 2)]
+  @offer(Span { start: run[0].slot, end: shared.slot + 1 })
+  @offer(Span { start: shared.slot, end: run[run.size - 1].slot + 1 })
+}
+
+fn Planner.take_up(edit self, offer: Offer) -> List<BlockMove>? {
+  run = @run(offer.slots)
+  if run.size < 2 { return none }
+  for landing in @landings(run) {
+    if landing.cost * offer.seeks * 8 > offer.cost * (run.size - 1) * 9 {
+      @offers.push(Offer { slots: offer.slots, seeks: run.size - 1, cost: landing.cost })
+      return none
+    }
+
+    if @join(run, landing.start) is some(moves) { return moves }
+  }
+
+  @offer_parts(run)
+  none
+}
+
+fn Planner.landings(self, run: [Piece]) -> List<Landing> {
+  var starts = List<Int>()
+  var limit = Int(min(i128(@price) * (run.size - 1), i128(@budget)))
+  if run.first_where(piece => @has_pin(piece.blocks())) is some(pinned) {
+    starts.push(pinned.start - (pinned.slot - run[0].slot))
+  } else {
+    for anchor in run.sorted_by(piece => -piece.size).first_items(8) {
+      _ = starts.push_unique(anchor.start - (anchor.slot - run[0].slot))
+    }
+
+    if @best_fit(size_of(run)) is some(hole) {
+      starts.push(hole.start)
+      limit = min(limit, size_of(run))
+    } else {
+      near = [@largest(), @hole_from(run[0].start), @hole_from(run[run.size - 1].start)]
+      for hole in near.filter_map(found => found) {
+        _ = starts.push_unique(hole.start)
+        _ = starts.push_unique(hole.end - size_of(run))
+      }
+    }
+  }
+
+  found = starts.filter_map(start => @cost_at(run, start).map(cost => Landing { start, cost }))
+  found.filter(landing => landing.cost <= limit).sorted_by(landing => landing.cost)
+}
+
+fn Planner.cost_at(self, run: [Piece], start: Int) -> Int? {
+  area = span_at(start, size_of(run))
+  if area.start < 0 or area.end > @block_count { return none }
+  shifts = own_shifts(run, start)
+  if shifts.any(shift => @has_pin(span_at(shift.to, shift.piece.size))) { return none }
+  moved = shifts.map(shift => shift.piece) + @obstacles(run, area)
+  if moved.any(piece => piece.size > area.size() or @has_pin(piece.blocks())) { return none }
+  size_of(moved)
+}
+
+fn own_shifts(run: [Piece], start: Int) -> List<Shift> {
+  shifts = run.map(piece => Shift { piece, to: start + piece.slot - run[0].slot })
+  shifts.filter(shift => shift.to != shift.piece.start)
+}
+
+fn Planner.obstacles(self, run: [Piece], area: Span) -> List<Piece> {
+  found = @pieces.filter(piece => piece.blocks().overlaps(area) and not run.has(piece))
+  found.sorted_by(piece => (-piece.size, piece.start))
+}
+
+fn Planner.join(edit self, run: [Piece], start: Int) -> List<BlockMove>? {
+  @changes.clear()
+  if @arrange(run, start) is some(shifts) {
+    moves = schedule(shifts, spare: @largest()?.start else panic("no hole"))
+    if moves.size <= @budget {
+      @budget -= moves.size
+      @apply(shifts)
+      return moves
+    }
+  }
+
+  // This changes which holes are newest, so even a join that fails affects later ones.
+  for change in reverse @changes.take() {
+    match change {
+      :occupied(span) => @release(span)
+      :released(span) => @occupy(span)
+    }
+  }
+
+  none
+}
+
+fn Planner.arrange(edit self, run: [Piece], start: Int) -> List<Shift>? {
+  area = span_at(start, size_of(run))
+  while @hole_from(area.start) is some(hole) and hole.start < area.end {
+    @occupy(Span { start: max(hole.start, area.start), end: min(hole.end, area.end) })
+  }
+
+  var shifts = List<Shift>(), homeless = List<Piece>()
+  for obstacle in @obstacles(run, area) {
+    if @rehouse(obstacle) is some(shift) { shifts.push(shift) } else { homeless.push(obstacle) }
+  }
+
+  shifts.append(own_shifts(run, start))
+  for piece in shifts.map(shift => shift.piece) + homeless {
+    left = piece.blocks()
+    if left.start < area.start { @release(Span { ..left, end: min(left.end, area.start) }) }
+    if left.end > area.end { @release(Span { ..left, start: max(left.start, area.end) }) }
+  }
+
+  for obstacle in homeless { shifts.push(try @rehouse(obstacle)) }
+  shifts
+}
+
+fn Planner.rehouse(edit self, piece: Piece) -> Shift? {
+  hole = try @best_fit(piece.size)
+  @occupy(span_at(hole.start, piece.size))
+  Shift { piece, to: hole.start }
+}
+
+fn Planner.apply(edit self, shifts: [Shift]) {
+  for was in @pieces.take() {
+    start = shifts.first_where(shift => shift.piece == was)?.to else was.start
+    piece = Piece { ..was, start }
+    if edit @pieces.last() is some(last)
+        and last.file == piece.file
+        and last.blocks().end == piece.start {
+      last.size += piece.size
+    } else {
+      @pieces.push(piece)
+    }
+  }
+}
+
+fn Planner.hole_from(self, block: Int) -> Span? {
+  @holes.filter(hole => hole.end > block).min_by(hole => hole.start)
+}
+
+// Of several holes of one size, these choose the newest.
+fn Planner.best_fit(self, size: Int) -> Span? {
+  @holes.reversed().filter(hole => hole.size() >= size).min_by(hole => hole.size())
+}
+
+fn Planner.largest(self) -> Span? { @holes.reversed().min_by(hole => -hole.size()) }
+
+fn Planner.occupy(edit self, span: Span) {
+  hole = @holes.remove(@holes.find_where(found => found.overlaps(span)) else panic("not free"))
+  if hole.start < span.start { @holes.push(Span { ..hole, end: span.start }) }
+  if span.end < hole.end { @holes.push(Span { ..hole, start: span.end }) }
+  @changes.push(:occupied(span))
+}
+
+fn Planner.release(edit self, span: Span) {
+  start = @holes.first_where(hole => hole.end == span.start)?.start else span.start
+  end = @holes.first_where(hole => hole.start == span.end)?.end else span.end
+  @holes.retain(hole => not hole.overlaps(Span { start, end }))
+  @holes.push(Span { start, end })
+  @changes.push(:released(span))
+}
+
+fn schedule(shifts: [Shift], spare: Int) -> List<BlockMove> {
+  var waiting = Map<Int, BlockMove>()
+  for shift in shifts {
+    for offset in 0..shift.piece.size {
+      from = shift.piece.start + offset
+      waiting[from] = BlockMove { slot: shift.piece.slot + offset, from, to: shift.to + offset }
+    }
+  }
+
+  var moves = List<BlockMove>(), ring_moves = List<BlockMove>()
+  for first_block in waiting.keys() {
+    var chain = List<BlockMove>(), block = first_block
+    while waiting.swap_remove(block) is some(move) {
+      chain.push(move)
+      block = move.to
+    }
+
+    if block == first_block and chain.first() is some(first) {
+      ring_moves.push(BlockMove { ..first, to: spare })
+      ring_moves.append(chain[1..].reversed())
+      ring_moves.push(BlockMove { ..first, from: spare })
+    } else {
+      moves.append(chain.reversed())
+    }
+  }
+
+  moves + ring_moves
+}
