@@ -3,8 +3,9 @@
 //
 // The files' blocks are numbered in reading order, one file after another, and such a number is
 // called a slot. A move changes which block a slot is kept in.
-import ./span { Span, append_span }
-import ./volume { File, Volume }
+import ./pieces { Pieces }
+import ./span { Span }
+import ./volume { Volume }
 
 // Copies a slot's data to a free block, and frees the block that it was in.
 pub data Move { slot: Int, from: Int, to: Int }
@@ -73,10 +74,12 @@ pub fn Disk.new(volume: Volume, budget: Size) -> Disk {
     budget,
   }
 
-  for file in volume.files {
-    for index, piece in file.pieces {
-      for block in piece.start..piece.end {
-        disk.add_slot(block, starts_file: index == 0 and block == piece.start)
+  for file in 0..volume.file_count() {
+    numbers = volume.pieces.of_file(file)
+    for piece in numbers.start..numbers.end {
+      blocks = volume.pieces.blocks(piece)
+      for block in blocks.start..blocks.end {
+        disk.add_slot(block, starts_file: piece == numbers.start and block == blocks.start)
       }
     }
   }
@@ -174,16 +177,16 @@ spec fn seeks_around(blocks: [Int], starts_file: [Bool], slot: Int) -> Int {
 
 // Returns the volume that the disk was made from, with each file where it is now.
 pub fn Disk.volume(self, original: Volume) -> Volume {
-  var files = List<File>(), first_slot = 0
-  for file in original.files {
-    var pieces = List<Span>()
-    for block in @blocks[first_slot..first_slot + file.size()] {
-      append_span(edit pieces, Span { start: block, end: block + 1 })
+  var pieces = Pieces(original.file_count()), first_slot = 0
+  for file in 0..original.file_count() {
+    size = original.pieces.file_size(file)
+    for block in @blocks[first_slot..first_slot + size] {
+      pieces.add(Span { start: block, end: block + 1 })
     }
 
-    files.push(File { name: file.name, pieces })
-    first_slot += file.size()
+    pieces.end_file()
+    first_slot += size
   }
 
-  Volume(original.block_count, files, original.pins) catch e { panic("the disk is damaged: {e}") }
+  original.rearranged(pieces) catch e { panic("the disk is damaged: {e}") }
 }

@@ -1,6 +1,7 @@
 import runtime
 import sim
 import tasks
+import ./picture { text_of }
 import ./volume
 
 // The slots 0 to 2 are a's, 3 is b's, and 4 and 5 are c's. The blocks 4, 5 and 7 to 9 are free.
@@ -19,7 +20,7 @@ test "a group moves the data, and is counted" {
   expect disk.fragments == 3 and disk.copies == 3
 
   expect disk.blocks.map(block => disk.contents[block]) == [1, 2, 3, 4, 5, 6]
-  expect "{disk.volume(before)}" == "blocks 12\nfile a 0-2\nfile b 4\nfile c 9-10\npin 10-11\n"
+  expect text_of(disk.volume(before)) == "blocks 12\nfile a 0-2\nfile b 4\nfile c 9-10\npin 10-11\n"
 }
 
 fn outcome(budget: Size, group: [Move]) -> Text {

@@ -44,9 +44,11 @@ fn blocks_per_cell(volume: Volume) -> Int { max(volume.block_count.ceil_div(max_
 
 fn block_cells(volume: Volume) -> List<Char> {
   var cells: List<Char> = List.filled(volume.block_count, '.')
-  for index, file in volume.files {
-    for piece in file.pieces {
-      cells[piece.start..piece.end].fill(letter(index, is_whole: file.pieces.size == 1))
+  for file in 0..volume.file_count() {
+    numbers = volume.pieces.of_file(file)
+    for piece in numbers.start..numbers.end {
+      blocks = volume.pieces.blocks(piece)
+      cells[blocks.start..blocks.end].fill(letter(file, is_whole: numbers.size() == 1))
     }
   }
 
@@ -58,9 +60,12 @@ fn scaled_cells(volume: Volume) -> List<Char> {
   scale = blocks_per_cell(volume)
   var whole = List.filled(volume.block_count.ceil_div(scale), 0)
   var fragmented = copy whole, pinned = copy whole
-  for file in volume.files {
-    edit counts = if file.pieces.size == 1 { whole } else { fragmented }
-    for piece in file.pieces { count_blocks(edit counts, piece, scale) }
+  for file in 0..volume.file_count() {
+    numbers = volume.pieces.of_file(file)
+    edit counts = if numbers.size() == 1 { whole } else { fragmented }
+    for piece in numbers.start..numbers.end {
+      count_blocks(edit counts, volume.pieces.blocks(piece), scale)
+    }
   }
 
   for pin in volume.pins { count_blocks(edit pinned, pin, scale) }
@@ -71,10 +76,15 @@ fn scaled_cells(volume: Volume) -> List<Char> {
 }
 
 // Adds to each cell's count the blocks that the span has in it.
-fn count_blocks(edit counts: [Int], span: Span, scale: Int) {
-  for cell in span.start / scale..span.end.ceil_div(scale) {
-    counts[cell] += min(span.end, (cell + 1) * scale) - max(span.start, cell * scale)
+inline fn count_blocks(edit counts: [Int], span: Span, scale: Int) {
+  var cell = span.start / scale, start = span.start
+  while span.end > (cell + 1) * scale {
+    counts[cell] += (cell + 1) * scale - start
+    cell += 1
+    start = cell * scale
   }
+
+  counts[cell] += span.end - start
 }
 
 // Fragmented files are what the map is for, so they show from a twentieth of a cell up.

@@ -1,14 +1,14 @@
-import ./picture { random_picture, volume_of }
+import ./picture { files_of, random_picture, volume_of }
 import ./volume { Volume }
 
 // Looks at every piece and pin on the disk, to find what it costs to land the first file at
 // `start`.
 fn plain_cost(volume: Volume, start: Int) -> Int? {
-  end = start + volume.files[0].size()
+  end = start + volume.pieces.file_size(0)
   if start < 0 or end > volume.block_count { return none }
 
   var moved = List<Span>(), to = start
-  for piece in volume.files[0].pieces {
+  for piece in files_of(volume)[0].pieces {
     if piece.start != to {
       if is_pinned(volume, to, to + piece.size()) { return none }
       moved.push(piece)
@@ -17,7 +17,7 @@ fn plain_cost(volume: Volume, start: Int) -> Int? {
     to += piece.size()
   }
 
-  for piece in volume.files[1..].flat_map(file => file.pieces) {
+  for piece in files_of(volume)[1..].flat_map(file => file.pieces) {
     if piece.end <= start or piece.start >= end { continue }
     if piece.size() > end - start { return none }
     moved.push(piece)

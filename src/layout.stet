@@ -28,7 +28,8 @@ pub type Layout {
 }
 
 pub fn Layout.new(volume: Volume) -> Layout {
-  slot_count = volume.files.sum(file => file.size())
+  var slot_count = 0
+  for piece in 0..volume.pieces.count() { slot_count += volume.pieces.sizes.get(piece) }
   var layout = Layout {
     block_count: volume.block_count,
     files: [],
@@ -42,10 +43,11 @@ pub fn Layout.new(volume: Volume) -> Layout {
   }
 
   var slot = 0
-  for file in volume.files {
-    layout.files.push(Span { start: slot, end: slot + file.size() })
+  for file in 0..volume.file_count() {
+    layout.files.push(Span { start: slot, end: slot + volume.pieces.file_size(file) })
     layout.file_starts.add(slot)
-    for piece in file.pieces {
+    for number in volume.pieces.of_file(file).start..volume.pieces.of_file(file).end {
+      piece = volume.pieces.blocks(number)
       layout.put(slot, piece)
       slot += piece.size()
     }

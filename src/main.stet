@@ -55,7 +55,10 @@ fn run(input: Path?, budget: Size, out: Path?, moves: Path?) {
   after = disk.volume(before)
   if moves is some(path) { io.save_or_print(path, add => add(listed)) }
   check_apart(moves, out)  // Two names of a new file can only be matched once it exists.
-  if out is some(path) { io.save_or_print(path, add => add("{after}")) }
+  if out is some(path) {
+    io.save_or_print(path, add => after.write(bytes => add(bytes)))
+  }
+
   outcome = Outcome { before, after, budget, copies: disk.copies, groups }
   io.with_stdout(add => add(report(outcome)))
 }
@@ -68,7 +71,7 @@ fn check_apart(moves: Path?, volume_path: Path?) {
 
 fn print_sample(options: Sample) {
   scattered = sample.scattered(options.files, options.full, options.pinned, options.seed)
-  io.with_stdout(add => add("{scattered}"))
+  io.with_stdout(add => scattered.write(bytes => add(bytes)))
 }
 
 fn execute(command: Command) {

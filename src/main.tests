@@ -1,5 +1,6 @@
 // These tests run the real main on a simulated machine.
 import server/scenarios { CommandResult, check_all_or_nothing, read_file, run_command }
+import ./picture { text_of }
 
 const small = "blocks 12\nfile a 0-1 3\nfile b 2\nfile c 6 10\npin 10-11\n"
 
@@ -60,7 +61,7 @@ test "each failure has its exit code" with scenarios {
 test "a sample can be defragmented" with scenarios {
   with_tool(() => {
     made = run_command("sample --files 3 --full 50 --pinned 0 --seed 7")
-    expect made.stdout == "{sample.scattered(3, 50, 0, 7)}"
+    expect made.stdout == text_of(sample.scattered(3, 50, 0, 7))
     expect run_command("run - -b 9", input: made.stdout).exit_code == 0
     expect run_command("sample --full 0").exit_code == 2
   })

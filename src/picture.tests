@@ -5,7 +5,7 @@
 //   !    a pinned block that no file has
 //   .    a free block
 import random
-import ./volume { Volume }
+import ./volume { File, Volume }
 
 pub fn volume_of(picture: Str) -> Volume {
   words = picture.words().list()
@@ -29,7 +29,7 @@ pub fn volume_of(picture: Str) -> Volume {
 
 pub fn picture_of(drawn: Volume) -> Text {
   var words: List<Text> = List.filled(drawn.block_count, "")
-  for file in drawn.files {
+  for file in files_of(drawn) {
     var index = 0
     for piece in file.pieces {
       for block in piece.start..piece.end {
@@ -67,4 +67,18 @@ pub fn random_picture(seed: u32) -> Text {
   for _ in 0..rng.below(6) { stretches.push(List.filled(1 + rng.below(4), ".")) }
   rng.shuffle(edit stretches)
   stretches.flat_map(words => words).join(" ")
+}
+
+pub fn files_of(listed: Volume) -> List<File> {
+  List.filled_by(listed.file_count(), file => {
+    numbers = listed.pieces.of_file(file)
+    pieces = List.filled_by(numbers.size(), index => listed.pieces.blocks(numbers.start + index))
+    File { name: listed.name(file), pieces }
+  })
+}
+
+pub fn text_of(written: Volume) -> Text {
+  var bytes = List<u8>()
+  written.write(more => bytes.extend(more))
+  bytes.utf8_lossy()
 }

@@ -28,7 +28,7 @@ pub fn plan<E>(volume: Volume, budget: Size, carry_out: fn([Move]) fails E) {
   while seams > 0 and planner.budget > 0 {
     planner.price = next_price(planner.price, planner.budget, seams)
     is_any_price = planner.price >= min(planner.budget, dearest_join)
-    for file in 0..volume.files.size { planner.offer(planner.layout.files[file]) }
+    for file in 0..volume.file_count() { planner.offer(planner.layout.files[file]) }
     while planner.offers.pop(is_better) is some(offer) {
       if planner.take_up(offer) is some(group) { carry_out(group) }
     }

@@ -1,5 +1,5 @@
 import ./disk { Disk }
-import ./picture { picture_of, random_picture, volume_of }
+import ./picture { files_of, picture_of, random_picture, volume_of }
 import ./plain_planner { BlockMove, plain_plan }
 import ./sample
 import ./varied { varied_volume }
@@ -76,7 +76,7 @@ fn model_of(volume: Volume) -> Model {
     slots: [],
   }
 
-  for number, file in volume.files {
+  for number, file in files_of(volume) {
     for index, block in file.pieces.flat_map(
       piece => List.filled_by(piece.size(), i => piece.start + i)
     ) {
@@ -117,7 +117,10 @@ fn check_rules(volume: Volume, budget: Size) {
 
   after = disk.volume(volume)
   expect model_of(after) == model
-  for index, file in after.files { expect file.pieces.size <= volume.files[index].pieces.size }
+  for index, file in files_of(after) {
+    expect file.pieces.size <= files_of(volume)[index].pieces.size
+  }
+
   expect disk.copies == copies
   expect disk.fragments == model.fragments() and after.fragments() == model.fragments()
 }
@@ -132,7 +135,7 @@ test "with no pins and plenty of room and budget, every file ends up whole" (see
   before = volume_of(unpinned + " .".repeat(400))
   var disk = Disk(before, 9999)
   plan(before, 9999, group => disk.run(group))
-  expect disk.fragments == before.files.size
+  expect disk.fragments == before.file_count()
 }
 
 test "every rule holds for every arrangement of a tiny disk" {
@@ -157,7 +160,7 @@ fn check_against_plain(volume: Volume, budget: Size) {
     groups.push(group.map(move => BlockMove { slot: move.slot, from: move.from, to: move.to }))
   })
 
-  files = volume.files.map(file => file.pieces)
+  files = files_of(volume).map(file => file.pieces)
   expect groups == plain_plan(volume.block_count, files, volume.pins, budget)
 }
 

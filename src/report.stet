@@ -1,4 +1,5 @@
 // Words what a run did, for the disk's owner.
+import sorted
 import unicode
 import ./disk_map
 import ./volume { Volume }
@@ -23,32 +24,34 @@ pub fn report(outcome: Outcome) -> Text {
 }
 
 fn summary(volume: Volume) -> Text {
-  fragmented = volume.files.count(file => file.pieces.size > 1)
+  var fragmented = 0
+  for file in 0..volume.file_count() { fragmented += Int(volume.fragments_of(file) > 1) }
   "{volume.fragments().with_noun("fragment")}, "
-    + "{fragmented.with_commas()} of {volume.files.size.with_noun("file")} fragmented"
+    + "{fragmented.with_commas()} of {volume.file_count().with_noun("file")} fragmented"
 }
 
 // Lists the files that gained most.
 fn file_table(before: Volume, after: Volume) -> Text {
-  if before.files.is_empty() { return "" }
-  var order = List.filled_by(before.files.size, index => index)
-  order.sort_by_int(index => after.files[index].pieces.size - before.files[index].pieces.size)
+  if before.file_count() == 0 { return "" }
+  changes = List.filled_by(before.file_count(), file => {
+    (after.fragments_of(file) - before.fragments_of(file), file)
+  })
 
   var rows: List<List<Text>> = [["File", "Blocks", "Fragments before", "After"]]
-  for index in order.first_items(max_listed_files) {
-    file = before.files[index]
-    letter = disk_map.letter(index, is_whole: true)
+  for (_, file) in sorted.smallest(changes, max_listed_files, (a, b) => a < b) {
+    name = before.name(file)
+    letter = disk_map.letter(file, is_whole: true)
     rows.push([
-      if disk_map.is_scaled(before) { file.name } else { "{letter} {file.name}" },
-      file.size().with_commas(),
-      file.pieces.size.with_commas(),
-      after.files[index].pieces.size.with_commas(),
+      if disk_map.is_scaled(before) { name } else { "{letter} {name}" },
+      before.pieces.file_size(file).with_commas(),
+      before.fragments_of(file).with_commas(),
+      after.fragments_of(file).with_commas(),
     ])
   }
 
   var text = unicode.format_table(rows, [:left, :right, :right, :right])
-  if order.size > max_listed_files {
-    text.add("and {(order.size - max_listed_files).with_noun("more file")}\n")
+  if changes.size > max_listed_files {
+    text.add("and {(changes.size - max_listed_files).with_noun("more file")}\n")
   }
 
   text

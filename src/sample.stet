@@ -1,6 +1,6 @@
 // Makes up a scattered volume to try the defragmenter on.
 import random
-import ./span { Span, append_span }
+import ./span { Span }
 import ./volume { File, Volume }
 
 pub type Percent = Int where 0 <= it <= 100
@@ -45,12 +45,7 @@ pub fn scattered(file_count: Size, full: Fullness, pinned: Percent, seed: Int) -
   }
 
   var files = List<File>()
-  for number, spans in places {
-    var pieces = List<Span>()
-    for span in spans { append_span(edit pieces, span) }
-    files.push(File { name: "f{number + 1}", pieces })
-  }
-
+  for number, pieces in take places { files.push(File { name: "f{number + 1}", pieces }) }
   Volume(block, files, pins) catch e { panic("the stretches overlap: {e}") }
 }
 

@@ -1,3 +1,4 @@
+import ./picture { files_of, text_of }
 import ./volume
 
 test "a sample has the files and the free space that were asked for" (
@@ -7,15 +8,15 @@ test "a sample has the files and the free space that were asked for" (
   seed: Int,
 ) {
   sample = scattered(count, full, pinned, seed)
-  used = sample.files.sum(file => file.size())
-  expect sample.files.size == count
+  used = files_of(sample).sum(file => file.pieces.sum(piece => piece.size()))
+  expect sample.file_count() == count
   expect sample.block_count == used * 100 / full
-  expect "{volume.parse("{sample}")}" == "{sample}"
+  expect text_of(volume.parse(text_of(sample))) == text_of(sample)
 }
 
 test "the seed chooses the sample" {
-  expect "{scattered(9, 80, 5, seed: 1)}" == "{scattered(9, 80, 5, seed: 1)}"
-  expect "{scattered(9, 80, 5, seed: 1)}" != "{scattered(9, 80, 5, seed: 2)}"
+  expect text_of(scattered(9, 80, 5, seed: 1)) == text_of(scattered(9, 80, 5, seed: 1))
+  expect text_of(scattered(9, 80, 5, seed: 1)) != text_of(scattered(9, 80, 5, seed: 2))
 }
 
 test "a sample has pins only if they're asked for" {

@@ -11,12 +11,3 @@ pub Span is Shown {
     if @size() == 1 { "{@start}" } else { "{@start}-{@end - 1}" }
   }
 }
-
-// Adds a span to a list, or makes the last one longer if the new one carries straight on from it.
-pub fn append_span(edit spans: List<Span>, span: Span) {
-  if edit spans.last() is some(last) and last.end == span.start {
-    last.end = span.end
-  } else {
-    spans.push(span)
-  }
-}

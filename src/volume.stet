@@ -3,18 +3,40 @@
 //   blocks 32
 //   file report 0-3 20 9-11
 //   pin 20 30-31
-import printf
-import ./span { Span, append_span }
+part reading
 
-// The pieces are in reading order, and none carries straight on from the one before it.
+import parallel
+import printf
+import ./bits { Bits }
+import ./digits { put_span, short_number, span_room }
+import ./numbers { Numbers }
+import ./pieces { Pieces }
+import ./span { Span }
+
+// Text is made for this many files at a time, in parts that are shared among the cores.
+const files_per_write = 16_384
+const files_per_part = 1024
+
+// The pieces are in reading order.
 pub data File { name: Text, pieces: List<Span> }
 
 // Every span is on the disk, and no block is in two pieces. The pins are sorted, and don't touch.
 pub type Volume {
   pub readonly block_count: Size,
-  pub readonly files: List<File>,
+  pub readonly pieces: Pieces,
   pub readonly pins: List<Span>,
+  names: Frozen<Names>,
 }
+
+// The files' names, end to end.
+type Names { bytes: List<u8> = [], bounds: Numbers = Numbers.zeros(1) }
+
+fn Names.add(edit self, name: [u8]) {
+  @bytes.extend(name)
+  @bounds.push(@bytes.size)
+}
+
+fn Names.get(self, file: Int) -> [u8] { @bytes[@bounds.get(file)..@bounds.get(file + 1)] }
 
 pub type Problem =
   | not_utf8
@@ -52,104 +74,114 @@ pub Invalid is Shown {
   }
 }
 
-pub fn parse(input: [u8]) -> Volume fails Invalid {
-  var reader = Reader {}, number = 0
-  for line in input.split('\n') {
-    number += 1
-    reader.read_line(line) catch problem { fail Invalid { line: number, problem } }
-  }
-
-  block_count = reader.block_count else fail Invalid { line: none, problem: :no_block_count }
-  Volume(block_count, take reader.files, take reader.pins) catch problem {
-    fail Invalid { line: none, problem }
-  }
-}
-
 // The spans have to be on the disk.
-pub fn Volume.new(block_count: Size, take files: List<File>, take pins: List<Span>) -> Volume {
-  check_no_block_is_shared(files)
-  Volume { block_count, files, pins: merged(pins) }
-}
-
-// Writes the text that `parse` reads.
-pub Volume is Shown {
-  fn text(self) -> Text {
-    var text = "blocks {@block_count}\n"
-    for file in @files {
-      text.add("file {file.name}")
-      for piece in file.pieces { text.add(" {piece}") }
-      text.push('\n')
-    }
-
-    for pin in @pins { text.add("pin {pin}\n") }
-    text
-  }
-}
-
-pub fn File.size(self) -> Int { @pieces.sum(piece => piece.size()) }
-
-pub fn Volume.fragments(self) -> Int { @files.sum(file => file.pieces.size) }
-
-// What the lines so far have said.
-type Reader {
-  block_count: Size? = none,
-  files: List<File> = [],
-  names: Set<Text> = Set(),
-  pins: List<Span> = [],
-}
-
-fn Reader.read_line(edit self, line: [u8]) fails Problem {
-  text = line.utf8() else fail :not_utf8
-  var words = text.words()
-  keyword = words.next() else return
-  if keyword.starts_with("#") { return }
-
-  block_count = @block_count else {
-    ["blocks", digits] = text.words().list() else fail :no_block_count
-    @block_count = parse_size(digits) else fail :no_block_count
-    return
+pub fn Volume.new(block_count: Size, files: [File], take pins: List<Span>) -> Volume {
+  var names = Names {}, pieces = Pieces()
+  for file in files {
+    names.add(file.name)
+    for piece in file.pieces { pieces.add(piece) }
+    pieces.end_file()
   }
 
-  match keyword {
-    "file" => {
-      name = words.next() else fail :no_name
-      if not @names.add(name) { fail :repeated_name(name) }
-      var pieces = List<Span>()
-      for word in copy words { append_span(edit pieces, parse_span(word, block_count)) }
-      @files.push(File { name, pieces })
-    }
-    "pin" => for word in copy words { @pins.push(parse_span(word, block_count)) }
-    else => fail :unknown_line
+  volume = Volume { block_count, pieces, pins: merged(pins), names: Frozen.of(names) }
+  volume.check_no_block_is_shared()
+  volume
+}
+
+// Returns the same files in other places, which have to be on the disk.
+pub fn Volume.rearranged(self, take pieces: Pieces) -> Volume {
+  require pieces.file_count() == @file_count()
+
+  volume = Volume { block_count: @block_count, pieces, pins: @pins, names: @names }
+  volume.check_no_block_is_shared()
+  volume
+}
+
+pub fn Volume.file_count(self) -> Int { @pieces.file_count() }
+
+pub fn Volume.fragments(self) -> Int { @pieces.count() }
+
+pub fn Volume.fragments_of(self, file: Int) -> Int { @pieces.of_file(file).size() }
+
+pub fn Volume.name(self, file: Int) -> Text { @names.get(file).utf8_lossy() }
+
+// Writes the text that `parse` reads, some at a time.
+pub fn Volume.write<E>(self, add: fn([u8]) fails E) {
+  add("blocks {@block_count}\n")
+  var buffers = List.filled(files_per_write / files_per_part, Buffer {})
+  for first in 0..@file_count() by files_per_write {
+    buffers.parallel_each((part, edit buffer) => {
+      start = first + part * files_per_part
+      buffer.size = 0
+      for file in start..min(start + files_per_part, @file_count()) { buffer.add_file(self, file) }
+    })
+
+    for buffer in buffers { add(buffer.bytes[..buffer.size]) }
   }
+
+  var pins = Buffer {}
+  for pin in @pins { pins.add_pin(pin) }
+  add(pins.bytes[..pins.size])
 }
 
-fn parse_size(digits: Str) -> Size? { Size.of(try digits.parse_digits(10)) }
+// Lines of text, and room for more.
+type Buffer { bytes: List<u8> = [], size: Int = 0 }
 
-fn parse_span(word: Str, block_count: Size) -> Span fails Problem {
-  claim if succeeds { 0 <= result.start < result.end <= block_count }
-
-  (before, after) = word.cut('-')
-  first = before.parse_digits(10) else fail :bad_span(word)
-  last = (after else before).parse_digits(10) else fail :bad_span(word)
-  if last < first { fail :bad_span(word) }
-  if last >= block_count { fail :past_the_end(word) }
-  Span { start: first, end: last + 1 }
+inline fn Buffer.make_room(edit self, room: Int) {
+  if @bytes.size < @size + room { @bytes.grow_to(@size + room + @size / 4, 0) }
 }
 
-fn check_no_block_is_shared(files: [File]) fails Problem {
+inline fn Buffer.add(edit self, text: [u8]) {
+  @make_room(text.size)
+  @bytes[@size..@size + text.size].copy_from(text)
+  @size += text.size
+}
+
+inline fn Buffer.add_span(edit self, span: Span) {
+  @make_room(1 + span_room)
+  @bytes[@size] = ' '
+  @size = put_span(edit @bytes, @size + 1, span)
+}
+
+fn Buffer.add_file(edit self, volume: Volume, file: Int) {
+  @add("file ")
+  @add(volume.names.get(file))
+  numbers = volume.pieces.of_file(file)
+  for piece in numbers.start..numbers.end { @add_span(volume.pieces.blocks(piece)) }
+  @add("\n")
+}
+
+fn Buffer.add_pin(edit self, pin: Span) {
+  @add("pin")
+  @add_span(pin)
+  @add("\n")
+}
+
+fn Volume.check_no_block_is_shared(self) fails Problem {
+  // A flag for each block is quicker than sorting, unless the pieces are few for the disk's size.
+  if @block_count / 512 <= @pieces.count() and are_apart(@pieces, @block_count) { return }
+
   var owned = List<(Span, Int)>()
-  for index, file in files {
-    for piece in file.pieces { owned.push((piece, index)) }
+  for file in 0..@file_count() {
+    numbers = @pieces.of_file(file)
+    for piece in numbers.start..numbers.end { owned.push((@pieces.blocks(piece), file)) }
   }
 
   owned.sort_by_int(((piece, _)) => piece.start)
   for i in 1..owned.size {
     (earlier, first) = owned[i - 1]
     (later, second) = owned[i]
-    if later.start < earlier.end {
-      fail :shared_block(later.start, files[first].name, files[second].name)
-    }
+    if later.start < earlier.end { fail :shared_block(later.start, @name(first), @name(second)) }
   }
+}
+
+fn are_apart(pieces: Pieces, block_count: Int) -> Bool {
+  var used = Bits(block_count)
+  for piece in 0..pieces.count() {
+    if not used.add_span(pieces.blocks(piece)) { return false }
+  }
+
+  true
 }
 
 // Returns the same blocks as sorted spans that don't touch.

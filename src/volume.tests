@@ -1,7 +1,12 @@
+import random
+import ./picture { files_of, text_of }
+import ./plain_volume { plain_rewritten }
+import ./varied { varied_volume }
+
 test "a volume with every kind of line" {
   volume = parse("# A sample.\nblocks 32\r\n\nfile report 0-3 20 9-11\n  file empty\npin 30-31 20")
   expect volume.block_count == 32 and volume.fragments() == 3
-  expect volume.files.map(file => "{file.name} {file.pieces}")
+  expect files_of(volume).map(file => "{file.name} {file.pieces}")
     == ["report [0-3, 20, 9-11]", "empty []"]
   expect "{volume.pins}" == "[20, 30-31]"
 }
@@ -18,7 +23,7 @@ test "pins may overlap" {
 
 test "a volume is written as it's read" {
   text = "blocks 32\nfile report 0-3 20 9-11\nfile empty\npin 20\npin 30-31\n"
-  expect "{parse(text)}" == text
+  expect text_of(parse(text)) == text
 }
 
 fn message(input: [u8]) -> Text {
@@ -47,4 +52,39 @@ test "each mistake is named" {
   expect message("blocks 9\nfile a 7-9") == "line 2: 7-9 goes past the end of the disk"
   expect message("blocks 9\nfile a 0-8\nfile b 4") == "block 4 is in a and again in b"
   expect message("blocks 9\nfile a 4 4") == "block 4 is in a and again in a"
+}
+
+fn rewritten(input: [u8], section_size: Size) -> Text {
+  text_of(parse(input, section_size) catch e { return "{e}" })
+}
+
+const insertions: List<Text> = [
+  " ", "\t", "\r", "\n", "-", "#", "0", "7", "00000000", "é", "\nfile f0 ", "\npin ", "\nfile",
+  " 1 ",
+]
+
+test "a damaged volume is read as the plain reader reads it" (seed: u32, section_size: u8) {
+  var input = varied_volume(seed).into_bytes(), rng = random.new(seed)
+  for _ in 0..4 {
+    expect rewritten(input, section_size) == plain_rewritten(input)
+    at = rng.below(input.size)
+    match rng.below(8) {
+      0 => input[at] = u8(rng.below(256))
+      1 => input.remove(at)
+      else => input.replace_range(at, at, copy insertions[rng.below(insertions.size)].bytes)
+    }
+  }
+}
+
+test "a huge disk is read and written like any other" {
+  size = each(99_999_999, 100_000_009, 1 << 32, (1 << 32) + 9, 1 << 56)
+  second = each("1-3", "{size - 20}-{size - 9}", "0-{size - 1}")
+  text = "blocks {size}\nfile a {size - 9}-{size - 1} 0\nfile b {second}\npin 5-{size - 2}\n"
+  expect rewritten(text, 1) == plain_rewritten(text)
+}
+
+test "a volume of more files than are written at once" {
+  var text = "blocks 40000\n"
+  for file in 0..files_per_write + 9 { text.add("file f{file} {2 * file + 1} {2 * file}\n") }
+  expect rewritten(text, 1 << 16) == text
 }

@@ -1,0 +1,38 @@
+// A flag for each number in a range, which can be set and tested a span at a time.
+import ./span { Span }
+
+pub type Bits { words: List<u64> }
+
+// Returns flags that are all clear, for the numbers from 0 to `largest`.
+pub fn Bits.new(largest: Int) -> Bits { Bits { words: List.filled((largest >> 6) + 1, u64(0)) } }
+
+// Returns a word with just the bit that stands for `n`.
+pub inline fn bit(n: Int) -> u64 { u64(1) << (n & 63) }
+
+// Passes on the index of each word that a span has bits in, and those bits. It can't be empty.
+pub inline fn each_word(span: Span, visit: fn(Int, u64)) {
+  last = (span.end - 1) >> 6
+  var index = span.start >> 6, mask = u64.max_value() <<% (span.start & 63)
+  while index < last {
+    visit(index, mask)
+    index += 1
+    mask = u64.max_value()
+  }
+
+  visit(last, mask & (u64.max_value() >> (~(span.end - 1) & 63)))
+}
+
+pub inline fn Bits.has(self, n: Int) -> Bool { @words[n >> 6] & bit(n) != 0 }
+
+pub inline fn Bits.add(edit self, n: Int) { @words[n >> 6] |= bit(n) }
+
+// Sets a span's flags, and returns whether they were all clear.
+pub inline fn Bits.add_span(edit self, span: Span) -> Bool {
+  var shared: u64 = 0
+  each_word(span, (index, mask) => {
+    shared |= @words[index] & mask
+    @words[index] |= mask
+  })
+
+  shared == 0
+}

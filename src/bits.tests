@@ -1,0 +1,9 @@
+test "bits agree with a plain list" (spans: List<(u8, u8)>) {
+  var bits = Bits(511), model = [false; 512]
+  for (start, extra) in spans {
+    span = Span { start, end: Int(start) + Int(extra) + 1 }
+    expect bits.add_span(span) == not model[span.start..span.end].has(true)
+    model[span.start..span.end].fill(true)
+    expect List.filled_by(512, n => bits.has(n)) == model.list()
+  }
+}
