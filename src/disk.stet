@@ -7,8 +7,13 @@ import ./pieces { Pieces }
 import ./span { Span }
 import ./volume { Volume }
 
-// Copies a slot's data to a free block, and frees the block that it was in.
-pub data Move { slot: Int, from: Int, to: Int }
+// Moves `size` slots in rising order. Each one's data is copied to a free block, and the block that
+// it was in is freed.
+pub data Move { slot: Int, from: Int, to: Int, size: Int }
+
+pub inline fn Move.is_continued_by(self, next: Move) -> Bool {
+  (next.from == @from + @size) & (next.to == @to + @size)
+}
 
 type State = free | used | pinned
 
@@ -108,11 +113,15 @@ fn Disk.add_slot(edit self, block: Int, starts_file: Bool) {
 // Carries out a group of moves, in order.
 pub fn Disk.run(edit self, group: [Move]) {
   claim reads_the_same(old self, self) and keeps_pins(old self, self)
-  claim @copies == old @copies + group.size and @budget == old @budget
+  claim @copies == old @copies + group.sum(move => max(move.size, 0)) and @budget == old @budget
   claim @fragments < old @fragments
 
   fragments_before = @fragments
-  for move in group { @move_block(move.slot, move.from, move.to) }
+  for move in group {
+    for offset in 0..move.size {
+      @move_block(move.slot + offset, move.from + offset, move.to + offset)
+    }
+  }
 
   if @fragments >= fragments_before { panic("a group of moves has to lower the fragments") }
 }

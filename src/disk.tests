@@ -7,7 +7,7 @@ import ./volume
 // The slots 0 to 2 are a's, 3 is b's, and 4 and 5 are c's. The blocks 4, 5 and 7 to 9 are free.
 const small = "blocks 12\nfile a 0-1 3\nfile b 2\nfile c 6 10\npin 10-11\n"
 
-fn move(slot: Int, from: Int, to: Int) -> Move { Move { slot, from, to } }
+fn move(slot: Int, from: Int, to: Int) -> Move { Move { slot, from, to, size: 1 } }
 
 test "a group moves the data, and is counted" {
   before = volume.parse(small)

@@ -3,7 +3,7 @@ import ./disk { Move }
 import ./holes { Holes }
 import ./landing { area_of, shifts_of }
 import ./layout { Layout, Piece, Shift }
-import ./schedule { schedule }
+import ./schedule { Scheduler }
 import ./span { Span }
 
 // Returns the moves that join the run at a landing's `start`, and records them in the layout and
@@ -19,8 +19,13 @@ pub fn join(
   var trial = Trial {}
   if trial.arrange(layout, edit holes, run, start) is some(shifts) {
     spare = holes.largest() else panic("a join frees as many blocks as it takes")
-    moves = schedule(shifts, spare.start)
-    if moves.size <= budget {
+    whole = shifts.map(shift => {
+      Move { slot: shift.piece.slot, from: shift.piece.start, to: shift.to, size: shift.piece.size }
+    })
+
+    var scheduler = Scheduler(), moves = List<Move>()
+    if whole.sum(shift => shift.size) + scheduler.count_rings(whole) <= budget {
+      scheduler.schedule(whole, spare.start, edit moves)
       layout.apply(shifts)
       return moves
     }

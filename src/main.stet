@@ -2,6 +2,7 @@
 import cli
 import io
 import system
+import ./buffer { Buffer }
 import ./disk { Disk }
 import ./move_list
 import ./planner { plan }
@@ -43,7 +44,7 @@ fn run(input: Path?, budget: Size, out: Path?, moves: Path?) {
   check_apart(moves, out)
   before = volume.parse(io.reader_or_stdin(input).read_all())
 
-  var disk = Disk(before, budget), groups = 0, listed = ""
+  var disk = Disk(before, budget), groups = 0, listed = Buffer()
   plan(before, budget, group => {
     disk.run(group)
     groups += 1
@@ -53,7 +54,7 @@ fn run(input: Path?, budget: Size, out: Path?, moves: Path?) {
   // The volume is saved last, so that a run that fails can be repeated even if it's saving in
   // place.
   after = disk.volume(before)
-  if moves is some(path) { io.save_or_print(path, add => add(listed)) }
+  if moves is some(path) { io.save_or_print(path, add => add(listed.bytes())) }
   check_apart(moves, out)  // Two names of a new file can only be matched once it exists.
   if out is some(path) {
     io.save_or_print(path, add => after.write(bytes => add(bytes)))

@@ -5,6 +5,8 @@
 //   !    a pinned block that no file has
 //   .    a free block
 import random
+import ./disk { Move }
+import ./plain_planner { BlockMove }
 import ./volume { File, Volume }
 
 pub fn volume_of(picture: Str) -> Volume {
@@ -81,4 +83,10 @@ pub fn text_of(written: Volume) -> Text {
   var bytes = List<u8>()
   written.write(more => bytes.extend(more))
   bytes.utf8_lossy()
+}
+
+pub fn block_moves(moves: [Move]) -> List<BlockMove> {
+  moves.flat_map(move => List.filled_by(move.size, offset => {
+    BlockMove { slot: move.slot + offset, from: move.from + offset, to: move.to + offset }
+  }))
 }

@@ -103,7 +103,7 @@ fn Planner.take_up(edit self, offer: Offer) -> List<Move>? {
     }
 
     if join(edit @layout, edit @holes, run, landing.start, @budget) is some(moves) {
-      @budget -= moves.size
+      @budget -= moves.sum(move => move.size)
       return moves
     }
   }

@@ -1,5 +1,5 @@
 import ./disk { Disk }
-import ./picture { files_of, picture_of, random_picture, volume_of }
+import ./picture { block_moves, files_of, picture_of, random_picture, volume_of }
 import ./plain_planner { BlockMove, plain_plan }
 import ./sample
 import ./varied { varied_volume }
@@ -104,7 +104,7 @@ fn check_rules(volume: Volume, budget: Size) {
   var model = model_of(volume), disk = Disk(volume, budget), copies = 0
   plan(volume, budget, group => {
     fragments_before = model.fragments()
-    for move in group {
+    for move in block_moves(group) {
       expect model.cells[move.from] == model.slots[move.slot] and model.cells[move.to] is none
       expect not model.pinned[move.from] and not model.pinned[move.to]
       model.cells.swap(move.from, move.to)
@@ -156,9 +156,7 @@ test "every rule holds for every arrangement of a tiny disk" {
 
 fn check_against_plain(volume: Volume, budget: Size) {
   var groups = List<List<BlockMove>>()
-  plan(volume, budget, group => {
-    groups.push(group.map(move => BlockMove { slot: move.slot, from: move.from, to: move.to }))
-  })
+  plan(volume, budget, group => groups.push(block_moves(group)))
 
   files = files_of(volume).map(file => file.pieces)
   expect groups == plain_plan(volume.block_count, files, volume.pins, budget)

@@ -1,66 +1,127 @@
-// Turns shifts of whole pieces into moves of single blocks, in an order in which each move goes to
-// a block that's free at that moment.
+// Turns shifts of whole pieces into moves, in an order in which each block goes to one that's free
+// at that moment.
 //
 // A block may have to wait for the one that's in its place, and that one for another. Such a chain
 // is moved from its far end. If it closes into a ring, one block steps aside to a spare block and
 // comes back last, which costs one copy more.
 import ./disk { Move }
-import ./layout { Shift }
 
-// The targets mustn't overlap, and each block of theirs has to be free or in a shifted piece.
-// `spare` is a block that's free once all the shifts are done.
-pub fn schedule(shifts: [Shift], spare: Int) -> List<Move> {
-  var waiting = Waiting(shifts)
-  var moves = List<Move>(), ring_moves = List<Move>(), chain = List<Move>()
+// A shift has the same parts as a move, but a join's shifts all happen at once. Their targets
+// mustn't overlap, and each block of theirs has to be free or in a shifted piece.
+pub type Shift = Move
+
+// Only has scratch space. The shifted blocks are numbered here in the order of their shifts.
+pub type Scheduler {
+  sources: List<Source> = [],
+  path_starts: List<Int> = [],
+  path_ends: List<Int> = [],
+  waiting: List<Waiting> = [],
+  chain: List<Move> = [],
+  ring_moves: List<Move> = [],
+}
+
+// The blocks that a shift empties, and the number of the first.
+type Source { start: Int, end: Int, first: Int }
+
+// A block's shift, or else `taken`, and the block that's in its place, or else `nothing`.
+type Waiting { shift: Int, offset: Int, next: Int }
+
+const taken = -1
+const nothing = -1
+
+pub fn Scheduler.new() -> Scheduler { Scheduler {} }
+
+// Passes on each stretch of blocks that has to wait for another: the numbers of both, and its size.
+inline fn each_wait(shifts: [Shift], edit sources: List<Source>, visit: fn(Int, Int, Int)) {
+  sources.clear()
+  var first = 0
   for shift in shifts {
-    for first_block in shift.piece.start..shift.piece.start + shift.piece.size {
-      var block = first_block
-      while waiting.take_move_from(block) is some(move) {
-        chain.push(move)
-        block = move.to
-      }
+    sources.push(Source { start: shift.from, end: shift.from + shift.size, first })
+    first += shift.size
+  }
 
-      if block == first_block and chain.first() is some(first) {
-        ring_moves.push(Move { ..first, to: spare })
-        for move in reverse chain[1..] { ring_moves.push(move) }
-        ring_moves.push(Move { ..first, from: spare })
-      } else {
-        for move in reverse chain { moves.push(move) }
-      }
+  sources.sort_by_int(source => source.start)
+  first = 0
+  for shift in shifts {
+    for source in sources[sources.partition_point(earlier => earlier.end <= shift.to)..] {
+      if source.start >= shift.to + shift.size { break }
+      start = max(source.start, shift.to)
+      end = min(source.end, shift.to + shift.size)
+      visit(first + start - shift.to, source.first + start - source.start, end - start)
+    }
 
-      chain.clear()
+    first += shift.size
+  }
+}
+
+// Each wait links the end of one path to the start of another, or else closes a ring. That has no
+// branches, and is much quicker than following the chains.
+pub fn Scheduler.count_rings(edit self, shifts: [Shift]) -> Int {
+  block_count = shifts.sum(shift => shift.size)
+  @path_starts.grow_to(block_count, 0)
+  @path_ends.grow_to(block_count, 0)
+  edit starts = @path_starts[..block_count]
+  edit ends = @path_ends[..block_count]
+  for block in 0..block_count { (starts[block], ends[block]) = (block, block) }
+
+  var rings = 0
+  each_wait(shifts, edit @sources, (waiter, holder, size) => {
+    for offset in 0..size {
+      (start, end) = (starts[waiter + offset], ends[holder + offset])
+      rings += Int(start == holder + offset)
+      ends[start] = end
+      starts[end] = start
+    }
+  })
+
+  rings
+}
+
+// Adds the moves to `moves`. `spare` is a block that's free once all the shifts are done.
+pub fn Scheduler.schedule(edit self, shifts: [Shift], spare: Int, edit moves: List<Move>) {
+  @waiting.clear()
+  for index, shift in shifts {
+    for offset in 0..shift.size {
+      @waiting.push(Waiting { shift: index, offset, next: nothing })
     }
   }
 
-  // The rings go last, since the spare block may not be free until every chain has moved.
-  moves.append(ring_moves)
-  moves
-}
+  each_wait(shifts, edit @sources, (waiter, holder, size) => {
+    for offset in 0..size { @waiting[waiter + offset].next = holder + offset }
+  })
 
-// The blocks that haven't been given a move yet.
-type Waiting {
-  shifts: List<Shift>,     // in the order of their pieces on the disk
-  first_flags: List<Int>,  // where each shift's blocks begin in `is_taken`
-  is_taken: List<Bool>,
-}
+  for first_block in 0..@waiting.size {
+    var block = first_block
+    while block != nothing and @waiting[block].shift != taken {
+      Waiting { shift: index, offset, next } = @waiting[block]
+      Shift { slot, from, to, .. } = shifts[index]
+      @chain.push(Move { slot: slot + offset, from: from + offset, to: to + offset, size: 1 })
+      @waiting[block].shift = taken
+      block = next
+    }
 
-fn Waiting.new(unsorted: [Shift]) -> Waiting {
-  shifts = unsorted.sorted_by(shift => shift.piece.start)
-  var first_flags = List<Int>(), block_count = 0
-  for shift in shifts {
-    first_flags.push(block_count)
-    block_count += shift.piece.size
+    if block == first_block and @chain.first() is some(first) {
+      @ring_moves.push(Move { ..first, to: spare })
+      for move in reverse @chain[1..] { @ring_moves.push(move) }
+      @ring_moves.push(Move { ..first, from: spare })
+    } else {
+      for move in reverse @chain { add_move(edit moves, move) }
+    }
+
+    @chain.clear()
   }
 
-  Waiting { shifts, first_flags, is_taken: List.filled(block_count, false) }
+  // The rings go last, since the spare block may not be free until every chain has moved.
+  moves.extend(@ring_moves)
+  @ring_moves.clear()
 }
 
-// Returns the move that empties `block`, unless there's none or it has been taken already.
-fn Waiting.take_move_from(edit self, block: Int) -> Move? {
-  index = @shifts.partition_point(shift => shift.piece.start <= block) - 1
-  shift = try @shifts.get(index)
-  offset = block - shift.piece.start
-  if offset >= shift.piece.size { return none }
-  if replace(edit @is_taken[@first_flags[index] + offset], true) { return none }
-  Move { slot: shift.piece.slot + offset, from: block, to: shift.to + offset }
+inline fn add_move(edit moves: List<Move>, move: Move) {
+  if edit moves.last() is some(last)
+      and last.is_continued_by(move)
+      and last.slot + last.size == move.slot {
+    last.size += move.size
+  } else {
+    moves.push(move)
+  }
 }

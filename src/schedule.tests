@@ -1,13 +1,22 @@
 import random
-import ./layout { Piece }
+import ./picture { block_moves }
+import ./plain_planner { BlockMove }
 
 // The piece's slots have the same numbers as the blocks that it starts in.
 fn shift_of(start: Int, size: Int, to: Int) -> Shift {
-  Shift { piece: Piece { slot: start, start, size }, to }
+  Shift { slot: start, from: start, to, size }
+}
+
+fn scheduled(shifts: [Shift], spare: Int) -> List<BlockMove> {
+  var scheduler = Scheduler(), moves = List<Move>()
+  scheduler.schedule(shifts, spare, edit moves)
+  expect moves.sum(move => move.size)
+    == shifts.sum(shift => shift.size) + scheduler.count_rings(shifts)
+  block_moves(moves)
 }
 
 fn steps(shifts: [Shift], spare: Int) -> Text {
-  schedule(shifts, spare).map(move => "{move.slot}>{move.to}").join(" ")
+  scheduled(shifts, spare).map(move => "{move.slot}>{move.to}").join(" ")
 }
 
 test "a piece slides over its own blocks, in either direction" {
@@ -23,23 +32,23 @@ test "a swap goes through the spare block, once that's free" {
 // The pieces fill the disk but for its first block, and are put in another order with the free
 // block at the end.
 test "any rearrangement works with one free block" (sizes: List<u8>, seed: u16) {
-  var pieces = List<Piece>(), block_count = 1
+  var pieces = List<Shift>(), block_count = 1
   for drawn in sizes {
-    pieces.push(Piece { slot: block_count, start: block_count, size: Int(drawn) % 4 + 1 })
+    pieces.push(shift_of(block_count, Int(drawn) % 4 + 1, to: 0))
     block_count += Int(drawn) % 4 + 1
   }
 
   var rng = random.new(seed), shifts = List<Shift>(), expected = List<Int?>()
   rng.shuffle(edit pieces)
   for piece in pieces {
-    if piece.start != expected.size { shifts.push(Shift { piece, to: expected.size }) }
+    if piece.from != expected.size { shifts.push(Shift { ..piece, to: expected.size }) }
     for offset in 0..piece.size { expected.push(piece.slot + offset) }
   }
 
   expected.push(none)
   var slots: List<Int?> = List.filled_by(block_count, block => block)
   slots[0] = none
-  moves = schedule(shifts, spare: block_count - 1)
+  moves = scheduled(shifts, spare: block_count - 1)
   for move in moves {
     expect slots[move.from] == move.slot and slots[move.to] is none
     slots.swap(move.from, move.to)
@@ -48,5 +57,5 @@ test "any rearrangement works with one free block" (sizes: List<u8>, seed: u16) 
   expect slots == expected
 
   // A ring has at least two blocks, and costs one copy more.
-  expect 2 * moves.size <= 3 * shifts.sum(shift => shift.piece.size)
+  expect 2 * moves.size <= 3 * shifts.sum(shift => shift.size)
 }

@@ -8,7 +8,8 @@ part reading
 import parallel
 import printf
 import ./bits { Bits }
-import ./digits { put_span, short_number, span_room }
+import ./buffer { Buffer }
+import ./digits { short_number }
 import ./numbers { Numbers }
 import ./pieces { Pieces }
 import ./span { Span }
@@ -108,53 +109,37 @@ pub fn Volume.name(self, file: Int) -> Text { @names.get(file).utf8_lossy() }
 // Writes the text that `parse` reads, some at a time.
 pub fn Volume.write<E>(self, add: fn([u8]) fails E) {
   add("blocks {@block_count}\n")
-  var buffers = List.filled(files_per_write / files_per_part, Buffer {})
+  var buffers = List.filled(files_per_write / files_per_part, Buffer())
   for first in 0..@file_count() by files_per_write {
     buffers.parallel_each((part, edit buffer) => {
       start = first + part * files_per_part
-      buffer.size = 0
-      for file in start..min(start + files_per_part, @file_count()) { buffer.add_file(self, file) }
+      buffer.clear()
+      for file in start..min(start + files_per_part, @file_count()) { @add_line(edit buffer, file) }
     })
 
-    for buffer in buffers { add(buffer.bytes[..buffer.size]) }
+    for buffer in buffers { add(buffer.bytes()) }
   }
 
-  var pins = Buffer {}
-  for pin in @pins { pins.add_pin(pin) }
-  add(pins.bytes[..pins.size])
+  var pins = Buffer()
+  for pin in @pins {
+    pins.add_word("pin ")
+    pins.add_span(pin)
+    pins.add_word("\n")
+  }
+
+  add(pins.bytes())
 }
 
-// Lines of text, and room for more.
-type Buffer { bytes: List<u8> = [], size: Int = 0 }
+fn Volume.add_line(self, edit text: Buffer, file: Int) {
+  text.add_word("file ")
+  text.add_word(@names.get(file))
+  numbers = @pieces.of_file(file)
+  for piece in numbers.start..numbers.end {
+    text.add_word(" ")
+    text.add_span(@pieces.blocks(piece))
+  }
 
-inline fn Buffer.make_room(edit self, room: Int) {
-  if @bytes.size < @size + room { @bytes.grow_to(@size + room + @size / 4, 0) }
-}
-
-inline fn Buffer.add(edit self, text: [u8]) {
-  @make_room(text.size)
-  @bytes[@size..@size + text.size].copy_from(text)
-  @size += text.size
-}
-
-inline fn Buffer.add_span(edit self, span: Span) {
-  @make_room(1 + span_room)
-  @bytes[@size] = ' '
-  @size = put_span(edit @bytes, @size + 1, span)
-}
-
-fn Buffer.add_file(edit self, volume: Volume, file: Int) {
-  @add("file ")
-  @add(volume.names.get(file))
-  numbers = volume.pieces.of_file(file)
-  for piece in numbers.start..numbers.end { @add_span(volume.pieces.blocks(piece)) }
-  @add("\n")
-}
-
-fn Buffer.add_pin(edit self, pin: Span) {
-  @add("pin")
-  @add_span(pin)
-  @add("\n")
+  text.add_word("\n")
 }
 
 fn Volume.check_no_block_is_shared(self) fails Problem {
