@@ -71,6 +71,12 @@ pub inline fn BlockMap.is_free(self, block: Int) -> Bool {
   @cells[cell_of(block)].used() & bit(block) == 0
 }
 
+pub inline fn BlockMap.has_used(self, span: Span) -> Bool {
+  var used: u64 = 0
+  each_word(span, (word, mask) => { used |= @cells[word + 1].used() & mask })
+  used != 0
+}
+
 // Returns the first used block from this one on.
 pub inline fn BlockMap.hole_end(self, block: Int) -> Int {
   ahead = @cells[cell_of(block)].used() >> (block & 63)
@@ -140,6 +146,11 @@ pub inline fn BlockMap.make_piece(edit self, span: Span) {
 // Makes the movable piece that begins at `block` part of the one before it.
 pub inline fn BlockMap.merge_at(edit self, block: Int) {
   @cells[cell_of(block)].marked &= ~bit(block)
+}
+
+// If `is_wanted`, makes a free block seem stuck to `window` and `is_free`, or else free again.
+pub inline fn BlockMap.toggle_hidden(edit self, block: Int, is_wanted: Bool) {
+  @cells[cell_of(block)].marked ^= u64(Int(is_wanted)) << (block & 63)
 }
 
 // Takes free blocks, which are stuck until they're made a piece.

@@ -1,104 +1,104 @@
-// The free space, as holes that can be found by place or by size. No two holes touch.
+// Finds a hole by its size. Of several that have the same size, it chooses the one added last.
+//
+// Each size has a stack of the starts of its holes. The block map says which holes there really
+// are, so one that has gone needn't be removed. It's dropped when it comes to the top, or when its
+// stack has grown enough to be swept.
+import hint
+import ./block_map { BlockMap }
 import ./marks { Marks }
 import ./span { Span }
 
+// The stacks of sizes below this are in a list, and the others are in a map.
+const listed_sizes = 256
+
 pub type Holes {
-  starts: Marks,
-  ends: Marks,
-  sizes: Marks,  // the sizes that some hole has
-
-  // For each size, a stack of the starts of its holes. A hole that has gone stays in its stack
-  // until it comes to the top, which saves searching for it. The top of a stack is always a real
-  // hole.
-  stacks: Map<Int, List<Int>>,
+  pub readonly largest: Span = Span { start: 0, end: 0 },  // as of the last `find_largest`
+  sizes: Marks,                                            // those whose stacks aren't empty
+  small: List<Stack> = List.filled(listed_sizes, Stack {}),
+  large: Map<Int, Stack> = Map(),
 }
 
-// Returns the holes of a disk that's full.
-pub fn Holes.new(block_count: Int) -> Holes {
-  Holes {
-    starts: Marks(block_count),
-    ends: Marks(block_count),
-    sizes: Marks(block_count),
-    stacks: Map(),
-  }
-}
+type Stack { starts: List<Int> = [], sweep_at: Int = 0 }
 
-// Returns the first hole that has `block` or lies beyond it.
-pub fn Holes.first_from(self, block: Int) -> Span? {
-  end = try @ends.at_least(block + 1)
-  Span { start: @start_of_hole(end), end }
-}
-
-pub fn Holes.free_in(self, area: Span) -> Int {
-  var free = 0, block = area.start
-  while block < area.end and @first_from(block) is some(hole) and hole.start < area.end {
-    free += min(hole.end, area.end) - max(hole.start, area.start)
+// Adds the map's holes, in their order on the disk.
+pub fn Holes.new(edit map: BlockMap) -> Holes {
+  var holes = Holes { sizes: Marks(map.block_count) }, block = 0
+  while map.hole_from(block) is some(hole) {
+    holes.stack(hole.size()).starts.push(hole.start)
+    holes.sizes.add(hole.size())
     block = hole.end
   }
 
-  free
+  for edit stack in holes.small { stack.postpone_sweep() }
+  holes.find_largest(map)
+  holes
+}
+
+// Has to be called whenever a hole appears, even if it has been there before.
+pub inline fn Holes.add(edit self, edit map: BlockMap, hole: Span) {
+  @sizes.add(hole.size())
+  edit stack = @stack(hole.size())
+  stack.starts.push(hole.start)
+  if stack.starts.size > stack.sweep_at { stack.sweep(edit map, hole.size()) }
 }
 
 // Returns the smallest hole of at least `size` blocks.
-pub fn Holes.best_fit(self, size: Int) -> Span? {
-  @sizes.at_least(size).map(found => @hole_of_size(found))
-}
-
-pub fn Holes.largest(self) -> Span? { @sizes.last().map(size => @hole_of_size(size)) }
-
-// Frees blocks that are in use.
-pub fn Holes.release(edit self, span: Span) {
-  var hole = span
-  if @ends.has(span.start) {
-    hole.start = @start_of_hole(span.start)
-    @remove(Span { start: hole.start, end: span.start })
+pub inline fn Holes.best_fit(edit self, map: BlockMap, size: Int) -> Span? {
+  while @sizes.at_least(size) is some(found) {
+    if @newest(map, found) is some(hole) { return hole }
   }
 
-  if @starts.has(span.end) {
-    hole.end = @ends.at_least(span.end + 1) else panic("a hole has an end")
-    @remove(Span { start: span.end, end: hole.end })
+  none
+}
+
+// Brings `largest` up to date. It's empty if there's no hole.
+pub fn Holes.find_largest(edit self, map: BlockMap) {
+  @largest = Span { start: 0, end: 0 }
+  while @sizes.last() is some(size) {
+    @largest = @newest(map, size) else continue
+    return
+  }
+}
+
+inline fn Holes.stack(edit self, size: Int) -> edit Stack {
+  if size < listed_sizes { @small[size] } else { @large.get_or_insert(size, Stack {}) }
+}
+
+fn Holes.newest(edit self, map: BlockMap, size: Int) -> Span? {
+  edit starts = @stack(size).starts
+  while starts.last() is some(start) {
+    if is_hole(map, start, size) { return Span { start, end: start + size } }
+    starts.pop()
   }
 
-  @add(hole)
+  @sizes.remove(size)
+  if size >= listed_sizes { _ = @large.swap_remove(size) }
+  none
 }
 
-// Takes blocks that are free.
-pub fn Holes.occupy(edit self, span: Span) {
-  hole = @first_from(span.start) else panic("only free blocks are occupied")
-  if span.start < hole.start or span.end > hole.end { panic("only free blocks are occupied") }
-
-  @remove(hole)
-  if hole.start < span.start { @add(Span { start: hole.start, end: span.start }) }
-  if span.end < hole.end { @add(Span { start: span.end, end: hole.end }) }
-}
-
-fn Holes.start_of_hole(self, end: Int) -> Int {
-  @starts.at_most(end - 1) else panic("a hole has a start")
-}
-
-fn Holes.add(edit self, hole: Span) {
-  @starts.add(hole.start)
-  @ends.add(hole.end)
-  @sizes.add(hole.size())
-  @stacks.get_or_insert(hole.size(), []).push(hole.start)
-}
-
-fn Holes.remove(edit self, hole: Span) {
-  @starts.remove(hole.start)
-  @ends.remove(hole.end)
-  edit stack = @stacks.get(hole.size()) else panic("a hole is in its stack")
-  if stack.last() != hole.start { return }
-
-  _ = stack.pop()
-  while stack.last() is some(start) {
-    if @starts.has(start) and @ends.at_least(start + 1) == start + hole.size() { return }
-    _ = stack.pop()
+inline fn is_hole(map: BlockMap, start: Int, size: Int) -> Bool {
+  if size > 62 {
+    return not map.is_free(start - 1) and map.hole_end(start) == start + size
   }
 
-  @sizes.remove(hole.size())
+  map.window(start - 1).used() <<% (62 - size) == (1 << 63) | (u64(1) << (62 - size))
 }
 
-fn Holes.hole_of_size(self, size: Int) -> Span {
-  start = @stacks.get(size)?.last() else panic("a marked size has a hole")
-  Span { start, end: start + size }
+fn Stack.postpone_sweep(edit self) { @sweep_at = 2 * @starts.size + 64 }
+
+// Keeps just the newest entry for each hole that's still there.
+fn Stack.sweep(edit self, edit map: BlockMap, size: Int) {
+  hint.no_inline()
+  var kept = @starts.size
+  for index in reverse 0..@starts.size {
+    start = @starts[index]
+    is_kept = is_hole(map, start, size)
+    @starts[kept - 1] = start
+    kept -= Int(is_kept)
+    map.toggle_hidden(start, is_kept)
+  }
+
+  @starts.remove_range(0, kept)
+  for start in @starts { map.toggle_hidden(start, true) }
+  @postpone_sweep()
 }

@@ -15,23 +15,30 @@ fn free_runs(is_free: [Bool]) -> List<Span> {
 
 // Each step frees or takes a run of blocks that are all in the other state.
 test "holes agree with a flag for each block" (steps: List<(Block, Block)>) {
-  var holes = Holes(disk_size), is_free = [false; disk_size]
+  var map = BlockMap(disk_size, (edit full) => full.make_stuck(Span { start: 0, end: disk_size }))
+  var holes = Holes(edit map), is_free = [false; disk_size], by_age = List<Span>()
   for (start, extra) in steps {
     was_free = is_free[start]
     var span = Span { start, end: start + 1 }
     while span.size() <= extra and is_free.get(span.end) == was_free { span.end += 1 }
-    if was_free { holes.occupy(span) } else { holes.release(span) }
+    if was_free { map.occupy(span) } else { map.release(span) }
+    map.keep()
     is_free[span.start..span.end].fill(not was_free)
 
+    // Each new hole is added many times over, so that its stack gets swept.
     runs = free_runs(is_free)
-    expect holes.largest().map(hole => hole.size()) == runs.map(run => run.size()).max()
-    if holes.largest() is some(hole) { expect runs.has(hole) }
-    expect holes.free_in(Span { start: 3, end: 12 }) == is_free[3..12].count(free => free)
+    by_age.retain(hole => runs.has(hole))
+    for run in runs.filter(run => not by_age.has(run)) {
+      for _ in 0..30 { holes.add(edit map, run) }
+      by_age.insert(0, run)
+    }
+
+    holes.find_largest(map)
+    expect holes.largest == (by_age.min_by(hole => -hole.size()) else Span { start: 0, end: 0 })
     for n in 0..=disk_size {
-      expect holes.first_from(n) == runs.first_where(run => run.end > n)
-      fit = holes.best_fit(n + 1)
-      expect fit?.size() == runs.map(run => run.size()).filter(size => size > n).min()
-      if fit is some(hole) { expect runs.has(hole) }
+      expect map.hole_from(n) == runs.first_where(run => run.end > n)
+      expect holes.best_fit(map, n + 1)
+        == by_age.filter(hole => hole.size() > n).min_by(hole => hole.size())
     }
   }
 }

@@ -1,31 +1,38 @@
 import ./disk { Disk }
-import ./landing { landings }
+import ./landing { Search, each_landing, find_hardest }
 import ./picture { picture_of, volume_of }
 
 // Joins the file a at the cheapest landing that works, and returns the copies and the new picture.
 fn joined(picture: Str, budget: Size = 99) -> Text? {
   volume = volume_of(picture)
-  var layout = Layout(volume), disk = Disk(volume, budget)
-  var holes = layout.free_space(volume.pins)
-  run = layout.pieces(layout.files[0])
-  for landing in landings(layout, holes, run, budget) {
-    if join(edit layout, edit holes, run, landing.start, budget) is some(moves) {
-      disk.run(moves)
+  var layout = Layout(volume), disk = Disk(volume, budget), run = List<Piece>()
+  layout.list_pieces(volume.pieces.of_file(0), edit run)
+
+  var landings = List<Landing>(), joiner = Joiner(), groups = Groups()
+  search = Search { hardest: find_hardest(run), is_scattered: false, max_cost: budget }
+  fit = layout.holes.best_fit(layout.map, size_of(run))?.start else 0
+  each_landing(layout, run, search, fit, landing => {
+    landings.push(landing)
+    budget
+  })
+
+  landings.sort_with((a, b) => a.is_before(b))
+  for landing in landings {
+    if joiner.join(edit layout, run, landing, budget, edit groups) is some(copies) {
+      groups.each(moves => disk.run(moves))
       after = disk.volume(volume)
-      expect hole_list(holes) == hole_list(Layout(after).free_space(after.pins))
-      return "{disk.copies}: {picture_of(after)}"
+      expect copies == disk.copies and states(layout) == states(Layout(after))
+      return "{copies}: {picture_of(after)}"
     }
 
-    expect hole_list(holes) == hole_list(layout.free_space(volume.pins))
+    expect states(layout) == states(Layout(volume))
   }
 
   none
 }
 
-fn hole_list(holes: Holes) -> List<Span> {
-  var found = List<Span>()
-  while holes.first_from(found.last()?.end else 0) is some(hole) { found.push(hole) }
-  found
+fn states(layout: Layout) -> (u64, u64) {
+  (layout.map.window(0).movable, layout.map.window(0).marked)
 }
 
 test "the largest piece stays, if there's room around it" {

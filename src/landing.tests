@@ -34,11 +34,11 @@ fn is_pinned(volume: Volume, start: Int, end: Int) -> Bool {
 test "a landing's cost matches a plain version's" (seed: u32, max_cost: u8) {
   volume = volume_of(random_picture(seed))
   layout = Layout(volume)
-  holes = layout.free_space(volume.pins)
-  run = layout.pieces(layout.files[0])
+  var run = List<Piece>()
+  layout.list_pieces(volume.pieces.of_file(0), edit run)
   for start in -1..=volume.block_count {
     var expected = plain_cost(volume, start)
     if expected is some(cost) and cost > max_cost { expected = none }
-    expect landing_at(layout, holes, run, start, max_cost)?.cost == expected
+    expect cost_at(layout.map, run, start, no_anchor, max_cost) == expected
   }
 }

@@ -1,147 +1,217 @@
-// The planner's picture of the disk. It deals in whole pieces, and finds one by its slot or by its
-// block in a few steps. Slots are numbered as in disk.stet.
+// The planner's picture of the disk, which deals in whole pieces. They're numbered as in the
+// volume, and when two become one, it keeps the earlier number. Slots are numbered as in disk.stet.
+import parallel
+import ./bits { Bits }
+import ./block_map { BlockMap }
 import ./holes { Holes }
 import ./marks { Marks }
+import ./numbers { Numbers }
 import ./span { Span }
 import ./volume { Volume }
 
 // A fragment of a file: `size` slots from `slot` on, which are kept in the blocks from `start` on.
-pub data Piece { slot: Int, start: Int, size: Int }
+pub data Piece { number: Int, slot: Int, start: Int, size: Int, is_pinned: Bool }
 
-pub fn Piece.blocks(self) -> Span { Span { start: @start, end: @start + @size } }
+pub inline fn Piece.blocks(self) -> Span { Span { start: @start, end: @start + @size } }
 
-// Takes a whole piece to the blocks from `to` on.
-pub data Shift { piece: Piece, to: Int }
-
-pub fn Shift.target(self) -> Span { Span { start: @to, end: @to + @piece.size } }
+// Where slot 0 would be, if every slot were in line with this piece.
+pub inline fn Piece.origin(self) -> Int { @start - @slot }
 
 pub type Layout {
-  pub readonly block_count: Int,
-  pub readonly files: List<Span>,  // each file's slots
-  file_starts: Marks,              // each file's first slot, and the number of slots
-  pins: Marks,
-  first_slots: Marks,   // each piece's first slot, and the number of slots
-  first_blocks: Marks,  // each piece's first block
-  end_blocks: Marks,    // the block after each piece
-  block_of: List<Int>,  // only kept for first slots
-  slot_of: List<Int>,   // only kept for first blocks
+  pub map: BlockMap,
+  pub holes: Holes,
+  pub readonly seams: Int,  // the places where one piece of a file ends and its next begins
+
+  // These are by number. The last entry of each stands for the end of the last file.
+  live: Marks,  // the pieces that haven't become part of an earlier one
+  file_starts: Bits,
+  pinned: Bits,
+  slots: Numbers,
+  starts: Numbers,  // the block count, for a piece that isn't live
+
+  // For a piece's first block, the top 16 bits of its number. Its neighbors in `starts` have to be
+  // searched for the rest, but they're fetched from memory along with it.
+  hints: List<u16>,
+  hint_shift: Int,
 }
 
 pub fn Layout.new(volume: Volume) -> Layout {
-  var slot_count = 0
-  for piece in 0..volume.pieces.count() { slot_count += volume.pieces.sizes.get(piece) }
-  var layout = Layout {
-    block_count: volume.block_count,
-    files: [],
-    file_starts: Marks(slot_count),
-    pins: Marks(volume.block_count),
-    first_slots: Marks(slot_count),
-    first_blocks: Marks(volume.block_count),
-    end_blocks: Marks(volume.block_count),
-    block_of: List.filled(slot_count, 0),
-    slot_of: List.filled(volume.block_count, 0),
-  }
+  pieces = volume.pieces
+  hint_shift = max(pieces.count().bit_width() - 16, 0)
+  ((map, holes, pinned), (hints, slots)) = parallel.both_complete(
+    () => map_of(volume),
+    () => (hints_of(volume, hint_shift), slots_of(volume)),
+  )
 
-  var slot = 0
+  var live = Marks(pieces.count()), file_starts = Bits(pieces.count()), seams = 0
+  for number in 0..=pieces.count() { live.add(number) }
+  file_starts.add(pieces.count())
   for file in 0..volume.file_count() {
-    layout.files.push(Span { start: slot, end: slot + volume.pieces.file_size(file) })
-    layout.file_starts.add(slot)
-    for number in volume.pieces.of_file(file).start..volume.pieces.of_file(file).end {
-      piece = volume.pieces.blocks(number)
-      layout.put(slot, piece)
-      slot += piece.size()
+    file_starts.add(pieces.of_file(file).start)
+    seams += max(volume.fragments_of(file) - 1, 0)
+  }
+
+  starts = copy pieces.starts
+  Layout { map, holes, seams, live, file_starts, pinned, slots, starts, hints, hint_shift }
+}
+
+// Also returns the holes, and which pieces have a pin.
+fn map_of(volume: Volume) -> (BlockMap, Holes, Bits) {
+  var pinned = Bits(volume.pieces.count())
+  var map = BlockMap(volume.block_count, (edit filling) => {
+    for pin in volume.pins { filling.make_stuck(pin) }
+    for number in 0..volume.pieces.count() {
+      blocks = volume.pieces.blocks(number)
+      if filling.has_used(blocks) {
+        pinned.add(number)
+        filling.make_stuck(blocks)
+      } else {
+        filling.make_piece(blocks)
+      }
+    }
+  })
+
+  holes = Holes(edit map)
+  (map, holes, pinned)
+}
+
+fn hints_of(volume: Volume, shift: Int) -> List<u16> {
+  var hints = List.filled(volume.block_count, u16(0))
+  for number in 0..volume.pieces.count() {
+    hints[volume.pieces.starts.get(number)] = u16(number >> shift)
+  }
+
+  hints
+}
+
+fn slots_of(volume: Volume) -> Numbers {
+  var slots = Numbers.zeros(volume.pieces.count() + 1), slot = 0
+  for number in 0..volume.pieces.count() {
+    slot += volume.pieces.sizes.get(number)
+    slots.set(number + 1, slot)
+  }
+
+  slots
+}
+
+pub inline fn Layout.size_of(self, numbers: Span) -> Int {
+  @slots.get(numbers.end) - @slots.get(numbers.start)
+}
+
+// Lists the pieces that have any of these numbers, or have taken them in, in reading order.
+pub inline fn Layout.list_pieces(self, numbers: Span, edit run: List<Piece>) {
+  run.clear()
+  var number = @at_or_before(numbers.start), slot = @slots.get(number)
+  while number < numbers.end {
+    next = @after(number)
+    size = @slots.get(next) - slot
+    run.push(Piece {
+      number,
+      slot,
+      start: @starts.get(number),
+      size,
+      is_pinned: @pinned.has(number),
+    })
+
+    (number, slot) = (next, slot + size)
+  }
+}
+
+// Returns the movable piece that has just these blocks.
+pub inline fn Layout.piece_at(self, blocks: Span) -> Piece {
+  var number = Int(@hints[blocks.start]) << @hint_shift
+  while @starts.get(number) != blocks.start { number += 1 }
+  slot = @slots.get(number)
+  Piece { number, slot, start: blocks.start, size: blocks.size(), is_pinned: false }
+}
+
+pub inline fn Layout.prefetch_piece_at(self, block: Int) { @hints.prefetch(block) }
+
+pub inline fn Layout.prefetch_pieces(self, numbers: Span) {
+  @starts.prefetch(numbers.start)
+  @slots.prefetch(numbers.start)
+}
+
+// Records that a piece has been shifted to blocks that were occupied for it.
+pub inline fn Layout.shift(edit self, piece: Piece, to: Int) {
+  @map.make_piece(Span { start: to, end: to + piece.size })
+  @set_start(piece.number, to)
+}
+
+// Records that a run has become one piece, in an area that was cleared and occupied for it. The
+// blocks `unmoved` of that area were one of its pieces already.
+pub inline fn Layout.unite(edit self, run: [Piece], area: Span, unmoved: Span) {
+  var is_pinned = run[0].is_pinned
+  for piece in run[1..] {
+    is_pinned |= piece.is_pinned
+    @retire(piece.number)
+  }
+
+  @set_start(run[0].number, area.start)
+  if is_pinned { @pinned.add(run[0].number) }
+  if unmoved.size() < 256 {
+    if is_pinned { @map.make_stuck(area) } else { @map.make_piece(area) }
+  } else {
+    @extend(unmoved, area, is_pinned)
+  }
+}
+
+// Leaves a long piece's own blocks alone, or adding many short ones would take quadratic time.
+fn Layout.extend(edit self, piece: Span, area: Span, is_pinned: Bool) {
+  for side in [Span { ..area, end: piece.start + 1 }, Span { ..area, start: piece.end - 1 }] {
+    if is_pinned { @map.make_stuck(side) } else { @map.make_piece(side) }
+  }
+
+  if not is_pinned { @map.merge_at(piece.end - 1) }
+}
+
+// Once all of a join's pieces are in place, merges one that moved with any neighbor in its file
+// that it now carries straight on from or into.
+pub inline fn Layout.merge_around(edit self, number: Int) {
+  if not @live.has(number) { return }
+  next = @after(number)
+  if not @file_starts.has(next) { @merge_if_in_line(number, next) }
+  if not @file_starts.has(number) { @merge_if_in_line(@at_or_before(number - 1), number) }
+}
+
+inline fn Layout.merge_if_in_line(edit self, first: Int, second: Int) {
+  if @starts.get(second) - @starts.get(first) == @size_of(Span { start: first, end: second }) {
+    @merge(first, second)
+  }
+}
+
+fn Layout.merge(edit self, first: Int, second: Int) {
+  seam = @starts.get(second)
+  match (@pinned.has(first), @pinned.has(second)) {
+    (false, false) => @map.merge_at(seam)
+    (false, true) => {
+      @map.make_stuck(Span { start: @starts.get(first), end: seam })
+      @pinned.add(first)
+    }
+    (true, _) => {
+      size = @size_of(Span { start: second, end: @after(second) })
+      @map.make_stuck(Span { start: seam, end: seam + size })
     }
   }
 
-  layout.file_starts.add(slot_count)
-  layout.first_slots.add(slot_count)
-  for pin in volume.pins {
-    for block in pin.start..pin.end { layout.pins.add(block) }
-  }
-
-  layout
+  @retire(second)
 }
 
-// Returns the pieces that have any of these slots, in reading order.
-pub fn Layout.pieces(self, slots: Span) -> List<Piece> {
-  var pieces = List<Piece>()
-  var slot = @first_slots.at_most(slots.start) else panic("slot 0 begins a piece")
-  while slot < slots.end {
-    size = @size_from(slot)
-    pieces.push(Piece { slot, start: @block_of[slot], size })
-    slot += size
-  }
-
-  pieces
+inline fn Layout.retire(edit self, number: Int) {
+  @live.remove(number)
+  @starts.set(number, @map.block_count)
+  @seams -= 1
 }
 
-// Returns the first piece that has `block` or lies beyond it.
-pub fn Layout.first_from(self, block: Int) -> Piece? {
-  blocks = try @blocks_from(block)
-  Piece { slot: @slot_of[blocks.start], start: blocks.start, size: blocks.size() }
+inline fn Layout.set_start(edit self, number: Int, block: Int) {
+  @starts.set(number, block)
+  @hints[block] = u16(number >> @hint_shift)
 }
 
-// Returns just that piece's blocks. It's much quicker, since the marks are small enough to stay in
-// the processor's cache.
-pub fn Layout.blocks_from(self, block: Int) -> Span? {
-  end = try @end_blocks.at_least(block + 1)
-  Span { start: @first_blocks.at_most(end - 1) else panic("a piece has a first block"), end }
+inline fn Layout.after(self, number: Int) -> Int {
+  @live.at_least(number + 1) else panic("the end of the pieces is marked")
 }
 
-pub fn Layout.has_pin(self, blocks: Span) -> Bool {
-  @pins.at_least(blocks.start) is some(pin) and pin < blocks.end
-}
-
-// Records shifts that all happen at once. Pieces of a file that end up in order become one.
-pub fn Layout.apply(edit self, shifts: [Shift]) {
-  for shift in shifts {
-    @first_blocks.remove(shift.piece.start)
-    @end_blocks.remove(shift.piece.blocks().end)
-  }
-
-  for shift in shifts { @put(shift.piece.slot, shift.target()) }
-  for shift in shifts {
-    @merge_at(shift.piece.slot)
-    @merge_at(shift.piece.slot + shift.piece.size)
-  }
-}
-
-// Returns the blocks that neither a file nor a pin has.
-pub fn Layout.free_space(self, pins: [Span]) -> Holes {
-  var holes = Holes(@block_count), block = 0, pins_passed = 0
-  while block < @block_count {
-    var next_used = @blocks_from(block) else Span { start: @block_count, end: @block_count }
-    if pins.get(pins_passed) is some(pin) and pin.start <= next_used.start {
-      next_used = pin
-      pins_passed += 1
-    }
-
-    if block < next_used.start { holes.release(Span { start: block, end: next_used.start }) }
-    block = max(block, next_used.end)
-  }
-
-  holes
-}
-
-fn Layout.put(edit self, slot: Int, blocks: Span) {
-  @first_slots.add(slot)
-  @first_blocks.add(blocks.start)
-  @end_blocks.add(blocks.end)
-  @block_of[slot] = blocks.start
-  @slot_of[blocks.start] = slot
-}
-
-// If a piece begins at `slot` and carries straight on from the one before it, makes them one.
-fn Layout.merge_at(edit self, slot: Int) {
-  if @file_starts.has(slot) or not @first_slots.has(slot) { return }
-  previous = @first_slots.at_most(slot - 1) else panic("a file begins with a piece")
-  if @block_of[slot] - @block_of[previous] == slot - previous {
-    @first_slots.remove(slot)
-    @first_blocks.remove(@block_of[slot])
-    @end_blocks.remove(@block_of[slot])
-  }
-}
-
-fn Layout.size_from(self, slot: Int) -> Int {
-  (@first_slots.at_least(slot + 1) else panic("the end of the slots is marked")) - slot
+inline fn Layout.at_or_before(self, number: Int) -> Int {
+  @live.at_most(number) else panic("a file's first piece is live")
 }

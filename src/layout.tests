@@ -1,29 +1,35 @@
 import ./volume
 
 // aaba..c...c#
-const small = "blocks 12\nfile a 0-1 3\nfile empty\nfile b 2\nfile c 6 10\npin 1-2 10-11\n"
+const small = "blocks 12\nfile a 0-1 3\nfile empty\nfile b 2\nfile c 6 10\npin 10-11\n"
 
-fn Layout.all_pieces(self) -> Text {
-  "{@pieces(Span { start: 0, end: 6 }).map(piece => piece.blocks())}"
+fn Layout.pieces(self, start: Int, end: Int) -> List<Piece> {
+  var run = List<Piece>()
+  @list_pieces(Span { start, end }, edit run)
+  run
 }
 
-test "pieces are found by slot and by block" {
+fn Layout.all_pieces(self) -> Text { "{@pieces(0, 5).map(piece => piece.blocks())}" }
+
+test "pieces are found by number and by block" {
   layout = Layout(volume.parse(small))
-  expect layout.files.map(file => (file.start, file.end)) == [(0, 3), (3, 3), (3, 4), (4, 6)]
-  expect layout.all_pieces() == "[0-1, 3, 2, 6, 10]"
-  expect layout.pieces(Span { start: 1, end: 3 })
-    == [Piece { slot: 0, start: 0, size: 2 }, Piece { slot: 2, start: 3, size: 1 }]
-  expect List.filled_by(13, block => layout.first_from(block)?.start else -1)
-    == [0, 0, 2, 3, 6, 6, 6, 10, 10, 10, 10, -1, -1]
-  expect layout.has_pin(Span { start: 2, end: 3 })
-    and not layout.has_pin(Span { start: 3, end: 10 })
+  expect layout.all_pieces() == "[0-1, 3, 2, 6, 10]" and layout.seams == 2
+  expect layout.pieces(0, 5).map(piece => (piece.slot, piece.is_pinned))
+    == [(0, false), (2, false), (3, false), (4, false), (5, true)]
+  for piece in layout.pieces(0, 4) { expect layout.piece_at(piece.blocks()) == piece }
+}
+
+test "a piece is found by its block when there are too many for a hint to name one" {
+  var text = "blocks 70000\nfile a"
+  for block in reverse 0..70_000 { text.add(" {block}") }
+  layout = Layout(volume.parse(text))
+  for piece in layout.pieces(0, 70_000) { expect layout.piece_at(piece.blocks()) == piece }
 }
 
 test "free space is what no file or pin has" {
-  parsed = volume.parse("blocks 14\nfile a 1-3 6\npin 2 3-4 8 13")
-  holes = Layout(parsed).free_space(parsed.pins)
+  layout = Layout(volume.parse("blocks 14\nfile a 1-3 6\npin 2 3-4 8 13"))
   var found = List<Span>(), block = 0
-  while holes.first_from(block) is some(hole) {
+  while layout.map.hole_from(block) is some(hole) {
     found.push(hole)
     block = hole.end
   }
@@ -33,9 +39,10 @@ test "free space is what no file or pin has" {
 
 test "pieces that end up in order merge, but not across files" {
   var layout = Layout(volume.parse(small))
-  [_, a2, b, c1, _] = layout.pieces(Span { start: 0, end: 6 }) else panic("five pieces")
-  layout.apply([Shift { piece: a2, to: 2 }, Shift { piece: b, to: 3 }, Shift { piece: c1, to: 9 }])
-  expect layout.all_pieces() == "[0-2, 3, 9-10]"
-  expect layout.first_from(2) == Piece { slot: 0, start: 0, size: 3 }
-  expect layout.first_from(4) == Piece { slot: 4, start: 9, size: 2 }
+  [_, a2, b, c1, _] = layout.pieces(0, 5) else panic("five pieces")
+  for (piece, to) in [(a2, 2), (b, 3), (c1, 9)] { layout.shift(piece, to) }
+  for piece in [a2, b, c1] { layout.merge_around(piece.number) }
+  expect layout.all_pieces() == "[0-2, 3, 9-10]" and layout.seams == 0
+  expect layout.pieces(1, 2) == [Piece { number: 0, slot: 0, start: 0, size: 3, is_pinned: false }]
+  expect layout.pieces(4, 5) == [Piece { number: 3, slot: 4, start: 9, size: 2, is_pinned: true }]
 }

@@ -4,9 +4,9 @@
 // offer to be joined whole. If it can't be at that price, it's split into shorter runs, which make
 // offers of their own. Passes are repeated at higher prices, and use the space that others freed.
 import ./disk { Move }
-import ./holes { Holes }
-import ./join { join }
-import ./landing { landings }
+import ./groups { Groups }
+import ./join { Joiner }
+import ./landing { Landing, Search, each_landing, find_hardest, is_scattered, size_of }
 import ./layout { Layout, Piece }
 import ./span { Span }
 import ./volume { Volume }
@@ -16,25 +16,40 @@ const short_run = 16
 
 // Passes each group of moves to `carry_out` as it's chosen.
 pub fn plan<E>(volume: Volume, budget: Size, carry_out: fn([Move]) fails E) {
-  layout = Layout(volume)
-  var planner = Planner { holes: layout.free_space(volume.pins), layout, budget }
+  var planner = Planner { layout: Layout(volume), budget }, groups = Groups()
 
   // A block can only be copied to a free one.
-  if planner.holes.largest() is none { return }
+  if planner.layout.holes.largest.size() == 0 { return }
 
   // A join moves at most its run, obstacles of the same size, and one more as large at each edge.
-  dearest_join = 4 * (planner.layout.files.map(file => file.size()).max() else 0)
-  var seams = planner.seams()
-  while seams > 0 and planner.budget > 0 {
-    planner.price = next_price(planner.price, planner.budget, seams)
+  var dearest_join = 0
+  for file in 0..volume.file_count() {
+    dearest_join = max(dearest_join, 4 * planner.layout.size_of(volume.pieces.of_file(file)))
+  }
+
+  var run = List<Piece>()
+  while planner.layout.seams > 0 and planner.budget > 0 {
+    seams_before = planner.layout.seams
+    planner.price = next_price(planner.price, planner.budget, seams_before)
     is_any_price = planner.price >= min(planner.budget, dearest_join)
-    for file in 0..volume.file_count() { planner.offer(planner.layout.files[file]) }
-    while planner.offers.pop(is_better) is some(offer) {
-      if planner.take_up(offer) is some(group) { carry_out(group) }
+    for file in 0..volume.file_count() {
+      if volume.fragments_of(file) < 2 { continue }
+      planner.layout.list_pieces(volume.pieces.of_file(file), edit run)
+      if run.size > 1 {
+        offer(planner.layout, planner.terms(), run, false, edit planner.made)
+      }
+
+      planner.queue_offers()
     }
 
-    seams_before = replace(edit seams, planner.seams())
-    if is_any_price and has_stalled(seams_before, seams) { break }
+    while planner.budget > 0 and planner.offers.pop(is_better) is some(best) {
+      planner.layout.list_pieces(best.pieces, edit run)
+      if run.size > 1 { planner.take_up(best, run, edit groups) }
+      groups.each(group => carry_out(group))
+      groups.clear()
+    }
+
+    if is_any_price and has_stalled(seams_before, planner.layout.seams) { break }
   }
 }
 
@@ -50,12 +65,13 @@ fn has_stalled(seams_before: Int, seams: Int) -> Bool {
   (seams_before - seams) * 100 < seams_before
 }
 
-// Joining the pieces that have these slots would save `seeks`, and move `cost` blocks.
-type Offer { slots: Span, seeks: Int, cost: Int }
+// Joining the pieces that have these numbers would save `seeks`, and move `cost` blocks.
+type Offer { pieces: Span, seeks: Int, cost: Int }
 
 // Of two that save as much per block, the cheaper is better, and then the earlier.
 fn is_better(a: Offer, b: Offer) -> Bool {
-  (i128(b.seeks) * a.cost, a.cost, a.slots.start) < (i128(a.seeks) * b.cost, b.cost, b.slots.start)
+  (i128(b.seeks) * a.cost, a.cost, a.pieces.start)
+    < (i128(a.seeks) * b.cost, b.cost, b.pieces.start)
 }
 
 // An offer goes stale as other joins use up space. One that has become worse waits its turn again,
@@ -66,63 +82,119 @@ fn is_much_worse(now: Offer, then: Offer) -> Bool {
 
 type Planner {
   layout: Layout,
-  holes: Holes,
   budget: Int,  // what's left of it
   price: Int = 0,
   offers: Heap<Offer> = Heap(),
+
+  // These are scratch space.
+  joiner: Joiner = Joiner(),
+  landings: List<Landing> = [],
+  made: List<Offer> = [],
 }
 
-// Counts the places where one piece of a file ends and its next begins.
-fn Planner.seams(self) -> Int {
-  @layout.files.sum(file => max(@layout.pieces(file).size - 1, 0))
+// What a join may cost: a price for each seek, and a budget for all of it.
+type Terms { price: Int, budget: Int }
+
+inline fn Planner.terms(self) -> Terms { Terms { price: @price, budget: @budget } }
+
+inline fn Terms.search(self, run: [Piece], is_known_scattered: Bool) -> Search {
+  Search {
+    hardest: find_hardest(run),
+    is_scattered: is_known_scattered or is_scattered(run),
+    max_cost: Int(min(i128(@price) * (run.size - 1), i128(@budget))),
+  }
 }
 
-fn Planner.max_cost(self, run: [Piece]) -> Int {
-  Int(min(i128(@price) * (run.size - 1), i128(@budget)))
+fn Planner.queue_offers(edit self) {
+  for made in @made { @offers.push(made, is_better) }
+  @made.clear()
 }
 
-fn Planner.offer(edit self, slots: Span) {
-  run = @layout.pieces(slots)
-  if run.size < 2 { return }
-  if landings(@layout, @holes, run, @max_cost(run)).first() is some(cheapest) {
-    @offers.push(Offer { slots, seeks: run.size - 1, cost: cheapest.cost }, is_better)
+// Adds an offer for the run to `made`, or else offers for its parts.
+fn offer(
+  layout: Layout,
+  terms: Terms,
+  run: [Piece],
+  is_known_scattered: Bool,
+  edit made: List<Offer>,
+) {
+  search = terms.search(run, is_known_scattered)
+  var cost = Int.max_value()
+  each_landing(layout, run, search, fit: 0, landing => {
+    cost = landing.cost
+    cost - 1
+  })
+
+  if cost <= search.max_cost {
+    pieces = Span { start: run[0].number, end: run[run.size - 1].number + 1 }
+    made.push(Offer { pieces, seeks: run.size - 1, cost })
   } else {
-    @offer_parts(run)
+    offer_parts(layout, terms, run, search, edit made)
   }
-}
-
-// Returns the moves for an offer, if it still holds.
-fn Planner.take_up(edit self, offer: Offer) -> List<Move>? {
-  run = @layout.pieces(offer.slots)
-  if run.size < 2 { return none }
-  for landing in landings(@layout, @holes, run, @max_cost(run)) {
-    now = Offer { slots: offer.slots, seeks: run.size - 1, cost: landing.cost }
-    if is_much_worse(now, offer) {
-      @offers.push(now, is_better)
-      return none
-    }
-
-    if join(edit @layout, edit @holes, run, landing.start, @budget) is some(moves) {
-      @budget -= moves.sum(move => move.size)
-      return moves
-    }
-  }
-
-  @offer_parts(run)
-  none
 }
 
 // Splits a run at the piece that's hardest to move. Both parts keep that piece, so that either can
 // be joined to it, and every seam is still in a part.
-fn Planner.offer_parts(edit self, run: [Piece]) {
+inline fn offer_parts(
+  layout: Layout,
+  terms: Terms,
+  run: [Piece],
+  search: Search,
+  edit made: List<Offer>,
+) {
   if run.size < 3 { return }
-  margin = if run.size > short_run { run.size / 4 } else { 0 }
-  middle = run[margin..run.size - margin]
-  hardest = middle.find_max_by(piece => (@layout.has_pin(piece.blocks()), piece.size))
-    else panic("a run has a middle")
+  margin = run.size / 4
+  hardest = if run.size > short_run {
+    margin + find_hardest(run[margin..run.size - margin])
+  } else {
+    search.hardest
+  }
 
   // If that piece is at an end, its neighbor is shared in its place.
-  shared = run[(margin + hardest).clamp(1, run.size - 2)]
-  @offer(Span { start: run[0].slot, end: shared.slot + 1 })
-  @offer(Span { start: shared.slot, end: run[run.size - 1].slot + 1 })
+  shared = hardest.clamp(1, run.size - 2)
+  offer(layout, terms, run[..=shared], search.is_scattered, edit made)
+  offer(layout, terms, run[shared..], search.is_scattered, edit made)
+}
+
+// Joins an offer's run, if the offer still holds.
+fn Planner.take_up(edit self, taken: Offer, run: [Piece], edit groups: Groups) {
+  search = @terms().search(run, is_known_scattered: false)
+  @list_landings(run, search)
+  for index in 0..@landings.size {
+    landing = @landings[index]
+    if @landings[..index].any(earlier => earlier.start == landing.start) { continue }
+    now = Offer { pieces: taken.pieces, seeks: run.size - 1, cost: landing.cost }
+    if is_much_worse(now, taken) {
+      if index > 0 { @layout.holes.find_largest(@layout.map) }
+      @offers.push(now, is_better)
+      return
+    }
+
+    if @joiner.join(edit @layout, run, landing, @budget, edit groups) is some(copies) {
+      @budget -= copies
+      return
+    }
+  }
+
+  if not @landings.is_empty() { @layout.holes.find_largest(@layout.map) }
+  offer_parts(@layout, @terms(), run, search, edit @made)
+  @queue_offers()
+}
+
+// Lists the run's landings in the order that they're tried.
+inline fn Planner.list_landings(edit self, run: [Piece], search: Search) {
+  can_fit = size_of(run) <= min(search.max_cost, @layout.holes.largest.size())
+  fit = if can_fit { @layout.holes.best_fit(@layout.map, size_of(run)) } else { none }
+  @landings.clear()
+  each_landing(@layout, run, search, fit?.start else 0, landing => {
+    var place = @landings.size
+    @landings.push(landing)
+    while place > 0 and landing.is_before(@landings[place - 1]) {
+      @landings[place] = @landings[place - 1]
+      place -= 1
+    }
+
+    @landings[place] = landing
+    search.max_cost
+  })
 }

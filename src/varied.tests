@@ -7,7 +7,7 @@ type Stretch = piece(file: Int, index: Int, size: Int) | hole(size: Int) | bad(s
 
 pub fn varied_volume(seed: u32) -> Text {
   var rng = random.new(seed), stretches = List<Stretch>(), words = List<List<Text>>()
-  largest = pick(edit rng, [1, 3, 8, 8, 32, 150])
+  largest = pick(edit rng, [1, 3, 8, 8, 32, 150, 900])
   most_pieces = pick(edit rng, [3, 6, 12, 40])
   for file in 0..1 + rng.below(120 / most_pieces) {
     words.push(List.filled(rng.below(most_pieces + 1), ""))
