@@ -132,6 +132,13 @@ pub inline fn Layout.prefetch_pieces(self, numbers: Span) {
   @slots.prefetch(numbers.start)
 }
 
+// Fetches the map around the first few of these pieces.
+pub inline fn Layout.prefetch_blocks(self, numbers: Span) {
+  for number in numbers.start..min(numbers.end, numbers.start + 16) {
+    @map.prefetch(@starts.get(number))
+  }
+}
+
 // Records that a piece has been shifted to blocks that were occupied for it.
 pub inline fn Layout.shift(edit self, piece: Piece, to: Int) {
   @map.make_piece(Span { start: to, end: to + piece.size })

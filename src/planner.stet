@@ -8,49 +8,99 @@ import ./groups { Groups }
 import ./join { Joiner }
 import ./landing { Landing, Search, each_landing, find_hardest, is_scattered, size_of }
 import ./layout { Layout, Piece }
+import ./offers { Offer, Offers }
+import ./pieces { Pieces }
 import ./span { Span }
 import ./volume { Volume }
 
 // A longer run than this is only split near its middle, to keep the splitting from being quadratic.
 const short_run = 16
 
+// A pass's first offers are made for this many files at a time, in parts that the cores share.
+const files_per_round = 16_384
+const files_per_part = 128
+
+// Groups are handed over once they have this many copies.
+const copies_per_batch = 8192
+
 // Passes each group of moves to `carry_out` as it's chosen.
 pub fn plan<E>(volume: Volume, budget: Size, carry_out: fn([Move]) fails E) {
-  var planner = Planner { layout: Layout(volume), budget }, groups = Groups()
+  var planner = Planner(volume, budget), groups = Groups()
+  while planner.choose(volume.pieces, edit groups) { groups.each(group => carry_out(group)) }
+}
 
-  // A block can only be copied to a free one.
-  if planner.layout.holes.largest.size() == 0 { return }
+pub fn Planner.new(volume: Volume, budget: Size) -> Planner {
+  layout = Layout(volume)
 
   // A join moves at most its run, obstacles of the same size, and one more as large at each edge.
   var dearest_join = 0
   for file in 0..volume.file_count() {
-    dearest_join = max(dearest_join, 4 * planner.layout.size_of(volume.pieces.of_file(file)))
+    dearest_join = max(dearest_join, 4 * layout.size_of(volume.pieces.of_file(file)))
   }
 
+  Planner { layout, budget, dearest_join }
+}
+
+// Replaces `groups` with the next ones, or returns false if there are no more. `files` has to be
+// from the volume that the planner was made for.
+pub fn Planner.choose(edit self, files: Pieces, edit groups: Groups) -> Bool {
+  groups.clear()
   var run = List<Piece>()
-  while planner.layout.seams > 0 and planner.budget > 0 {
-    seams_before = planner.layout.seams
-    planner.price = next_price(planner.price, planner.budget, seams_before)
-    is_any_price = planner.price >= min(planner.budget, dearest_join)
-    for file in 0..volume.file_count() {
-      if volume.fragments_of(file) < 2 { continue }
-      planner.layout.list_pieces(volume.pieces.of_file(file), edit run)
-      if run.size > 1 {
-        offer(planner.layout, planner.terms(), run, false, edit planner.made)
-      }
-
-      planner.queue_offers()
+  while @budget > 0 and groups.copies < copies_per_batch {
+    if @offers.pop() is some(best) {
+      @prefetch_upcoming()
+      @layout.list_pieces(best.pieces, edit run)
+      if run.size > 1 { @take_up(best, run, edit groups) }
+    } else if @is_worth_a_pass() {
+      @begin_pass(files)
+    } else {
+      break
     }
-
-    while planner.budget > 0 and planner.offers.pop(is_better) is some(best) {
-      planner.layout.list_pieces(best.pieces, edit run)
-      if run.size > 1 { planner.take_up(best, run, edit groups) }
-      groups.each(group => carry_out(group))
-      groups.clear()
-    }
-
-    if is_any_price and has_stalled(seams_before, planner.layout.seams) { break }
   }
+
+  groups.copies > 0
+}
+
+fn Planner.is_worth_a_pass(self) -> Bool {
+  // A block can only be copied to a free one.
+  if @layout.seams == 0 or @layout.holes.largest.size() == 0 { return false }
+  not (@is_any_price and has_stalled(@seams_before, @layout.seams))
+}
+
+fn Planner.begin_pass(edit self, files: Pieces) {
+  @seams_before = @layout.seams
+  @price = next_price(@price, @budget, @layout.seams)
+  @is_any_price = @price >= min(@budget, @dearest_join)
+
+  terms = @terms()
+  var parts =
+    List.filled(min(files.file_count(), files_per_round).ceil_div(files_per_part), List<Offer>())
+  for first in 0..files.file_count() by files_per_round {
+    parts.parallel_each((part, edit made) => {
+      start = first + part * files_per_part
+      var run = List<Piece>()
+      made.clear()
+      for file in start..min(start + files_per_part, files.file_count()) {
+        if files.of_file(file).size() < 2 { continue }
+        @layout.list_pieces(files.of_file(file), edit run)
+        if run.size > 1 {
+          offer(@layout, terms, run, is_known_scattered: false, edit made)
+        }
+      }
+    })
+
+    for made in parts {
+      for each_offer in made { @offers.push(each_offer) }
+    }
+  }
+}
+
+// Much of a join's time would go in waiting for memory. The pieces are fetched first, since they
+// say which parts of the map to fetch.
+inline fn Planner.prefetch_upcoming(self) {
+  upcoming = @offers.upcoming()
+  if upcoming.get(upcoming.size - 6) is some(pieces) { @layout.prefetch_pieces(pieces) }
+  if upcoming.get(upcoming.size - 2) is some(pieces) { @layout.prefetch_blocks(pieces) }
 }
 
 // Too high a price spends a small budget on whole files, when parts of them would save more. Too
@@ -65,26 +115,22 @@ fn has_stalled(seams_before: Int, seams: Int) -> Bool {
   (seams_before - seams) * 100 < seams_before
 }
 
-// Joining the pieces that have these numbers would save `seeks`, and move `cost` blocks.
-type Offer { pieces: Span, seeks: Int, cost: Int }
-
-// Of two that save as much per block, the cheaper is better, and then the earlier.
-fn is_better(a: Offer, b: Offer) -> Bool {
-  (i128(b.seeks) * a.cost, a.cost, a.pieces.start)
-    < (i128(a.seeks) * b.cost, b.cost, b.pieces.start)
-}
-
 // An offer goes stale as other joins use up space. One that has become worse waits its turn again,
 // but only if it's by more than an eighth, so that it can't go round the queue very often.
 fn is_much_worse(now: Offer, then: Offer) -> Bool {
   i128(now.cost) * then.seeks * 8 > i128(then.cost) * now.seeks * 9
 }
 
-type Planner {
+pub type Planner {
   layout: Layout,
   budget: Int,  // what's left of it
+  dearest_join: Int,
+
+  // These are about the latest pass.
   price: Int = 0,
-  offers: Heap<Offer> = Heap(),
+  is_any_price: Bool = false,
+  seams_before: Int = 0,
+  offers: Offers = Offers(),
 
   // These are scratch space.
   joiner: Joiner = Joiner(),
@@ -103,11 +149,6 @@ inline fn Terms.search(self, run: [Piece], is_known_scattered: Bool) -> Search {
     is_scattered: is_known_scattered or is_scattered(run),
     max_cost: Int(min(i128(@price) * (run.size - 1), i128(@budget))),
   }
-}
-
-fn Planner.queue_offers(edit self) {
-  for made in @made { @offers.push(made, is_better) }
-  @made.clear()
 }
 
 // Adds an offer for the run to `made`, or else offers for its parts.
@@ -166,7 +207,7 @@ fn Planner.take_up(edit self, taken: Offer, run: [Piece], edit groups: Groups) {
     now = Offer { pieces: taken.pieces, seeks: run.size - 1, cost: landing.cost }
     if is_much_worse(now, taken) {
       if index > 0 { @layout.holes.find_largest(@layout.map) }
-      @offers.push(now, is_better)
+      @offers.push(now)
       return
     }
 
@@ -178,7 +219,8 @@ fn Planner.take_up(edit self, taken: Offer, run: [Piece], edit groups: Groups) {
 
   if not @landings.is_empty() { @layout.holes.find_largest(@layout.map) }
   offer_parts(@layout, @terms(), run, search, edit @made)
-  @queue_offers()
+  for made in @made { @offers.push(made) }
+  @made.clear()
 }
 
 // Lists the run's landings in the order that they're tried.
