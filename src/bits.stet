@@ -26,6 +26,8 @@ pub inline fn Bits.has(self, n: Int) -> Bool { @words[n >> 6] & bit(n) != 0 }
 
 pub inline fn Bits.add(edit self, n: Int) { @words[n >> 6] |= bit(n) }
 
+pub inline fn Bits.remove(edit self, n: Int) { @words[n >> 6] &= ~bit(n) }
+
 // Sets a span's flags, and returns whether they were all clear.
 pub inline fn Bits.add_span(edit self, span: Span) -> Bool {
   var shared: u64 = 0

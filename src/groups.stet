@@ -1,6 +1,6 @@
 // Groups that the planner has chosen, as shifts of whole pieces that are yet to be scheduled.
-import ./disk { Move }
-import ./schedule { Scheduler, Shift }
+import ./disk { Move, Shift }
+import ./schedule { Scheduler }
 
 pub type Groups { shifts: List<Shift> = [], ended: List<Group> = [], pub readonly copies: Int = 0 }
 
@@ -27,17 +27,23 @@ pub inline fn Groups.end_group(edit self, is_tangled: Bool, spare: Int, copies: 
   @copies += copies
 }
 
-// Passes on each group's moves.
-pub inline fn Groups.each<E>(self, carry_out: fn([Move]) fails E) {
+// Passes on each group's shifts and moves.
+pub inline fn Groups.each<E>(self, carry_out: fn([Shift], [Move]) fails E) {
   var scheduler = Scheduler(), moves = List<Move>(), start = 0
   for group in @ended {
     shifts = @shifts[start..group.end]
+    moves.clear()
     if group.is_tangled {
-      moves.clear()
       scheduler.schedule(shifts, group.spare, edit moves)
+    } else {
+      var slot = 0
+      for shift in shifts {
+        moves.push(Move { slot, from: shift.from, to: shift.to, size: shift.size })
+        slot += shift.size
+      }
     }
 
-    carry_out(if group.is_tangled { moves[..] } else { shifts })
+    carry_out(shifts, moves)
     start = group.end
   }
 }

@@ -3,11 +3,12 @@
 // A trial changes the block map as it goes, and takes that back if it fails. On a full disk most
 // do, so what only a successful one needs is left until last.
 import ./block_map { BlockMap }
+import ./disk { Shift }
 import ./groups { Groups }
 import ./holes { Holes }
 import ./landing { Landing, after_window, first_bits, size_of }
 import ./layout { Layout, Piece }
-import ./schedule { Scheduler, Shift }
+import ./schedule { Scheduler }
 import ./span { Span }
 
 // Only has scratch space.
@@ -227,7 +228,7 @@ inline fn Joiner.list_shifts(
 }
 
 inline fn shift_of(piece: Piece, to: Int) -> Shift {
-  Shift { slot: piece.slot, from: piece.start, to, size: piece.size }
+  Shift { piece: piece.number, from: piece.start, to, size: piece.size }
 }
 
 inline fn Joiner.record(self, edit layout: Layout, run: [Piece], area: Span, anchor: Span) {

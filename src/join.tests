@@ -19,7 +19,7 @@ fn joined(picture: Str, budget: Size = 99) -> Text? {
   landings.sort_with((a, b) => a.is_before(b))
   for landing in landings {
     if joiner.join(edit layout, run, landing, budget, edit groups) is some(copies) {
-      groups.each(moves => disk.run(moves))
+      groups.each((shifts, moves) => disk.run(shifts, moves))
       after = disk.volume(volume)
       expect copies == disk.copies and states(layout) == states(Layout(after))
       return "{copies}: {picture_of(after)}"

@@ -1,5 +1,6 @@
 // The planner's picture of the disk, which deals in whole pieces. They're numbered as in the
-// volume, and when two become one, it keeps the earlier number. Slots are numbered as in disk.stet.
+// volume, and when two become one, it keeps the earlier number. The files' blocks are numbered in
+// reading order too, and here such a number is called a slot.
 import parallel
 import ./bits { Bits }
 import ./block_map { BlockMap }

@@ -45,8 +45,8 @@ fn run(input: Path?, budget: Size, out: Path?, moves: Path?) {
   before = volume.parse(io.reader_or_stdin(input).read_all())
 
   var disk = Disk(before, budget), groups = 0, listed = Buffer()
-  plan(before, budget, group => {
-    disk.run(group)
+  plan(before, budget, (shifts, group) => {
+    disk.run(shifts, group)
     groups += 1
     if moves is not none { move_list.add_group(edit listed, groups, group) }
   })

@@ -5,7 +5,7 @@
 //   !    a pinned block that no file has
 //   .    a free block
 import random
-import ./disk { Move }
+import ./disk { Move, Shift }
 import ./plain_planner { BlockMove }
 import ./volume { File, Volume }
 
@@ -85,8 +85,15 @@ pub fn text_of(written: Volume) -> Text {
   bytes.utf8_lossy()
 }
 
-pub fn block_moves(moves: [Move]) -> List<BlockMove> {
+// A group numbers its own slots. This numbers them across the disk, given each piece's first.
+pub fn block_moves(shifts: [Shift], moves: [Move], first_slot: fn(Int) -> Int) -> List<BlockMove> {
+  var slots = List<Int>()
+  for shift in shifts {
+    first = first_slot(shift.piece)
+    for offset in 0..shift.size { slots.push(first + offset) }
+  }
+
   moves.flat_map(move => List.filled_by(move.size, offset => {
-    BlockMove { slot: move.slot + offset, from: move.from + offset, to: move.to + offset }
+    BlockMove { slot: slots[move.slot + offset], from: move.from + offset, to: move.to + offset }
   }))
 }

@@ -3,7 +3,7 @@
 // A pass has a price, which is the most blocks that it will move for one seek. Each file makes an
 // offer to be joined whole. If it can't be at that price, it's split into shorter runs, which make
 // offers of their own. Passes are repeated at higher prices, and use the space that others freed.
-import ./disk { Move }
+import ./disk { Move, Shift }
 import ./groups { Groups }
 import ./join { Joiner }
 import ./landing { Landing, Search, each_landing, find_hardest, is_scattered, size_of }
@@ -24,9 +24,11 @@ const files_per_part = 128
 const copies_per_batch = 8192
 
 // Passes each group of moves to `carry_out` as it's chosen.
-pub fn plan<E>(volume: Volume, budget: Size, carry_out: fn([Move]) fails E) {
+pub fn plan<E>(volume: Volume, budget: Size, carry_out: fn([Shift], [Move]) fails E) {
   var planner = Planner(volume, budget), groups = Groups()
-  while planner.choose(volume.pieces, edit groups) { groups.each(group => carry_out(group)) }
+  while planner.choose(volume.pieces, edit groups) {
+    groups.each((shifts, moves) => carry_out(shifts, moves))
+  }
 }
 
 pub fn Planner.new(volume: Volume, budget: Size) -> Planner {

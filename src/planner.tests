@@ -9,7 +9,7 @@ import ./volume
 fn planned(picture: Str, budget: Size = 99) -> Text {
   volume = volume_of(picture)
   var disk = Disk(volume, budget)
-  plan(volume, budget, group => disk.run(group))
+  plan(volume, budget, (shifts, moves) => disk.run(shifts, moves))
   "{disk.copies}: {picture_of(disk.volume(volume))}"
 }
 
@@ -58,7 +58,7 @@ test "a small budget buys the cheap parts of files before any whole one" {
     file c 60-65 75-80 85 87 89
     """)
   var disk = Disk(before, 9)
-  plan(before, 9, group => disk.run(group))
+  plan(before, 9, (shifts, moves) => disk.run(shifts, moves))
   expect before.fragments() - disk.fragments == 9
 }
 
@@ -102,9 +102,9 @@ fn Model.fragments(self) -> Int {
 // Plans, and checks every rule on the model as the moves are made.
 fn check_rules(volume: Volume, budget: Size) {
   var model = model_of(volume), disk = Disk(volume, budget), copies = 0
-  plan(volume, budget, group => {
+  plan(volume, budget, (shifts, moves) => {
     fragments_before = model.fragments()
-    for move in block_moves(group) {
+    for move in block_moves(shifts, moves, piece => first_slot(volume, piece)) {
       expect model.cells[move.from] == model.slots[move.slot] and model.cells[move.to] is none
       expect not model.pinned[move.from] and not model.pinned[move.to]
       model.cells.swap(move.from, move.to)
@@ -112,7 +112,7 @@ fn check_rules(volume: Volume, budget: Size) {
     }
 
     expect copies <= budget and model.fragments() < fragments_before
-    disk.run(group)
+    disk.run(shifts, moves)
   })
 
   after = disk.volume(volume)
@@ -134,7 +134,7 @@ test "with no pins and plenty of room and budget, every file ends up whole" (see
   unpinned = random_picture(seed).replace(" !", " .").trim_prefix("!").replace("!", "")
   before = volume_of(unpinned + " .".repeat(400))
   var disk = Disk(before, 9999)
-  plan(before, 9999, group => disk.run(group))
+  plan(before, 9999, (shifts, moves) => disk.run(shifts, moves))
   expect disk.fragments == before.file_count()
 }
 
@@ -154,9 +154,17 @@ test "every rule holds for every arrangement of a tiny disk" {
   }
 }
 
+fn first_slot(volume: Volume, piece: Int) -> Int {
+  List.filled_by(piece, earlier => volume.pieces.sizes.get(earlier)).sum()
+}
+
 fn check_against_plain(volume: Volume, budget: Size) {
   var groups = List<List<BlockMove>>()
-  plan(volume, budget, group => groups.push(block_moves(group)))
+  plan(
+    volume,
+    budget,
+    (shifts, moves) => groups.push(block_moves(shifts, moves, piece => first_slot(volume, piece))),
+  )
 
   files = files_of(volume).map(file => file.pieces)
   expect groups == plain_plan(volume.block_count, files, volume.pins, budget)

@@ -32,7 +32,13 @@ pub fn parse(input: [u8], section_size: Size = 1 << 18) -> Volume fails Invalid 
   if repeat is some(mistake) { fail mistake.invalid(input) }
   if sections.last()?.mistake is some(mistake) { fail mistake.invalid(input) }
 
-  volume = Volume { block_count, pieces, pins: apart_pins, names: Frozen.of(names) }
+  volume = Volume {
+    block_count,
+    pieces: Frozen.of(pieces),
+    pins: apart_pins,
+    names: Frozen.of(names),
+  }
+
   volume.check_no_block_is_shared() catch problem { fail Invalid { line: none, problem } }
   volume
 }

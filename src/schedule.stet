@@ -4,11 +4,10 @@
 // A block may have to wait for the one that's in its place, and that one for another. Such a chain
 // is moved from its far end. If it closes into a ring, one block steps aside to a spare block and
 // comes back last, which costs one copy more.
-import ./disk { Move }
-
-// A shift has the same parts as a move, but a join's shifts all happen at once. Their targets
-// mustn't overlap, and each block of theirs has to be free or in a shifted piece.
-pub type Shift = Move
+//
+// The shifts' targets mustn't overlap, and each block of theirs has to be free or in a shifted
+// piece.
+import ./disk { Move, Shift }
 
 // Only has scratch space. The shifted blocks are numbered here in the order of their shifts.
 pub type Scheduler {
@@ -94,8 +93,8 @@ pub fn Scheduler.schedule(edit self, shifts: [Shift], spare: Int, edit moves: Li
     var block = first_block
     while block != nothing and @waiting[block].shift != taken {
       Waiting { shift: index, offset, next } = @waiting[block]
-      Shift { slot, from, to, .. } = shifts[index]
-      @chain.push(Move { slot: slot + offset, from: from + offset, to: to + offset, size: 1 })
+      Shift { from, to, .. } = shifts[index]
+      @chain.push(Move { slot: block, from: from + offset, to: to + offset, size: 1 })
       @waiting[block].shift = taken
       block = next
     }

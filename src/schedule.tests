@@ -4,7 +4,7 @@ import ./plain_planner { BlockMove }
 
 // The piece's slots have the same numbers as the blocks that it starts in.
 fn shift_of(start: Int, size: Int, to: Int) -> Shift {
-  Shift { slot: start, from: start, to, size }
+  Shift { piece: start, from: start, to, size }
 }
 
 fn scheduled(shifts: [Shift], spare: Int) -> List<BlockMove> {
@@ -12,7 +12,7 @@ fn scheduled(shifts: [Shift], spare: Int) -> List<BlockMove> {
   scheduler.schedule(shifts, spare, edit moves)
   expect moves.sum(move => move.size)
     == shifts.sum(shift => shift.size) + scheduler.count_rings(shifts)
-  block_moves(moves)
+  block_moves(shifts, moves, piece => piece)
 }
 
 fn steps(shifts: [Shift], spare: Int) -> Text {
@@ -42,7 +42,7 @@ test "any rearrangement works with one free block" (sizes: List<u8>, seed: u16) 
   rng.shuffle(edit pieces)
   for piece in pieces {
     if piece.from != expected.size { shifts.push(Shift { ..piece, to: expected.size }) }
-    for offset in 0..piece.size { expected.push(piece.slot + offset) }
+    for offset in 0..piece.size { expected.push(piece.from + offset) }
   }
 
   expected.push(none)

@@ -24,7 +24,7 @@ pub data File { name: Text, pieces: List<Span> }
 // Every span is on the disk, and no block is in two pieces. The pins are sorted, and don't touch.
 pub type Volume {
   pub readonly block_count: Size,
-  pub readonly pieces: Pieces,
+  pub readonly pieces: Frozen<Pieces>,
   pub readonly pins: List<Span>,
   names: Frozen<Names>,
 }
@@ -84,7 +84,13 @@ pub fn Volume.new(block_count: Size, files: [File], take pins: List<Span>) -> Vo
     pieces.end_file()
   }
 
-  volume = Volume { block_count, pieces, pins: merged(pins), names: Frozen.of(names) }
+  volume = Volume {
+    block_count,
+    pieces: Frozen.of(pieces),
+    pins: merged(pins),
+    names: Frozen.of(names),
+  }
+
   volume.check_no_block_is_shared()
   volume
 }
@@ -93,7 +99,13 @@ pub fn Volume.new(block_count: Size, files: [File], take pins: List<Span>) -> Vo
 pub fn Volume.rearranged(self, take pieces: Pieces) -> Volume {
   require pieces.file_count() == @file_count()
 
-  volume = Volume { block_count: @block_count, pieces, pins: @pins, names: @names }
+  volume = Volume {
+    block_count: @block_count,
+    pieces: Frozen.of(pieces),
+    pins: @pins,
+    names: @names,
+  }
+
   volume.check_no_block_is_shared()
   volume
 }
