@@ -1,14 +1,12 @@
 // The defrag command. This is the only module that reads or writes anything outside the program.
 import cli
+import file_changes
 import io
 import system
-import ./buffer { Buffer }
-import ./disk { Disk }
-import ./move_list
-import ./planner { plan }
-import ./report { Outcome, report }
+import ./defragment { Outcome, defragment }
+import ./report { report }
 import ./sample
-import ./volume
+import ./volume { Volume }
 
 // Defragments a simulated disk within a budget of block copies.
 type Command =
@@ -44,24 +42,40 @@ fn run(input: Path?, budget: Size, out: Path?, moves: Path?) {
   check_apart(moves, out)
   before = volume.parse(io.reader_or_stdin(input).read_all())
 
-  var disk = Disk(before, budget), groups = 0, listed = Buffer()
-  plan(before, budget, (shifts, group) => {
-    disk.run(shifts, group)
-    groups += 1
-    if moves is not none { move_list.add_group(edit listed, groups, group) }
-  })
-
   // The volume is saved last, so that a run that fails can be repeated even if it's saving in
   // place.
-  after = disk.volume(before)
-  if moves is some(path) { io.save_or_print(path, add => add(listed.bytes())) }
-  check_apart(moves, out)  // Two names of a new file can only be matched once it exists.
-  if out is some(path) {
-    io.save_or_print(path, add => after.write(bytes => add(bytes)))
+  outcome = if moves is some(path) {
+    defragment_and_list(before, budget, path)
+  } else {
+    defragment(before, budget, is_listed: false, _ => {})
   }
 
-  outcome = Outcome { before, after, budget, copies: disk.copies, groups }
-  io.with_stdout(add => add(report(outcome)))
+  check_apart(moves, out)  // Two names of a new file can only be matched once it exists.
+  if out is some(path) {
+    io.save_or_print(path, add => outcome.after.write(bytes => add(bytes)))
+  }
+
+  io.with_stdout(add => add(report(before, outcome)))
+}
+
+// The list can be far larger than the volume. So if it's for a plain file, it's written as it's
+// made, to a hidden file that takes that one's place at the end.
+fn defragment_and_list(before: Volume, budget: Size, path: Path) -> Outcome {
+  var outcome: Outcome? = none, has_begun = false
+  file_changes.save_by_writer(path, (edit writer) => {
+    has_begun = true
+    outcome = defragment(before, budget, is_listed: true, text => writer.add(text))
+  }) catch e {
+    if has_begun { fail e }
+  }
+
+  if take outcome is some(saved) { return saved }
+
+  // It may be a pipe or a terminal. If not, this fails too, and says why.
+  var listed = List<u8>()
+  held = defragment(before, budget, is_listed: true, text => listed.extend(text))
+  io.save_or_print(path, add => add(listed))
+  held
 }
 
 fn check_apart(moves: Path?, volume_path: Path?) {

@@ -3,7 +3,6 @@
 // A pass has a price, which is the most blocks that it will move for one seek. Each file makes an
 // offer to be joined whole. If it can't be at that price, it's split into shorter runs, which make
 // offers of their own. Passes are repeated at higher prices, and use the space that others freed.
-import ./disk { Move, Shift }
 import ./groups { Groups }
 import ./join { Joiner }
 import ./landing { Landing, Search, each_landing, find_hardest, is_scattered, size_of }
@@ -22,14 +21,6 @@ const files_per_part = 128
 
 // Groups are handed over once they have this many copies.
 const copies_per_batch = 8192
-
-// Passes each group of moves to `carry_out` as it's chosen.
-pub fn plan<E>(volume: Volume, budget: Size, carry_out: fn([Shift], [Move]) fails E) {
-  var planner = Planner(volume, budget), groups = Groups()
-  while planner.choose(volume.pieces, edit groups) {
-    groups.each((shifts, moves) => carry_out(shifts, moves))
-  }
-}
 
 pub fn Planner.new(volume: Volume, budget: Size) -> Planner {
   layout = Layout(volume)

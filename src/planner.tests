@@ -1,9 +1,17 @@
-import ./disk { Disk }
+import ./disk { Disk, Move, Shift }
 import ./picture { block_moves, files_of, picture_of, random_picture, volume_of }
 import ./plain_planner { BlockMove, plain_plan }
 import ./sample
 import ./varied { varied_volume }
 import ./volume
+
+// Passes each group of moves to `carry_out` as it's chosen.
+fn plan<E>(volume: Volume, budget: Size, carry_out: fn([Shift], [Move]) fails E) {
+  var planner = Planner(volume, budget), groups = Groups()
+  while planner.choose(volume.pieces, edit groups) {
+    groups.each((shifts, moves) => carry_out(shifts, moves))
+  }
+}
 
 // Returns the number of copies, and a picture of what they leave.
 fn planned(picture: Str, budget: Size = 99) -> Text {

@@ -1,21 +1,19 @@
 // Words what a run did, for the disk's owner.
 import sorted
 import unicode
+import ./defragment { Outcome }
 import ./disk_map
 import ./volume { Volume }
 
 const max_listed_files = 10
 
-// The two volumes have the same files, in the same order.
-pub data Outcome { before: Volume, after: Volume, budget: Int, copies: Int, groups: Int }
-
-pub fn report(outcome: Outcome) -> Text {
-  saved = outcome.before.fragments() - outcome.after.fragments()
+pub fn report(before: Volume, outcome: Outcome) -> Text {
+  saved = before.fragments() - outcome.after.fragments()
   sections: List<Text> = [
-    "Before: {summary(outcome.before)}\n{disk_map.draw(outcome.before)}",
+    "Before: {summary(before)}\n{disk_map.draw(before)}",
     "After: {summary(outcome.after)}\n{disk_map.draw(outcome.after)}",
-    disk_map.legend(outcome.before),
-    file_table(outcome.before, outcome.after),
+    disk_map.legend(before),
+    file_table(before, outcome.after),
     "Saved {saved.with_noun("seek")} with {outcome.copies.with_noun("block copy", "block copies")} "
       + "in {outcome.groups.with_noun("group")}, of a budget of {outcome.budget.with_commas()}.\n",
   ]

@@ -7,3 +7,12 @@ printf 'blocks 8\nfile a 0 2\n' | "$PROGRAM" run - -b 1 | grep -q '^After: 1 fra
 # A reader that leaves early isn't an error to report.
 "$PROGRAM" sample --files 20000 2> err | head -n 1 | grep -q '^blocks '
 test ! -s err
+
+# The moves are the same in a plain file, a pipe, and a stream that leads to a file.
+"$PROGRAM" sample --files 2000 > volume
+"$PROGRAM" run volume -b 99999 --moves moves > report
+cat moves report > both
+"$PROGRAM" run volume -b 99999 --moves /dev/stdout | cmp - both
+"$PROGRAM" run volume -b 99999 --moves /dev/stdout > printed
+cmp printed both
+"$PROGRAM" run volume -b 99999 --moves /dev/null | cmp - report

@@ -1,0 +1,39 @@
+// Runs the planner on one core, while another makes its moves on the disk and lists them.
+import parallel
+import ./buffer { Buffer }
+import ./disk { Disk }
+import ./groups { Groups }
+import ./move_list
+import ./planner { Planner }
+import ./volume { Volume }
+
+pub data Outcome { after: Volume, budget: Int, copies: Int, groups: Int }
+
+// If `is_listed`, passes the list of moves to `write`, some at a time, once the disk has made them.
+pub fn defragment<E>(
+  before: Volume,
+  budget: Size,
+  is_listed: Bool,
+  write: nonblocking fn([u8]) fails E,
+) -> Outcome {
+  var (planner, disk) =
+    parallel.both_complete(() => Planner(before, budget), () => Disk(before, budget))
+
+  var batches = List.filled(2, Groups()), text = Buffer(), groups = 0
+  _ = batches.pipeline(
+    Int.max_value(),
+    (_, edit batch) => planner.choose(before.pieces, edit batch),
+    (_, edit batch) => {
+      batch.each((shifts, moves) => {
+        disk.run(shifts, moves)
+        groups += 1
+        if is_listed { move_list.add_group(edit text, groups, moves) }
+      })
+
+      write(text.bytes())
+      text.clear()
+    },
+  )
+
+  Outcome { after: disk.volume(before), budget, copies: disk.copies, groups }
+}
