@@ -94,7 +94,7 @@ pub inline fn BlockMap.hole_start(self, block: Int) -> Int {
 }
 
 // Returns the first hole that has `block` or lies beyond it. Changes have to be kept or undone.
-pub fn BlockMap.hole_from(self, block: Int) -> Span? {
+pub simd fn BlockMap.hole_from(self, block: Int) -> Span? {
   ahead = ~@window(block).used()
   var free = block + ahead.trailing_zeros()
   if ahead == 0 {

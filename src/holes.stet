@@ -64,7 +64,7 @@ inline fn Holes.stack(edit self, size: Int) -> edit Stack {
   if size < listed_sizes { @small[size] } else { @large.get_or_insert(size, Stack {}) }
 }
 
-fn Holes.newest(edit self, map: BlockMap, size: Int) -> Span? {
+simd fn Holes.newest(edit self, map: BlockMap, size: Int) -> Span? {
   edit starts = @stack(size).starts
   while starts.last() is some(start) {
     if is_hole(map, start, size) { return Span { start, end: start + size } }
@@ -87,7 +87,7 @@ inline fn is_hole(map: BlockMap, start: Int, size: Int) -> Bool {
 fn Stack.postpone_sweep(edit self) { @sweep_at = 2 * @starts.size + 64 }
 
 // Keeps just the newest entry for each hole that's still there.
-fn Stack.sweep(edit self, edit map: BlockMap, size: Int) {
+simd fn Stack.sweep(edit self, edit map: BlockMap, size: Int) {
   hint.no_inline()
   var kept = @starts.size
   for index in reverse 0..@starts.size {

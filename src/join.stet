@@ -30,7 +30,7 @@ pub fn Joiner.new() -> Joiner { Joiner {} }
 // Joins the run at a landing, records that in the layout, adds its shifts to `groups`, and returns
 // how many copies they take. If an obstacle has nowhere to go, or that's more than `budget`, it
 // returns none, and only changes which holes are newest. It leaves `find_largest` to the caller.
-pub fn Joiner.join(
+pub simd fn Joiner.join(
   edit self,
   edit layout: Layout,
   run: [Piece],

@@ -5,7 +5,7 @@ import ./span { Span }
 
 // Moves of neighboring blocks share a line. Its blocks have to be copied in rising order, since the
 // two ranges may overlap.
-pub fn add_group(edit text: Buffer, number: Int, group: [Move]) {
+pub simd fn add_group(edit text: Buffer, number: Int, group: [Move]) {
   text.add_word("group ")
   text.add_number(number)
   var size = 0

@@ -36,7 +36,7 @@ pub fn Planner.new(volume: Volume, budget: Size) -> Planner {
 
 // Replaces `groups` with the next ones, or returns false if there are no more. `files` has to be
 // from the volume that the planner was made for.
-pub fn Planner.choose(edit self, files: Pieces, edit groups: Groups) -> Bool {
+pub simd fn Planner.choose(edit self, files: Pieces, edit groups: Groups) -> Bool {
   groups.clear()
   var run = List<Piece>()
   while @budget > 0 and groups.copies < copies_per_batch {
