@@ -1,13 +1,22 @@
 // A flag for each number in a range, which can be set and tested a span at a time.
 import ./span { Span }
 
-pub type Bits { words: List<u64> }
+pub type Bits { pub readonly words: List<u64> }
 
 // Returns flags that are all clear, for the numbers from 0 to `largest`.
 pub fn Bits.new(largest: Int) -> Bits { Bits { words: List.filled((largest >> 6) + 1, u64(0)) } }
 
 // Returns a word with just the bit that stands for `n`.
 pub inline fn bit(n: Int) -> u64 { u64(1) << (n & 63) }
+
+// Passes on the position of each bit that's set, lowest first.
+pub inline fn each_bit(word: u64, visit: fn(Int)) {
+  var left = word
+  while left != 0 {
+    visit(left.trailing_zeros())
+    left &= left - 1
+  }
+}
 
 // Passes on the index of each word that a span has bits in, and those bits. It can't be empty.
 pub inline fn each_word(span: Span, visit: fn(Int, u64)) {
@@ -27,6 +36,20 @@ pub inline fn Bits.has(self, n: Int) -> Bool { @words[n >> 6] & bit(n) != 0 }
 pub inline fn Bits.add(edit self, n: Int) { @words[n >> 6] |= bit(n) }
 
 pub inline fn Bits.remove(edit self, n: Int) { @words[n >> 6] &= ~bit(n) }
+
+pub inline fn Bits.flip(edit self, n: Int) { @words[n >> 6] ^= bit(n) }
+
+pub fn Bits.count(self) -> Int { @words.sum(word => word.count_ones()) }
+
+// Leaves a flag set if an odd number were set up to it, including its own.
+pub fn Bits.fill_between_edges(edit self) {
+  var carry: u64 = 0
+  for edit word in @words {
+    for power in 0..6 { word ^= word <<% (1 << power) }
+    word ^= carry
+    carry = 0 -% (word >> 63)
+  }
+}
 
 // Sets a span's flags, and returns whether they were all clear.
 pub inline fn Bits.add_span(edit self, span: Span) -> Bool {

@@ -7,3 +7,16 @@ test "bits agree with a plain list" (spans: List<(u8, u8)>) {
     expect List.filled_by(512, n => bits.has(n)) == model.list()
   }
 }
+
+test "a flag between edges is in an odd number of spans" (spans: List<(u8, u8)>) {
+  var bits = Bits(511), model = [false; 512]
+  for (start, size) in spans {
+    bits.flip(start)
+    bits.flip(Int(start) + size)
+    for edit flag in model[start..Int(start) + size] { flag = not flag }
+  }
+
+  bits.fill_between_edges()
+  expect List.filled_by(512, n => bits.has(n)) == model.list()
+  expect bits.count() == model.count(flag => flag)
+}

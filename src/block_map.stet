@@ -8,7 +8,7 @@
 //   a later block of such a piece                   1       0
 //
 // The blocks on either side of the disk are stuck, so a search needn't look out for its ends.
-import ./bits { bit, each_word }
+import ./bits { Bits, bit, each_bit, each_word }
 import ./marks { Marks }
 import ./span { Span }
 
@@ -35,8 +35,14 @@ pub type BlockMap {
 inline fn cell_of(block: Int) -> Int { (block >> 6) + 1 }
 inline fn first_block_of(cell: Int) -> Int { (cell - 1) * 64 }
 
-// The disk is free, until `fill` makes pieces and stuck blocks of it.
-pub inline fn BlockMap.new(block_count: Int, fill: fn(edit BlockMap)) -> BlockMap {
+// Every block that's `used` is in a movable piece, of which `firsts` has each one's first. Also
+// returns the first block of each piece that has a pin.
+pub fn map_blocks(
+  block_count: Int,
+  used: Bits,
+  firsts: Bits,
+  pins: [Span],
+) -> (BlockMap, List<Int>) {
   cell_count = cell_of(block_count) + 2
   var map = BlockMap {
     block_count,
@@ -45,15 +51,36 @@ pub inline fn BlockMap.new(block_count: Int, fill: fn(edit BlockMap)) -> BlockMa
     with_free: Marks(cell_count),
   }
 
+  for word, movable in used.words {
+    map.cells[word + 1] = Cell { movable, marked: firsts.words[word] }
+  }
+
   map.make_stuck(Span { start: -64, end: 0 })
   map.make_stuck(Span { start: block_count, end: first_block_of(cell_count) })
-  fill(edit map)
+
+  var pinned_starts = List<Int>()
+  for pin in pins {
+    stuck = Span {
+      start: pin.start - map.overhang_before(pin.start, block_count),
+      end: pin.end + map.overhang_after(pin.end, block_count),
+    }
+
+    each_word(stuck, (word, mask) => {
+      each_bit(
+        map.cells[word + 1].firsts() & mask,
+        offset => pinned_starts.push(word * 64 + offset),
+      )
+    })
+
+    map.make_stuck(stuck)
+  }
+
   for index, cell in map.cells {
     if cell.used() != 0 { map.with_used.add(index) }
     if ~cell.used() != 0 { map.with_free.add(index) }
   }
 
-  map
+  (map, pinned_starts)
 }
 
 pub inline fn BlockMap.prefetch(self, block: Int) { @cells.prefetch(cell_of(block)) }
@@ -69,12 +96,6 @@ pub inline fn BlockMap.window(self, block: Int) -> Cell {
 
 pub inline fn BlockMap.is_free(self, block: Int) -> Bool {
   @cells[cell_of(block)].used() & bit(block) == 0
-}
-
-pub inline fn BlockMap.has_used(self, span: Span) -> Bool {
-  var used: u64 = 0
-  each_word(span, (word, mask) => { used |= @cells[word + 1].used() & mask })
-  used != 0
 }
 
 // Returns the first used block from this one on.

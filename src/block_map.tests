@@ -35,7 +35,7 @@ fn check(map: BlockMap, states: [State]) {
 
 test "the map agrees with a state for each block" (seed: u32) {
   var rng = random.new(seed), states = List.filled(disk_size, State.free)
-  var map = BlockMap(disk_size, _ => {})
+  var (map, _) = map_blocks(disk_size, Bits(disk_size), Bits(disk_size), pins: [])
   for _ in 0..30 {
     span = any_span(edit rng, states)
     is_free = states[span.start] is :free

@@ -4,6 +4,7 @@ import ./buffer { Buffer }
 import ./disk { Disk }
 import ./groups { Groups }
 import ./move_list
+import ./padded { padded_list }
 import ./planner { Planner }
 import ./volume { Volume }
 
@@ -16,15 +17,17 @@ pub fn defragment<E>(
   is_listed: Bool,
   write: nonblocking fn([u8]) fails E,
 ) -> Outcome {
-  var (planner, disk) =
-    parallel.both_complete(() => Planner(before, budget), () => Disk(before, budget))
+  var (planner, disk) = parallel.both_complete(
+    () => Box.of(Planner(before, budget)),
+    () => Box.of(Disk(before, budget)),
+  )
 
-  var batches = List.filled(2, Groups()), text = Buffer(), groups = 0
+  var batches = padded_list(2, Groups()), text = Buffer(), groups = 0
   _ = batches.pipeline(
     Int.max_value(),
-    (_, edit batch) => planner.choose(before.pieces, edit batch),
+    (_, edit batch) => planner.choose(before.pieces, edit batch.item),
     (_, edit batch) => {
-      batch.each((shifts, moves) => {
+      batch.item.each((shifts, moves) => {
         disk.run(shifts, moves)
         groups += 1
         if is_listed { move_list.add_group(edit text, groups, moves) }

@@ -4,6 +4,7 @@
 // It knows where each of the volume's pieces begins. For a group of moves, the pieces that it
 // shifts are loosened, so that each of their blocks is followed by itself. They have to be whole
 // again when the group ends.
+import parallel
 import ./bits { Bits }
 import ./numbers { Numbers }
 import ./pieces { Pieces }
@@ -145,8 +146,19 @@ inline fn Disk.seeks_at(self, piece: Int) -> Int {
 
 // Returns the volume that the disk was made from, with each file where it is now.
 pub fn Disk.volume(self, original: Volume) -> Volume {
-  var pieces = Pieces(original.file_count(), @fragments)
-  for file in 0..original.file_count() {
+  parts = parallel.filled_by(@original.file_count().ceil_div(files_per_part), part => {
+    start = part * files_per_part
+    Frozen.of(@pieces_of(Span { start, end: min(start + files_per_part, @original.file_count()) }))
+  })
+
+  original.rearranged(parts) catch e { panic("the disk is damaged: {e}") }
+}
+
+const files_per_part = 2048
+
+fn Disk.pieces_of(self, files: Span) -> Pieces {
+  var pieces = Pieces(files.size())
+  for file in files.start..files.end {
     numbers = @original.of_file(file)
     for piece in numbers.start..numbers.end {
       start = @starts.get(piece)
@@ -156,5 +168,5 @@ pub fn Disk.volume(self, original: Volume) -> Volume {
     pieces.end_file()
   }
 
-  original.rearranged(pieces) catch e { panic("the disk is damaged: {e}") }
+  pieces
 }

@@ -21,7 +21,7 @@ pub type Holes {
 type Stack { starts: List<Int> = [], sweep_at: Int = 0 }
 
 // Adds the map's holes, in their order on the disk.
-pub fn Holes.new(edit map: BlockMap) -> Holes {
+pub fn Holes.new(map: BlockMap) -> Holes {
   var holes = Holes { sizes: Marks(map.block_count) }, block = 0
   while map.hole_from(block) is some(hole) {
     holes.stack(hole.size()).starts.push(hole.start)

@@ -1,3 +1,6 @@
+import ./bits { Bits }
+import ./block_map { map_blocks }
+
 const disk_size = 20
 
 type Block = Int where 0 <= it < disk_size
@@ -15,8 +18,9 @@ fn free_runs(is_free: [Bool]) -> List<Span> {
 
 // Each step frees or takes a run of blocks that are all in the other state.
 test "holes agree with a flag for each block" (steps: List<(Block, Block)>) {
-  var map = BlockMap(disk_size, (edit full) => full.make_stuck(Span { start: 0, end: disk_size }))
-  var holes = Holes(edit map), is_free = [false; disk_size], by_age = List<Span>()
+  var (map, _) =
+    map_blocks(disk_size, Bits(disk_size), Bits(disk_size), [Span { start: 0, end: disk_size }])
+  var holes = Holes(map), is_free = [false; disk_size], by_age = List<Span>()
   for (start, extra) in steps {
     was_free = is_free[start]
     var span = Span { start, end: start + 1 }

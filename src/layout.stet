@@ -3,7 +3,7 @@
 // reading order too, and here such a number is called a slot.
 import parallel
 import ./bits { Bits }
-import ./block_map { BlockMap }
+import ./block_map { BlockMap, map_blocks }
 import ./holes { Holes }
 import ./marks { Marks }
 import ./numbers { Numbers }
@@ -39,41 +39,55 @@ pub type Layout {
 pub fn Layout.new(volume: Volume) -> Layout {
   pieces = volume.pieces
   hint_shift = max(pieces.count().bit_width() - 16, 0)
-  ((map, holes, pinned), (hints, slots)) = parallel.both_complete(
-    () => map_of(volume),
-    () => (hints_of(volume, hint_shift), slots_of(volume)),
-  )
+  ((hints, slots), ((map, holes, pinned_starts), (starts, file_starts, seams))) =
+    parallel.both_complete(
+      () => (hints_of(volume, hint_shift), slots_of(volume)),
+      () => parallel.both_complete(() => map_of(volume), () => files_of(volume)),
+    )
 
-  var live = Marks(pieces.count()), file_starts = Bits(pieces.count()), seams = 0
-  for number in 0..=pieces.count() { live.add(number) }
-  file_starts.add(pieces.count())
+  live = Marks.full(pieces.count())
+  pinned = Bits(pieces.count())
+  var layout = Layout {
+    map,
+    holes,
+    seams,
+    live,
+    file_starts,
+    pinned,
+    slots,
+    starts,
+    hints,
+    hint_shift,
+  }
+
+  for index, start in pinned_starts {
+    if pinned_starts.get(index + 16) is some(later) { layout.prefetch_piece_at(later) }
+    if pinned_starts.get(index + 8) is some(later) { layout.starts.prefetch(layout.hint_at(later)) }
+    layout.pinned.add(layout.number_at(start))
+  }
+
+  layout
+}
+
+// Also returns the holes, and where the pieces that have a pin begin.
+simd fn map_of(volume: Volume) -> (BlockMap, Holes, List<Int>) {
+  var firsts = Bits(volume.block_count)
+  for number in 0..volume.pieces.count() { firsts.add(volume.pieces.starts.get(number)) }
+  var (map, pinned_starts) = map_blocks(volume.block_count, volume.used(), firsts, volume.pins)
+  holes = Holes(map)
+  (map, holes, pinned_starts)
+}
+
+// Returns where the pieces begin, which of them begin a file, and how many don't.
+fn files_of(volume: Volume) -> (Numbers, Bits, Int) {
+  var file_starts = Bits(volume.pieces.count()), seams = 0
+  file_starts.add(volume.pieces.count())
   for file in 0..volume.file_count() {
-    file_starts.add(pieces.of_file(file).start)
+    file_starts.add(volume.pieces.of_file(file).start)
     seams += max(volume.fragments_of(file) - 1, 0)
   }
 
-  starts = copy pieces.starts
-  Layout { map, holes, seams, live, file_starts, pinned, slots, starts, hints, hint_shift }
-}
-
-// Also returns the holes, and which pieces have a pin.
-fn map_of(volume: Volume) -> (BlockMap, Holes, Bits) {
-  var pinned = Bits(volume.pieces.count())
-  var map = BlockMap(volume.block_count, (edit filling) => {
-    for pin in volume.pins { filling.make_stuck(pin) }
-    for number in 0..volume.pieces.count() {
-      blocks = volume.pieces.blocks(number)
-      if filling.has_used(blocks) {
-        pinned.add(number)
-        filling.make_stuck(blocks)
-      } else {
-        filling.make_piece(blocks)
-      }
-    }
-  })
-
-  holes = Holes(edit map)
-  (map, holes, pinned)
+  (volume.pieces.starts, file_starts, seams)
 }
 
 fn hints_of(volume: Volume, shift: Int) -> List<u16> {
@@ -120,10 +134,17 @@ pub inline fn Layout.list_pieces(self, numbers: Span, edit run: List<Piece>) {
 
 // Returns the movable piece that has just these blocks.
 pub inline fn Layout.piece_at(self, blocks: Span) -> Piece {
-  var number = Int(@hints[blocks.start]) << @hint_shift
-  while @starts.get(number) != blocks.start { number += 1 }
+  number = @number_at(blocks.start)
   slot = @slots.get(number)
   Piece { number, slot, start: blocks.start, size: blocks.size(), is_pinned: false }
+}
+
+inline fn Layout.hint_at(self, start: Int) -> Int { Int(@hints[start]) << @hint_shift }
+
+inline fn Layout.number_at(self, start: Int) -> Int {
+  var number = @hint_at(start)
+  while @starts.get(number) != start { number += 1 }
+  number
 }
 
 pub inline fn Layout.prefetch_piece_at(self, block: Int) { @hints.prefetch(block) }

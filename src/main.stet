@@ -8,6 +8,8 @@ import ./report { report }
 import ./sample
 import ./volume { Volume }
 
+const bytes_per_read = 1 << 20
+
 // Defragments a simulated disk within a budget of block copies.
 type Command =
   | run(volume: cli.FileOrDash, Run)  // defragment a volume, which is read from a file or from -
@@ -40,7 +42,7 @@ type MovesClash {}
 fn run(input: Path?, budget: Size, out: Path?, moves: Path?) {
   check_apart(moves, input)
   check_apart(moves, out)
-  before = volume.parse(io.reader_or_stdin(input).read_all())
+  before = read_volume(input)
 
   // The volume is saved last, so that a run that fails can be repeated even if it's saving in
   // place.
@@ -56,6 +58,21 @@ fn run(input: Path?, budget: Size, out: Path?, moves: Path?) {
   }
 
   io.with_stdout(add => add(report(before, outcome)))
+}
+
+fn read_volume(path: Path?) -> Volume {
+  var input = io.reader_or_stdin(path), parser = volume.Parser(), wanted = bytes_per_read
+  while input.fill(wanted) >= wanted {
+    if input.buffered().find_last('\n') is some(last) {
+      parser.add(input.buffered()[..=last])
+      input.skip(last + 1)
+    } else {
+      wanted *= 2
+    }
+  }
+
+  parser.add(input.buffered())
+  parser.finish()
 }
 
 // The list can be far larger than the volume. So if it's for a plain file, it's written as it's

@@ -58,9 +58,9 @@ pub inline fn Pieces.end_file(edit self) {
 }
 
 // Puts several lists of files together.
-pub fn Pieces.joined(take parts: List<Pieces>) -> Pieces {
+pub fn Pieces.joined(parts: [Frozen<Pieces>]) -> Pieces {
   var all = Pieces(parts.sum(part => part.file_count()), parts.sum(part => part.count()))
-  for part in take parts {
+  for part in parts {
     for file in 0..part.file_count() { all.file_bounds.push(all.count() + part.of_file(file).end) }
     all.starts.extend(part.starts)
     all.sizes.extend(part.sizes)

@@ -8,6 +8,7 @@ import ./join { Joiner }
 import ./landing { Landing, Search, each_landing, find_hardest, is_scattered, size_of }
 import ./layout { Layout, Piece }
 import ./offers { Offer, Offers }
+import ./padded { padded_list }
 import ./pieces { Pieces }
 import ./span { Span }
 import ./volume { Volume }
@@ -37,8 +38,8 @@ pub fn Planner.new(volume: Volume, budget: Size) -> Planner {
 // Replaces `groups` with the next ones, or returns false if there are no more. `files` has to be
 // from the volume that the planner was made for.
 pub simd fn Planner.choose(edit self, files: Pieces, edit groups: Groups) -> Bool {
-  groups.clear()
   var run = List<Piece>()
+  groups.clear()
   while @budget > 0 and groups.copies < copies_per_batch {
     if @offers.pop() is some(best) {
       @prefetch_upcoming()
@@ -66,24 +67,24 @@ fn Planner.begin_pass(edit self, files: Pieces) {
   @is_any_price = @price >= min(@budget, @dearest_join)
 
   terms = @terms()
-  var parts =
-    List.filled(min(files.file_count(), files_per_round).ceil_div(files_per_part), List<Offer>())
+  part_count = min(files.file_count(), files_per_round).ceil_div(files_per_part)
+  var parts = padded_list(part_count, List<Offer>())
   for first in 0..files.file_count() by files_per_round {
     parts.parallel_each((part, edit made) => {
       start = first + part * files_per_part
       var run = List<Piece>()
-      made.clear()
+      made.item.clear()
       for file in start..min(start + files_per_part, files.file_count()) {
         if files.of_file(file).size() < 2 { continue }
         @layout.list_pieces(files.of_file(file), edit run)
         if run.size > 1 {
-          offer(@layout, terms, run, is_known_scattered: false, edit made)
+          offer(@layout, terms, run, is_known_scattered: false, edit made.item)
         }
       }
     })
 
     for made in parts {
-      for each_offer in made { @offers.push(each_offer) }
+      for each_offer in made.item { @offers.push(each_offer) }
     }
   }
 }

@@ -1,73 +1,84 @@
-// Reads a volume's text. After the line with its size, it's cut into sections of whole lines, which
-// are read on all cores.
+// Reads a volume's text, as it arrives. After the line with its size, it's cut into sections of
+// whole lines, which are read on all cores.
 part of volume
 
-// `section_size` is roughly how many bytes each section has.
-pub fn parse(input: [u8], section_size: Size = 1 << 18) -> Volume fails Invalid {
-  (block_count, first) = read_block_count(input)
-  var stretches = List<Span>(), start = first
+pub type Parser {
+  section_size: Size,  // roughly, in bytes
+  block_count: Size? = none,
+  lines_before: Int = 0,  // before the first section
+  sections: List<Section> = [],
+  invalid: Invalid? = none,  // what's wrong with the lines before the first section
+}
+
+pub fn Parser.new(section_size: Size = 1 << 16) -> Parser { Parser { section_size } }
+
+pub fn parse(input: [u8]) -> Volume fails Invalid {
+  var parser = Parser()
+  parser.add(input)
+  parser.finish()
+}
+
+// Reads whole lines. Only the volume's last one may lack its newline.
+pub fn Parser.add(edit self, input: [u8]) {
+  if @invalid is not none or @sections.last()?.problem is not none { return }
+  var start = 0
+  while @block_count is none and start < input.size {
+    @lines_before += 1
+    @block_count = read_first_line(input[start..line_end(input, start)]) catch problem {
+      @invalid = Invalid { line: @lines_before, problem }
+      return
+    }
+
+    start = next_line(input, start)
+  }
+
+  block_count = @block_count else return
+  var stretches = List<[u8]>()
   while start < input.size {
-    end = next_line(input, min(start + section_size, input.size))
-    stretches.push(Span { start, end })
+    end = next_line(input, min(start + @section_size, input.size))
+    stretches.push(input[start..end])
     start = end
   }
 
-  var sections = parallel.map(stretches, stretch => read_section(input, stretch, block_count))
-  if sections.find_where(section => section.mistake is not none) is some(index) {
-    sections.truncate(index + 1)
+  for section in take parallel.map(stretches, stretch => read_section(stretch, block_count)) {
+    if @sections.last()?.problem is none { @sections.push(section) }
   }
-
-  var parts = List<Pieces>(), pins = List<Span>()
-  for edit section in sections {
-    parts.push(replace(edit section.pieces, Pieces()))
-    pins.append(section.pins.take())
-  }
-
-  ((names, repeat), (pieces, apart_pins)) = parallel.both_complete(
-    () => (all_names(input, sections), repeated_name(input, sections)),
-    () => (Pieces.joined(parts.take()), merged(pins.take())),
-  )
-
-  // A section's names end at its mistake, so a repeated one comes before that.
-  if repeat is some(mistake) { fail mistake.invalid(input) }
-  if sections.last()?.mistake is some(mistake) { fail mistake.invalid(input) }
-
-  volume = Volume {
-    block_count,
-    pieces: Frozen.of(pieces),
-    pins: apart_pins,
-    names: Frozen.of(names),
-  }
-
-  volume.check_no_block_is_shared() catch problem { fail Invalid { line: none, problem } }
-  volume
 }
 
-// A problem in the line that has the byte `at`.
-type Mistake { at: Int, problem: Problem }
+pub fn Parser.finish(take self) -> Volume fails Invalid {
+  if @invalid is some(invalid) { fail invalid }
+  block_count = @block_count else fail Invalid { line: none, problem: :no_block_count }
 
-fn Mistake.invalid(self, input: [u8]) -> Invalid {
-  Invalid { line: input[..@at].count(byte => byte == '\n') + 1, problem: @problem }
+  parts = @sections.map(section => section.pieces)
+  ((pieces, pins), (used, (names, repeat))) = parallel.both_complete(
+    () => (Pieces.joined(parts), merged(@sections.flat_map(section => section.pins))),
+    () => parallel.both_complete(
+      () => used_blocks(block_count, parts),
+      () => (all_names(@sections), repeated_name(@sections, @lines_before)),
+    ),
+  )
+
+  // A section's names end at its problem, so a repeated one comes before that.
+  if repeat is some(invalid) { fail invalid }
+  if @sections.last()?.problem is some(problem) {
+    fail Invalid { line: @lines_before + @sections.sum(section => section.lines), problem }
+  }
+
+  checked(block_count, Frozen.of(pieces), pins, Frozen.of(names), used) catch problem {
+    fail Invalid { line: none, problem }
+  }
 }
 
 fn line_end(input: [u8], at: Int) -> Int { at + input[at..].find_or_end('\n') }
 
 fn next_line(input: [u8], at: Int) -> Int { min(line_end(input, at) + 1, input.size) }
 
-// Returns the size, and where the line after it begins.
-fn read_block_count(input: [u8]) -> (Size, Int) fails Invalid {
-  var at = 0, line = 1
-  while at < input.size {
-    text = input[at..line_end(input, at)].utf8() else fail Invalid { line, problem: :not_utf8 }
-    at = next_line(input, at)
-    if text.words().first() is some(keyword) and not keyword.starts_with("#") {
-      return (parse_size_line(text) else fail Invalid { line, problem: :no_block_count }, at)
-    }
-
-    line += 1
-  }
-
-  fail Invalid { line: none, problem: :no_block_count }
+// Returns the volume's size, or none if the line is blank or a comment.
+fn read_first_line(line: [u8]) -> Size? fails Problem {
+  text = line.utf8() else fail :not_utf8
+  if (try text.words().first()).starts_with("#") { return none }
+  size = parse_size_line(text) else fail :no_block_count
+  size
 }
 
 fn parse_size_line(text: Str) -> Size? {
@@ -75,36 +86,47 @@ fn parse_size_line(text: Str) -> Size? {
   Size.of(try digits.parse_digits(10))
 }
 
-// What a section's lines say, as far as its first mistake.
+// What a section's lines say, as far as its first problem.
 type Section {
-  names: List<Span> = [],  // where they are in the input
-  pieces: Pieces,
+  lines: Int = 0,
+  names: Names = Names {},
+  name_lines: Numbers = Numbers(),  // counting from 1 in the section
+  name_hashes: List<u64> = [],
+  pieces: Frozen<Pieces>,
   pins: List<Span> = [],
-  mistake: Mistake? = none,
+  problem: Problem? = none,  // in the last of the lines
 }
 
-fn read_section(input: [u8], stretch: Span, block_count: Size) -> Section {
-  var section = Section { pieces: Pieces() }, at = stretch.start
-  is_utf8 = input[stretch.start..stretch.end].utf8() is not none
-  while at < stretch.end {
+simd fn read_section(input: [u8], block_count: Size) -> Section {
+  var section = Section { pieces: Frozen.of(Pieces()) }, pieces = Pieces(), at = 0
+  is_utf8 = input.utf8() is not none
+  while at < input.size {
     end = line_end(input, at)
+    section.lines += 1
     if not is_utf8 and input[at..end].utf8() is none {
-      section.mistake = Mistake { at, problem: :not_utf8 }
+      section.problem = :not_utf8
       break
     }
 
-    section.read_line(input, Span { start: at, end }, block_count) catch problem {
-      section.mistake = Mistake { at, problem }
+    section.read_line(edit pieces, input, Span { start: at, end }, block_count) catch problem {
+      section.problem = problem
       break
     }
 
     at = end + 1
   }
 
+  section.pieces = Frozen.of(pieces)
   section
 }
 
-fn Section.read_line(edit self, input: [u8], line: Span, block_count: Size) fails Problem {
+inline fn Section.read_line(
+  edit self,
+  edit pieces: Pieces,
+  input: [u8],
+  line: Span,
+  block_count: Size,
+) fails Problem {
   keyword = first_word(input, line)
   rest = Span { start: keyword.end, end: line.end }
   if keyword.size() == 0 or input[keyword.start] == '#' { return }
@@ -112,9 +134,11 @@ fn Section.read_line(edit self, input: [u8], line: Span, block_count: Size) fail
   if input[keyword.start..keyword.end] == "file".bytes {
     name = first_word(input, rest)
     if name.size() == 0 { fail :no_name }
-    @names.push(name)
-    each_span(input, Span { ..rest, start: name.end }, block_count, span => @pieces.add(span))
-    @pieces.end_file()
+    @names.add(input[name.start..name.end])
+    @name_lines.push(@lines)
+    @name_hashes.push(hash_of(input[name.start..name.end]))
+    each_span(input, Span { ..rest, start: name.end }, block_count, span => pieces.add(span))
+    pieces.end_file()
   } else if input[keyword.start..keyword.end] == "pin".bytes {
     each_span(input, rest, block_count, span => @pins.push(span))
   } else {
@@ -172,25 +196,48 @@ fn parse_span(word: [u8], block_count: Size) -> Span fails Problem {
   Span { start: first, end: last + 1 }
 }
 
-fn all_names(input: [u8], sections: [Section]) -> Names {
+fn all_names(sections: [Section]) -> Names {
   var names = Names {}
+  names.bytes.reserve_exact(sections.sum(section => section.names.bytes.size))
+  names.bounds.reserve(sections.sum(section => section.name_lines.count()))
   for section in sections {
-    for name in section.names { names.add(input[name.start..name.end]) }
+    for file in 1..section.names.bounds.count() {
+      names.bounds.push(names.bytes.size + section.names.bounds.get(file))
+    }
+
+    names.bytes.extend(section.names.bytes)
   }
 
   names
 }
 
-fn repeated_name(input: [u8], sections: [Section]) -> Mistake? {
-  var seen = Set<[u8]>()
-  seen.reserve(sections.sum(section => section.names.size))
+// Names that differ may have the same hash, which only costs time.
+inline fn hash_of(name: [u8]) -> u64 {
+  var hash = u64(name.size)
+  for chunk in name.chunks(8) {
+    hash = (hash.rotate_left(29) ^ chunk.load_le64_padded()) *% 0x9e37_79b9_7f4a_7c15
+  }
+
+  hash
+}
+
+fn repeated_name(sections: [Section], lines_before: Int) -> Invalid? {
+  var hashes = sections.flat_map(section => section.name_hashes)
+  sort_u64s(edit hashes)
+  count = hashes.size
+  hashes.dedup()
+  if hashes.size == count { return none }
+
+  var seen = Set<[u8]>(), line = lines_before
   for section in sections {
-    for name in section.names {
-      word = input[name.start..name.end]
-      if not seen.add(word) {
-        return Mistake { at: name.start, problem: :repeated_name(word.utf8_lossy()) }
-      }
+    for file in 0..section.name_lines.count() {
+      name = section.names.get(file)
+      if seen.add(name) { continue }
+      problem = Problem.repeated_name(name.utf8_lossy())
+      return Invalid { line: line + section.name_lines.get(file), problem }
     }
+
+    line += section.lines
   }
 
   none

@@ -7,10 +7,12 @@ part reading
 
 import parallel
 import printf
+import sorted/numbers as vector_sorts { sort_u64s }
 import ./bits { Bits }
 import ./buffer { Buffer }
 import ./digits { short_number }
 import ./numbers { Numbers }
+import ./padded { padded_list }
 import ./pieces { Pieces }
 import ./span { Span }
 
@@ -27,6 +29,7 @@ pub type Volume {
   pub readonly pieces: Frozen<Pieces>,
   pub readonly pins: List<Span>,
   names: Frozen<Names>,
+  known_used: Frozen<Bits>? = none,
 }
 
 // The files' names, end to end.
@@ -84,30 +87,18 @@ pub fn Volume.new(block_count: Size, files: [File], take pins: List<Span>) -> Vo
     pieces.end_file()
   }
 
-  volume = Volume {
-    block_count,
-    pieces: Frozen.of(pieces),
-    pins: merged(pins),
-    names: Frozen.of(names),
-  }
-
-  volume.check_no_block_is_shared()
-  volume
+  all = Frozen.of(pieces)
+  checked(block_count, all, merged(pins), Frozen.of(names), used_blocks(block_count, [all]))
 }
 
 // Returns the same files in other places, which have to be on the disk.
-pub fn Volume.rearranged(self, take pieces: Pieces) -> Volume {
-  require pieces.file_count() == @file_count()
+pub fn Volume.rearranged(self, parts: [Frozen<Pieces>]) -> Volume {
+  require parts.sum(part => part.file_count()) == @file_count()
 
-  volume = Volume {
-    block_count: @block_count,
-    pieces: Frozen.of(pieces),
-    pins: @pins,
-    names: @names,
-  }
+  (used, pieces) =
+    parallel.both_complete(() => used_blocks(@block_count, parts), () => Pieces.joined(parts))
 
-  volume.check_no_block_is_shared()
-  volume
+  checked(@block_count, Frozen.of(pieces), @pins, @names, used)
 }
 
 pub fn Volume.file_count(self) -> Int { @pieces.file_count() }
@@ -121,15 +112,14 @@ pub fn Volume.name(self, file: Int) -> Text { @names.get(file).utf8_lossy() }
 // Writes the text that `parse` reads, some at a time.
 pub fn Volume.write<E>(self, add: fn([u8]) fails E) {
   add("blocks {@block_count}\n")
-  var buffers = List.filled(files_per_write / files_per_part, Buffer())
+  var buffers = padded_list(files_per_write / files_per_part, Buffer())
   for first in 0..@file_count() by files_per_write {
     buffers.parallel_each((part, edit buffer) => {
       start = first + part * files_per_part
-      buffer.clear()
-      for file in start..min(start + files_per_part, @file_count()) { @add_line(edit buffer, file) }
+      @fill(edit buffer.item, Span { start, end: min(start + files_per_part, @file_count()) })
     })
 
-    for buffer in buffers { add(buffer.bytes()) }
+    for buffer in buffers { add(buffer.item.bytes()) }
   }
 
   var pins = Buffer()
@@ -142,43 +132,79 @@ pub fn Volume.write<E>(self, add: fn([u8]) fails E) {
   add(pins.bytes())
 }
 
-fn Volume.add_line(self, edit text: Buffer, file: Int) {
-  text.add_word("file ")
-  text.add_word(@names.get(file))
-  numbers = @pieces.of_file(file)
-  for piece in numbers.start..numbers.end {
-    text.add_word(" ")
-    text.add_span(@pieces.blocks(piece))
-  }
+simd fn Volume.fill(self, edit text: Buffer, files: Span) {
+  text.clear()
+  for file in files.start..files.end {
+    text.add_word("file ")
+    text.add_word(@names.get(file))
+    numbers = @pieces.of_file(file)
+    for piece in numbers.start..numbers.end {
+      text.add_word(" ")
+      text.add_span(@pieces.blocks(piece))
+    }
 
-  text.add_word("\n")
+    text.add_word("\n")
+  }
 }
 
-fn Volume.check_no_block_is_shared(self) fails Problem {
-  // A flag for each block is quicker than sorting, unless the pieces are few for the disk's size.
-  if @block_count / 512 <= @pieces.count() and are_apart(@pieces, @block_count) { return }
+// Returns the blocks that the pieces have, if that quickly shows that no two share one. It's no
+// quicker than sorting if the pieces are few for the disk's size.
+fn used_blocks(block_count: Size, parts: [Frozen<Pieces>]) -> Bits? {
+  if block_count / 512 > parts.sum(part => part.count()) { return none }
+  (used, size) = covered(block_count, parts)
+  if size == used.count() { used } else { none }
+}
+
+// Returns the blocks that are in an odd number of pieces, and the total size of the pieces.
+fn covered(block_count: Size, parts: [Frozen<Pieces>]) -> (Bits, i128) {
+  var edges = Bits(block_count), size: i128 = 0
+  for part in parts {
+    for piece in 0..part.count() {
+      blocks = part.blocks(piece)
+      edges.flip(blocks.start)
+      edges.flip(blocks.end)
+      size += blocks.size()
+    }
+  }
+
+  edges.fill_between_edges()
+  (edges, size)
+}
+
+// Returns the blocks that files have.
+pub fn Volume.used(self) -> Frozen<Bits> {
+  @known_used else Frozen.of(covered(@block_count, [@pieces]).0)
+}
+
+fn checked(
+  block_count: Size,
+  pieces: Frozen<Pieces>,
+  take pins: List<Span>,
+  names: Frozen<Names>,
+  take used: Bits?,
+) -> Volume fails Problem {
+  var volume = Volume { block_count, pieces, pins, names }
+  if take used is some(apart) {
+    volume.known_used = Frozen.of(apart)
+    return volume
+  }
 
   var owned = List<(Span, Int)>()
-  for file in 0..@file_count() {
-    numbers = @pieces.of_file(file)
-    for piece in numbers.start..numbers.end { owned.push((@pieces.blocks(piece), file)) }
+  for file in 0..pieces.file_count() {
+    numbers = pieces.of_file(file)
+    for piece in numbers.start..numbers.end { owned.push((pieces.blocks(piece), file)) }
   }
 
   owned.sort_by_int(((piece, _)) => piece.start)
   for i in 1..owned.size {
     (earlier, first) = owned[i - 1]
     (later, second) = owned[i]
-    if later.start < earlier.end { fail :shared_block(later.start, @name(first), @name(second)) }
-  }
-}
-
-fn are_apart(pieces: Pieces, block_count: Int) -> Bool {
-  var used = Bits(block_count)
-  for piece in 0..pieces.count() {
-    if not used.add_span(pieces.blocks(piece)) { return false }
+    if later.start < earlier.end {
+      fail :shared_block(later.start, volume.name(first), volume.name(second))
+    }
   }
 
-  true
+  volume
 }
 
 // Returns the same blocks as sorted spans that don't touch.

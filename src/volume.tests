@@ -55,7 +55,11 @@ test "each mistake is named" {
 }
 
 fn rewritten(input: [u8], section_size: Size) -> Text {
-  text_of(parse(input, section_size) catch e { return "{e}" })
+  var parser = Parser(section_size)
+  cut = (input[..min(section_size, input.size)].find_last('\n') else -1) + 1
+  parser.add(input[..cut])
+  parser.add(input[cut..])
+  text_of(parser.finish() catch e { return "{e}" })
 }
 
 const insertions: List<Text> = [
