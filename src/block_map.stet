@@ -129,22 +129,26 @@ pub simd fn BlockMap.hole_from(self, block: Int) -> Span? {
 // Counts the blocks from `edge` on of a movable piece that began before it. It may stop counting
 // once it has passed `enough`.
 pub inline fn BlockMap.overhang_after(self, edge: Int, enough: Int) -> Int {
-  var count = 0
-  loop {
-    more = (~@window(edge + count).laters()).trailing_zeros()
-    count += more
-    if more < 64 or count > enough { return count }
+  ahead = ~@cells[cell_of(edge)].laters() >> (edge & 63)
+  if ahead != 0 { return ahead.trailing_zeros() }
+  var index = cell_of(edge) + 1, count = 64 - (edge & 63)
+  while ~@cells[index].laters() == 0 and count <= enough {
+    (index, count) = (index + 1, count + 64)
   }
+
+  count + (~@cells[index].laters()).trailing_zeros()
 }
 
 // Counts the blocks before `edge` of a movable piece that goes on past it, in the same way.
 pub inline fn BlockMap.overhang_before(self, edge: Int, enough: Int) -> Int {
-  var count = 0
-  loop {
-    more = (~@window(edge - count - 63).laters()).leading_zeros()
-    count += more
-    if more < 64 or count > enough { return count }
+  behind = ~@cells[cell_of(edge)].laters() <<% (~edge & 63)
+  if behind != 0 { return behind.leading_zeros() }
+  var index = cell_of(edge) - 1, count = (edge & 63) + 1
+  while ~@cells[index].laters() == 0 and count <= enough {
+    (index, count) = (index - 1, count + 64)
   }
+
+  count + (~@cells[index].laters()).leading_zeros()
 }
 
 // These three say what used blocks are used for. They can't be undone.

@@ -9,7 +9,7 @@ fn joined(picture: Str, budget: Size = 99) -> Text? {
   layout.list_pieces(volume.pieces.of_file(0), edit run)
 
   var landings = List<Landing>(), joiner = Joiner(), groups = Groups()
-  search = Search { hardest: find_hardest(run), is_scattered: false, max_cost: budget }
+  search = Search { size: size_of(run), hardest: find_hardest(run).0, spread: 0, max_cost: budget }
   fit = layout.holes.best_fit(layout.map, size_of(run))?.start else 0
   each_landing(layout, run, search, fit, landing => {
     landings.push(landing)

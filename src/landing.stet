@@ -1,6 +1,6 @@
 // Finds landing areas, where a run of a file's pieces could lie in one piece. A run is two or more
 // pieces that follow one another in a file. Whether there's room for the obstacles is left to join.
-import ./block_map { BlockMap, Cell }
+import ./block_map { BlockMap }
 import ./layout { Layout, Piece }
 import ./span { Span }
 
@@ -25,34 +25,43 @@ pub inline fn size_of(run: [Piece]) -> Int {
   run[run.size - 1].slot + run[run.size - 1].size - run[0].slot
 }
 
-// Returns the position of the piece that's hardest to move, or of the first such piece.
-pub inline fn find_hardest(run: [Piece]) -> Int {
-  var hardest = 0, most = 0
+// What's known of a run, and the most that a landing for it may cost.
+pub data Search {
+  size: Size,
+  hardest: Size,  // the position of the piece that's hardest to move
+  spread: Int,    // no two of its pieces' origins are closer than this
+  max_cost: Int,
+}
+
+// Whether the areas around the run's pieces are all apart. If so, only one piece can stay, and the
+// cost around it can be found without looking at the others.
+pub inline fn Search.is_scattered(self) -> Bool { @spread >= @size }
+
+// Returns the position of the piece that's hardest to move, or of the first such piece, and the
+// size of the smallest.
+pub inline fn find_hardest(run: [Piece]) -> (Size, Size) {
+  var hardest: Size = 0, most = 0, smallest: Size = run[0].size
   for index, piece in run {
     weight = piece.size | (Int(piece.is_pinned) << 60)
-    hardest += (index - hardest) * Int(weight > most)
+    hardest = if weight > most { index } else { hardest }
     most = max(most, weight)
+    smallest = min(smallest, piece.size)
   }
 
-  hardest
+  (hardest, smallest)
 }
 
-// Whether it's known that the areas around the run's pieces are all apart. If so, the same goes for
-// any part of the run, and the cost around one piece can be found without looking at the others.
-pub inline fn is_scattered(run: [Piece]) -> Bool {
-  if run.size > max_compared { return false }
+// The spread of a run also holds for its parts.
+pub inline fn spread_of(run: [Piece]) -> Int {
+  if run.size > max_compared { return 0 }
   var nearest = Int.max_value()
   for index in 1..run.size {
-    for earlier in run[..index] {
-      nearest = min(nearest, (run[index].origin() - earlier.origin()).abs())
-    }
+    origin = run[index].origin()
+    for earlier in run[..index] { nearest = min(nearest, (origin - earlier.origin()).abs()) }
   }
 
-  nearest >= size_of(run)
+  nearest
 }
-
-// What's known of a run, and the most that a landing for it may cost.
-pub data Search { hardest: Int, is_scattered: Bool, max_cost: Int }
 
 // Passes on the landings, of which some may be repeated. `found` returns the most that the later
 // ones may cost. `fit` gives the start of the smallest hole that would hold the run.
@@ -63,28 +72,35 @@ pub inline fn each_landing(
   fit: Int,
   found: fn(Landing) -> Int,
 ) {
-  size = size_of(run)
+  size = search.size
   hardest = run[search.hardest]
   var limit = search.max_cost
 
-  // Any pinned piece has to stay. Otherwise the largest goes first, as it's usually the cheapest.
-  has_fit = not hardest.is_pinned and layout.holes.largest.size() >= size
-  if has_fit { limit = min(limit, size) }
-  if search.is_scattered and size - hardest.size > limit { return }
-  if landing_around(layout.map, run, hardest, search.is_scattered, limit) is some(landing) {
-    limit = min(limit, found(landing))
+  // Any pinned piece has to stay.
+  if hardest.is_pinned {
+    start = hardest.origin() + run[0].slot
+    cost = cost_at(layout.map, run, start, hardest.blocks(), limit) else return
+    _ = found(Landing { start, cost, anchor: hardest.blocks() })
+    return
   }
 
-  if hardest.is_pinned { return }
-  var (least_size, ties) = anchor_sizes(run)
-  for index, piece in run {
-    if piece.size == least_size { ties -= 1 }
-    is_anchor = (piece.size > least_size) | ((piece.size == least_size) & (ties >= 0))
-    is_too_small = search.is_scattered & (size - piece.size > limit)
-    if not is_anchor | is_too_small | (index == search.hardest) { continue }
-    if landing_around(layout.map, run, piece, search.is_scattered, limit) is some(landing) {
-      limit = min(limit, found(landing))
+  has_fit = layout.holes.largest.size() >= size
+  if has_fit { limit = min(limit, size) }
+
+  // The largest anchor goes first, as it's usually the cheapest.
+  var anchors = Anchors(run, search.hardest, if search.is_scattered() { size - limit } else { 0 })
+  for index in anchors.positions[..anchors.count] {
+    anchor = run[index]
+    start = anchor.origin() + run[0].slot
+    cost = if search.is_scattered() {
+      if size - anchor.size > limit { continue }
+      area = Span { start, end: start + size }
+      cost_of(layout.map, area, size - 2 * anchor.size, 0, anchor.blocks(), limit) else continue
+    } else {
+      cost_at(layout.map, run, start, anchor.blocks(), limit) else continue
     }
+
+    limit = min(limit, found(Landing { start, cost, anchor: anchor.blocks() }))
   }
 
   // A join that fits in a hole can't go wrong, so nothing dearer is worth a look.
@@ -115,78 +131,96 @@ pub inline fn each_landing(
   }
 }
 
-// The largest pieces are the anchors. Returns the size of the least, and how many have that size.
-inline fn anchor_sizes(run: [Piece]) -> (Int, Int) {
-  if run.size <= max_anchors { return (0, 0) }
+// The positions of the pieces to try as anchors.
+type Anchors { positions: [Int; max_anchors + 1] = [0; max_anchors + 1], count: Int = 1 }
+
+// Chooses the largest pieces, and the earlier of equals. Of those it lists `first`, and then the
+// others that have at least `least_size` blocks.
+inline fn Anchors.new(run: [Piece], first: Int, least_size: Int) -> Anchors {
+  var anchors = Anchors {}
+  anchors.positions[0] = first
+  if run.size <= max_anchors {
+    for index, piece in run {
+      anchors.positions[anchors.count] = index
+      anchors.count += Int((piece.size >= least_size) & (index != first))
+    }
+
+    return anchors
+  }
+
   var largest = [0; max_anchors]
   for piece in run {
-    var size = piece.size
+    var size: Int = piece.size
     for place in 0..max_anchors {
       (largest[place], size) = (max(largest[place], size), min(largest[place], size))
     }
   }
 
-  least = largest[max_anchors - 1]
-  (least, largest.count(size => size == least))
-}
-
-inline fn landing_around(
-  map: BlockMap,
-  run: [Piece],
-  anchor: Piece,
-  is_scattered: Bool,
-  max_cost: Int,
-) -> Landing? {
-  start = anchor.origin() + run[0].slot
-  cost = if is_scattered and not anchor.is_pinned {
-    own = Own { moved: size_of(run) - anchor.size, touching: anchor.size, pinned: 0 }
-    try cost_of(map, Span { start, end: start + size_of(run) }, own, anchor.blocks(), max_cost)
-  } else {
-    try cost_at(map, run, start, anchor.blocks(), max_cost)
+  last_size = largest[max_anchors - 1]
+  var ties = largest.count(size => size == last_size)
+  for index, piece in run {
+    ties -= Int(piece.size == last_size)
+    is_chosen = piece.size + Int(ties >= 0) > last_size
+    anchors.positions[anchors.count] = index
+    anchors.count += Int(is_chosen & (piece.size >= least_size) & (index != first))
   }
 
-  Landing { start, cost, anchor: anchor.blocks() }
+  anchors
 }
 
-// How many of a run's own blocks would move, are in movable pieces that touch the area, and are in
-// pinned pieces.
-type Own { moved: Int, touching: Int, pinned: Int }
+// Whether a piece is near enough to stay in the area that has this origin and size, or to touch it.
+pub inline fn is_near(piece: Piece, origin: Int, size: Size) -> Bool {
+  (piece.origin() - origin).abs() < size
+}
 
-fn cost_at(map: BlockMap, run: [Piece], start: Int, anchor: Span, max_cost: Int) -> Int? {
-  area = Span { start, end: start + size_of(run) }
+// `anchor` is empty, or a piece that stays. If the run has a pinned piece, it has to be pinned too.
+simd fn cost_at(map: BlockMap, run: [Piece], start: Int, anchor: Span, max_cost: Int) -> Int? {
+  size: Size = size_of(run)
+  if start < 0 or start > map.block_count - size { return none }
+  area = Span { start, end: start + size }
   origin = start - run[0].slot
-  var own = Own { moved: 0, touching: 0, pinned: 0 }
+  var moved: Int = size, touching = 0, pinned = 0
   for piece in run {
+    if not (is_near(piece, origin, size) | piece.is_pinned) { continue }
+    if piece.origin() == origin { moved -= piece.size } else if piece.is_pinned { return none }
     if piece.is_pinned {
-      if piece.origin() != origin { return none }
-      own.pinned += piece.size
-    } else {
-      own.moved += piece.size * Int(piece.origin() != origin)
-      own.touching += piece.size * Int(piece.blocks().overlaps(area))
-      if own.moved > max_cost { return none }
+      pinned += piece.size
+    } else if piece.blocks().overlaps(area) {
+      touching += piece.size
     }
   }
 
-  cost_of(map, area, own, anchor, max_cost)
+  if moved > max_cost { return none }
+  cost_of(map, area, moved - touching, pinned, anchor, max_cost)
 }
 
 // This is the planner's hottest code, so it finds the cost without visiting the obstacles. They are
-// all the pieces that touch the area, less the run's own.
-inline fn cost_of(map: BlockMap, area: Span, own: Own, anchor: Span, max_cost: Int) -> Int? {
+// all the movable pieces that touch the area, less the run's own. So `own_cost` is how many of the
+// run's blocks move, less those in its movable pieces that touch the area. `pinned` is how many of
+// them are stuck there.
+inline fn cost_of(
+  map: BlockMap,
+  area: Span,
+  own_cost: Int,
+  pinned: Int,
+  anchor: Span,
+  max_cost: Int,
+) -> Int? {
   if area.start < 0 or area.end > map.block_count { return none }
-  var cost = own.moved - own.touching, stuck = 0, block = area.start
-  while block < area.end {
-    next = after_window(block, anchor)
+  head = map.window(area.start)
+  var cost = own_cost + (head.movable & first_bits(area.size())).count_ones()
+  var stuck = (head.stuck() & first_bits(area.size())).count_ones(), block = area.start + 64
+  while block < area.end and cost <= max_cost and stuck <= pinned {
     cell = map.window(block)
-    mask = first_bits(area.end - block)
-    cost += (cell.movable & mask).count_ones()
-    stuck += (cell.stuck() & mask).count_ones()
+    cost += (cell.movable & first_bits(area.end - block)).count_ones()
+    stuck += (cell.stuck() & first_bits(area.end - block)).count_ones()
 
-    skipped = next - block - 64
-    if own.pinned > 0 { stuck += skipped } else { cost += skipped }
-    if (cost > max_cost) | (stuck > own.pinned) { return none }
-    block = next
+    skipped = after_window(block, anchor) - block - 64
+    if pinned > 0 { stuck += skipped } else { cost += skipped }
+    block += 64 + skipped
   }
+
+  if (cost > max_cost) | (stuck > pinned) { return none }
 
   // An obstacle is shifted whole, so that clearing it never adds a fragment, and only if it's
   // small.
@@ -195,9 +229,11 @@ inline fn cost_of(map: BlockMap, area: Span, own: Own, anchor: Span, max_cost: I
   after = map.overhang_after(area.end, largest)
   cost += before + after
   if cost > max_cost { return none }
-  if before > 0 and before + map.overhang_after(area.start, largest) > largest { return none }
-  if after > 0 and after + map.overhang_before(area.end, largest) > largest { return none }
-  cost
+
+  // A piece that doesn't stick out counts as empty here.
+  first_size = before + map.overhang_after(area.start, largest)
+  last_size = after + map.overhang_before(area.end, largest)
+  if max(first_size, last_size) > largest { none } else { cost }
 }
 
 // Returns where the next window of an area begins. The inside of a long anchor is skipped.

@@ -11,7 +11,7 @@ import ./span { Span }
 import ./volume { Volume }
 
 // A fragment of a file: `size` slots from `slot` on, which are kept in the blocks from `start` on.
-pub data Piece { number: Int, slot: Int, start: Int, size: Int, is_pinned: Bool }
+pub data Piece { number: Size, slot: Size, start: Size, size: Size, is_pinned: Bool }
 
 pub inline fn Piece.blocks(self) -> Span { Span { start: @start, end: @start + @size } }
 

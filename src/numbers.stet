@@ -1,6 +1,6 @@
 import hint
 
-// A list of numbers that aren't negative. Each takes four bytes, unless some need more than that.
+// A list of sizes or positions. Each takes four bytes, unless some need more than that.
 pub type Numbers {
   low: List<u32> = [],
   high: List<u32> = [],  // the upper halves, as far as the last one that isn't zero
@@ -12,7 +12,7 @@ pub fn Numbers.zeros(count: Int) -> Numbers { Numbers { low: List.filled(count, 
 
 pub inline fn Numbers.count(self) -> Size { @low.size }
 
-pub inline fn Numbers.get(self, index: Int) -> Int {
+pub inline fn Numbers.get(self, index: Int) -> Size {
   low = Int(@low[index])
   if index >= @high.size { return low }
   hint.cold_path()

@@ -3,9 +3,10 @@
 // A pass has a price, which is the most blocks that it will move for one seek. Each file makes an
 // offer to be joined whole. If it can't be at that price, it's split into shorter runs, which make
 // offers of their own. Passes are repeated at higher prices, and use the space that others freed.
+import hint
 import ./groups { Groups }
 import ./join { Joiner }
-import ./landing { Landing, Search, each_landing, find_hardest, is_scattered, size_of }
+import ./landing { Landing, Search, each_landing, find_hardest, size_of, spread_of }
 import ./layout { Layout, Piece }
 import ./offers { Offer, Offers }
 import ./padded { padded_list }
@@ -77,9 +78,7 @@ fn Planner.begin_pass(edit self, files: Pieces) {
       for file in start..min(start + files_per_part, files.file_count()) {
         if files.of_file(file).size() < 2 { continue }
         @layout.list_pieces(files.of_file(file), edit run)
-        if run.size > 1 {
-          offer(@layout, terms, run, is_known_scattered: false, edit made.item)
-        }
+        if run.size > 1 { offer(@layout, terms, run, known_spread: 0, edit made.item) }
       }
     })
 
@@ -137,74 +136,77 @@ type Terms { price: Int, budget: Int }
 
 inline fn Planner.terms(self) -> Terms { Terms { price: @price, budget: @budget } }
 
-inline fn Terms.search(self, run: [Piece], is_known_scattered: Bool) -> Search {
-  Search {
-    hardest: find_hardest(run),
-    is_scattered: is_known_scattered or is_scattered(run),
-    max_cost: Int(min(i128(@price) * (run.size - 1), i128(@budget))),
-  }
+inline fn Terms.max_cost(self, run: [Piece]) -> Int {
+  min(@price.checked_mul(run.size - 1) else @budget, @budget)
 }
 
-// Adds an offer for the run to `made`, or else offers for its parts.
-fn offer(
+// Adds an offer for the run to `made`, or else offers for its parts. `known_spread` may be too low.
+simd fn offer(
   layout: Layout,
   terms: Terms,
-  run: [Piece],
-  is_known_scattered: Bool,
+  whole: [Piece],
+  known_spread: Int,
   edit made: List<Offer>,
 ) {
-  search = terms.search(run, is_known_scattered)
-  var cost = Int.max_value()
-  each_landing(layout, run, search, fit: 0, landing => {
-    cost = landing.cost
-    cost - 1
-  })
+  var run = whole, spread = known_spread
+  loop {
+    size: Size = size_of(run)
+    if spread < size { spread = spread_of(run) }
+    (hardest, smallest) = find_hardest(run)
+    search = Search { size, hardest, spread, max_cost: terms.max_cost(run) }
 
-  if cost <= search.max_cost {
-    pieces = Span { start: run[0].number, end: run[run.size - 1].number + 1 }
-    made.push(Offer { pieces, seeks: run.size - 1, cost })
-  } else {
-    offer_parts(layout, terms, run, search, edit made)
-  }
-}
+    // Every seek that's saved then takes a piece's move, in this run or any part of it.
+    if search.is_scattered() & (smallest > terms.price) { return }
 
-// Splits a run at the piece that's hardest to move. Both parts keep that piece, so that either can
-// be joined to it, and every seam is still in a part.
-inline fn offer_parts(
-  layout: Layout,
-  terms: Terms,
-  run: [Piece],
-  search: Search,
-  edit made: List<Offer>,
-) {
-  if run.size < 3 { return }
-  margin = run.size / 4
-  hardest = if run.size > short_run {
-    margin + find_hardest(run[margin..run.size - margin])
-  } else {
-    search.hardest
-  }
-
-  // If that piece is at an end, its neighbor is shared in its place.
-  shared = hardest.clamp(1, run.size - 2)
-  offer(layout, terms, run[..=shared], search.is_scattered, edit made)
-  offer(layout, terms, run[shared..], search.is_scattered, edit made)
-}
-
-// Joins an offer's run, if the offer still holds.
-fn Planner.take_up(edit self, taken: Offer, run: [Piece], edit groups: Groups) {
-  search = @terms().search(run, is_known_scattered: false)
-  @list_landings(run, search)
-  for index in 0..@landings.size {
-    landing = @landings[index]
-    if @landings[..index].any(earlier => earlier.start == landing.start) { continue }
-    now = Offer { pieces: taken.pieces, seeks: run.size - 1, cost: landing.cost }
-    if is_much_worse(now, taken) {
-      if index > 0 { @layout.holes.find_largest(@layout.map) }
-      @offers.push(now)
+    may_be_cheap = (not search.is_scattered()) | (size - run[hardest].size <= search.max_cost)
+    if may_be_cheap and cheapest(layout, run, search) is some(cost) {
+      pieces = Span { start: run[0].number, end: run[run.size - 1].number + 1 }
+      made.push(Offer { pieces, seeks: run.size - 1, cost })
       return
     }
 
+    shared = split_point(run, hardest) else return
+    offer(layout, terms, run[..=shared], spread, edit made)
+    run = run[shared..]
+  }
+}
+
+simd fn cheapest(layout: Layout, run: [Piece], search: Search) -> Int? {
+  hint.no_inline()
+  var cost: Int? = none
+  each_landing(layout, run, search, fit: 0, landing => {
+    cost = landing.cost
+    landing.cost - 1
+  })
+
+  cost
+}
+
+// A run is split at the piece that's hardest to move. Both parts keep that piece, so that either
+// can be joined to it, and every seam is still in a part.
+inline fn split_point(run: [Piece], hardest: Int) -> Int? {
+  if run.size < 3 { return none }
+  if run.size > short_run {
+    margin = run.size / 4
+    return margin + find_hardest(run[margin..run.size - margin]).0
+  }
+
+  // If that piece is at an end, its neighbor is shared in its place.
+  hardest.clamp(1, run.size - 2)
+}
+
+// Joins an offer's run, if the offer still holds.
+simd fn Planner.take_up(edit self, taken: Offer, run: [Piece], edit groups: Groups) {
+  search = Search {
+    size: size_of(run),
+    hardest: find_hardest(run).0,
+    spread: spread_of(run),
+    max_cost: @terms().max_cost(run),
+  }
+
+  dearer_cost = @list_landings(run, search, taken)
+  for index, landing in @landings {
+    if @landings[..index].any(earlier => earlier.start == landing.start) { continue }
     if @joiner.join(edit @layout, run, landing, @budget, edit groups) is some(copies) {
       @budget -= copies
       return
@@ -212,25 +214,43 @@ fn Planner.take_up(edit self, taken: Offer, run: [Piece], edit groups: Groups) {
   }
 
   if not @landings.is_empty() { @layout.holes.find_largest(@layout.map) }
-  offer_parts(@layout, @terms(), run, search, edit @made)
-  for made in @made { @offers.push(made) }
-  @made.clear()
+  if dearer_cost is some(cost) {
+    @offers.push(Offer { pieces: taken.pieces, seeks: run.size - 1, cost })
+  } else if split_point(run, search.hardest) is some(shared) {
+    offer(@layout, @terms(), run[..=shared], search.spread, edit @made)
+    offer(@layout, @terms(), run[shared..], search.spread, edit @made)
+    for made in @made { @offers.push(made) }
+    @made.clear()
+  }
 }
 
-// Lists the run's landings in the order that they're tried.
-inline fn Planner.list_landings(edit self, run: [Piece], search: Search) {
-  can_fit = size_of(run) <= min(search.max_cost, @layout.holes.largest.size())
-  fit = if can_fit { @layout.holes.best_fit(@layout.map, size_of(run)) } else { none }
+// Lists the landings that aren't much worse than what was offered, in the order that they're tried.
+// Returns the cost of the cheapest of the others.
+inline fn Planner.list_landings(edit self, run: [Piece], search: Search, taken: Offer) -> Int? {
+  can_fit = search.size <= min(search.max_cost, @layout.holes.largest.size())
+  fit = if can_fit { @layout.holes.best_fit(@layout.map, search.size) } else { none }
+  var dearer_cost: Int? = none
   @landings.clear()
   each_landing(@layout, run, search, fit?.start else 0, landing => {
-    var place = @landings.size
-    @landings.push(landing)
-    while place > 0 and landing.is_before(@landings[place - 1]) {
-      @landings[place] = @landings[place - 1]
-      place -= 1
+    if is_much_worse(Offer { ..taken, seeks: run.size - 1, cost: landing.cost }, taken) {
+      dearer_cost = landing.cost
+      return landing.cost - 1
     }
 
-    @landings[place] = landing
+    insert_in_order(edit @landings, landing)
     search.max_cost
   })
+
+  dearer_cost
+}
+
+inline fn insert_in_order(edit landings: List<Landing>, landing: Landing) {
+  var place = landings.size
+  landings.push(landing)
+  while place > 0 and landing.is_before(landings[place - 1]) {
+    landings[place] = landings[place - 1]
+    place -= 1
+  }
+
+  landings[place] = landing
 }
