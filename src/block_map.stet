@@ -94,6 +94,12 @@ pub inline fn BlockMap.window(self, block: Int) -> Cell {
   }
 }
 
+// Returns which of the 64 blocks from this one on are used.
+pub inline fn BlockMap.used_from(self, block: Int) -> u64 {
+  (low, high) = (@cells[cell_of(block)].used(), @cells[cell_of(block) + 1].used())
+  (low >> (block & 63)) | ((high <<% 1) <<% (~block & 63))
+}
+
 pub inline fn BlockMap.is_free(self, block: Int) -> Bool {
   @cells[cell_of(block)].used() & bit(block) == 0
 }
@@ -116,7 +122,7 @@ pub inline fn BlockMap.hole_start(self, block: Int) -> Int {
 
 // Returns the first hole that has `block` or lies beyond it. Changes have to be kept or undone.
 pub simd fn BlockMap.hole_from(self, block: Int) -> Span? {
-  ahead = ~@window(block).used()
+  ahead = ~@used_from(block)
   var free = block + ahead.trailing_zeros()
   if ahead == 0 {
     next = try @with_free.at_least(cell_of(block) + 1)
@@ -124,6 +130,16 @@ pub simd fn BlockMap.hole_from(self, block: Int) -> Span? {
   }
 
   Span { start: @hole_start(free), end: @hole_end(free) }
+}
+
+pub inline fn BlockMap.each_hole(self, visit: fn(Span)) {
+  for index in 1..@cells.size {
+    used = @cells[index].used()
+    each_bit(~used & ((used <<% 1) | (@cells[index - 1].used() >> 63)), offset => {
+      start = first_block_of(index) + offset
+      visit(Span { start, end: @hole_end(start) })
+    })
+  }
 }
 
 // Counts the blocks from `edge` on of a movable piece that began before it. It may stop counting
@@ -173,7 +189,7 @@ pub inline fn BlockMap.merge_at(edit self, block: Int) {
   @cells[cell_of(block)].marked &= ~bit(block)
 }
 
-// If `is_wanted`, makes a free block seem stuck to `window` and `is_free`, or else free again.
+// If `is_wanted`, makes a free block seem stuck within its cell, or else free again.
 pub inline fn BlockMap.toggle_hidden(edit self, block: Int, is_wanted: Bool) {
   @cells[cell_of(block)].marked ^= u64(Int(is_wanted)) << (block & 63)
 }

@@ -33,7 +33,7 @@ test "holes agree with a flag for each block" (steps: List<(Block, Block)>) {
     runs = free_runs(is_free)
     by_age.retain(hole => runs.has(hole))
     for run in runs.filter(run => not by_age.has(run)) {
-      for _ in 0..30 { holes.add(edit map, run) }
+      for _ in 0..100 { holes.add(edit map, run) }
       by_age.insert(0, run)
     }
 

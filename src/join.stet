@@ -2,24 +2,32 @@
 //
 // A trial changes the block map as it goes, and takes that back if it fails. On a full disk most
 // do, so what only a successful one needs is left until last.
+import ./bits { each_bit }
 import ./block_map { BlockMap }
 import ./disk { Shift }
 import ./groups { Groups }
 import ./holes { Holes }
-import ./landing { Landing, after_window, first_bits, size_of }
+import ./landing { Landing, Search, after_window, first_bits, is_near, size_of }
 import ./layout { Layout, Piece }
 import ./schedule { Scheduler }
 import ./span { Span }
+
+// Looking ahead to where every obstacle of a long run would go would take quadratic time.
+const max_foreseen = 16
+
+const nowhere = Span { start: -1, end: -1 }
 
 // Only has scratch space.
 pub type Joiner {
   own_starts: List<Int> = [],  // of the run's movable pieces that touch the area, in order
   obstacles: List<Span> = [],  // largest first
+  reach: Span = nowhere,       // the outer ends of any that stick out of the area
   homeless: List<Span> = [],   // those that had to wait for the space that the run frees
   rehoused: List<Rehoused> = [],
   pieces: List<Piece> = [],      // of the rehoused
   lost_holes: List<Span> = [],   // which the trial has taken from or added to, oldest first
   freed_holes: List<Span> = [],  // which it has made by freeing blocks
+  rooms: List<Int> = [],         // the sizes that those would have
   scheduler: Scheduler = Scheduler(),
 }
 
@@ -29,17 +37,19 @@ pub fn Joiner.new() -> Joiner { Joiner {} }
 
 // Joins the run at a landing, records that in the layout, adds its shifts to `groups`, and returns
 // how many copies they take. If an obstacle has nowhere to go, or that's more than `budget`, it
-// returns none, and only changes which holes are newest. It leaves `find_largest` to the caller.
+// returns none, and only changes which holes are newest. It leaves `find_largest` to the caller. If
+// `are_apart`, no hole has pieces of the run on both sides.
 pub simd fn Joiner.join(
   edit self,
   edit layout: Layout,
   run: [Piece],
+  are_apart: Bool,
   landing: Landing,
   budget: Int,
   edit groups: Groups,
 ) -> Int? {
   area = Span { start: landing.start, end: landing.start + size_of(run) }
-  if @arrange(edit layout.map, edit layout.holes, run, area, landing.anchor) {
+  if @arrange(edit layout.map, edit layout.holes, run, are_apart, area, landing.anchor) {
     @list_shifts(layout, run, area, edit groups)
 
     // Blocks can only wait for each other in a ring if the run has to make way for some.
@@ -67,6 +77,7 @@ inline fn Joiner.arrange(
   edit map: BlockMap,
   edit holes: Holes,
   run: [Piece],
+  are_apart: Bool,
   area: Span,
   anchor: Span,
 ) -> Bool {
@@ -84,13 +95,15 @@ inline fn Joiner.arrange(
     }
   }
 
-  origin = area.start - run[0].slot
-  for index in 0..@rehoused.size { @release_outside(edit map, @rehoused[index].blocks, area) }
-  for piece in run {
-    if piece.origin() != origin { @release_outside(edit map, piece.blocks(), area) }
-  }
+  if are_apart and not @homeless.is_empty() and @is_hopeless(map, run, area) { return false }
 
-  for index in 0..@homeless.size { @release_outside(edit map, @homeless[index], area) }
+  each_freed(@rehoused, run, @homeless, area, freed => {
+    hole = Span { start: map.hole_start(freed.start), end: map.hole_end(freed.end) }
+    map.release(freed)
+    add_neighbors(edit @lost_holes, freed, hole)
+    @freed_holes.push(hole)
+  })
+
   if @homeless.first() is some(largest) and @freed_holes.all(hole => hole.size() < largest.size()) {
     return false
   }
@@ -108,8 +121,13 @@ inline fn Joiner.arrange(
 // An obstacle is any piece that touches the area, and isn't in the run.
 inline fn Joiner.list_obstacles(edit self, map: BlockMap, run: [Piece], area: Span, anchor: Span) {
   @own_starts.clear()
+  origin = area.start - run[0].slot
   for piece in run {
-    if piece.blocks().overlaps(area) and not piece.is_pinned { @own_starts.push(piece.start) }
+    if is_near(piece, origin, area.size())
+        and piece.blocks().overlaps(area)
+        and not piece.is_pinned {
+      @own_starts.push(piece.start)
+    }
   }
 
   if @own_starts.size > 1 { @own_starts.sort() }
@@ -123,6 +141,9 @@ inline fn Joiner.list_obstacles(edit self, map: BlockMap, run: [Piece], area: Sp
     }
   })
 
+  @reach = nowhere
+  if @obstacles.first() is some(first) and first.start < area.start { @reach.start = first.start }
+  if @obstacles.last() is some(last) and last.end > area.end { @reach.end = last.end }
   if @obstacles.size > 1 { @obstacles.sort_by_int(obstacle => -obstacle.size()) }
 }
 
@@ -131,12 +152,8 @@ inline fn each_piece_start(map: BlockMap, area: Span, anchor: Span, visit: fn(In
   if overhang > 0 { visit(area.start - overhang) }
   var block = area.start
   while block < area.end {
-    var firsts = map.window(block).firsts() & first_bits(area.end - block)
-    while firsts != 0 {
-      visit(block + firsts.trailing_zeros())
-      firsts &= firsts - 1
-    }
-
+    firsts = map.window(block).firsts() & first_bits(area.end - block)
+    each_bit(firsts, offset => visit(block + offset))
     block = after_window(block, anchor)
   }
 }
@@ -150,7 +167,7 @@ inline fn Joiner.occupy_free_parts(
 ) {
   var block = area.start
   while block < area.end {
-    free = ~map.window(block).used() & first_bits(area.end - block)
+    free = ~map.used_from(block) & first_bits(area.end - block)
     if free == 0 {
       block = after_window(block, anchor)
       continue
@@ -172,6 +189,7 @@ inline fn rehouse(
   edit lost_holes: List<Span>,
 ) -> Bool {
   hole = holes.best_fit(map, obstacle.size()) else return false
+  holes.forget(hole)
   occupy(edit map, edit holes, hole, Span { ..hole, end: hole.start + obstacle.size() })
   lost_holes.push(hole)
   rehoused.push(Rehoused { blocks: obstacle, to: hole.start })
@@ -184,20 +202,92 @@ inline fn occupy(edit map: BlockMap, edit holes: Holes, hole: Span, part: Span) 
   if part.end < hole.end { holes.add(edit map, Span { ..hole, start: part.end }) }
 }
 
-// Frees the blocks that a piece leaves, apart from those in the landing area. It's no larger than
-// the area, so it can't stick out at both ends.
-inline fn Joiner.release_outside(edit self, edit map: BlockMap, left: Span, area: Span) {
-  var freed = left
-  if left.overlaps(area) {
-    if left.start < area.start { freed.end = area.start } else { freed.start = area.end }
-    if freed.size() <= 0 { return }
+// Passes on the blocks that the shifts would free, in the order that they're released.
+inline fn each_freed(
+  rehoused: [Rehoused],
+  run: [Piece],
+  homeless: [Span],
+  area: Span,
+  visit: fn(Span),
+) {
+  for obstacle in rehoused {
+    if part_outside(obstacle.blocks, area) is some(freed) { visit(freed) }
   }
 
-  hole = Span { start: map.hole_start(freed.start), end: map.hole_end(freed.end) }
-  map.release(freed)
-  if freed.end < hole.end { @lost_holes.push(Span { ..hole, start: freed.end }) }
-  if hole.start < freed.start { @lost_holes.push(Span { ..hole, end: freed.start }) }
-  @freed_holes.push(hole)
+  origin = area.start - run[0].slot
+  for piece in run {
+    if not is_near(piece, origin, area.size()) {
+      visit(piece.blocks())
+    } else if part_outside(piece.blocks(), area) is some(freed) {
+      visit(freed)
+    }
+  }
+
+  for obstacle in homeless {
+    if part_outside(obstacle, area) is some(freed) { visit(freed) }
+  }
+}
+
+// A piece that moves is no larger than the area, so it can't stick out at both ends.
+inline fn part_outside(blocks: Span, area: Span) -> Span? {
+  if blocks.start < area.start { return Span { ..blocks, end: min(blocks.end, area.start) } }
+  if blocks.end > area.end { Span { ..blocks, start: max(blocks.start, area.end) } } else { none }
+}
+
+// Lists the holes that become part of `hole` when the blocks between them are freed.
+inline fn add_neighbors(edit holes: List<Span>, freed: Span, hole: Span) {
+  if freed.end < hole.end { holes.push(Span { ..hole, start: freed.end }) }
+  if hole.start < freed.start { holes.push(Span { ..hole, end: freed.start }) }
+}
+
+// Whether it's sure that the space that would be freed can't hold the homeless. No hole that's
+// there already can. This spares most trials that fail from freeing it, but lists the holes that
+// they would have lost, so that those end up newest all the same.
+inline fn Joiner.is_hopeless(edit self, map: BlockMap, run: [Piece], area: Span) -> Bool {
+  lost_before = @lost_holes.size
+  smallest = @homeless[@homeless.size - 1].size()
+  var may_merge = false
+  @rooms.clear()
+  each_freed(@rehoused, run, @homeless, area, freed => {
+    hole = Span { start: map.hole_start(freed.start), end: map.hole_end(freed.end) }
+    add_neighbors(edit @lost_holes, freed, hole)
+    if hole.size() >= smallest { @rooms.push(hole.size()) }
+    may_merge |= (hole.end == @reach.start) | (hole.start == @reach.end)
+  })
+
+  if not may_merge and not can_hold(edit @rooms, @homeless.first_items(max_foreseen)) {
+    return true
+  }
+
+  @lost_holes.truncate(lost_before)
+  false
+}
+
+inline fn can_hold(edit rooms: [Int], obstacles: [Span]) -> Bool {
+  for obstacle in obstacles {
+    var best = -1, best_size = Int.max_value()
+    for index, room in rooms {
+      if (room >= obstacle.size()) & (room < best_size) { (best, best_size) = (index, room) }
+    }
+
+    if best < 0 { return false }
+    rooms[best] -= obstacle.size()
+  }
+
+  true
+}
+
+// Whether it's sure that no hole has pieces of the run on both sides.
+pub inline fn are_far_apart(run: [Piece], search: Search, largest_hole: Int) -> Bool {
+  if search.spread > 0 { return search.spread - search.size > largest_hole }
+  if search.size <= largest_hole { return false }  // It's hardly worth knowing.
+  var spans = run.map(piece => piece.blocks())
+  spans.sort_by_int(span => span.start)
+  for index in 1..spans.size {
+    if spans[index].start - spans[index - 1].end <= largest_hole { return false }
+  }
+
+  true
 }
 
 // The obstacles that found space at once go first, then the run, and then the other obstacles.

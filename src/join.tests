@@ -18,7 +18,8 @@ fn joined(picture: Str, budget: Size = 99) -> Text? {
 
   landings.sort_with((a, b) => a.is_before(b))
   for landing in landings {
-    if joiner.join(edit layout, run, landing, budget, edit groups) is some(copies) {
+    if joiner.join(edit layout, run, are_apart: false, landing, budget, edit groups)
+        is some(copies) {
       groups.each((shifts, moves) => disk.run(shifts, moves))
       after = disk.volume(volume)
       expect copies == disk.copies and states(layout) == states(Layout(after))

@@ -57,8 +57,6 @@ pub inline fn Marks.at_most(self, n: Int) -> Int? {
   if behind != 0 { n - behind.leading_zeros() } else { @last_before_word(n >> 6) }
 }
 
-pub fn Marks.last(self) -> Int? { @at_most(@words.size * 64 - 1) }
-
 fn Marks.add_word(edit self, index: Int) {
   hint.no_inline()
   var at = index

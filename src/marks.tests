@@ -14,7 +14,7 @@ test "marks agree with a plain list" (steps: List<(u8, Bool)>, last_edge: u8) {
       marks.remove(chosen)
     }
 
-    expect marks.last() == model.max()
+    expect marks.at_most(numbers[numbers.size - 1]) == model.max()
     for probe in numbers {
       expect marks.has(probe) == model.has(probe)
       expect marks.at_least(probe + 1) == model.filter(n => n > probe).min()

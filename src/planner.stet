@@ -5,7 +5,7 @@
 // offers of their own. Passes are repeated at higher prices, and use the space that others freed.
 import hint
 import ./groups { Groups }
-import ./join { Joiner }
+import ./join { Joiner, are_far_apart }
 import ./landing { Landing, Search, each_landing, find_hardest, size_of, spread_of }
 import ./layout { Layout, Piece }
 import ./offers { Offer, Offers }
@@ -205,9 +205,10 @@ simd fn Planner.take_up(edit self, taken: Offer, run: [Piece], edit groups: Grou
   }
 
   dearer_cost = @list_landings(run, search, taken)
+  are_apart = not @landings.is_empty() and are_far_apart(run, search, @layout.holes.largest.size())
   for index, landing in @landings {
     if @landings[..index].any(earlier => earlier.start == landing.start) { continue }
-    if @joiner.join(edit @layout, run, landing, @budget, edit groups) is some(copies) {
+    if @joiner.join(edit @layout, run, are_apart, landing, @budget, edit groups) is some(copies) {
       @budget -= copies
       return
     }
