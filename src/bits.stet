@@ -37,6 +37,8 @@ pub inline fn Bits.add(edit self, n: Int) { @words[n >> 6] |= bit(n) }
 
 pub inline fn Bits.remove(edit self, n: Int) { @words[n >> 6] &= ~bit(n) }
 
+pub inline fn Bits.prefetch(self, n: Int) { @words.prefetch(n >> 6) }
+
 pub inline fn Bits.flip(edit self, n: Int) { @words[n >> 6] ^= bit(n) }
 
 pub fn Bits.count(self) -> Int { @words.sum(word => word.count_ones()) }

@@ -85,6 +85,11 @@ pub fn map_blocks(
 
 pub inline fn BlockMap.prefetch(self, block: Int) { @cells.prefetch(cell_of(block)) }
 
+pub inline fn BlockMap.prefetch_around(self, block: Int) {
+  @cells.prefetch(cell_of(block - 32))
+  @cells.prefetch(cell_of(block + 96))
+}
+
 // Returns the states of the 64 blocks from this one on.
 pub inline fn BlockMap.window(self, block: Int) -> Cell {
   (low, high) = (@cells[cell_of(block)], @cells[cell_of(block) + 1])
@@ -118,6 +123,11 @@ pub inline fn BlockMap.hole_start(self, block: Int) -> Int {
   if behind != 0 { return block - behind.leading_zeros() }
   previous = @with_used.at_most(cell_of(block - 1) - 1) else panic("the first cell is stuck")
   first_block_of(previous + 1) - @cells[previous].used().leading_zeros()
+}
+
+// Returns the span along with the free blocks on either side of it.
+pub inline fn BlockMap.hole_around(self, span: Span) -> Span {
+  Span { start: @hole_start(span.start), end: @hole_end(span.end) }
 }
 
 // Returns the first hole that has `block` or lies beyond it. Changes have to be kept or undone.

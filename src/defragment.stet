@@ -8,6 +8,9 @@ import ./padded { padded_list }
 import ./planner { Planner }
 import ./volume { Volume }
 
+// How many shifts ahead the disk fetches what it will need.
+const lead = 8
+
 pub data Outcome { after: Volume, budget: Int, copies: Int, groups: Int }
 
 // If `is_listed`, passes the list of moves to `write`, some at a time, once the disk has made them.
@@ -27,7 +30,10 @@ pub fn defragment<E>(
     Int.max_value(),
     (_, edit batch) => planner.choose(before.pieces, edit batch.item),
     (_, edit batch) => {
+      var upcoming = batch.item.all_shifts()
       batch.item.each((shifts, moves) => {
+        for index in lead..min(lead + shifts.size, upcoming.size) { disk.prefetch(upcoming[index]) }
+        upcoming = upcoming[shifts.size..]
         disk.run(shifts, moves)
         groups += 1
         if is_listed { move_list.add_group(edit text, groups, moves) }

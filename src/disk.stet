@@ -144,6 +144,14 @@ inline fn Disk.seeks_at(self, piece: Int) -> Int {
   Int(@starts_file.has(piece) | (@starts.get(piece) != previous_end))
 }
 
+pub inline fn Disk.prefetch(self, shift: Shift) {
+  @starts.prefetch(shift.piece)
+  @original.sizes.prefetch(shift.piece)
+  @used.prefetch(shift.from)
+  @used.prefetch(shift.to)
+  @pinned.prefetch(shift.from)
+}
+
 // Returns the volume that the disk was made from, with each file where it is now.
 pub fn Disk.volume(self, original: Volume) -> Volume {
   parts = parallel.filled_by(@original.file_count().ceil_div(files_per_part), part => {

@@ -27,6 +27,8 @@ pub inline fn Groups.end_group(edit self, is_tangled: Bool, spare: Int, copies: 
   @copies += copies
 }
 
+pub fn Groups.all_shifts(self) -> [Shift] { @shifts }
+
 // Passes on each group's shifts and moves.
 pub inline fn Groups.each<E>(self, carry_out: fn([Shift], [Move]) fails E) {
   var scheduler = Scheduler(), moves = List<Move>(), start = 0

@@ -6,7 +6,6 @@ import ./bits { each_bit }
 import ./block_map { BlockMap }
 import ./disk { Shift }
 import ./groups { Groups }
-import ./holes { Holes }
 import ./landing { Landing, Search, after_window, first_bits, is_near, size_of }
 import ./layout { Layout, Piece }
 import ./schedule { Scheduler }
@@ -24,14 +23,18 @@ pub type Joiner {
   reach: Span = nowhere,       // the outer ends of any that stick out of the area
   homeless: List<Span> = [],   // those that had to wait for the space that the run frees
   rehoused: List<Rehoused> = [],
-  pieces: List<Piece> = [],      // of the rehoused
   lost_holes: List<Span> = [],   // which the trial has taken from or added to, oldest first
   freed_holes: List<Span> = [],  // which it has made by freeing blocks
   rooms: List<Int> = [],         // the sizes that those would have
   scheduler: Scheduler = Scheduler(),
 }
 
-type Rehoused { blocks: Span, to: Int }
+// An obstacle's number isn't looked up until the trial has succeeded.
+type Rehoused { blocks: Span, to: Int, number: Size = 0 }
+
+inline fn Rehoused.shift(self) -> Shift {
+  Shift { piece: @number, from: @blocks.start, to: @to, size: @blocks.size() }
+}
 
 pub fn Joiner.new() -> Joiner { Joiner {} }
 
@@ -49,7 +52,7 @@ pub simd fn Joiner.join(
   edit groups: Groups,
 ) -> Int? {
   area = Span { start: landing.start, end: landing.start + size_of(run) }
-  if @arrange(edit layout.map, edit layout.holes, run, are_apart, area, landing.anchor) {
+  if @arrange(edit layout, run, are_apart, area, landing.anchor) {
     @list_shifts(layout, run, area, edit groups)
 
     // Blocks can only wait for each other in a ring if the run has to make way for some.
@@ -74,8 +77,7 @@ pub simd fn Joiner.join(
 // Finds a place for each obstacle, and leaves the holes as they'll be after the shifts.
 inline fn Joiner.arrange(
   edit self,
-  edit map: BlockMap,
-  edit holes: Holes,
+  edit layout: Layout,
   run: [Piece],
   are_apart: Bool,
   area: Span,
@@ -85,21 +87,25 @@ inline fn Joiner.arrange(
   @freed_holes.clear()
   @rehoused.clear()
   @homeless.clear()
-  @list_obstacles(map, run, area, anchor)
-  @occupy_free_parts(edit map, edit holes, area, anchor)
+  @list_obstacles(layout.map, run, area, anchor)
+  if @obstacles.first() is some(largest) and largest.size() <= layout.holes.largest.size() {
+    for obstacle in @obstacles { layout.prefetch_hint(obstacle.start) }
+  }
 
   // Space that's free already is tried first, since trading places with the run takes extra copies.
+  @occupy_free_parts(edit layout, area, anchor)
   for obstacle in @obstacles {
-    if not rehouse(edit map, edit holes, obstacle, edit @rehoused, edit @lost_holes) {
+    if not rehouse(edit layout, obstacle, edit @rehoused, edit @lost_holes) {
       @homeless.push(obstacle)
     }
   }
 
-  if are_apart and not @homeless.is_empty() and @is_hopeless(map, run, area) { return false }
+  if are_apart and not @homeless.is_empty() and @is_hopeless(layout.map, run, area) { return false }
 
+  for obstacle in @homeless { layout.prefetch_hint(obstacle.start) }
   each_freed(@rehoused, run, @homeless, area, freed => {
-    hole = Span { start: map.hole_start(freed.start), end: map.hole_end(freed.end) }
-    map.release(freed)
+    hole = layout.map.hole_around(freed)
+    layout.map.release(freed)
     add_neighbors(edit @lost_holes, freed, hole)
     @freed_holes.push(hole)
   })
@@ -108,11 +114,10 @@ inline fn Joiner.arrange(
     return false
   }
 
-  for hole in @freed_holes { holes.add(edit map, hole) }
+  for obstacle in @obstacles { layout.prefetch_piece_at(obstacle.start) }
+  for hole in @freed_holes { layout.holes.add(edit layout.map, hole) }
   for obstacle in @homeless {
-    if not rehouse(edit map, edit holes, obstacle, edit @rehoused, edit @lost_holes) {
-      return false
-    }
+    if not rehouse(edit layout, obstacle, edit @rehoused, edit @lost_holes) { return false }
   }
 
   true
@@ -121,7 +126,7 @@ inline fn Joiner.arrange(
 // An obstacle is any piece that touches the area, and isn't in the run.
 inline fn Joiner.list_obstacles(edit self, map: BlockMap, run: [Piece], area: Span, anchor: Span) {
   @own_starts.clear()
-  origin = area.start - run[0].slot
+  origin = area.start - run[0].offset
   for piece in run {
     if is_near(piece, origin, area.size())
         and piece.blocks().overlaps(area)
@@ -158,48 +163,46 @@ inline fn each_piece_start(map: BlockMap, area: Span, anchor: Span, visit: fn(In
   }
 }
 
-inline fn Joiner.occupy_free_parts(
-  edit self,
-  edit map: BlockMap,
-  edit holes: Holes,
-  area: Span,
-  anchor: Span,
-) {
+inline fn Joiner.occupy_free_parts(edit self, edit layout: Layout, area: Span, anchor: Span) {
   var block = area.start
   while block < area.end {
-    free = ~map.used_from(block) & first_bits(area.end - block)
+    free = ~layout.map.used_from(block) & first_bits(area.end - block)
     if free == 0 {
       block = after_window(block, anchor)
       continue
     }
 
     first = block + free.trailing_zeros()
-    hole = Span { start: map.hole_start(first), end: map.hole_end(first) }
-    occupy(edit map, edit holes, hole, Span { start: first, end: min(hole.end, area.end) })
+    hole = layout.map.hole_around(Span { start: first, end: first })
+    occupy(edit layout, hole, Span { start: first, end: min(hole.end, area.end) })
     @lost_holes.push(hole)
     block = hole.end
   }
 }
 
 inline fn rehouse(
-  edit map: BlockMap,
-  edit holes: Holes,
+  edit layout: Layout,
   obstacle: Span,
   edit rehoused: List<Rehoused>,
   edit lost_holes: List<Span>,
 ) -> Bool {
-  hole = holes.best_fit(map, obstacle.size()) else return false
-  holes.forget(hole)
-  occupy(edit map, edit holes, hole, Span { ..hole, end: hole.start + obstacle.size() })
+  hole = layout.holes.best_fit(layout.map, obstacle.size()) else return false
+  layout.holes.forget(hole)
+  occupy(edit layout, hole, Span { ..hole, end: hole.start + obstacle.size() })
   lost_holes.push(hole)
   rehoused.push(Rehoused { blocks: obstacle, to: hole.start })
   true
 }
 
-inline fn occupy(edit map: BlockMap, edit holes: Holes, hole: Span, part: Span) {
-  map.occupy(part)
-  if hole.start < part.start { holes.add(edit map, Span { ..hole, end: part.start }) }
-  if part.end < hole.end { holes.add(edit map, Span { ..hole, start: part.end }) }
+inline fn occupy(edit layout: Layout, hole: Span, part: Span) {
+  layout.map.occupy(part)
+  if hole.start < part.start {
+    layout.holes.add(edit layout.map, Span { ..hole, end: part.start })
+  }
+
+  if part.end < hole.end {
+    layout.holes.add(edit layout.map, Span { ..hole, start: part.end })
+  }
 }
 
 // Passes on the blocks that the shifts would free, in the order that they're released.
@@ -214,7 +217,7 @@ inline fn each_freed(
     if part_outside(obstacle.blocks, area) is some(freed) { visit(freed) }
   }
 
-  origin = area.start - run[0].slot
+  origin = area.start - run[0].offset
   for piece in run {
     if not is_near(piece, origin, area.size()) {
       visit(piece.blocks())
@@ -249,7 +252,7 @@ inline fn Joiner.is_hopeless(edit self, map: BlockMap, run: [Piece], area: Span)
   var may_merge = false
   @rooms.clear()
   each_freed(@rehoused, run, @homeless, area, freed => {
-    hole = Span { start: map.hole_start(freed.start), end: map.hole_end(freed.end) }
+    hole = map.hole_around(freed)
     add_neighbors(edit @lost_holes, freed, hole)
     if hole.size() >= smallest { @rooms.push(hole.size()) }
     may_merge |= (hole.end == @reach.start) | (hole.start == @reach.end)
@@ -298,33 +301,27 @@ inline fn Joiner.list_shifts(
   area: Span,
   edit groups: Groups,
 ) {
-  @pieces.clear()
-  for obstacle in @rehoused { layout.prefetch_piece_at(obstacle.blocks.start) }
-  for obstacle in @rehoused { @pieces.push(layout.piece_at(obstacle.blocks)) }
-
+  for edit obstacle in @rehoused { obstacle.number = layout.number_at(obstacle.blocks.start) }
   early = @rehoused.size - @homeless.size
-  for index in 0..early {
-    groups.add_shift(shift_of(@pieces[index], @rehoused[index].to))
-  }
-
+  for obstacle in @rehoused[..early] { groups.add_shift(obstacle.shift()) }
   for piece in run {
-    to = area.start + piece.slot - run[0].slot
-    if to != piece.start { groups.add_shift(shift_of(piece, to)) }
+    to = area.start + piece.offset - run[0].offset
+    if to != piece.start {
+      groups.add_shift(Shift { piece: piece.number, from: piece.start, to, size: piece.size })
+    }
   }
 
-  for index in early..@rehoused.size {
-    groups.add_shift(shift_of(@pieces[index], @rehoused[index].to))
-  }
-}
-
-inline fn shift_of(piece: Piece, to: Int) -> Shift {
-  Shift { piece: piece.number, from: piece.start, to, size: piece.size }
+  for obstacle in @rehoused[early..] { groups.add_shift(obstacle.shift()) }
 }
 
 inline fn Joiner.record(self, edit layout: Layout, run: [Piece], area: Span, anchor: Span) {
   layout.map.keep()
   layout.unite(run, area, anchor)
-  for index, piece in @pieces { layout.shift(piece, @rehoused[index].to) }
+  for obstacle in @rehoused {
+    target = Span { start: obstacle.to, end: obstacle.to + obstacle.blocks.size() }
+    layout.shift(obstacle.number, target)
+  }
+
   layout.merge_around(run[0].number)
-  for piece in @pieces { layout.merge_around(piece.number) }
+  for obstacle in @rehoused { layout.merge_around(obstacle.number) }
 }

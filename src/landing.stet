@@ -22,7 +22,7 @@ pub inline fn Landing.is_before(self, other: Landing) -> Bool {
 const no_anchor = Span { start: -1, end: -1 }
 
 pub inline fn size_of(run: [Piece]) -> Int {
-  run[run.size - 1].slot + run[run.size - 1].size - run[0].slot
+  run[run.size - 1].offset + run[run.size - 1].size - run[0].offset
 }
 
 // What's known of a run, and the most that a landing for it may cost.
@@ -78,7 +78,7 @@ pub inline fn each_landing(
 
   // Any pinned piece has to stay.
   if hardest.is_pinned {
-    start = hardest.origin() + run[0].slot
+    start = hardest.origin() + run[0].offset
     cost = cost_at(layout.map, run, start, hardest.blocks(), limit) else return
     _ = found(Landing { start, cost, anchor: hardest.blocks() })
     return
@@ -91,7 +91,7 @@ pub inline fn each_landing(
   var anchors = Anchors(run, search.hardest, if search.is_scattered() { size - limit } else { 0 })
   for index in anchors.positions[..anchors.count] {
     anchor = run[index]
-    start = anchor.origin() + run[0].slot
+    start = anchor.origin() + run[0].offset
     cost = if search.is_scattered() {
       if size - anchor.size > limit { continue }
       area = Span { start, end: start + size }
@@ -178,7 +178,7 @@ simd fn cost_at(map: BlockMap, run: [Piece], start: Int, anchor: Span, max_cost:
   size: Size = size_of(run)
   if start < 0 or start > map.block_count - size { return none }
   area = Span { start, end: start + size }
-  origin = start - run[0].slot
+  origin = start - run[0].offset
   var moved: Int = size, touching = 0, pinned = 0
   for piece in run {
     if not (is_near(piece, origin, size) | piece.is_pinned) { continue }

@@ -1,69 +1,60 @@
 // The planner's picture of the disk, which deals in whole pieces. They're numbered as in the
-// volume, and when two become one, it keeps the earlier number. The files' blocks are numbered in
-// reading order too, and here such a number is called a slot.
+// volume, and when two become one, it keeps the earlier number and the other is retired.
 import parallel
 import ./bits { Bits }
 import ./block_map { BlockMap, map_blocks }
 import ./holes { Holes }
-import ./marks { Marks }
 import ./numbers { Numbers }
 import ./span { Span }
 import ./volume { Volume }
 
-// A fragment of a file: `size` slots from `slot` on, which are kept in the blocks from `start` on.
-pub data Piece { number: Size, slot: Size, start: Size, size: Size, is_pinned: Bool }
+// A fragment of a file. In a run of them, `offset` is how many blocks the earlier ones have.
+pub data Piece { number: Size, offset: Size, start: Size, size: Size, is_pinned: Bool }
 
 pub inline fn Piece.blocks(self) -> Span { Span { start: @start, end: @start + @size } }
 
-// Where slot 0 would be, if every slot were in line with this piece.
-pub inline fn Piece.origin(self) -> Int { @start - @slot }
+// Where offset 0 would be, if the whole run were in line with this piece.
+pub inline fn Piece.origin(self) -> Int { @start - @offset }
 
 pub type Layout {
   pub map: BlockMap,
   pub holes: Holes,
   pub readonly seams: Int,  // the places where one piece of a file ends and its next begins
 
-  // These are by number. The last entry of each stands for the end of the last file.
-  live: Marks,  // the pieces that haven't become part of an earlier one
-  file_starts: Bits,
-  pinned: Bits,
-  slots: Numbers,
-  starts: Numbers,  // the block count, for a piece that isn't live
+  // A place and a shape for each number, side by side so that one fetch from memory brings a whole
+  // run. A piece's place is its first block, and its shape is its size with the two flags below.
+  //
+  // A retired number's shape is 0, and its place is a link. Just after a piece, that's the number
+  // of the next piece. Elsewhere it leads back, in one step or more, to the piece that has taken it
+  // in.
+  records: Numbers,
 
-  // For a piece's first block, the top 16 bits of its number. Its neighbors in `starts` have to be
+  // For a piece's first block, the top 16 bits of its number. Its neighbors in `records` have to be
   // searched for the rest, but they're fetched from memory along with it.
   hints: List<u16>,
   hint_shift: Int,
 }
 
+const pinned_flag = 1
+const file_start_flag = 2
+const flag_bits = 2
+
+// In a loop that reads or writes at random, how many passes ahead to fetch.
+const lead = 16
+
 pub fn Layout.new(volume: Volume) -> Layout {
-  pieces = volume.pieces
-  hint_shift = max(pieces.count().bit_width() - 16, 0)
-  ((hints, slots), ((map, holes, pinned_starts), (starts, file_starts, seams))) =
-    parallel.both_complete(
-      () => (hints_of(volume, hint_shift), slots_of(volume)),
-      () => parallel.both_complete(() => map_of(volume), () => files_of(volume)),
-    )
+  hint_shift = max(volume.pieces.count().bit_width() - 16, 0)
+  (hints, ((map, holes, pinned_starts), (records, seams))) = parallel.both_complete(
+    () => hints_of(volume, hint_shift),
+    () => parallel.both_complete(() => map_of(volume), () => records_of(volume)),
+  )
 
-  live = Marks.full(pieces.count())
-  pinned = Bits(pieces.count())
-  var layout = Layout {
-    map,
-    holes,
-    seams,
-    live,
-    file_starts,
-    pinned,
-    slots,
-    starts,
-    hints,
-    hint_shift,
-  }
-
+  var layout = Layout { map, holes, seams, records, hints, hint_shift }
   for index, start in pinned_starts {
-    if pinned_starts.get(index + 16) is some(later) { layout.prefetch_piece_at(later) }
-    if pinned_starts.get(index + 8) is some(later) { layout.starts.prefetch(layout.hint_at(later)) }
-    layout.pinned.add(layout.number_at(start))
+    if pinned_starts.get(index + 2 * lead) is some(later) { layout.prefetch_hint(later) }
+    if pinned_starts.get(index + lead) is some(later) { layout.prefetch_piece_at(later) }
+    number = layout.number_at(start)
+    layout.set_shape(number, layout.shape(number) | pinned_flag)
   }
 
   layout
@@ -73,111 +64,132 @@ pub fn Layout.new(volume: Volume) -> Layout {
 simd fn map_of(volume: Volume) -> (BlockMap, Holes, List<Int>) {
   var firsts = Bits(volume.block_count)
   for number in 0..volume.pieces.count() { firsts.add(volume.pieces.starts.get(number)) }
-  var (map, pinned_starts) = map_blocks(volume.block_count, volume.used(), firsts, volume.pins)
+  (map, pinned_starts) = map_blocks(volume.block_count, volume.used(), firsts, volume.pins)
   holes = Holes(map)
   (map, holes, pinned_starts)
 }
 
-// Returns where the pieces begin, which of them begin a file, and how many don't.
-fn files_of(volume: Volume) -> (Numbers, Bits, Int) {
-  var file_starts = Bits(volume.pieces.count()), seams = 0
-  file_starts.add(volume.pieces.count())
-  for file in 0..volume.file_count() {
-    file_starts.add(volume.pieces.of_file(file).start)
-    seams += max(volume.fragments_of(file) - 1, 0)
+// Also returns the number of seams. The last record stands for the end of the last file.
+fn records_of(volume: Volume) -> (Numbers, Int) {
+  pieces = volume.pieces
+  var records = Numbers.zeros(2 * (pieces.count() + 1)), seams = 0
+  for number in 0..pieces.count() {
+    records.set(2 * number, pieces.starts.get(number))
+    records.set(2 * number + 1, pieces.sizes.get(number) << flag_bits)
   }
 
-  (volume.pieces.starts, file_starts, seams)
+  records.set(2 * pieces.count() + 1, file_start_flag)
+  for file in 0..pieces.file_count() {
+    shape_at = 2 * pieces.of_file(file).start + 1
+    records.set(shape_at, records.get(shape_at) | file_start_flag)
+    seams += max(pieces.of_file(file).size() - 1, 0)
+  }
+
+  (records, seams)
 }
 
 fn hints_of(volume: Volume, shift: Int) -> List<u16> {
+  starts = volume.pieces.starts
   var hints = List.filled(volume.block_count, u16(0))
-  for number in 0..volume.pieces.count() {
-    hints[volume.pieces.starts.get(number)] = u16(number >> shift)
+  for number in 0..starts.count() {
+    hints.prefetch(starts.get(min(number + lead, starts.count() - 1)))
+    hints[starts.get(number)] = u16(number >> shift)
   }
 
   hints
 }
 
-fn slots_of(volume: Volume) -> Numbers {
-  var slots = Numbers.zeros(volume.pieces.count() + 1), slot = 0
-  for number in 0..volume.pieces.count() {
-    slot += volume.pieces.sizes.get(number)
-    slots.set(number + 1, slot)
+inline fn Layout.place(self, number: Size) -> Size { @records.get(2 * number) }
+inline fn Layout.shape(self, number: Size) -> Size { @records.get(2 * number + 1) }
+inline fn Layout.set_place(edit self, number: Size, place: Int) { @records.set(2 * number, place) }
+
+inline fn Layout.set_shape(edit self, number: Size, shape: Int) {
+  @records.set(2 * number + 1, shape)
+}
+
+inline fn Layout.is_retired(self, number: Size) -> Bool { @shape(number) == 0 }
+
+inline fn Layout.after(self, number: Size) -> Size {
+  link = @place(number + 1)
+  if @is_retired(number + 1) { link } else { number + 1 }
+}
+
+// Returns the piece that has this number, or has taken it in.
+pub inline fn Layout.owner_of(edit self, number: Size) -> Size {
+  var owner = number
+  while @is_retired(owner) { owner = min(@place(owner), owner - 1) }
+
+  // This keeps a chain of links from being followed twice.
+  var step = number
+  while step > owner + 1 {
+    next = min(@place(step), step - 1)
+    @set_place(step, owner)
+    step = next
   }
 
-  slots
+  owner
 }
 
-pub inline fn Layout.size_of(self, numbers: Span) -> Int {
-  @slots.get(numbers.end) - @slots.get(numbers.start)
-}
-
-// Lists the pieces that have any of these numbers, or have taken them in, in reading order.
+// Lists the pieces that have these numbers, in reading order. The first mustn't be retired.
 pub inline fn Layout.list_pieces(self, numbers: Span, edit run: List<Piece>) {
   run.clear()
-  var number = @at_or_before(numbers.start), slot = @slots.get(number)
+  var number: Size = numbers.start, offset: Size = 0
   while number < numbers.end {
-    next = @after(number)
-    size = @slots.get(next) - slot
-    run.push(Piece {
-      number,
-      slot,
-      start: @starts.get(number),
-      size,
-      is_pinned: @pinned.has(number),
-    })
-
-    (number, slot) = (next, slot + size)
+    shape = @shape(number)
+    size = shape >> flag_bits
+    is_pinned = shape & pinned_flag != 0
+    run.push(Piece { number, offset, start: @place(number), size, is_pinned })
+    (number, offset) = (@after(number), offset + size)
   }
 }
 
-// Returns the movable piece that has just these blocks.
-pub inline fn Layout.piece_at(self, blocks: Span) -> Piece {
-  number = @number_at(blocks.start)
-  slot = @slots.get(number)
-  Piece { number, slot, start: blocks.start, size: blocks.size(), is_pinned: false }
+// Returns the number of the piece that begins at this block.
+pub inline fn Layout.number_at(self, start: Int) -> Size {
+  var number: Size = @hint_at(start)
+  while @place(number) != start or @is_retired(number) { number += 1 }
+  number
 }
 
 inline fn Layout.hint_at(self, start: Int) -> Int { Int(@hints[start]) << @hint_shift }
 
-inline fn Layout.number_at(self, start: Int) -> Int {
-  var number = @hint_at(start)
-  while @starts.get(number) != start { number += 1 }
-  number
+// Call these two in turn, well before `number_at`.
+pub inline fn Layout.prefetch_hint(self, start: Int) { @hints.prefetch(start) }
+
+pub inline fn Layout.prefetch_piece_at(self, start: Int) {
+  for ahead in [0, 16, 32] { @records.prefetch(2 * @hint_at(start) + ahead) }
 }
 
-pub inline fn Layout.prefetch_piece_at(self, block: Int) { @hints.prefetch(block) }
-
+// Call these two in turn, well before looking for landings for these pieces.
 pub inline fn Layout.prefetch_pieces(self, numbers: Span) {
-  @starts.prefetch(numbers.start)
-  @slots.prefetch(numbers.start)
+  @records.prefetch(2 * numbers.start - 1)
+  @records.prefetch(2 * numbers.end + 1)
 }
 
-// Fetches the map around the first few of these pieces.
 pub inline fn Layout.prefetch_blocks(self, numbers: Span) {
-  for number in numbers.start..min(numbers.end, numbers.start + 16) {
-    @map.prefetch(@starts.get(number))
+  for number in numbers.start..min(numbers.end, numbers.start + lead) {
+    @map.prefetch_around(if @is_retired(number) { 0 } else { @place(number) })
   }
 }
 
 // Records that a piece has been shifted to blocks that were occupied for it.
-pub inline fn Layout.shift(edit self, piece: Piece, to: Int) {
-  @map.make_piece(Span { start: to, end: to + piece.size })
-  @set_start(piece.number, to)
+pub inline fn Layout.shift(edit self, number: Size, target: Span) {
+  @map.make_piece(target)
+  @set_start(number, target.start)
 }
 
 // Records that a run has become one piece, in an area that was cleared and occupied for it. The
 // blocks `unmoved` of that area were one of its pieces already.
 pub inline fn Layout.unite(edit self, run: [Piece], area: Span, unmoved: Span) {
+  first = run[0].number
+  next = @after(run[run.size - 1].number)
   var is_pinned = run[0].is_pinned
   for piece in run[1..] {
     is_pinned |= piece.is_pinned
-    @retire(piece.number)
+    @retire(piece.number, first)
   }
 
-  @set_start(run[0].number, area.start)
-  if is_pinned { @pinned.add(run[0].number) }
+  @enlarge(first, area.size(), is_pinned, next)
+  @set_start(first, area.start)
   if unmoved.size() < 256 {
     if is_pinned { @map.make_stuck(area) } else { @map.make_piece(area) }
   } else {
@@ -196,51 +208,47 @@ fn Layout.extend(edit self, piece: Span, area: Span, is_pinned: Bool) {
 
 // Once all of a join's pieces are in place, merges one that moved with any neighbor in its file
 // that it now carries straight on from or into.
-pub inline fn Layout.merge_around(edit self, number: Int) {
-  if not @live.has(number) { return }
+pub inline fn Layout.merge_around(edit self, number: Size) {
+  if @is_retired(number) { return }
   next = @after(number)
-  if not @file_starts.has(next) { @merge_if_in_line(number, next) }
-  if not @file_starts.has(number) { @merge_if_in_line(@at_or_before(number - 1), number) }
+  if @shape(next) & file_start_flag == 0 { @merge_if_in_line(number, next) }
+  if @shape(number) & file_start_flag == 0 { @merge_if_in_line(@owner_of(number - 1), number) }
 }
 
-inline fn Layout.merge_if_in_line(edit self, first: Int, second: Int) {
-  if @starts.get(second) - @starts.get(first) == @size_of(Span { start: first, end: second }) {
-    @merge(first, second)
-  }
+inline fn Layout.merge_if_in_line(edit self, first: Size, second: Size) {
+  if @place(first) + (@shape(first) >> flag_bits) == @place(second) { @merge(first, second) }
 }
 
-fn Layout.merge(edit self, first: Int, second: Int) {
-  seam = @starts.get(second)
-  match (@pinned.has(first), @pinned.has(second)) {
+fn Layout.merge(edit self, first: Size, second: Size) {
+  (start, seam) = (@place(first), @place(second))
+  end = seam + (@shape(second) >> flag_bits)
+  is_first_pinned = @shape(first) & pinned_flag != 0
+  is_second_pinned = @shape(second) & pinned_flag != 0
+  match (is_first_pinned, is_second_pinned) {
     (false, false) => @map.merge_at(seam)
-    (false, true) => {
-      @map.make_stuck(Span { start: @starts.get(first), end: seam })
-      @pinned.add(first)
-    }
-    (true, _) => {
-      size = @size_of(Span { start: second, end: @after(second) })
-      @map.make_stuck(Span { start: seam, end: seam + size })
-    }
+    (false, true) => @map.make_stuck(Span { start, end: seam })
+    (true, _) => @map.make_stuck(Span { start: seam, end })
   }
 
-  @retire(second)
+  next = @after(second)
+  @retire(second, first)
+  @enlarge(first, end - start, is_first_pinned or is_second_pinned, next)
 }
 
-inline fn Layout.retire(edit self, number: Int) {
-  @live.remove(number)
-  @starts.set(number, @map.block_count)
+inline fn Layout.retire(edit self, number: Size, owner: Size) {
+  @set_place(number, owner)
+  @set_shape(number, 0)
   @seams -= 1
 }
 
-inline fn Layout.set_start(edit self, number: Int, block: Int) {
-  @starts.set(number, block)
+// The numbers between this piece and `next` have to be retired already.
+inline fn Layout.enlarge(edit self, number: Size, size: Int, is_pinned: Bool, next: Size) {
+  flags = (@shape(number) & file_start_flag) | (Int(is_pinned) * pinned_flag)
+  @set_shape(number, (size << flag_bits) | flags)
+  @set_place(number + 1, next)
+}
+
+inline fn Layout.set_start(edit self, number: Size, block: Int) {
+  @set_place(number, block)
   @hints[block] = u16(number >> @hint_shift)
-}
-
-inline fn Layout.after(self, number: Int) -> Int {
-  @live.at_least(number + 1) else panic("the end of the pieces is marked")
-}
-
-inline fn Layout.at_or_before(self, number: Int) -> Int {
-  @live.at_most(number) else panic("a file's first piece is live")
 }

@@ -14,16 +14,16 @@ fn Layout.all_pieces(self) -> Text { "{@pieces(0, 5).map(piece => piece.blocks()
 test "pieces are found by number and by block" {
   layout = Layout(volume.parse(small))
   expect layout.all_pieces() == "[0-1, 3, 2, 6, 10]" and layout.seams == 2
-  expect layout.pieces(0, 5).map(piece => (piece.slot, piece.is_pinned))
+  expect layout.pieces(0, 5).map(piece => (piece.offset, piece.is_pinned))
     == [(0, false), (2, false), (3, false), (4, false), (5, true)]
-  for piece in layout.pieces(0, 4) { expect layout.piece_at(piece.blocks()) == piece }
+  for piece in layout.pieces(0, 4) { expect layout.number_at(piece.start) == piece.number }
 }
 
 test "a piece is found by its block when there are too many for a hint to name one" {
   var text = "blocks 70000\nfile a"
   for block in reverse 0..70_000 { text.add(" {block}") }
   layout = Layout(volume.parse(text))
-  for piece in layout.pieces(0, 70_000) { expect layout.piece_at(piece.blocks()) == piece }
+  for piece in layout.pieces(0, 70_000) { expect layout.number_at(piece.start) == piece.number }
 }
 
 test "free space is what no file or pin has" {
@@ -40,9 +40,14 @@ test "free space is what no file or pin has" {
 test "pieces that end up in order merge, but not across files" {
   var layout = Layout(volume.parse(small))
   [_, a2, b, c1, _] = layout.pieces(0, 5) else panic("five pieces")
-  for (piece, to) in [(a2, 2), (b, 3), (c1, 9)] { layout.shift(piece, to) }
+  for (piece, to) in [(a2, 2), (b, 3), (c1, 9)] {
+    layout.shift(piece.number, Span { start: to, end: to + piece.size })
+  }
+
   for piece in [a2, b, c1] { layout.merge_around(piece.number) }
   expect layout.all_pieces() == "[0-2, 3, 9-10]" and layout.seams == 0
-  expect layout.pieces(1, 2) == [Piece { number: 0, slot: 0, start: 0, size: 3, is_pinned: false }]
-  expect layout.pieces(4, 5) == [Piece { number: 3, slot: 4, start: 9, size: 2, is_pinned: true }]
+  expect List.filled_by(5, number => layout.owner_of(number)) == [0, 0, 2, 3, 3]
+  expect layout.pieces(0, 2)
+    == [Piece { number: 0, offset: 0, start: 0, size: 3, is_pinned: false }]
+  expect layout.pieces(3, 5) == [Piece { number: 3, offset: 0, start: 9, size: 2, is_pinned: true }]
 }

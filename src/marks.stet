@@ -4,8 +4,7 @@
 // below, which is set if that word isn't zero. The top level is a single word. Most calls only need
 // the bottom level, so that part of each is inlined.
 import hint
-import ./bits { bit, each_word }
-import ./span { Span }
+import ./bits { bit }
 
 pub type Marks { words: List<u64>, upper_levels: List<List<u64>> }
 
@@ -18,17 +17,6 @@ pub fn Marks.new(largest: Int) -> Marks {
   }
 
   Marks { words: List.filled((largest >> 6) + 1, u64(0)), upper_levels }
-}
-
-// Returns the set of all the numbers from 0 to `largest`.
-pub fn Marks.full(largest: Int) -> Marks {
-  var marks = Marks(largest)
-  each_word(Span { start: 0, end: largest + 1 }, (index, mask) => {
-    marks.words[index] = mask
-    marks.add_word(index)
-  })
-
-  marks
 }
 
 pub inline fn Marks.has(self, n: Int) -> Bool { @words[n >> 6] & bit(n) != 0 }

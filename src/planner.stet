@@ -4,6 +4,7 @@
 // offer to be joined whole. If it can't be at that price, it's split into shorter runs, which make
 // offers of their own. Passes are repeated at higher prices, and use the space that others freed.
 import hint
+import parallel
 import ./groups { Groups }
 import ./join { Joiner, are_far_apart }
 import ./landing { Landing, Search, each_landing, find_hardest, size_of, spread_of }
@@ -25,15 +26,16 @@ const files_per_part = 128
 const copies_per_batch = 8192
 
 pub fn Planner.new(volume: Volume, budget: Size) -> Planner {
-  layout = Layout(volume)
-
-  // A join moves at most its run, obstacles of the same size, and one more as large at each edge.
-  var dearest_join = 0
-  for file in 0..volume.file_count() {
-    dearest_join = max(dearest_join, 4 * layout.size_of(volume.pieces.of_file(file)))
-  }
-
+  (layout, dearest_join) =
+    parallel.both_complete(() => Layout(volume), () => dearest(volume.pieces))
   Planner { layout, budget, dearest_join }
+}
+
+// A join moves at most its run, obstacles of the same size, and one more as large at each edge.
+fn dearest(files: Pieces) -> Int {
+  var largest = 0
+  for file in 0..files.file_count() { largest = max(largest, files.file_size(file)) }
+  4 * largest
 }
 
 // Replaces `groups` with the next ones, or returns false if there are no more. `files` has to be
@@ -44,7 +46,10 @@ pub simd fn Planner.choose(edit self, files: Pieces, edit groups: Groups) -> Boo
   while @budget > 0 and groups.copies < copies_per_batch {
     if @offers.pop() is some(best) {
       @prefetch_upcoming()
-      @layout.list_pieces(best.pieces, edit run)
+      @layout.list_pieces(
+        Span { ..best.pieces, start: @layout.owner_of(best.pieces.start) },
+        edit run,
+      )
       if run.size > 1 { @take_up(best, run, edit groups) }
     } else if @is_worth_a_pass() {
       @begin_pass(files)
