@@ -41,7 +41,17 @@ pub inline fn Bits.prefetch(self, n: Int) { @words.prefetch(n >> 6) }
 
 pub inline fn Bits.flip(edit self, n: Int) { @words[n >> 6] ^= bit(n) }
 
-pub fn Bits.count(self) -> Int { @words.sum(word => word.count_ones()) }
+pub simd fn Bits.count(self) -> Int { @words.sum(word => word.count_ones()) }
+
+pub simd fn Bits.count_in(self, span: Span) -> Int {
+  var count = 0
+  each_word(span, (index, mask) => { count += (@words[index] & mask).count_ones() })
+  count
+}
+
+pub fn Bits.flip_all(edit self, other: Bits) {
+  for index, word in other.words { @words[index] ^= word }
+}
 
 // Leaves a flag set if an odd number were set up to it, including its own.
 pub fn Bits.fill_between_edges(edit self) {

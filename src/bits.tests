@@ -18,5 +18,6 @@ test "a flag between edges is in an odd number of spans" (spans: List<(u8, u8)>)
 
   bits.fill_between_edges()
   expect List.filled_by(512, n => bits.has(n)) == model.list()
+  expect bits.count_in(Span { start: 60, end: 200 }) == model[60..200].count(flag => flag)
   expect bits.count() == model.count(flag => flag)
 }

@@ -27,6 +27,18 @@ pub inline fn Buffer.add_span(edit self, span: Span) {
   @size = put_span(edit @room, @size, span)
 }
 
+// Adds a space before each.
+pub inline fn Buffer.add_spans(edit self, count: Int, span_at: fn(Int) -> Span) {
+  var size: Int = @size
+  for index in 0..count {
+    if @room.size < size + 1 + span_room { @grow(size - @size + 1 + span_room) }
+    @room[size] = ' '
+    size = put_span(edit @room, size + 1, span_at(index))
+  }
+
+  @size = size
+}
+
 inline fn Buffer.make_room(edit self, more: Int) {
   if @room.size < @size + more { @grow(more) }
 }

@@ -11,6 +11,8 @@ import ./volume { Volume }
 // How many shifts ahead the disk fetches what it will need.
 const lead = 8
 
+const bytes_per_write = 1 << 18
+
 pub data Outcome { after: Volume, budget: Int, copies: Int, groups: Int }
 
 // If `is_listed`, passes the list of moves to `write`, some at a time, once the disk has made them.
@@ -37,12 +39,15 @@ pub fn defragment<E>(
         disk.run(shifts, moves)
         groups += 1
         if is_listed { move_list.add_group(edit text, groups, moves) }
+        if text.bytes().size >= bytes_per_write {
+          write(text.bytes())
+          text.clear()
+        }
       })
-
-      write(text.bytes())
-      text.clear()
     },
   )
+
+  write(text.bytes())
 
   Outcome { after: disk.volume(before), budget, copies: disk.copies, groups }
 }

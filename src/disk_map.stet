@@ -1,14 +1,10 @@
 // Draws a volume as rows of characters. A small one gets a character for each block, and a large
 // one is scaled down to fit.
-import parallel
 import ./span { Span }
 import ./volume { Volume }
 
 const columns = 64
 const max_cells = 16 * columns
-
-// It takes about this many pieces to be worth another core.
-const pieces_per_part = 10_000
 
 // For a cell that's up to one, two, three or four quarters fragmented files.
 const shades: [Char; 4] = ['░', '▒', '▓', '█']
@@ -62,39 +58,20 @@ fn block_cells(volume: Volume) -> List<Char> {
 
 fn scaled_cells(volume: Volume) -> List<Char> {
   scale = blocks_per_cell(volume)
-  zeros = List.filled(volume.block_count.ceil_div(scale), 0)
-  Counts { whole, fragmented } = parallel.fold(
-    volume.file_count(),
-    min(1 + volume.fragments() / pieces_per_part, 16),
-    Counts { whole: zeros, fragmented: zeros },
-    (edit counts, file) => counts.add_file(volume, file, scale),
-    (edit counts, take more) => counts.add(more),
-  )
+  var whole = List.filled(volume.block_count.ceil_div(scale), 0), pinned = copy whole
+  for file in 0..volume.file_count() {
+    numbers = volume.pieces.of_file(file)
+    if numbers.size() == 1 {
+      count_blocks(edit whole, volume.pieces.blocks(numbers.start), scale)
+    }
+  }
 
-  var pinned = zeros
   for pin in volume.pins { count_blocks(edit pinned, pin, scale) }
+  used = volume.used()
   List.filled_by(whole.size, cell => {
-    size = min(scale, volume.block_count - cell * scale)
-    symbol(size, whole[cell], fragmented[cell], pinned[cell])
+    blocks = Span { start: cell * scale, end: min((cell + 1) * scale, volume.block_count) }
+    symbol(blocks.size(), whole[cell], used.count_in(blocks) - whole[cell], pinned[cell])
   })
-}
-
-// How many blocks of each kind of file each cell has.
-type Counts { whole: List<Int>, fragmented: List<Int> }
-
-fn Counts.add_file(edit self, volume: Volume, file: Int, scale: Int) {
-  numbers = volume.pieces.of_file(file)
-  edit counts = if numbers.size() == 1 { @whole[..] } else { @fragmented[..] }
-  for piece in numbers.start..numbers.end {
-    count_blocks(edit counts, volume.pieces.blocks(piece), scale)
-  }
-}
-
-fn Counts.add(edit self, more: Counts) {
-  for cell in 0..@whole.size {
-    @whole[cell] += more.whole[cell]
-    @fragmented[cell] += more.fragmented[cell]
-  }
 }
 
 // Adds to each cell's count the blocks that the span has in it.

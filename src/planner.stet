@@ -22,8 +22,10 @@ const short_run = 16
 const files_per_round = 16_384
 const files_per_part = 128
 
-// Groups are handed over once they have this many copies.
-const copies_per_batch = 8192
+// Groups are handed over in batches of about this many copies. Each handover holds the planner up,
+// but so does a large last batch, so they shrink as the budget runs out.
+const largest_batch = 65_536
+const smallest_batch = 4096
 
 pub fn Planner.new(volume: Volume, budget: Size) -> Planner {
   (layout, dearest_join) =
@@ -43,7 +45,8 @@ fn dearest(files: Pieces) -> Int {
 pub simd fn Planner.choose(edit self, files: Pieces, edit groups: Groups) -> Bool {
   var run = List<Piece>()
   groups.clear()
-  while @budget > 0 and groups.copies < copies_per_batch {
+  batch_size = (@budget / 2).clamp(smallest_batch, largest_batch)
+  while @budget > 0 and groups.copies < batch_size {
     if @offers.pop() is some(best) {
       @prefetch_upcoming()
       @layout.list_pieces(

@@ -86,6 +86,9 @@ fn parse_size_line(text: Str) -> Size? {
   Size.of(try digits.parse_digits(10))
 }
 
+// In bytes, on a large disk. It's only a guess at how much room to make.
+const usual_span_size = 14
+
 // What a section's lines say, as far as its first problem.
 type Section {
   lines: Int = 0,
@@ -98,7 +101,8 @@ type Section {
 }
 
 simd fn read_section(input: [u8], block_count: Size) -> Section {
-  var section = Section { pieces: Frozen.of(Pieces()) }, pieces = Pieces(), at = 0
+  var section = Section { pieces: Frozen.of(Pieces()) }, at = 0
+  var pieces = Pieces(pieces: input.size / usual_span_size)
   is_utf8 = input.utf8() is not none
   while at < input.size {
     end = line_end(input, at)

@@ -138,11 +138,7 @@ simd fn Volume.fill(self, edit text: Buffer, files: Span) {
     text.add_word("file ")
     text.add_word(@names.get(file))
     numbers = @pieces.of_file(file)
-    for piece in numbers.start..numbers.end {
-      text.add_word(" ")
-      text.add_span(@pieces.blocks(piece))
-    }
-
+    text.add_spans(numbers.size(), index => @pieces.blocks(numbers.start + index))
     text.add_word("\n")
   }
 }
@@ -157,6 +153,18 @@ fn used_blocks(block_count: Size, parts: [Frozen<Pieces>]) -> Bits? {
 
 // Returns the blocks that are in an odd number of pieces, and the total size of the pieces.
 fn covered(block_count: Size, parts: [Frozen<Pieces>]) -> (Bits, i128) {
+  half = parts.size / 2
+  var ((edges, size), (more, more_size)) = parallel.both_complete(
+    () => edges_of(block_count, parts[half..]),
+    () => edges_of(if half == 0 { 0 } else { block_count }, parts[..half]),
+  )
+
+  edges.flip_all(more)
+  edges.fill_between_edges()
+  (edges, size + more_size)
+}
+
+simd fn edges_of(block_count: Size, parts: [Frozen<Pieces>]) -> (Bits, i128) {
   var edges = Bits(block_count), size: i128 = 0
   for part in parts {
     for piece in 0..part.count() {
@@ -167,7 +175,6 @@ fn covered(block_count: Size, parts: [Frozen<Pieces>]) -> (Bits, i128) {
     }
   }
 
-  edges.fill_between_edges()
   (edges, size)
 }
 
