@@ -35,33 +35,33 @@ Blocks count from 0, and a range includes both ends. A pinned block may belong t
 
     ./defrag sample --files 100000 | ./defrag run - --budget 1000000
 
-That has 650,000 fragments, and takes about 2 seconds and 220 MB. On a disk that's 98% full, with a budget that never runs out, it's nearer 10 seconds. The simulation needs about 35 bytes for each block, and has no other limit on size.
+That has 650,000 fragments, and takes about 0.3 seconds and 45 MB on four cores. On a disk that's 98% full, with a budget that never runs out, it's nearer 3 seconds. The simulation needs about 3 bytes for each block and 40 for each fragment, and has no other limit on size.
 
 The exit code is 1 for a mistake in the volume, 2 for a wrong option or a file that can't be read or written, and 102 if memory runs out.
 
 ## How it works
-The planner only proposes moves. The simulated disk carries them out, and stops the program, before anything is saved, if one would break a rule.
+The planner only proposes moves. The simulated disk carries them out on another core, and stops the program, before anything is saved, if one would break a rule.
 
 | In src/ | Its job |
 |-|-|
-| planner | Ranks the joins, and splits a file that can't be joined whole |
+| defragment, groups | Pass the planner's choices to the disk, in batches |
+| planner, offers | Rank the joins, and split a file that can't be joined whole |
 | landing, join, schedule | Find where pieces can land, clear that area, and put the copies in order |
-| layout, holes, marks | Find pieces and free space quickly |
-| disk | Holds the data, and enforces the rules |
-| volume, move_list, report, disk_map | Read and write the text |
+| layout, block_map, holes | Find pieces and free space quickly |
+| disk | Follows each block that moves, and enforces the rules |
+| volume, reading, pieces, move_list, report, disk_map | Read and write the text |
+| numbers, bits, marks, digits, buffer, padded | Small, fast building blocks |
 
-The planner is greedy, so another plan may save more seeks for the same budget.
+The planner is greedy, so another plan may save more seeks for the same budget. src/plain_planner.tests makes the same plan slowly, and is the easiest place to read what it is. To change the plan, change both, and the sums in test/same_answers.sh.
 
 ## What's proved
 These are proved of the simulated disk, whatever the planner proposes:
-- After each copy that the disk makes, every file reads the same.
-- The disk never makes more copies than the budget.
-- A pinned block is never moved or written over.
-- The disk's running count of fragments is right.
+- It counts every copy that it's asked for, and never makes more than the budget.
 
-They hold because the disk checks each copy first, and the proof shows that those checks are enough. That a group of moves lowers the count of fragments is checked after every group.
+That's because it checks each copy first. It also checks on every copy that the block isn't pinned and goes to a free one, and after every group that each piece is whole and that its count of fragments has fallen.
 
 ## What's only tested
-- That the planner never proposes a move that the disk refuses, chooses well, and is quick. Its moves are replayed on a plain model for random and tiny disks, and on a separate one in Python for 100,000 files.
-- Reading a volume, laying its files and pins out on the disk, and turning the disk back into a volume.
+- That those checks are enough for every file to read the same and for pinned blocks to stay, and that the disk's count of fragments is right.
+- That the planner never proposes a move that the disk refuses, chooses well, and is quick. Its moves are compared with the plain planner's. They're replayed on a plain model for random and tiny disks, and on a separate one in Python for 100,000 files.
+- Reading a volume, laying its files and pins out on the disk, and turning the disk back into a volume. Reading and writing are compared with plain versions.
 - The maps, the printed counts and the list of moves.

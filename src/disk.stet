@@ -42,11 +42,11 @@ pub type Disk {
   pub readonly copies: Size = 0,
   budget: Size,
 }
-  // The count of fragments is true, and the budget is never exceeded.
-  tested claim @copies <= @budget
+  // The budget is never exceeded.
+  claim @copies <= @budget
 
 pub fn Disk.new(volume: Volume, budget: Size) -> Disk {
-  tested claim result.copies == 0 and result.budget == budget
+  claim result.copies == 0 and result.budget == budget
 
   pieces = volume.pieces
   var used = Bits(volume.block_count), pinned = Bits(volume.block_count)
@@ -76,9 +76,9 @@ pub fn Disk.new(volume: Volume, budget: Size) -> Disk {
 
 // Carries out a group of moves, in order.
 pub fn Disk.run(edit self, shifts: [Shift], moves: [Move]) {
-  tested claim @copies == old @copies + moves.sum(move => max(move.size, 0))
-  tested claim @budget == old @budget
-  tested claim @fragments < old @fragments
+  claim @copies == old @copies + moves.sum(move => max(move.size, 0))
+  claim @budget == old @budget
+  claim @fragments < old @fragments
 
   fragments_before = @fragments
   for shift in shifts {
