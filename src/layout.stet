@@ -208,8 +208,8 @@ fn Layout.extend(edit self, piece: Span, area: Span, is_pinned: Bool) {
 
 // Once all of a join's pieces are in place, merges one that moved with any neighbor in its file
 // that it now carries straight on from or into.
-pub inline fn Layout.merge_around(edit self, number: Size) {
-  if @is_retired(number) { return }
+pub inline fn Layout.merge_around(edit self, moved: Size) {
+  number = @owner_of(moved)  // The one before it may have moved too, and taken it in already.
   next = @after(number)
   if @shape(next) & file_start_flag == 0 { @merge_if_in_line(number, next) }
   if @shape(number) & file_start_flag == 0 { @merge_if_in_line(@owner_of(number - 1), number) }

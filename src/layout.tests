@@ -51,3 +51,13 @@ test "pieces that end up in order merge, but not across files" {
     == [Piece { number: 0, offset: 0, start: 0, size: 3, is_pinned: false }]
   expect layout.pieces(3, 5) == [Piece { number: 3, offset: 0, start: 9, size: 2, is_pinned: true }]
 }
+
+test "two pieces that move in front of a third all merge" {
+  var layout = Layout(volume.parse("blocks 9\nfile a 8 6 2"))
+  for number in 0..2 {
+    layout.shift(number, Span { start: number, end: number + 1 })
+  }
+
+  for number in 0..2 { layout.merge_around(number) }
+  expect layout.pieces(0, 3).map(piece => piece.blocks()) == [Span { start: 0, end: 3 }]
+}

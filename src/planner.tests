@@ -189,3 +189,7 @@ test "the moves are the plain planner's, on samples" {
   set_time_limit(120s)
   check_against_plain(sample.scattered(40, each(75, 90, 98), 4, seed: 1), each(40, 400, 1 << 30))
 }
+
+test "an obstacle that merges with another still merges with the piece after it" {
+  check_against_plain(volume.parse(varied_volume(2_759_457_808)), 1_000_000)
+}
