@@ -1,5 +1,4 @@
 // Text that's being written, with room after it so that numbers can be stored a word at a time.
-import hint
 import ./digits { put_number, put_span, span_room }
 import ./span { Span }
 
@@ -43,7 +42,4 @@ inline fn Buffer.make_room(edit self, more: Int) {
   if @room.size < @size + more { @grow(more) }
 }
 
-fn Buffer.grow(edit self, more: Int) {
-  hint.no_inline()
-  @room.grow_to(@size + more + 4096, 0)
-}
+fn Buffer.grow(edit self, more: Int) { @room.grow_to(@size + more + 4096, 0) }

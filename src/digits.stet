@@ -1,5 +1,4 @@
 // Reads and writes block numbers in decimal, eight digits at a time.
-import hint
 import ./span { Span }
 
 const zeros: u64 = 0x3030_3030_3030_3030
@@ -38,7 +37,6 @@ pub inline fn put_number(edit out: [u8], at: Int, number: Int) -> Int {
 }
 
 fn put_long_number(edit out: [u8], at: Int, number: Int) -> Int {
-  hint.no_inline()
   text = "{number}"
   out[at..at + text.size].copy_from(text.bytes)
   at + text.size

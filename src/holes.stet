@@ -3,7 +3,6 @@
 // Each size has a stack of the starts of its holes. The block map says which holes there really
 // are, so one that has gone needn't be removed. It's dropped when it comes to the top, or when its
 // stack has grown enough to be swept.
-import hint
 import ./block_map { BlockMap }
 import ./marks { Marks }
 import ./span { Span }
@@ -104,7 +103,6 @@ fn Stack.postpone_sweep(edit self) { @sweep_at = 4 * @starts.size + least_swept 
 
 // Keeps just the newest entry for each hole that's still there.
 simd fn Stack.sweep(edit self, edit map: BlockMap, size: Int) {
-  hint.no_inline()
   edit starts = @starts[..]
   var kept = starts.size
   for index in reverse 0..starts.size {

@@ -3,7 +3,6 @@
 // The bottom level has a bit for each number. Each level above has a bit for each word of the one
 // below, which is set if that word isn't zero. The top level is a single word. Most calls only need
 // the bottom level, so that part of each is inlined.
-import hint
 import ./bits { bit }
 
 pub type Marks { words: List<u64>, upper_levels: List<List<u64>> }
@@ -46,7 +45,6 @@ pub inline fn Marks.at_most(self, n: Int) -> Int? {
 }
 
 fn Marks.add_word(edit self, index: Int) {
-  hint.no_inline()
   var at = index
   for edit words in @upper_levels {
     was_empty = words[at >> 6] == 0
@@ -57,7 +55,6 @@ fn Marks.add_word(edit self, index: Int) {
 }
 
 fn Marks.remove_word(edit self, index: Int) {
-  hint.no_inline()
   var at = index
   for edit words in @upper_levels {
     words[at >> 6] &= ~bit(at)
@@ -67,7 +64,6 @@ fn Marks.remove_word(edit self, index: Int) {
 }
 
 fn Marks.first_after_word(self, index: Int) -> Int? {
-  hint.no_inline()
   var at = index + 1
   for height, words in @upper_levels {
     ahead = (try words.get(at >> 6)) >> (at & 63)
@@ -84,7 +80,6 @@ fn Marks.first_after_word(self, index: Int) -> Int? {
 }
 
 fn Marks.last_before_word(self, index: Int) -> Int? {
-  hint.no_inline()
   var at = index - 1
   for height, words in @upper_levels {
     if at < 0 { break }

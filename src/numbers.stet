@@ -1,5 +1,3 @@
-import hint
-
 // A list of sizes or positions. Each takes four bytes, unless some need more than that.
 pub type Numbers {
   low: List<u32> = [],
@@ -15,7 +13,6 @@ pub inline fn Numbers.count(self) -> Size { @low.size }
 pub inline fn Numbers.get(self, index: Int) -> Size {
   low = Int(@low[index])
   if index >= @high.size { return low }
-  hint.cold_path()
   Int(@high[index]) * (1 << 32) + low
 }
 
@@ -30,7 +27,6 @@ pub inline fn Numbers.push(edit self, number: Int) {
 }
 
 fn Numbers.set_high(edit self, index: Int, number: Int) {
-  hint.no_inline()
   @high.grow_to(index + 1, 0)
   @high[index] = u32(number >> 32)
 }

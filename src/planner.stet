@@ -3,7 +3,6 @@
 // A pass has a price, which is the most blocks that it will move for one seek. Each file makes an
 // offer to be joined whole. If it can't be at that price, it's split into shorter runs, which make
 // offers of their own. Passes are repeated at higher prices, and use the space that others freed.
-import hint
 import parallel
 import ./groups { Groups }
 import ./join { Joiner, are_far_apart }
@@ -180,7 +179,6 @@ simd fn offer(
 }
 
 simd fn cheapest(layout: Layout, run: [Piece], search: Search) -> Int? {
-  hint.no_inline()
   var cost: Int? = none
   each_landing(layout, run, search, fit: 0, landing => {
     cost = landing.cost
