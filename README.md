@@ -35,7 +35,7 @@ Blocks count from 0, and a range includes both ends. A pinned block may belong t
 
     ./defrag sample --files 100000 | ./defrag run - --budget 1000000
 
-That has 650,000 fragments, and takes about 0.3 seconds and 45 MB on four cores. On a disk that's 98% full, with a budget that never runs out, it's nearer 3 seconds. The simulation needs about 3 bytes for each block and 40 for each fragment, and has no other limit on size.
+That has 650,000 fragments, and takes about 0.2 seconds and 50 MB on four cores. On a disk that's 98% full, with a budget that never runs out, it takes 2 to 3 seconds. The simulation needs about 3 bytes for each block and 40 for each fragment, and has no other limit on size.
 
 The exit code is 1 for a mistake in the volume, 2 for a wrong option or a file that can't be read or written, and 102 if memory runs out.
 
