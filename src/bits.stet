@@ -3,8 +3,17 @@ import ./span { Span }
 
 pub type Bits { pub readonly words: List<u64> }
 
+pub spec fn Bits.is_set(self, n: Int) -> Bool {
+  opaque
+  0 <= n < 64 * @words.size and has_bit(@words[n / 64], n % 64)
+}
+
 // Returns flags that are all clear, for the numbers from 0 to `largest`.
-pub fn Bits.new(largest: Int) -> Bits { Bits { words: List.filled((largest >> 6) + 1, u64(0)) } }
+pub fn Bits.new(largest: Int) -> Bits {
+  claim every n: Int { not result.is_set(n) }
+
+  Bits { words: List.filled((largest >> 6) + 1, u64(0)) }
+}
 
 // Returns a word with just the bit that stands for `n`.
 pub inline fn bit(n: Int) -> u64 { u64(1) << (n & 63) }
@@ -31,11 +40,23 @@ pub inline fn each_word(span: Span, visit: fn(Int, u64)) {
   visit(last, mask & (u64.max_value() >> (~(span.end - 1) & 63)))
 }
 
-pub inline fn Bits.has(self, n: Int) -> Bool { @words[n >> 6] & bit(n) != 0 }
+pub inline fn Bits.has(self, n: Int) -> Bool {
+  claim n >= 0 and result == @is_set(n)
 
-pub inline fn Bits.add(edit self, n: Int) { @words[n >> 6] |= bit(n) }
+  @words[n >> 6] & bit(n) != 0
+}
 
-pub inline fn Bits.remove(edit self, n: Int) { @words[n >> 6] &= ~bit(n) }
+pub inline fn Bits.add(edit self, n: Int) {
+  claim every other: Int { @is_set(other) == (other == n or (old self).is_set(other)) }
+
+  @words[n >> 6] |= bit(n)
+}
+
+pub inline fn Bits.remove(edit self, n: Int) {
+  claim every other: Int { @is_set(other) == (other != n and (old self).is_set(other)) }
+
+  @words[n >> 6] &= ~bit(n)
+}
 
 pub inline fn Bits.prefetch(self, n: Int) { @words.prefetch(n >> 6) }
 
@@ -65,11 +86,39 @@ pub fn Bits.fill_between_edges(edit self) {
 
 // Sets a span's flags, and returns whether they were all clear.
 pub inline fn Bits.add_span(edit self, span: Span) -> Bool {
-  var shared: u64 = 0
+  require 0 <= span.start < span.end
+  claim every n: Int { @is_set(n) == (span.has(n) or (old self).is_set(n)) }
+  claim result == every n in span.start..span.end { not (old self).is_set(n) }
+
+  var were_clear = true
+  spec var done = span.start
   each_word(span, (index, mask) => {
-    shared |= @words[index] & mask
-    @words[index] |= mask
+    invariant done == min(max(64 * index, span.start), span.end)
+    invariant every n: Int {
+      @is_set(n) == (span.start <= n < done or (old self).is_set(n))
+    }
+
+    invariant were_clear == every n in span.start..done { not (old self).is_set(n) }
+
+    prove every k in 0..64 { has_bit(mask, k) == span.has(64 * index + k) }
+    were_clear &= @add_word(index, mask)
+    spec done = min(64 * index + 64, span.end)
   })
 
+  were_clear
+}
+
+// Sets the flags that `mask` has in one word, and returns whether they were all clear.
+inline fn Bits.add_word(edit self, index: Int, mask: u64) -> Bool {
+  claim every n: Int {
+    @is_set(n) == (has_bit(mask, n - 64 * index) or (old self).is_set(n))
+  }
+
+  claim result == every n in 64 * index..64 * index + 64 {
+    not (has_bit(mask, n - 64 * index) and (old self).is_set(n))
+  }
+
+  shared = @words[index] & mask
+  @words[index] |= mask
   shared == 0
 }

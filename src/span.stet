@@ -3,6 +3,8 @@ pub data Span { start: Int, end: Int }
 
 pub fn Span.size(self) -> Int { @end - @start }
 
+pub spec fn Span.has(self, block: Int) -> Bool { @start <= block < @end }
+
 pub fn Span.overlaps(self, other: Span) -> Bool { (@start < other.end) & (other.start < @end) }
 
 // Writes the first and the last block, as in "3-7", or just "3" for a single block.
