@@ -114,6 +114,7 @@ simd fn read_section(input: [u8], block_count: Size) -> Section {
 
     section.read_line(edit pieces, input, Span { start: at, end }, block_count) catch problem {
       section.problem = problem
+      pieces.end_file()  // The line may have stopped partway through one.
       break
     }
 

@@ -11,6 +11,7 @@ import sorted/numbers as vector_sorts { sort_u64s }
 import ./bits { Bits }
 import ./buffer { Buffer }
 import ./digits { short_number }
+import ./fragments { fragments_in, total_fragments }
 import ./numbers { Numbers }
 import ./padded { padded_list }
 import ./pieces { Pieces }
@@ -31,6 +32,7 @@ pub type Volume {
   names: Frozen<Names>,
   known_used: Frozen<Bits>? = none,
 }
+  claim @pieces.open == []
 
 // The files' names, end to end.
 type Names { bytes: List<u8> = [], bounds: Numbers = Numbers.zeros(1) }
@@ -103,9 +105,20 @@ pub fn Volume.rearranged(self, parts: [Frozen<Pieces>]) -> Volume {
 
 pub fn Volume.file_count(self) -> Int { @pieces.file_count() }
 
-pub fn Volume.fragments(self) -> Int { @pieces.count() }
+// Each file's blocks, in reading order.
+pub spec fn Volume.files(self) -> List<List<Int>> { @pieces.files }
 
-pub fn Volume.fragments_of(self, file: Int) -> Int { @pieces.of_file(file).size() }
+pub fn Volume.fragments(self) -> Int {
+  claim result == total_fragments(@files())
+
+  @pieces.count()
+}
+
+pub fn Volume.fragments_of(self, file: Int) -> Int {
+  claim 0 <= file < @files().size and result == fragments_in(@files()[file])
+
+  @pieces.of_file(file).size()
+}
 
 pub fn Volume.name(self, file: Int) -> Text { @names.get(file).utf8_lossy() }
 
@@ -190,6 +203,8 @@ fn checked(
   names: Frozen<Names>,
   take used: Bits?,
 ) -> Volume fails Problem {
+  proved require pieces.open == []
+
   var volume = Volume { block_count, pieces, pins, names }
   if take used is some(apart) {
     volume.known_used = Frozen.of(apart)
