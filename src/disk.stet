@@ -4,8 +4,11 @@
 // It knows where each of the volume's pieces begins. For a group of moves, the pieces that it
 // shifts are loosened, so that each of their blocks is followed by itself. They have to be whole
 // again when the group ends.
+part proofs/seeks
+
 import parallel
 import ./bits { Bits }
+import ./fragments { blocks_in, fragments_after_span, fragments_in, leads_to, total_fragments }
 import ./numbers { Numbers }
 import ./pieces { Pieces }
 import ./span { Span }
@@ -45,8 +48,23 @@ pub type Disk {
   // The budget is never exceeded.
   claim @copies <= @budget
 
+  // The count of fragments is the true one.
+  claim @original.open == [] and @starts.items.size == @original.sizes.items.size
+  claim @fragments == total_fragments(@files())
+  claim marks_file_starts(@starts_file, @original)
+
+// Each file's blocks, in reading order. A piece that's loose counts as where it was.
+pub spec fn Disk.files(self) -> List<List<Int>> { @original.files_at(@starts.items) }
+
+spec fn marks_file_starts(starts_file: Bits, pieces: Pieces) -> Bool {
+  every piece in 0..pieces.sizes.items.size {
+    starts_file.is_set(piece) == pieces.bounds().has(piece)
+  }
+}
+
 pub fn Disk.new(volume: Volume, budget: Size) -> Disk {
   claim result.copies == 0 and result.budget == budget
+  claim result.files() == volume.files()
 
   pieces = volume.pieces
   var used = Bits(volume.block_count), pinned = Bits(volume.block_count)
@@ -60,7 +78,15 @@ pub fn Disk.new(volume: Volume, budget: Size) -> Disk {
   }
 
   var starts_file = Bits(pieces.count())
-  for file in 0..pieces.file_count() { starts_file.add(pieces.of_file(file).start) }
+  for file in 0..pieces.file_count() {
+    invariant every piece: Int {
+      starts_file.is_set(piece) == pieces.bounds()[..file].has(piece)
+    }
+
+    starts_file.add(pieces.of_file(file).start)
+  }
+
+  prove pieces.files_at(pieces.starts.items) == pieces.files
   Disk {
     original: pieces,
     block_count: volume.block_count,
@@ -132,16 +158,26 @@ inline fn Disk.settle_last(edit self) {
   @is_loose.remove(piece)
 
   // Only the seeks into this piece and out of it can change.
-  @fragments -= @seeks_at(piece) + @seeks_at(piece + 1)
+  (seek_in, seek_out) = (@seeks_at(piece), @seeks_at(piece + 1))
   @starts.set(piece, start)
-  @fragments += @seeks_at(piece) + @seeks_at(piece + 1)
+  @fragments += seeks_at(@original, @starts, @starts_file, piece) - seek_in
+  @fragments += seeks_at(@original, @starts, @starts_file, piece + 1) - seek_out
+  proof fragments_after_move(@original, old @starts.items, @starts.items, piece)
 }
 
 inline fn Disk.seeks_at(self, piece: Int) -> Int {
-  if piece >= @starts.count() { return 0 }
+  seeks_at(@original, @starts, @starts_file, piece)
+}
+
+inline fn seeks_at(pieces: Pieces, starts: Numbers, starts_file: Bits, piece: Int) -> Int {
+  proved require starts.items.size == pieces.sizes.items.size
+  proved require marks_file_starts(starts_file, pieces)
+  claim result == Int(needs_seek(pieces, starts.items, piece))
+
+  if piece >= starts.count() { return 0 }
   if piece == 0 { return 1 }
-  previous_end = @starts.get(piece - 1) + @original.sizes.get(piece - 1)
-  Int(@starts_file.has(piece) | (@starts.get(piece) != previous_end))
+  previous_end = starts.get(piece - 1) + pieces.sizes.get(piece - 1)
+  Int(starts_file.has(piece) | (starts.get(piece) != previous_end))
 }
 
 pub inline fn Disk.prefetch(self, shift: Shift) {

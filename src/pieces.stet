@@ -28,7 +28,14 @@ pub type Pieces {
 
 pub spec fn Pieces.bounds(self) -> [Int] { @file_bounds.items }
 
-pub spec fn are_bounds(bounds: [Int], count: Int) -> Bool {
+// Each file's blocks, if the pieces began at `starts`.
+pub spec fn Pieces.files_at(self, starts: [Int]) -> List<List<Int>> {
+  range_list(0, @files.size).map(file => {
+    blocks_in(starts, @sizes.items, @bounds()[file], @bounds()[file + 1])
+  })
+}
+
+spec fn are_bounds(bounds: [Int], count: Int) -> Bool {
   bounds.size > 0 and bounds[0] == 0 and every later in 0..bounds.size {
     0 <= bounds[later] <= count and every earlier in 0..later { bounds[earlier] <= bounds[later] }
   }
