@@ -8,6 +8,7 @@ part proofs/seeks
 
 import parallel
 import ./bits { Bits }
+import ./blocks { Blocks }
 import ./fragments { blocks_in, fragments_after_span, fragments_in, leads_to, total_fragments }
 import ./numbers { Numbers }
 import ./pieces { Pieces }
@@ -28,11 +29,7 @@ pub inline fn Move.is_continued_by(self, next: Move) -> Bool {
 
 pub type Disk {
   original: Frozen<Pieces>,
-  block_count: Int,
-
-  // These are by block. A pinned block counts as used.
-  used: Bits,
-  pinned: Bits,
+  pub readonly blocks: Blocks,
 
   // These are by piece.
   starts: Numbers,
@@ -42,12 +39,7 @@ pub type Disk {
   loose_pieces: List<Int> = [],
   loose_blocks: List<Int> = [],  // by slot
   pub readonly fragments: Int,
-  pub readonly copies: Size = 0,
-  budget: Size,
 }
-  // The budget is never exceeded.
-  claim @copies <= @budget
-
   // The count of fragments is the true one.
   claim @original.open == [] and @starts.items.size == @original.sizes.items.size
   claim @fragments == total_fragments(@files())
@@ -63,20 +55,10 @@ spec fn marks_file_starts(starts_file: Bits, pieces: Pieces) -> Bool {
 }
 
 pub fn Disk.new(volume: Volume, budget: Size) -> Disk {
-  claim result.copies == 0 and result.budget == budget
+  claim result.blocks.copies == 0 and result.blocks.budget == budget
   claim result.files() == volume.files()
 
   pieces = volume.pieces
-  var used = Bits(volume.block_count), pinned = Bits(volume.block_count)
-  for piece in 0..pieces.count() {
-    if not used.add_span(pieces.blocks(piece)) { panic("a volume has no block in two pieces") }
-  }
-
-  for pin in volume.pins {
-    _ = used.add_span(pin)
-    _ = pinned.add_span(pin)
-  }
-
   var starts_file = Bits(pieces.count())
   for file in 0..pieces.file_count() {
     invariant every piece: Int {
@@ -89,21 +71,18 @@ pub fn Disk.new(volume: Volume, budget: Size) -> Disk {
   prove pieces.files_at(pieces.starts.items) == pieces.files
   Disk {
     original: pieces,
-    block_count: volume.block_count,
-    used,
-    pinned,
+    blocks: Blocks(volume, budget),
     starts: pieces.starts,
     starts_file,
     is_loose: Bits(pieces.count()),
     fragments: pieces.count(),
-    budget,
   }
 }
 
 // Carries out a group of moves, in order.
 pub fn Disk.run(edit self, shifts: [Shift], moves: [Move]) {
-  claim @copies == old @copies + moves.sum(move => max(move.size, 0))
-  claim @budget == old @budget
+  claim @blocks.copies == old @blocks.copies + moves.sum(move => max(move.size, 0))
+  claim @blocks.budget == old @blocks.budget
   claim @fragments < old @fragments
 
   fragments_before = @fragments
@@ -136,13 +115,7 @@ inline fn Disk.loosen(edit self, piece: Int) {
 
 inline fn Disk.move_block(edit self, slot: Int, from: Int, to: Int) {
   if from != @loose_blocks[slot] { panic("a move has to start where its slot is") }
-  if @copies == @budget { panic("a move has to be within the budget") }
-  if @pinned.has(from) { panic("a move can't take a pinned block") }
-  if to >= @block_count or @used.has(to) { panic("a move has to go to a free block") }
-
-  @copies += 1
-  @used.add(to)
-  @used.remove(from)
+  @blocks.move(from, to)
   @loose_blocks[slot] = to
 }
 
@@ -183,9 +156,7 @@ inline fn seeks_at(pieces: Pieces, starts: Numbers, starts_file: Bits, piece: In
 pub inline fn Disk.prefetch(self, shift: Shift) {
   @starts.prefetch(shift.piece)
   @original.sizes.prefetch(shift.piece)
-  @used.prefetch(shift.from)
-  @used.prefetch(shift.to)
-  @pinned.prefetch(shift.from)
+  @blocks.prefetch(shift.from, shift.to)
 }
 
 // Returns the volume that the disk was made from, with each file where it is now.

@@ -25,9 +25,9 @@ test "a group moves the data, and is counted" {
   expect disk.fragments == 5
 
   disk.run_steps([move(2, 2, 4), move(1, 3, 2)])
-  expect disk.fragments == 4 and disk.copies == 2
+  expect disk.fragments == 4 and disk.blocks.copies == 2
   disk.run_steps([move(3, 6, 9)])
-  expect disk.fragments == 3 and disk.copies == 3
+  expect disk.fragments == 3 and disk.blocks.copies == 3
 
   expect text_of(disk.volume(before)) == "blocks 12\nfile a 0-2\nfile b 4\nfile c 9-10\npin 10-11\n"
 }

@@ -22,7 +22,7 @@ fn joined(picture: Str, budget: Size = 99) -> Text? {
         is some(copies) {
       groups.each((shifts, moves) => disk.run(shifts, moves))
       after = disk.volume(volume)
-      expect copies == disk.copies and states(layout) == states(Layout(after))
+      expect copies == disk.blocks.copies and states(layout) == states(Layout(after))
       return "{copies}: {picture_of(after)}"
     }
 

@@ -15,7 +15,9 @@ pub type Pieces {
   pub readonly open: ProofOnly<List<Int>> = proof_only([]),
 }
   claim @sizes.items.size == @starts.items.size and @bounds().size == @files.size + 1
-  claim every size in @sizes.items { size > 0 }
+  claim every piece, start in @starts.items {
+    0 <= start < start + @sizes.items[piece] <= Int.max_value()
+  }
   claim are_bounds(@bounds(), @starts.items.size)
 
   // A file's pieces have its blocks, and it has as many pieces as fragments.
@@ -33,6 +35,27 @@ pub spec fn Pieces.files_at(self, starts: [Int]) -> List<List<Int>> {
   range_list(0, @files.size).map(file => {
     blocks_in(starts, @sizes.items, @bounds()[file], @bounds()[file + 1])
   })
+}
+
+pub spec fn Pieces.is_in(self, piece: Int, block: Int) -> Bool {
+  0 <= piece < @starts.items.size
+    and @starts.items[piece] <= block < @starts.items[piece] + @sizes.items[piece]
+}
+
+pub spec fn Pieces.has_block(self, block: Int) -> Bool {
+  any piece in 0..@starts.items.size { @is_in(piece, block) }
+}
+
+pub spec fn Pieces.overlap(self, one: Int, other: Int) -> Bool {
+  require 0 <= one < @starts.items.size, 0 <= other < @starts.items.size
+
+  @is_in(one, @starts.items[other]) or @is_in(other, @starts.items[one])
+}
+
+pub spec fn Pieces.are_apart(self) -> Bool {
+  every later in 0..@starts.items.size {
+    every earlier in 0..later { not @overlap(earlier, later) }
+  }
 }
 
 spec fn are_bounds(bounds: [Int], count: Int) -> Bool {

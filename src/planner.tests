@@ -18,7 +18,7 @@ fn planned(picture: Str, budget: Size = 99) -> Text {
   volume = volume_of(picture)
   var disk = Disk(volume, budget)
   plan(volume, budget, (shifts, moves) => disk.run(shifts, moves))
-  "{disk.copies}: {picture_of(disk.volume(volume))}"
+  "{disk.blocks.copies}: {picture_of(disk.volume(volume))}"
 }
 
 test "the budget goes to the file that saves the most seeks per block" {
@@ -129,7 +129,7 @@ fn check_rules(volume: Volume, budget: Size) {
     expect file.pieces.size <= files_of(volume)[index].pieces.size
   }
 
-  expect disk.copies == copies
+  expect disk.blocks.copies == copies
   expect disk.fragments == model.fragments() and after.fragments() == model.fragments()
 }
 

@@ -108,6 +108,10 @@ pub fn Volume.file_count(self) -> Int { @pieces.file_count() }
 // Each file's blocks, in reading order.
 pub spec fn Volume.files(self) -> List<List<Int>> { @pieces.files }
 
+pub spec fn Volume.is_pinned(self, block: Int) -> Bool {
+  any pin in @pins { pin.has(block) }
+}
+
 pub fn Volume.fragments(self) -> Int {
   claim result == total_fragments(@files())
 
