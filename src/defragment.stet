@@ -49,5 +49,5 @@ pub fn defragment<E>(
 
   write(text.bytes())
 
-  Outcome { after: disk.volume(before), budget, copies: disk.blocks.copies, groups }
+  Outcome { after: disk.volume(), budget, copies: disk.blocks.copies, groups }
 }

@@ -4,7 +4,7 @@
 // It knows where each of the volume's pieces begins. For a group of moves, the pieces that it
 // shifts are loosened, so that each of their blocks is followed by itself. They have to be whole
 // again when the group ends.
-part proofs/seeks
+part proofs/seeks, proofs/slots
 
 import parallel
 import ./bits { Bits }
@@ -12,6 +12,7 @@ import ./blocks { Blocks }
 import ./fragments { blocks_in, fragments_after_span, fragments_in, leads_to, total_fragments }
 import ./numbers { Numbers }
 import ./pieces { Pieces }
+import ./rules { BlockCopy, files_after, place_of, rising_copies }
 import ./span { Span }
 import ./volume { Volume }
 
@@ -23,12 +24,16 @@ pub data Shift { piece: Int, from: Int, to: Int, size: Int }
 // it was in is freed.
 pub data Move { slot: Int, from: Int, to: Int, size: Int }
 
+pub spec fn copies_of(moves: [Move]) -> List<BlockCopy> {
+  moves.flat_map(move => rising_copies(move.from, move.to, move.size))
+}
+
 pub inline fn Move.is_continued_by(self, next: Move) -> Bool {
   (next.from == @from + @size) & (next.to == @to + @size)
 }
 
 pub type Disk {
-  original: Frozen<Pieces>,
+  pub readonly original: Volume,
   pub readonly blocks: Blocks,
 
   // These are by piece.
@@ -40,13 +45,28 @@ pub type Disk {
   loose_blocks: List<Int> = [],  // by slot
   pub readonly fragments: Int,
 }
+  claim identical(@blocks.original, @original)
+
+  // It knows where the copies have left each file's blocks, even halfway through a group.
+  claim follows_pieces(@original.pieces, @starts.items, @is_loose, @blocks.history)
+  claim follows_slots(@homes(), @loose_blocks, @blocks.history)
+  claim are_slots(@original.pieces, @homes(), @is_loose)
+  claim every piece: Int {
+    if @is_loose.is_set(piece) { @loose_pieces.has(piece) }
+  }
+
   // The count of fragments is the true one.
-  claim @original.open == [] and @starts.items.size == @original.sizes.items.size
+  claim @starts.items.size == @original.pieces.sizes.items.size
   claim @fragments == total_fragments(@files())
-  claim marks_file_starts(@starts_file, @original)
+  claim marks_file_starts(@starts_file, @original.pieces)
 
 // Each file's blocks, in reading order. A piece that's loose counts as where it was.
-pub spec fn Disk.files(self) -> List<List<Int>> { @original.files_at(@starts.items) }
+pub spec fn Disk.files(self) -> List<List<Int>> { @original.pieces.files_at(@starts.items) }
+
+// This is so between groups.
+pub spec fn Disk.is_settled(self) -> Bool { @loose_pieces.is_empty() }
+
+spec fn Disk.homes(self) -> List<Int> { homes_of(@original.pieces, @loose_pieces) }
 
 spec fn marks_file_starts(starts_file: Bits, pieces: Pieces) -> Bool {
   every piece in 0..pieces.sizes.items.size {
@@ -55,8 +75,8 @@ spec fn marks_file_starts(starts_file: Bits, pieces: Pieces) -> Bool {
 }
 
 pub fn Disk.new(volume: Volume, budget: Size) -> Disk {
-  claim result.blocks.copies == 0 and result.blocks.budget == budget
-  claim result.files() == volume.files()
+  claim identical(result.original, volume) and result.files() == volume.files()
+  claim result.is_settled() and result.blocks.history == [] and result.blocks.budget == budget
 
   pieces = volume.pieces
   var starts_file = Bits(pieces.count())
@@ -70,7 +90,7 @@ pub fn Disk.new(volume: Volume, budget: Size) -> Disk {
 
   prove pieces.files_at(pieces.starts.items) == pieces.files
   Disk {
-    original: pieces,
+    original: volume,
     blocks: Blocks(volume, budget),
     starts: pieces.starts,
     starts_file,
@@ -81,8 +101,9 @@ pub fn Disk.new(volume: Volume, budget: Size) -> Disk {
 
 // Carries out a group of moves, in order.
 pub fn Disk.run(edit self, shifts: [Shift], moves: [Move]) {
-  claim @blocks.copies == old @blocks.copies + moves.sum(move => max(move.size, 0))
-  claim @blocks.budget == old @blocks.budget
+  claim identical(@original, old @original) and @blocks.budget == old @blocks.budget
+  claim @blocks.history == old @blocks.history + copies_of(moves)
+  claim @is_settled() and @files() == files_after(@original, @blocks.history)
   claim @fragments < old @fragments
 
   fragments_before = @fragments
@@ -95,14 +116,20 @@ pub fn Disk.run(edit self, shifts: [Shift], moves: [Move]) {
     }
   }
 
-  for move in moves {
+  for index, move in moves {
+    invariant @blocks.history == old @blocks.history + copies_of(moves[..index])
+
+    spec earlier = @blocks.history
     for offset in 0..move.size {
+      invariant @blocks.history == earlier + rising_copies(move.from, move.to, offset)
+
       @move_block(move.slot + offset, move.from + offset, move.to + offset)
     }
   }
 
   while not @loose_pieces.is_empty() { @settle_last() }
   if @fragments >= fragments_before { panic("a group of moves has to lower the fragments") }
+  proof files_follow(self)
 }
 
 inline fn Disk.loosen(edit self, piece: Int) {
@@ -110,10 +137,19 @@ inline fn Disk.loosen(edit self, piece: Int) {
   @is_loose.add(piece)
   @loose_pieces.push(piece)
   start = @starts.get(piece)
-  for block in start..start + @original.sizes.get(piece) { @loose_blocks.push(block) }
+  for block in start..start + @original.pieces.sizes.get(piece) {
+    invariant @loose_blocks == old @loose_blocks + range_list(start, block)
+
+    @loose_blocks.push(block)
+  }
+
+  prove @loose_pieces[..@loose_pieces.size - 1] == old @loose_pieces
+  proof loosen_adds_slots(@original.pieces, (old self).homes(), old @is_loose, @is_loose, piece)
 }
 
 inline fn Disk.move_block(edit self, slot: Int, from: Int, to: Int) {
+  claim @blocks.history == old @blocks.history + [BlockCopy { from, to }]
+
   if from != @loose_blocks[slot] { panic("a move has to start where its slot is") }
   @blocks.move(from, to)
   @loose_blocks[slot] = to
@@ -121,25 +157,42 @@ inline fn Disk.move_block(edit self, slot: Int, from: Int, to: Int) {
 
 inline fn Disk.settle_last(edit self) {
   piece = @loose_pieces.pop() else panic("a piece is loose")
-  first = @loose_blocks.size - @original.sizes.get(piece)
+  first = @loose_blocks.size - @original.pieces.sizes.get(piece)
   start = @loose_blocks[first]
   for offset, block in @loose_blocks[first..] {
     if block != start + offset { panic("a group has to leave each piece whole") }
+  }
+
+  spec (homes, home) = ((old self).homes(), @original.pieces.starts.items[piece])
+  prove homes_of(@original.pieces, @loose_pieces) == homes[..first]
+  prove every block: Int {
+    if @original.pieces.is_in(piece, block) {
+      homes[first + block - home] == block
+        and @loose_blocks[first + block - home] == start + block - home
+    }
   }
 
   @loose_blocks.truncate(first)
   @is_loose.remove(piece)
 
   // Only the seeks into this piece and out of it can change.
-  (seek_in, seek_out) = (@seeks_at(piece), @seeks_at(piece + 1))
+  (seek_in, seek_out) = seeks_around(@original.pieces, @starts, @starts_file, piece)
   @starts.set(piece, start)
-  @fragments += seeks_at(@original, @starts, @starts_file, piece) - seek_in
-  @fragments += seeks_at(@original, @starts, @starts_file, piece + 1) - seek_out
-  proof fragments_after_move(@original, old @starts.items, @starts.items, piece)
+  (new_in, new_out) = seeks_around(@original.pieces, @starts, @starts_file, piece)
+  @fragments += new_in + new_out - seek_in - seek_out
+  proof fragments_after_move(@original.pieces, old @starts.items, @starts.items, piece)
 }
 
-inline fn Disk.seeks_at(self, piece: Int) -> Int {
-  seeks_at(@original, @starts, @starts_file, piece)
+inline fn seeks_around(
+  pieces: Pieces,
+  starts: Numbers,
+  starts_file: Bits,
+  piece: Int,
+) -> (Int, Int) {
+  proved require starts.items.size == pieces.sizes.items.size
+  proved require marks_file_starts(starts_file, pieces)
+
+  (seeks_at(pieces, starts, starts_file, piece), seeks_at(pieces, starts, starts_file, piece + 1))
 }
 
 inline fn seeks_at(pieces: Pieces, starts: Numbers, starts_file: Bits, piece: Int) -> Int {
@@ -155,18 +208,21 @@ inline fn seeks_at(pieces: Pieces, starts: Numbers, starts_file: Bits, piece: In
 
 pub inline fn Disk.prefetch(self, shift: Shift) {
   @starts.prefetch(shift.piece)
-  @original.sizes.prefetch(shift.piece)
+  @original.pieces.sizes.prefetch(shift.piece)
   @blocks.prefetch(shift.from, shift.to)
 }
 
 // Returns the volume that the disk was made from, with each file where it is now.
-pub fn Disk.volume(self, original: Volume) -> Volume {
-  parts = parallel.filled_by(@original.file_count().ceil_div(files_per_part), part => {
+pub fn Disk.volume(self) -> Volume {
+  parts = parallel.filled_by(@original.pieces.file_count().ceil_div(files_per_part), part => {
     start = part * files_per_part
-    Frozen.of(@pieces_of(Span { start, end: min(start + files_per_part, @original.file_count()) }))
+    Frozen.of(@pieces_of(Span {
+      start,
+      end: min(start + files_per_part, @original.pieces.file_count()),
+    }))
   })
 
-  original.rearranged(parts) catch e { panic("the disk is damaged: {e}") }
+  @original.rearranged(parts) catch e { panic("the disk is damaged: {e}") }
 }
 
 const files_per_part = 2048
@@ -174,10 +230,10 @@ const files_per_part = 2048
 fn Disk.pieces_of(self, files: Span) -> Pieces {
   var pieces = Pieces(files.size())
   for file in files.start..files.end {
-    numbers = @original.of_file(file)
+    numbers = @original.pieces.of_file(file)
     for piece in numbers.start..numbers.end {
       start = @starts.get(piece)
-      pieces.add(Span { start, end: start + @original.sizes.get(piece) })
+      pieces.add(Span { start, end: start + @original.pieces.sizes.get(piece) })
     }
 
     pieces.end_file()

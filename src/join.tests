@@ -21,7 +21,7 @@ fn joined(picture: Str, budget: Size = 99) -> Text? {
     if joiner.join(edit layout, run, are_apart: false, landing, budget, edit groups)
         is some(copies) {
       groups.each((shifts, moves) => disk.run(shifts, moves))
-      after = disk.volume(volume)
+      after = disk.volume()
       expect copies == disk.blocks.copies and states(layout) == states(Layout(after))
       return "{copies}: {picture_of(after)}"
     }

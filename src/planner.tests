@@ -18,7 +18,7 @@ fn planned(picture: Str, budget: Size = 99) -> Text {
   volume = volume_of(picture)
   var disk = Disk(volume, budget)
   plan(volume, budget, (shifts, moves) => disk.run(shifts, moves))
-  "{disk.blocks.copies}: {picture_of(disk.volume(volume))}"
+  "{disk.blocks.copies}: {picture_of(disk.volume())}"
 }
 
 test "the budget goes to the file that saves the most seeks per block" {
@@ -123,7 +123,7 @@ fn check_rules(volume: Volume, budget: Size) {
     disk.run(shifts, moves)
   })
 
-  after = disk.volume(volume)
+  after = disk.volume()
   expect model_of(after) == model
   for index, file in files_of(after) {
     expect file.pieces.size <= files_of(volume)[index].pieces.size

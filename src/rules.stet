@@ -4,6 +4,11 @@ import ./volume { Volume }
 
 pub spec data BlockCopy { from: Int, to: Int }
 
+// The copies of `size` neighboring blocks, in rising order.
+pub spec fn rising_copies(from: Int, to: Int, size: Int) -> List<BlockCopy> {
+  range_list(0, size).map(offset => BlockCopy { from: from + offset, to: to + offset })
+}
+
 // Says what a block holds after the copies, by naming the block that held it at first.
 pub spec fn data_in(block: Int, copies: [BlockCopy]) -> Int {
   last = copies.last() else return block
