@@ -214,24 +214,37 @@ pub inline fn Disk.prefetch(self, shift: Shift) {
 
 // Returns the volume that the disk was made from, with each file where it is now.
 pub fn Disk.volume(self) -> Volume {
-  parts = parallel.filled_by(@original.pieces.file_count().ceil_div(files_per_part), part => {
+  proved require @is_settled()
+  claim result.files() == @files() and result.is_like(@original)
+  claim result.files() == files_after(@original, @blocks.history)
+
+  file_count = @original.file_count()
+  parts = parallel.filled_by(file_count.ceil_div(files_per_part), part => {
     start = part * files_per_part
-    Frozen.of(@pieces_of(Span {
-      start,
-      end: min(start + files_per_part, @original.pieces.file_count()),
-    }))
+    Frozen.of(@pieces_of(Span { start, end: min(start + files_per_part, file_count) }))
   })
 
+  proof files_follow(self)
+  proof parts_are_whole(parts, @files(), parts.size)
   @original.rearranged(parts) catch e { panic("the disk is damaged: {e}") }
 }
 
 const files_per_part = 2048
 
 fn Disk.pieces_of(self, files: Span) -> Pieces {
+  require 0 <= files.start <= files.end <= @original.file_count()
+  claim result.files == @files()[files.start..files.end]
+
   var pieces = Pieces(files.size())
+  spec sizes = @original.pieces.sizes.items
   for file in files.start..files.end {
+    invariant pieces.files == @files()[files.start..file] and pieces.open == []
+
     numbers = @original.pieces.of_file(file)
     for piece in numbers.start..numbers.end {
+      invariant pieces.files == @files()[files.start..file]
+      invariant pieces.open == blocks_in(@starts.items, sizes, numbers.start, piece)
+
       start = @starts.get(piece)
       pieces.add(Span { start, end: start + @original.pieces.sizes.get(piece) })
     }
@@ -240,4 +253,16 @@ fn Disk.pieces_of(self, files: Span) -> Pieces {
   }
 
   pieces
+}
+
+proof fn parts_are_whole(parts: [Frozen<Pieces>], files: [List<Int>], count: Int) {
+  require 0 <= count <= parts.size, parts.size == files.size.ceil_div(files_per_part)
+  require every index, part in parts {
+    part.files == files[index * files_per_part..min((index + 1) * files_per_part, files.size)]
+  }
+
+  claim parts[..count].flat_map(part => part.files)
+    == files[..min(count * files_per_part, files.size)]
+
+  if count > 0 { parts_are_whole(parts, files, count - 1) }
 }

@@ -96,6 +96,9 @@ pub fn Volume.new(block_count: Size, files: [File], take pins: List<Span>) -> Vo
 // Returns the same files in other places, which have to be on the disk.
 pub fn Volume.rearranged(self, parts: [Frozen<Pieces>]) -> Volume {
   require parts.sum(part => part.file_count()) == @file_count()
+  claim if succeeds {
+    result.files() == parts.flat_map(part => part.files) and result.is_like(self)
+  }
 
   (used, pieces) =
     parallel.both_complete(() => used_blocks(@block_count, parts), () => Pieces.joined(parts))
@@ -107,6 +110,11 @@ pub fn Volume.file_count(self) -> Int { @pieces.file_count() }
 
 // Each file's blocks, in reading order.
 pub spec fn Volume.files(self) -> List<List<Int>> { @pieces.files }
+
+// The two have the same size, pins and names, so they can only differ in their files' blocks.
+pub spec fn Volume.is_like(self, other: Volume) -> Bool {
+  @block_count == other.block_count and @pins == other.pins and identical(@names, other.names)
+}
 
 pub spec fn Volume.is_pinned(self, block: Int) -> Bool {
   any pin in @pins { pin.has(block) }
@@ -208,6 +216,12 @@ fn checked(
   take used: Bits?,
 ) -> Volume fails Problem {
   proved require pieces.open == []
+  claim if succeeds {
+    result.block_count == block_count
+      and identical(result.pieces, pieces)
+      and result.pins == pins
+      and identical(result.names, names)
+  }
 
   var volume = Volume { block_count, pieces, pins, names }
   if take used is some(apart) {
