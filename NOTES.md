@@ -10,13 +10,14 @@
 2. No more blocks are copied than my budget allows.
 3. Pinned blocks stay where they are, and nothing is written over them.
 4. Every group of moves leaves the disk with fewer fragments than it found.
-5. The counts that I'm shown are true of the volume that I get.
-6. Planning stays quick with a hundred thousand files.
+5. No group of moves leaves any file with more fragments than it found.
+6. The counts that I'm shown are true of the volume that I get.
+7. Planning stays quick with a hundred thousand files.
 
 ## Other rules
 - The budget counts every block copy, including those that shift an obstacle. When blocks trade places, one goes by way of a free block, and is copied twice. The ranking counts it once.
 - A copy only goes to a free block, so nothing moves on a disk that's completely full.
-- Pieces move whole. So a piece with one pinned block stays where it is, and no file ever gains a fragment.
+- Pieces move whole. So a piece with one pinned block stays where it is.
 - A file that can't be joined whole, or only at a high cost for the budget, is joined in parts.
 - A join whose cost has risen since it was ranked keeps its turn if the rise is an eighth or less.
 - Some budget may be left over. Planning stops when a pass over all the files, at any cost, saves under 1% of the seeks that are left to save. A second run may then gain a little.

@@ -9,7 +9,9 @@ part proofs/seeks, proofs/slots
 import parallel
 import ./bits { Bits }
 import ./blocks { Blocks }
-import ./fragments { blocks_in, fragments_after_span, fragments_in, leads_to, total_fragments }
+import ./fragments {
+  blocks_in, fragments_after_span, fragments_in, gains_none, leads_to, total_fragments,
+}
 import ./numbers { Numbers }
 import ./pieces { Pieces }
 import ./rules { BlockCopy, files_after, place_of, rising_copies }
@@ -43,6 +45,7 @@ pub type Disk {
 
   loose_pieces: List<Int> = [],
   loose_blocks: List<Int> = [],  // by slot
+  joined: List<Int> = [],        // scratch space
   pub readonly fragments: Int,
 }
   claim identical(@blocks.original, @original)
@@ -104,7 +107,7 @@ pub fn Disk.run(edit self, shifts: [Shift], moves: [Move]) {
   claim identical(@original, old @original) and @blocks.budget == old @blocks.budget
   claim @blocks.history == old @blocks.history + copies_of(moves)
   claim @is_settled() and @files() == files_after(@original, @blocks.history)
-  claim @fragments < old @fragments
+  claim @fragments < old @fragments and gains_none((old self).files(), @files())
 
   fragments_before = @fragments
   for shift in shifts {
@@ -127,7 +130,7 @@ pub fn Disk.run(edit self, shifts: [Shift], moves: [Move]) {
     }
   }
 
-  while not @loose_pieces.is_empty() { @settle_last() }
+  @settle()
   if @fragments >= fragments_before { panic("a group of moves has to lower the fragments") }
   proof files_follow(self)
 }
@@ -155,7 +158,45 @@ inline fn Disk.move_block(edit self, slot: Int, from: Int, to: Int) {
   @loose_blocks[slot] = to
 }
 
+// Pieces that were joined have to stay so. They're listed before any settles, since two that
+// weren't may seem to be while only one of them has its new start.
+inline fn Disk.settle(edit self) {
+  claim @is_settled() and gains_none((old self).files(), @files())
+
+  spec (pieces, before, moved) = (@original.pieces, @starts.items, @loose_pieces)
+  @joined.clear()
+  for index, piece in @loose_pieces {
+    invariant lists_joined(pieces, before, moved[..index], @joined)
+
+    (seek_in, seek_out) = seeks_around(@original.pieces, @starts, @starts_file, piece)
+    if seek_in == 0 { @joined.push(piece) }
+    if seek_out == 0 { @joined.push(piece + 1) }
+  }
+
+  while not @loose_pieces.is_empty() {
+    invariant every piece in @loose_pieces { moved.has(piece) }
+    invariant every piece, start in @starts.items { start == before[piece] or moved.has(piece) }
+
+    @settle_last()
+  }
+
+  for index, piece in @joined {
+    invariant every earlier in @joined[..index] { not needs_seek(pieces, @starts.items, earlier) }
+
+    if seeks_at(@original.pieces, @starts, @starts_file, piece) > 0 {
+      panic("a group can't split a fragment")
+    }
+  }
+
+  proof no_file_gains(pieces, before, @starts.items)
+}
+
 inline fn Disk.settle_last(edit self) {
+  claim every piece in @loose_pieces { (old @loose_pieces).has(piece) }
+  claim every piece, start in @starts.items {
+    start == (old @starts.items)[piece] or (old @loose_pieces).has(piece)
+  }
+
   piece = @loose_pieces.pop() else panic("a piece is loose")
   first = @loose_blocks.size - @original.pieces.sizes.get(piece)
   start = @loose_blocks[first]

@@ -58,3 +58,26 @@ test "the disk refuses a group that would break a rule" {
   expect outcome(9, [move(0, 0, 4)]).contains("each piece whole")
   expect outcome(9, []).contains("lower the fragments")
 }
+
+// The first group makes a whole, and the second is given.
+fn second_outcome(group: [Step]) -> Text {
+  text = "blocks 20\nfile a 0 2\nfile b 4 10 12\n"
+  _ = tasks.isolated(() => {
+    var disk = Disk(volume.parse(text) catch e { panic("{e}") }, budget: 9)
+    disk.run_steps([move(1, 2, 1)])
+    disk.run_steps(group)
+    disk.fragments
+  }) catch _ {
+    return runtime.last_stop()?.message else "stopped"
+  }
+
+  "accepted"
+}
+
+test "one file can't be split again, even to save more seeks in another" {
+  sim.allow_panics(2)
+  join_b: List<Step> = [move(3, 10, 5), move(4, 12, 6)]
+  expect second_outcome(join_b + [move(0, 0, 15), move(1, 1, 16)]) == "accepted"
+  expect second_outcome(join_b + [move(0, 0, 15)]).contains("split a fragment")
+  expect second_outcome(join_b + [move(1, 1, 15)]).contains("split a fragment")
+}

@@ -16,6 +16,12 @@ pub spec fn leads_to(blocks: [Int], next: Int) -> Bool {
 
 pub spec fn total_fragments(files: [List<Int>]) -> Int { files.sum(file => fragments_in(file)) }
 
+// No file has more fragments than it had.
+pub spec fn gains_none(before: [List<Int>], after: [List<Int>]) -> Bool {
+  after.size == before.size
+    and every file in 0..before.size { fragments_in(after[file]) <= fragments_in(before[file]) }
+}
+
 // The blocks of the pieces from `first` up to `end`, given each piece's first block and its size.
 pub spec fn blocks_in(starts: [Int], sizes: [Int], first: Int, end: Int) -> List<Int> {
   decreases end - first

@@ -137,6 +137,10 @@ test "every rule holds on a random disk" (seed: u32, budget: u8) {
   check_rules(volume_of(random_picture(seed)), budget)
 }
 
+test "pieces that only touch while a group is being settled don't count as joined" {
+  check_rules(volume_of(random_picture(3_139_450_495)), 26)
+}
+
 // A planner that did nothing would keep every rule.
 test "with no pins and plenty of room and budget, every file ends up whole" (seed: u32) {
   unpinned = random_picture(seed).replace(" !", " .").trim_prefix("!").replace("!", "")

@@ -83,3 +83,41 @@ proof fn fragments_after_move(pieces: Pieces, before: [Int], after: [Int], moved
   seeks_of_files(pieces, after, pieces.files.size)
   seeks_after_move(pieces, before, after, moved, before.size)
 }
+
+// Each piece that needs no seek is in `joined`, if it or the one before it is in `moved`.
+spec fn lists_joined(pieces: Pieces, starts: [Int], moved: [Int], joined: [Int]) -> Bool {
+  every piece in 0..starts.size {
+    if moved.has(piece) or moved.has(piece - 1) {
+      needs_seek(pieces, starts, piece) or joined.has(piece)
+    }
+  }
+}
+
+spec fn no_seek_is_new(pieces: Pieces, before: [Int], after: [Int]) -> Bool {
+  every piece in 0..after.size {
+    if needs_seek(pieces, after, piece) { needs_seek(pieces, before, piece) }
+  }
+}
+
+proof fn no_more_seeks(pieces: Pieces, before: [Int], after: [Int], first: Int, end: Int) {
+  require no_seek_is_new(pieces, before, after)
+  decreases end - first
+  claim seeks_in(pieces, after, first, end) <= seeks_in(pieces, before, first, end)
+
+  if first < end { no_more_seeks(pieces, before, after, first, end - 1) }
+}
+
+proof fn no_file_gains(pieces: Pieces, before: [Int], after: [Int]) {
+  require after.size == before.size == pieces.sizes.items.size
+  require no_seek_is_new(pieces, before, after)
+  claim gains_none(pieces.files_at(before), pieces.files_at(after))
+
+  prove every file in 0..pieces.files.size {
+    fragments_in(pieces.files_at(after)[file]) <= fragments_in(pieces.files_at(before)[file])
+  } by {
+    (first, end) = (pieces.bounds()[file], pieces.bounds()[file + 1])
+    seeks_of_file(pieces, before, file, end)
+    seeks_of_file(pieces, after, file, end)
+    no_more_seeks(pieces, before, after, first, end)
+  }
+}
