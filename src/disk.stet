@@ -258,6 +258,7 @@ pub fn Disk.volume(self) -> Volume {
   proved require @is_settled()
   claim result.files() == @files() and result.is_like(@original)
   claim result.files() == files_after(@original, @blocks.history)
+  claim result.fragments() == @fragments
 
   file_count = @original.file_count()
   parts = parallel.filled_by(file_count.ceil_div(files_per_part), part => {

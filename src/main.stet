@@ -40,6 +40,19 @@ Sample is cli.Cli { full as "--full PERCENT", pinned as "--pinned PERCENT" }
 type MovesClash {}
 
 fn run(input: Path?, budget: Size, out: Path?, moves: Path?) {
+  // What's saved and what's reported are the outcome for the volume that was read.
+  claim before Volume.write(saved, _) {
+    last defragment returned outcome and identical(saved, outcome.after)
+  }
+
+  claim before report(reported) {
+    last defragment returned outcome and identical(reported, outcome)
+  }
+
+  claim before defragment(given, allowed, _, _) {
+    last read_volume returned volume_read and identical(given, volume_read) and allowed == budget
+  }
+
   check_apart(moves, input)
   check_apart(moves, out)
   before = read_volume(input)
@@ -57,7 +70,7 @@ fn run(input: Path?, budget: Size, out: Path?, moves: Path?) {
     io.save_or_print(path, add => outcome.after.write(bytes => add(bytes)))
   }
 
-  io.with_stdout(add => add(report(before, outcome)))
+  io.with_stdout(add => add(report(outcome)))
 }
 
 fn read_volume(path: Path?) -> Volume {

@@ -7,7 +7,8 @@ import ./volume { Volume }
 
 const max_listed_files = 10
 
-pub fn report(before: Volume, outcome: Outcome) -> Text {
+pub fn report(outcome: Outcome) -> Text {
+  before = outcome.before
   saved = before.fragments() - outcome.after.fragments()
   sections: List<Text> = [
     "Before: {summary(before)}\n{disk_map.draw(before)}",
