@@ -1,10 +1,9 @@
 // Runs the planner on one core, while another makes its moves on the disk and lists them.
 import parallel
-import ./buffer { Buffer }
-import ./disk { Disk }
+import ./disk { Disk, Move, Shift }
 import ./fragments { gains_none, total_fragments }
 import ./groups { Groups }
-import ./move_list
+import ./move_list { MoveList, listing }
 import ./padded { padded_list }
 import ./planner { Planner }
 import ./rules { BlockCopy, are_harmless, files_after }
@@ -13,8 +12,6 @@ import ./volume { Volume }
 // How many shifts ahead the disk fetches what it will need.
 const lead = 8
 
-const bytes_per_write = 1 << 18
-
 pub type Outcome {
   pub readonly before: Volume,
   pub readonly after: Volume,
@@ -22,6 +19,7 @@ pub type Outcome {
   pub readonly copies: Int,
   pub readonly groups: Int,
   pub readonly history: ProofOnly<List<BlockCopy>>,  // the copies that the disk made
+  pub readonly list: ProofOnly<MoveList>,
 }
   // The new volume is the old one, with each file where the copies left it.
   claim @after.files() == files_after(@before, @history) and @after.is_like(@before)
@@ -43,51 +41,82 @@ pub fn defragment<E>(
 ) -> Outcome {
   claim if succeeds { identical(result.before, before) and result.budget == budget }
 
-  var (planner, disk) = parallel.both_complete(
+  // All of the list is written, and it has the disk's copies in order, and no others.
+  claim if succeeds and is_listed {
+    result.list.written == listing(result.list.groups)
+      and result.list.copies() == result.history
+      and result.list.groups.size == result.groups
+  }
+
+  var (planner, progress) = parallel.both_complete(
     () => Box.of(Planner(before, budget)),
-    () => Box.of(Disk(before, budget)),
+    () => Box.of(Progress(before, budget, is_listed)),
   )
 
-  var batches = padded_list(2, Groups()), text = Buffer(), groups = 0
+  var batches = padded_list(2, Groups())
   _ = batches.pipeline(
     Int.max_value(),
     (_, edit batch) => planner.choose(before.pieces, edit batch.item),
     (_, edit batch) => {
-      invariant has_improved(disk, before, budget, groups)
+      invariant progress.is_for(before, budget, is_listed)
 
-      var upcoming = batch.item.all_shifts()
-      batch.item.each((shifts, moves) => {
-        invariant has_improved(disk, before, budget, groups)
-
-        for index in lead..min(lead + shifts.size, upcoming.size) { disk.prefetch(upcoming[index]) }
-        upcoming = upcoming[shifts.size..]
-        disk.run(shifts, moves)
-        groups += 1
-        if is_listed { move_list.add_group(edit text, groups, moves) }
-        if text.bytes().size >= bytes_per_write {
-          write(text.bytes())
-          text.clear()
-        }
-      })
+      progress.run_batch(batch.item, write)
     },
   )
 
-  write(text.bytes())
-
-  Outcome {
-    before,
-    after: disk.volume(),
-    budget,
-    copies: disk.blocks.copies,
-    groups,
-    history: disk.blocks.history,
-  }
+  progress.list.flush(write)
+  progress.outcome()
 }
 
-spec fn has_improved(disk: Disk, before: Volume, budget: Int, groups: Int) -> Bool {
-  identical(disk.original, before)
-    and disk.blocks.budget == budget
-    and disk.is_settled()
-    and disk.fragments <= total_fragments(before.files()) - groups
-    and gains_none(before.files(), disk.files())
+// The groups that have been carried out so far.
+type Progress { disk: Disk, groups: Int = 0, is_listed: Bool, list: MoveList = MoveList() }
+  claim @disk.is_settled() and gains_none(@disk.original.files(), @disk.files())
+  claim @disk.fragments <= total_fragments(@disk.original.files()) - @groups
+  claim if @is_listed {
+    @list.groups.size == @groups and @list.copies() == @disk.blocks.history
+  }
+
+spec fn Progress.is_for(self, volume: Volume, budget: Int, is_listed: Bool) -> Bool {
+  identical(@disk.original, volume) and @disk.blocks.budget == budget and @is_listed == is_listed
+}
+
+fn Progress.new(volume: Volume, budget: Size, is_listed: Bool) -> Progress {
+  claim result.is_for(volume, budget, is_listed)
+
+  Progress { disk: Disk(volume, budget), is_listed }
+}
+
+fn Progress.run_batch<E>(edit self, batch: Groups, write: nonblocking fn([u8]) fails E) {
+  claim @is_for(old @disk.original, old @disk.blocks.budget, old @is_listed)
+
+  var upcoming = batch.all_shifts()
+  batch.each((shifts, moves) => {
+    for index in lead..min(lead + shifts.size, upcoming.size) { @disk.prefetch(upcoming[index]) }
+    upcoming = upcoming[shifts.size..]
+    @run_group(shifts, moves)
+    if @list.is_due() { @list.flush(write) }
+  })
+}
+
+inline fn Progress.run_group(edit self, shifts: [Shift], moves: [Move]) {
+  claim @is_for(old @disk.original, old @disk.blocks.budget, old @is_listed)
+
+  @disk.run(shifts, moves)
+  @groups += 1
+  if @is_listed { @list.add_group(@groups, moves) }
+}
+
+fn Progress.outcome(self) -> Outcome {
+  claim @is_for(result.before, result.budget, @is_listed) and result.groups == @groups
+  claim identical(result.list, @list) and result.history == @disk.blocks.history
+
+  Outcome {
+    before: @disk.original,
+    after: @disk.volume(),
+    budget: @disk.blocks.budget,
+    copies: @disk.blocks.copies,
+    groups: @groups,
+    history: @disk.blocks.history,
+    list: proof_only(@list),
+  }
 }

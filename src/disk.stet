@@ -106,6 +106,7 @@ pub fn Disk.new(volume: Volume, budget: Size) -> Disk {
 pub fn Disk.run(edit self, shifts: [Shift], moves: [Move]) {
   claim identical(@original, old @original) and @blocks.budget == old @blocks.budget
   claim @blocks.history == old @blocks.history + copies_of(moves)
+  claim every move in moves { move.size > 0 }
   claim @is_settled() and @files() == files_after(@original, @blocks.history)
   claim @fragments < old @fragments and gains_none((old self).files(), @files())
 
@@ -122,6 +123,7 @@ pub fn Disk.run(edit self, shifts: [Shift], moves: [Move]) {
   for index, move in moves {
     invariant @blocks.history == old @blocks.history + copies_of(moves[..index])
 
+    if move.size <= 0 { panic("a move has to copy something") }
     spec earlier = @blocks.history
     for offset in 0..move.size {
       invariant @blocks.history == earlier + rising_copies(move.from, move.to, offset)

@@ -81,3 +81,18 @@ test "one file can't be split again, even to save more seeks in another" {
   expect second_outcome(join_b + [move(0, 0, 15)]).contains("split a fragment")
   expect second_outcome(join_b + [move(1, 1, 15)]).contains("split a fragment")
 }
+
+test "a move of no blocks is refused, since the list would show it as a copy" {
+  sim.allow_panics(2)
+  size = each(0, -1)
+  stopped = tasks.isolated(() => {
+    var disk = Disk(volume.parse(small) catch e { panic("{e}") }, budget: 9)
+    moves = [Move { slot: 0, from: 6, to: 9, size: 1 }, Move { slot: 0, from: 9, to: 4, size }]
+    disk.run([Shift { piece: 3, from: 6, to: 9, size: 1 }], moves)
+    false
+  }) catch _ {
+    true
+  }
+
+  expect stopped and (runtime.last_stop()?.message else "").contains("has to copy something")
+}
