@@ -1,5 +1,6 @@
 // Text that's being written, with room after it so that numbers can be stored a word at a time.
 import ./digits { put_number, put_span, span_room, span_text }
+import ./pieces { Pieces }
 import ./span { Span }
 
 pub type Buffer { room: List<u8> = [], size: Size = 0 }
@@ -41,15 +42,26 @@ pub inline fn Buffer.add_span(edit self, span: Span) {
   @size = put_span(edit @room, @size, span)
 }
 
-// Adds a space before each.
-pub inline fn Buffer.add_spans(edit self, count: Int, span_at: fn(Int) -> Span) {
+// The pieces' spans, with a space before each.
+pub spec fn pieces_text(pieces: Pieces, first: Int, end: Int) -> [u8] {
+  decreases end - first
+
+  if not (0 <= first < end <= pieces.starts.items.size) { return [] }
+  (start, size) = (pieces.starts.items[end - 1], pieces.sizes.items[end - 1])
+  pieces_text(pieces, first, end - 1) + " " + span_text(start, start + size)
+}
+
+pub inline fn Buffer.add_pieces(edit self, pieces: Pieces, numbers: Span) {
+  claim @bytes() == (old self).bytes() + pieces_text(pieces, numbers.start, numbers.end)
+
   var size: Int = @size
-  for index in 0..count {
-    invariant @size <= size <= @room.size
+  for piece in numbers.start..numbers.end {
+    invariant @size <= size <= @room.size and (piece == numbers.start or numbers.start >= 0)
+    invariant @room[..size] == (old self).bytes() + pieces_text(pieces, numbers.start, piece)
 
     if @room.size < size + 1 + span_room { @grow(size - @size + 1 + span_room) }
     @room[size] = ' '
-    size = put_span(edit @room, size + 1, span_at(index))
+    size = put_span(edit @room, size + 1, pieces.blocks(piece))
   }
 
   @size = size

@@ -49,6 +49,7 @@ fn run(input: Path?, budget: Size, out: Path?, moves: Path?) {
     last defragment returned outcome and identical(reported, outcome)
   }
 
+  claim before defragment(_, _, is_listed, _) { is_listed == (moves is not none) }
   claim before defragment(given, allowed, _, _) {
     last read_volume returned volume_read and identical(given, volume_read) and allowed == budget
   }

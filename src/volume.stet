@@ -3,23 +3,19 @@
 //   blocks 32
 //   file report 0-3 20 9-11
 //   pin 20 30-31
-part reading
+part reading, writing
 
 import parallel
 import printf
 import sorted/numbers as vector_sorts { sort_u64s }
 import ./bits { Bits }
-import ./buffer { Buffer }
-import ./digits { short_number }
+import ./buffer { Buffer, pieces_text }
+import ./digits { short_number, span_text }
 import ./fragments { fragments_in, total_fragments }
 import ./numbers { Numbers }
-import ./padded { padded_list }
+import ./padded { Padded, padded_list }
 import ./pieces { Pieces }
 import ./span { Span }
-
-// Text is made for this many files at a time, in parts that are shared among the cores.
-const files_per_write = 16_384
-const files_per_part = 1024
 
 // The pieces are in reading order.
 pub data File { name: Text, pieces: List<Span> }
@@ -133,40 +129,6 @@ pub fn Volume.fragments_of(self, file: Int) -> Int {
 }
 
 pub fn Volume.name(self, file: Int) -> Text { @names.get(file).utf8_lossy() }
-
-// Writes the text that `parse` reads, some at a time.
-pub fn Volume.write<E>(self, add: fn([u8]) fails E) {
-  add("blocks {@block_count}\n")
-  var buffers = padded_list(files_per_write / files_per_part, Buffer())
-  for first in 0..@file_count() by files_per_write {
-    buffers.parallel_each((part, edit buffer) => {
-      start = first + part * files_per_part
-      @fill(edit buffer.item, Span { start, end: min(start + files_per_part, @file_count()) })
-    })
-
-    for buffer in buffers { add(buffer.item.bytes()) }
-  }
-
-  var pins = Buffer()
-  for pin in @pins {
-    pins.add_word("pin ")
-    pins.add_span(pin)
-    pins.add_word("\n")
-  }
-
-  add(pins.bytes())
-}
-
-simd fn Volume.fill(self, edit text: Buffer, files: Span) {
-  text.clear()
-  for file in files.start..files.end {
-    text.add_word("file ")
-    text.add_word(@names.get(file))
-    numbers = @pieces.of_file(file)
-    text.add_spans(numbers.size(), index => @pieces.blocks(numbers.start + index))
-    text.add_word("\n")
-  }
-}
 
 // Returns the blocks that the pieces have, if that quickly shows that no two share one. It's no
 // quicker than sorting if the pieces are few for the disk's size.
