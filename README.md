@@ -48,20 +48,34 @@ The planner only proposes moves. The simulated disk carries them out on another 
 | planner, offers | Rank the joins, and split a file that can't be joined whole |
 | landing, join, schedule | Find where pieces can land, clear that area, and put the copies in order |
 | layout, block_map, holes | Find pieces and free space quickly |
-| disk | Follows each block that moves, and enforces the rules |
-| volume, reading, pieces, move_list, report, disk_map | Read and write the text |
+| disk, blocks | Follow each block that moves, and enforce the rules |
+| rules, fragments, proofs/ | State the rules for the claims, and hold the longer proofs |
+| volume, reading, writing, pieces, move_list, report, disk_map | Read and write the text |
 | numbers, bits, marks, digits, buffer, padded | Small, fast building blocks |
 
 The planner is greedy, so another plan may save more seeks for the same budget. src/plain_planner.tests makes the same plan slowly, and is the easiest place to read what it is. To change the plan, change both, and the sums in test/same_answers.sh.
 
 ## What's proved
-These are proved of the simulated disk, whatever the planner proposes:
-- It counts every copy that it's asked for, and never makes more than the budget.
+These hold for any volume that has been read, any budget, and whatever the planner proposes. src/rules.stet and src/fragments.stet define the terms, and `Outcome` in src/defragment.stet sums them up.
+- After every block copy, even halfway through a group, every file reads the same and no block has two owners. No copy goes off the disk.
+- Pinned blocks stay where they are, and aren't written over.
+- Every copy is counted, and there are never more than the budget.
+- Every group lowers the true number of fragments, and leaves no file with more than it had.
+- The new volume has the old one's size, names and pins, and each file just where the copies left it. That's the volume that's written for `--out`, and its text has every file's pieces in order, and every pin.
+- The text for `--moves` has the copies that the disk made, in order, and no others.
+- The report's lines "Before", "After" and "Saved" have the true counts of fragments, fragmented files, seeks and copies. So does a file's row in the table, of its blocks and fragments.
 
-That's because it checks each copy first. It also checks on every copy that the block isn't pinned and goes to a free one, and after every group that each piece is whole and that its count of fragments has fallen.
+The first four rest on checks that the disk makes as it runs, on every copy and after every group. What's proved is that those checks are enough: a run either keeps the rules or stops with a panic, before anything is saved.
+
+Where the proofs stop:
+- They start from the volume in memory, and not from its text.
+- They end at the text that's handed over to be written. `pass_on` in src/writing.stet and `MoveList.flush` each note what they hand over, and nothing proves that those notes are honest, or that main gets the bytes to the right file.
+- The disk stores no data. A copy is an entry in a history that only the proofs see, and what a block holds is worked out from that.
+- A program that moved nothing, or always stopped, would keep every rule above.
 
 ## What's only tested
-- That those checks are enough for every file to read the same and for pinned blocks to stay, and that the disk's count of fragments is right.
 - That the planner never proposes a move that the disk refuses, chooses well, and is quick. Its moves are compared with the plain planner's. They're replayed on a plain model for random and tiny disks, and on a separate one in Python for 100,000 files.
-- Reading a volume, laying its files and pins out on the disk, and turning the disk back into a volume. Reading and writing are compared with plain versions.
-- The maps, the printed counts and the list of moves.
+- Reading a volume, which is compared with a plain reader. That includes its names, and that its blocks are on the disk.
+- That `--out` and `--moves` are saved when they're asked for, and that a saved volume reads back the same. A volume that's saved in place is tried with kills, power cuts and a failing disk.
+- The maps, which files the table lists, and its layout.
+- The parts of `Bits` that the disk's checks don't use: flipping, filling and counting.

@@ -36,7 +36,7 @@ pub type Blocks {
     if @pinned.is_set(block) { @used.is_set(block) }
   }
 
-pub spec fn holds_data(pieces: Pieces, used: Bits, history: [BlockCopy]) -> Bool {
+spec fn holds_data(pieces: Pieces, used: Bits, history: [BlockCopy]) -> Bool {
   every home: Int {
     if pieces.has_block(home) {
       used.is_set(place_of(home, history)) and data_in(place_of(home, history), history) == home

@@ -298,15 +298,3 @@ fn Disk.pieces_of(self, files: Span) -> Pieces {
 
   pieces
 }
-
-proof fn parts_are_whole(parts: [Frozen<Pieces>], files: [List<Int>], count: Int) {
-  require 0 <= count <= parts.size, parts.size == files.size.ceil_div(files_per_part)
-  require every index, part in parts {
-    part.files == files[index * files_per_part..min((index + 1) * files_per_part, files.size)]
-  }
-
-  claim parts[..count].flat_map(part => part.files)
-    == files[..min(count * files_per_part, files.size)]
-
-  if count > 0 { parts_are_whole(parts, files, count - 1) }
-}
