@@ -48,22 +48,12 @@ pub fn Blocks.new(volume: Volume, budget: Size) -> Blocks {
   claim identical(result.original, volume) and result.history == [] and result.budget == budget
 
   var used = blocks_of(volume.pieces, volume.block_count), pinned = Bits(volume.block_count)
-  spec owned = used
-  for index, pin in volume.pins {
-    invariant every block: Int {
-      pinned.is_set(block) == any earlier in 0..index { volume.pins[earlier].has(block) }
-    }
-
-    invariant every block: Int {
-      used.is_set(block) == (owned.is_set(block) or pinned.is_set(block))
-    }
-
+  for pin in volume.pins {
     _ = used.add_span(pin)
     _ = pinned.add_span(pin)
   }
 
   proof stays_intact(volume, used, [])
-  proof unfold are_harmless(volume, [])
   Blocks { count: volume.block_count, used, pinned, budget, original: proof_only(volume) }
 }
 
@@ -76,16 +66,7 @@ fn blocks_of(pieces: Pieces, block_count: Size) -> Bits {
       used.is_set(block) == any earlier in 0..piece { pieces.is_in(earlier, block) }
     }
 
-    invariant every later in 0..piece {
-      every earlier in 0..later { not pieces.overlap(earlier, later) }
-    }
-
-    spec before = used
     if not used.add_span(pieces.blocks(piece)) { panic("a volume has no block in two pieces") }
-    prove every earlier in 0..piece { not pieces.overlap(earlier, piece) } by {
-      shared = max(pieces.starts.items[earlier], pieces.starts.items[piece])
-      prove pieces.is_in(earlier, shared) and before.is_set(shared)
-    }
   }
 
   used

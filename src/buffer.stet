@@ -57,7 +57,6 @@ pub inline fn Buffer.add_pieces(edit self, pieces: Pieces, numbers: Span) {
   var size: Int = @size
   for piece in numbers.start..numbers.end {
     invariant @size <= size <= @room.size and (piece == numbers.start or numbers.start >= 0)
-    invariant @room[..size] == (old self).bytes() + pieces_text(pieces, numbers.start, piece)
 
     if @room.size < size + 1 + span_room { @grow(size - @size + 1 + span_room) }
     @room[size] = ' '

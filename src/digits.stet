@@ -56,7 +56,7 @@ pub inline fn put_number(edit out: [u8], at: Int, number: Int) -> Int {
 // Returns a digit in each byte, with the first in the lowest.
 inline fn eight_digits(number: Int) -> u64 {
   proved require 0 <= number < 100_000_000
-  claim every k in 0..8 { byte_of(result, k) == digit_at(number, 7 - k) } by { cases k }
+  claim every k in 0..8 { byte_of(result, k) == digit_at(number, 7 - k) }
 
   (high, low) = (four_digits[number / 10_000], four_digits[number % 10_000])
   proof table_is_right(number / 10_000)

@@ -286,7 +286,6 @@ fn Disk.pieces_of(self, files: Span) -> Pieces {
 
     numbers = @original.pieces.of_file(file)
     for piece in numbers.start..numbers.end {
-      invariant pieces.files == @files()[files.start..file]
       invariant pieces.open == blocks_in(@starts.items, sizes, numbers.start, piece)
 
       start = @starts.get(piece)

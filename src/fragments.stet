@@ -37,8 +37,6 @@ pub proof fn fragments_after_span(blocks: [Int], start: Int, end: Int) {
   claim fragments_in(blocks + range_list(start, end))
     == fragments_in(blocks) + Int(not leads_to(blocks, start))
 
-  longer = blocks + range_list(start, end)
-  prove longer[..longer.size - 1] == blocks + range_list(start, end - 1)
   if start < end - 1 { fragments_after_span(blocks, start, end - 1) }
 }
 

@@ -119,7 +119,6 @@ pub inline fn Pieces.add(edit self, blocks: Span) {
   if blocks.start == @open_end {
     last = @count() - 1
     @sizes.set(last, @sizes.get(last) + blocks.size())
-    proof range_list_join(starts[last], blocks.start, blocks.end)
   } else {
     @starts.push(blocks.start)
     @sizes.push(blocks.size())

@@ -16,12 +16,10 @@ pub fn report(outcome: Outcome) -> Text {
   (before, after) = (outcome.before, outcome.after)
   var text = "Before: {summary(before)}\n"
   text.add(disk_map.draw(before))
-  spec after_at = text.size
   text.add("\nAfter: {summary(after)}\n")
   text.add("{disk_map.draw(after)}\n{disk_map.legend(before)}\n")
   if before.file_count() > 0 { text.add("{file_table(before, after)}\n") }
   text.add(totals(outcome))
-  prove appears_at(text, "\nAfter: {summary(after)}\n", after_at)
   text
 }
 

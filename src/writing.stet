@@ -101,11 +101,7 @@ simd fn Volume.fill(self, edit text: Buffer, files: Span) {
   claim text.bytes() == @file_lines(files.start, files.end)
 
   text.clear()
-  for file in files.start..files.end {
-    invariant text.bytes() == @file_lines(files.start, file)
-
-    @add_file(edit text, file)
-  }
+  for file in files.start..files.end { @add_file(edit text, file) }
 }
 
 inline fn Volume.add_file(self, edit text: Buffer, file: Int) {
@@ -121,9 +117,7 @@ fn pin_text(pins: [Span]) -> Buffer {
   claim result.bytes() == pin_lines(pins)
 
   var text = Buffer()
-  for index, pin in pins {
-    invariant text.bytes() == pin_lines(pins[..index])
-
+  for pin in pins {
     text.add_word("pin ")
     text.add_span(pin)
     text.add_word("\n")

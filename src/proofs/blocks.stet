@@ -34,9 +34,6 @@ proof fn no_block_twice(pieces: Pieces, first: Int, end: Int, i: Int, j: Int) {
 proof fn has_each_block(pieces: Pieces, file: Int, index: Int) {
   require 0 <= file < pieces.files.size, 0 <= index < pieces.files[file].size
   claim pieces.has_block(pieces.files[file][index])
-
-  piece = piece_at(pieces, pieces.bounds()[file], pieces.bounds()[file + 1], index)
-  prove pieces.is_in(piece, pieces.files[file][index])
 }
 
 proof fn blocks_differ(pieces: Pieces, a: Int, i: Int, b: Int, j: Int) {
@@ -49,7 +46,6 @@ proof fn blocks_differ(pieces: Pieces, a: Int, i: Int, b: Int, j: Int) {
     one = piece_at(pieces, bounds[a], bounds[a + 1], i)
     other = piece_at(pieces, bounds[b], bounds[b + 1], j)
     prove one != other
-    prove not pieces.overlap(min(one, other), max(one, other))
   } else if i != j {
     no_block_twice(pieces, bounds[a], bounds[a + 1], min(i, j), max(i, j))
   }
@@ -68,7 +64,6 @@ proof fn stays_intact(volume: Volume, used: Bits, history: [BlockCopy]) {
   }
 
   prove every a in 0..before.size { after[a].map(block => data_in(block, history)) == before[a] }
-  prove reads_the_same(volume, history)
   prove every a in 0..after.size {
     every b in 0..after.size {
       every i in 0..after[a].size {
@@ -80,8 +75,6 @@ proof fn stays_intact(volume: Volume, used: Bits, history: [BlockCopy]) {
   } by {
     blocks_differ(volume.pieces, a, i, b, j)
   }
-
-  prove has_one_owner(after)
 }
 
 proof fn one_more_copy(volume: Volume, used: Bits, earlier: [BlockCopy], last: BlockCopy) {
@@ -94,7 +87,4 @@ proof fn one_more_copy(volume: Volume, used: Bits, earlier: [BlockCopy], last: B
   claim are_harmless(volume, history)
 
   stays_intact(volume, used, history)
-  unfold are_harmless(volume, earlier)
-  prove every done in 0..=earlier.size { history[..done] == earlier[..done] }
-  unfold are_harmless(volume, history)
 }

@@ -36,8 +36,9 @@ proof fn seeks_of_file(pieces: Pieces, starts: [Int], file: Int, end: Int) {
   (first, last, sizes) = (pieces.bounds()[file], end - 1, pieces.sizes.items)
   if first < end {
     seeks_of_file(pieces, starts, file, last)
-    prove pieces.bounds().has(last) == (last == first)
     earlier = blocks_in(starts, sizes, first, last)
+
+    // A piece needs a seek just when it doesn't carry on from the file's earlier blocks.
     prove leads_to(earlier, starts[last]) == not needs_seek(pieces, starts, last)
     fragments_after_span(earlier, starts[last], starts[last] + sizes[last])
   }
@@ -116,6 +117,8 @@ proof fn no_file_gains(pieces: Pieces, before: [Int], after: [Int]) {
     fragments_in(pieces.files_at(after)[file]) <= fragments_in(pieces.files_at(before)[file])
   } by {
     (first, end) = (pieces.bounds()[file], pieces.bounds()[file + 1])
+
+    // Both counts of fragments are counts of seeks, which can be compared piece by piece.
     seeks_of_file(pieces, before, file, end)
     seeks_of_file(pieces, after, file, end)
     no_more_seeks(pieces, before, after, first, end)

@@ -57,11 +57,6 @@ proof fn loosen_adds_slots(
   spec start = pieces.starts.items[piece]
   spec longer = homes + range_list(start, start + pieces.sizes.items[piece])
   claim are_slots(pieces, longer, is_loose)
-
-  prove every slot in 0..longer.size { pieces.is_in(piece, longer[slot]) == (slot >= homes.size) }
-  prove every other in 0..pieces.starts.items.size {
-    other == piece or not pieces.overlap(min(piece, other), max(piece, other))
-  }
 }
 
 proof fn blocks_follow(
