@@ -16,3 +16,11 @@ cat moves report > both
 "$PROGRAM" run volume -b 99999 --moves /dev/stdout > printed
 cmp printed both
 "$PROGRAM" run volume -b 99999 --moves /dev/null | cmp - report
+
+# The moves don't replace a volume that's read from standard input.
+cp volume kept
+status=0
+"$PROGRAM" run - -b 9 --moves volume < volume > report 2> err || status=$?
+cmp volume kept
+test $status = 2
+grep -q 'needs a file of its own' err
