@@ -1,0 +1,62 @@
+#!/usr/bin/env python3
+# Tries every way of giving the volume with every way of naming --out and --moves. A run is refused
+# just if --moves leads to the volume or to --out, and otherwise each file gets what was meant for it.
+import itertools
+import os
+import subprocess
+import tempfile
+
+BEFORE = "blocks 4\nfile a 0 2\n"
+AFTER = "blocks 4\nfile a 0-1\n"
+MOVES = "group 1\ncopy 2 to 1\n"
+
+# The command's operand, and how the shell redirects its standard input.
+INPUTS = ["volume", "link", "- < volume", "- < link", "- <> volume", "/dev/stdin < volume"]
+
+# Each name, and the file that it leads to.
+NAMES = {
+    "volume": "volume",
+    "folder/../volume": "volume",
+    "link": "volume",
+    "old": "old",
+    "new": "new",
+    "./new": "new",
+    "link_to_new": "new",
+    "folder/new": "folder/new",
+    "link_to_folder/new": "folder/new",
+}
+LINKS = {"link": "volume", "link_to_new": "new", "link_to_folder": "folder"}
+FILES = {"volume": BEFORE, "old": "something else\n"}
+
+
+def set_up(top):
+    os.mkdir(f"{top}/folder")
+    for name, target in LINKS.items():
+        os.symlink(target, f"{top}/{name}")
+    for name, text in FILES.items():
+        with open(f"{top}/{name}", "w") as file:
+            file.write(text)
+
+
+def files_in(top):
+    paths = [f"{folder}/{name}" for folder, _, names in os.walk(top) for name in names]
+    plain = [path for path in paths if not os.path.islink(path)]
+    return {os.path.relpath(path, top): open(path).read() for path in plain}
+
+
+def check(given, out, moves):
+    command = f'"$PROGRAM" run {given} -b 9 --moves {moves}' + (f" --out {out}" if out else "")
+    with tempfile.TemporaryDirectory(dir=".") as top:
+        set_up(top)
+        status = subprocess.run(command, shell=True, cwd=top, capture_output=True).returncode
+        files = files_in(top)
+
+    if NAMES[moves] in ["volume", NAMES.get(out)]:
+        assert status == 2 and FILES.items() <= files.items(), (command, status, files)
+    else:
+        saved = {NAMES[moves]: MOVES} | ({NAMES[out]: AFTER} if out else {})
+        assert (status, files) == (0, FILES | saved), (command, status, files)
+
+
+for case in itertools.product(INPUTS, [None, *NAMES], NAMES):
+    check(*case)
