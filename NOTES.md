@@ -24,6 +24,6 @@
 - The same volume and budget always give the same moves, on any number of cores.
 - A file's name is one word, and no two files have the same one. A file may have no blocks, and then has no fragments.
 - `--out` doesn't keep a volume's comments.
-- `--moves` is refused if it names the volume or the `--out` file.
+- `--moves` is refused if it names the volume or the `--out` file. That includes a volume that's given as `- < FILE`.
 - A `--moves` file is written under a hidden name during the run, and takes its place at the end. A run that's killed may leave that behind, and the next one removes it. A pipe gets the whole list at the end.
 - The report lists the ten files that gained most.

@@ -54,7 +54,7 @@ fn run(input: Path?, budget: Size, out: Path?, moves: Path?) {
     last read_volume returned volume_read and identical(given, volume_read) and allowed == budget
   }
 
-  check_apart(moves, input)
+  if moves is not none { check_apart(moves, input else stdin_file()) }
   check_apart(moves, out)
   before = read_volume(input)
 
@@ -107,6 +107,12 @@ fn defragment_and_list(before: Volume, budget: Size, path: Path) -> Outcome {
   held = defragment(before, budget, is_listed: true, text => listed.extend(text))
   io.save_or_print(path, add => add(listed))
   held
+}
+
+// Returns a name for the file that standard input is redirected from, if it is.
+fn stdin_file() -> Path? {
+  path: Path = "/dev/stdin"
+  if io.stat(path)?.kind == :file { path } else { none }
 }
 
 fn check_apart(moves: Path?, volume_path: Path?) {
