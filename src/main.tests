@@ -86,6 +86,13 @@ test "the moves never replace a volume" with scenarios {
   })
 }
 
+test "a run that's refused saves nothing" with scenarios {
+  with_tool(() => {
+    expect run_command("run small -b 9 --moves new --out new").exit_code == 2
+    expect read_file("new") is none
+  })
+}
+
 test "whatever fails, a volume that's saved in place is the old one or the new one" with scenarios {
   with_tool(() => check_all_or_nothing("run small -b 9 --out small", reads: ["run small -b 0"]))
 }
