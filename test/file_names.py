@@ -1,6 +1,7 @@
 #!/usr/bin/env python3
-# Tries every way of giving the volume with every way of naming --out and --moves. A run is refused
-# just if --moves leads to the volume or to --out, and otherwise each file gets what was meant for it.
+# Tries every way of giving the volume with every way of naming --out and --moves. If --moves leads
+# to the volume or to --out, the run is refused and changes nothing. Otherwise each file gets what
+# was meant for it.
 import itertools
 import os
 import subprocess
@@ -52,7 +53,7 @@ def check(given, out, moves):
         files = files_in(top)
 
     if NAMES[moves] in ["volume", NAMES.get(out)]:
-        assert status == 2 and FILES.items() <= files.items(), (command, status, files)
+        assert (status, files) == (2, FILES), (command, status, files)
     else:
         saved = {NAMES[moves]: MOVES} | ({NAMES[out]: AFTER} if out else {})
         assert (status, files) == (0, FILES | saved), (command, status, files)
