@@ -1,6 +1,7 @@
 // The defrag command. This is the only module that reads or writes anything outside the program.
 import cli
 import file_changes
+import file_details
 import io
 import system
 import ./defragment { Outcome, defragment }
@@ -66,7 +67,7 @@ fn run(input: Path?, budget: Size, out: Path?, moves: Path?) {
     defragment(before, budget, is_listed: false, _ => {})
   }
 
-  check_apart(moves, out)  // Two names of a new file can only be matched once it exists.
+  check_apart(moves, out)  // A disk that ignores case only matches "a" and "A" once one exists.
   if out is some(path) {
     io.save_or_print(path, add => outcome.after.write(bytes => add(bytes)))
   }
@@ -116,9 +117,19 @@ fn stdin_file() -> Path? {
 }
 
 fn check_apart(moves: Path?, volume_path: Path?) {
-  if moves is some(first) and volume_path is some(second) and io.is_same_file(first, second) {
+  if moves is some(first) and volume_path is some(second) and is_one_file(first, second) {
     fail MovesClash {}
   }
+}
+
+// The file needn't exist yet.
+fn is_one_file(first: Path, second: Path) -> Bool {
+  if io.stat(first) is not none or io.stat(second) is not none {
+    return io.is_same_file(first, second)
+  }
+
+  (one, other) = (file_details.resolve_link(first), file_details.resolve_link(second))
+  io.is_within(one, other) and io.is_within(other, one)
 }
 
 fn print_sample(options: Sample) {
