@@ -48,11 +48,7 @@ pub simd fn Planner.choose(edit self, files: Pieces, edit groups: Groups) -> Boo
   while @budget > 0 and groups.copies < batch_size {
     if @offers.pop() is some(best) {
       @prefetch_upcoming()
-      @layout.list_pieces(
-        Span { ..best.pieces, start: @layout.owner_of(best.pieces.start) },
-        edit run,
-      )
-      if run.size > 1 { @take_up(best, run, edit groups) }
+      @try_offer(best, edit run, edit groups)
     } else if @is_worth_a_pass() {
       @begin_pass(files)
     } else {
@@ -61,6 +57,13 @@ pub simd fn Planner.choose(edit self, files: Pieces, edit groups: Groups) -> Boo
   }
 
   groups.copies > 0
+}
+
+// Other joins may have merged the offer's pieces since it was made. `run` is scratch space.
+inline fn Planner.try_offer(edit self, taken: Offer, edit run: List<Piece>, edit groups: Groups) {
+  start = @layout.owner_of(taken.pieces.start)
+  @layout.list_pieces(Span { ..taken.pieces, start }, edit run)
+  if run.size > 1 { @take_up(taken, run, edit groups) }
 }
 
 fn Planner.is_worth_a_pass(self) -> Bool {

@@ -1,9 +1,10 @@
+import random
 import ./disk { Disk, Move, Shift }
 import ./picture { block_moves, files_of, picture_of, random_picture, volume_of }
 import ./plain_planner { BlockMove, plain_plan }
 import ./sample
 import ./varied { varied_volume }
-import ./volume
+import ./volume { File }
 
 // Passes each group of moves to `carry_out` as it's chosen.
 fn plan<E>(volume: Volume, budget: Size, carry_out: fn([Shift], [Move]) fails E) {
@@ -196,4 +197,47 @@ test "the moves are the plain planner's, on samples" {
 
 test "an obstacle that merges with another still merges with the piece after it" {
   check_against_plain(volume.parse(varied_volume(2_759_457_808)), 1_000_000)
+}
+
+// Returns how many offers each pass takes up, which is where planning's time goes.
+fn offers_by_pass(volume: Volume, budget: Size) -> List<Int> {
+  var planner = Planner(volume, budget), counts = List<Int>()
+  while planner.budget > 0 and planner.is_worth_a_pass() {
+    planner.begin_pass(volume.pieces)
+    var count = 0, run = List<Piece>(), groups = Groups()
+    while planner.offers.pop() is some(best) {
+      planner.try_offer(best, edit run, edit groups)
+      count += 1
+    }
+
+    counts.push(count)
+  }
+
+  counts
+}
+
+// Files that have pieces of these sizes, in a random order. The disk has one free block, and after
+// each piece a whole file of seven, so there's hardly a join that has room.
+fn crowded_volume(sizes: [List<Int>], seed: u32) -> Volume {
+  var files = List<File>(), order = List<(Int, Int)>(), block = 1, rng = random.new(seed)
+  for file, piece_sizes in sizes {
+    files.push(File { name: "f{file}", pieces: piece_sizes.map(end => Span { start: 0, end }) })
+    for index in 0..piece_sizes.size { order.push((file, index)) }
+  }
+
+  rng.shuffle(edit order)
+  for (file, index) in order {
+    end = block + 7 + sizes[file][index]
+    files.push(File { name: "at{block}", pieces: [Span { start: block, end: block + 7 }] })
+    files[file].pieces[index] = Span { start: block + 7, end }
+    block = end
+  }
+
+  Volume(block, files, []) catch e { panic("{e}") }
+}
+
+test "one large file doesn't make a crowded disk be searched over and over" {
+  small_files: List<List<Int>> = List.filled(500, [4, 5, 4])
+  counts = offers_by_pass(crowded_volume(small_files + [[50_000]], seed: 1), budget: 50_000)
+  expect counts.sum() <= 3 * counts[0]
 }
