@@ -241,3 +241,22 @@ test "one large file doesn't make a crowded disk be searched over and over" {
   counts = offers_by_pass(crowded_volume(small_files + [[50_000]], seed: 1), budget: 50_000)
   expect counts.sum() <= 3 * counts[0]
 }
+
+// The budget could pay for any join of the small pieces, and can't move a large one.
+test "where there's no room to join anything, planning gives up within a few searches" (seed: u32) {
+  set_time_limit(120s)
+  var rng = random.new(seed), sizes = List<List<Int>>()
+  pieces_per_file = min(2 << rng.below(11), 1500)
+  for _ in 0..1500 / pieces_per_file {
+    sizes.push(List.filled_by(pieces_per_file, _ => 4 + rng.below(2)))
+  }
+
+  sizes.push([])
+  for _ in 0..rng.below(4) {
+    edit file = sizes[if rng.chance(0.5) { rng.below(sizes.size) } else { sizes.size - 1 }]
+    file.insert(rng.below(file.size + 1), 40_001 + rng.below(9999))
+  }
+
+  counts = offers_by_pass(crowded_volume(sizes, seed), budget: 40_000)
+  expect counts.sum() <= 4 * counts[0]
+}
