@@ -19,6 +19,7 @@ type Planner {
   offers: List<Offer> = [],
   budget: Int,
   price: Int = 0,
+  stalled_price: Int = 0,
 }
 
 // Returns the groups of moves for files that have these pieces.
@@ -50,6 +51,7 @@ pub fn plain_plan(
   while seams > 0 and planner.budget > 0 {
     planner.price = min(max(max(2 * planner.price, 2 * planner.budget / seams), 1), planner.budget)
     is_any_price = planner.price >= min(planner.budget, dearest_join)
+    if is_any_price { planner.stalled_price = 0 }
     for slots in file_slots {
       if slots.size() > 0 { planner.offer(slots) }
     }
@@ -59,7 +61,9 @@ pub fn plain_plan(
     }
 
     seams_before = replace(edit seams, planner.seams())
-    if is_any_price and (seams_before - seams) * 100 < seams_before { break }
+    has_stalled = (seams_before - seams) * 100 < seams_before
+    if is_any_price and has_stalled { break }
+    planner.stalled_price = if has_stalled { planner.price } else { 0 }
   }
 
   groups
@@ -92,7 +96,7 @@ fn Planner.has_pin(self, blocks: Span) -> Bool { @pins.any(pin => pin.overlaps(b
 
 fn Planner.offer(edit self, slots: Span) {
   run = @run(slots)
-  if run.size < 2 { return }
+  if run.size < 2 or run.all(piece => piece.size <= @stalled_price / 8) { return }
   if @landings(run).first() is some(cheapest) {
     @offers.push(Offer { slots, seeks: run.size - 1, cost: cheapest.cost })
   } else {

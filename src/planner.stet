@@ -3,6 +3,8 @@
 // A pass has a price, which is the most blocks that it will move for one seek. Each file makes an
 // offer to be joined whole. If it can't be at that price, it's split into shorter runs, which make
 // offers of their own. Passes are repeated at higher prices, and use the space that others freed.
+// But after a pass that stalls, only the runs that a higher price could help are tried again, until
+// the price is high enough for any join.
 import parallel
 import ./groups { Groups }
 import ./join { Joiner, are_far_apart }
@@ -73,9 +75,11 @@ fn Planner.is_worth_a_pass(self) -> Bool {
 }
 
 fn Planner.begin_pass(edit self, files: Pieces) {
+  @stalled_price = if has_stalled(@seams_before, @layout.seams) { @price } else { 0 }
   @seams_before = @layout.seams
   @price = next_price(@price, @budget, @layout.seams)
   @is_any_price = @price >= min(@budget, @dearest_join)
+  if @is_any_price { @stalled_price = 0 }
 
   terms = @terms()
   part_count = min(files.file_count(), files_per_round).ceil_div(files_per_part)
@@ -132,6 +136,7 @@ pub type Planner {
   // These are about the latest pass.
   price: Int = 0,
   is_any_price: Bool = false,
+  stalled_price: Int = 0,  // runs that this covers are left out
   seams_before: Int = 0,
   offers: Offers = Offers(),
 
@@ -142,13 +147,19 @@ pub type Planner {
 }
 
 // What a join may cost: a price for each seek, and a budget for all of it.
-type Terms { price: Int, budget: Int }
+type Terms { price: Int, budget: Int, stalled_price: Int }
 
-inline fn Planner.terms(self) -> Terms { Terms { price: @price, budget: @budget } }
+inline fn Planner.terms(self) -> Terms {
+  Terms { price: @price, budget: @budget, stalled_price: @stalled_price }
+}
 
 inline fn Terms.max_cost(self, run: [Piece]) -> Int {
   min(@price.checked_mul(run.size - 1) else @budget, @budget)
 }
+
+// Whether the price is enough for any join of the run or a part of it. A join costs at most four
+// times its size, and saves a seek for at least every two pieces.
+inline fn covers(price: Int, run: [Piece]) -> Bool { run.all(piece => 8 * piece.size <= price) }
 
 // Adds an offer for the run to `made`, or else offers for its parts. `known_spread` may be too low.
 simd fn offer(
@@ -159,7 +170,7 @@ simd fn offer(
   edit made: List<Offer>,
 ) {
   var run = whole, spread = known_spread
-  loop {
+  while not covers(terms.stalled_price, run) {
     size: Size = size_of(run)
     if spread < size { spread = spread_of(run) }
     (hardest, smallest) = find_hardest(run)
