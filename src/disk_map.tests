@@ -23,3 +23,7 @@ test "scaling begins above 1,024 blocks, and the last cell may be short" {
   expect not is_scaled(volume.parse("blocks 1024"))
   expect draw(volume.parse("blocks 1025\npin 1024")).lines().last() == "  1024  #"
 }
+
+test "a pinned block counts once, and isn't shown as a file" {
+  expect draw(volume.parse("blocks 10240\nfile a 0-2\npin 0-2 10-14")).starts_with("      0  .#..")
+}
