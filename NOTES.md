@@ -28,3 +28,4 @@
 - `--moves` is refused if it names the volume or the `--out` file. That includes a volume that's given as `- < FILE`.
 - A `--moves` file is written under a hidden name during the run, and takes its place at the end. A run that's killed may leave that behind, and the next one removes it. A pipe gets the whole list at the end.
 - The report lists the ten files that gained most.
+- A character of a scaled map is `#` if most of its blocks are pinned, or else shaded if a twentieth are in fragmented files, or else `.` if most are free. Otherwise it's `=`, or `#` if more are pinned than are in whole files.

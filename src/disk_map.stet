@@ -1,5 +1,6 @@
 // Draws a volume as rows of characters. A small one gets a character for each block, and a large
 // one is scaled down to fit.
+import ./bits { Bits }
 import ./span { Span }
 import ./volume { Volume }
 
@@ -66,11 +67,18 @@ fn scaled_cells(volume: Volume) -> List<Char> {
     }
   }
 
-  for pin in volume.pins { count_blocks(edit pinned, pin, scale) }
   used = volume.used()
+  var taken: Bits = copy used
+  for pin in volume.pins {
+    count_blocks(edit pinned, pin, scale)
+    _ = taken.add_span(pin)
+  }
+
   List.filled_by(whole.size, cell => {
     blocks = Span { start: cell * scale, end: min((cell + 1) * scale, volume.block_count) }
-    symbol(blocks.size(), whole[cell], used.count_in(blocks) - whole[cell], pinned[cell])
+    fragmented = used.count_in(blocks) - whole[cell]
+    free = blocks.size() - taken.count_in(blocks)
+    symbol(blocks.size(), whole[cell], fragmented, pinned[cell], free)
   })
 }
 
@@ -86,9 +94,11 @@ inline fn count_blocks(edit counts: [Int], span: Span, scale: Int) {
   counts[cell] += span.end - start
 }
 
-// Fragmented files are what the map is for, so they show from a twentieth of a cell up.
-fn symbol(size: Int, whole: Int, fragmented: Int, pinned: Int) -> Char {
+// Fragmented files are what the map is for, so they show from a twentieth of a cell up. A pinned
+// block may be in a file too.
+fn symbol(size: Int, whole: Int, fragmented: Int, pinned: Int, free: Int) -> Char {
   if 2 * pinned > size { return '#' }
   if 20 * fragmented >= size { return shades[(4 * fragmented).ceil_div(size) - 1] }
-  if 2 * (whole + fragmented + pinned) < size { '.' } else { '=' }
+  if 2 * free > size { return '.' }
+  if whole >= pinned { '=' } else { '#' }
 }
