@@ -24,3 +24,8 @@ status=0
 cmp volume kept
 test $status = 2
 grep -q 'needs a file of its own' err
+
+# Something that isn't a volume is refused without being read to its end.
+status=0
+yes | timeout 20 "$PROGRAM" run - -b 1 2> err || status=$?
+test $status = 1
