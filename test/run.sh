@@ -25,7 +25,15 @@ cmp volume kept
 test $status = 2
 grep -q 'needs a file of its own' err
 
-# Something that isn't a volume is refused without being read to its end.
-status=0
-yes | timeout 20 "$PROGRAM" run - -b 1 2> err || status=$?
-test $status = 1
+# A bad line of any kind, early or late, is reported without reading on to the end.
+check_stops_at() {
+  status=0
+  { cat "$1"; printf "$2\n"; yes; } | timeout 20 "$PROGRAM" run - -b 1 2> err || status=$?
+  test $status = 1
+  grep -q "^defrag: line $(($(wc -l < "$1") + 1)): " err
+}
+
+"$PROGRAM" sample --files 30000 > long
+for lines_before in /dev/null volume long; do
+  for line in y '\377' file 'pin 5-4' 'pin 99999999'; do check_stops_at $lines_before "$line"; done
+done
