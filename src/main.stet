@@ -77,7 +77,7 @@ fn run(input: Path?, budget: Size, out: Path?, moves: Path?) {
 
 fn read_volume(path: Path?) -> Volume {
   var input = io.reader_or_stdin(path), parser = volume.Parser(), wanted = bytes_per_read
-  while input.fill(wanted) >= wanted {
+  while not parser.has_bad_line() and input.fill(wanted) >= wanted {
     if input.buffered().find_last('\n') is some(last) {
       parser.add(input.buffered()[..=last])
       input.skip(last + 1)

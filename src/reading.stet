@@ -20,7 +20,7 @@ pub fn parse(input: [u8]) -> Volume fails Invalid {
 
 // Reads whole lines. Only the volume's last one may lack its newline.
 pub fn Parser.add(edit self, input: [u8]) {
-  if @invalid is not none or @sections.last()?.problem is not none { return }
+  if @has_bad_line() { return }
   var start = 0
   while @block_count is none and start < input.size {
     @lines_before += 1
@@ -43,6 +43,11 @@ pub fn Parser.add(edit self, input: [u8]) {
   for section in take parallel.map(stretches, stretch => read_section(stretch, block_count)) {
     if @sections.last()?.problem is none { @sections.push(section) }
   }
+}
+
+// If so, the lines after it are ignored.
+pub fn Parser.has_bad_line(self) -> Bool {
+  @invalid is not none or @sections.last()?.problem is not none
 }
 
 pub fn Parser.finish(take self) -> Volume fails Invalid {
