@@ -12,6 +12,9 @@ pub fn report(outcome: Outcome) -> Text {
   claim result.starts_with("Before: {summary(outcome.before)}\n")
   claim result.contains("\nAfter: {summary(outcome.after)}\n")
   claim result.ends_with(totals(outcome))
+  claim before file_row(was, now, _) {
+    identical(was, outcome.before) and identical(now, outcome.after)
+  }
 
   (before, after) = (outcome.before, outcome.after)
   var text = "Before: {summary(before)}\n"
