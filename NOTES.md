@@ -4,6 +4,11 @@
 - **What is a fragment?** Here it's a run of a file's blocks that lie in order on the disk, so a whole file counts as one fragment. Each fragment fewer is one seek saved.
 - **What is a small obstacle?** Here it's a piece that's no larger than the pieces being joined, taken together.
 - **Whose are pinned blocks?** Here a pin may be on a file's block, or on a block that no file has, such as a bad one. Neither is ever moved or written.
+- **Should a volume say where it ends?** Here it doesn't, so one that's cut short is often taken for a smaller one. Pins are written last, so they're lost first, and the plan then moves pinned blocks. A last line such as `end` would catch that, but today's volumes lack it.
+- **May `--moves` replace a volume that isn't this run's?** Here it may, like any other file. So `cat disk.txt | defrag run - -b 9 --moves disk.txt` loses the volume, since a pipe hides where it came from. It could refuse any file that begins like a volume.
+- **Where does the report go if `--out` is standard output?** Here it follows the volume, so that output can't be read back as one. It could go to standard error.
+- **May a volume begin with a byte-order mark,** as some Windows editors write? Here it's refused, as if its first line were wrong.
+- **How quick is quick, and how large may a file be?** Here a disk with under 1% free can take a minute, and joining huge pieces takes gigabytes (README.md has the figures). Trying fewer landings would be quicker, and would save fewer seeks. Moving blocks in spans would need less memory, and new proofs for the disk.
 
 ## Rules that must always hold
 1. Every file reads the same after any move, even halfway through a group of moves.
@@ -27,5 +32,7 @@
 - `--out` doesn't keep a volume's comments.
 - `--moves` is refused if it names the volume or the `--out` file. That includes a volume that's given as `- < FILE`.
 - A `--moves` file is written under a hidden name during the run, and takes its place at the end. A run that's killed may leave that behind, and the next one removes it. A pipe gets the whole list at the end.
+- The moves are saved first, then the volume, and the report is printed last. A run that fails partway keeps what it has saved.
+- A line is read whole before it's judged, so a huge input with no line break takes that much memory.
 - The report lists the ten files that gained most.
 - A character of a scaled map is `#` if most of its blocks are pinned, or else shaded if a twentieth are in fragmented files, or else `.` if most are free. Otherwise it's `=`, or `#` if more are pinned than are in whole files.

@@ -35,7 +35,9 @@ Blocks count from 0, and a range includes both ends. A pinned block may belong t
 
     ./defrag sample --files 100000 | ./defrag run - --budget 1000000
 
-That has 650,000 fragments, and takes about 0.2 seconds and 50 MB on four cores. On a disk that's 98% full, with a budget that never runs out, it takes 2 to 3 seconds. The simulation needs about 3 bytes for each block and 40 for each fragment, and has no other limit on size.
+That has 650,000 fragments, and takes about 0.2 seconds and 50 MB on four cores. On a disk that's 98% full, with a budget that never runs out, it takes 2 to 3 seconds. With only 0.5% free it takes about 20 seconds, or over a minute if the pieces average 150 blocks.
+
+The simulation needs about 3 bytes for each block and 40 for each fragment. It also needs up to 100 bytes for each block that the largest group moves, so swapping two pieces of ten million blocks takes nearly 2 GB. There's no other limit on size.
 
 The exit code is 1 for a mistake in the volume, 2 for a wrong option or a file that can't be read or written, and 102 if memory runs out.
 
@@ -76,6 +78,7 @@ Where the proofs stop:
 ## What's only tested
 - That the planner never proposes a move that the disk refuses, chooses well, and is quick. Its moves are compared with the plain planner's. They're replayed on a plain model for random and tiny disks, and on a separate one in Python for 100,000 files.
 - Reading a volume, which is compared with a plain reader. That includes its names, and that its blocks are on the disk.
-- That `--out` and `--moves` are saved when they're asked for, and that a saved volume reads back the same. A volume that's saved in place is tried with kills, power cuts and a failing disk.
+- That `--out` and `--moves` are saved when they're asked for, that the moves never replace the volume, and that a saved volume reads back the same. A volume that's saved in place is tried with kills, power cuts and a failing disk.
+- That the budget is the one on the command line, and where the list of moves puts each `group` line.
 - The maps, which files the table lists, and its layout.
 - The parts of `Bits` that the disk's checks don't use: flipping, filling and counting.

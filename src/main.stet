@@ -59,8 +59,8 @@ fn run(input: Path?, budget: Size, out: Path?, moves: Path?) {
   check_apart(moves, out)
   before = read_volume(input)
 
-  // The volume is saved last, so that a run that fails can be repeated even if it's saving in
-  // place.
+  // The volume is saved after the moves, so that a run that fails to save either can be repeated
+  // even if it's saving in place.
   outcome = if moves is some(path) {
     defragment_and_list(before, budget, path)
   } else {
