@@ -96,3 +96,11 @@ test "a run that's refused saves nothing" with scenarios {
 test "whatever fails, a volume that's saved in place is the old one or the new one" with scenarios {
   with_tool(() => check_all_or_nothing("run small -b 9 --out small", reads: ["run small -b 0"]))
 }
+
+test "a sample that has lost its pins is refused" with scenarios {
+  with_tool(() => {
+    (kept, _) = run_command("sample --files 20 --pinned 50").stdout.cut_text("pin ")
+    refused = run_command("run - -b 999", input: kept)
+    expect refused.exit_code == 1 and refused.stdout == "" and refused.stderr.contains("cut short")
+  })
+}
