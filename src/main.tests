@@ -104,3 +104,19 @@ test "a sample that has lost its pins is refused" with scenarios {
     expect refused.exit_code == 1 and refused.stdout == "" and refused.stderr.contains("cut short")
   })
 }
+
+test "whatever byte a written volume is cut at, it's refused and nothing is saved" with scenarios {
+  with_tool(() => {
+    expect run_command("run small -b 9 --out saved").exit_code == 0
+    for text in [
+      read_file("saved") else panic("it was saved"),
+      run_command("sample --files 1").stdout,
+    ] {
+      for size in 0..text.size - 1 {
+        refused = run_command("run - -b 9 --out small --moves list", input: text[..size])
+        expect refused.exit_code == 1 and refused.stdout == ""
+        expect read_file("small") == small and read_file("list") is none
+      }
+    }
+  })
+}

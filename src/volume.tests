@@ -80,6 +80,20 @@ test "a damaged volume is read as the plain reader reads it" (seed: u32, section
   }
 }
 
+test "a written volume can lose its last line break, and nothing more" (
+  seed: u32,
+  section_size: u8,
+) {
+  text = text_of(parse(varied_volume(seed)))
+  expect rewritten(text[..text.size - 1], section_size) == text
+  for size in 0..text.size - 1 {
+    expect parse(text[..size]) fails Invalid { .. }
+    if size > 0 and (text[size - 1] == '\n' or text[size] == '\n') {
+      expect rewritten(text[..size], section_size).contains("cut short")
+    }
+  }
+}
+
 test "a huge disk is read and written like any other" {
   size = each(99_999_999, 100_000_009, 1 << 32, (1 << 32) + 9, 1 << 56)
   second = each("1-3", "{size - 20}-{size - 9}", "0-{size - 1}")
