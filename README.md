@@ -5,14 +5,18 @@ A defragmenter for a simulated disk. Given a volume and a budget of block copies
 Build it with `stet build -o defrag`. Then save this volume as disk.txt:
 
     # Each file's blocks are listed in reading order.
+    begin
     blocks 48
     file notes 0-5 9-10 30
     file icon 6-7
     file photo 12-19 36-39 22-23
     file log 26 42-43 33
     pin 43 46-47
+    end
 
 Blocks count from 0, and a range includes both ends. A pinned block may belong to a file or not.
+
+The lines `begin` and `end` let the program refuse a volume that's cut short, and `--out` and `sample` always write them. Only blank lines and comments may come outside them. A volume may leave out both, but then a cut can't be caught: it may be taken for a smaller volume, with fewer pins.
 
     $ ./defrag run disk.txt --budget 16 --out after.txt --moves moves.txt
     Before: 10 fragments, 3 of 4 files fragmented
@@ -78,6 +82,7 @@ Where the proofs stop:
 ## What's only tested
 - That the planner never proposes a move that the disk refuses, chooses well, and is quick. Its moves are compared with the plain planner's. They're replayed on a plain model for random and tiny disks, and on a separate one in Python for 100,000 files.
 - Reading a volume, which is compared with a plain reader. That includes its names, and that its blocks are on the disk.
+- That a written volume is refused if it's cut at any byte before its last line break.
 - That `--out` and `--moves` are saved when they're asked for, that the moves never replace the volume, and that a saved volume reads back the same. A volume that's saved in place is tried with kills, power cuts and a failing disk.
 - That the budget is the one on the command line, and where the list of moves puts each `group` line.
 - The maps, which files the table lists, and its layout.

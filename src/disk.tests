@@ -29,7 +29,8 @@ test "a group moves the data, and is counted" {
   disk.run_steps([move(3, 6, 9)])
   expect disk.fragments == 3 and disk.blocks.copies == 3
 
-  expect text_of(disk.volume()) == "blocks 12\nfile a 0-2\nfile b 4\nfile c 9-10\npin 10-11\n"
+  expect text_of(disk.volume())
+    == "begin\nblocks 12\nfile a 0-2\nfile b 4\nfile c 9-10\npin 10-11\nend\n"
 }
 
 fn outcome(budget: Size, group: [Step]) -> Text {

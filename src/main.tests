@@ -71,7 +71,8 @@ test "the new volume and the moves are saved only when asked for" with scenarios
   with_tool(() => {
     expect run_command("run small -b 9 --out new --moves list") == run_command("run small -b 9")
     expect read_file("small") == small
-    expect read_file("new") == "blocks 12\nfile a 0-2\nfile b 4\nfile c 9-10\npin 10-11\n"
+    expect read_file("new")
+      == "begin\nblocks 12\nfile a 0-2\nfile b 4\nfile c 9-10\npin 10-11\nend\n"
     expect read_file("list") == "group 1\ncopy 6 to 9\ngroup 2\ncopy 2 to 4\ncopy 3 to 2\n"
   })
 }
@@ -95,6 +96,13 @@ test "a run that's refused saves nothing" with scenarios {
 
 test "whatever fails, a volume that's saved in place is the old one or the new one" with scenarios {
   with_tool(() => check_all_or_nothing("run small -b 9 --out small", reads: ["run small -b 0"]))
+}
+
+test "a volume's marks don't change its report" with scenarios {
+  with_tool(() => {
+    expect run_command("run - -b 9", input: "# Before.\nbegin\n{small}end\n\n# Checked.\n")
+      == run_command("run small -b 9")
+  })
 }
 
 test "a sample that has lost its pins is refused" with scenarios {

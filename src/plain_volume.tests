@@ -10,9 +10,10 @@ pub fn plain_rewritten(input: [u8]) -> Text {
     reader.read_line(line) catch problem { return "{Invalid { line: number, problem }}" }
   }
 
+  if reader.has_begin and not reader.has_end { return "{Problem.cut_short}" }
   block_count = reader.block_count else return "{Problem.no_block_count}"
   check_no_block_is_shared(reader.files) catch problem { return "{problem}" }
-  var text = "blocks {block_count}\n"
+  var text = "begin\nblocks {block_count}\n"
   for file in reader.files {
     text.add("file {file.name}")
     for piece in file.pieces { text.add(" {piece}") }
@@ -20,11 +21,13 @@ pub fn plain_rewritten(input: [u8]) -> Text {
   }
 
   for pin in merged(reader.pins) { text.add("pin {pin}\n") }
-  text
+  text + "end\n"
 }
 
 // What the lines so far have said.
 type Reader {
+  has_begin: Bool = false,
+  has_end: Bool = false,
   block_count: Size? = none,
   files: List<File> = [],
   names: Set<Text> = Set(),
@@ -36,6 +39,14 @@ fn Reader.read_line(edit self, line: [u8]) fails Problem {
   var words = text.words()
   keyword = words.next() else return
   if keyword.starts_with("#") { return }
+  if @has_end { fail :after_end }
+
+  is_alone = text.words().count() == 1
+  if keyword == "begin" and is_alone {
+    if @has_begin or @block_count is not none { fail :misplaced_begin }
+    @has_begin = true
+    return
+  }
 
   block_count = @block_count else {
     ["blocks", digits] = text.words().list() else fail :no_block_count
@@ -52,6 +63,10 @@ fn Reader.read_line(edit self, line: [u8]) fails Problem {
       @files.push(File { name, pieces })
     }
     "pin" => for word in copy words { @pins.push(parse_span(word, block_count)) }
+    "end" if is_alone => {
+      if not @has_begin { fail :end_without_begin }
+      @has_end = true
+    }
     else => fail :unknown_line
   }
 }

@@ -2,8 +2,12 @@
 // whole lines, which are read on all cores.
 part of volume
 
+// Which of the lines `begin` and `end` have been read. A volume has both or neither.
+type Stage = unmarked | begun | ended
+
 pub type Parser {
   section_size: Size,  // roughly, in bytes
+  stage: Stage = :unmarked,
   block_count: Size? = none,
   lines_before: Int = 0,  // before the first section
   sections: List<Section> = [],
@@ -24,7 +28,7 @@ pub fn Parser.add(edit self, input: [u8]) {
   var start = 0
   while @block_count is none and start < input.size {
     @lines_before += 1
-    @block_count = read_first_line(input[start..line_end(input, start)]) catch problem {
+    @read_heading(input[start..line_end(input, start)]) catch problem {
       @invalid = Invalid { line: @lines_before, problem }
       return
     }
@@ -40,8 +44,20 @@ pub fn Parser.add(edit self, input: [u8]) {
     start = end
   }
 
-  for section in take parallel.map(stretches, stretch => read_section(stretch, block_count)) {
-    if @sections.last()?.problem is none { @sections.push(section) }
+  stage = @stage
+  sections = parallel.map(stretches, stretch => read_section(stretch, block_count, stage))
+  for index, section in take sections {
+    if @has_bad_line() { return }
+
+    // A section that turns out to follow `end` is read again, since it may only have comments.
+    kept = if @stage == stage {
+      section
+    } else {
+      read_section(stretches[index], block_count, @stage)
+    }
+
+    @stage = kept.stage
+    @sections.push(kept)
   }
 }
 
@@ -52,7 +68,10 @@ pub fn Parser.has_bad_line(self) -> Bool {
 
 pub fn Parser.finish(take self) -> Volume fails Invalid {
   if @invalid is some(invalid) { fail invalid }
-  block_count = @block_count else fail Invalid { line: none, problem: :no_block_count }
+  block_count = @block_count else fail Invalid {
+    line: none,
+    problem: if @stage is :begun { :cut_short } else { :no_block_count },
+  }
 
   parts = @sections.map(section => section.pieces)
   ((pieces, pins), (used, (names, repeat))) = parallel.both_complete(
@@ -69,6 +88,7 @@ pub fn Parser.finish(take self) -> Volume fails Invalid {
     fail Invalid { line: @lines_before + @sections.sum(section => section.lines), problem }
   }
 
+  if @stage is :begun { fail Invalid { line: none, problem: :cut_short } }
   checked(block_count, Frozen.of(pieces), pins, Frozen.of(names), used) catch problem {
     fail Invalid { line: none, problem }
   }
@@ -78,12 +98,19 @@ fn line_end(input: [u8], at: Int) -> Int { at + input[at..].find_or_end('\n') }
 
 fn next_line(input: [u8], at: Int) -> Int { min(line_end(input, at) + 1, input.size) }
 
-// Returns the volume's size, or none if the line is blank or a comment.
-fn read_first_line(line: [u8]) -> Size? fails Problem {
+// Reads one of the lines as far as the volume's size.
+fn Parser.read_heading(edit self, line: [u8]) fails Problem {
   text = line.utf8() else fail :not_utf8
-  if (try text.words().first()).starts_with("#") { return none }
-  size = parse_size_line(text) else fail :no_block_count
-  size
+  keyword = text.words().first() else return
+  if keyword.starts_with("#") { return }
+
+  if text.trim() == "begin" {
+    if @stage is :begun { fail :misplaced_begin }
+    @stage = :begun
+  } else {
+    size = parse_size_line(text) else fail :no_block_count
+    @block_count = size
+  }
 }
 
 fn parse_size_line(text: Str) -> Size? {
@@ -97,6 +124,7 @@ const usual_span_size = 14
 // What a section's lines say, as far as its first problem.
 type Section {
   lines: Int = 0,
+  stage: Stage,  // after the last of the lines
   names: Names = Names {},
   name_lines: Numbers = Numbers(),  // counting from 1 in the section
   name_hashes: List<u64> = [],
@@ -105,8 +133,8 @@ type Section {
   problem: Problem? = none,  // in the last of the lines
 }
 
-simd fn read_section(input: [u8], block_count: Size) -> Section {
-  var section = Section { pieces: Frozen.of(Pieces()) }, at = 0
+simd fn read_section(input: [u8], block_count: Size, stage: Stage) -> Section {
+  var section = Section { stage, pieces: Frozen.of(Pieces()) }, at = 0
   var pieces = Pieces(pieces: input.size / usual_span_size)
   is_utf8 = input.utf8() is not none
   while at < input.size {
@@ -140,6 +168,7 @@ inline fn Section.read_line(
   keyword = first_word(input, line)
   rest = Span { start: keyword.end, end: line.end }
   if keyword.size() == 0 or input[keyword.start] == '#' { return }
+  if @stage is :ended { fail :after_end }
 
   if input[keyword.start..keyword.end] == "file".bytes {
     name = first_word(input, rest)
@@ -151,6 +180,11 @@ inline fn Section.read_line(
     pieces.end_file()
   } else if input[keyword.start..keyword.end] == "pin".bytes {
     each_span(input, rest, block_count, span => @pins.push(span))
+  } else if input[line.start..line.end].trim() == "end".bytes {
+    if @stage is :unmarked { fail :end_without_begin }
+    @stage = :ended
+  } else if input[line.start..line.end].trim() == "begin".bytes {
+    fail :misplaced_begin
   } else {
     fail :unknown_line
   }

@@ -1,8 +1,10 @@
 // A volume says where each file's blocks are, and which blocks are pinned. As text, it looks like:
 //
+//   begin
 //   blocks 32
 //   file report 0-3 20 9-11
 //   pin 20 30-31
+//   end
 part reading, writing
 
 import parallel
@@ -44,6 +46,10 @@ pub type Problem =
   | not_utf8
   | no_block_count
   | unknown_line
+  | misplaced_begin
+  | end_without_begin
+  | after_end
+  | cut_short
   | no_name
   | repeated_name(Text)
   | bad_span(Text)
@@ -56,6 +62,10 @@ pub Problem is Shown {
       :not_utf8 => "this isn't UTF-8 text"
       :no_block_count => "a volume has to begin with its size, as in \"blocks 1000\""
       :unknown_line => "expected \"file NAME BLOCKS...\" or \"pin BLOCKS...\""
+      :misplaced_begin => "\"begin\" can only come once, before \"blocks\""
+      :end_without_begin => "there's no \"begin\" for this \"end\""
+      :after_end => "only comments can follow \"end\""
+      :cut_short => "the volume is cut short: it has \"begin\" but no \"end\""
       :no_name => "the file has no name"
       :repeated_name(name) => "there's already a file named {name}"
       :bad_span(word) => "{word} isn't a block such as 7, or a rising range such as 7-12"

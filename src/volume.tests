@@ -22,7 +22,7 @@ test "pins may overlap" {
 }
 
 test "a volume is written as it's read" {
-  text = "blocks 32\nfile report 0-3 20 9-11\nfile empty\npin 20\npin 30-31\n"
+  text = "begin\nblocks 32\nfile report 0-3 20 9-11\nfile empty\npin 20\npin 30-31\nend\n"
   expect text_of(parse(text)) == text
 }
 
@@ -54,6 +54,35 @@ test "each mistake is named" {
   expect message("blocks 9\nfile a 4 4") == "block 4 is in a and again in a"
 }
 
+test "a volume has both of its marks or neither, each alone and in its place" {
+  expect message("# A.\n\n begin \r\n# B.\nblocks 8\nfile end 0 2\n\tend\r\n\n# C.") == "accepted"
+  for text in ["begin", "begin\nblocks 8\nfile a 0 2\n", "begin\nblocks 8\n# end\n"] {
+    expect message(text) == "the volume is cut short: it has \"begin\" but no \"end\""
+  }
+
+  for line in ["pin 1", "file b", "begin", "end", "blocks 8", "x"] {
+    expect message("begin\nblocks 8\nfile a 0 2\nend\n{line}\n")
+      == "line 5: only comments can follow \"end\""
+  }
+
+  for text in ["begin\nbegin\nblocks 8\nend", "blocks 8\nbegin\nend"] {
+    expect message(text) == "line 2: \"begin\" can only come once, before \"blocks\""
+  }
+
+  expect message("blocks 8\nfile a 0 2\npin 1\nend\n")
+    == "line 4: there's no \"begin\" for this \"end\""
+  expect message("end\nblocks 8").starts_with("line 1: ")
+  expect message("begin\nend").starts_with("line 2: ")
+  expect message("begin 1\nblocks 8\nend").starts_with("line 1: ")
+  expect message("begin\nblocks 8\nend # Done.").starts_with("line 3: ")
+}
+
+test "a bad line is reported before a cut, and a cut before a shared block" {
+  expect message("begin\nblocks 9\nfile a 0-").starts_with("line 3: ")
+  expect message("begin\nblocks 9\nfile a\nfile a").starts_with("line 4: ")
+  expect message("begin\nblocks 99\nfile a 1\nfile b 1").contains("cut short")
+}
+
 fn rewritten(input: [u8], section_size: Size) -> Text {
   var parser = Parser(section_size)
   cut = (input[..min(section_size, input.size)].find_last('\n') else -1) + 1
@@ -64,11 +93,21 @@ fn rewritten(input: [u8], section_size: Size) -> Text {
 
 const insertions: List<Text> = [
   " ", "\t", "\r", "\n", "-", "#", "0", "7", "00000000", "é", "\nfile f0 ", "\npin ", "\nfile",
-  " 1 ",
+  " 1 ", "\nbegin\n", "\nend\n",
 ]
 
-test "a damaged volume is read as the plain reader reads it" (seed: u32, section_size: u8) {
-  var input = varied_volume(seed).into_bytes(), rng = random.new(seed)
+test "a damaged volume is read as the plain reader reads it" (
+  seed: u32,
+  section_size: u8,
+  is_marked: Bool,
+) {
+  text = if is_marked {
+    "begin\n{varied_volume(seed)}end\n# Checked.\n"
+  } else {
+    varied_volume(seed)
+  }
+
+  var input = text.into_bytes(), rng = random.new(seed)
   for _ in 0..4 {
     expect rewritten(input, section_size) == plain_rewritten(input)
     at = rng.below(input.size)
@@ -77,6 +116,16 @@ test "a damaged volume is read as the plain reader reads it" (seed: u32, section
       1 => input.remove(at)
       else => input.replace_range(at, at, copy insertions[rng.below(insertions.size)].bytes)
     }
+  }
+}
+
+test "any order of lines is read as the plain reader reads it" {
+  lines = ["begin\n", "blocks 9\n", "pin 1\n", "end\n", "# A.\n"]
+  section_size = each(0, 8, 99)
+  var text = ""
+  for _ in 0..5 {
+    text.add(lines[each(0..lines.size)])
+    expect rewritten(text, section_size) == plain_rewritten(text)
   }
 }
 
@@ -102,7 +151,8 @@ test "a huge disk is read and written like any other" {
 }
 
 test "a volume of more files than are written at once" {
-  var text = "blocks 40000\n"
+  var text = "begin\nblocks 40000\n"
   for file in 0..files_per_write + 9 { text.add("file f{file} {2 * file + 1} {2 * file}\n") }
+  text.add("end\n")
   expect rewritten(text, 1 << 16) == text
 }

@@ -6,7 +6,12 @@ const files_per_write = 16_384
 const files_per_part = 1024
 
 spec fn Volume.text(self) -> [u8] {
-  "blocks " + signed_decimal(@block_count) + "\n" + @file_lines(0, @files().size) + pin_lines(@pins)
+  "begin\nblocks "
+    + signed_decimal(@block_count)
+    + "\n"
+    + @file_lines(0, @files().size)
+    + pin_lines(@pins)
+    + "end\n"
 }
 
 spec fn Volume.file_lines(self, first: Int, end: Int) -> [u8] {
@@ -32,7 +37,7 @@ spec fn pin_lines(pins: [Span]) -> [u8] {
 // Passes the text to `add`, some at a time.
 pub fn Volume.write<E>(self, add: fn([u8]) fails E) {
   var written: ProofOnly<List<u8>> = proof_only([])
-  pass_on("blocks {@block_count}\n", add, edit written)
+  pass_on("begin\nblocks {@block_count}\n", add, edit written)
   spec heading = written
   var buffers = padded_list(files_per_write / files_per_part, Buffer())
   var first = 0
@@ -45,6 +50,7 @@ pub fn Volume.write<E>(self, add: fn([u8]) fails E) {
   }
 
   pass_on(pin_text(@pins).bytes(), add, edit written)
+  pass_on("end\n", add, edit written)
   holds(proof_only(written == @text()))
 }
 

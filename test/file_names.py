@@ -8,7 +8,7 @@ import subprocess
 import tempfile
 
 BEFORE = "blocks 4\nfile a 0 2\n"
-AFTER = "blocks 4\nfile a 0-1\n"
+AFTER = "begin\nblocks 4\nfile a 0-1\nend\n"
 MOVES = "group 1\ncopy 2 to 1\n"
 
 # The command's operand, and how the shell redirects its standard input.

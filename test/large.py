@@ -25,7 +25,7 @@ def load(path):
             disk = [None] * int(words[0])
         elif keyword == "pin":
             pins.update(block for word in words for block in blocks_of(word))
-        else:
+        elif keyword not in ["begin", "end"]:
             blocks = [block for word in words[1:] for block in blocks_of(word)]
             files[words[0]] = len(blocks)
             for block in blocks:

@@ -5,7 +5,7 @@ set -eu
 printf 'blocks 8\nfile a 0 2\n' | "$PROGRAM" run - -b 1 | grep -q '^After: 1 fragment,'
 
 # A reader that leaves early isn't an error to report.
-"$PROGRAM" sample --files 20000 2> err | head -n 1 | grep -q '^blocks '
+"$PROGRAM" sample --files 20000 2> err | head -n 1 | grep -qx begin
 test ! -s err
 
 # The moves are the same in a plain file, a pipe, and a stream that leads to a file.
@@ -34,6 +34,8 @@ check_stops_at() {
 }
 
 "$PROGRAM" sample --files 30000 > long
-for lines_before in /dev/null volume long; do
+sed '$d' volume > unended
+sed '$d' long > long_unended
+for lines_before in /dev/null unended long_unended volume long; do
   for line in y '\377' file 'pin 5-4' 'pin 99999999'; do check_stops_at $lines_before "$line"; done
 done

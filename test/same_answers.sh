@@ -1,6 +1,7 @@
 #!/bin/sh
 # Checks that the report, the new volume and the moves for large volumes are byte for byte what
 # they were before the program was tuned. Only a change to the plan or a format should alter a sum.
+# The sums leave out the volume's first and last lines.
 set -eu
 
 for full in 75 90 98; do "$PROGRAM" sample --files 100000 --full $full > s$full; done
@@ -8,7 +9,8 @@ python3 "$(dirname "$0")/aged.py" 100000 > aged
 
 while read -r volume budget expected; do
   "$PROGRAM" run $volume --budget $budget --out after --moves moves > report
-  if [ "$(cat report after moves | cksum)" != "$expected" ]; then
+  test "$(sed -n '1p;$p' after | xargs)" = "begin end"
+  if [ "$(sed '1d;$d' after | cat report - moves | cksum)" != "$expected" ]; then
     echo "the answers for $volume have changed, at a budget of $budget"
     exit 1
   fi
