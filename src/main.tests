@@ -3,6 +3,7 @@ import server/scenarios { CommandResult, check_all_or_nothing, read_file, run_co
 import ./picture { text_of }
 
 const small = "blocks 12\nfile a 0-1 3\nfile b 2\nfile c 6 10\npin 10-11\n"
+const refusal = CommandResult { exit_code: 2, stderr: "defrag: --moves needs a file of its own\n" }
 
 fn with_tool(scene: fn()) {
   scenarios.run(main, autostart: false, files: [("small", small)], scene)
@@ -78,7 +79,6 @@ test "the new volume and the moves are saved only when asked for" with scenarios
 }
 
 test "the moves never replace a volume" with scenarios {
-  refusal = CommandResult { exit_code: 2, stderr: "defrag: --moves needs a file of its own\n" }
   with_tool(() => {
     expect run_command("run small -b 9 --moves ./small") == refusal
     expect run_command("run - -b 9 --moves small --out small", input: small) == refusal
@@ -126,5 +126,12 @@ test "whatever byte a written volume is cut at, it's refused and nothing is save
         expect read_file("small") == small and read_file("list") is none
       }
     }
+  })
+}
+
+test "the moves don't replace a volume that came through a pipe" with scenarios {
+  with_tool(() => {
+    expect run_command("run - -b 9 --moves small", input: small) == refusal
+    expect read_file("small") == small
   })
 }
