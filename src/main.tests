@@ -1,8 +1,9 @@
 // These tests run the real main on a simulated machine.
-import server/scenarios { CommandResult, check_all_or_nothing, read_file, run_command }
+import server/scenarios { CommandResult, check_all_or_nothing, read_file, run_command, write_file }
 import ./picture { text_of }
 
 const small = "blocks 12\nfile a 0-1 3\nfile b 2\nfile c 6 10\npin 10-11\n"
+const small_moves = "group 1\ncopy 6 to 9\ngroup 2\ncopy 2 to 4\ncopy 3 to 2\n"
 const refusal = CommandResult { exit_code: 2, stderr: "defrag: --moves needs a file of its own\n" }
 
 fn with_tool(scene: fn()) {
@@ -74,7 +75,7 @@ test "the new volume and the moves are saved only when asked for" with scenarios
     expect read_file("small") == small
     expect read_file("new")
       == "begin\nblocks 12\nfile a 0-2\nfile b 4\nfile c 9-10\npin 10-11\nend\n"
-    expect read_file("list") == "group 1\ncopy 6 to 9\ngroup 2\ncopy 2 to 4\ncopy 3 to 2\n"
+    expect read_file("list") == small_moves
   })
 }
 
@@ -133,5 +134,62 @@ test "the moves don't replace a volume that came through a pipe" with scenarios 
   with_tool(() => {
     expect run_command("run - -b 9 --moves small", input: small) == refusal
     expect read_file("small") == small
+  })
+}
+
+test "the moves replace any file but one that begins like a volume" with scenarios {
+  // A long comment puts the first word across the end of a read.
+  long = [4092, 65_532].map(size => "#{"x".repeat(size)}\n")
+  preambles = ["", " \t", "\r\n\n", "# begin\n  #blocks 9\n", long[0], long[1]]
+  (start, is_volume) = each(
+    ("begin", true),
+    ("begin\r\nblocks 8\r\nfile cut", true),
+    ("blocks 8\n", true),
+    ("blocks\tof text", true),
+    ("", false),
+    ("group 1\ncopy 5 to 4\n", false),
+    ("beginning\n", false),
+    ("blocks#\n", false),
+    ("block 8\n", false),
+    ("the\nblocks 8\n", false),
+  )
+
+  mark = each("", "\u{feff}")
+  with_tool(() => {
+    for preamble in preambles {
+      had = "{mark}{preamble}{start}"
+      write_file("other", had)
+      ran = run_command("run small -b 9 --moves other --out new")
+      if is_volume {
+        expect ran == refusal and read_file("other") == had and read_file("new") is none
+      } else {
+        expect ran.exit_code == 0 and read_file("other") == small_moves
+      }
+    }
+  })
+}
+
+test "the moves don't replace a volume with a comment that isn't UTF-8" with scenarios {
+  with_tool(() => {
+    write_file("other", concat(["# ", [0xe9], "\n{small}"]))
+    expect run_command("run small -b 9 --moves other") == refusal
+  })
+}
+
+fn set_mode(path: Path, mode: Int) {
+  scenarios.main_host().edit_disk(disk => {
+    with Fs, Disk, FileInfo, FileControl = edit disk {
+      file_details.chmod(path, mode) catch e { panic("{e}") }
+    }
+  })
+}
+
+test "the moves don't replace a file that can't be read, since it may be a volume" with scenarios {
+  with_tool(() => {
+    write_file("other", small)
+    set_mode("other", 0o200)
+    expect run_command("run small -b 9 --moves other").exit_code == 2
+    set_mode("other", 0o600)
+    expect read_file("other") == small
   })
 }

@@ -1,6 +1,6 @@
 #!/usr/bin/env python3
 # Tries every way of giving the volume with every way of naming --out and --moves. If --moves leads
-# to the volume or to --out, the run is refused and changes nothing. Otherwise each file gets what
+# to any volume or to --out, the run is refused and changes nothing. Otherwise each file gets what
 # was meant for it.
 import itertools
 import os
@@ -11,14 +11,15 @@ BEFORE = "blocks 4\nfile a 0 2\n"
 AFTER = "begin\nblocks 4\nfile a 0-1\nend\n"
 MOVES = "group 1\ncopy 2 to 1\n"
 
-# The command's operand, and how the shell redirects its standard input.
-INPUTS = ["volume", "link", "- < volume", "- < link", "- <> volume", "/dev/stdin < volume"]
+# The command's operand, and how the shell redirects its standard input, which is otherwise a pipe.
+INPUTS = ["volume", "link", "-", "- < volume", "- < link", "- <> volume", "/dev/stdin < volume"]
 
 # Each name, and the file that it leads to.
 NAMES = {
     "volume": "volume",
     "folder/../volume": "volume",
     "link": "volume",
+    "other": "other",
     "old": "old",
     "new": "new",
     "./new": "new",
@@ -27,7 +28,7 @@ NAMES = {
     "link_to_folder/new": "folder/new",
 }
 LINKS = {"link": "volume", "link_to_new": "new", "link_to_folder": "folder"}
-FILES = {"volume": BEFORE, "old": "something else\n"}
+FILES = {"volume": BEFORE, "other": AFTER, "old": "something else\n"}
 
 
 def set_up(top):
@@ -46,13 +47,13 @@ def files_in(top):
 
 
 def check(given, out, moves):
-    command = f'"$PROGRAM" run {given} -b 9 --moves {moves}' + (f" --out {out}" if out else "")
+    command = f'cat volume | "$PROGRAM" run {given} -b 9 --moves {moves}' + (f" --out {out}" if out else "")
     with tempfile.TemporaryDirectory(dir=".") as top:
         set_up(top)
         status = subprocess.run(command, shell=True, cwd=top, capture_output=True).returncode
         files = files_in(top)
 
-    if NAMES[moves] in ["volume", NAMES.get(out)]:
+    if NAMES[moves] in ["volume", "other", NAMES.get(out)]:
         assert (status, files) == (2, FILES), (command, status, files)
     else:
         saved = {NAMES[moves]: MOVES} | ({NAMES[out]: AFTER} if out else {})

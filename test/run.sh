@@ -25,6 +25,17 @@ cmp volume kept
 test $status = 2
 grep -q 'needs a file of its own' err
 
+# Nor one that's saved during the run. The comments fill the pipe, so the run has begun by then.
+for name in late /dev/stdout; do
+  status=0
+  { yes '#' | head -n 1000000; tee late < volume; } |
+    "$PROGRAM" run - -b 9 --moves $name --out unsaved >> late 2> err || status=$?
+  cmp late volume
+  test $status = 2
+  test ! -e unsaved
+  rm late
+done
+
 # A bad line of any kind, early or late, is reported without reading on to the end.
 check_stops_at() {
   status=0
