@@ -55,8 +55,12 @@ fn run(input: Path?, budget: Size, out: Path?, moves: Path?) {
     last read_volume returned volume_read and identical(given, volume_read) and allowed == budget
   }
 
-  if moves is not none { check_apart(moves, input else stdin_file()) }
-  check_apart(moves, out)
+  if moves is some(path) {
+    check_apart(moves, input else stdin_file())
+    check_apart(moves, out)
+    check_holds_no_volume(path)
+  }
+
   before = read_volume(input)
 
   // The volume is saved after the moves, so that a run that fails to save either can be repeated
@@ -91,12 +95,14 @@ fn read_volume(path: Path?) -> Volume {
 }
 
 // The list can be far larger than the volume. So if it's for a plain file, it's written as it's
-// made, to a hidden file that takes that one's place at the end.
+// made, to a hidden file that takes that one's place at the end. A volume may have been saved there
+// by then, as by `tee`, so the file is checked again just before.
 fn defragment_and_list(before: Volume, budget: Size, path: Path) -> Outcome {
   var outcome: Outcome? = none, has_begun = false
   file_changes.save_by_writer(path, (edit writer) => {
     has_begun = true
     outcome = defragment(before, budget, is_listed: true, text => writer.add(text))
+    check_holds_no_volume(path)
   }) catch e {
     if has_begun { fail e }
   }
@@ -106,6 +112,7 @@ fn defragment_and_list(before: Volume, budget: Size, path: Path) -> Outcome {
   // It may be a pipe or a terminal. If not, this fails too, and says why.
   var listed = List<u8>()
   held = defragment(before, budget, is_listed: true, text => listed.extend(text))
+  check_holds_no_volume(path)
   io.save_or_print(path, add => add(listed))
   held
 }
@@ -114,6 +121,16 @@ fn defragment_and_list(before: Volume, budget: Size, path: Path) -> Outcome {
 fn stdin_file() -> Path? {
   path: Path = "/dev/stdin"
   if io.stat(path)?.kind == :file { path } else { none }
+}
+
+// This fails for a file that can't be read too, unless it's empty.
+fn check_holds_no_volume(moves: Path) {
+  stat = io.stat(moves) else return
+  if stat.kind != :file or stat.size == 0 { return }
+
+  file = io.open(moves)
+  var at: Size = 0
+  if volume.begins_like_one(() => file.next_at(edit at)) { fail MovesClash {} }
 }
 
 fn check_apart(moves: Path?, volume_path: Path?) {

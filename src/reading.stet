@@ -2,6 +2,8 @@
 // whole lines, which are read on all cores.
 part of volume
 
+const byte_order_mark = "\u{feff}"
+
 // Which of the lines `begin` and `end` have been read. A volume has both or neither.
 type Stage = unmarked | begun | ended
 
@@ -93,6 +95,32 @@ pub fn Parser.finish(take self) -> Volume fails Invalid {
     fail Invalid { line: none, problem }
   }
 }
+
+// Says whether a text's first word, after any comments, is one that a volume can begin with. `next`
+// returns some more of it. The text may be anything, so this never holds a whole line.
+pub fn begins_like_one<E>(next: fn() -> List<u8>? fails E) -> Bool {
+  var word = List<u8>(), position = 0, is_in_comment = false
+  while next() is some(chunk) {
+    for byte in chunk {
+      position += 1
+      if is_in_comment {
+        is_in_comment = byte != '\n'
+      } else if word.is_empty() and (byte == '#' or byte.is_space()) {
+        is_in_comment = byte == '#'
+      } else if byte.is_space() {
+        return is_first_keyword(word)
+      } else {
+        word.push(byte)
+        if position == byte_order_mark.size and word == byte_order_mark.bytes { word.clear() }
+        if word.size > "blocks".size { return false }
+      }
+    }
+  }
+
+  is_first_keyword(word)
+}
+
+fn is_first_keyword(word: [u8]) -> Bool { word == "begin".bytes or word == "blocks".bytes }
 
 fn line_end(input: [u8], at: Int) -> Int { at + input[at..].find_or_end('\n') }
 
