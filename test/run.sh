@@ -50,3 +50,7 @@ sed '$d' long > long_unended
 for lines_before in /dev/null unended long_unended volume long; do
   for line in y '\377' file 'pin 5-4' 'pin 99999999'; do check_stops_at $lines_before "$line"; done
 done
+
+# A second run can read the first one's volume from a pipe.
+"$PROGRAM" run volume -b 99999 --out /dev/stdout 2> err | "$PROGRAM" run - -b 0 > second
+test "$(sed -n 's/^After: //p' err)" = "$(sed -n 's/^Before: //p' second)"
