@@ -35,7 +35,11 @@ The lines `begin` and `end` let the program refuse a volume that's cut short, an
 
     Saved 6 seeks with 15 block copies in 3 groups, of a budget of 16.
 
-`--out` saves the new volume, and may name the old one. `--moves` lists the copies, in lines such as `copy 9-10 to 6-7`, whose blocks are copied in rising order. It replaces any file but one that begins like a volume. Without these options, nothing is written. A disk of over 1,024 blocks gets a scaled, shaded map. To try one:
+`--out` saves the new volume, and may name the old one. `--moves` lists the copies, in lines such as `copy 9-10 to 6-7`, whose blocks are copied in rising order. It replaces any file but one that begins like a volume. Without these options, nothing is written. If either leads to the pipe or plain file that is standard output, the report goes to standard error, so runs can be chained:
+
+    ./defrag run disk.txt -b 8 --out /dev/stdout | ./defrag run - -b 8
+
+A disk of over 1,024 blocks gets a scaled, shaded map. To try one:
 
     ./defrag sample --files 100000 | ./defrag run - --budget 1000000
 
@@ -84,6 +88,7 @@ Where the proofs stop:
 - Reading a volume, which is compared with a plain reader. That includes its names, and that its blocks are on the disk.
 - That a written volume is refused if it's cut at any byte before its last line break.
 - That `--out` and `--moves` are saved when they're asked for, that the moves never replace a volume, and that a saved volume reads back the same. A volume that's saved in place is tried with kills, power cuts and a failing disk.
+- That the report goes to standard error when standard output gets the volume or the moves.
 - That the budget is the one on the command line, and where the list of moves puts each `group` line.
 - The maps, which files the table lists, and its layout.
 - The parts of `Bits` that the disk's checks don't use: flipping, filling and counting.

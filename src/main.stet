@@ -40,6 +40,10 @@ Sample is cli.Cli { full as "--full PERCENT", pinned as "--pinned PERCENT" }
 // The list of moves would replace a volume.
 type MovesClash {}
 
+// The report stays out of a pipe or a file that gets saved text. If the volume goes to standard
+// error too, as after `2>&1`, the report follows it as comments, so that it still reads back.
+type ReportPlace = stdout | stderr | stderr_as_comments
+
 fn run(input: Path?, budget: Size, out: Path?, moves: Path?) {
   // What's saved and what's reported are the outcome for the volume that was read.
   claim before Volume.write(saved, _) {
@@ -62,6 +66,7 @@ fn run(input: Path?, budget: Size, out: Path?, moves: Path?) {
   }
 
   before = read_volume(input)
+  place = report_place(out, moves)  // This can't wait, since a file that's saved is a new one.
 
   // The volume is saved after the moves, so that a run that fails to save either can be repeated
   // even if it's saving in place.
@@ -76,7 +81,31 @@ fn run(input: Path?, budget: Size, out: Path?, moves: Path?) {
     io.save_or_print(path, add => outcome.after.write(bytes => add(bytes)))
   }
 
-  io.with_stdout(add => add(report(outcome)))
+  print_report(report(outcome), place)
+}
+
+fn report_place(out: Path?, moves: Path?) -> ReportPlace {
+  if not leads_to(out, "/dev/stdout") and not leads_to(moves, "/dev/stdout") { return :stdout }
+  if leads_to(out, "/dev/stderr") { :stderr_as_comments } else { :stderr }
+}
+
+// Only a pipe or a plain file counts, and not a terminal. Some shells make pipes from sockets.
+fn leads_to(saved: Path?, stream: Path) -> Bool {
+  path = saved else return false
+  stat = io.stat(stream) else return false
+  stat.kind is :file | :pipe | :socket and io.is_same_file(path, stream)
+}
+
+fn print_report(text: Str, place: ReportPlace) {
+  match place {
+    :stdout => io.with_stdout(add => add(text))
+    :stderr => write_stderr(text)
+    :stderr_as_comments => for line in text.lines() { write_stderr("# {line}\n") }
+  }
+}
+
+fn write_stderr(text: Str) {
+  if Stderr.write(text) is :failed(reason) { fail io.error("/dev/stderr", reason) }
 }
 
 fn read_volume(path: Path?) -> Volume {
@@ -99,7 +128,9 @@ fn read_volume(path: Path?) -> Volume {
 // by then, as by `tee`, so the file is checked again just before.
 fn defragment_and_list(before: Volume, budget: Size, path: Path) -> Outcome {
   var outcome: Outcome? = none, has_begun = false
-  file_changes.save_by_writer(path, (edit writer) => {
+
+  // A link is resolved first, since one to a standard stream would log a warning before the report.
+  file_changes.save_by_writer(file_details.resolve_link(path), (edit writer) => {
     has_begun = true
     outcome = defragment(before, budget, is_listed: true, text => writer.add(text))
     check_holds_no_volume(path)

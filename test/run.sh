@@ -11,10 +11,11 @@ test ! -s err
 # The moves are the same in a plain file, a pipe, and a stream that leads to a file.
 "$PROGRAM" sample --files 2000 > volume
 "$PROGRAM" run volume -b 99999 --moves moves > report
-cat moves report > both
-"$PROGRAM" run volume -b 99999 --moves /dev/stdout | cmp - both
-"$PROGRAM" run volume -b 99999 --moves /dev/stdout > printed
-cmp printed both
+"$PROGRAM" run volume -b 99999 --moves /dev/stdout 2> err | cmp - moves
+cmp err report
+"$PROGRAM" run volume -b 99999 --moves /dev/stdout > printed 2> err
+cmp printed moves
+cmp err report
 "$PROGRAM" run volume -b 99999 --moves /dev/null | cmp - report
 
 # The moves don't replace a volume that's read from standard input.
