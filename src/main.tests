@@ -193,3 +193,10 @@ test "the moves don't replace a file that can't be read, since it may be a volum
     expect read_file("other") == small
   })
 }
+
+test "a volume from a Windows editor is read" with scenarios {
+  with_tool(() => {
+    windows = "\u{feff}" + "begin\n{small}end".replace("\n", "\r\n")
+    expect run_command("run - -b 9", input: windows) == run_command("run small -b 9")
+  })
+}
