@@ -143,6 +143,25 @@ test "a written volume can lose its last line break, and nothing more" (
   }
 }
 
+test "a byte-order mark changes nothing, in the answer or the text that's written" (
+  section_size: u8,
+) {
+  for start in ["", "\n", "# A.\n", " ", "begin\n", "x\n"] {
+    for rest in ["", "blocks 9", "blocks 9\nfile a 0 2\nend\n", "blocks 9\npin 9\n"] {
+      text = "{start}{rest}"
+      expect rewritten("\u{feff}{text}", section_size) == plain_rewritten(text)
+    }
+  }
+}
+
+test "only one byte-order mark is skipped, and only at the very start" {
+  for (before, line) in [("\u{feff}", 1), (" ", 1), ("\n", 2), ("begin\n", 2), ("blocks 9\n", 2)] {
+    expect rewritten("{before}\u{feff}blocks 9\n", each(1, 99)).starts_with("line {line}: ")
+  }
+
+  expect parse("blocks 9\nfile \u{feff}a").name(0) == "\u{feff}a"
+}
+
 test "a huge disk is read and written like any other" {
   size = each(99_999_999, 100_000_009, 1 << 32, (1 << 32) + 9, 1 << 56)
   second = each("1-3", "{size - 20}-{size - 9}", "0-{size - 1}")
