@@ -5,7 +5,6 @@
 - **What is a fragment?** Here it's a run of a file's blocks that lie in order on the disk, so a whole file counts as one fragment. Each fragment fewer is one seek saved.
 - **What is a small obstacle?** Here it's a piece that's no larger than the pieces being joined, taken together.
 - **Whose are pinned blocks?** Here a pin may be on a file's block, or on a block that no file has, such as a bad one. Neither is ever moved or written.
-- **May a volume begin with a byte-order mark,** as some Windows editors write? Here it's refused, as if its first line were wrong.
 - **How quick is quick, and how large may a file be?** Here a disk with under 1% free can take a minute, and joining huge pieces takes gigabytes (README.md has the figures). Trying fewer landings would be quicker, and would save fewer seeks. Moving blocks in spans would need less memory, and new proofs for the disk.
 
 ## Rules that must always hold
@@ -31,6 +30,7 @@
 - The same volume and budget always give the same moves, on any number of cores.
 - A file's name is one word, and no two files have the same one. A file may have no blocks, and then has no fragments.
 - `begin` and `end` each stand alone on a line. A volume with `begin` and no `end` is said to be "cut short", unless one of its lines is wrong, as it may be after a cut in the middle of one. Then that line is reported.
+- One UTF-8 byte-order mark is skipped at the very start of a volume, and none is ever written.
 - `--out` doesn't keep a volume's comments.
 - `--moves` is refused if it names the volume or the `--out` file. That includes a volume that's given as `- < FILE`.
 - `--moves` is also refused for any plain file whose first word, after any byte-order mark, blank lines and comments, is `begin` or `blocks`. So is one that isn't empty and can't be read, since it may be a volume. The file is checked before the run, and again just before it's replaced.

@@ -5,7 +5,7 @@ import ./volume { File, Invalid, Problem }
 // Returns the text that the volume is saved as, or else what's wrong with it.
 pub fn plain_rewritten(input: [u8]) -> Text {
   var reader = Reader {}, number = 0
-  for line in input.split('\n') {
+  for line in (input.strip_prefix("\u{feff}") else input).split('\n') {
     number += 1
     reader.read_line(line) catch problem { return "{Invalid { line: number, problem }}" }
   }
