@@ -2,10 +2,6 @@
 
 ## Open questions about the spec
 - **Where does the report go if standard error is taken too?** With `--out /dev/stdout 2>&1`, or `--moves /dev/stdout --out /dev/stderr`, it lands behind the volume. Here each of its lines then begins with `# `, to keep rule 10. With `--out r > r 2>&1`, both streams lead to the file that's replaced, so the report is lost. Such runs could be refused instead.
-- **What is a fragment?** Here it's a run of a file's blocks that lie in order on the disk, so a whole file counts as one fragment. Each fragment fewer is one seek saved.
-- **What is a small obstacle?** Here it's a piece that's no larger than the pieces being joined, taken together.
-- **Whose are pinned blocks?** Here a pin may be on a file's block, or on a block that no file has, such as a bad one. Neither is ever moved or written.
-- **How quick is quick, and how large may a file be?** Here a disk with under 1% free can take a minute, and joining huge pieces takes gigabytes (README.md has the figures). Trying fewer landings would be quicker, and would save fewer seeks. Moving blocks in spans would need less memory, and new proofs for the disk.
 
 ## Rules that must always hold
 1. Every file reads the same after any move, even halfway through a group of moves.
@@ -20,6 +16,10 @@
 10. Whatever `--out` writes, to a file or a pipe, reads back as the volume that the report describes.
 
 ## Other rules
+- A fragment is a run of a file's blocks that lie in order on the disk, so a whole file counts as one fragment. Each fragment fewer is one seek saved.
+- A small obstacle is a piece that's no larger than the pieces being joined, taken together.
+- A pin may be on a file's block, or on a block that no file has, such as a bad one. Neither is ever moved or written.
+- The times and memory in README.md are acceptable, for nearly full disks and huge pieces too.
 - The budget counts every block copy, including those that shift an obstacle. When blocks trade places, one goes by way of a free block, and is copied twice. The ranking counts it once.
 - A copy only goes to a free block, so nothing moves on a disk that's completely full.
 - Pieces move whole. So a piece with one pinned block stays where it is.
@@ -36,7 +36,7 @@
 - `--moves` is also refused for any plain file whose first word, after any byte-order mark, blank lines and comments, is `begin` or `blocks`. So is one that isn't empty and can't be read, since it may be a volume. The file is checked before the run, and again just before it's replaced.
 - A `--moves` file is written under a hidden name during the run, and takes its place at the end. A run that's killed may leave that behind, and the next one removes it. A pipe gets the whole list at the end.
 - A socket on standard output counts as a pipe. A terminal doesn't, so there the report follows the saved text on standard output.
-- The moves are saved first, then the volume, and the report is printed last. A run that fails partway keeps what it has saved.
+- The moves are saved first, then the volume, and the report is printed last. A run that fails partway keeps what it has saved, and exits with 2.
 - A line is read whole before it's judged, so a huge input with no line break takes that much memory.
 - The report lists the ten files that gained most.
 - A character of a scaled map is `#` if most of its blocks are pinned, or else shaded if a twentieth are in fragmented files, or else `.` if most are free. Otherwise it's `=`, or `#` if more are pinned than are in whole files.
