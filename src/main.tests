@@ -200,3 +200,26 @@ test "a volume from a Windows editor is read" with scenarios {
     expect run_command("run - -b 9", input: windows) == run_command("run small -b 9")
   })
 }
+
+test "a mistake in a volume's marks saves nothing, and says what's wrong" with scenarios {
+  (text, words) = each(
+    ("begin\nblocks 8\nfile a 0 2\n", "cut short"),
+    ("begin\nblocks 8\nfile a 0 2\nend\npin 1\n", "line 5"),
+    ("blocks 8\nfile a 0 2\npin 1\nend\n", "line 4"),
+  )
+
+  with_tool(() => {
+    write_file("disk", text)
+    ran = run_command("run disk -b 1 --out disk --moves list")
+    expect ran.exit_code == 1 and ran.stdout == "" and ran.stderr.contains(words)
+    expect read_file("disk") == text and read_file("list") is none
+  })
+}
+
+test "a pin just before the end mark is kept" with scenarios {
+  with_tool(() => {
+    text = "# Block 1 is bad.\nbegin\nblocks 8\nfile a 0 2\npin 1\nend\n\n# Checked.\n"
+    expect run_command("run - -b 1", input: text).stdout
+      .contains("\nAfter: 2 fragments, 1 of 1 file fragmented\n  0  a#a.....\n")
+  })
+}
