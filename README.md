@@ -35,7 +35,7 @@ The lines `begin` and `end` let the program refuse a volume that's cut short, an
 
     Saved 6 seeks with 15 block copies in 3 groups, of a budget of 16.
 
-`--out` saves the new volume, and may name the old one. `--moves` lists the copies, in lines such as `copy 9-10 to 6-7`, whose blocks are copied in rising order. It replaces any file but one that begins like a volume. Without these options, nothing is written. If either leads to the pipe or plain file that is standard output, the report goes to standard error, so runs can be chained:
+`--out` saves the new volume, and may name the old one. `--moves` lists the copies, in lines such as `copy 9-10 to 6-7`, whose blocks are copied in rising order. `--moves` is refused for a file that begins like a volume. Without these options, nothing is written. If either leads to the pipe or plain file that is standard output, the report goes to standard error, so runs can be chained:
 
     ./defrag run disk.txt -b 8 --out /dev/stdout | ./defrag run - -b 8
 

@@ -27,8 +27,8 @@ pub fn parse(input: [u8]) -> Volume fails Invalid {
 // Reads whole lines. Only the volume's last one may lack its newline.
 pub fn Parser.add(edit self, input: [u8]) {
   if @has_bad_line() { return }
-  has_mark = @lines_before == 0 and input.starts_with(byte_order_mark)
-  var start = if has_mark { byte_order_mark.size } else { 0 }
+  var start = 0
+  if @lines_before == 0 and input.starts_with(byte_order_mark) { start = byte_order_mark.size }
   while @block_count is none and start < input.size {
     @lines_before += 1
     @read_heading(input[start..line_end(input, start)]) catch problem {
