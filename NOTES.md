@@ -1,7 +1,7 @@
 # Notes
 
 ## Open questions about the spec
-- **Where does the report go if standard error is taken too?** With `--out /dev/stdout 2>&1`, or `--moves /dev/stdout --out /dev/stderr`, it lands behind the volume. Here each of its lines then begins with `# `, to keep rule 10. With `--out r > r 2>&1`, both streams lead to the file that's replaced, so the report is lost. Such runs could be refused instead.
+None.
 
 ## Rules that must always hold
 1. Every file reads the same after any move, even halfway through a group of moves.
@@ -14,6 +14,9 @@
 8. If a volume that the program wrote is cut at any byte, losing more than its last line break, it's refused and nothing is saved.
 9. A list of moves never replaces a volume.
 10. Whatever `--out` writes, to a file or a pipe, reads back as the volume that the report describes.
+11. With `--reads`, every group of moves lowers the total of extra seeks.
+12. The reads and extra seeks that I'm shown are exact, and true of the volume that I get.
+13. The file of reads is never changed.
 
 ## Other rules
 - A fragment is a run of a file's blocks that lie in order on the disk, so a whole file counts as one fragment. Each fragment fewer is one seek saved.
@@ -36,7 +39,14 @@
 - `--moves` is also refused for any plain file whose first word, after any byte-order mark, blank lines and comments, is `begin` or `blocks`. So is one that isn't empty and can't be read, since it may be a volume. The file is checked before the run, and again just before it's replaced.
 - A `--moves` file is written under a hidden name during the run, and takes its place at the end. A run that's killed may leave that behind, and the next one removes it. A pipe gets the whole list at the end.
 - A socket on standard output counts as a pipe. A terminal doesn't, so there the report follows the saved text on standard output.
+- If the report goes to standard error and the volume does too, as with `--out /dev/stdout 2>&1`, the report follows the volume, and each of its lines begins with `# `.
+- With `--out r > r 2>&1` or `--moves r > r 2>&1`, both streams lead to the file that's replaced, so the report is lost. The run isn't refused.
 - The moves are saved first, then the volume, and the report is printed last. A run that fails partway keeps what it has saved, and exits with 2.
 - A line is read whole before it's judged, so a huge input with no line break takes that much memory.
-- The report lists the ten files that gained most.
+- The report lists the ten files that saved the most seeks, or with `--reads` the most extra seeks. Ties are in the volume's order.
 - A character of a scaled map is `#` if most of its blocks are pinned, or else shaded if a twentieth are in fragmented files, or else `.` if most are free. Otherwise it's `=`, or `#` if more are pinned than are in whole files.
+- A file's extra seeks are its reads times its fragments beyond the first. A file with no blocks has none, though its reads count in the total.
+- With `--reads`, joins are ranked by extra seeks saved per block moved, and a file with 0 reads is moved only as an obstacle. If every file has 1 read, the moves are the same as without it.
+- In the file of reads, a comment takes a whole line, as in a volume. So `5 a # note` is a mistake, and `5 #a` counts reads of the file `#a`.
+- The limit of 1,000,000,000 reads also holds for a name that isn't on the volume.
+- A run is refused if `--out` or `--moves` leads to the file of reads.
