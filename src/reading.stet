@@ -2,7 +2,7 @@
 // whole lines, which are read on all cores.
 part of volume
 
-const byte_order_mark = "\u{feff}"
+pub const byte_order_mark = "\u{feff}"
 
 // Which of the lines `begin` and `end` have been read. A volume has both or neither.
 type Stage = unmarked | begun | ended

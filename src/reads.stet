@@ -1,0 +1,70 @@
+// How often each file is read. As text, it looks like what `sort | uniq -c` prints:
+//
+//      5 note
+//   1200 index
+import printf
+import ./volume { Volume, byte_order_mark }
+
+const max_count = 1_000_000_000
+
+pub type Count = Int where 0 <= it <= max_count
+
+pub type Reads {
+  pub readonly counts: List<Count>,  // by file, in the volume's order
+  pub readonly unknown_names: Int,   // how many were listed that aren't on the volume
+}
+
+pub fn Reads.new(take counts: List<Count>, unknown_names: Int = 0) -> Reads {
+  Reads { counts, unknown_names }
+}
+
+pub type Problem = not_utf8 | bad_line | too_many(name: Text)
+
+pub data Invalid { line: Int, problem: Problem }
+
+pub Invalid is Shown {
+  fn text(self) -> Text {
+    message = match @problem {
+      :not_utf8 => "this isn't UTF-8 text"
+      :bad_line => "expected \"COUNT NAME\", with the count in digits"
+      :too_many(name) => "{name} has more than {max_count.with_commas()} reads"
+    }
+
+    "line {@line}: {printf.replace_control_chars(message)}"
+  }
+}
+
+// What the lines so far add up to, for each name.
+pub type Tally { lines: Int = 0, totals: Map<Text, Count> = Map() }
+
+pub fn Tally.new() -> Tally { Tally {} }
+
+pub fn Tally.add_line(edit self, line: [u8]) fails Invalid {
+  @lines += 1
+  unmarked = if @lines == 1 { line.strip_prefix(byte_order_mark) else line } else { line }
+  @add_words(unmarked) catch problem { fail Invalid { line: @lines, problem } }
+}
+
+fn Tally.add_words(edit self, line: [u8]) fails Problem {
+  text = line.utf8() else fail :not_utf8
+  var words = text.words()
+  digits = words.next() else return
+  if digits.starts_with("#") { return }
+  name = words.next() else fail :bad_line
+  if words.next() is not none or not digits.bytes.all(byte => byte.is_digit()) { fail :bad_line }
+
+  edit total = @totals.get_or_insert(name, 0)
+  count = digits.parse_digits_max(10, max_count - total) else fail :too_many(name)
+  total += count
+}
+
+pub fn Tally.reads_of(self, volume: Volume) -> Reads {
+  var counts = List<Count>(), unknown_names = @totals.size
+  for file in 0..volume.file_count() {
+    total = @totals.get(volume.name(file))
+    counts.push(total else 0)
+    unknown_names -= Int(total is not none)
+  }
+
+  Reads { counts, unknown_names }
+}
