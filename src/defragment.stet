@@ -6,6 +6,7 @@ import ./groups { Groups }
 import ./move_list { MoveList, listing }
 import ./padded { padded_list }
 import ./planner { Planner }
+import ./reads { Reads }
 import ./rules { BlockCopy, are_harmless, files_after }
 import ./volume { Volume }
 
@@ -15,6 +16,7 @@ const lead = 8
 pub type Outcome {
   pub readonly before: Volume,
   pub readonly after: Volume,
+  pub readonly reads: Reads?,
   pub readonly budget: Int,
   pub readonly copies: Int,
   pub readonly groups: Int,
@@ -35,11 +37,13 @@ pub type Outcome {
 // If `is_listed`, passes the list of moves to `write`, some at a time, once the disk has made them.
 pub fn defragment<E>(
   before: Volume,
+  reads: Reads?,
   budget: Size,
   is_listed: Bool,
   write: nonblocking fn([u8]) fails E,
 ) -> Outcome {
   claim if succeeds { identical(result.before, before) and result.budget == budget }
+  claim if succeeds { identical(result.reads, reads) }
 
   // All of the list is written, and it has the disk's copies in order, and no others.
   claim if succeeds and is_listed {
@@ -65,7 +69,7 @@ pub fn defragment<E>(
   )
 
   progress.list.flush(write)
-  progress.outcome()
+  progress.outcome(reads)
 }
 
 // The groups that have been carried out so far.
@@ -106,13 +110,15 @@ inline fn Progress.run_group(edit self, shifts: [Shift], moves: [Move]) {
   if @is_listed { @list.add_group(@groups, moves) }
 }
 
-fn Progress.outcome(self) -> Outcome {
+fn Progress.outcome(self, reads: Reads?) -> Outcome {
+  claim identical(result.reads, reads)
   claim @is_for(result.before, result.budget, @is_listed) and result.groups == @groups
   claim identical(result.list, @list) and result.history == @disk.blocks.history
 
   Outcome {
     before: @disk.original,
     after: @disk.volume(),
+    reads,
     budget: @disk.blocks.budget,
     copies: @disk.blocks.copies,
     groups: @groups,

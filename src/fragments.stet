@@ -16,6 +16,15 @@ pub spec fn leads_to(blocks: [Int], next: Int) -> Bool {
 
 pub spec fn total_fragments(files: [List<Int>]) -> Int { files.sum(file => fragments_in(file)) }
 
+// A file's extra seeks are its reads times its fragments beyond the first.
+pub spec fn extra_seeks_in(blocks: [Int], reads: Int) -> Int {
+  reads * max(fragments_in(blocks) - 1, 0)
+}
+
+pub spec fn total_extra_seeks(files: [List<Int>], reads: [Int]) -> Int {
+  range_list(0, min(files.size, reads.size)).sum(file => extra_seeks_in(files[file], reads[file]))
+}
+
 // No file has more fragments than it had.
 pub spec fn gains_none(before: [List<Int>], after: [List<Int>]) -> Bool {
   after.size == before.size

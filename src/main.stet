@@ -5,6 +5,7 @@ import file_details
 import io
 import system
 import ./defragment { Outcome, defragment }
+import ./reads { Reads }
 import ./report { report }
 import ./sample
 import ./volume { Volume }
@@ -20,6 +21,7 @@ data Run {
   budget: Size,      // the most blocks that may be copied
   out: cli.File?,    // save the new volume here
   moves: cli.File?,  // list the block copies here
+  reads: cli.File?,  // favor the files that are read most, given lines of COUNT NAME
 }
 
 data Sample {
@@ -32,7 +34,10 @@ data Sample {
 Command is cli.Cli
 
 Run is cli.Cli {
-  budget as "-b --budget COPIES", out as "-o --out FILE", moves as "--moves FILE"
+  budget as "-b --budget COPIES",
+  out as "-o --out FILE",
+  moves as "--moves FILE",
+  reads as "--reads FILE"
 }
 
 Sample is cli.Cli { full as "--full PERCENT", pinned as "--pinned PERCENT" }
@@ -40,11 +45,13 @@ Sample is cli.Cli { full as "--full PERCENT", pinned as "--pinned PERCENT" }
 // The list of moves would replace a volume.
 type MovesClash {}
 
+type InvalidReads { file: Text, invalid: reads.Invalid }
+
 // The report stays out of a pipe or a file that gets saved text. If the volume goes to standard
 // error too, as after `2>&1`, the report follows it as comments, so that it still reads back.
 type ReportPlace = stdout | stderr | stderr_as_comments
 
-fn run(input: Path?, budget: Size, out: Path?, moves: Path?) {
+fn run(input: Path?, budget: Size, out: Path?, moves: Path?, reads_file: Path?) {
   // What's saved and what's reported are the outcome for the volume that was read.
   claim before Volume.write(saved, _) {
     last defragment returned outcome and identical(saved, outcome.after)
@@ -54,9 +61,13 @@ fn run(input: Path?, budget: Size, out: Path?, moves: Path?) {
     last defragment returned outcome and identical(reported, outcome)
   }
 
-  claim before defragment(_, _, is_listed, _) { is_listed == (moves is not none) }
-  claim before defragment(given, allowed, _, _) {
+  claim before defragment(_, _, _, is_listed, _) { is_listed == (moves is not none) }
+  claim before defragment(given, _, allowed, _, _) {
     last read_volume returned volume_read and identical(given, volume_read) and allowed == budget
+  }
+
+  claim before defragment(_, given, _, _, _) {
+    last reads_for returned reads_read and identical(given, reads_read)
   }
 
   if moves is some(path) {
@@ -66,14 +77,15 @@ fn run(input: Path?, budget: Size, out: Path?, moves: Path?) {
   }
 
   before = read_volume(input)
+  counts = reads_for(before, reads_file)
   place = report_place(out, moves)  // This can't wait, since a file that's saved is a new one.
 
   // The volume is saved after the moves, so that a run that fails to save either can be repeated
   // even if it's saving in place.
   outcome = if moves is some(path) {
-    defragment_and_list(before, budget, path)
+    defragment_and_list(before, counts, budget, path)
   } else {
-    defragment(before, budget, is_listed: false, _ => {})
+    defragment(before, counts, budget, is_listed: false, _ => {})
   }
 
   check_apart(moves, out)  // A disk that ignores case only matches "a" and "A" once one exists.
@@ -123,16 +135,26 @@ fn read_volume(path: Path?) -> Volume {
   parser.finish()
 }
 
+fn reads_for(before: Volume, file: Path?) -> Reads? {
+  path = file else return none
+  var input = io.reader(path), tally = reads.Tally()
+  while input.read_until('\n') is some(line) {
+    tally.add_line(line) catch invalid { fail InvalidReads { file: path.display(), invalid } }
+  }
+
+  tally.reads_of(before)
+}
+
 // The list can be far larger than the volume. So if it's for a plain file, it's written as it's
 // made, to a hidden file that takes that one's place at the end. A volume may have been saved there
 // by then, as by `tee`, so the file is checked again just before.
-fn defragment_and_list(before: Volume, budget: Size, path: Path) -> Outcome {
+fn defragment_and_list(before: Volume, counts: Reads?, budget: Size, path: Path) -> Outcome {
   var outcome: Outcome? = none, has_begun = false
 
   // A link is resolved first, since one to a standard stream would log a warning before the report.
   file_changes.save_by_writer(file_details.resolve_link(path), (edit writer) => {
     has_begun = true
-    outcome = defragment(before, budget, is_listed: true, text => writer.add(text))
+    outcome = defragment(before, counts, budget, is_listed: true, text => writer.add(text))
     check_holds_no_volume(path)
   }) catch e {
     if has_begun { fail e }
@@ -142,7 +164,7 @@ fn defragment_and_list(before: Volume, budget: Size, path: Path) -> Outcome {
 
   // It may be a pipe or a terminal. If not, this fails too, and says why.
   var listed = List<u8>()
-  held = defragment(before, budget, is_listed: true, text => listed.extend(text))
+  held = defragment(before, counts, budget, is_listed: true, text => listed.extend(text))
   check_holds_no_volume(path)
   io.save_or_print(path, add => add(listed))
   held
@@ -187,8 +209,13 @@ fn print_sample(options: Sample) {
 
 fn execute(command: Command) {
   match command {
-    :run(input, options) =>
-      run(input.path(), options.budget, options.out?.path(), options.moves?.path())
+    :run(input, options) => run(
+      input.path(),
+      options.budget,
+      options.out?.path(),
+      options.moves?.path(),
+      options.reads?.path(),
+    )
     :sample(options) => print_sample(options)
   }
 }
@@ -202,6 +229,7 @@ fn main() -> u8 {
   execute(command) catch e {
     return match e {
       volume.Invalid(invalid) => report_error(1, "{invalid}")
+      InvalidReads(bad) => report_error(1, "{bad.file}: {bad.invalid}")
       MovesClash(_) => report_error(2, "--moves needs a file of its own")
       io.Error(error) => report_error(2, "{error}")
     }

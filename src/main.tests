@@ -223,3 +223,85 @@ test "a pin just before the end mark is kept" with scenarios {
       .contains("\nAfter: 2 fragments, 1 of 1 file fragmented\n  0  a#a.....\n")
   })
 }
+
+const note_and_index = "blocks 16\nfile note 0-1 3\nfile index 6-8 12-13\npin 15\n"
+
+// Saves the volume as disk.txt and the counts as reads.txt, and runs the command on them.
+fn run_with_reads(disk: Str, counts: Str, options: Str) -> CommandResult {
+  write_file("disk.txt", disk)
+  write_file("reads.txt", counts)
+  run_command("run disk.txt --reads reads.txt {options}")
+}
+
+test "with reads, the report has a column and the extra seeks" with scenarios {
+  counts = "\u{feff}# Monday\r\n  600000000 note\r\n7 gone\r\n\r\n"
+    + "# Tuesday\r\n3\tindex\r\n400000000 note\r\n2 gone\r\n0 Note"
+  expected = """
+    Before: 4 fragments, 2 of 2 files fragmented
+       0  aa.a..bbb...bb.#
+
+    After: 3 fragments, 1 of 2 files fragmented
+       0  AAA...bbb...bb.#
+
+    A whole file   a fragmented file   # pinned   . free
+
+    File     Blocks          Reads  Fragments before  After
+    A note        3  1,000,000,000                 2      1
+    B index       5              3                 2      2
+
+    Saved 1 seek with 1 block copy in 1 group, of a budget of 2.
+    Extra seeks in 1,000,000,003 reads: 1,000,000,003 before, 3 after.
+    Ignored 2 unknown names.
+
+    """
+  with_tool(() => {
+    expect run_with_reads(note_and_index, counts, "-b 2") == CommandResult { stdout: expected }
+  })
+}
+
+test "a file with no blocks has reads, but no extra seeks" with scenarios {
+  with_tool(() => {
+    expect run_with_reads("blocks 4\nfile empty\nfile a 0 2\n", "9 empty\n2 a\n5 b", "-b 0").stdout
+      .ends_with("\nExtra seeks in 11 reads: 2 before, 2 after.\nIgnored 1 unknown name.\n")
+  })
+}
+
+test "the table lists the ten files that saved the most extra seeks" with scenarios {
+  // Joining f0 saves two seeks, and each of the others saves one.
+  var disk = "blocks 99\nfile f0 0 2 4\n", counts = "2 f0\n"
+  for index, count in [1, 4, 9, 1, 3, 3, 5, 1, 4, 2, 7] {
+    disk.add("file f{index + 1} {6 + 4 * index} {8 + 4 * index}\n")
+    counts.add("{count} f{index + 1}\n")
+  }
+
+  with_tool(() => {
+    lines = run_with_reads(disk, counts, "-b 99").stdout.lines().map(line => line.words().list())
+    names = lines.filter(words => words.size == 6 and words[1] != "Blocks").map(words => words[1])
+    expect names.join(" ") == "f3 f11 f7 f0 f2 f9 f5 f6 f10 f1"
+  })
+}
+
+test "a mistake in the reads names the file and the line, and saves nothing" with scenarios {
+  (counts, message) = each(
+    ("5 note\nindex 12\n", "line 2: expected \"COUNT NAME\", with the count in digits"),
+    (
+      "# Seven days.\n{"250000000 note\n".repeat(4)}1 index\n1 note\n",
+      "line 7: note has more than 1,000,000,000 reads",
+    ),
+  )
+
+  with_tool(() => {
+    expect run_with_reads(note_and_index, counts, "-b 2 --out disk.txt --moves list")
+      == CommandResult { exit_code: 1, stderr: "defrag: reads.txt: {message}\n" }
+    expect read_file("disk.txt") == note_and_index and read_file("list") is none
+  })
+}
+
+test "reads that can't be read save nothing" with scenarios {
+  with_tool(() => {
+    expect run_command("run small -b 9 --reads x --out small --moves list")
+      == CommandResult { exit_code: 2, stderr: "defrag: \"x\": no such file or folder\n" }
+    expect run_command("run small -b 9 --reads . --out small --moves list").exit_code == 2
+    expect read_file("small") == small and read_file("list") is none
+  })
+}

@@ -3,6 +3,7 @@
 //      5 note
 //   1200 index
 import printf
+import ./fragments { extra_seeks_in, total_extra_seeks }
 import ./volume { Volume, byte_order_mark }
 
 const max_count = 1_000_000_000
@@ -16,6 +17,32 @@ pub type Reads {
 
 pub fn Reads.new(take counts: List<Count>, unknown_names: Int = 0) -> Reads {
   Reads { counts, unknown_names }
+}
+
+pub fn Reads.total(self) -> Int {
+  claim result == @counts.sum()
+
+  @counts.sum(count => Int(count))
+}
+
+pub fn Reads.extra_seeks_of(self, volume: Volume, file: Int) -> Int {
+  claim 0 <= file < min(volume.files().size, @counts.size)
+  claim result == extra_seeks_in(volume.files()[file], @counts[file])
+
+  @counts[file] * max(volume.fragments_of(file) - 1, 0)
+}
+
+pub fn Reads.extra_seeks(self, volume: Volume) -> Int {
+  claim result == total_extra_seeks(volume.files(), @counts)
+
+  var total = 0
+  for file in 0..volume.file_count() {
+    invariant total == total_extra_seeks(volume.files()[..file], @counts)
+
+    total += @extra_seeks_of(volume, file)
+  }
+
+  total
 }
 
 pub type Problem = not_utf8 | bad_line | too_many(name: Text)

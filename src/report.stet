@@ -3,7 +3,8 @@ import sorted
 import unicode
 import ./defragment { Outcome }
 import ./disk_map
-import ./fragments { fragments_in, total_fragments }
+import ./fragments { fragments_in, total_extra_seeks, total_fragments }
+import ./reads { Reads }
 import ./volume { Volume }
 
 const max_listed_files = 10
@@ -11,9 +12,11 @@ const max_listed_files = 10
 pub fn report(outcome: Outcome) -> Text {
   claim result.starts_with("Before: {summary(outcome.before)}\n")
   claim result.contains("\nAfter: {summary(outcome.after)}\n")
-  claim result.ends_with(totals(outcome))
-  claim before file_row(was, now, _) {
-    identical(was, outcome.before) and identical(now, outcome.after)
+  claim result.ends_with(totals(outcome) + read_totals(outcome))
+  claim before file_row(was, now, given, _) {
+    identical(was, outcome.before)
+      and identical(now, outcome.after)
+      and identical(given, outcome.reads)
   }
 
   (before, after) = (outcome.before, outcome.after)
@@ -21,8 +24,8 @@ pub fn report(outcome: Outcome) -> Text {
   text.add(disk_map.draw(before))
   text.add("\nAfter: {summary(after)}\n")
   text.add("{disk_map.draw(after)}\n{disk_map.legend(before)}\n")
-  if before.file_count() > 0 { text.add("{file_table(before, after)}\n") }
-  text.add(totals(outcome))
+  if before.file_count() > 0 { text.add("{file_table(before, after, outcome.reads)}\n") }
+  text.add(totals(outcome) + read_totals(outcome))
   text
 }
 
@@ -65,22 +68,51 @@ fn totals(outcome: Outcome) -> Text {
     + "in {outcome.groups.with_noun("group")}, of a budget of {outcome.budget.with_commas()}.\n"
 }
 
+// This is empty unless reads were given.
+fn read_totals(outcome: Outcome) -> Text {
+  claim if outcome.reads is some(given) {
+    result.starts_with(
+      "Extra seeks in "
+        + counted(given.counts.sum(), "read", "reads")
+        + ": "
+        + decimal_with_commas(total_extra_seeks(outcome.before.files(), given.counts))
+        + " before, "
+        + decimal_with_commas(total_extra_seeks(outcome.after.files(), given.counts))
+        + " after.\n"
+    )
+  } else {
+    result == ""
+  }
+
+  reads = outcome.reads else return ""
+  (before, after) = (reads.extra_seeks(outcome.before), reads.extra_seeks(outcome.after))
+  var text = "Extra seeks in {reads.total().with_noun("read")}: "
+    + "{before.with_commas()} before, {after.with_commas()} after.\n"
+  if reads.unknown_names > 0 {
+    text.add("Ignored {reads.unknown_names.with_noun("unknown name")}.\n")
+  }
+
+  text
+}
+
 spec fn counted(count: Int, singular: [u8], plural: [u8]) -> [u8] {
   decimal_with_commas(count) + " " + if count == 1 { singular } else { plural }
 }
 
 // Lists the files that gained most.
-fn file_table(before: Volume, after: Volume) -> Text {
+fn file_table(before: Volume, after: Volume, reads: Reads?) -> Text {
   changes = List.filled_by(before.file_count(), file => {
-    (after.fragments_of(file) - before.fragments_of(file), file)
+    weight = if reads is some(given) { given.counts[file] } else { 1 }
+    (weight * (after.fragments_of(file) - before.fragments_of(file)), file)
   })
 
   var rows: List<List<Text>> = [["File", "Blocks", "Fragments before", "After"]]
+  if reads is not none { rows[0].insert(2, "Reads") }
   for (_, file) in sorted.smallest(changes, max_listed_files, (a, b) => a < b) {
-    rows.push(file_row(before, after, file))
+    rows.push(file_row(before, after, reads, file))
   }
 
-  var text = unicode.format_table(rows, [:left, :right, :right, :right])
+  var text = unicode.format_table(rows, [:left, :right, :right, :right, :right])
   if changes.size > max_listed_files {
     text.add("and {(changes.size - max_listed_files).with_noun("more file")}\n")
   }
@@ -88,17 +120,22 @@ fn file_table(before: Volume, after: Volume) -> Text {
   text
 }
 
-fn file_row(before: Volume, after: Volume, file: Int) -> List<Text> {
-  claim result.size == 4 and result[1] == decimal_with_commas(before.files()[file].size)
-  claim result[2] == decimal_with_commas(fragments_in(before.files()[file]))
-  claim result[3] == decimal_with_commas(fragments_in(after.files()[file]))
+fn file_row(before: Volume, after: Volume, reads: Reads?, file: Int) -> List<Text> {
+  claim result.size == if reads is none { 4 } else { 5 }
+  claim result[1] == decimal_with_commas(before.files()[file].size)
+  claim if reads is some(given) { result[2] == decimal_with_commas(given.counts[file]) }
+  claim result[result.size - 2] == decimal_with_commas(fragments_in(before.files()[file]))
+  claim result[result.size - 1] == decimal_with_commas(fragments_in(after.files()[file]))
 
   name = before.name(file)
   letter = disk_map.letter(file, is_whole: true)
-  [
+  var row: List<Text> = [
     if disk_map.is_scaled(before) { name } else { "{letter} {name}" },
     before.pieces.file_size(file).with_commas(),
     before.fragments_of(file).with_commas(),
     after.fragments_of(file).with_commas(),
   ]
+
+  if reads is some(given) { row.insert(2, given.counts[file].with_commas()) }
+  row
 }
