@@ -49,4 +49,4 @@ None.
 - With `--reads`, joins are ranked by extra seeks saved per block moved, and a file with 0 reads is moved only as an obstacle. If every file has 1 read, the moves are the same as without it.
 - In the file of reads, a comment takes a whole line, as in a volume. So `5 a # note` is a mistake, and `5 #a` counts reads of the file `#a`.
 - The limit of 1,000,000,000 reads also holds for a name that isn't on the volume.
-- A run is refused if `--out` or `--moves` leads to the file of reads.
+- A run is refused, with exit code 2, if `--out` or `--moves` leads to the file of reads. So is one whose standard output or standard error does, as after `>> FILE`. For standard error there's no message, since it would change the file.

@@ -45,6 +45,9 @@ Sample is cli.Cli { full as "--full PERCENT", pinned as "--pinned PERCENT" }
 // The list of moves would replace a volume.
 type MovesClash {}
 
+// This output would change the file of reads.
+type ReadsClash = out | moves | stdout | stderr
+
 type InvalidReads { file: Text, invalid: reads.Invalid }
 
 // The report stays out of a pipe or a file that gets saved text. If the volume goes to standard
@@ -70,6 +73,7 @@ fn run(input: Path?, budget: Size, out: Path?, moves: Path?, reads_file: Path?) 
     last reads_for returned reads_read and identical(given, reads_read)
   }
 
+  if reads_file is some(path) { check_spares_reads(path, out, moves) }
   if moves is some(path) {
     check_apart(moves, input else stdin_file())
     check_apart(moves, out)
@@ -192,6 +196,15 @@ fn check_apart(moves: Path?, volume_path: Path?) {
   }
 }
 
+// Standard error comes first, since any other refusal would be written to it.
+fn check_spares_reads(reads_file: Path, out: Path?, moves: Path?) {
+  is_plain = io.stat(reads_file)?.kind == :file
+  if is_plain and leads_to(reads_file, "/dev/stderr") { fail ReadsClash.stderr }
+  if out is some(path) and is_one_file(path, reads_file) { fail ReadsClash.out }
+  if moves is some(path) and is_one_file(path, reads_file) { fail ReadsClash.moves }
+  if is_plain and leads_to(reads_file, "/dev/stdout") { fail ReadsClash.stdout }
+}
+
 // The file needn't exist yet.
 fn is_one_file(first: Path, second: Path) -> Bool {
   if io.stat(first) is not none or io.stat(second) is not none {
@@ -231,6 +244,10 @@ fn main() -> u8 {
       volume.Invalid(invalid) => report_error(1, "{invalid}")
       InvalidReads(bad) => report_error(1, "{bad.file}: {bad.invalid}")
       MovesClash(_) => report_error(2, "--moves needs a file of its own")
+      ReadsClash(:out) => report_error(2, "--out would replace the file of reads")
+      ReadsClash(:moves) => report_error(2, "--moves would replace the file of reads")
+      ReadsClash(:stdout) => report_error(2, "standard output leads to the file of reads")
+      ReadsClash(:stderr) => 2
       io.Error(error) => report_error(2, "{error}")
     }
   }

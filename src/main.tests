@@ -305,3 +305,16 @@ test "reads that can't be read save nothing" with scenarios {
     expect read_file("small") == small and read_file("list") is none
   })
 }
+
+test "neither --out nor --moves replaces the file of reads" with scenarios {
+  (option, other) = each(("--out", "--moves"), ("--moves", "--out"))
+  with_tool(() => {
+    expect run_with_reads(note_and_index, "5 note\n", "-b 2 {option} ./reads.txt {other} new")
+      == CommandResult {
+        exit_code: 2,
+        stderr: "defrag: {option} would replace the file of reads\n",
+      }
+
+    expect read_file("reads.txt") == "5 note\n" and read_file("new") is none
+  })
+}

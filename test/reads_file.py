@@ -1,0 +1,49 @@
+#!/usr/bin/env python3
+# Tries each way of giving the file of reads, with each way that an output could lead to it.
+import os
+import subprocess
+
+VOLUME, READS = "blocks 8\nfile a 0 2\n", "5 a\n"
+TOTALS = "Extra seeks in 5 reads: 5 before, 0 after.\n"
+
+for name, text in [("volume", VOLUME), ("reads", READS)]:
+    with open(name, "w") as file:
+        file.write(text)
+os.symlink("reads", "link")
+os.link("reads", "hard_link")
+os.mkdir("folder")
+os.mkfifo("fifo")
+NAMES = ["reads", "folder/../reads", "link", "hard_link"]
+
+
+def shell(options, feed=""):
+    command = f'{feed} "$PROGRAM" run volume -b 9 {options}'
+    ran = subprocess.run(command, shell=True, capture_output=True, timeout=60)
+    assert open("reads").read() == READS and open("hard_link").read() == READS, command
+    return ran.returncode, ran.stdout.decode(), ran.stderr.decode()
+
+
+def check_refused(options, message):
+    assert shell(options) == (2, "", message and f"defrag: {message} the file of reads\n"), options
+    assert not os.path.exists("new"), options
+
+
+for given in [f"--reads {name}" for name in NAMES] + ["--reads /dev/stdin < reads"]:
+    assert shell(given)[1].endswith(TOTALS), given
+    for option, other in [("--out", "--moves"), ("--moves", "--out")]:
+        for name in NAMES + ["/dev/stdout >> reads"]:
+            check_refused(f"{given} {other} new {option} {name}", f"{option} would replace")
+        check_refused(f"{given} {option} new >> reads", "standard output leads to")
+        check_refused(f"{given} {option} new >> reads 2>&1", "")
+        check_refused(f"{given} {option} /dev/stdout 2>> reads", "")
+
+# The counts may come through a pipe, and a mistake is reported without reading on to the end.
+report = shell("--reads reads")[1]
+assert shell("--reads /dev/stdin", feed="cat reads |") == (0, report, "")
+assert shell("--reads fifo", feed="cat reads > fifo &") == (0, report, "")
+status, _, message = shell("--reads /dev/stdin", feed="{ cat reads; yes; } |")
+assert status == 1 and message.startswith("defrag: /dev/stdin: line 2: "), message
+
+# The lines about reads go with the rest of the report.
+assert shell("--reads reads --moves /dev/stdout") == (0, "group 1\ncopy 2 to 1\n", report)
+assert shell("--reads reads --out /dev/stdout 2>&1")[1].endswith(f"\n# {TOTALS}")
