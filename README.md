@@ -55,12 +55,12 @@ The planner only proposes moves. The simulated disk carries them out on another 
 | In src/ | Its job |
 |-|-|
 | defragment, groups | Pass the planner's choices to the disk, in batches |
-| planner, offers | Rank the joins, and split a file that can't be joined whole |
+| planner, prices, offers | Rank the joins, and split a file that can't be joined whole |
 | landing, join, schedule | Find where pieces can land, clear that area, and put the copies in order |
 | layout, block_map, holes | Find pieces and free space quickly |
 | disk, blocks | Follow each block that moves, and enforce the rules |
 | rules, fragments, proofs/ | State the rules for the claims, and hold the longer proofs |
-| volume, reading, writing, pieces, move_list, report, disk_map | Read and write the text |
+| volume, reading, writing, pieces, reads, move_list, report, disk_map | Read and write the text |
 | numbers, bits, marks, digits, buffer, padded | Small, fast building blocks |
 
 The planner is greedy, so another plan may save more seeks for the same budget. src/plain_planner.tests makes the same plan slowly, and is the easiest place to read what it is. To change the plan, change both, and the sums in test/same_answers.sh.

@@ -53,7 +53,7 @@ pub fn defragment<E>(
   }
 
   var (planner, progress) = parallel.both_complete(
-    () => Box.of(Planner(before, budget)),
+    () => Box.of(Planner(before, budget, reads)),
     () => Box.of(Progress(before, budget, is_listed)),
   )
 

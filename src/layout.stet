@@ -5,6 +5,7 @@ import ./bits { Bits }
 import ./block_map { BlockMap, map_blocks }
 import ./holes { Holes }
 import ./numbers { Numbers }
+import ./reads { Reads }
 import ./span { Span }
 import ./volume { Volume }
 
@@ -19,7 +20,10 @@ pub inline fn Piece.origin(self) -> Int { @start - @offset }
 pub type Layout {
   pub map: BlockMap,
   pub holes: Holes,
-  pub readonly seams: Int,  // the places where one piece of a file ends and its next begins
+
+  // The places where one piece of a file ends and its next begins, if that file is ever read.
+  pub readonly seams: Int,
+  is_unread: Bits,  // by number
 
   // A place and a shape for each number, side by side so that one fetch from memory brings a whole
   // run. A piece's place is its first block, and its shape is its size with the two flags below.
@@ -42,14 +46,21 @@ const flag_bits = 2
 // In a loop that reads or writes at random, how many passes ahead to fetch.
 const lead = 16
 
-pub fn Layout.new(volume: Volume) -> Layout {
+pub fn Layout.new(volume: Volume, reads: Reads? = none) -> Layout {
   hint_shift = max(volume.pieces.count().bit_width() - 16, 0)
   (hints, ((map, holes, pinned_starts), (records, seams))) = parallel.both_complete(
     () => hints_of(volume, hint_shift),
     () => parallel.both_complete(() => map_of(volume), () => records_of(volume)),
   )
 
-  var layout = Layout { map, holes, seams, records, hints, hint_shift }
+  is_unread = Bits(volume.pieces.count())
+  var layout = Layout { map, holes, seams, is_unread, records, hints, hint_shift }
+  if reads is some(given) {
+    for file, count in given.counts {
+      if count == 0 { layout.leave_out(volume.pieces.of_file(file)) }
+    }
+  }
+
   for index, start in pinned_starts {
     if pinned_starts.get(index + 2 * lead) is some(later) { layout.prefetch_hint(later) }
     if pinned_starts.get(index + lead) is some(later) { layout.prefetch_piece_at(later) }
@@ -58,6 +69,14 @@ pub fn Layout.new(volume: Volume) -> Layout {
   }
 
   layout
+}
+
+// Stops counting the seams of the file that has these pieces.
+fn Layout.leave_out(edit self, numbers: Span) {
+  for number in numbers.start + 1..numbers.end {
+    @is_unread.add(number)
+    @seams -= 1
+  }
 }
 
 // Also returns the holes, and where the pieces that have a pin begin.
@@ -238,7 +257,7 @@ fn Layout.merge(edit self, first: Size, second: Size) {
 inline fn Layout.retire(edit self, number: Size, owner: Size) {
   @set_place(number, owner)
   @set_shape(number, 0)
-  @seams -= 1
+  @seams -= Int(not @is_unread.has(number))
 }
 
 // The numbers between this piece and `next` have to be retired already.

@@ -318,3 +318,100 @@ test "neither --out nor --moves replaces the file of reads" with scenarios {
     expect read_file("reads.txt") == "5 note\n" and read_file("new") is none
   })
 }
+
+test "the budget goes to the busiest file" with scenarios {
+  expected = """
+    Before: 4 fragments, 2 of 2 files fragmented
+       0  aa.a..bbb...bb.#
+
+    After: 3 fragments, 1 of 2 files fragmented
+       0  aa.a..BBBBB....#
+
+    A whole file   a fragmented file   # pinned   . free
+
+    File     Blocks  Reads  Fragments before  After
+    B index       5  1,200                 2      1
+    A note        3      5                 2      2
+
+    Saved 1 seek with 2 block copies in 1 group, of a budget of 2.
+    Extra seeks in 1,205 reads: 1,205 before, 5 after.
+
+    """
+  with_tool(() => {
+    expect run_with_reads(note_and_index, "      5 note\n   1200 index\n", "-b 2")
+      == CommandResult { stdout: expected }
+  })
+}
+
+test "joins are ranked by extra seeks saved per block" with scenarios {
+  disk = "blocks 28\nfile a 0-3 7 9\nfile b 11-13 16\nfile c 18-21 25-27\n"
+  expected = """
+    Before: 7 fragments, 3 of 3 files fragmented
+       0  aaaa...a.a.bbb..b.cccc...ccc
+
+    After: 4 fragments, 1 of 3 files fragmented
+       0  AAAAAA.....BBBB...cccc...ccc
+
+    A whole file   a fragmented file   # pinned   . free
+
+    File  Blocks  Reads  Fragments before  After
+    A a        6      4                 3      1
+    B b        4      5                 2      1
+    C c        7      9                 2      2
+
+    Saved 3 seeks with 3 block copies in 2 groups, of a budget of 3.
+    Extra seeks in 18 reads: 22 before, 9 after.
+
+    """
+  with_tool(() => {
+    expect run_with_reads(disk, "9 c\n5 b\n4 a\n", "-b 3") == CommandResult { stdout: expected }
+  })
+}
+
+test "a file with no reads is moved out of the way, and isn't joined" with scenarios {
+  disk = "blocks 11\nfile db 0-3 5\nfile old 4\nfile zip 9 8\npin 6 7\n"
+  expected = """
+    Before: 5 fragments, 2 of 3 files fragmented
+       0  aaaaBa##cc.
+
+    After: 4 fragments, 1 of 3 files fragmented
+       0  AAAAA.##ccB
+
+    A whole file   a fragmented file   # pinned   . free
+
+    File   Blocks  Reads  Fragments before  After
+    A db        5      1                 2      1
+    B old       1      0                 1      1
+    C zip       2      0                 2      2
+
+    Saved 1 seek with 2 block copies in 1 group, of a budget of 9.
+    Extra seeks in 1 read: 1 before, 0 after.
+
+    """
+  with_tool(() => {
+    expect run_with_reads(disk, "1 db\n0 zip\n", "-b 9") == CommandResult { stdout: expected }
+  })
+}
+
+test "with no reads at all, nothing moves" with scenarios {
+  expected = """
+    Before: 4 fragments, 2 of 2 files fragmented
+       0  aa.a..bbb...bb.#
+
+    After: 4 fragments, 2 of 2 files fragmented
+       0  aa.a..bbb...bb.#
+
+    A whole file   a fragmented file   # pinned   . free
+
+    File     Blocks  Reads  Fragments before  After
+    A note        3      0                 2      2
+    B index       5      0                 2      2
+
+    Saved 0 seeks with 0 block copies in 0 groups, of a budget of 100.
+    Extra seeks in 0 reads: 0 before, 0 after.
+
+    """
+  with_tool(() => {
+    expect run_with_reads(note_and_index, "", "-b 100") == CommandResult { stdout: expected }
+  })
+}

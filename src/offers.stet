@@ -4,7 +4,8 @@
 // is sorted when its turn comes, and only the ranks are kept in a heap.
 import ./span { Span }
 
-// Joining the pieces that have these numbers would save `seeks`, and move `cost` blocks.
+// Joining the pieces that have these numbers would save `seeks`, and move `cost` blocks. A seek
+// counts once for each read of its file.
 pub data Offer { pieces: Span, seeks: Int, cost: Int }
 
 // The ranks below both of these are found in a table, and the others in a map.

@@ -91,6 +91,18 @@ pub inline fn Pieces.of_file(self, file: Int) -> Span {
   Span { start: @file_bounds.get(file), end: @file_bounds.get(file + 1) }
 }
 
+// Returns the file that has this piece.
+pub fn Pieces.file_of(self, piece: Int) -> Int {
+  var file = 0, count = @file_count()
+  while count > 1 {
+    half = count / 2
+    file = if @file_bounds.get(file + half) <= piece { file + half } else { file }
+    count -= half
+  }
+
+  file
+}
+
 pub inline fn Pieces.blocks(self, piece: Int) -> Span {
   start = @starts.get(piece)
   Span { start, end: start + @sizes.get(piece) }

@@ -13,23 +13,27 @@ type Change = occupied(Span) | released(Span)
 type Planner {
   block_count: Int,
   pins: List<Span>,
+  reads: List<Int>,          // by file
   pieces: List<Piece> = [],  // in order of slot
   holes: List<Span> = [],    // the newest is last
   changes: List<Change> = [],
   offers: List<Offer> = [],
   budget: Int,
-  price: Int = 0,
-  stalled_price: Int = 0,
+  most_reads: Int = 1,
+  price: i128 = 0,  // for a file that has the most reads
+  stalled_price: i128 = 0,
 }
 
-// Returns the groups of moves for files that have these pieces.
+// Returns the groups of moves for files that have these pieces and reads.
 pub fn plain_plan(
   block_count: Int,
   files: [List<Span>],
+  reads: [Int],
   pins: [Span],
   budget: Int,
 ) -> List<List<BlockMove>> {
-  var planner = Planner { block_count, pins: copy pins, budget }, groups = List<List<BlockMove>>()
+  var planner = Planner { block_count, pins: copy pins, reads: copy reads, budget }
+  var groups = List<List<BlockMove>>()
   var file_slots = List<Span>(), slot = 0
   for file, spans in files {
     file_slots.push(span_at(slot, spans.sum(span => span.size())))
@@ -47,13 +51,24 @@ pub fn plain_plan(
 
   if planner.holes.is_empty() { return groups }
   dearest_join = 4 * (file_slots.map(slots => slots.size()).max() else 0)
+  fragmented = planner.files_read().filter(file => file.size > 1)
+  planner.most_reads = fragmented.map(file => reads[file[0].file]).max() else 1
+  least_reads = fragmented.map(file => reads[file[0].file]).min() else 1
   var seams = planner.seams()
   while seams > 0 and planner.budget > 0 {
-    planner.price = min(max(max(2 * planner.price, 2 * planner.budget / seams), 1), planner.budget)
-    is_any_price = planner.price >= min(planner.budget, dearest_join)
+    even_price = max(2 * planner.budget / seams, 1)
+    allowance = 2 * max(planner.demand(fragmented, planner.price), planner.scaled(planner.budget))
+    planner.price = max(2 * planner.price, i128(even_price))
+    while (2 * planner.price - 1) * least_reads < planner.scaled(even_price)
+        and planner.demand(fragmented, 2 * planner.price) <= allowance {
+      planner.price *= 2
+    }
+
+    planner.price = min(planner.price, (planner.scaled(planner.budget) - 1) / least_reads + 1)
+    is_any_price = planner.price * least_reads >= planner.scaled(min(planner.budget, dearest_join))
     if is_any_price { planner.stalled_price = 0 }
-    for slots in file_slots {
-      if slots.size() > 0 { planner.offer(slots) }
+    for file, slots in file_slots {
+      if slots.size() > 0 and reads[file] > 0 { planner.offer(slots) }
     }
 
     while best_offer(planner.offers) is some(index) {
@@ -86,7 +101,21 @@ fn best_offer(offers: [Offer]) -> Int? {
   best
 }
 
-fn Planner.seams(self) -> Int { @pieces.size - @pieces.chunks_by(piece => piece.file).size }
+fn Planner.seams(self) -> Int { @files_read().sum(file => file.size - 1) }
+
+fn Planner.files_read(self) -> List<List<Piece>> {
+  files = @pieces.chunks_by(piece => piece.file).map(file => copy file)
+  files.filter(file => @reads[file[0].file] > 0)
+}
+
+fn Planner.extra_seeks(self, run: [Piece]) -> Int { @reads[run[0].file] * (run.size - 1) }
+
+// A price times some extra seeks is compared with blocks in this form, to leave no fraction.
+fn Planner.scaled(self, blocks: Int) -> i128 { i128(blocks) * @most_reads }
+
+fn Planner.demand(self, files: [List<Piece>], price: i128) -> i128 {
+  files.sum(file => min(price * @extra_seeks(file), @scaled(4 * size_of(file))))
+}
 
 fn Planner.run(self, slots: Span) -> List<Piece> {
   @pieces.filter(piece => span_at(piece.slot, piece.size).overlaps(slots))
@@ -96,9 +125,10 @@ fn Planner.has_pin(self, blocks: Span) -> Bool { @pins.any(pin => pin.overlaps(b
 
 fn Planner.offer(edit self, slots: Span) {
   run = @run(slots)
-  if run.size < 2 or run.all(piece => piece.size <= @stalled_price / 8) { return }
+  if run.size < 2 { return }
+  if run.all(piece => @scaled(8 * piece.size) <= @stalled_price * @reads[piece.file]) { return }
   if @landings(run).first() is some(cheapest) {
-    @offers.push(Offer { slots, seeks: run.size - 1, cost: cheapest.cost })
+    @offers.push(Offer { slots, seeks: @extra_seeks(run), cost: cheapest.cost })
   } else {
     @offer_parts(run)
   }
@@ -118,8 +148,8 @@ fn Planner.take_up(edit self, offer: Offer) -> List<BlockMove>? {
   run = @run(offer.slots)
   if run.size < 2 { return none }
   for landing in @landings(run) {
-    if landing.cost * offer.seeks * 8 > offer.cost * (run.size - 1) * 9 {
-      @offers.push(Offer { slots: offer.slots, seeks: run.size - 1, cost: landing.cost })
+    if landing.cost * offer.seeks * 8 > offer.cost * @extra_seeks(run) * 9 {
+      @offers.push(Offer { slots: offer.slots, seeks: @extra_seeks(run), cost: landing.cost })
       return none
     }
 
@@ -132,7 +162,7 @@ fn Planner.take_up(edit self, offer: Offer) -> List<BlockMove>? {
 
 fn Planner.landings(self, run: [Piece]) -> List<Landing> {
   var starts = List<Int>()
-  var limit = Int(min(i128(@price) * (run.size - 1), i128(@budget)))
+  var limit = Int(min(@price * @extra_seeks(run) / @most_reads, i128(@budget)))
   if run.first_where(piece => @has_pin(piece.blocks())) is some(pinned) {
     starts.push(pinned.start - (pinned.slot - run[0].slot))
   } else {

@@ -1,4 +1,5 @@
-// Chooses what to join, and in what order: the most seeks saved per block moved goes first.
+// Chooses what to join, and in what order: the most seeks saved per block moved goes first. A seek
+// counts once for each read of its file, and if no reads are given, each file has one.
 //
 // A pass has a price, which is the most blocks that it will move for one seek. Each file makes an
 // offer to be joined whole. If it can't be at that price, it's split into shorter runs, which make
@@ -13,6 +14,8 @@ import ./layout { Layout, Piece }
 import ./offers { Offer, Offers }
 import ./padded { padded_list }
 import ./pieces { Pieces }
+import ./prices { Prices, Terms }
+import ./reads { Reads }
 import ./span { Span }
 import ./volume { Volume }
 
@@ -28,17 +31,10 @@ const files_per_part = 128
 const largest_batch = 65_536
 const smallest_batch = 4096
 
-pub fn Planner.new(volume: Volume, budget: Size) -> Planner {
-  (layout, dearest_join) =
-    parallel.both_complete(() => Layout(volume), () => dearest(volume.pieces))
-  Planner { layout, budget, dearest_join }
-}
-
-// A join moves at most its run, obstacles of the same size, and one more as large at each edge.
-fn dearest(files: Pieces) -> Int {
-  var largest = 0
-  for file in 0..files.file_count() { largest = max(largest, files.file_size(file)) }
-  4 * largest
+pub fn Planner.new(volume: Volume, budget: Size, reads: Reads? = none) -> Planner {
+  (layout, prices) =
+    parallel.both_complete(() => Layout(volume, reads), () => Prices(volume.pieces, reads))
+  Planner { layout, reads, budget, prices }
 }
 
 // Replaces `groups` with the next ones, or returns false if there are no more. `files` has to be
@@ -50,7 +46,7 @@ pub simd fn Planner.choose(edit self, files: Pieces, edit groups: Groups) -> Boo
   while @budget > 0 and groups.copies < batch_size {
     if @offers.pop() is some(best) {
       @prefetch_upcoming()
-      @try_offer(best, edit run, edit groups)
+      @try_offer(files, best, edit run, edit groups)
     } else if @is_worth_a_pass() {
       @begin_pass(files)
     } else {
@@ -62,26 +58,34 @@ pub simd fn Planner.choose(edit self, files: Pieces, edit groups: Groups) -> Boo
 }
 
 // Other joins may have merged the offer's pieces since it was made. `run` is scratch space.
-inline fn Planner.try_offer(edit self, taken: Offer, edit run: List<Piece>, edit groups: Groups) {
+inline fn Planner.try_offer(
+  edit self,
+  files: Pieces,
+  taken: Offer,
+  edit run: List<Piece>,
+  edit groups: Groups,
+) {
   start = @layout.owner_of(taken.pieces.start)
   @layout.list_pieces(Span { ..taken.pieces, start }, edit run)
-  if run.size > 1 { @take_up(taken, run, edit groups) }
+  if run.size < 2 { return }
+  reads = if @reads is none { 1 } else { @reads_of(files.file_of(start)) }
+  @take_up(taken, @prices.terms(reads, @budget), run, edit groups)
+}
+
+inline fn Planner.reads_of(self, file: Int) -> Int {
+  if @reads is some(given) { given.counts[file] } else { 1 }
 }
 
 fn Planner.is_worth_a_pass(self) -> Bool {
   // A block can only be copied to a free one.
   if @layout.seams == 0 or @layout.holes.largest.size() == 0 { return false }
-  not (@is_any_price and has_stalled(@seams_before, @layout.seams))
+  not (@prices.is_any_price and has_stalled(@seams_before, @layout.seams))
 }
 
 fn Planner.begin_pass(edit self, files: Pieces) {
-  @stalled_price = if has_stalled(@seams_before, @layout.seams) { @price } else { 0 }
+  @prices.raise(@budget, @layout.seams, has_stalled(@seams_before, @layout.seams))
   @seams_before = @layout.seams
-  @price = next_price(@price, @budget, @layout.seams)
-  @is_any_price = @price >= min(@budget, @dearest_join)
-  if @is_any_price { @stalled_price = 0 }
 
-  terms = @terms()
   part_count = min(files.file_count(), files_per_round).ceil_div(files_per_part)
   var parts = padded_list(part_count, List<Offer>())
   for first in 0..files.file_count() by files_per_round {
@@ -90,7 +94,9 @@ fn Planner.begin_pass(edit self, files: Pieces) {
       var run = List<Piece>()
       made.item.clear()
       for file in start..min(start + files_per_part, files.file_count()) {
-        if files.of_file(file).size() < 2 { continue }
+        seams = files.of_file(file).size() - 1
+        terms = @prices.terms(@reads_of(file), @budget)
+        if seams < 1 or terms.max_cost(seams) == 0 { continue }
         @layout.list_pieces(files.of_file(file), edit run)
         if run.size > 1 { offer(@layout, terms, run, known_spread: 0, edit made.item) }
       }
@@ -110,13 +116,6 @@ inline fn Planner.prefetch_upcoming(self) {
   if upcoming.get(upcoming.size - 2) is some(pieces) { @layout.prefetch_blocks(pieces) }
 }
 
-// Too high a price spends a small budget on whole files, when parts of them would save more. Too
-// low a price joins parts, and then moves them again to join the whole. On sample volumes, twice
-// the budget for each seam did best.
-fn next_price(price: Int, budget: Int, seams: Int) -> Int {
-  min(max(max(2 * price, 2 * budget / seams), 1), budget)
-}
-
 // A pass looks at every seam, so a long series of passes that each mend a few would take too long.
 fn has_stalled(seams_before: Int, seams: Int) -> Bool {
   (seams_before - seams) * 100 < seams_before
@@ -130,13 +129,11 @@ fn is_much_worse(now: Offer, then: Offer) -> Bool {
 
 pub type Planner {
   layout: Layout,
+  reads: Reads?,
   budget: Int,  // what's left of it
-  dearest_join: Int,
 
   // These are about the latest pass.
-  price: Int = 0,
-  is_any_price: Bool = false,
-  stalled_price: Int = 0,  // runs that this covers are left out
+  prices: Prices,
   seams_before: Int = 0,
   offers: Offers = Offers(),
 
@@ -146,16 +143,7 @@ pub type Planner {
   made: List<Offer> = [],
 }
 
-// What a join may cost: a price for each seek, and a budget for all of it.
-type Terms { price: Int, budget: Int, stalled_price: Int }
-
-inline fn Planner.terms(self) -> Terms {
-  Terms { price: @price, budget: @budget, stalled_price: @stalled_price }
-}
-
-inline fn Terms.max_cost(self, run: [Piece]) -> Int {
-  min(@price.checked_mul(run.size - 1) else @budget, @budget)
-}
+inline fn extra_seeks(terms: Terms, run: [Piece]) -> Int { terms.reads * (run.size - 1) }
 
 // Whether the price is enough for any join of the run or a part of it. A join costs at most four
 // times its size, and saves a seek for at least every two pieces.
@@ -174,7 +162,7 @@ simd fn offer(
     size: Size = size_of(run)
     if spread < size { spread = spread_of(run) }
     (hardest, smallest) = find_hardest(run)
-    search = Search { size, hardest, spread, max_cost: terms.max_cost(run) }
+    search = Search { size, hardest, spread, max_cost: terms.max_cost(run.size - 1) }
 
     // Every seek that's saved then takes a piece's move, in this run or any part of it.
     if search.is_scattered() & (smallest > terms.price) { return }
@@ -182,7 +170,7 @@ simd fn offer(
     may_be_cheap = (not search.is_scattered()) | (size - run[hardest].size <= search.max_cost)
     if may_be_cheap and cheapest(layout, run, search) is some(cost) {
       pieces = Span { start: run[0].number, end: run[run.size - 1].number + 1 }
-      made.push(Offer { pieces, seeks: run.size - 1, cost })
+      made.push(Offer { pieces, seeks: extra_seeks(terms, run), cost })
       return
     }
 
@@ -216,15 +204,15 @@ inline fn split_point(run: [Piece], hardest: Int) -> Int? {
 }
 
 // Joins an offer's run, if the offer still holds.
-simd fn Planner.take_up(edit self, taken: Offer, run: [Piece], edit groups: Groups) {
+simd fn Planner.take_up(edit self, taken: Offer, terms: Terms, run: [Piece], edit groups: Groups) {
   search = Search {
     size: size_of(run),
     hardest: find_hardest(run).0,
     spread: spread_of(run),
-    max_cost: @terms().max_cost(run),
+    max_cost: terms.max_cost(run.size - 1),
   }
 
-  dearer_cost = @list_landings(run, search, taken)
+  dearer_cost = @list_landings(run, search, taken, extra_seeks(terms, run))
   are_apart = not @landings.is_empty() and are_far_apart(run, search, @layout.holes.largest.size())
   for index, landing in @landings {
     if @landings[..index].any(earlier => earlier.start == landing.start) { continue }
@@ -236,10 +224,10 @@ simd fn Planner.take_up(edit self, taken: Offer, run: [Piece], edit groups: Grou
 
   if not @landings.is_empty() { @layout.holes.find_largest(@layout.map) }
   if dearer_cost is some(cost) {
-    @offers.push(Offer { pieces: taken.pieces, seeks: run.size - 1, cost })
+    @offers.push(Offer { pieces: taken.pieces, seeks: extra_seeks(terms, run), cost })
   } else if split_point(run, search.hardest) is some(shared) {
-    offer(@layout, @terms(), run[..=shared], search.spread, edit @made)
-    offer(@layout, @terms(), run[shared..], search.spread, edit @made)
+    offer(@layout, terms, run[..=shared], search.spread, edit @made)
+    offer(@layout, terms, run[shared..], search.spread, edit @made)
     for made in @made { @offers.push(made) }
     @made.clear()
   }
@@ -247,13 +235,19 @@ simd fn Planner.take_up(edit self, taken: Offer, run: [Piece], edit groups: Grou
 
 // Lists the landings that aren't much worse than what was offered, in the order that they're tried.
 // Returns the cost of the cheapest of the others.
-inline fn Planner.list_landings(edit self, run: [Piece], search: Search, taken: Offer) -> Int? {
+inline fn Planner.list_landings(
+  edit self,
+  run: [Piece],
+  search: Search,
+  taken: Offer,
+  seeks: Int,
+) -> Int? {
   can_fit = search.size <= min(search.max_cost, @layout.holes.largest.size())
   fit = if can_fit { @layout.holes.best_fit(@layout.map, search.size) } else { none }
   var dearer_cost: Int? = none
   @landings.clear()
   each_landing(@layout, run, search, fit?.start else 0, landing => {
-    if is_much_worse(Offer { ..taken, seeks: run.size - 1, cost: landing.cost }, taken) {
+    if is_much_worse(Offer { ..taken, seeks, cost: landing.cost }, taken) {
       dearer_cost = landing.cost
       return landing.cost - 1
     }

@@ -2,23 +2,24 @@ import random
 import ./disk { Disk, Move, Shift }
 import ./picture { block_moves, files_of, picture_of, random_picture, volume_of }
 import ./plain_planner { BlockMove, plain_plan }
+import ./reads { Count }
 import ./sample
 import ./varied { varied_volume }
 import ./volume { File }
 
 // Passes each group of moves to `carry_out` as it's chosen.
-fn plan<E>(volume: Volume, budget: Size, carry_out: fn([Shift], [Move]) fails E) {
-  var planner = Planner(volume, budget), groups = Groups()
+fn plan<E>(volume: Volume, budget: Size, reads: Reads?, carry_out: fn([Shift], [Move]) fails E) {
+  var planner = Planner(volume, budget, reads), groups = Groups()
   while planner.choose(volume.pieces, edit groups) {
     groups.each((shifts, moves) => carry_out(shifts, moves))
   }
 }
 
 // Returns the number of copies, and a picture of what they leave.
-fn planned(picture: Str, budget: Size = 99) -> Text {
+fn planned(picture: Str, budget: Size = 99, reads: Reads? = none) -> Text {
   volume = volume_of(picture)
   var disk = Disk(volume, budget)
-  plan(volume, budget, (shifts, moves) => disk.run(shifts, moves))
+  plan(volume, budget, reads, (shifts, moves) => disk.run(shifts, moves))
   "{disk.blocks.copies}: {picture_of(disk.volume())}"
 }
 
@@ -67,12 +68,67 @@ test "a small budget buys the cheap parts of files before any whole one" {
     file c 60-65 75-80 85 87 89
     """)
   var disk = Disk(before, 9)
-  plan(before, 9, (shifts, moves) => disk.run(shifts, moves))
+  plan(before, 9, none, (shifts, moves) => disk.run(shifts, moves))
   expect before.fragments() - disk.fragments == 9
 }
 
 test "the largest budget is no trouble" {
   expect planned("a0 . . ! a1 ! a2", budget: 1 << 56) == "2: a0 a1 a2 ! . ! ."
+}
+
+test "with reads, the budget goes to the file that saves the most extra seeks per block" {
+  picture = "a0 a1 . . a2 a3 ! b0 . . ! b1 ! b2"
+  expect planned(picture, budget: 2, Reads([5, 2])) == "2: a0 a1 a2 a3 . . ! b0 . . ! b1 ! b2"
+  expect planned(picture, budget: 2, Reads([3, 2])) == planned(picture, budget: 2)
+}
+
+test "a file that's never read is only moved as an obstacle" {
+  expect planned("a0 . a1", reads: Reads([0])) == "0: a0 . a1"
+  expect planned("a0! b0 a1 ! b1 ! .", reads: Reads([1, 0])) == "2: a0! a1 . ! b1 ! b0"
+}
+
+test "a busy file is joined in parts, if the rest of it is worth less than other files" {
+  // Joining a whole would take the whole budget, and save 40 extra seeks. This saves 30 and 14.
+  before = volume.parse("""
+    blocks 90
+    file a 0-6 20-26 28 30 32
+    file b 40 42 44 46 48 50 52 54
+    """)
+  reads = Reads([10, 2])
+  var disk = Disk(before, 10)
+  plan(before, 10, reads, (shifts, moves) => disk.run(shifts, moves))
+  expect reads.extra_seeks(before) == 54 and reads.extra_seeks(disk.volume()) == 10
+}
+
+test "a busy file that can't be joined doesn't hold up the others" {
+  picture = "a0! b1 b2 b3 ! a1 ! b0! . . . c0! ! c1!"
+  expect planned(picture, reads: Reads([1, 1, 1_000_000_000]))
+    == "4: a0! a1 . . ! . ! b0! b1 b2 b3 c0! ! c1!"
+}
+
+// Draws counts that are close, or far apart, or mostly 0, or as large as they can be.
+fn random_reads(volume: Volume, seed: u32) -> Reads {
+  var rng = random.new(seed)
+  kind = rng.below(5)
+  Reads(List.filled_by(volume.file_count(), _ => {
+    count = match kind {
+      0 => rng.below(4)
+      1 => rng.below(100)
+      2 => rng.below(1 << rng.below(30))
+      3 => rng.below(3) / 2
+      else => if rng.chance(0.3) { 1_000_000_000 } else { 1 }
+    }
+
+    Count(count)
+  }))
+}
+
+fn counts_of(volume: Volume, reads: Reads?) -> List<Int> {
+  if reads is some(given) {
+    given.counts.map(count => Int(count))
+  } else {
+    List.filled(volume.file_count(), 1)
+  }
 }
 
 // This is a plain disk, written from the spec's words. A block is free, or has a file's block.
@@ -108,11 +164,24 @@ fn Model.fragments(self) -> Int {
   count
 }
 
+fn Model.extra_seeks(self, counts: [Int]) -> Int {
+  var total = 0
+  for block, cell in @cells {
+    (file, index) = cell else continue
+    if index > 0 and (block == 0 or @cells[block - 1] != (file, index - 1)) {
+      total += counts[file]
+    }
+  }
+
+  total
+}
+
 // Plans, and checks every rule on the model as the moves are made.
-fn check_rules(volume: Volume, budget: Size) {
+fn check_rules(volume: Volume, budget: Size, reads: Reads? = none) {
+  counts = counts_of(volume, reads)
   var model = model_of(volume), disk = Disk(volume, budget), copies = 0
-  plan(volume, budget, (shifts, moves) => {
-    fragments_before = model.fragments()
+  plan(volume, budget, reads, (shifts, moves) => {
+    (fragments_before, extra_before) = (model.fragments(), model.extra_seeks(counts))
     for move in block_moves(shifts, moves, piece => first_slot(volume, piece)) {
       expect model.cells[move.from] == model.slots[move.slot] and model.cells[move.to] is none
       expect not model.pinned[move.from] and not model.pinned[move.to]
@@ -121,6 +190,7 @@ fn check_rules(volume: Volume, budget: Size) {
     }
 
     expect copies <= budget and model.fragments() < fragments_before
+    expect model.extra_seeks(counts) < extra_before
     disk.run(shifts, moves)
   })
 
@@ -132,10 +202,16 @@ fn check_rules(volume: Volume, budget: Size) {
 
   expect disk.blocks.copies == copies
   expect disk.fragments == model.fragments() and after.fragments() == model.fragments()
+  if reads is some(given) { expect given.extra_seeks(after) == model.extra_seeks(counts) }
 }
 
 test "every rule holds on a random disk" (seed: u32, budget: u8) {
   check_rules(volume_of(random_picture(seed)), budget)
+}
+
+test "every rule holds on a random disk with reads" (seed: u32, budget: u8) {
+  drawn = volume_of(random_picture(seed))
+  check_rules(drawn, budget, random_reads(drawn, seed))
 }
 
 test "pieces that only touch while a group is being settled don't count as joined" {
@@ -147,7 +223,7 @@ test "with no pins and plenty of room and budget, every file ends up whole" (see
   unpinned = random_picture(seed).replace(" !", " .").trim_prefix("!").replace("!", "")
   before = volume_of(unpinned + " .".repeat(400))
   var disk = Disk(before, 9999)
-  plan(before, 9999, (shifts, moves) => disk.run(shifts, moves))
+  plan(before, 9999, none, (shifts, moves) => disk.run(shifts, moves))
   expect disk.fragments == before.file_count()
 }
 
@@ -171,16 +247,22 @@ fn first_slot(volume: Volume, piece: Int) -> Int {
   List.filled_by(piece, earlier => volume.pieces.sizes.get(earlier)).sum()
 }
 
-fn check_against_plain(volume: Volume, budget: Size) {
+fn planned_moves(volume: Volume, budget: Size, reads: Reads?) -> List<List<BlockMove>> {
   var groups = List<List<BlockMove>>()
   plan(
     volume,
     budget,
+    reads,
     (shifts, moves) => groups.push(block_moves(shifts, moves, piece => first_slot(volume, piece))),
   )
 
+  groups
+}
+
+fn check_against_plain(volume: Volume, budget: Size, reads: Reads? = none) {
   files = files_of(volume).map(file => file.pieces)
-  expect groups == plain_plan(volume.block_count, files, volume.pins, budget)
+  expect planned_moves(volume, budget, reads)
+    == plain_plan(volume.block_count, files, counts_of(volume, reads), volume.pins, budget)
 }
 
 test "the moves are the plain planner's, on volumes of many shapes" (seed: u32, budget: u8) {
@@ -195,6 +277,25 @@ test "the moves are the plain planner's, on samples" {
   check_against_plain(sample.scattered(40, each(75, 90, 98), 4, seed: 1), each(40, 400, 1 << 30))
 }
 
+test "with reads, the moves are the plain planner's" (seed: u32, budget: u8) {
+  set_time_limit(120s)
+  varied = volume.parse(varied_volume(seed))
+  check_against_plain(varied, budget, random_reads(varied, seed))
+  check_against_plain(varied, 1_000_000, random_reads(varied, seed))
+}
+
+test "if every file has as many reads, the moves are as without reads" (seed: u32, budget: u8) {
+  set_time_limit(120s)
+  varied = volume.parse(varied_volume(seed))
+  for allowed in [Size(budget), 1 << 56] {
+    without = planned_moves(varied, allowed, none)
+    for count in [1, 7, 1_000_000_000] {
+      reads = Reads(List.filled(varied.file_count(), Count(count)))
+      expect planned_moves(varied, allowed, reads) == without
+    }
+  }
+}
+
 test "an obstacle that merges with another still merges with the piece after it" {
   check_against_plain(volume.parse(varied_volume(2_759_457_808)), 1_000_000)
 }
@@ -206,7 +307,7 @@ fn offers_by_pass(volume: Volume, budget: Size) -> List<Int> {
     planner.begin_pass(volume.pieces)
     var count = 0, run = List<Piece>(), groups = Groups()
     while planner.offers.pop() is some(best) {
-      planner.try_offer(best, edit run, edit groups)
+      planner.try_offer(volume.pieces, best, edit run, edit groups)
       count += 1
     }
 

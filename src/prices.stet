@@ -1,0 +1,100 @@
+// Sets each pass's price, which is the most blocks that it will move for one seek.
+//
+// A file's price is in proportion to its reads, so that every extra seek is worth the same. The
+// prices that are kept here are the busiest file's.
+import ./pieces { Pieces }
+import ./reads { Reads }
+
+pub type Prices {
+  dearest_join: Int,
+
+  // These are about the fragmented files that are read. If no reads are given, none is listed.
+  candidates: List<Candidate>,
+  most_reads: Int,
+  least_reads: Int,
+
+  // These are about the latest pass.
+  price: i128 = 0,
+  stalled_price: i128 = 0,
+  pub readonly is_any_price: Bool = false,  // whether each file's is enough for any join
+}
+
+// A file, as it was before any moves.
+type Candidate { reads: Int, seams: Int, dearest_join: Int }
+
+pub fn Prices.new(files: Pieces, reads: Reads?) -> Prices {
+  var dearest_join = 0, candidates = List<Candidate>()
+  for file in 0..files.file_count() {
+    // A join moves at most its run, obstacles of the same size, and one more as large at each edge.
+    dearest = 4 * files.file_size(file)
+    dearest_join = max(dearest_join, dearest)
+    seams = files.of_file(file).size() - 1
+    if reads is some(given) and given.counts[file] > 0 and seams > 0 {
+      candidates.push(Candidate { reads: given.counts[file], seams, dearest_join: dearest })
+    }
+  }
+
+  most_reads = candidates.max_by(file => file.reads)?.reads else 1
+  least_reads = candidates.min_by(file => file.reads)?.reads else 1
+  Prices { dearest_join, candidates, most_reads, least_reads }
+}
+
+// Too high a price spends a small budget on whole files, when parts of them would save more. Too
+// low a price joins parts, and then moves them again to join the whole. On sample volumes, twice
+// the budget for each seam did best, so that's the price if the files have equal reads.
+//
+// Otherwise it's raised for as long as the files could spend no more than twice the budget in all,
+// or twice what they could in the last pass, and the least read gets no more than that even price.
+pub fn Prices.raise(edit self, budget: Int, seams: Int, has_stalled: Bool) {
+  even_price = max(2 * budget / seams, 1)
+  allowance = 2 * max(@demand(@price), i128(budget) * @most_reads)
+  var price = max(2 * @price, i128(even_price))
+  while 2 * price <= @giving_all(even_price) and @demand(2 * price) <= allowance { price *= 2 }
+
+  @is_any_price = price >= @giving_all(min(budget, @dearest_join))
+  @stalled_price = if has_stalled and not @is_any_price { @price } else { 0 }
+  @price = min(price, @giving_all(budget))
+}
+
+// Returns the lowest price that makes every file's own at least `least`.
+fn Prices.giving_all(self, least: Int) -> i128 {
+  (i128(least) * @most_reads + @least_reads - 1) / @least_reads
+}
+
+// Returns the most that the files could spend at this price, times `most_reads`. One file can only
+// spend so much, so a very busy one doesn't hold down the others' prices.
+fn Prices.demand(self, price: i128) -> i128 {
+  @candidates.sum(file => {
+    most = i128(file.dearest_join) * @most_reads
+    for_one_seek = price * file.reads
+    if for_one_seek >= most { most } else { min(for_one_seek * file.seams, most) }
+  })
+}
+
+// What a join in one file may cost: a price for each seek, and a budget for all of it.
+pub type Terms {
+  pub readonly reads: Int,
+  budget: Int,
+  pub readonly price: Int,  // less a fraction, which is `remainder` over `divisor`
+  remainder: Int,
+  divisor: Int,
+  pub readonly stalled_price: Int,  // runs that this covers are left out
+}
+
+pub inline fn Prices.terms(self, reads: Int, budget: Int) -> Terms {
+  (price, remainder) = @share(@price, reads)
+  stalled_price = @share(@stalled_price, reads).0
+  Terms { reads, budget, price, remainder, divisor: @most_reads, stalled_price }
+}
+
+// Returns a file's own price and its remainder. No join costs more than an Int holds.
+inline fn Prices.share(self, price: i128, reads: Int) -> (Int, Int) {
+  if @most_reads == 1 { return (Int(price) * reads, 0) }  // This spares a slow division.
+  whole = price * reads / @most_reads
+  (Int(min(whole, Int.max_value())), Int(price * reads - whole * @most_reads))
+}
+
+pub inline fn Terms.max_cost(self, seeks: Int) -> Int {
+  rest = if @remainder == 0 { 0 } else { @remainder * seeks / @divisor }
+  Int(min(i128(@price) * seeks + rest, @budget))
+}
