@@ -29,6 +29,7 @@ None.
 - A file that can't be joined whole, or only at a high cost for the budget, is joined in parts.
 - A join whose cost has risen since it was ranked keeps its turn if the rise is an eighth or less.
 - Some budget may be left over. Planning stops when a pass over all the files, at any cost, saves under 1% of the seeks that are left to save. A second run may then gain a little.
+- With `--reads`, that 1% is of the seeks in files that are read, each counted once. If such a pass saved any, planning goes on without the less read half of the files, and so on.
 - When a pass at a limited cost saves that little, the next one only tries the joins that a higher cost could help.
 - The same volume and budget always give the same moves, on any number of cores.
 - A file's name is one word, and no two files have the same one. A file may have no blocks, and then has no fragments.

@@ -21,9 +21,9 @@ pub type Layout {
   pub map: BlockMap,
   pub holes: Holes,
 
-  // The places where one piece of a file ends and its next begins, if that file is ever read.
+  // The places where one piece of a file ends and its next begins, unless that file is left out.
   pub readonly seams: Int,
-  is_unread: Bits,  // by number
+  is_left_out: Bits,  // by number
 
   // A place and a shape for each number, side by side so that one fetch from memory brings a whole
   // run. A piece's place is its first block, and its shape is its size with the two flags below.
@@ -53,8 +53,8 @@ pub fn Layout.new(volume: Volume, reads: Reads? = none) -> Layout {
     () => parallel.both_complete(() => map_of(volume), () => records_of(volume)),
   )
 
-  is_unread = Bits(volume.pieces.count())
-  var layout = Layout { map, holes, seams, is_unread, records, hints, hint_shift }
+  is_left_out = Bits(volume.pieces.count())
+  var layout = Layout { map, holes, seams, is_left_out, records, hints, hint_shift }
   if reads is some(given) {
     for file, count in given.counts {
       if count == 0 { layout.leave_out(volume.pieces.of_file(file)) }
@@ -72,9 +72,10 @@ pub fn Layout.new(volume: Volume, reads: Reads? = none) -> Layout {
 }
 
 // Stops counting the seams of the file that has these pieces.
-fn Layout.leave_out(edit self, numbers: Span) {
+pub fn Layout.leave_out(edit self, numbers: Span) {
   for number in numbers.start + 1..numbers.end {
-    @is_unread.add(number)
+    if @is_retired(number) or @is_left_out.has(number) { continue }
+    @is_left_out.add(number)
     @seams -= 1
   }
 }
@@ -257,7 +258,7 @@ fn Layout.merge(edit self, first: Size, second: Size) {
 inline fn Layout.retire(edit self, number: Size, owner: Size) {
   @set_place(number, owner)
   @set_shape(number, 0)
-  @seams -= Int(not @is_unread.has(number))
+  @seams -= Int(not @is_left_out.has(number))
 }
 
 // The numbers between this piece and `next` have to be retired already.

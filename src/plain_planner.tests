@@ -19,6 +19,7 @@ type Planner {
   changes: List<Change> = [],
   offers: List<Offer> = [],
   budget: Int,
+  too_few_reads: Int = 0,
   most_reads: Int = 1,
   price: i128 = 0,  // for a file that has the most reads
   stalled_price: i128 = 0,
@@ -68,7 +69,7 @@ pub fn plain_plan(
     is_any_price = planner.price * least_reads >= planner.scaled(min(planner.budget, dearest_join))
     if is_any_price { planner.stalled_price = 0 }
     for file, slots in file_slots {
-      if slots.size() > 0 and reads[file] > 0 { planner.offer(slots) }
+      if slots.size() > 0 and reads[file] > planner.too_few_reads { planner.offer(slots) }
     }
 
     while best_offer(planner.offers) is some(index) {
@@ -77,7 +78,14 @@ pub fn plain_plan(
 
     seams_before = replace(edit seams, planner.seams())
     has_stalled = (seams_before - seams) * 100 < seams_before
-    if is_any_price and has_stalled { break }
+    if is_any_price and has_stalled {
+      counts =
+        fragmented.map(file => reads[file[0].file]).filter(count => count > planner.too_few_reads)
+      if seams == seams_before or counts.is_empty() { break }
+      planner.too_few_reads = counts.sorted()[(counts.size - 1) / 2]
+      seams = planner.seams()
+    }
+
     planner.stalled_price = if has_stalled { planner.price } else { 0 }
   }
 
@@ -105,7 +113,7 @@ fn Planner.seams(self) -> Int { @files_read().sum(file => file.size - 1) }
 
 fn Planner.files_read(self) -> List<List<Piece>> {
   files = @pieces.chunks_by(piece => piece.file).map(file => copy file)
-  files.filter(file => @reads[file[0].file] > 0)
+  files.filter(file => @reads[file[0].file] > @too_few_reads)
 }
 
 fn Planner.extra_seeks(self, run: [Piece]) -> Int { @reads[run[0].file] * (run.size - 1) }

@@ -5,7 +5,7 @@
 // offer to be joined whole. If it can't be at that price, it's split into shorter runs, which make
 // offers of their own. Passes are repeated at higher prices, and use the space that others freed.
 // But after a pass that stalls, only the runs that a higher price could help are tried again, until
-// the price is high enough for any join.
+// the price is high enough for any join. If that pass stalls too, only the busier files go on.
 import parallel
 import ./groups { Groups }
 import ./join { Joiner, are_far_apart }
@@ -47,7 +47,7 @@ pub simd fn Planner.choose(edit self, files: Pieces, edit groups: Groups) -> Boo
     if @offers.pop() is some(best) {
       @prefetch_upcoming()
       @try_offer(files, best, edit run, edit groups)
-    } else if @is_worth_a_pass() {
+    } else if @is_worth_a_pass() or @turn_to_busier_files(files) {
       @begin_pass(files)
     } else {
       break
@@ -82,6 +82,18 @@ fn Planner.is_worth_a_pass(self) -> Bool {
   not (@prices.is_any_price and has_stalled(@seams_before, @layout.seams))
 }
 
+// A pass that stalls may still have made room for a busy file, which is worth another try if the
+// rest are left out. Returns false if there's none to try.
+fn Planner.turn_to_busier_files(edit self, files: Pieces) -> Bool {
+  if @layout.seams == 0 or @layout.seams >= @seams_before { return false }
+  @too_few_reads = @prices.median_reads(above: @too_few_reads) else return false
+  for file in 0..files.file_count() {
+    if @reads_of(file) <= @too_few_reads { @layout.leave_out(files.of_file(file)) }
+  }
+
+  @layout.seams > 0
+}
+
 fn Planner.begin_pass(edit self, files: Pieces) {
   @prices.raise(@budget, @layout.seams, has_stalled(@seams_before, @layout.seams))
   @seams_before = @layout.seams
@@ -96,7 +108,7 @@ fn Planner.begin_pass(edit self, files: Pieces) {
       for file in start..min(start + files_per_part, files.file_count()) {
         seams = files.of_file(file).size() - 1
         terms = @prices.terms(@reads_of(file), @budget)
-        if seams < 1 or terms.max_cost(seams) == 0 { continue }
+        if seams < 1 or terms.reads <= @too_few_reads or terms.max_cost(seams) == 0 { continue }
         @layout.list_pieces(files.of_file(file), edit run)
         if run.size > 1 { offer(@layout, terms, run, known_spread: 0, edit made.item) }
       }
@@ -130,7 +142,8 @@ fn is_much_worse(now: Offer, then: Offer) -> Bool {
 pub type Planner {
   layout: Layout,
   reads: Reads?,
-  budget: Int,  // what's left of it
+  too_few_reads: Int = 0,  // a file with no more than this is only moved as an obstacle
+  budget: Int,             // what's left of it
 
   // These are about the latest pass.
   prices: Prices,

@@ -106,6 +106,27 @@ test "a busy file that can't be joined doesn't hold up the others" {
     == "4: a0! a1 . . ! . ! b0! b1 b2 b3 c0! ! c1!"
 }
 
+// The file a has to wait until b has left. Each of the others has a seam between two pins.
+fn waiting_among_stuck(stuck: Int) -> Volume {
+  var text = "blocks {12 + 2 * stuck}\nfile a 0 5\nfile b 7 1-3\npin 0 4 6-7 11-{11 + 2 * stuck}\n"
+  for file in 0..stuck { text.add("file f{file} {13 + 2 * file} {12 + 2 * file}\n") }
+  volume.parse(text) catch e { panic("{e}") }
+}
+
+fn fragments_left_in_first(before: Volume, counts: List<Count>) -> Int {
+  var disk = Disk(before, 1 << 40)
+  plan(before, 1 << 40, Reads(counts), (shifts, moves) => disk.run(shifts, moves))
+  disk.volume().fragments_of(0)
+}
+
+test "a busy file gets another pass, though the last saved under 1% of the others' seeks" {
+  crowd = waiting_among_stuck(200)
+  expect fragments_left_in_first(crowd, List.filled(202, 1)) == 2
+  expect fragments_left_in_first(crowd, [Count(2)] + List.filled(201, Count(1))) == 1
+  expect fragments_left_in_first(crowd, List.filled(2, Count(1)) + List.filled(200, Count(0))) == 1
+  check_against_plain(crowd, 1 << 40, Reads(List.filled_by(202, file => Count(300 - file))))
+}
+
 // Draws counts that are close, or far apart, or mostly 0, or as large as they can be.
 fn random_reads(volume: Volume, seed: u32) -> Reads {
   var rng = random.new(seed)
@@ -282,6 +303,13 @@ test "with reads, the moves are the plain planner's" (seed: u32, budget: u8) {
   varied = volume.parse(varied_volume(seed))
   check_against_plain(varied, budget, random_reads(varied, seed))
   check_against_plain(varied, 1_000_000, random_reads(varied, seed))
+}
+
+test "with reads, the moves are the plain planner's, on crowded samples" {
+  set_time_limit(120s)
+  seed = each(0..5)
+  crowded = sample.scattered(60, 98, 40, seed)
+  check_against_plain(crowded, each(400, 1 << 30), random_reads(crowded, u32(seed)))
 }
 
 test "if every file has as many reads, the moves are as without reads" (seed: u32, budget: u8) {

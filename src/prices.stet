@@ -71,6 +71,13 @@ fn Prices.demand(self, price: i128) -> i128 {
   })
 }
 
+// Of the files with more than `above` reads, returns what the middle one has, or the lower of two.
+pub fn Prices.median_reads(self, above: Int) -> Int? {
+  var counts = @candidates.map(file => file.reads).filter(count => count > above)
+  counts.sort_by_int(count => count)
+  counts.get((counts.size - 1) / 2)
+}
+
 // What a join in one file may cost: a price for each seek, and a budget for all of it.
 pub type Terms {
   pub readonly reads: Int,
