@@ -1,7 +1,7 @@
 // Runs the planner on one core, while another makes its moves on the disk and lists them.
 import parallel
 import ./disk { Disk, Move, Shift }
-import ./fragments { gains_none, total_fragments }
+import ./fragments { gains_none, total_extra_seeks, total_fragments }
 import ./groups { Groups }
 import ./move_list { MoveList, listing }
 import ./padded { padded_list }
@@ -34,6 +34,12 @@ pub type Outcome {
   claim total_fragments(@after.files()) <= total_fragments(@before.files()) - @groups
   claim gains_none(@before.files(), @after.files())
 
+  // With reads, each group saved an extra seek or more.
+  claim if @reads is some(given) {
+    total_extra_seeks(@after.files(), given.counts)
+      <= total_extra_seeks(@before.files(), given.counts) - @groups
+  }
+
 // If `is_listed`, passes the list of moves to `write`, some at a time, once the disk has made them.
 pub fn defragment<E>(
   before: Volume,
@@ -54,7 +60,7 @@ pub fn defragment<E>(
 
   var (planner, progress) = parallel.both_complete(
     () => Box.of(Planner(before, budget, reads)),
-    () => Box.of(Progress(before, budget, is_listed)),
+    () => Box.of(Progress(before, reads, budget, is_listed)),
   )
 
   var batches = padded_list(2, Groups())
@@ -62,36 +68,43 @@ pub fn defragment<E>(
     Int.max_value(),
     (_, edit batch) => planner.choose(before.pieces, edit batch.item),
     (_, edit batch) => {
-      invariant progress.is_for(before, budget, is_listed)
+      invariant progress.is_for(before, reads, budget, is_listed)
 
       progress.run_batch(batch.item, write)
     },
   )
 
   progress.list.flush(write)
-  progress.outcome(reads)
+  progress.outcome()
 }
 
 // The groups that have been carried out so far.
 type Progress { disk: Disk, groups: Int = 0, is_listed: Bool, list: MoveList = MoveList() }
   claim @disk.is_settled() and gains_none(@disk.original.files(), @disk.files())
   claim @disk.fragments <= total_fragments(@disk.original.files()) - @groups
+  claim if @disk.reads is some(given) {
+    @disk.extra_seeks <= total_extra_seeks(@disk.original.files(), given.counts) - @groups
+  }
+
   claim if @is_listed {
     @list.groups.size == @groups and @list.copies() == @disk.blocks.history
   }
 
-spec fn Progress.is_for(self, volume: Volume, budget: Int, is_listed: Bool) -> Bool {
-  identical(@disk.original, volume) and @disk.blocks.budget == budget and @is_listed == is_listed
+spec fn Progress.is_for(self, volume: Volume, reads: Reads?, budget: Int, is_listed: Bool) -> Bool {
+  identical(@disk.original, volume)
+    and identical(@disk.reads, reads)
+    and @disk.blocks.budget == budget
+    and @is_listed == is_listed
 }
 
-fn Progress.new(volume: Volume, budget: Size, is_listed: Bool) -> Progress {
-  claim result.is_for(volume, budget, is_listed)
+fn Progress.new(volume: Volume, reads: Reads?, budget: Size, is_listed: Bool) -> Progress {
+  claim result.is_for(volume, reads, budget, is_listed)
 
-  Progress { disk: Disk(volume, budget), is_listed }
+  Progress { disk: Disk(volume, budget, reads), is_listed }
 }
 
 fn Progress.run_batch<E>(edit self, batch: Groups, write: nonblocking fn([u8]) fails E) {
-  claim @is_for(old @disk.original, old @disk.blocks.budget, old @is_listed)
+  claim @is_for(old @disk.original, old @disk.reads, old @disk.blocks.budget, old @is_listed)
 
   var upcoming = batch.all_shifts()
   batch.each((shifts, moves) => {
@@ -103,22 +116,21 @@ fn Progress.run_batch<E>(edit self, batch: Groups, write: nonblocking fn([u8]) f
 }
 
 inline fn Progress.run_group(edit self, shifts: [Shift], moves: [Move]) {
-  claim @is_for(old @disk.original, old @disk.blocks.budget, old @is_listed)
+  claim @is_for(old @disk.original, old @disk.reads, old @disk.blocks.budget, old @is_listed)
 
   @disk.run(shifts, moves)
   @groups += 1
   if @is_listed { @list.add_group(@groups, moves) }
 }
 
-fn Progress.outcome(self, reads: Reads?) -> Outcome {
-  claim identical(result.reads, reads)
-  claim @is_for(result.before, result.budget, @is_listed) and result.groups == @groups
+fn Progress.outcome(self) -> Outcome {
+  claim @is_for(result.before, result.reads, result.budget, @is_listed) and result.groups == @groups
   claim identical(result.list, @list) and result.history == @disk.blocks.history
 
   Outcome {
     before: @disk.original,
     after: @disk.volume(),
-    reads,
+    reads: @disk.reads,
     budget: @disk.blocks.budget,
     copies: @disk.blocks.copies,
     groups: @groups,

@@ -10,10 +10,12 @@ import parallel
 import ./bits { Bits }
 import ./blocks { Blocks }
 import ./fragments {
-  blocks_in, fragments_after_span, fragments_in, gains_none, leads_to, total_fragments,
+  blocks_in, extra_seeks_after_change, fragments_after_span, fragments_in, gains_none, leads_to,
+  same_blocks, total_extra_seeks, total_fragments,
 }
 import ./numbers { Numbers }
 import ./pieces { Pieces }
+import ./reads { Reads }
 import ./rules { BlockCopy, files_after, place_of, rising_copies }
 import ./span { Span }
 import ./volume { Volume }
@@ -36,6 +38,7 @@ pub inline fn Move.is_continued_by(self, next: Move) -> Bool {
 
 pub type Disk {
   pub readonly original: Volume,
+  pub readonly reads: Reads?,
   pub readonly blocks: Blocks,
 
   // These are by piece.
@@ -47,6 +50,7 @@ pub type Disk {
   loose_blocks: List<Int> = [],  // by slot
   joined: List<Int> = [],        // scratch space
   pub readonly fragments: Int,
+  pub readonly extra_seeks: Int,  // only counted if there are reads
 }
   claim identical(@blocks.original, @original)
 
@@ -63,6 +67,9 @@ pub type Disk {
   claim @fragments == total_fragments(@files())
   claim marks_file_starts(@starts_file, @original.pieces)
 
+  // So is the count of extra seeks.
+  claim if @reads is some(given) { @extra_seeks == total_extra_seeks(@files(), given.counts) }
+
 // Each file's blocks, in reading order. A piece that's loose counts as where it was.
 pub spec fn Disk.files(self) -> List<List<Int>> { @original.pieces.files_at(@starts.items) }
 
@@ -77,7 +84,8 @@ spec fn marks_file_starts(starts_file: Bits, pieces: Pieces) -> Bool {
   }
 }
 
-pub fn Disk.new(volume: Volume, budget: Size) -> Disk {
+pub fn Disk.new(volume: Volume, budget: Size, reads: Reads? = none) -> Disk {
+  claim identical(result.reads, reads)
   claim identical(result.original, volume) and result.files() == volume.files()
   claim result.is_settled() and result.blocks.history == [] and result.blocks.budget == budget
 
@@ -94,11 +102,13 @@ pub fn Disk.new(volume: Volume, budget: Size) -> Disk {
   prove pieces.files_at(pieces.starts.items) == pieces.files
   Disk {
     original: volume,
+    reads,
     blocks: Blocks(volume, budget),
     starts: pieces.starts,
     starts_file,
     is_loose: Bits(pieces.count()),
     fragments: pieces.count(),
+    extra_seeks: if reads is some(given) { given.extra_seeks(volume) } else { 0 },
   }
 }
 
@@ -109,8 +119,9 @@ pub fn Disk.run(edit self, shifts: [Shift], moves: [Move]) {
   claim every move in moves { move.size > 0 }
   claim @is_settled() and @files() == files_after(@original, @blocks.history)
   claim @fragments < old @fragments and gains_none((old self).files(), @files())
+  claim identical(@reads, old @reads) and (@reads is none or @extra_seeks < old @extra_seeks)
 
-  fragments_before = @fragments
+  (fragments_before, extra_seeks_before) = (@fragments, @extra_seeks)
   for shift in shifts {
     end = @loose_blocks.size + shift.size
     var piece = shift.piece
@@ -134,6 +145,10 @@ pub fn Disk.run(edit self, shifts: [Shift], moves: [Move]) {
 
   @settle()
   if @fragments >= fragments_before { panic("a group of moves has to lower the fragments") }
+  if @reads is not none and @extra_seeks >= extra_seeks_before {
+    panic("a group of moves has to lower the extra seeks")
+  }
+
   proof files_follow(self)
 }
 
@@ -222,8 +237,21 @@ inline fn Disk.settle_last(edit self) {
   (seek_in, seek_out) = seeks_around(@original.pieces, @starts, @starts_file, piece)
   @starts.set(piece, start)
   (new_in, new_out) = seeks_around(@original.pieces, @starts, @starts_file, piece)
-  @fragments += new_in + new_out - seek_in - seek_out
+  change = new_in + new_out - seek_in - seek_out
+  @fragments += change
   proof fragments_after_move(@original.pieces, old @starts.items, @starts.items, piece)
+  if @reads is some(given) {
+    file = @original.pieces.file_of(piece)
+    @extra_seeks += given.counts[file] * change
+    proof extra_seeks_after_move(
+      @original.pieces,
+      old @starts.items,
+      @starts.items,
+      file,
+      piece,
+      given.counts,
+    )
+  }
 }
 
 inline fn seeks_around(

@@ -33,9 +33,9 @@ test "a group moves the data, and is counted" {
     == "begin\nblocks 12\nfile a 0-2\nfile b 4\nfile c 9-10\npin 10-11\nend\n"
 }
 
-fn outcome(budget: Size, group: [Step]) -> Text {
+fn outcome(budget: Size, group: [Step], reads: Reads? = none) -> Text {
   _ = tasks.isolated(() => {
-    var disk = Disk(volume.parse(small) catch e { panic("{e}") }, budget)
+    var disk = Disk(volume.parse(small) catch e { panic("{e}") }, budget, reads)
     disk.run_steps(group)
     disk.fragments
   }) catch _ {
@@ -58,6 +58,12 @@ test "the disk refuses a group that would break a rule" {
   expect outcome(9, [move(3, 6, 8), move(3, 6, 9)]).contains("shift a piece once")
   expect outcome(9, [move(0, 0, 4)]).contains("each piece whole")
   expect outcome(9, []).contains("lower the fragments")
+}
+
+test "with reads, the disk refuses a group that only helps files that are never read" {
+  sim.allow_panics(1)
+  expect outcome(9, [move(3, 6, 9)], Reads([0, 0, 1])) == "accepted"
+  expect outcome(9, [move(3, 6, 9)], Reads([5, 5, 0])).contains("lower the extra seeks")
 }
 
 // The first group makes a whole, and the second is given.

@@ -73,3 +73,24 @@ pub proof fn same_blocks(
     same_blocks(starts, sizes, first, end - 1, new_starts, new_sizes, offset)
   }
 }
+
+// This is about the first `count` files, when only one has changed.
+pub proof fn extra_seeks_after_change(
+  was: [List<Int>],
+  now: [List<Int>],
+  file: Int,
+  reads: [Int],
+  count: Int,
+) {
+  require 0 <= count <= was.size == now.size, 0 <= file < min(was.size, reads.size)
+  require every other in 0..was.size { other == file or now[other] == was[other] }
+  require not was[file].is_empty(), not now[file].is_empty()
+  decreases count
+
+  spec change = if file < count { fragments_in(now[file]) - fragments_in(was[file]) } else { 0 }
+  claim total_fragments(now[..count]) - total_fragments(was[..count]) == change
+  claim total_extra_seeks(now[..count], reads) - total_extra_seeks(was[..count], reads)
+    == reads[file] * change
+
+  if count > 0 { extra_seeks_after_change(was, now, file, reads, count - 1) }
+}

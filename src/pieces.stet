@@ -93,8 +93,14 @@ pub inline fn Pieces.of_file(self, file: Int) -> Span {
 
 // Returns the file that has this piece.
 pub fn Pieces.file_of(self, piece: Int) -> Int {
+  require 0 <= piece < @file_bounds.get(@file_count())
+  claim 0 <= result < @files.size and @bounds()[result] <= piece < @bounds()[result + 1]
+
   var file = 0, count = @file_count()
   while count > 1 {
+    invariant 0 <= file < file + count <= @files.size
+    invariant @bounds()[file] <= piece < @bounds()[file + count]
+
     half = count / 2
     file = if @file_bounds.get(file + half) <= piece { file + half } else { file }
     count -= half

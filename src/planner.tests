@@ -200,7 +200,7 @@ fn Model.extra_seeks(self, counts: [Int]) -> Int {
 // Plans, and checks every rule on the model as the moves are made.
 fn check_rules(volume: Volume, budget: Size, reads: Reads? = none) {
   counts = counts_of(volume, reads)
-  var model = model_of(volume), disk = Disk(volume, budget), copies = 0
+  var model = model_of(volume), disk = Disk(volume, budget, reads), copies = 0
   plan(volume, budget, reads, (shifts, moves) => {
     (fragments_before, extra_before) = (model.fragments(), model.extra_seeks(counts))
     for move in block_moves(shifts, moves, piece => first_slot(volume, piece)) {
@@ -223,7 +223,10 @@ fn check_rules(volume: Volume, budget: Size, reads: Reads? = none) {
 
   expect disk.blocks.copies == copies
   expect disk.fragments == model.fragments() and after.fragments() == model.fragments()
-  if reads is some(given) { expect given.extra_seeks(after) == model.extra_seeks(counts) }
+  if reads is some(given) {
+    expect disk.extra_seeks == model.extra_seeks(counts)
+    expect given.extra_seeks(after) == disk.extra_seeks
+  }
 }
 
 test "every rule holds on a random disk" (seed: u32, budget: u8) {

@@ -124,3 +124,39 @@ proof fn no_file_gains(pieces: Pieces, before: [Int], after: [Int]) {
     no_more_seeks(pieces, before, after, first, end)
   }
 }
+
+// A piece's move only changes its own file, so each seek that it saves counts for that one's reads.
+proof fn extra_seeks_after_move(
+  pieces: Pieces,
+  before: [Int],
+  after: [Int],
+  file: Int,
+  moved: Int,
+  reads: [Int],
+) {
+  require after.size == before.size == pieces.sizes.items.size
+  require 0 <= file < min(pieces.files.size, reads.size)
+  require pieces.bounds()[file] <= moved < pieces.bounds()[file + 1]
+  require every piece in 0..before.size { piece == moved or after[piece] == before[piece] }
+
+  spec (was, now) = (pieces.files_at(before), pieces.files_at(after))
+  claim total_extra_seeks(now, reads) - total_extra_seeks(was, reads)
+    == reads[file] * (total_fragments(now) - total_fragments(was))
+
+  sizes = pieces.sizes.items
+  prove every other in 0..was.size { other == file or now[other] == was[other] } by {
+    if other != file {
+      same_blocks(
+        before,
+        sizes,
+        pieces.bounds()[other],
+        pieces.bounds()[other + 1],
+        after,
+        sizes,
+        0,
+      )
+    }
+  }
+
+  extra_seeks_after_change(was, now, file, reads, was.size)
+}
