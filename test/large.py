@@ -1,9 +1,12 @@
 #!/usr/bin/env python3
 # Runs the built program on large volumes, and replays its list of moves on a disk that shares no
 # code with it. The time limit is loose, and is there to catch planning that has gone quadratic.
+import bisect
+import itertools
 import os
 import random
 import subprocess
+import time
 
 
 def defrag(*arguments):
@@ -46,31 +49,62 @@ def neighbors_in_order(disk, block):
     return before + after
 
 
-def check(path, budget, least_saved):
-    report = defrag("run", path, "--budget", budget, "--out", "after", "--moves", "moves")
+def count_extra_seeks(disk, firsts, reads_at):
+    pairs = zip([None] + disk, disk)
+    starts = [stamp for previous, stamp in pairs if stamp is not None and previous != stamp - 1]
+    return sum(map(reads_at, set(starts) - set(firsts)))
+
+
+def save_reads(counts):
+    with open("reads", "w") as file:
+        file.writelines(f"{count:7} f{number}\n" for number, count in enumerate(counts, 1))
+
+
+# `counts` are the reads of the files f1, f2 and so on. With them, `least_saved` is a share of the
+# extra seeks, and otherwise it's a number of seeks.
+def check(path, budget, least_saved, counts=None):
+    options = ["--budget", budget, "--out", "after", "--moves", "moves"]
+    if counts:
+        save_reads(counts)
+        options += ["--reads", "reads"]
+    report = defrag("run", path, *options)
     disk, files, pins = load(path)
     before = count_fragments(disk)
 
+    firsts = [0, *itertools.accumulate(size + 1 for size in files.values())]
+
+    def reads_at(stamp):
+        return counts[bisect.bisect(firsts, stamp) - 1] if counts else 1
+
+    extra_before = count_extra_seeks(disk, firsts, reads_at) if counts else None
+
     copies = 0
     for group in open("moves").read().split("group ")[1:]:
-        saved = 0
+        saved = extra_saved = 0
         for line in group.splitlines()[1:]:
             _, sources, _, targets = line.split()
             for source, target in zip(blocks_of(sources), blocks_of(targets)):
                 assert disk[source] is not None and disk[target] is None, line
                 assert source not in pins and target not in pins, line
-                saved -= neighbors_in_order(disk, source)
+                change = -neighbors_in_order(disk, source)
                 disk[source], disk[target] = None, disk[source]
-                saved += neighbors_in_order(disk, target)
+                change += neighbors_in_order(disk, target)
+                saved += change
+                extra_saved += change and change * reads_at(disk[target])
                 copies += 1
-        assert saved > 0, group
+        assert saved > 0 and extra_saved > 0, group
 
     after = count_fragments(disk)
     assert copies <= budget
     assert load("after") == (disk, files, pins)
     assert f"Before: {before:,} fragment" in report and f"After: {after:,} fragment" in report
     assert f"Saved {before - after:,} seeks with {copies:,} block copies" in report
-    assert before - after >= least_saved, report
+    if counts:
+        extra_after = count_extra_seeks(disk, firsts, reads_at)
+        assert f"in {sum(counts):,} reads: {extra_before:,} before, {extra_after:,} after." in report
+        assert extra_before - extra_after >= least_saved * extra_before, report
+    else:
+        assert before - after >= least_saved, report
 
 
 with open("many", "w") as volume:
@@ -83,3 +117,32 @@ random.Random(1).shuffle(order)
 with open("tight", "w") as volume:
     volume.write(f"blocks {len(order) + 1}\nfile shuffled {' '.join(map(str, order))}\n")
 check("tight", budget=1_000_000, least_saved=199_000)
+
+# The owner's targets, for files whose reads fall off with their rank.
+with open("sample", "w") as volume:
+    volume.write(defrag("sample", "--files", 100_000))
+ranks = range(1, 100_001)
+for budget, least_saved in [(10_000, 0.50), (100_000, 0.67), (1_000_000, 0.82)]:
+    check("sample", budget, least_saved, counts=[100_000 // rank for rank in ranks])
+
+
+def moves_and_seconds(budget, *options):
+    start = time.monotonic()
+    moves = defrag("run", "sample", "--budget", budget, "--moves", "/dev/stdout", *options)
+    return moves, time.monotonic() - start
+
+
+# One read each changes no move, and uneven counts don't make planning much slower.
+rng = random.Random(1)
+UNEVEN = [
+    [10**9 if rank <= 30 else 1 for rank in ranks],
+    [int(10 ** rng.uniform(0, 9)) for _ in ranks],
+    [rng.randrange(10**9) for _ in ranks],
+]
+for budget in [7, 100_000, 10**9]:
+    moves, seconds = moves_and_seconds(budget)
+    save_reads([1] * len(ranks))
+    assert moves_and_seconds(budget, "--reads", "reads")[0] == moves, budget
+    for counts in UNEVEN:
+        save_reads(counts)
+        assert moves_and_seconds(budget, "--reads", "reads")[1] < 5 * seconds + 5, budget
