@@ -107,8 +107,9 @@ fn Planner.begin_pass(edit self, files: Pieces) {
       made.item.clear()
       for file in start..min(start + files_per_part, files.file_count()) {
         seams = files.of_file(file).size() - 1
+        if seams < 1 or @reads_of(file) <= @too_few_reads { continue }
         terms = @prices.terms(@reads_of(file), @budget)
-        if seams < 1 or terms.reads <= @too_few_reads or terms.max_cost(seams) == 0 { continue }
+        if terms.price == 0 and terms.max_cost(seams) == 0 { continue }
         @layout.list_pieces(files.of_file(file), edit run)
         if run.size > 1 { offer(@layout, terms, run, known_spread: 0, edit made.item) }
       }

@@ -102,6 +102,6 @@ inline fn Prices.share(self, price: i128, reads: Int) -> (Int, Int) {
 }
 
 pub inline fn Terms.max_cost(self, seeks: Int) -> Int {
-  rest = if @remainder == 0 { 0 } else { @remainder * seeks / @divisor }
-  Int(min(i128(@price) * seeks + rest, @budget))
+  whole = min(@price.checked_mul(seeks) else @budget, @budget)
+  if @remainder == 0 { whole } else { min(whole + @remainder * seeks / @divisor, @budget) }
 }
