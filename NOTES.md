@@ -28,9 +28,7 @@ None.
 - Pieces move whole. So a piece with one pinned block stays where it is.
 - A file that can't be joined whole, or only at a high cost for the budget, is joined in parts.
 - A join whose cost has risen since it was ranked keeps its turn if the rise is an eighth or less.
-- Some budget may be left over. Planning stops when a pass over all the files, at any cost, saves under 1% of the seeks that are left to save. A second run may then gain a little.
-- With `--reads`, that 1% is of the seeks in files that are read, each counted once. If such a pass saved any, planning goes on without the less read half of the files, and so on.
-- When a pass at a limited cost saves that little, the next one only tries the joins that a higher cost could help.
+- When a pass at a limited cost saves under 1% of the seeks that are left to save, the next one only tries the joins that a higher cost could help.
 - The same volume and budget always give the same moves, on any number of cores.
 - A file's name is one word, and no two files have the same one. A file may have no blocks, and then has no fragments.
 - `begin` and `end` each stand alone on a line. A volume with `begin` and no `end` is said to be "cut short", unless one of its lines is wrong, as it may be after a cut in the middle of one. Then that line is reported.
@@ -46,8 +44,8 @@ None.
 - A line is read whole before it's judged, so a huge input with no line break takes that much memory.
 - The report lists the ten files that saved the most seeks, or with `--reads` the most extra seeks. Ties are in the volume's order.
 - A character of a scaled map is `#` if most of its blocks are pinned, or else shaded if a twentieth are in fragmented files, or else `.` if most are free. Otherwise it's `=`, or `#` if more are pinned than are in whole files.
-- A file's extra seeks are its reads times its fragments beyond the first. A file with no blocks has none, though its reads count in the total.
-- With `--reads`, joins are ranked by extra seeks saved per block moved, and a file with 0 reads is moved only as an obstacle. If every file has 1 read, the moves are the same as without it.
+- A file with no blocks has no extra seeks, though its reads count in the total.
+- Of two joins that save as much per block, the cheaper goes first, and then the one that's earlier in the volume.
 - In the file of reads, a comment takes a whole line, as in a volume. So `5 a # note` is a mistake, and `5 #a` counts reads of the file `#a`.
 - The limit of 1,000,000,000 reads also holds for a name that isn't on the volume.
-- A run is refused, with exit code 2, if `--out` or `--moves` leads to the file of reads. So is one whose standard output or standard error does, as after `>> FILE`. For standard error there's no message, since it would change the file.
+- A run whose standard output or standard error leads to the file of reads, as after `>> FILE`, exits with 2. For standard error there's no message, since it would change the file.

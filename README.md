@@ -47,7 +47,43 @@ That has 650,000 fragments, and takes about 0.2 seconds and 50 MB on four cores.
 
 The simulation needs about 3 bytes for each block and 40 for each fragment. It also needs up to 100 bytes for each block that the largest group moves, so swapping two pieces of ten million blocks takes nearly 2 GB. There's no other limit on size.
 
-The exit code is 1 for a mistake in the volume, 2 for a wrong option or a file that can't be read or written, and 102 if memory runs out.
+The exit code is 1 for a mistake in the volume or the reads, 2 for a wrong option or a file that can't be read or written, and 102 if memory runs out.
+
+## Favoring the files that are read
+A file's *extra seeks* are its reads times its fragments beyond the first. Given `--reads FILE`, the budget goes to the joins that save the most extra seeks per block moved. Each line of FILE is `COUNT NAME`, so if access.log has a name for each read:
+
+    $ sort access.log | uniq -c > reads.txt
+    $ cat reads.txt
+        900 log
+          5 notes
+          2 old
+    $ ./defrag run disk.txt --budget 4 --reads reads.txt
+    Before: 10 fragments, 3 of 4 files fragmented
+       0  aaaaaaBB.aa.cccccccc..cc..d...a..d..cccc..d#..##
+
+    After: 7 fragments, 2 of 4 files fragmented
+       0  aaaaaaBB.aaacccccccc..cc............cccc.DD#D.##
+
+    A whole file   a fragmented file   # pinned   . free
+
+    File     Blocks  Reads  Fragments before  After
+    D log         4    900                 3      1
+    A notes       9      5                 3      2
+    B icon        2      0                 1      1
+    C photo      14      0                 3      3
+
+    Saved 3 seeks with 3 block copies in 2 groups, of a budget of 4.
+    Extra seeks in 905 reads: 1,810 before, 5 after.
+    Ignored 1 unknown name.
+
+Lines with the same name add up, to at most 1,000,000,000, and spaces, blank lines and comments are as in a volume. A name that isn't on the volume is ignored. A file that isn't listed has 0 reads, and is only moved as an obstacle. If every file has the same count, and it isn't 0, the moves are those of a run without `--reads`. A run is refused if `--out`, `--moves`, standard output or standard error leads to FILE.
+
+On `sample --files 100000`, with file fN read 100,000 / N times, budgets of 10,000, 100,000 and 1,000,000 save 55%, 73% and 91% of the extra seeks. That takes about as long as without `--reads`. It takes up to twice as long if nearly every file has a different count.
+
+## When it stops with budget left
+The planner makes passes over the files, and pays more for a seek in each. It stops when the budget is spent, when no file is fragmented, or when a pass that would pay any price saves under 1% of the seeks that are left to save. A second run may then gain a little.
+
+With `--reads`, that's only about the files that are read, and the 1% counts each of their seeks once, so a busy file that can't be joined doesn't stop the rest. If that last pass saved anything, it drops the less read half of the files, with any that tie with them, and goes on with the others by the same rule.
 
 ## How it works
 The planner only proposes moves. The simulated disk carries them out on another core, and stops the program, before anything is saved, if one would break a rule.
@@ -66,19 +102,21 @@ The planner only proposes moves. The simulated disk carries them out on another 
 The planner is greedy, so another plan may save more seeks for the same budget. src/plain_planner.tests makes the same plan slowly, and is the easiest place to read what it is. To change the plan, change both, and the sums in test/same_answers.sh.
 
 ## What's proved
-These hold for any volume that has been read, any budget, and whatever the planner proposes. src/rules.stet and src/fragments.stet define the terms, and `Outcome` in src/defragment.stet sums them up.
+These hold for any volume and counts that have been read, any budget, and whatever the planner proposes. src/rules.stet and src/fragments.stet define the terms, and `Outcome` in src/defragment.stet sums them up.
 - After every block copy, even halfway through a group, every file reads the same and no block has two owners. No copy goes off the disk.
 - Pinned blocks stay where they are, and aren't written over.
 - Every copy is counted, and there are never more than the budget.
 - Every group lowers the true number of fragments, and leaves no file with more than it had.
+- With `--reads`, every group lowers the true total of extra seeks.
 - The new volume has the old one's size, names and pins, and each file just where the copies left it. That's the volume that's written for `--out`, and its text has every file's pieces in order, and every pin.
 - The text for `--moves` has the copies that the disk made, in order, and no others.
 - The report's lines "Before", "After" and "Saved" have the true counts of fragments, fragmented files, seeks and copies. So does a file's row in the table, of its blocks and fragments.
+- With `--reads`, the line "Extra seeks" has the exact total of the files' reads, and the true extra seeks of the old volume and the new one. A file's row has its own count.
 
-The first four rest on checks that the disk makes as it runs, on every copy and after every group. What's proved is that those checks are enough: a run either keeps the rules or stops with a panic, before anything is saved.
+The first five rest on checks that the disk makes as it runs, on every copy and after every group. What's proved is that those checks are enough: a run either keeps the rules or stops with a panic, before anything is saved.
 
 Where the proofs stop:
-- They start from the volume in memory, and not from its text.
+- They start from the volume and each file's count in memory, and not from their text.
 - They end at the text that's handed over to be written. `pass_on` in src/writing.stet and `MoveList.flush` each note what they hand over, and nothing proves that those notes are honest, or that main gets the bytes to the right file.
 - The disk stores no data. A copy is an entry in a history that only the proofs see, and what a block holds is worked out from that.
 - A program that moved nothing, or always stopped, would keep every rule above.
@@ -86,6 +124,8 @@ Where the proofs stop:
 ## What's only tested
 - That the planner never proposes a move that the disk refuses, chooses well, and is quick. Its moves are compared with the plain planner's. They're replayed on a plain model for random and tiny disks, and on a separate one in Python for 100,000 files.
 - Reading a volume, which is compared with a plain reader. That includes its names, and that its blocks are on the disk.
+- Reading the file of reads, which includes adding up its lines, matching its names to files and counting the unknown ones. That the file is never changed.
+- That a file with no reads is only moved as an obstacle, that equal counts change no move, and the shares of extra seeks above.
 - That a written volume is refused if it's cut at any byte before its last line break.
 - That `--out` and `--moves` are saved when they're asked for, that the moves never replace a volume, and that a saved volume reads back the same. A volume that's saved in place is tried with kills, power cuts and a failing disk.
 - That the report goes to standard error when standard output gets the volume or the moves.
