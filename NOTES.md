@@ -49,3 +49,4 @@ None.
 - In the file of reads, a comment takes a whole line, as in a volume. So `5 a # note` is a mistake, and `5 #a` counts reads of the file `#a`.
 - The limit of 1,000,000,000 reads also holds for a name that isn't on the volume.
 - A run whose standard output or standard error leads to the file of reads, as after `>> FILE`, exits with 2. For standard error there's no message, since it would change the file.
+- The volume is read before the file of reads, so a mistake in it is reported first, and the two can't share one pipe.

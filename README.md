@@ -81,7 +81,7 @@ Lines with the same name add up, to at most 1,000,000,000, and spaces, blank lin
 On `sample --files 100000`, with file fN read 100,000 / N times, budgets of 10,000, 100,000 and 1,000,000 save 55%, 73% and 91% of the extra seeks. That takes about as long as without `--reads`. It takes up to twice as long if nearly every file has a different count.
 
 ## When it stops with budget left
-The planner makes passes over the files, and pays more for a seek in each. It stops when the budget is spent, when no file is fragmented, or when a pass that would pay any price saves under 1% of the seeks that are left to save. A second run may then gain a little.
+The planner makes passes over the files, and pays more for a seek in each. It stops when the budget is spent, when no file is fragmented or no block is free, or when a pass that would pay any price saves under 1% of the seeks that are left to save. A second run may then gain a little.
 
 With `--reads`, that's only about the files that are read, and the 1% counts each of their seeks once, so a busy file that can't be joined doesn't stop the rest. If that last pass saved anything, it drops the less read half of the files, with any that tie with them, and goes on with the others by the same rule.
 

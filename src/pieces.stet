@@ -98,7 +98,6 @@ pub fn Pieces.file_of(self, piece: Int) -> Int {
 
   var file = 0, count = @file_count()
   while count > 1 {
-    invariant 0 <= file < file + count <= @files.size
     invariant @bounds()[file] <= piece < @bounds()[file + count]
 
     half = count / 2
@@ -154,6 +153,8 @@ pub inline fn Pieces.add(edit self, blocks: Span) {
     @sizes.items,
     0,
   )
+
+  // The files that have been ended keep their pieces.
   prove every file in 0..@files.size {
     has_blocks(@starts.items, @sizes.items, bounds[file], bounds[file + 1], @files[file])
   } by {

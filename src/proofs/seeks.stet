@@ -143,6 +143,7 @@ proof fn extra_seeks_after_move(
   claim total_extra_seeks(now, reads) - total_extra_seeks(was, reads)
     == reads[file] * (total_fragments(now) - total_fragments(was))
 
+  // Every other file has its pieces where they were.
   sizes = pieces.sizes.items
   prove every other in 0..was.size { other == file or now[other] == was[other] } by {
     if other != file {
