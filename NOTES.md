@@ -1,7 +1,7 @@
 # Notes
 
 ## Open questions about the spec
-None.
+- Should `--first` join a file that has 0 reads under `--reads`? Its joins save no extra seek, so rule 11 forbids them, and the ticket doesn't lift that rule. For now the rule is kept: the moves are those of a run without `--first`, and the last line says how the file was left. Giving the file one read gets it joined.
 
 ## Rules that must always hold
 1. Every file reads the same after any move, even halfway through a group of moves.
@@ -17,6 +17,7 @@ None.
 11. With `--reads`, every group of moves lowers the total of extra seeks.
 12. The reads and extra seeks that I'm shown are exact, and true of the volume that I get.
 13. The file of reads is never changed.
+14. With `--first`, the line about the named file is true of the volume that I get.
 
 ## Other rules
 - A fragment is a run of a file's blocks that lie in order on the disk, so a whole file counts as one fragment. Each fragment fewer is one seek saved.
@@ -50,3 +51,6 @@ None.
 - The limit of 1,000,000,000 reads also holds for a name that isn't on the volume.
 - A run whose standard output or standard error leads to the file of reads, as after `>> FILE`, exits with 2. For standard error there's no message, since it would change the file.
 - The volume is read before the file of reads, so a mistake in it is reported first, and the two can't share one pipe.
+- With `--first`, the named file is joined before any other, with the whole budget to draw on. What's left is spent just as a second run would spend it, on the volume as it is by then.
+- If the file that `--first` names is whole or has no blocks, the moves are those of a run without it.
+- A name for `--first` that isn't on the volume exits with 2, and nothing is saved. It's reported after a mistake in the volume, and before one in the file of reads.
