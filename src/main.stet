@@ -22,6 +22,7 @@ data Run {
   out: cli.File?,    // save the new volume here
   moves: cli.File?,  // list the block copies here
   reads: cli.File?,  // favor the files that are read most, given lines of COUNT NAME
+  first: Text?,      // join this file before any other
 }
 
 data Sample {
@@ -37,7 +38,8 @@ Run is cli.Cli {
   budget as "-b --budget COPIES",
   out as "-o --out FILE",
   moves as "--moves FILE",
-  reads as "--reads FILE"
+  reads as "--reads FILE",
+  first as "--first NAME"
 }
 
 Sample is cli.Cli { full as "--full PERCENT", pinned as "--pinned PERCENT" }
@@ -50,18 +52,29 @@ type ReadsClash = out | moves | stdout | stderr
 
 type InvalidReads { file: Text, invalid: reads.Invalid }
 
+type UnknownFile { name: Text }
+
 // The report stays out of a pipe or a file that gets saved text. If the volume goes to standard
 // error too, as after `2>&1`, the report follows it as comments, so that it still reads back.
 type ReportPlace = stdout | stderr | stderr_as_comments
 
-fn run(input: Path?, budget: Size, out: Path?, moves: Path?, reads_file: Path?) {
+fn run(input: Path?, budget: Size, out: Path?, moves: Path?, reads_file: Path?, first_name: Text?) {
   // What's saved and what's reported are the outcome for the volume that was read.
   claim before Volume.write(saved, _) {
     last defragment returned outcome and identical(saved, outcome.after)
   }
 
-  claim before report(reported) {
+  claim before report(reported, _) {
     last defragment returned outcome and identical(reported, outcome)
+  }
+
+  // The report's last line is about the file that was named.
+  claim before report(reported, named) {
+    if first_name is some(name) {
+      named is some(file) and reported.after.has_name(file, system.raw_name_bytes(name))
+    } else {
+      named is none
+    }
   }
 
   claim before defragment(_, _, _, is_listed, _) { is_listed == (moves is not none) }
@@ -81,6 +94,7 @@ fn run(input: Path?, budget: Size, out: Path?, moves: Path?, reads_file: Path?) 
   }
 
   before = read_volume(input)
+  first = find_file(before, first_name)
   counts = reads_for(before, reads_file)
   place = report_place(out, moves)  // This can't wait, since a file that's saved is a new one.
 
@@ -97,7 +111,7 @@ fn run(input: Path?, budget: Size, out: Path?, moves: Path?, reads_file: Path?) 
     io.save_or_print(path, add => outcome.after.write(bytes => add(bytes)))
   }
 
-  print_report(report(outcome), place)
+  print_report(report(outcome, first), place)
 }
 
 fn report_place(out: Path?, moves: Path?) -> ReportPlace {
@@ -137,6 +151,11 @@ fn read_volume(path: Path?) -> Volume {
 
   parser.add(input.buffered())
   parser.finish()
+}
+
+fn find_file(before: Volume, given: Text?) -> Int? {
+  name = given else return none
+  before.file_named(system.raw_name_bytes(name)) else fail UnknownFile { name }
 }
 
 fn reads_for(before: Volume, file: Path?) -> Reads? {
@@ -228,6 +247,7 @@ fn execute(command: Command) {
       options.out?.path(),
       options.moves?.path(),
       options.reads?.path(),
+      options.first,
     )
     :sample(options) => print_sample(options)
   }
@@ -243,6 +263,7 @@ fn main() -> u8 {
     return match e {
       volume.Invalid(invalid) => report_error(1, "{invalid}")
       InvalidReads(bad) => report_error(1, "{bad.file}: {bad.invalid}")
+      UnknownFile(unknown) => report_error(2, "the volume has no file named {unknown.name}")
       MovesClash(_) => report_error(2, "--moves needs a file of its own")
       ReadsClash(:out) => report_error(2, "--out would replace the file of reads")
       ReadsClash(:moves) => report_error(2, "--moves would replace the file of reads")

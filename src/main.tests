@@ -415,3 +415,80 @@ test "with no reads at all, nothing moves" with scenarios {
     expect run_with_reads(note_and_index, "", "-b 100") == CommandResult { stdout: expected }
   })
 }
+
+const big_and_small = "blocks 18\nfile big 0-3 8-10\nfile small 12 14\nfile idle 16-17\npin 0 12\n"
+
+test "the last line says how the named file was left" with scenarios {
+  expected = """
+    Before: 5 fragments, 2 of 3 files fragmented
+       0  #aaa....aaa.#.b.CC
+
+    After: 4 fragments, 1 of 3 files fragmented
+       0  #aaa....aaa.#B..CC
+
+    A whole file   a fragmented file   # pinned   . free
+
+    File     Blocks  Fragments before  After
+    B small       2                 2      1
+    A big         7                 2      2
+    C idle        2                 1      1
+
+    Saved 1 seek with 1 block copy in 1 group, of a budget of 2.
+
+    """
+  with_tool(() => {
+    for (name, line) in [("big", "big still has 2 fragments."), ("small", "small is whole.")] {
+      expect run_command("run - -b 2 --first {name}", input: big_and_small)
+        == CommandResult { stdout: "{expected}{line}\n" }
+    }
+  })
+}
+
+test "the last name counts, and a whole file changes only the last line" with scenarios {
+  with_tool(() => {
+    without = run_command("run - -b 3", input: big_and_small).stdout
+    for earlier in ["big", "gone"] {
+      expect run_command("run - -b 3 --first {earlier} --first idle", input: big_and_small)
+        == CommandResult { stdout: "{without}idle is whole.\n" }
+    }
+  })
+}
+
+test "a named file with no blocks is whole" with scenarios {
+  disk = "blocks 6\nfile empty\nfile small 1 3\npin 1\n"
+  with_tool(() => {
+    without = run_command("run - -b 5", input: disk).stdout
+    expect run_command("run - -b 5 --first empty", input: disk)
+      == CommandResult { stdout: "{without}empty is whole.\n" }
+  })
+}
+
+test "the last line has commas in its count, and no control character" with scenarios {
+  pieces = List.filled_by(1200, piece => "{2 * piece}").join(" ")
+  with_tool(() => {
+    expect run_command(
+      "run - -b 0 --first é\u{1b}",
+      input: "blocks 2400\nfile é\u{1b} {pieces}",
+    ).stdout.ends_with(" of 0.\né\u{fffd} still has 1,200 fragments.\n")
+  })
+}
+
+test "a name that isn't on the volume saves nothing" with scenarios {
+  name = each("bigger", "bi", "Big")
+  with_tool(() => {
+    write_file("disk", big_and_small)
+    for outputs in ["--out disk --moves list", "--out /dev/stdout", "--reads missing"] {
+      expect run_command("run disk -b 3 --first {name} {outputs}")
+        == CommandResult { exit_code: 2, stderr: "defrag: the volume has no file named {name}\n" }
+    }
+
+    expect read_file("disk") == big_and_small and read_file("list") is none
+  })
+}
+
+test "a mistake in the volume is reported ahead of an unknown name" with scenarios {
+  with_tool(() => {
+    expect run_command("run - -b 9 --first b", input: "blocks 4\nfile a 4")
+      == CommandResult { exit_code: 1, stderr: "defrag: line 2: 4 goes past the end of the disk\n" }
+  })
+}

@@ -1,4 +1,5 @@
 // Words what a run did, for the disk's owner.
+import printf
 import sorted
 import unicode
 import ./defragment { Outcome }
@@ -9,10 +10,11 @@ import ./volume { Volume }
 
 const max_listed_files = 10
 
-pub fn report(outcome: Outcome) -> Text {
+// `first` is the file that was to be joined first.
+pub fn report(outcome: Outcome, first: Int?) -> Text {
   claim result.starts_with("Before: {summary(outcome.before)}\n")
   claim result.contains("\nAfter: {summary(outcome.after)}\n")
-  claim result.ends_with(totals(outcome) + read_totals(outcome))
+  claim result.ends_with(totals(outcome) + read_totals(outcome) + first_line(outcome.after, first))
   claim before file_row(was, now, given, _) {
     identical(was, outcome.before)
       and identical(now, outcome.after)
@@ -25,7 +27,7 @@ pub fn report(outcome: Outcome) -> Text {
   text.add("\nAfter: {summary(after)}\n")
   text.add("{disk_map.draw(after)}\n{disk_map.legend(before)}\n")
   if before.file_count() > 0 { text.add("{file_table(before, after, outcome.reads)}\n") }
-  text.add(totals(outcome) + read_totals(outcome))
+  text.add(totals(outcome) + read_totals(outcome) + first_line(after, first))
   text
 }
 
@@ -93,6 +95,27 @@ fn read_totals(outcome: Outcome) -> Text {
   }
 
   text
+}
+
+// This is empty unless a file was named.
+fn first_line(after: Volume, first: Int?) -> Text {
+  claim if first is some(file) {
+    count = fragments_in(after.files()[file])
+    result
+      == printf.replace_control_chars(after.name(file))
+        + if count <= 1 {
+          " is whole.\n"
+        } else {
+          " still has " + decimal_with_commas(count) + " fragments.\n"
+        }
+  } else {
+    result == ""
+  }
+
+  file = first else return ""
+  (name, fragments) = (printf.replace_control_chars(after.name(file)), after.fragments_of(file))
+  if fragments <= 1 { return "{name} is whole.\n" }
+  "{name} still has {fragments.with_commas()} fragments.\n"
 }
 
 spec fn counted(count: Int, singular: [u8], plural: [u8]) -> [u8] {

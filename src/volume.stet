@@ -140,6 +140,22 @@ pub fn Volume.fragments_of(self, file: Int) -> Int {
 
 pub fn Volume.name(self, file: Int) -> Text { @names.get(file).utf8_lossy() }
 
+pub fn Volume.file_named(self, name: [u8]) -> Int? {
+  claim if result is some(file) {
+    @has_name(file, name)
+  } else {
+    every file in 0..@file_count() { not @has_name(file, name) }
+  }
+
+  for file in 0..@file_count() {
+    if @names.get(file) == name { return file }
+  }
+
+  none
+}
+
+pub spec fn Volume.has_name(self, file: Int, name: [u8]) -> Bool { @names.get(file) == name }
+
 // Returns the blocks that the pieces have, if that quickly shows that no two share one. It's no
 // quicker than sorting if the pieces are few for the disk's size.
 fn used_blocks(block_count: Size, parts: [Frozen<Pieces>]) -> Bits? {
