@@ -80,6 +80,13 @@ pub fn Layout.leave_out(edit self, numbers: Span) {
   }
 }
 
+// Counts the seams of the file that has these pieces.
+pub fn Layout.seams_in(self, numbers: Span) -> Int {
+  var seams = 0
+  for number in numbers.start + 1..numbers.end { seams += Int(not @is_retired(number)) }
+  seams
+}
+
 // Also returns the holes, and where the pieces that have a pin begin.
 simd fn map_of(volume: Volume) -> (BlockMap, Holes, List<Int>) {
   var firsts = Bits(volume.block_count)

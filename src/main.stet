@@ -77,12 +77,12 @@ fn run(input: Path?, budget: Size, out: Path?, moves: Path?, reads_file: Path?, 
     }
   }
 
-  claim before defragment(_, _, _, is_listed, _) { is_listed == (moves is not none) }
-  claim before defragment(given, _, allowed, _, _) {
+  claim before defragment(_, _, _, _, is_listed, _) { is_listed == (moves is not none) }
+  claim before defragment(given, _, _, allowed, _, _) {
     last read_volume returned volume_read and identical(given, volume_read) and allowed == budget
   }
 
-  claim before defragment(_, given, _, _, _) {
+  claim before defragment(_, given, _, _, _, _) {
     last reads_for returned reads_read and identical(given, reads_read)
   }
 
@@ -101,9 +101,9 @@ fn run(input: Path?, budget: Size, out: Path?, moves: Path?, reads_file: Path?, 
   // The volume is saved after the moves, so that a run that fails to save either can be repeated
   // even if it's saving in place.
   outcome = if moves is some(path) {
-    defragment_and_list(before, counts, budget, path)
+    defragment_and_list(before, counts, first, budget, path)
   } else {
-    defragment(before, counts, budget, is_listed: false, _ => {})
+    defragment(before, counts, first, budget, is_listed: false, _ => {})
   }
 
   check_apart(moves, out)  // A disk that ignores case only matches "a" and "A" once one exists.
@@ -171,13 +171,19 @@ fn reads_for(before: Volume, file: Path?) -> Reads? {
 // The list can be far larger than the volume. So if it's for a plain file, it's written as it's
 // made, to a hidden file that takes that one's place at the end. A volume may have been saved there
 // by then, as by `tee`, so the file is checked again just before.
-fn defragment_and_list(before: Volume, counts: Reads?, budget: Size, path: Path) -> Outcome {
+fn defragment_and_list(
+  before: Volume,
+  counts: Reads?,
+  first: Int?,
+  budget: Size,
+  path: Path,
+) -> Outcome {
   var outcome: Outcome? = none, has_begun = false
 
   // A link is resolved first, since one to a standard stream would log a warning before the report.
   file_changes.save_by_writer(file_details.resolve_link(path), (edit writer) => {
     has_begun = true
-    outcome = defragment(before, counts, budget, is_listed: true, text => writer.add(text))
+    outcome = defragment(before, counts, first, budget, is_listed: true, text => writer.add(text))
     check_holds_no_volume(path)
   }) catch e {
     if has_begun { fail e }
@@ -187,7 +193,7 @@ fn defragment_and_list(before: Volume, counts: Reads?, budget: Size, path: Path)
 
   // It may be a pipe or a terminal. If not, this fails too, and says why.
   var listed = List<u8>()
-  held = defragment(before, counts, budget, is_listed: true, text => listed.extend(text))
+  held = defragment(before, counts, first, budget, is_listed: true, text => listed.extend(text))
   check_holds_no_volume(path)
   io.save_or_print(path, add => add(listed))
   held

@@ -492,3 +492,93 @@ test "a mistake in the volume is reported ahead of an unknown name" with scenari
       == CommandResult { exit_code: 1, stderr: "defrag: line 2: 4 goes past the end of the disk\n" }
   })
 }
+
+const big_joined = """
+  Before: 5 fragments, 2 of 3 files fragmented
+     0  #aaa....aaa.#.b.CC
+
+  After: 4 fragments, 1 of 3 files fragmented
+     0  #AAAAAA.....#.b.CC
+
+  A whole file   a fragmented file   # pinned   . free
+
+  """
+
+test "the named file is joined, though another would save more per block" with scenarios {
+  expected = """
+    {big_joined}
+    File     Blocks  Fragments before  After
+    A big         7                 2      1
+    B small       2                 2      2
+    C idle        2                 1      1
+
+    Saved 1 seek with 3 block copies in 1 group, of a budget of 3.
+    big is whole.
+
+    """
+  with_tool(() => {
+    expect run_command("run - -b 3 --first big", input: big_and_small)
+      == CommandResult { stdout: expected }
+  })
+}
+
+test "the named file's moves come first, and what's left goes to the others" with scenarios {
+  with_tool(() => {
+    ran = run_command("run - -b 4 --first big --moves list", input: big_and_small)
+    expect ran.exit_code == 0 and ran.stdout.ends_with("\nbig is whole.\n")
+    expect read_file("list") == "group 1\ncopy 8-10 to 4-6\ngroup 2\ncopy 14 to 13\n"
+  })
+}
+
+test "a named file that can't be whole is joined in part" with scenarios {
+  disk = "blocks 20\nfile big 0-3 8-9 12-13\nfile small 16 18\npin 0 11-12 16\n"
+  expected = """
+    Before: 5 fragments, 2 of 2 files fragmented
+       0  #aaa....aa.##a..#.b.
+
+    After: 4 fragments, 2 of 2 files fragmented
+       0  #aaaaa.....##a..#.b.
+
+    A whole file   a fragmented file   # pinned   . free
+
+    File     Blocks  Fragments before  After
+    A big         8                 3      2
+    B small       2                 2      2
+
+    Saved 1 seek with 2 block copies in 1 group, of a budget of 2.
+    big still has 2 fragments.
+
+    """
+  with_tool(() => {
+    expect run_command("run - -b 2 --first big", input: disk) == CommandResult { stdout: expected }
+  })
+}
+
+test "the named file goes ahead of a busier one" with scenarios {
+  expected = """
+    {big_joined}
+    File     Blocks  Reads  Fragments before  After
+    A big         7      1                 2      1
+    B small       2    900                 2      2
+    C idle        2      0                 1      1
+
+    Saved 1 seek with 3 block copies in 1 group, of a budget of 3.
+    Extra seeks in 901 reads: 901 before, 900 after.
+    Ignored 1 unknown name.
+    big is whole.
+
+    """
+  with_tool(() => {
+    expect run_with_reads(big_and_small, "1 big\n900 small\n2 gone\n", "-b 3 --first big")
+      == CommandResult { stdout: expected }
+  })
+}
+
+test "a named file with no reads isn't joined, since that would save no extra seek" with scenarios {
+  counts = each("900 small\n", "0 big\n900 small\n", "")
+  with_tool(() => {
+    without = run_with_reads(big_and_small, counts, "-b 9").stdout
+    expect run_with_reads(big_and_small, counts, "-b 9 --first big")
+      == CommandResult { stdout: "{without}big still has 2 fragments.\n" }
+  })
+}

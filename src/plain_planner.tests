@@ -32,6 +32,7 @@ pub fn plain_plan(
   reads: [Int],
   pins: [Span],
   budget: Int,
+  first: Int?,
 ) -> List<List<BlockMove>> {
   var planner = Planner { block_count, pins: copy pins, reads: copy reads, budget }
   var groups = List<List<BlockMove>>()
@@ -44,14 +45,14 @@ pub fn plain_plan(
     }
   }
 
-  var block = 0
-  for used in (files.flatten() + copy pins + [span_at(block_count, 0)]).sorted_by(s => s.start) {
-    if block < used.start { planner.holes.push(Span { start: block, end: used.start }) }
-    block = max(block, used.end)
-  }
-
+  planner.list_holes()
   if planner.holes.is_empty() { return groups }
   dearest_join = 4 * (file_slots.map(slots => slots.size()).max() else 0)
+  if first is some(file) and reads[file] > 0 {
+    groups.append(planner.join_first(file, file_slots[file], dearest_join))
+    planner.list_holes()
+  }
+
   fragmented = planner.files_read().filter(file => file.size > 1)
   planner.most_reads = fragmented.map(file => reads[file[0].file]).max() else 1
   least_reads = fragmented.map(file => reads[file[0].file]).min() else 1
@@ -72,10 +73,7 @@ pub fn plain_plan(
       if slots.size() > 0 and reads[file] > planner.too_few_reads { planner.offer(slots) }
     }
 
-    while best_offer(planner.offers) is some(index) {
-      if planner.take_up(planner.offers.remove(index)) is some(group) { groups.push(group) }
-    }
-
+    groups.append(planner.take_up_all())
     seams_before = replace(edit seams, planner.seams())
     has_stalled = (seams_before - seams) * 100 < seams_before
     if is_any_price and has_stalled {
@@ -87,6 +85,46 @@ pub fn plain_plan(
     }
 
     planner.stalled_price = if has_stalled { planner.price } else { 0 }
+  }
+
+  groups
+}
+
+// Joins one file as if it were the only one that's read, until no price can buy another seek.
+fn Planner.join_first(
+  edit self,
+  file: Int,
+  slots: Span,
+  dearest_join: Int,
+) -> List<List<BlockMove>> {
+  var alone = Planner { ..self, reads: List.filled_by(@reads.size, other => Int(other == file)) }
+  var groups = List<List<BlockMove>>()
+  while alone.seams() > 0 and alone.budget > 0 {
+    (seams, budget) = (alone.seams(), alone.budget)
+    alone.price = min(max(2 * alone.price, i128(max(2 * budget / seams, 1))), i128(budget))
+    alone.offers.push(Offer { slots, seeks: seams, cost: budget })
+    groups.append(alone.take_up_all())
+    if alone.price >= min(budget, dearest_join) and alone.seams() == seams { break }
+  }
+
+  (@pieces, @budget) = (alone.pieces, alone.budget)
+  groups
+}
+
+fn Planner.list_holes(edit self) {
+  taken = @pieces.map(piece => piece.blocks()) + @pins + [span_at(@block_count, 0)]
+  var block = 0
+  @holes.clear()
+  for used in taken.sorted_by(span => span.start) {
+    if block < used.start { @holes.push(Span { start: block, end: used.start }) }
+    block = max(block, used.end)
+  }
+}
+
+fn Planner.take_up_all(edit self) -> List<List<BlockMove>> {
+  var groups = List<List<BlockMove>>()
+  while best_offer(@offers) is some(index) {
+    if @take_up(@offers.remove(index)) is some(group) { groups.push(group) }
   }
 
   groups

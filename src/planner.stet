@@ -6,8 +6,11 @@
 // offers of their own. Passes are repeated at higher prices, and use the space that others freed.
 // But after a pass that stalls, only the runs that a higher price could help are tried again, until
 // the price is high enough for any join. If that pass stalls too, only the busier files go on.
+//
+// A file that's to be joined first gets passes of its own. Planning then begins afresh.
 import parallel
 import ./groups { Groups }
+import ./holes { Holes }
 import ./join { Joiner, are_far_apart }
 import ./landing { Landing, Search, each_landing, find_hardest, size_of, spread_of }
 import ./layout { Layout, Piece }
@@ -31,10 +34,25 @@ const files_per_part = 128
 const largest_batch = 65_536
 const smallest_batch = 4096
 
-pub fn Planner.new(volume: Volume, budget: Size, reads: Reads? = none) -> Planner {
-  (layout, prices) =
-    parallel.both_complete(() => Layout(volume, reads), () => Prices(volume.pieces, reads))
-  Planner { layout, reads, budget, prices }
+pub fn Planner.new(
+  volume: Volume,
+  budget: Size,
+  reads: Reads? = none,
+  named: Int? = none,
+) -> Planner {
+  // Every group has to save an extra seek, so a file that's never read can't be joined.
+  first = if named is some(file) and reads_of(reads, file) > 0 { named } else { none }
+  files = volume.pieces
+  (layout, prices) = parallel.both_complete(
+    () => Layout(volume, reads),
+    () => Prices(
+      files,
+      if first is none { reads } else { none },
+      file => files.of_file(file).size() - 1,
+    ),
+  )
+
+  Planner { layout, reads, first, budget, prices }
 }
 
 // Replaces `groups` with the next ones, or returns false if there are no more. `files` has to be
@@ -47,6 +65,8 @@ pub simd fn Planner.choose(edit self, files: Pieces, edit groups: Groups) -> Boo
     if @offers.pop() is some(best) {
       @prefetch_upcoming()
       @try_offer(files, best, edit run, edit groups)
+    } else if @first is some(file) {
+      if not @begin_pass_over(files.of_file(file)) { @turn_to_all_files(files) }
     } else if @is_worth_a_pass() or @turn_to_busier_files(files) {
       @begin_pass(files)
     } else {
@@ -68,12 +88,39 @@ inline fn Planner.try_offer(
   start = @layout.owner_of(taken.pieces.start)
   @layout.list_pieces(Span { ..taken.pieces, start }, edit run)
   if run.size < 2 { return }
-  reads = if @reads is none { 1 } else { @reads_of(files.file_of(start)) }
+  reads = if @reads is none or @first is not none {
+    1
+  } else {
+    reads_of(@reads, files.file_of(start))
+  }
+
   @take_up(taken, @prices.terms(reads, @budget), run, edit groups)
 }
 
-inline fn Planner.reads_of(self, file: Int) -> Int {
-  if @reads is some(given) { given.counts[file] } else { 1 }
+inline fn reads_of(reads: Reads?, file: Int) -> Int {
+  if reads is some(given) { given.counts[file] } else { 1 }
+}
+
+// Begins a pass over the file that has these pieces, at the price that it would get if it were the
+// only one. Returns false if it can't be joined any further.
+fn Planner.begin_pass_over(edit self, pieces: Span) -> Bool {
+  seams = @layout.seams_in(pieces)
+  if seams < 1 or @layout.holes.largest.size() == 0 { return false }
+  if @prices.is_any_price and seams == @seams_before { return false }
+  @prices.raise(@budget, seams, has_stalled: false)
+  @seams_before = seams
+
+  // This offer is at any cost, and is split if it can't be taken up.
+  @offers.push(Offer { pieces, seeks: seams, cost: @budget })
+  true
+}
+
+// From here on, the moves are those that a new planner would make of the disk as it is.
+fn Planner.turn_to_all_files(edit self, files: Pieces) {
+  @first = none
+  @layout.holes = Holes(@layout.map)
+  @prices = Prices(files, @reads, file => @layout.seams_in(files.of_file(file)))
+  @seams_before = 0
 }
 
 fn Planner.is_worth_a_pass(self) -> Bool {
@@ -88,7 +135,7 @@ fn Planner.turn_to_busier_files(edit self, files: Pieces) -> Bool {
   if @layout.seams == 0 or @layout.seams >= @seams_before { return false }
   @too_few_reads = @prices.median_reads(above: @too_few_reads) else return false
   for file in 0..files.file_count() {
-    if @reads_of(file) <= @too_few_reads { @layout.leave_out(files.of_file(file)) }
+    if reads_of(@reads, file) <= @too_few_reads { @layout.leave_out(files.of_file(file)) }
   }
 
   @layout.seams > 0
@@ -107,8 +154,8 @@ fn Planner.begin_pass(edit self, files: Pieces) {
       made.item.clear()
       for file in start..min(start + files_per_part, files.file_count()) {
         seams = files.of_file(file).size() - 1
-        if seams < 1 or @reads_of(file) <= @too_few_reads { continue }
-        terms = @prices.terms(@reads_of(file), @budget)
+        if seams < 1 or reads_of(@reads, file) <= @too_few_reads { continue }
+        terms = @prices.terms(reads_of(@reads, file), @budget)
         if terms.price == 0 and terms.max_cost(seams) == 0 { continue }
         @layout.list_pieces(files.of_file(file), edit run)
         if run.size > 1 { offer(@layout, terms, run, known_spread: 0, edit made.item) }
@@ -143,6 +190,7 @@ fn is_much_worse(now: Offer, then: Offer) -> Bool {
 pub type Planner {
   layout: Layout,
   reads: Reads?,
+  first: Int?,             // the only file that makes offers, until it's joined as far as it can be
   too_few_reads: Int = 0,  // a file with no more than this is only moved as an obstacle
   budget: Int,             // what's left of it
 

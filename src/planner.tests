@@ -8,18 +8,24 @@ import ./varied { varied_volume }
 import ./volume { File }
 
 // Passes each group of moves to `carry_out` as it's chosen.
-fn plan<E>(volume: Volume, budget: Size, reads: Reads?, carry_out: fn([Shift], [Move]) fails E) {
-  var planner = Planner(volume, budget, reads), groups = Groups()
+fn plan<E>(
+  volume: Volume,
+  budget: Size,
+  reads: Reads?,
+  first: Int?,
+  carry_out: fn([Shift], [Move]) fails E,
+) {
+  var planner = Planner(volume, budget, reads, first), groups = Groups()
   while planner.choose(volume.pieces, edit groups) {
     groups.each((shifts, moves) => carry_out(shifts, moves))
   }
 }
 
 // Returns the number of copies, and a picture of what they leave.
-fn planned(picture: Str, budget: Size = 99, reads: Reads? = none) -> Text {
+fn planned(picture: Str, budget: Size = 99, reads: Reads? = none, first: Int? = none) -> Text {
   volume = volume_of(picture)
   var disk = Disk(volume, budget)
-  plan(volume, budget, reads, (shifts, moves) => disk.run(shifts, moves))
+  plan(volume, budget, reads, first, (shifts, moves) => disk.run(shifts, moves))
   "{disk.blocks.copies}: {picture_of(disk.volume())}"
 }
 
@@ -68,7 +74,7 @@ test "a small budget buys the cheap parts of files before any whole one" {
     file c 60-65 75-80 85 87 89
     """)
   var disk = Disk(before, 9)
-  plan(before, 9, none, (shifts, moves) => disk.run(shifts, moves))
+  plan(before, 9, none, none, (shifts, moves) => disk.run(shifts, moves))
   expect before.fragments() - disk.fragments == 9
 }
 
@@ -96,7 +102,7 @@ test "a busy file is joined in parts, if the rest of it is worth less than other
     """)
   reads = Reads([10, 2])
   var disk = Disk(before, 10)
-  plan(before, 10, reads, (shifts, moves) => disk.run(shifts, moves))
+  plan(before, 10, reads, none, (shifts, moves) => disk.run(shifts, moves))
   expect reads.extra_seeks(before) == 54 and reads.extra_seeks(disk.volume()) == 10
 }
 
@@ -115,7 +121,7 @@ fn waiting_among_stuck(stuck: Int) -> Volume {
 
 fn fragments_left_in_first(before: Volume, counts: List<Count>) -> Int {
   var disk = Disk(before, 1 << 40)
-  plan(before, 1 << 40, Reads(counts), (shifts, moves) => disk.run(shifts, moves))
+  plan(before, 1 << 40, Reads(counts), none, (shifts, moves) => disk.run(shifts, moves))
   disk.volume().fragments_of(0)
 }
 
@@ -198,10 +204,10 @@ fn Model.extra_seeks(self, counts: [Int]) -> Int {
 }
 
 // Plans, and checks every rule on the model as the moves are made.
-fn check_rules(volume: Volume, budget: Size, reads: Reads? = none) {
+fn check_rules(volume: Volume, budget: Size, reads: Reads? = none, first: Int? = none) {
   counts = counts_of(volume, reads)
   var model = model_of(volume), disk = Disk(volume, budget, reads), copies = 0
-  plan(volume, budget, reads, (shifts, moves) => {
+  plan(volume, budget, reads, first, (shifts, moves) => {
     (fragments_before, extra_before) = (model.fragments(), model.extra_seeks(counts))
     for move in block_moves(shifts, moves, piece => first_slot(volume, piece)) {
       expect model.cells[move.from] == model.slots[move.slot] and model.cells[move.to] is none
@@ -247,7 +253,7 @@ test "with no pins and plenty of room and budget, every file ends up whole" (see
   unpinned = random_picture(seed).replace(" !", " .").trim_prefix("!").replace("!", "")
   before = volume_of(unpinned + " .".repeat(400))
   var disk = Disk(before, 9999)
-  plan(before, 9999, none, (shifts, moves) => disk.run(shifts, moves))
+  plan(before, 9999, none, none, (shifts, moves) => disk.run(shifts, moves))
   expect disk.fragments == before.file_count()
 }
 
@@ -271,22 +277,28 @@ fn first_slot(volume: Volume, piece: Int) -> Int {
   List.filled_by(piece, earlier => volume.pieces.sizes.get(earlier)).sum()
 }
 
-fn planned_moves(volume: Volume, budget: Size, reads: Reads?) -> List<List<BlockMove>> {
+fn planned_moves(
+  volume: Volume,
+  budget: Size,
+  reads: Reads?,
+  first: Int? = none,
+) -> List<List<BlockMove>> {
   var groups = List<List<BlockMove>>()
   plan(
     volume,
     budget,
     reads,
+    first,
     (shifts, moves) => groups.push(block_moves(shifts, moves, piece => first_slot(volume, piece))),
   )
 
   groups
 }
 
-fn check_against_plain(volume: Volume, budget: Size, reads: Reads? = none) {
+fn check_against_plain(volume: Volume, budget: Size, reads: Reads? = none, first: Int? = none) {
   files = files_of(volume).map(file => file.pieces)
-  expect planned_moves(volume, budget, reads)
-    == plain_plan(volume.block_count, files, counts_of(volume, reads), volume.pins, budget)
+  expect planned_moves(volume, budget, reads, first)
+    == plain_plan(volume.block_count, files, counts_of(volume, reads), volume.pins, budget, first)
 }
 
 test "the moves are the plain planner's, on volumes of many shapes" (seed: u32, budget: u8) {
@@ -329,6 +341,80 @@ test "if every file has as many reads, the moves are as without reads" (seed: u3
 
 test "an obstacle that merges with another still merges with the piece after it" {
   check_against_plain(volume.parse(varied_volume(2_759_457_808)), 1_000_000)
+}
+
+test "a named file goes first, and the others get what's left" {
+  picture = "a0 a1 . . a2 a3 ! b0 . . ! b1 ! b2"
+  expect planned(picture, budget: 2, first: 0) == "2: a0 a1 a2 a3 . . ! b0 . . ! b1 ! b2"
+  expect planned(picture, budget: 3, first: 0) == "3: a0 a1 a2 a3 . . ! b0 b1 . ! . ! b2"
+  expect planned(picture, budget: 1, first: 0) == planned(picture, budget: 1)
+}
+
+test "a named file that's too dear to join whole has its cheapest seeks saved" {
+  picture = "a0 a1 a2 . . . ! a3 a4 a5 ! a6 . . ! a7 ! a8 ! b0 . b1"
+  expect planned(picture, budget: 2, first: 0)
+    == "2: a0 a1 a2 . . . ! a3 a4 a5 ! a6 a7 a8 ! . ! . ! b0 . b1"
+}
+
+test "a named file gets another pass, though the last saved under 1% of its seeks" {
+  // Block 5 has to wait until blocks 1 to 3 have left. The other 200 seams are between pins.
+  stuck = List.filled_by(200, piece => "{215 - piece}").join(" ")
+  before = volume.parse("blocks 216\nfile a 0 5 7 1-3 {stuck}\nfile b 12 14\npin 0 4 6-7 11 15-215")
+  var disk = Disk(before, 4)
+  plan(before, 4, none, 0, (shifts, moves) => disk.run(shifts, moves))
+  expect disk.volume().fragments_of(0) == before.fragments_of(0) - 2
+}
+
+// Draws a volume, one of its files, and for half of the seeds their reads.
+fn varied_with_first(seed: u32) -> (Volume, Reads?, Int) {
+  varied = volume.parse(varied_volume(seed)) catch e { panic("{e}") }
+  reads = if seed % 2 == 0 { random_reads(varied, seed) } else { none }
+  (varied, reads, Int(seed) / 2 % varied.file_count())
+}
+
+test "every rule holds on a random disk with a named file" (seed: u32, budget: u8) {
+  drawn = volume_of(random_picture(seed))
+  for first in 0..drawn.file_count() {
+    check_rules(drawn, budget, none, first)
+    check_rules(drawn, budget, random_reads(drawn, seed), first)
+  }
+}
+
+test "with a named file, the moves are the plain planner's" (seed: u32, budget: u8) {
+  set_time_limit(120s)
+  (varied, reads, first) = varied_with_first(seed)
+  check_against_plain(varied, budget, reads, first)
+  check_against_plain(varied, 1_000_000, reads, first)
+}
+
+test "naming a file that's whole, empty or never read changes no move" (seed: u32, budget: u8) {
+  set_time_limit(120s)
+  (varied, reads, _) = varied_with_first(seed)
+  without = planned_moves(varied, budget, reads)
+  for file, count in counts_of(varied, reads) {
+    if count == 0 or varied.fragments_of(file) <= 1 {
+      expect planned_moves(varied, budget, reads, file) == without
+    }
+  }
+}
+
+test "groups that help the named file come first, and then a second run's" (seed: u32, small: u8) {
+  set_time_limit(120s)
+  (varied, reads, first) = varied_with_first(seed)
+  for budget in [Size(small), 1_000_000] {
+    moves = planned_moves(varied, budget, reads, first)
+    var disk = Disk(varied, budget), between = varied, done = 0
+    var is_second_run = moves == planned_moves(varied, budget, reads)
+    plan(varied, budget, reads, first, (shifts, group) => {
+      if is_second_run { return }
+      disk.run(shifts, group)
+      expect disk.volume().fragments_of(first) < between.fragments_of(first)
+      (between, done) = (disk.volume(), done + 1)
+      is_second_run = moves[done..] == planned_moves(between, budget - disk.blocks.copies, reads)
+    })
+
+    expect is_second_run
+  }
 }
 
 // Returns how many offers each pass takes up, which is where planning's time goes.

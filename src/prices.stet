@@ -19,16 +19,16 @@ pub type Prices {
   pub readonly is_any_price: Bool = false,  // whether each file's is enough for any join
 }
 
-// A file, as it was before any moves.
+// A file, as it was before the first pass.
 type Candidate { reads: Int, seams: Int, dearest_join: Int }
 
-pub fn Prices.new(files: Pieces, reads: Reads?) -> Prices {
+pub fn Prices.new(files: Pieces, reads: Reads?, seams_of: fn(Int) -> Int) -> Prices {
   var dearest_join = 0, candidates = List<Candidate>()
   for file in 0..files.file_count() {
     // A join moves at most its run, obstacles of the same size, and one more as large at each edge.
     dearest = 4 * files.file_size(file)
     dearest_join = max(dearest_join, dearest)
-    seams = files.of_file(file).size() - 1
+    seams = seams_of(file)
     if reads is some(given) and given.counts[file] > 0 and seams > 0 {
       candidates.push(Candidate { reads: given.counts[file], seams, dearest_join: dearest })
     }

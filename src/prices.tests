@@ -9,7 +9,7 @@ fn allowed(counts: List<Count>, budget: Int, passes: Int = 1) -> Text {
   }
 
   files = (volume.parse(text) catch e { panic("{e}") }).pieces
-  var prices = Prices(files, Reads(counts)), costs = List<List<Int>>()
+  var prices = Prices(files, Reads(counts), _ => 1), costs = List<List<Int>>()
   for _ in 0..passes {
     prices.raise(budget, counts.size, has_stalled: false)
     costs.push(counts.map(count => prices.terms(count, budget).max_cost(1)))
