@@ -90,7 +90,8 @@ pub fn plain_plan(
   groups
 }
 
-// Joins one file as if it were the only one that's read, until no price can buy another seek.
+// Joins one file as if it were the only one that's read, until no price can buy another seek. The
+// real planner also has a limit on stalled passes, which only a far larger file can reach.
 fn Planner.join_first(
   edit self,
   file: Int,
@@ -102,9 +103,12 @@ fn Planner.join_first(
   while alone.seams() > 0 and alone.budget > 0 {
     (seams, budget) = (alone.seams(), alone.budget)
     alone.price = min(max(2 * alone.price, i128(max(2 * budget / seams, 1))), i128(budget))
+    is_any_price = alone.price >= min(budget, dearest_join)
+    if is_any_price { alone.stalled_price = 0 }
     alone.offers.push(Offer { slots, seeks: seams, cost: budget })
     groups.append(alone.take_up_all())
-    if alone.price >= min(budget, dearest_join) and alone.seams() == seams { break }
+    if is_any_price and alone.seams() == seams { break }
+    alone.stalled_price = if (seams - alone.seams()) * 100 < seams { alone.price } else { 0 }
   }
 
   (@pieces, @budget) = (alone.pieces, alone.budget)

@@ -106,8 +106,13 @@ inline fn reads_of(reads: Reads?, file: Int) -> Int {
 fn Planner.begin_pass_over(edit self, pieces: Span) -> Bool {
   seams = @layout.seams_in(pieces)
   if seams < 1 or @layout.holes.largest.size() == 0 { return false }
-  if @prices.is_any_price and seams == @seams_before { return false }
-  @prices.raise(@budget, seams, has_stalled: false)
+  is_stalled = has_stalled(@seams_before, seams)
+  if @prices.is_any_price and is_stalled {
+    @stalled_seams += seams
+    if seams == @seams_before or @stalled_seams > @max_stalled_seams { return false }
+  }
+
+  @prices.raise(@budget, seams, is_stalled)
   @seams_before = seams
 
   // This offer is at any cost, and is split if it can't be taken up.
@@ -193,6 +198,11 @@ pub type Planner {
   first: Int?,             // the only file that makes offers, until it's joined as far as it can be
   too_few_reads: Int = 0,  // a file with no more than this is only moved as an obstacle
   budget: Int,             // what's left of it
+
+  // A stall doesn't end the first file's passes, until those that follow one have looked at this
+  // many seams in all. With no limit, a huge file on a crowded disk would take quadratic time.
+  max_stalled_seams: Int = 1_000_000,
+  stalled_seams: Int = 0,
 
   // These are about the latest pass.
   prices: Prices,

@@ -356,13 +356,33 @@ test "a named file that's too dear to join whole has its cheapest seeks saved" {
     == "2: a0 a1 a2 . . . ! a3 a4 a5 ! a6 a7 a8 ! . ! . ! b0 . b1"
 }
 
-test "a named file gets another pass, though the last saved under 1% of its seeks" {
-  // Block 5 has to wait until blocks 1 to 3 have left. The other 200 seams are between pins.
+// The file a has a block that has to wait until blocks 1 to 3 have left, and 200 pinned pieces.
+fn mostly_stuck() -> Volume {
   stuck = List.filled_by(200, piece => "{215 - piece}").join(" ")
-  before = volume.parse("blocks 216\nfile a 0 5 7 1-3 {stuck}\nfile b 12 14\npin 0 4 6-7 11 15-215")
-  var disk = Disk(before, 4)
-  plan(before, 4, none, 0, (shifts, moves) => disk.run(shifts, moves))
-  expect disk.volume().fragments_of(0) == before.fragments_of(0) - 2
+  text = "blocks 216\nfile b 12 14\nfile a 0 5 7 1-3 {stuck}\npin 0 4 6-7 11 15-215"
+  volume.parse(text) catch e { panic("{e}") }
+}
+
+// Returns the seeks that a saves. A pass over all of the files would spend the last copy on b.
+fn saved_after_stall(max_stalled_seams: Int) -> Int {
+  before = mostly_stuck()
+  var planner = Planner { ..Planner(before, 4, none, 1), max_stalled_seams }
+  var disk = Disk(before, 4), groups = Groups()
+  while planner.choose(before.pieces, edit groups) {
+    groups.each((shifts, moves) => disk.run(shifts, moves))
+  }
+
+  before.fragments_of(1) - disk.volume().fragments_of(1)
+}
+
+test "up to a limit, a named file gets another pass after one that saved under 1% of its seeks" {
+  expect saved_after_stall(max_stalled_seams: 202) == 2
+  expect saved_after_stall(max_stalled_seams: 201) == 1
+}
+
+test "a named file's passes after a stall are the plain planner's" {
+  set_time_limit(120s)
+  check_against_plain(mostly_stuck(), each(4, 400, 1 << 30), none, first: 1)
 }
 
 // Draws a volume, one of its files, and for half of the seeds their reads.
