@@ -152,6 +152,28 @@ pub inline fn BlockMap.each_hole(self, visit: fn(Span)) {
   }
 }
 
+// Passes on each longest stretch that has no stuck block, and no piece of over `largest` blocks.
+pub inline fn BlockMap.each_stretch(self, largest: Int, visit: fn(Span)) {
+  var start = 0, block = 0
+  while block < @block_count {
+    if @is_free(block) {
+      block = @hole_end(block)
+      continue
+    }
+
+    stuck = (~@window(block).stuck()).trailing_zeros()
+    size = if stuck > 0 { stuck } else { 1 + @overhang_after(block + 1, @block_count) }
+    if stuck > 0 or size > largest {
+      if start < block { visit(Span { start, end: block }) }
+      start = block + size
+    }
+
+    block += size
+  }
+
+  if start < @block_count { visit(Span { start, end: @block_count }) }
+}
+
 // Counts the blocks from `edge` on of a movable piece that began before it. It may stop counting
 // once it has passed `enough`.
 pub inline fn BlockMap.overhang_after(self, edge: Int, enough: Int) -> Int {

@@ -131,6 +131,24 @@ pub inline fn each_landing(
   }
 }
 
+// Returns landings from all over the disk, cheapest first, for a run that has no pinned piece. They
+// lie side by side along each stretch that could be cleared, and the last ends where that does.
+pub fn landings_anywhere(map: BlockMap, run: [Piece], max_cost: Int) -> List<Landing> {
+  size = size_of(run)
+  var landings = List<Landing>()
+  map.each_stretch(size, stretch => {
+    if stretch.size() < size { return }
+    for step in 0..stretch.size().ceil_div(size) {
+      start = min(stretch.start + step * size, stretch.end - size)
+      cost = cost_at(map, run, start, no_anchor, max_cost) else continue
+      landings.push(Landing { start, cost, anchor: no_anchor })
+    }
+  })
+
+  landings.sort_by_int(landing => landing.cost)
+  landings
+}
+
 // The positions of the pieces to try as anchors.
 type Anchors { positions: [Int; max_anchors + 1] = [0; max_anchors + 1], count: Int = 1 }
 

@@ -99,20 +99,48 @@ fn Planner.join_first(
   dearest_join: Int,
 ) -> List<List<BlockMove>> {
   var alone = Planner { ..self, reads: List.filled_by(@reads.size, other => Int(other == file)) }
-  var groups = List<List<BlockMove>>()
+  var groups = List<List<BlockMove>>(), has_stalled = false
   while alone.seams() > 0 and alone.budget > 0 {
     (seams, budget) = (alone.seams(), alone.budget)
     alone.price = min(max(2 * alone.price, i128(max(2 * budget / seams, 1))), i128(budget))
     is_any_price = alone.price >= min(budget, dearest_join)
     if is_any_price { alone.stalled_price = 0 }
-    alone.offers.push(Offer { slots, seeks: seams, cost: budget })
+    if alone.take_up(Offer { slots, seeks: seams, cost: budget }) is some(group) {
+      groups.push(group)
+    } else if not has_stalled and alone.join_anywhere(alone.run(slots)) is some(group) {
+      groups.push(group)
+    }
+
     groups.append(alone.take_up_all())
     if is_any_price and alone.seams() == seams { break }
-    alone.stalled_price = if (seams - alone.seams()) * 100 < seams { alone.price } else { 0 }
+    has_stalled = (seams - alone.seams()) * 100 < seams
+    alone.stalled_price = if has_stalled { alone.price } else { 0 }
   }
 
   (@pieces, @budget) = (alone.pieces, alone.budget)
   groups
+}
+
+// Tries areas side by side, between the things that can't be moved out of the run's way.
+fn Planner.join_anywhere(edit self, run: [Piece]) -> List<BlockMove>? {
+  if run.any(piece => @has_pin(piece.blocks())) { return none }
+  size = size_of(run)
+  fixed = @pieces.filter(piece => piece.size > size or @has_pin(piece.blocks()))
+  walls = fixed.map(piece => piece.blocks()) + @pins + [span_at(@block_count, 0)]
+  var starts = List<Int>(), block = 0
+  for wall in walls.sorted_by(span => span.start) {
+    last = wall.start - size
+    for start in block..last by size { starts.push(start) }
+    if block <= last { starts.push(last) }
+    block = max(block, wall.end)
+  }
+
+  found = starts.filter_map(start => @cost_at(run, start).map(cost => Landing { start, cost }))
+  for landing in found.filter(each => each.cost <= @budget).sorted_by(each => each.cost) {
+    if @join(run, landing.start) is some(moves) { return moves }
+  }
+
+  none
 }
 
 fn Planner.list_holes(edit self) {

@@ -12,7 +12,9 @@ import parallel
 import ./groups { Groups }
 import ./holes { Holes }
 import ./join { Joiner, are_far_apart }
-import ./landing { Landing, Search, each_landing, find_hardest, size_of, spread_of }
+import ./landing {
+  Landing, Search, each_landing, find_hardest, landings_anywhere, size_of, spread_of,
+}
 import ./layout { Layout, Piece }
 import ./offers { Offer, Offers }
 import ./padded { padded_list }
@@ -66,7 +68,7 @@ pub simd fn Planner.choose(edit self, files: Pieces, edit groups: Groups) -> Boo
       @prefetch_upcoming()
       @try_offer(files, best, edit run, edit groups)
     } else if @first is some(file) {
-      if not @begin_pass_over(files.of_file(file)) { @turn_to_all_files(files) }
+      if not @begin_pass_over(files, file, edit groups) { @turn_to_all_files(files) }
     } else if @is_worth_a_pass() or @turn_to_busier_files(files) {
       @begin_pass(files)
     } else {
@@ -101,9 +103,10 @@ inline fn reads_of(reads: Reads?, file: Int) -> Int {
   if reads is some(given) { given.counts[file] } else { 1 }
 }
 
-// Begins a pass over the file that has these pieces, at the price that it would get if it were the
-// only one. Returns false if it can't be joined any further.
-fn Planner.begin_pass_over(edit self, pieces: Span) -> Bool {
+// Begins a pass over one file, at the price that it would get if it were the only one. Returns
+// false if it can't be joined any further.
+fn Planner.begin_pass_over(edit self, files: Pieces, file: Int, edit groups: Groups) -> Bool {
+  pieces = files.of_file(file)
   seams = @layout.seams_in(pieces)
   if seams < 1 or @layout.holes.largest.size() == 0 { return false }
   is_stalled = has_stalled(@seams_before, seams)
@@ -112,12 +115,30 @@ fn Planner.begin_pass_over(edit self, pieces: Span) -> Bool {
     if seams == @seams_before or @stalled_seams > @max_stalled_seams { return false }
   }
 
+  is_worth_a_search = @seams_before == 0 or not is_stalled
   @prices.raise(@budget, seams, is_stalled)
   @seams_before = seams
 
   // This offer is at any cost, and is split if it can't be taken up.
-  @offers.push(Offer { pieces, seeks: seams, cost: @budget })
+  var run = List<Piece>()
+  @try_offer(files, Offer { pieces, seeks: seams, cost: @budget }, edit run, edit groups)
+  if is_worth_a_search and @layout.seams_in(pieces) > 0 { @join_anywhere(run, edit groups) }
   true
+}
+
+// Pins may rule out the few landings that a run usually tries. For one file, there's time to search
+// the whole disk.
+fn Planner.join_anywhere(edit self, run: [Piece], edit groups: Groups) {
+  if run.any(piece => piece.is_pinned) { return }
+  for landing in landings_anywhere(@layout.map, run, @budget) {
+    if @joiner.join(edit @layout, run, are_apart: false, landing, @budget, edit groups)
+        is some(copies) {
+      @budget -= copies
+      return
+    }
+  }
+
+  @layout.holes.find_largest(@layout.map)
 }
 
 // From here on, the moves are those that a new planner would make of the disk as it is.

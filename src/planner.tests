@@ -356,6 +356,31 @@ test "a named file that's too dear to join whole has its cheapest seeks saved" {
     == "2: a0 a1 a2 . . . ! a3 a4 a5 ! a6 a7 a8 ! . ! . ! b0 . b1"
 }
 
+test "a named file is joined far from its pieces and the holes, if pins leave no room there" {
+  picture = "! a0 ! a1 ! . ! b0 c0 ! . !"
+  expect planned(picture) == "0: {picture}"
+  expect planned(picture, budget: 4, first: 0) == "4: ! . ! . ! c0 ! a0 a1 ! b0 !"
+  expect planned(picture, budget: 3, first: 0) == "0: {picture}"
+}
+
+// Single blocks always find a place, so only the pins can be in the way.
+test "among single blocks, a named file ends whole if it fits between two pins" (seed: u32) {
+  var rng = random.new(seed), order = List.filled_by(150, block => block), text = "blocks 150\n"
+  rng.shuffle(edit order)
+  (size, pin_count, free) = (2 + rng.below(20), 1 + rng.below(50), 1 + rng.below(5))
+  pins = order[size..size + pin_count]
+  text.add("file a {order[..size].map(block => "{block}").join(" ")}\n")
+  for block in order[size + pin_count + free..] { text.add("file at{block} {block}\n") }
+  for block in pins { text.add("pin {block}\n") }
+
+  before = volume.parse(text)
+  var disk = Disk(before, 9999)
+  plan(before, 9999, none, 0, (shifts, moves) => disk.run(shifts, moves))
+  var fits = false
+  for start in 0..=150 - size { fits |= not pins.any(pin => start <= pin < start + size) }
+  expect (disk.volume().fragments_of(0) == 1) == fits
+}
+
 // The file a has a block that has to wait until blocks 1 to 3 have left, and 200 pinned pieces.
 fn mostly_stuck() -> Volume {
   stuck = List.filled_by(200, piece => "{215 - piece}").join(" ")
