@@ -79,6 +79,10 @@ for option, other in [("--out", "--moves"), ("--moves", "--out")]:
     assert shell(f"{option} plain > plain 2> /dev/full")[0] == 2 and read("plain") == text
     os.remove("plain")
 
+# The line about a named file goes with the rest of the report.
+assert shell("--first é --out /dev/stdout") == (0, SAVED["--out"], REPORT + "é is whole.\n")
+assert shell("--first é --out /dev/stdout 2>&1")[1].endswith("\n# é is whole.\n")
+
 # If the volume goes to standard error too, it still reads back, with the report as comments.
 commented = SAVED["--out"] + "".join(f"# {line}\n" for line in REPORT.splitlines())
 assert shell("--out /dev/stdout 2>&1") == (0, commented, "")
