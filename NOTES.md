@@ -51,6 +51,5 @@
 - The limit of 1,000,000,000 reads also holds for a name that isn't on the volume.
 - A run whose standard output or standard error leads to the file of reads, as after `>> FILE`, exits with 2. For standard error there's no message, since it would change the file.
 - The volume is read before the file of reads, so a mistake in it is reported first, and the two can't share one pipe.
-- With `--first`, the named file is joined before any other, with the whole budget to draw on. What's left is spent just as a second run would spend it, on the volume as it is by then.
-- If the file that `--first` names is whole or has no blocks, the moves are those of a run without it.
-- A name for `--first` that isn't on the volume exits with 2, and nothing is saved. It's reported after a mistake in the volume, and before one in the file of reads.
+- A name for `--first` has to match byte for byte. One that isn't on the volume saves nothing, and is reported after a mistake in the volume, and before one in the file of reads.
+- A control character in the named file's name is shown as U+FFFD in the last line, as in the table.

@@ -47,7 +47,7 @@ That has 650,000 fragments, and takes about 0.2 seconds and 50 MB on four cores.
 
 The simulation needs about 3 bytes for each block and 40 for each fragment. It also needs up to 100 bytes for each block that the largest group moves, so swapping two pieces of ten million blocks takes nearly 2 GB. There's no other limit on size.
 
-The exit code is 1 for a mistake in the volume or the reads, 2 for a wrong option or a file that can't be read or written, and 102 if memory runs out.
+The exit code is 1 for a mistake in the volume or the reads, 2 for a wrong option, a `--first` name that isn't on the volume or a file that can't be read or written, and 102 if memory runs out.
 
 ## Favoring the files that are read
 A file's *extra seeks* are its reads times its fragments beyond the first. Given `--reads FILE`, the budget goes to the joins that save the most extra seeks per block moved. Each line of FILE is `COUNT NAME`, so if access.log has a name for each read:
@@ -80,10 +80,43 @@ Lines with the same name add up, to at most 1,000,000,000, and spaces, blank lin
 
 On `sample --files 100000`, with file fN read 100,000 / N times, budgets of 10,000, 100,000 and 1,000,000 save 55%, 73% and 91% of the extra seeks. That takes about as long as without `--reads`. It takes up to twice as long if nearly every file has a different count.
 
+## Joining one file first
+`--first NAME` begins by joining that file as far as it can, with the whole budget to draw on. Until then, other files only move as obstacles. What's left is spent on all of the files, just as a second run would spend it. On disk.txt, a budget of 8 leaves photo in 3 fragments, unless it's named:
+
+    $ ./defrag run disk.txt --budget 8 --first photo
+    Before: 10 fragments, 3 of 4 files fragmented
+       0  aaaaaaBB.aa.cccccccc..cc..d...a..d..cccc..d#..##
+
+    After: 6 fragments, 2 of 4 files fragmented
+       0  aaaaaaBB.aaaCCCCCCCCCCCCCC.......d.......dd#..##
+
+    A whole file   a fragmented file   # pinned   . free
+
+    File     Blocks  Fragments before  After
+    C photo      14                 3      1
+    A notes       9                 3      2
+    D log         4                 3      2
+    B icon        2                 1      1
+
+    Saved 4 seeks with 8 block copies in 3 groups, of a budget of 8.
+    photo is whole.
+
+If the file isn't whole at the end, the last line is one such as `photo still has 2 fragments.`, and the exit code is still 0. Naming a file that's whole or has no blocks changes no move. Write a name that begins with a dash as `--first=-x`.
+
+These can keep the file from becoming whole:
+- **The budget.** It pays for the obstacles too, so on a crowded disk a file takes about twice its size in copies, or more.
+- **Pins.** A piece with a pinned block stays where it is, so the rest of the file has to fit around it, and two such pieces may be out of line. A file with none needs a stretch of its own size between pins and pinned pieces.
+- **Large obstacles.** A piece of another file isn't shifted if it's larger than the pieces being joined.
+- **Too little free space.** Each obstacle needs a hole that holds it whole, and nothing moves on a full disk.
+- **No reads.** With `--reads`, every group has to save an extra seek. So a file with 0 reads isn't joined even if it's named, and the moves are those of a run without `--first`. One read is enough.
+- **The search.** It tries areas all over the disk, but not every one, so it can miss a tight fit or the cheapest place.
+
 ## When it stops with budget left
 The planner makes passes over the files, and pays more for a seek in each. It stops when the budget is spent, when no file is fragmented or no block is free, or when a pass that would pay any price saves under 1% of the seeks that are left to save. A second run may then gain a little.
 
 With `--reads`, that's only about the files that are read, and the 1% counts each of their seeks once, so a busy file that can't be joined doesn't stop the rest. If that last pass saved anything, it drops the less read half of the files, with any that tie with them, and goes on with the others by the same rule.
+
+With `--first`, the passes over the named file go on until one that would pay any price saves nothing. So that a huge file stays quick, those that follow a saving of under 1% may look at a million of its fragments in all.
 
 ## How it works
 The planner only proposes moves. The simulated disk carries them out on another core, and stops the program, before anything is saved, if one would break a rule.
@@ -112,6 +145,7 @@ These hold for any volume and counts that have been read, any budget, and whatev
 - The text for `--moves` has the copies that the disk made, in order, and no others.
 - The report's lines "Before", "After" and "Saved" have the true counts of fragments, fragmented files, seeks and copies. So does a file's row in the table, of its blocks and fragments.
 - With `--reads`, the line "Extra seeks" has the exact total of the files' reads, and the true extra seeks of the old volume and the new one. A file's row has its own count.
+- With `--first`, the report's last line is about the file of that name, and truly says whether it's whole in the new volume, or else how many fragments it has there.
 
 The first five rest on checks that the disk makes as it runs, on every copy and after every group. What's proved is that those checks are enough: a run either keeps the rules or stops with a panic, before anything is saved.
 
@@ -126,6 +160,7 @@ Where the proofs stop:
 - Reading a volume, which is compared with a plain reader. That includes its names, and that its blocks are on the disk.
 - Reading the file of reads, which includes adding up its lines, matching its names to files and counting the unknown ones. That the file is never changed.
 - That a file with no reads is only moved as an obstacle, that equal counts change no move, and the shares of extra seeks above.
+- That the file that `--first` names is joined first and as far as it can be, that the rest is as in a second run, and that an unknown name saves nothing.
 - That a written volume is refused if it's cut at any byte before its last line break.
 - That `--out` and `--moves` are saved when they're asked for, that the moves never replace a volume, and that a saved volume reads back the same. A volume that's saved in place is tried with kills, power cuts and a failing disk.
 - That the report goes to standard error when standard output gets the volume or the moves.
