@@ -135,7 +135,7 @@ The planner only proposes moves. The simulated disk carries them out on another 
 The planner is greedy, so another plan may save more seeks for the same budget. src/plain_planner.tests makes the same plan slowly, and is the easiest place to read what it is. To change the plan, change both, and the sums in test/same_answers.sh.
 
 ## What's proved
-These hold for any volume and counts that have been read, any budget, and whatever the planner proposes. src/rules.stet and src/fragments.stet define the terms, and `Outcome` in src/defragment.stet sums them up.
+These hold for every run that finishes, whatever its volume, counts and budget, and whatever the planner proposes. src/rules.stet and src/fragments.stet define the terms, and `Outcome` in src/defragment.stet sums them up.
 - After every block copy, even halfway through a group, every file reads the same and no block has two owners. No copy goes off the disk.
 - Pinned blocks stay where they are, and aren't written over.
 - Every copy is counted, and there are never more than the budget.
@@ -143,17 +143,19 @@ These hold for any volume and counts that have been read, any budget, and whatev
 - With `--reads`, every group lowers the true total of extra seeks.
 - The new volume has the old one's size, names and pins, and each file just where the copies left it. That's the volume that's written for `--out`, and its text has every file's pieces in order, and every pin.
 - The text for `--moves` has the copies that the disk made, in order, and no others.
-- The report's lines "Before", "After" and "Saved" have the true counts of fragments, fragmented files, seeks and copies. So does a file's row in the table, of its blocks and fragments.
-- With `--reads`, the line "Extra seeks" has the exact total of the files' reads, and the true extra seeks of the old volume and the new one. A file's row has its own count.
-- With `--first`, the report's last line is about the file of that name, and truly says whether it's whole in the new volume, or else how many fragments it has there.
+- The report's lines "Before", "After" and "Saved" have the true counts of fragments, fragmented files, seeks and copies.
+- The numbers in a file's row of the table are its true blocks, fragments and reads.
+- With `--reads`, the line "Extra seeks" has the exact total of the files' reads, and the true extra seeks of the old volume and the new one.
+- With `--first`, the report's last line truly says whether the file that you named is whole in the new volume, or else how many fragments it has there.
 
-The first five rest on checks that the disk makes as it runs, on every copy and after every group. What's proved is that those checks are enough: a run either keeps the rules or stops with a panic, before anything is saved.
+The first five are checked by the disk as it runs, on every copy and after every group. What's proved is that those checks are enough: a run either keeps the rules or stops with a panic, before anything is saved.
 
 Where the proofs stop:
-- They start from the volume and each file's count in memory, and not from their text.
-- They end at the text that's handed over to be written. `pass_on` in src/writing.stet and `MoveList.flush` each note what they hand over, and nothing proves that those notes are honest, or that main gets the bytes to the right file.
-- The disk stores no data. A copy is an entry in a history that only the proofs see, and what a block holds is worked out from that.
-- A program that moved nothing, or always stopped, would keep every rule above.
+- They don't say that a run finishes without a panic, or that it joins anything.
+- They start once the options, the volume and the counts have been read. Reading them is only tested.
+- They cover the numbers in the table and the last line. That the right file's name is printed beside them is only tested.
+- They end at the text that's ready to be written. That it all reaches the right file or stream is only tested. That includes the two functions that hand it over, `pass_on` in src/writing.stet and `MoveList.flush`, which the proofs take on trust.
+- The simulated disk holds no real data. A file "reads the same" if following the copies would leave its data in its blocks, in order.
 
 ## What's only tested
 - That the planner never proposes a move that the disk refuses, chooses well, and is quick. Its moves are compared with the plain planner's. They're replayed on a plain model for random and tiny disks, and on a separate one in Python for 100,000 files.
@@ -164,6 +166,6 @@ Where the proofs stop:
 - That a written volume is refused if it's cut at any byte before its last line break.
 - That `--out` and `--moves` are saved when they're asked for, that the moves never replace a volume, and that a saved volume reads back the same. A volume that's saved in place is tried with kills, power cuts and a failing disk.
 - That the report goes to standard error when standard output gets the volume or the moves.
-- That the budget is the one on the command line, and where the list of moves puts each `group` line.
-- The maps, which files the table lists, and its layout.
+- That the budget and the `--first` name are those on the command line, and where the list of moves puts each `group` line.
+- The maps, the names in the report, which files the table lists, and its layout.
 - The parts of `Bits` that the disk's checks don't use: flipping, filling and counting.
