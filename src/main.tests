@@ -582,3 +582,14 @@ test "a named file with no reads isn't joined, since that would save no extra se
       == CommandResult { stdout: "{without}big still has 2 fragments.\n" }
   })
 }
+
+const monday = "# Monday\n\n  10000 big\n      1 small\n"
+
+test "counts aren't replaced by a run that has no --reads" with scenarios {
+  with_tool(() => {
+    write_file("monday.txt", monday)
+    ran = run_command("run - -b 3 --out monday.txt", input: big_and_small)
+    expect read_file("monday.txt") == monday
+    expect ran.exit_code == 2 and ran.stdout == "" and ran.stderr.contains("reads")
+  })
+}

@@ -44,6 +44,10 @@ assert shell("--reads fifo", feed="cat reads > fifo &") == (0, report, "")
 status, _, message = shell("--reads /dev/stdin", feed="{ cat reads; yes; } |")
 assert status == 1 and message.startswith("defrag: /dev/stdin: line 2: "), message
 
+# The run can't tell which file such counts came from, and still doesn't replace it.
+status, printed, message = shell("--reads /dev/stdin --moves reads", feed="cat reads |")
+assert (status, printed) == (2, "") and "reads" in message, message
+
 # The lines about reads go with the rest of the report.
 assert shell("--reads reads --moves /dev/stdout") == (0, "group 1\ncopy 2 to 1\n", report)
 assert shell("--reads reads --out /dev/stdout 2>&1")[1].endswith(f"\n# {TOTALS}")
