@@ -1,4 +1,5 @@
 // These tests run the real main on a simulated machine.
+import random
 import server/scenarios { CommandResult, check_all_or_nothing, read_file, run_command, write_file }
 import ./picture { text_of }
 
@@ -591,5 +592,34 @@ test "counts aren't replaced by a run that has no --reads" with scenarios {
     ran = run_command("run - -b 3 --out monday.txt", input: big_and_small)
     expect read_file("monday.txt") == monday
     expect ran.exit_code == 2 and ran.stdout == "" and ran.stderr.contains("reads")
+  })
+}
+
+// Draws a text that --reads accepts. A long comment or count may cross the end of a read.
+fn random_counts(seed: u32) -> Text {
+  var rng = random.new(seed), text = if rng.chance(0.3) { "\u{feff}" } else { "" }
+  fillers = ["\n", " \t\r\n", "# blocks 9\n", "  #5 a\n", "#{"x".repeat(65_530)}\n"]
+  for _ in 0..1 + rng.below(3) {
+    for _ in 0..rng.below(3) { text.add(fillers[rng.below(fillers.size)]) }
+    zeros = "0".repeat(if rng.chance(0.1) { 70_000 } else { rng.below(3) })
+    text.add("{" ".repeat(rng.below(7))}{zeros}{rng.below(1 << rng.below(28))}")
+    text.add(if rng.chance(0.5) { " a\n" } else { "\tgone\r\n" })
+  }
+
+  text
+}
+
+test "no output replaces a file that --reads could take counts from" (seed: u32) with scenarios {
+  set_time_limit(120s)
+  counts = random_counts(seed)
+  with_tool(() => {
+    write_file("counts", counts)
+    write_file("other", "1 a\n")
+    expect run_command("run small -b 9 --reads counts").exit_code == 0
+    for outputs in ["--out counts --moves new", "--moves counts --out new --reads other"] {
+      ran = run_command("run small -b 9 {outputs}")
+      expect read_file("counts") == counts and read_file("new") is none
+      expect ran.exit_code == 2 and ran.stdout == "" and ran.stderr.contains("reads")
+    }
   })
 }

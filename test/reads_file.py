@@ -45,8 +45,19 @@ status, _, message = shell("--reads /dev/stdin", feed="{ cat reads; yes; } |")
 assert status == 1 and message.startswith("defrag: /dev/stdin: line 2: "), message
 
 # The run can't tell which file such counts came from, and still doesn't replace it.
-status, printed, message = shell("--reads /dev/stdin --moves reads", feed="cat reads |")
-assert (status, printed) == (2, "") and "reads" in message, message
+for option, other in [("--out", "--moves"), ("--moves", "--out")]:
+    piped = f"--reads /dev/stdin {other} new {option}"
+    for name in NAMES + ["/dev/stdout >> reads"]:
+        status, printed, message = shell(f"{piped} {name}", feed="cat reads |")
+        assert (status, printed) == (2, "") and "reads" in message, (option, name)
+    assert shell(f"{piped} /dev/stderr 2>> reads", feed="cat reads |") == (2, "", ""), option
+
+    # Nor one that's saved during the run. The comments fill the pipe, so the run has begun by then.
+    feed = "{ yes '#' | head -n 1000000; tee late < reads; } |"
+    status, _, message = shell(f"{piped} late", feed)
+    assert status == 2 and "reads" in message and open("late").read() == READS, option
+    assert not os.path.exists("new"), option
+    os.remove("late")
 
 # The lines about reads go with the rest of the report.
 assert shell("--reads reads --moves /dev/stdout") == (0, "group 1\ncopy 2 to 1\n", report)
