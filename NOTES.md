@@ -16,8 +16,9 @@
 10. Whatever `--out` writes, to a file or a pipe, reads back as the volume that the report describes.
 11. With `--reads`, every group of moves lowers the total of extra seeks.
 12. The reads and extra seeks that I'm shown are exact, and true of the volume that I get.
-13. The file of reads is never changed.
+13. The file of reads is never changed, except by the message for a mistake in the options, if standard error leads there.
 14. With `--first`, the line about the named file is true of the volume that I get.
+15. `--out` and `--moves` never replace a file that begins like my counts.
 
 ## Other rules
 - A fragment is a run of a file's blocks that lie in order on the disk, so a whole file counts as one fragment. Each fragment fewer is one seek saved.
@@ -37,6 +38,7 @@
 - `--out` doesn't keep a volume's comments.
 - `--moves` is refused if it names the volume or the `--out` file. That includes a volume that's given as `- < FILE`.
 - `--moves` is also refused for any plain file whose first word, after any byte-order mark, blank lines and comments, is `begin` or `blocks`. So is one that isn't empty and can't be read, since it may be a volume. The file is checked before the run, and again just before it's replaced.
+- `--out` is refused too for a file that isn't empty and can't be read, since it may be counts. Both options' files are checked for counts before the run, and again just before each save. If standard error leads to the counts that are refused, there's no message, since it would change them.
 - A `--moves` file is written under a hidden name during the run, and takes its place at the end. A run that's killed may leave that behind, and the next one removes it. A pipe gets the whole list at the end.
 - A socket on standard output counts as a pipe. A terminal doesn't, so there the report follows the saved text on standard output.
 - If the report goes to standard error and the volume does too, as with `--out /dev/stdout 2>&1`, the report follows the volume, and each of its lines begins with `# `.

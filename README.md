@@ -76,7 +76,9 @@ A file's *extra seeks* are its reads times its fragments beyond the first. Given
     Extra seeks in 905 reads: 1,810 before, 5 after.
     Ignored 1 unknown name.
 
-Lines with the same name add up, to at most 1,000,000,000, and spaces, blank lines and comments are as in a volume. A name that isn't on the volume is ignored. A file that isn't listed has 0 reads, and is only moved as an obstacle. If every file has the same count, and it isn't 0, the moves are those of a run without `--reads`. A run is refused if `--out`, `--moves`, standard output or standard error leads to FILE.
+Lines with the same name add up, to at most 1,000,000,000, and spaces, blank lines and comments are as in a volume. A name that isn't on the volume is ignored. A file that isn't listed has 0 reads, and is only moved as an obstacle. If every file has the same count, and it isn't 0, the moves are those of a run without `--reads`.
+
+A run is refused if `--out`, `--moves`, standard output or standard error leads to FILE. With or without `--reads`, `--out` and `--moves` are also refused for any plain file whose first word, after any byte-order mark, blank lines and comments, is all digits. Such a run exits with 2, and saves nothing. There's one limit: a mistake in the options still goes to standard error wherever that leads, so `-b x --reads reads.txt 2>> reads.txt` adds a message to the counts.
 
 On `sample --files 100000`, with file fN read 100,000 / N times, budgets of 10,000, 100,000 and 1,000,000 save 55%, 73% and 91% of the extra seeks. That takes about as long as without `--reads`. It takes up to twice as long if nearly every file has a different count.
 
@@ -160,7 +162,7 @@ Where the proofs stop:
 ## What's only tested
 - That the planner never proposes a move that the disk refuses, chooses well, and is quick. Its moves are compared with the plain planner's. They're replayed on a plain model for random and tiny disks, and on a separate one in Python for 100,000 files.
 - Reading a volume, which is compared with a plain reader. That includes its names, and that its blocks are on the disk.
-- Reading the file of reads, which includes adding up its lines, matching its names to files and counting the unknown ones. That the file is never changed.
+- Reading the file of reads, which includes adding up its lines, matching its names to files and counting the unknown ones. That the file is never changed, and that `--out` and `--moves` never replace one that begins like it.
 - That a file with no reads is only moved as an obstacle, that equal counts change no move, and the shares of extra seeks above.
 - That the file that `--first` names is joined first and as far as it can be, that the rest is as in a second run, and that an unknown name saves nothing.
 - That a written volume is refused if it's cut at any byte before its last line break.

@@ -50,6 +50,9 @@ type MovesClash {}
 // This output would change the file of reads.
 type ReadsClash = out | moves | stdout | stderr
 
+// This option would replace a file that begins like a file of reads.
+type CountsClash { option: Text }
+
 type InvalidReads { file: Text, invalid: reads.Invalid }
 
 type UnknownFile { name: Text }
@@ -87,10 +90,10 @@ fn run(input: Path?, budget: Size, out: Path?, moves: Path?, reads_file: Path?, 
   }
 
   if reads_file is some(path) { check_spares_reads(path, out, moves) }
-  if moves is some(path) {
+  check_replaceable(out, moves)
+  if moves is not none {
     check_apart(moves, input else stdin_file())
     check_apart(moves, out)
-    check_holds_no_volume(path)
   }
 
   before = read_volume(input)
@@ -101,13 +104,14 @@ fn run(input: Path?, budget: Size, out: Path?, moves: Path?, reads_file: Path?, 
   // The volume is saved after the moves, so that a run that fails to save either can be repeated
   // even if it's saving in place.
   outcome = if moves is some(path) {
-    defragment_and_list(before, counts, first, budget, path)
+    defragment_and_list(before, counts, first, budget, out, path)
   } else {
     defragment(before, counts, first, budget, is_listed: false, _ => {})
   }
 
   check_apart(moves, out)  // A disk that ignores case only matches "a" and "A" once one exists.
   if out is some(path) {
+    check_holds_no_counts(path, "--out")
     io.save_or_print(path, add => outcome.after.write(bytes => add(bytes)))
   }
 
@@ -169,13 +173,14 @@ fn reads_for(before: Volume, file: Path?) -> Reads? {
 }
 
 // The list can be far larger than the volume. So if it's for a plain file, it's written as it's
-// made, to a hidden file that takes that one's place at the end. A volume may have been saved there
-// by then, as by `tee`, so the file is checked again just before.
+// made, to a hidden file that takes that one's place at the end. A volume or counts may have been
+// saved by then, as by `tee`, so both outputs are checked again just before.
 fn defragment_and_list(
   before: Volume,
   counts: Reads?,
   first: Int?,
   budget: Size,
+  out: Path?,
   path: Path,
 ) -> Outcome {
   var outcome: Outcome? = none, has_begun = false
@@ -184,7 +189,7 @@ fn defragment_and_list(
   file_changes.save_by_writer(file_details.resolve_link(path), (edit writer) => {
     has_begun = true
     outcome = defragment(before, counts, first, budget, is_listed: true, text => writer.add(text))
-    check_holds_no_volume(path)
+    check_replaceable(out, path)
   }) catch e {
     if has_begun { fail e }
   }
@@ -194,7 +199,7 @@ fn defragment_and_list(
   // It may be a pipe or a terminal. If not, this fails too, and says why.
   var listed = List<u8>()
   held = defragment(before, counts, first, budget, is_listed: true, text => listed.extend(text))
-  check_holds_no_volume(path)
+  check_replaceable(out, path)
   io.save_or_print(path, add => add(listed))
   held
 }
@@ -205,14 +210,28 @@ fn stdin_file() -> Path? {
   if io.stat(path)?.kind == :file { path } else { none }
 }
 
-// This fails for a file that can't be read too, unless it's empty.
-fn check_holds_no_volume(moves: Path) {
-  stat = io.stat(moves) else return
-  if stat.kind != :file or stat.size == 0 { return }
+fn check_replaceable(out: Path?, moves: Path?) {
+  if out is some(path) { check_holds_no_counts(path, "--out") }
+  if moves is some(path) {
+    check_holds_no_counts(path, "--moves")
+    if opening_at(path) is :keyword { fail MovesClash {} }
+  }
+}
 
-  file = io.open(moves)
+fn check_holds_no_counts(saved: Path, option: Str) {
+  if opening_at(saved) is not :digits { return }
+  if leads_to(saved, "/dev/stderr") { fail ReadsClash.stderr }
+  fail CountsClash { option }
+}
+
+// Only a plain file is read. This fails for one that can't be, unless it's empty.
+fn opening_at(path: Path) -> volume.Opening {
+  stat = io.stat(path) else return :other
+  if stat.kind != :file or stat.size == 0 { return :other }
+
+  file = io.open(path)
   var at: Size = 0
-  if volume.begins_like_one(() => file.next_at(edit at)) { fail MovesClash {} }
+  volume.opening_of(() => file.next_at(edit at))
 }
 
 fn check_apart(moves: Path?, volume_path: Path?) {
@@ -271,6 +290,8 @@ fn main() -> u8 {
       InvalidReads(bad) => report_error(1, "{bad.file}: {bad.invalid}")
       UnknownFile(unknown) => report_error(2, "the volume has no file named {unknown.name}")
       MovesClash(_) => report_error(2, "--moves needs a file of its own")
+      CountsClash(clash) =>
+        report_error(2, "{clash.option} would replace a file that begins like a file of reads")
       ReadsClash(:out) => report_error(2, "--out would replace the file of reads")
       ReadsClash(:moves) => report_error(2, "--moves would replace the file of reads")
       ReadsClash(:stdout) => report_error(2, "standard output leads to the file of reads")

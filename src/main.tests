@@ -623,3 +623,40 @@ test "no output replaces a file that --reads could take counts from" (seed: u32)
     }
   })
 }
+
+test "a file is taken for counts only if its first word is all digits" with scenarios {
+  option = each("--out", "--moves")
+  message = "defrag: {option} would replace a file that begins like a file of reads\n"
+  (had, is_counts) = each(
+    ("7", true),
+    ("1234567 and more\n", true),
+    ("2nd try\n", false),
+    ("123456x 1\n", false),
+    ("1234567x\n", false),
+    ("x234567 1\n", false),
+    ("blocks1\n", false),
+    ("-5 a\n", false),
+    ("# 5 big\n", false),
+    ("# 5 big\ngroup 1\ncopy 14 to 13\n", false),
+  )
+
+  with_tool(() => {
+    write_file("other", had)
+    ran = run_command("run small -b 9 {option} other")
+    if is_counts {
+      expect ran == CommandResult { exit_code: 2, stderr: message } and read_file("other") == had
+    } else {
+      expect ran.exit_code == 0 and read_file("other") != had
+    }
+  })
+}
+
+test "--out doesn't replace a file that can't be read, since it may be counts" with scenarios {
+  with_tool(() => {
+    write_file("other", monday)
+    set_mode("other", 0o200)
+    expect run_command("run small -b 9 --out other --moves list").exit_code == 2
+    set_mode("other", 0o600)
+    expect read_file("other") == monday and read_file("list") is none
+  })
+}

@@ -97,9 +97,12 @@ pub fn Parser.finish(take self) -> Volume fails Invalid {
   }
 }
 
-// Says whether a text's first word, after any comments, is one that a volume can begin with. `next`
-// returns some more of it. The text may be anything, so this never holds a whole line.
-pub fn begins_like_one<E>(next: fn() -> List<u8>? fails E) -> Bool {
+// A volume begins with a keyword, and a file of reads with digits.
+pub type Opening = keyword | digits | other
+
+// Says what kind of word a text begins with, after any comments. `next` returns some more of it.
+// The text may be anything, so this never holds a whole line.
+pub fn opening_of<E>(next: fn() -> List<u8>? fails E) -> Opening {
   var word = List<u8>(), position = 0, is_in_comment = false
   while next() is some(chunk) {
     for byte in chunk {
@@ -109,19 +112,23 @@ pub fn begins_like_one<E>(next: fn() -> List<u8>? fails E) -> Bool {
       } else if word.is_empty() and (byte == '#' or byte.is_space()) {
         is_in_comment = byte == '#'
       } else if byte.is_space() {
-        return is_first_keyword(word)
-      } else {
+        return kind_of(word)
+      } else if word.size < "blocks".size {
         word.push(byte)
         if position == byte_order_mark.size and word == byte_order_mark.bytes { word.clear() }
-        if word.size > "blocks".size { return false }
+      } else if not byte.is_digit() or kind_of(word) != :digits {
+        return :other
       }
     }
   }
 
-  is_first_keyword(word)
+  kind_of(word)
 }
 
-fn is_first_keyword(word: [u8]) -> Bool { word == "begin".bytes or word == "blocks".bytes }
+fn kind_of(word: [u8]) -> Opening {
+  if word == "begin".bytes or word == "blocks".bytes { return :keyword }
+  if not word.is_empty() and word.all(byte => byte.is_digit()) { :digits } else { :other }
+}
 
 fn line_end(input: [u8], at: Int) -> Int { at + input[at..].find_or_end('\n') }
 
