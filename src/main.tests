@@ -660,3 +660,41 @@ test "--out doesn't replace a file that can't be read, since it may be counts" w
     expect read_file("other") == monday and read_file("list") is none
   })
 }
+
+test "a huge budget joins the named file and the rest" with scenarios {
+  disk = "blocks 48\nfile notes 0-5 9-10 30\nfile icon 6-7\nfile photo 12-19 36-39 22-23\n"
+    + "file log 26 42-43 33\npin 43 46-47\n"
+  (count, budget) = each((10_000, 1_000_000_000_000_000), (1_000_000_000, 9_999_999_999))
+  with_tool(() => {
+    ran = run_with_reads(disk, "{count} photo\n1 notes\n", "--first photo --budget {budget}")
+    expect ran.exit_code == 0 and ran.stdout.ends_with(" before, 0 after.\nphoto is whole.\n")
+  })
+}
+
+test "the largest budget can be used with a named file and reads" with scenarios {
+  expected = """
+    Before: 5 fragments, 2 of 3 files fragmented
+       0  #aaa....aaa.#.b.CC
+
+    After: 3 fragments, 0 of 3 files fragmented
+       0  #AAAAAA.....#B..CC
+
+    A whole file   a fragmented file   # pinned   . free
+
+    File     Blocks          Reads  Fragments before  After
+    A big         7  1,000,000,000                 2      1
+    B small       2              1                 2      1
+    C idle        2              0                 1      1
+
+    Saved 2 seeks with 4 block copies in 2 groups, of a budget of 72,057,594,037,927,936.
+    Extra seeks in 1,000,000,001 reads: 1,000,000,001 before, 0 after.
+    big is whole.
+
+    """
+  with_tool(() => {
+    expect run_with_reads(big_and_small, "1000000000 big\n1 small\n", "-b {1 << 56} --first big")
+      == CommandResult { stdout: expected }
+    expect run_with_reads(big_and_small, monday, "-b 1000000000000000 --first big").stdout
+      .ends_with("\nExtra seeks in 10,001 reads: 10,001 before, 0 after.\nbig is whole.\n")
+  })
+}
