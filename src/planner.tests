@@ -425,6 +425,17 @@ test "every rule holds on a random disk with a named file" (seed: u32, budget: u
   }
 }
 
+test "every rule holds for budgets and counts of any size" (seed: u32) {
+  var rng = random.new(seed)
+  drawn = volume_of(random_picture(seed))
+  extremes: List<Count> = [0, 1, 1, 2, 1 << rng.below(30), 1_000_000_000]
+  reads = Reads(List.filled_by(drawn.file_count(), _ => extremes[rng.below(extremes.size)]))
+  for budget in [rng.below(1 << rng.below(57)), 1 << 56] {
+    check_rules(drawn, budget, reads)
+    for first in 0..drawn.file_count() { check_rules(drawn, budget, reads, first) }
+  }
+}
+
 test "with a named file, the moves are the plain planner's" (seed: u32, budget: u8) {
   set_time_limit(120s)
   (varied, reads, first) = varied_with_first(seed)

@@ -3,19 +3,23 @@
 // A file's price is in proportion to its reads, so that every extra seek is worth the same. The
 // prices that are kept here are the busiest file's.
 import ./pieces { Pieces }
-import ./reads { Reads }
+import ./reads { Count, Reads, max_count }
+
+// The busiest file's price is never above what gives the least read the whole budget.
+type Price = i128 where 0 <= it <= i128(1 << 56) * max_count
+type SomeReads = Count where it > 0
 
 pub type Prices {
   dearest_join: Int,
 
   // These are about the fragmented files that are read. If no reads are given, none is listed.
   candidates: List<Candidate>,
-  most_reads: Int,
-  least_reads: Int,
+  most_reads: SomeReads,
+  least_reads: SomeReads,
 
   // These are about the latest pass.
-  price: i128 = 0,
-  stalled_price: i128 = 0,
+  price: Price = 0,
+  stalled_price: Price = 0,
   pub readonly is_any_price: Bool = false,  // whether each file's is enough for any join
 }
 
@@ -88,14 +92,16 @@ pub type Terms {
   pub readonly stalled_price: Int,  // runs that this covers are left out
 }
 
-pub inline fn Prices.terms(self, reads: Int, budget: Int) -> Terms {
+pub inline fn Prices.terms(self, reads: Count, budget: Int) -> Terms {
+  claim never panics
+
   (price, remainder) = @share(@price, reads)
   stalled_price = @share(@stalled_price, reads).0
   Terms { reads, budget, price, remainder, divisor: @most_reads, stalled_price }
 }
 
 // Returns a file's own price and its remainder. No join costs more than an Int holds.
-inline fn Prices.share(self, price: i128, reads: Int) -> (Int, Int) {
+inline fn Prices.share(self, price: Price, reads: Count) -> (Int, Int) {
   if @most_reads == 1 { return (Int(price) * reads, 0) }  // This spares a slow division.
   whole = price * reads / @most_reads
   (Int(min(whole, Int.max_value())), Int(price * reads - whole * @most_reads))

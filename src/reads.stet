@@ -6,7 +6,7 @@ import printf
 import ./fragments { extra_seeks_in, total_extra_seeks }
 import ./volume { Volume, byte_order_mark }
 
-const max_count = 1_000_000_000
+pub const max_count = 1_000_000_000
 
 pub type Count = Int where 0 <= it <= max_count
 
