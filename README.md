@@ -153,7 +153,7 @@ These hold for every run that finishes, whatever its volume, counts and budget, 
 The first five are checked by the disk as it runs, on every copy and after every group. What's proved is that those checks are enough: a run either keeps the rules or stops with a panic, before anything is saved.
 
 Where the proofs stop:
-- They don't say that a run finishes without a panic, or that it joins anything.
+- They don't say that a run finishes without a panic, or that it joins anything. One file's share of a pass's price is proved not to overflow, for any count. That the rest of the planner's arithmetic holds for every budget and count is only tested.
 - They start once the options, the volume and the counts have been read. Reading them is only tested.
 - They cover the numbers in the table and the last line. That the right file's name is printed beside them is only tested.
 - They end at the text that's ready to be written. That it all reaches the right file or stream is only tested. That includes the two functions that hand it over, `pass_on` in src/writing.stet and `MoveList.flush`, which the proofs take on trust.

@@ -100,9 +100,11 @@ pub inline fn Prices.terms(self, reads: Count, budget: Int) -> Terms {
   Terms { reads, budget, price, remainder, divisor: @most_reads, stalled_price }
 }
 
-// Returns a file's own price and its remainder. No join costs more than an Int holds.
+// Returns a file's own price and its remainder. No join costs more than an Int holds. A file that
+// was whole before the first pass may have more than `most_reads`.
 inline fn Prices.share(self, price: Price, reads: Count) -> (Int, Int) {
-  if @most_reads == 1 { return (Int(price) * reads, 0) }  // This spares a slow division.
+  // This spares a slow division.
+  if reads == @most_reads { return (Int(min(price, Int.max_value())), 0) }
   whole = price * reads / @most_reads
   (Int(min(whole, Int.max_value())), Int(price * reads - whole * @most_reads))
 }
