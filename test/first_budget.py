@@ -1,8 +1,10 @@
 #!/usr/bin/env python3
 # Tries --first on an aged volume, with budgets that are too small to finish the file, or only just
 # large enough.
+import random
+
 from aged import aged_volume
-from replay import defrag
+from replay import blocks_of, defrag
 
 with open("aged", "w") as volume:
     volume.write(aged_volume(100_000))
@@ -17,3 +19,19 @@ def fragments_left(path, name, budget, *options):
 for budget, most in [(6_000, 369), (8_000, 199), (10_000, 140), (12_000, 12), (13_000, 1)]:
     left = fragments_left("aged", "dir57/file95699.dat", budget)
     assert left <= most, (budget, left)
+
+
+def left_by_four_runs(name, budget):
+    for path in ["aged", "chained", "chained", "chained"]:
+        left = fragments_left(path, name, budget // 4, "--out", "chained")
+    return left
+
+
+# Nobody should gain much by splitting a budget by hand. A file takes about twice its size to finish.
+large = [words[1:] for words in map(str.split, open("aged")) if len(words) > 500]
+for name, *pieces in random.Random(1).sample(large, 8):
+    size = sum(len(blocks_of(piece)) for piece in pieces)
+    for share in [0.5, 1, 1.3, 1.6, 1.9]:
+        budget = int(share * size)
+        left, by_hand = fragments_left("aged", name, budget), left_by_four_runs(name, budget)
+        assert left <= 1.1 * by_hand, (name, budget, left, by_hand)
