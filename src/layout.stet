@@ -5,6 +5,7 @@ import ./bits { Bits }
 import ./block_map { BlockMap, map_blocks }
 import ./holes { Holes }
 import ./numbers { Numbers }
+import ./pieces { Pieces }
 import ./reads { Reads }
 import ./span { Span }
 import ./volume { Volume }
@@ -55,12 +56,7 @@ pub fn Layout.new(volume: Volume, reads: Reads? = none) -> Layout {
 
   is_left_out = Bits(volume.pieces.count())
   var layout = Layout { map, holes, seams, is_left_out, records, hints, hint_shift }
-  if reads is some(given) {
-    for file, count in given.counts {
-      if count == 0 { layout.leave_out(volume.pieces.of_file(file)) }
-    }
-  }
-
+  layout.leave_out_unread(volume.pieces, reads)
   for index, start in pinned_starts {
     if pinned_starts.get(index + 2 * lead) is some(later) { layout.prefetch_hint(later) }
     if pinned_starts.get(index + lead) is some(later) { layout.prefetch_piece_at(later) }
@@ -69,6 +65,21 @@ pub fn Layout.new(volume: Volume, reads: Reads? = none) -> Layout {
   }
 
   layout
+}
+
+// Counts the seams of just the files that are read, whichever have been left out so far.
+pub fn Layout.count_seams(edit self, files: Pieces, reads: Reads?) {
+  @is_left_out = Bits(files.count())
+  @seams = 0
+  for file in 0..files.file_count() { @seams += @seams_in(files.of_file(file)) }
+  @leave_out_unread(files, reads)
+}
+
+fn Layout.leave_out_unread(edit self, files: Pieces, reads: Reads?) {
+  given = reads else return
+  for file, count in given.counts {
+    if count == 0 { @leave_out(files.of_file(file)) }
+  }
 }
 
 // Stops counting the seams of the file that has these pieces.

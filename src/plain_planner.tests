@@ -90,34 +90,52 @@ pub fn plain_plan(
   groups
 }
 
-// Joins one file as if it were the only one that's read, until no price can buy another seek. The
-// real planner also has a limit on stalled passes, which only a far larger file can reach.
+// Keeps the best plan for one file. Lower prices are only tried if the usual one's runs short.
 fn Planner.join_first(
   edit self,
   file: Int,
   slots: Span,
   dearest_join: Int,
 ) -> List<List<BlockMove>> {
-  var alone = Planner { ..self, reads: List.filled_by(@reads.size, other => Int(other == file)) }
+  start = Planner { ..self, reads: List.filled_by(@reads.size, other => Int(other == file)) }
+  var best = copy start, groups = List<List<BlockMove>>()
+  for quarters in [4, 3, 2, 1] {
+    var alone = copy start
+    made = alone.join_alone(slots, dearest_join, quarters)
+    if alone.seams() < best.seams() { (best, groups) = (alone, made) }
+    if quarters == 4 and (groups.is_empty() or best.budget >= 4 * slots.size()) { break }
+  }
+
+  (@pieces, @budget) = (best.pieces, best.budget)
+  groups
+}
+
+// Joins the only file that's read, until no price can buy another seek. The real planner also has a
+// limit on stalled passes, which only a far larger file can reach.
+fn Planner.join_alone(
+  edit self,
+  slots: Span,
+  dearest_join: Int,
+  quarters: Int,
+) -> List<List<BlockMove>> {
   var groups = List<List<BlockMove>>(), has_stalled = false
-  while alone.seams() > 0 and alone.budget > 0 {
-    (seams, budget) = (alone.seams(), alone.budget)
-    alone.price = min(max(2 * alone.price, i128(max(2 * budget / seams, 1))), i128(budget))
-    is_any_price = alone.price >= min(budget, dearest_join)
-    if is_any_price { alone.stalled_price = 0 }
-    if alone.take_up(Offer { slots, seeks: seams, cost: budget }) is some(group) {
+  while @seams() > 0 and @budget > 0 {
+    (seams, budget) = (@seams(), @budget)
+    @price = min(max(2 * @price, i128(max(budget * quarters / (2 * seams), 1))), i128(budget))
+    is_any_price = @price >= min(budget, dearest_join)
+    if is_any_price { @stalled_price = 0 }
+    if @take_up(Offer { slots, seeks: seams, cost: budget }) is some(group) {
       groups.push(group)
-    } else if not has_stalled and alone.join_anywhere(alone.run(slots)) is some(group) {
+    } else if not has_stalled and @join_anywhere(@run(slots)) is some(group) {
       groups.push(group)
     }
 
-    groups.append(alone.take_up_all())
-    if is_any_price and alone.seams() == seams { break }
-    has_stalled = (seams - alone.seams()) * 100 < seams
-    alone.stalled_price = if has_stalled { alone.price } else { 0 }
+    groups.append(@take_up_all())
+    if is_any_price and @seams() == seams { break }
+    has_stalled = (seams - @seams()) * 100 < seams
+    @stalled_price = if has_stalled { @price } else { 0 }
   }
 
-  (@pieces, @budget) = (alone.pieces, alone.budget)
   groups
 }
 

@@ -8,6 +8,8 @@
 // the price is high enough for any join. If that pass stalls too, only the busier files go on.
 //
 // A file that's to be joined first gets passes of its own. Planning then begins afresh.
+part first
+
 import parallel
 import ./groups { Groups }
 import ./holes { Holes }
@@ -19,7 +21,7 @@ import ./layout { Layout, Piece }
 import ./offers { Offer, Offers }
 import ./padded { padded_list }
 import ./pieces { Pieces }
-import ./prices { Prices, Terms }
+import ./prices { Prices, Terms, dearest_join_in }
 import ./reads { Reads }
 import ./span { Span }
 import ./volume { Volume }
@@ -42,19 +44,22 @@ pub fn Planner.new(
   reads: Reads? = none,
   named: Int? = none,
 ) -> Planner {
-  // Every group has to save an extra seek, so a file that's never read can't be joined.
-  first = if named is some(file) and reads_of(reads, file) > 0 { named } else { none }
   files = volume.pieces
+
+  // Every group has to save an extra seek, so a file that's never read can't be joined.
+  if named is some(file) and reads_of(reads, file) > 0 and volume.fragments_of(file) > 1 {
+    attempt = join_first(volume, budget, file)
+    var planner = Planner { ..take attempt.planner, reads, first_groups: take attempt.groups }
+    planner.begin_afresh(files)
+    return planner
+  }
+
   (layout, prices) = parallel.both_complete(
     () => Layout(volume, reads),
-    () => Prices(
-      files,
-      if first is none { reads } else { none },
-      file => files.of_file(file).size() - 1,
-    ),
+    () => Prices(files, reads, file => files.of_file(file).size() - 1),
   )
 
-  Planner { layout, reads, first, budget, prices }
+  Planner { layout, reads, budget, prices }
 }
 
 // Replaces `groups` with the next ones, or returns false if there are no more. `files` has to be
@@ -62,13 +67,12 @@ pub fn Planner.new(
 pub simd fn Planner.choose(edit self, files: Pieces, edit groups: Groups) -> Bool {
   var run = List<Piece>()
   groups.clear()
+  if @first_groups.take() is some(chosen) { groups = chosen }
   batch_size = (@budget / 2).clamp(smallest_batch, largest_batch)
   while @budget > 0 and groups.copies < batch_size {
     if @offers.pop() is some(best) {
       @prefetch_upcoming()
       @try_offer(files, best, edit run, edit groups)
-    } else if @first is some(file) {
-      if not @begin_pass_over(files, file, edit groups) { @turn_to_all_files(files) }
     } else if @is_worth_a_pass() or @turn_to_busier_files(files) {
       @begin_pass(files)
     } else {
@@ -90,12 +94,7 @@ inline fn Planner.try_offer(
   start = @layout.owner_of(taken.pieces.start)
   @layout.list_pieces(Span { ..taken.pieces, start }, edit run)
   if run.size < 2 { return }
-  reads = if @reads is none or @first is not none {
-    1
-  } else {
-    reads_of(@reads, files.file_of(start))
-  }
-
+  reads = if @reads is none { 1 } else { reads_of(@reads, files.file_of(start)) }
   @take_up(taken, @prices.terms(reads, @budget), run, edit groups)
 }
 
@@ -103,47 +102,9 @@ inline fn reads_of(reads: Reads?, file: Int) -> Int {
   if reads is some(given) { given.counts[file] } else { 1 }
 }
 
-// Begins a pass over one file, at the price that it would get if it were the only one. Returns
-// false if it can't be joined any further.
-fn Planner.begin_pass_over(edit self, files: Pieces, file: Int, edit groups: Groups) -> Bool {
-  pieces = files.of_file(file)
-  seams = @layout.seams_in(pieces)
-  if seams < 1 or @layout.holes.largest.size() == 0 { return false }
-  is_stalled = has_stalled(@seams_before, seams)
-  if @prices.is_any_price and is_stalled {
-    @stalled_seams += seams
-    if seams == @seams_before or @stalled_seams > @max_stalled_seams { return false }
-  }
-
-  is_worth_a_search = @seams_before == 0 or not is_stalled
-  @prices.raise(@budget, seams, is_stalled)
-  @seams_before = seams
-
-  // This offer is at any cost, and is split if it can't be taken up.
-  var run = List<Piece>()
-  @try_offer(files, Offer { pieces, seeks: seams, cost: @budget }, edit run, edit groups)
-  if is_worth_a_search and @layout.seams_in(pieces) > 0 { @join_anywhere(run, edit groups) }
-  true
-}
-
-// Pins may rule out the few landings that a run usually tries. For one file, there's time to search
-// the whole disk.
-fn Planner.join_anywhere(edit self, run: [Piece], edit groups: Groups) {
-  if run.any(piece => piece.is_pinned) { return }
-  for landing in landings_anywhere(@layout.map, run, @budget) {
-    if @joiner.join(edit @layout, run, are_apart: false, landing, @budget, edit groups)
-        is some(copies) {
-      @budget -= copies
-      return
-    }
-  }
-
-  @layout.holes.find_largest(@layout.map)
-}
-
 // From here on, the moves are those that a new planner would make of the disk as it is.
-fn Planner.turn_to_all_files(edit self, files: Pieces) {
-  @first = none
+fn Planner.begin_afresh(edit self, files: Pieces) {
+  @layout.count_seams(files, @reads)
   @layout.holes = Holes(@layout.map)
   @prices = Prices(files, @reads, file => @layout.seams_in(files.of_file(file)))
   @seams_before = 0
@@ -216,14 +177,11 @@ fn is_much_worse(now: Offer, then: Offer) -> Bool {
 pub type Planner {
   layout: Layout,
   reads: Reads?,
-  first: Int?,             // the only file that makes offers, until it's joined as far as it can be
   too_few_reads: Int = 0,  // a file with no more than this is only moved as an obstacle
   budget: Int,             // what's left of it
 
-  // A stall doesn't end the first file's passes, until those that follow one have looked at this
-  // many seams in all. With no limit, a huge file on a crowded disk would take quadratic time.
-  max_stalled_seams: Int = 1_000_000,
-  stalled_seams: Int = 0,
+  // The named file's groups, until they're handed over.
+  first_groups: Groups? = none,
 
   // These are about the latest pass.
   prices: Prices,

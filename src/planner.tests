@@ -388,15 +388,12 @@ fn mostly_stuck() -> Volume {
   volume.parse(text) catch e { panic("{e}") }
 }
 
-// Returns the seeks that a saves. A pass over all of the files would spend the last copy on b.
+// Returns the seeks that a saves in its own passes.
 fn saved_after_stall(max_stalled_seams: Int) -> Int {
   before = mostly_stuck()
-  var planner = Planner { ..Planner(before, 4, none, 1), max_stalled_seams }
-  var disk = Disk(before, 4), groups = Groups()
-  while planner.choose(before.pieces, edit groups) {
-    groups.each((shifts, moves) => disk.run(shifts, moves))
-  }
-
+  var disk = Disk(before, 4)
+  join_first(before, 4, 1, max_stalled_seams).groups
+    .each((shifts, moves) => disk.run(shifts, moves))
   before.fragments_of(1) - disk.volume().fragments_of(1)
 }
 

@@ -26,11 +26,13 @@ pub type Prices {
 // A file, as it was before the first pass.
 type Candidate { reads: Int, seams: Int, dearest_join: Int }
 
+// A join moves at most its run, obstacles of the same size, and one more as large at each edge.
+pub inline fn dearest_join_in(files: Pieces, file: Int) -> Int { 4 * files.file_size(file) }
+
 pub fn Prices.new(files: Pieces, reads: Reads?, seams_of: fn(Int) -> Int) -> Prices {
   var dearest_join = 0, candidates = List<Candidate>()
   for file in 0..files.file_count() {
-    // A join moves at most its run, obstacles of the same size, and one more as large at each edge.
-    dearest = 4 * files.file_size(file)
+    dearest = dearest_join_in(files, file)
     dearest_join = max(dearest_join, dearest)
     seams = seams_of(file)
     if reads is some(given) and given.counts[file] > 0 and seams > 0 {
@@ -46,11 +48,12 @@ pub fn Prices.new(files: Pieces, reads: Reads?, seams_of: fn(Int) -> Int) -> Pri
 // Too high a price spends a small budget on whole files, when parts of them would save more. Too
 // low a price joins parts, and then moves them again to join the whole. On sample volumes, twice
 // the budget for each seam did best, so that's the price if the files have equal reads.
+// Fewer than four `quarters` ask for that part of it.
 //
 // Otherwise it's raised for as long as the files could spend no more than twice the budget in all,
 // or twice what they could in the last pass, and the least read gets no more than that even price.
-pub fn Prices.raise(edit self, budget: Int, seams: Int, has_stalled: Bool) {
-  even_price = max(2 * budget / seams, 1)
+pub fn Prices.raise(edit self, budget: Int, seams: Int, has_stalled: Bool, quarters: Int = 4) {
+  even_price = max(2 * budget * quarters / (4 * seams), 1)
   allowance = 2 * max(@demand(@price), i128(budget) * @most_reads)
   var price = max(2 * @price, i128(even_price))
   while 2 * price <= @giving_all(even_price) and @demand(2 * price) <= allowance { price *= 2 }

@@ -1,0 +1,92 @@
+// Joins the file that's to go first, in passes of its own.
+//
+// The usual price buys long joins, which is the cheapest way to finish the file. A budget that
+// can't finish it often does better to buy the cheap seeks first. So if the budget runs short, the
+// file is planned again from lower prices, and the plan that leaves the fewest fragments is kept.
+part of planner
+
+// Those lower prices, in quarters of the usual one.
+const lower_prices = [3, 2, 1]
+
+// A plan for one file, and the planner as that leaves it.
+type Attempt { planner: Planner, pieces: Span, groups: Groups = Groups() }
+
+fn Attempt.new(volume: Volume, budget: Size, file: Int) -> Attempt {
+  Attempt { planner: Planner(volume, budget), pieces: volume.pieces.of_file(file) }
+}
+
+fn Attempt.seams(self) -> Int { @planner.layout.seams_in(@pieces) }
+
+// A stall doesn't end a plan's passes, until those that follow one have looked at
+// `max_stalled_seams` in all. With no limit, a huge file on a crowded disk would take quadratic
+// time.
+fn join_first(
+  volume: Volume,
+  budget: Size,
+  file: Int,
+  max_stalled_seams: Int = 1_000_000,
+) -> Attempt {
+  files = volume.pieces
+  var best = Attempt(volume, budget, file)
+  best.make_passes(files, quarters: 4, max_stalled_seams)
+  has_run_short = best.groups.copies > 0 and best.planner.budget < dearest_join_in(files, file)
+  if best.seams() == 0 or not has_run_short { return best }
+
+  others = parallel.map(lower_prices, quarters => {
+    var other = Attempt(volume, budget, file)
+    other.make_passes(files, quarters, max_stalled_seams)
+    other
+  })
+
+  for other in take others {
+    if other.seams() < best.seams() { best = other }
+  }
+
+  best
+}
+
+// Each pass has the price that the file would get if it were the only one.
+simd fn Attempt.make_passes(edit self, files: Pieces, quarters: Int, max_stalled_seams: Int) {
+  edit planner = @planner
+  var run = List<Piece>(), seams_before = 0, stalled_seams = 0
+  while planner.budget > 0 and planner.layout.holes.largest.size() > 0 {
+    seams = planner.layout.seams_in(@pieces)
+    if seams == 0 { return }
+    is_stalled = has_stalled(seams_before, seams)
+    if planner.prices.is_any_price and is_stalled {
+      stalled_seams += seams
+      if seams == seams_before or stalled_seams > max_stalled_seams { return }
+    }
+
+    is_worth_a_search = seams_before == 0 or not is_stalled
+    planner.prices.raise(planner.budget, seams, is_stalled, quarters)
+    seams_before = seams
+
+    // This offer is at any cost, and is split if it can't be taken up.
+    whole = Offer { pieces: @pieces, seeks: seams, cost: planner.budget }
+    planner.try_offer(files, whole, edit run, edit @groups)
+    if is_worth_a_search and planner.layout.seams_in(@pieces) > 0 {
+      planner.join_anywhere(run, edit @groups)
+    }
+
+    while planner.budget > 0 and planner.offers.pop() is some(best) {
+      planner.prefetch_upcoming()
+      planner.try_offer(files, best, edit run, edit @groups)
+    }
+  }
+}
+
+// Pins may rule out the few landings that a run usually tries. For one file, there's time to search
+// the whole disk.
+fn Planner.join_anywhere(edit self, run: [Piece], edit groups: Groups) {
+  if run.any(piece => piece.is_pinned) { return }
+  for landing in landings_anywhere(@layout.map, run, @budget) {
+    if @joiner.join(edit @layout, run, are_apart: false, landing, @budget, edit groups)
+        is some(copies) {
+      @budget -= copies
+      return
+    }
+  }
+
+  @layout.holes.find_largest(@layout.map)
+}
