@@ -698,3 +698,53 @@ test "the largest budget can be used with a named file and reads" with scenarios
       .ends_with("\nExtra seeks in 10,001 reads: 10,001 before, 0 after.\nbig is whole.\n")
   })
 }
+
+const big_and_wall = "blocks 14\nfile big 0-1 7\nfile wall 2-5\npin 0 6 8 13\n"
+
+test "a large obstacle is shifted to make the named file whole" with scenarios {
+  expected = """
+    Before: 3 fragments, 1 of 2 files fragmented
+       0  #aBBBB#a#....#
+
+    After: 2 fragments, 0 of 2 files fragmented
+       0  #AA...#.#BBBB#
+
+    A whole file   a fragmented file   # pinned   . free
+
+    File    Blocks  Fragments before  After
+    A big        3                 2      1
+    B wall       4                 1      1
+
+    Saved 1 seek with 5 block copies in 1 group, of a budget of 5.
+    big is whole.
+
+    """
+  with_tool(() => {
+    expect run_command("run - -b 5 --first big", input: big_and_wall)
+      == CommandResult { stdout: expected }
+  })
+}
+
+test "a large obstacle stays if the budget is too small, or no file is named" with scenarios {
+  unchanged = """
+    Before: 3 fragments, 1 of 2 files fragmented
+       0  #aBBBB#a#....#
+
+    After: 3 fragments, 1 of 2 files fragmented
+       0  #aBBBB#a#....#
+
+    A whole file   a fragmented file   # pinned   . free
+
+    File    Blocks  Fragments before  After
+    A big        3                 2      2
+    B wall       4                 1      1
+
+    Saved 0 seeks with 0 block copies in 0 groups, of a budget of
+    """
+  with_tool(() => {
+    expect run_command("run - -b 4 --first big", input: big_and_wall)
+      == CommandResult { stdout: "{unchanged} 4.\nbig still has 2 fragments.\n" }
+    expect run_command("run - -b 5", input: big_and_wall)
+      == CommandResult { stdout: "{unchanged} 5.\n" }
+  })
+}

@@ -14,6 +14,11 @@ LARGEST = "dir47/file63776.dat"
 assert check("aged", 300_000, least_saved=90_000, first=LARGEST).endswith(" is whole.\n")
 assert defrag("run", "aged", "--budget", 13_000, "--first", LARGEST).endswith(" is whole.\n")
 
+# A plain run makes this file whole, once a large obstacle has been joined somewhere else.
+with open("sample", "w") as volume:
+    volume.write(defrag("sample", "--files", 2000, "--full", 90))
+assert check("sample", 10**9, least_saved=10_000, first="f305").endswith(" is whole.\n")
+
 # One file in 100,000 shuffled pieces, among 20,000 pins and 400 free blocks.
 rng = random.Random(1)
 sizes = [rng.randint(1, 16) for _ in range(100_000)] + [1] * 20_400
