@@ -381,6 +381,60 @@ test "among single blocks, a named file ends whole if it fits between two pins" 
   expect (disk.volume().fragments_of(0) == 1) == fits
 }
 
+// Lays out the file a's pieces and some whole files in a random order, and pins one of a's pieces.
+// The disk has room for a at either end, and then a hole for each of the others.
+fn anchored_among_walls(seed: u32) -> Volume {
+  var rng = random.new(seed)
+  own = List.filled_by(2 + rng.below(5), _ => 1 + rng.below(4))
+  sizes = own + List.filled_by(1 + rng.below(8), _ => 1 + rng.below(2 << rng.below(8)))
+  var order = List.filled_by(sizes.size, index => index), block = own.sum()
+  var spans = List.filled(sizes.size, Span { start: 0, end: 0 })
+  rng.shuffle(edit order)
+  for index in order {
+    spans[index] = Span { start: block, end: block + sizes[index] }
+    block += sizes[index] + rng.below(2)
+  }
+
+  var text = "file a {spans[..own.size].map(span => "{span}").join(" ")}\n"
+  text.add("pin {spans[rng.below(own.size)].start}\n")
+  block += own.sum()
+  for wall in spans[own.size..] {
+    text.add("file at{wall.start} {wall}\npin {block}\n")
+    block += 1 + wall.size()
+  }
+
+  volume.parse("blocks {block}\n{text}") catch e { panic("{e}") }
+}
+
+fn is_made_whole(before: Volume, budget: Size) -> Bool {
+  var disk = Disk(before, budget)
+  plan(before, budget, none, 0, (shifts, moves) => disk.run(shifts, moves))
+  disk.volume().fragments_of(0) == 1
+}
+
+test "a named file ends whole if its obstacles have room, whatever their size" (seed: u32) {
+  before = anchored_among_walls(seed)
+  own = files_of(before)[0].pieces
+  pinned = own.find_where(piece => piece.overlaps(before.pins[0])) else panic("it has a pin")
+  start = own[pinned].start - own[..pinned].sum(piece => piece.size())
+  area = Span { start, end: start + before.pieces.file_size(0) }
+  in_the_way = files_of(before)[1..].map(file => file.pieces[0]).filter(wall => wall.overlaps(area))
+
+  // At most every other block that moves has to step aside on its way.
+  moved = area.size() - own[pinned].size() + in_the_way.sum(wall => wall.size())
+  expect is_made_whole(before, moved + area.size() / 2) and is_made_whole(before, 1 << 56)
+}
+
+test "a named file ends whole if a large obstacle can slide far enough" (seed: u32) {
+  var rng = random.new(seed)
+  (size, left, right) = (2 + rng.below(6), rng.below(6), rng.below(6))
+  wall = Span { start: 2 * size + left, end: 3 * size + left + 1 + rng.below(200) }
+  own = List.filled_by(size, block => "{2 * block}").join(" ")
+  pins = List.filled_by(size, block => "{2 * block + 1}").join(" ")
+  before = volume.parse("blocks {wall.end + right}\nfile a {own}\nfile b {wall}\npin {pins}")
+  expect is_made_whole(before, size + wall.size()) == (left + right >= size)
+}
+
 // The file a has a block that has to wait until blocks 1 to 3 have left, and 200 pinned pieces.
 fn mostly_stuck() -> Volume {
   stuck = List.filled_by(200, piece => "{215 - piece}").join(" ")
