@@ -55,4 +55,5 @@
 - A run whose standard output or standard error leads to the file of reads, as after `>> FILE`, exits with 2. For standard error there's no message, since it would change the file.
 - The volume is read before the file of reads, so a mistake in it is reported first, and the two can't share one pipe.
 - A name for `--first` has to match byte for byte. One that isn't on the volume saves nothing, and is reported after a mistake in the volume, and before one in the file of reads.
+- The group that shifts large obstacles is tried on the volume as it was given, and then the named file has no other. Failing that, it's tried after the file has been joined in parts.
 - A control character in the named file's name is shown as U+FFFD in the last line, as in the table.

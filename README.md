@@ -105,12 +105,13 @@ On `sample --files 100000`, with file fN read 100,000 / N times, budgets of 10,0
 
 If the budget runs short before the file is whole, three more plans are made for it, which buy its cheapest seeks first. The one that leaves the fewest fragments is carried out, so there's no need to split a short window by hand. On `python3 test/aged.py 100000`, budgets of 6,000, 8,000, 10,000 and 12,000 take dir57/file95699.dat from 1,397 fragments to 311, 170, 106 and 12. Those plans are made side by side, so the file takes two or three times as long to plan, and up to four times the memory. Its moves are held until then, at about 40 bytes for each piece that they shift.
 
+Other joins never shift a piece that's larger than those being joined. But if small obstacles alone don't make the named file whole, it may shift obstacles of any size, in one group that makes it whole within the budget. They still move whole, and pinned pieces stay.
+
 If the file isn't whole at the end, the last line is one such as `photo still has 2 fragments.`, and the exit code is still 0. Naming a file that's whole or has no blocks changes no move. Write a name that begins with a dash as `--first=-x`.
 
 These can keep the file from becoming whole:
 - **The budget.** It pays for the obstacles too, so on a crowded disk a file takes about twice its size in copies, or more.
 - **Pins.** A piece with a pinned block stays where it is, so the rest of the file has to fit around it, and two such pieces may be out of line. A file with none needs a stretch of its own size between pins and pinned pieces.
-- **Large obstacles.** A piece of another file isn't shifted if it's larger than the pieces being joined.
 - **Too little free space.** Each obstacle needs a hole that holds it whole, and nothing moves on a full disk.
 - **No reads.** With `--reads`, every group has to save an extra seek. So a file with 0 reads isn't joined even if it's named, and the moves are those of a run without `--first`. One read is enough.
 - **The search.** It tries areas all over the disk, but not every one, so it can miss a tight fit or the cheapest place.
@@ -167,7 +168,7 @@ Where the proofs stop:
 - Reading a volume, which is compared with a plain reader. That includes its names, and that its blocks are on the disk.
 - Reading the file of reads, which includes adding up its lines, matching its names to files and counting the unknown ones. That the file is never changed, and that `--out` and `--moves` never replace one that begins like it.
 - That a file with no reads is only moved as an obstacle, that equal counts change no move, and the shares of extra seeks above.
-- That the file that `--first` names is joined first and as far as it can be, that splitting its budget into four runs gains little, that the rest is as in a second run, and that an unknown name saves nothing.
+- That the file that `--first` names is joined first and as far as it can be, that splitting its budget into four runs gains little, that large obstacles only move to make it whole, that the rest is as in a second run, and that an unknown name saves nothing.
 - That a written volume is refused if it's cut at any byte before its last line break.
 - That `--out` and `--moves` are saved when they're asked for, that the moves never replace a volume, and that a saved volume reads back the same. A volume that's saved in place is tried with kills, power cuts and a failing disk.
 - That the report goes to standard error when standard output gets the volume or the moves.

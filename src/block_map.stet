@@ -174,6 +174,17 @@ pub inline fn BlockMap.each_stretch(self, largest: Int, visit: fn(Span)) {
   if start < @block_count { visit(Span { start, end: @block_count }) }
 }
 
+// Passes on each movable piece of over `size` blocks.
+pub inline fn BlockMap.each_piece_over(self, size: Int, visit: fn(Span)) {
+  for index, cell in @cells {
+    each_bit(cell.firsts(), offset => {
+      start = first_block_of(index) + offset
+      piece = Span { start, end: start + 1 + @overhang_after(start + 1, @block_count) }
+      if piece.size() > size { visit(piece) }
+    })
+  }
+}
+
 // Counts the blocks from `edge` on of a movable piece that began before it. It may stop counting
 // once it has passed `enough`.
 pub inline fn BlockMap.overhang_after(self, edge: Int, enough: Int) -> Int {

@@ -3,6 +3,7 @@
 // The usual price buys long joins, which is the cheapest way to finish the file. A budget that
 // can't finish it often does better to buy the cheap seeks first. So if the budget runs short, the
 // file is planned again from lower prices, and the plan that leaves the fewest fragments is kept.
+// Large obstacles are only shifted if none of those plans makes it whole, and that does.
 part of planner
 
 // Those lower prices, in quarters of the usual one.
@@ -17,10 +18,22 @@ fn Attempt.new(volume: Volume, budget: Size, file: Int) -> Attempt {
 
 fn Attempt.seams(self) -> Int { @planner.layout.seams_in(@pieces) }
 
+fn join_first(volume: Volume, budget: Size, file: Int) -> Attempt {
+  var best = best_by_passes(volume, budget, file)
+  if best.seams() == 0 { return best }
+
+  // The passes may have used up the budget or the room that this needs, or may have made the room.
+  var at_once = Attempt(volume, budget, file)
+  at_once.join_past_large()
+  if at_once.seams() == 0 { return at_once }
+  if best.groups.copies > 0 { best.join_past_large() }
+  best
+}
+
 // A stall doesn't end a plan's passes, until those that follow one have looked at
 // `max_stalled_seams` in all. With no limit, a huge file on a crowded disk would take quadratic
 // time.
-fn join_first(
+fn best_by_passes(
   volume: Volume,
   budget: Size,
   file: Int,
@@ -76,11 +89,26 @@ simd fn Attempt.make_passes(edit self, files: Pieces, quarters: Int, max_stalled
   }
 }
 
+// Joins the whole file in one group, if obstacles of any size can be shifted for that.
+fn Attempt.join_past_large(edit self) {
+  edit layout = @planner.layout
+  if layout.holes.largest.size() == 0 { return }
+  var run = List<Piece>()
+  layout.list_pieces(@pieces, edit run)
+  landings = landings_past_large(edit layout.map, run, @planner.budget)
+  @planner.join_at_any(run, landings, edit @groups)
+}
+
 // Pins may rule out the few landings that a run usually tries. For one file, there's time to search
 // the whole disk.
 fn Planner.join_anywhere(edit self, run: [Piece], edit groups: Groups) {
   if run.any(piece => piece.is_pinned) { return }
-  for landing in landings_anywhere(@layout.map, run, @budget) {
+  @join_at_any(run, landings_anywhere(@layout.map, run, @budget), edit groups)
+}
+
+// Joins the run at the first of these landings that works, if one does.
+fn Planner.join_at_any(edit self, run: [Piece], landings: [Landing], edit groups: Groups) {
+  for landing in landings {
     if @joiner.join(edit @layout, run, are_apart: false, landing, @budget, edit groups)
         is some(copies) {
       @budget -= copies

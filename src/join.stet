@@ -142,7 +142,10 @@ inline fn Joiner.list_obstacles(edit self, map: BlockMap, run: [Piece], area: Sp
     if @own_starts.get(own_passed) == start {
       own_passed += 1
     } else {
-      @obstacles.push(Span { start, end: start + 1 + map.overhang_after(start + 1, area.size()) })
+      @obstacles.push(Span {
+        start,
+        end: start + 1 + map.overhang_after(start + 1, map.block_count),
+      })
     }
   })
 
@@ -153,7 +156,7 @@ inline fn Joiner.list_obstacles(edit self, map: BlockMap, run: [Piece], area: Sp
 }
 
 inline fn each_piece_start(map: BlockMap, area: Span, anchor: Span, visit: fn(Int)) {
-  overhang = map.overhang_before(area.start, area.size())
+  overhang = map.overhang_before(area.start, map.block_count)
   if overhang > 0 { visit(area.start - overhang) }
   var block = area.start
   while block < area.end {
@@ -213,28 +216,23 @@ inline fn each_freed(
   area: Span,
   visit: fn(Span),
 ) {
-  for obstacle in rehoused {
-    if part_outside(obstacle.blocks, area) is some(freed) { visit(freed) }
-  }
+  for obstacle in rehoused { each_part_outside(obstacle.blocks, area, visit) }
 
   origin = area.start - run[0].offset
   for piece in run {
     if not is_near(piece, origin, area.size()) {
       visit(piece.blocks())
-    } else if part_outside(piece.blocks(), area) is some(freed) {
-      visit(freed)
+    } else {
+      each_part_outside(piece.blocks(), area, visit)
     }
   }
 
-  for obstacle in homeless {
-    if part_outside(obstacle, area) is some(freed) { visit(freed) }
-  }
+  for obstacle in homeless { each_part_outside(obstacle, area, visit) }
 }
 
-// A piece that moves is no larger than the area, so it can't stick out at both ends.
-inline fn part_outside(blocks: Span, area: Span) -> Span? {
-  if blocks.start < area.start { return Span { ..blocks, end: min(blocks.end, area.start) } }
-  if blocks.end > area.end { Span { ..blocks, start: max(blocks.start, area.end) } } else { none }
+inline fn each_part_outside(blocks: Span, area: Span, visit: fn(Span)) {
+  if blocks.start < area.start { visit(Span { ..blocks, end: min(blocks.end, area.start) }) }
+  if blocks.end > area.end { visit(Span { ..blocks, start: max(blocks.start, area.end) }) }
 }
 
 // Lists the holes that become part of `hole` when the blocks between them are freed.

@@ -95,7 +95,8 @@ pub inline fn each_landing(
     cost = if search.is_scattered() {
       if size - anchor.size > limit { continue }
       area = Span { start, end: start + size }
-      cost_of(layout.map, area, size - 2 * anchor.size, 0, anchor.blocks(), limit) else continue
+      cost_of(layout.map, area, size - 2 * anchor.size, 0, anchor.blocks(), limit, size)
+        else continue
     } else {
       cost_at(layout.map, run, start, anchor.blocks(), limit) else continue
     }
@@ -149,6 +150,47 @@ pub fn landings_anywhere(map: BlockMap, run: [Piece], max_cost: Int) -> List<Lan
   landings
 }
 
+// Returns landings that may have obstacles of any size, cheapest first.
+pub fn landings_past_large(edit map: BlockMap, run: [Piece], max_cost: Int) -> List<Landing> {
+  hardest = find_hardest(run).0
+  var starts: List<Int> = [run[hardest].origin() + run[0].offset]
+  if not run[hardest].is_pinned {
+    anchors = Anchors(run, hardest, least_size: 0)
+    for index in anchors.positions[1..anchors.count] {
+      starts.push(run[index].origin() + run[0].offset)
+    }
+
+    starts.append(starts_beside_large(edit map, run))
+    starts.sort()
+    starts.dedup()
+  }
+
+  var landings = starts.filter_map(start => {
+    cost = try cost_at(map, run, start, no_anchor, max_cost, max_obstacle: max_cost)
+    Landing { start, cost, anchor: no_anchor }
+  })
+
+  landings.sort_by_int(landing => landing.cost)
+  landings
+}
+
+// A hole that could hold a piece that's larger than the run could hold the run. So what's left to
+// try is sliding that piece along the room that it has, which includes the run's own blocks. These
+// areas are at each end of that room, or just clear of the piece when it's at the other end.
+fn starts_beside_large(edit map: BlockMap, run: [Piece]) -> List<Int> {
+  size = size_of(run)
+  var starts = List<Int>()
+  for piece in run { map.release(piece.blocks()) }
+  map.each_piece_over(size, large => {
+    room = map.hole_around(large)
+    starts.extend([room.start, room.end - size])
+    starts.extend([room.end - large.size() - size, room.start + large.size()])
+  })
+
+  map.undo()
+  starts
+}
+
 // The positions of the pieces to try as anchors.
 type Anchors { positions: [Int; max_anchors + 1] = [0; max_anchors + 1], count: Int = 1 }
 
@@ -192,7 +234,15 @@ pub inline fn is_near(piece: Piece, origin: Int, size: Size) -> Bool {
 }
 
 // `anchor` is empty, or a piece that stays. If the run has a pinned piece, it has to be pinned too.
-simd fn cost_at(map: BlockMap, run: [Piece], start: Int, anchor: Span, max_cost: Int) -> Int? {
+// An obstacle may be as large as the run, or else as `max_obstacle`.
+simd fn cost_at(
+  map: BlockMap,
+  run: [Piece],
+  start: Int,
+  anchor: Span,
+  max_cost: Int,
+  max_obstacle: Int = 0,
+) -> Int? {
   size: Size = size_of(run)
   if start < 0 or start > map.block_count - size { return none }
   area = Span { start, end: start + size }
@@ -209,7 +259,7 @@ simd fn cost_at(map: BlockMap, run: [Piece], start: Int, anchor: Span, max_cost:
   }
 
   if moved > max_cost { return none }
-  cost_of(map, area, moved - touching, pinned, anchor, max_cost)
+  cost_of(map, area, moved - touching, pinned, anchor, max_cost, max(size, max_obstacle))
 }
 
 // This is the planner's hottest code, so it finds the cost without visiting the obstacles. They are
@@ -223,6 +273,7 @@ inline fn cost_of(
   pinned: Int,
   anchor: Span,
   max_cost: Int,
+  max_obstacle: Int,
 ) -> Int? {
   if area.start < 0 or area.end > map.block_count { return none }
   head = map.window(area.start)
@@ -240,9 +291,8 @@ inline fn cost_of(
 
   if (cost > max_cost) | (stuck > pinned) { return none }
 
-  // An obstacle is shifted whole, so that clearing it never adds a fragment, and only if it's
-  // small.
-  largest = min(area.size(), max_cost)
+  // An obstacle is shifted whole, so that clearing it never adds a fragment.
+  largest = min(max_obstacle, max_cost)
   before = map.overhang_before(area.start, largest)
   after = map.overhang_after(area.end, largest)
   cost += before + after

@@ -3,7 +3,7 @@ import ./volume { Volume }
 
 // Looks at every piece and pin on the disk, to find what it costs to land the first file at
 // `start`.
-fn plain_cost(volume: Volume, start: Int) -> Int? {
+fn plain_cost(volume: Volume, start: Int, max_obstacle: Int) -> Int? {
   end = start + volume.pieces.file_size(0)
   if start < 0 or end > volume.block_count { return none }
 
@@ -19,7 +19,7 @@ fn plain_cost(volume: Volume, start: Int) -> Int? {
 
   for piece in files_of(volume)[1..].flat_map(file => file.pieces) {
     if piece.end <= start or piece.start >= end { continue }
-    if piece.size() > end - start { return none }
+    if piece.size() > max(end - start, max_obstacle) { return none }
     moved.push(piece)
   }
 
@@ -32,13 +32,14 @@ fn is_pinned(volume: Volume, start: Int, end: Int) -> Bool {
 }
 
 test "a landing's cost matches a plain version's" (seed: u32, max_cost: u8) {
+  max_obstacle = each(0, Int(max_cost))
   volume = volume_of(random_picture(seed))
   layout = Layout(volume)
   var run = List<Piece>()
   layout.list_pieces(volume.pieces.of_file(0), edit run)
   for start in -1..=volume.block_count {
-    var expected = plain_cost(volume, start)
+    var expected = plain_cost(volume, start, max_obstacle)
     if expected is some(cost) and cost > max_cost { expected = none }
-    expect cost_at(layout.map, run, start, no_anchor, max_cost) == expected
+    expect cost_at(layout.map, run, start, no_anchor, max_cost, max_obstacle) == expected
   }
 }

@@ -106,6 +106,15 @@ fn Planner.join_first(
     if quarters == 4 and (groups.is_empty() or best.budget >= 4 * slots.size()) { break }
   }
 
+  var at_once = copy start
+  if best.seams() > 0 {
+    if at_once.join_past_large(at_once.run(slots)) is some(group) {
+      (best, groups) = (at_once, [group])
+    } else if not groups.is_empty() and best.join_past_large(best.run(slots)) is some(group) {
+      groups.push(group)
+    }
+  }
+
   (@pieces, @budget) = (best.pieces, best.budget)
   groups
 }
@@ -153,7 +162,32 @@ fn Planner.join_anywhere(edit self, run: [Piece]) -> List<BlockMove>? {
     block = max(block, wall.end)
   }
 
-  found = starts.filter_map(start => @cost_at(run, start).map(cost => Landing { start, cost }))
+  @join_at_cheapest(run, starts, max_obstacle: size)
+}
+
+// Tries the areas around the largest pieces, and those that sliding a large obstacle could clear.
+fn Planner.join_past_large(edit self, run: [Piece]) -> List<BlockMove>? {
+  size = size_of(run)
+  pinned = run.filter(piece => @has_pin(piece.blocks()))
+  anchors = pinned + run.sorted_by(piece => -piece.size).first_items(8)
+  var starts = anchors.map(anchor => anchor.start - (anchor.slot - run[0].slot))
+  taken = @pieces.filter(piece => not run.has(piece)).map(piece => piece.blocks()) + @pins
+  for large in @pieces.filter(piece => piece.size > size and not @has_pin(piece.blocks())) {
+    start = taken.map(span => span.end).filter(end => end <= large.start).max() else 0
+    end = taken.map(span => span.start).filter(next => next > large.start).min() else @block_count
+    starts.extend([start, end - size, start + large.size, end - large.size - size])
+  }
+
+  @join_at_cheapest(run, Set.of(starts).keys().sorted(), max_obstacle: @block_count)
+}
+
+fn Planner.join_at_cheapest(
+  edit self,
+  run: [Piece],
+  starts: [Int],
+  max_obstacle: Int,
+) -> List<BlockMove>? {
+  found = @landings_at(run, starts, max_obstacle)
   for landing in found.filter(each => each.cost <= @budget).sorted_by(each => each.cost) {
     if @join(run, landing.start) is some(moves) { return moves }
   }
@@ -278,17 +312,21 @@ fn Planner.landings(self, run: [Piece]) -> List<Landing> {
     }
   }
 
-  found = starts.filter_map(start => @cost_at(run, start).map(cost => Landing { start, cost }))
+  found = @landings_at(run, starts, max_obstacle: size_of(run))
   found.filter(landing => landing.cost <= limit).sorted_by(landing => landing.cost)
 }
 
-fn Planner.cost_at(self, run: [Piece], start: Int) -> Int? {
+fn Planner.landings_at(self, run: [Piece], starts: [Int], max_obstacle: Int) -> List<Landing> {
+  starts.filter_map(start => Landing { start, cost: try @cost_at(run, start, max_obstacle) })
+}
+
+fn Planner.cost_at(self, run: [Piece], start: Int, max_obstacle: Int) -> Int? {
   area = span_at(start, size_of(run))
   if area.start < 0 or area.end > @block_count { return none }
   shifts = own_shifts(run, start)
   if shifts.any(shift => @has_pin(span_at(shift.to, shift.piece.size))) { return none }
   moved = shifts.map(shift => shift.piece) + @obstacles(run, area)
-  if moved.any(piece => piece.size > area.size() or @has_pin(piece.blocks())) { return none }
+  if moved.any(piece => piece.size > max_obstacle or @has_pin(piece.blocks())) { return none }
   size_of(moved)
 }
 

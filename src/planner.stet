@@ -15,7 +15,8 @@ import ./groups { Groups }
 import ./holes { Holes }
 import ./join { Joiner, are_far_apart }
 import ./landing {
-  Landing, Search, each_landing, find_hardest, landings_anywhere, size_of, spread_of,
+  Landing, Search, each_landing, find_hardest, landings_anywhere, landings_past_large, size_of,
+  spread_of,
 }
 import ./layout { Layout, Piece }
 import ./offers { Offer, Offers }

@@ -381,6 +381,21 @@ test "among single blocks, a named file ends whole if it fits between two pins" 
   expect (disk.volume().fragments_of(0) == 1) == fits
 }
 
+test "a large obstacle is only shifted if that makes a named file whole, and no other way does" {
+  expect planned("a0! b0 b1 b2 b3 ! a1 ! . . . . a2!", first: 0).starts_with("1: a0! b0 b1 b2 b3")
+  expect planned("a0 b0 b1 b2 . ! a1 ! . c0 ! .", first: 0) == "3: . b0 b1 b2 . ! . ! a0 a1 ! c0"
+}
+
+test "a large obstacle can slide into the space that the named file leaves" {
+  expect planned("! a1 b0 b1 b2 a0 ! .", first: 0) == "6: ! a0 a1 b0 b1 b2 ! ."
+  expect planned("! a1 b0 b1 b2 a0 !", first: 0) == "0: ! a1 b0 b1 b2 a0 !"
+}
+
+test "joining part of a named file doesn't use up the budget that would finish it" {
+  picture = "a0! b0 b1 b2 b3 ! a1 ! a2 ! . . . ."
+  expect planned(picture, budget: 6, first: 0) == "6: a0! a1 a2 . . ! . ! . ! b0 b1 b2 b3"
+}
+
 // Lays out the file a's pieces and some whole files in a random order, and pins one of a's pieces.
 // The disk has room for a at either end, and then a hole for each of the others.
 fn anchored_among_walls(seed: u32) -> Volume {
@@ -446,7 +461,7 @@ fn mostly_stuck() -> Volume {
 fn saved_after_stall(max_stalled_seams: Int) -> Int {
   before = mostly_stuck()
   var disk = Disk(before, 4)
-  join_first(before, 4, 1, max_stalled_seams).groups
+  best_by_passes(before, 4, 1, max_stalled_seams).groups
     .each((shifts, moves) => disk.run(shifts, moves))
   before.fragments_of(1) - disk.volume().fragments_of(1)
 }
