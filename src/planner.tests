@@ -539,6 +539,23 @@ test "groups that help the named file come first, and then a second run's" (seed
   }
 }
 
+fn check_leaves_nothing(before: Volume, budget: Size, reads: Reads?, first: Int? = none) {
+  var disk = Disk(before, budget)
+  plan(before, budget, reads, first, (shifts, moves) => disk.run(shifts, moves))
+  expect planned_moves(disk.volume(), budget - disk.blocks.copies, reads).is_empty()
+}
+
+test "a second run with the rest of the budget finds nothing to join" (seed: u32, small: u8) {
+  set_time_limit(120s)
+  (varied, reads, first) = varied_with_first(seed)
+  crowded = sample.scattered(200, 98, 20, seed)
+  for budget in [Size(small), 1_000_000] {
+    check_leaves_nothing(varied, budget, reads, first)
+    check_leaves_nothing(crowded, budget, none)
+    check_leaves_nothing(crowded, budget, random_reads(crowded, seed))
+  }
+}
+
 // Returns how many offers each pass takes up, which is where planning's time goes.
 fn offers_by_pass(volume: Volume, budget: Size) -> List<Int> {
   var planner = Planner(volume, budget), counts = List<Int>()

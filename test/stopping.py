@@ -2,7 +2,7 @@
 # Tries volumes on which a pass that saves very little can open the way to many more joins.
 import re
 
-from replay import defrag
+from replay import defrag, save_reads
 
 
 # Each file's first piece lies just before the next file's, and so does its second.
@@ -25,3 +25,13 @@ def seeks_and_copies(path, budget, *options):
 save_staircase(2000, free=10)
 seeks, _ = seeks_and_copies("stairs", 1_000_000)
 assert seeks >= 900, seeks
+
+# Whatever the shape, the budget or the reads, a second run has next to nothing to gain.
+for file_count, free in [(1000, 10), (1500, 7), (2000, 10), (2000, 30), (3000, 10)]:
+    save_staircase(file_count, free)
+    save_reads([1 + file % 3 for file in range(file_count)])
+    for budget in [300_000, 1_000_000, 10**7, 10**9]:
+        for options in [[], ["--reads", "reads"], ["--first", "f9"]]:
+            seeks, copies = seeks_and_copies("stairs", budget, "--out", "after", *options)
+            more, _ = seeks_and_copies("after", budget - copies, *options)
+            assert more <= seeks // 100, (file_count, free, budget, options, seeks, more)
