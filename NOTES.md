@@ -20,6 +20,7 @@
 14. With `--first`, the line about the named file is true of the volume that I get.
 15. `--out` and `--moves` never replace a file that begins like my counts.
 16. No budget or count that's allowed makes a run crash.
+17. Without `--first`, volumes from `sample` never come to save fewer seeks than they have so far, and take about the same time.
 
 ## Other rules
 - A fragment is a run of a file's blocks that lie in order on the disk, so a whole file counts as one fragment. Each fragment fewer is one seek saved.

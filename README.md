@@ -117,9 +117,13 @@ These can keep the file from becoming whole:
 - **The search.** It tries areas all over the disk, but not every one, so it can miss a tight fit or the cheapest place.
 
 ## When it stops with budget left
-The planner makes passes over the files, and pays more for a seek in each. It stops when the budget is spent, when no file is fragmented or no block is free, or when a pass that would pay any price saves under 1% of the seeks that are left to save. A second run may then gain a little.
+The planner makes passes over the files, and pays more for a seek in each. A pass *stalls* if it saves under 1% of the seeks that are left to save, and a round of passes ends when one that would pay any price stalls. Even that pass may have made room for many joins, so the planner begins another round, just as a second run would.
 
-With `--reads`, that's only about the files that are read, and the 1% counts each of their seeks once, so a busy file that can't be joined doesn't stop the rest. If that last pass saved anything, it drops the less read half of the files, with any that tie with them, and goes on with the others by the same rule.
+It stops when the budget is spent, when no file is fragmented or no block is free, or when a whole round saves nothing. A second run with the rest of the budget then gains nothing. But so that a crowded disk stays quick, it also stops at a stall once the later rounds have looked at 100,000 seeks to save, in passes that follow one. Only then may a second run gain more. On `sample --files 100000 --full 98` with no limit to the budget, that's about 200 seeks after 507,000.
+
+A larger budget may save less. It pays more for a seek from the start, so it makes other joins first, and those may use up the only room. On 2,000 files of two pieces each with 10 free blocks (test/stopping.py), a budget of 1,000,000 saves 946 seeks, and one of 1,000,000,000 saves 53.
+
+With `--reads`, that's only about the files that are read, and the 1% counts each of their seeks once, so a busy file that can't be joined doesn't stop the rest. If a round's last pass saved anything, the round drops the less read half of the files, with any that tie with them, and goes on with the others by the same rule.
 
 With `--first`, the passes over the named file go on until one that would pay any price saves nothing. So that a huge file stays quick, those that follow a saving of under 1% may look at a million of its fragments in all.
 
@@ -165,6 +169,7 @@ Where the proofs stop:
 
 ## What's only tested
 - That the planner never proposes a move that the disk refuses, chooses well, and is quick. Its moves are compared with the plain planner's. They're replayed on a plain model for random and tiny disks, and on a separate one in Python for 100,000 files.
+- That a run leaves a second one nothing to gain, short of the limit above, and how many seeks the samples save.
 - Reading a volume, which is compared with a plain reader. That includes its names, and that its blocks are on the disk.
 - Reading the file of reads, which includes adding up its lines, matching its names to files and counting the unknown ones. That the file is never changed, and that `--out` and `--moves` never replace one that begins like it.
 - That a file with no reads is only moved as an obstacle, that equal counts change no move, and the shares of extra seeks above.

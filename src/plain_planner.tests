@@ -50,41 +50,51 @@ pub fn plain_plan(
   dearest_join = 4 * (file_slots.map(slots => slots.size()).max() else 0)
   if first is some(file) and reads[file] > 0 {
     groups.append(planner.join_first(file, file_slots[file], dearest_join))
-    planner.list_holes()
   }
 
-  fragmented = planner.files_read().filter(file => file.size > 1)
-  planner.most_reads = fragmented.map(file => reads[file[0].file]).max() else 1
-  least_reads = fragmented.map(file => reads[file[0].file]).min() else 1
-  var seams = planner.seams()
-  while seams > 0 and planner.budget > 0 {
-    even_price = max(2 * planner.budget / seams, 1)
-    allowance = 2 * max(planner.demand(fragmented, planner.price), planner.scaled(planner.budget))
-    planner.price = max(2 * planner.price, i128(even_price))
-    while (2 * planner.price - 1) * least_reads < planner.scaled(even_price)
-        and planner.demand(fragmented, 2 * planner.price) <= allowance {
-      planner.price *= 2
+  // The real planner also has a limit on later rounds, which only a far larger volume can reach.
+  loop {
+    planner.list_holes()
+    made = planner.plan_round(file_slots, dearest_join)
+    if made.is_empty() { return groups }
+    groups.append(made)
+  }
+}
+
+fn Planner.plan_round(edit self, file_slots: [Span], dearest_join: Int) -> List<List<BlockMove>> {
+  var groups = List<List<BlockMove>>()
+  (@too_few_reads, @price, @stalled_price) = (0, 0, 0)
+  fragmented = @files_read().filter(file => file.size > 1)
+  @most_reads = fragmented.map(file => @reads[file[0].file]).max() else 1
+  least_reads = fragmented.map(file => @reads[file[0].file]).min() else 1
+  var seams = @seams()
+  while seams > 0 and @budget > 0 {
+    even_price = max(2 * @budget / seams, 1)
+    allowance = 2 * max(@demand(fragmented, @price), @scaled(@budget))
+    @price = max(2 * @price, i128(even_price))
+    while (2 * @price - 1) * least_reads < @scaled(even_price)
+        and @demand(fragmented, 2 * @price) <= allowance {
+      @price *= 2
     }
 
-    planner.price = min(planner.price, (planner.scaled(planner.budget) - 1) / least_reads + 1)
-    is_any_price = planner.price * least_reads >= planner.scaled(min(planner.budget, dearest_join))
-    if is_any_price { planner.stalled_price = 0 }
+    @price = min(@price, (@scaled(@budget) - 1) / least_reads + 1)
+    is_any_price = @price * least_reads >= @scaled(min(@budget, dearest_join))
+    if is_any_price { @stalled_price = 0 }
     for file, slots in file_slots {
-      if slots.size() > 0 and reads[file] > planner.too_few_reads { planner.offer(slots) }
+      if slots.size() > 0 and @reads[file] > @too_few_reads { @offer(slots) }
     }
 
-    groups.append(planner.take_up_all())
-    seams_before = replace(edit seams, planner.seams())
+    groups.append(@take_up_all())
+    seams_before = replace(edit seams, @seams())
     has_stalled = (seams_before - seams) * 100 < seams_before
     if is_any_price and has_stalled {
-      counts =
-        fragmented.map(file => reads[file[0].file]).filter(count => count > planner.too_few_reads)
+      counts = fragmented.map(file => @reads[file[0].file]).filter(count => count > @too_few_reads)
       if seams == seams_before or counts.is_empty() { break }
-      planner.too_few_reads = counts.sorted()[(counts.size - 1) / 2]
-      seams = planner.seams()
+      @too_few_reads = counts.sorted()[(counts.size - 1) / 2]
+      seams = @seams()
     }
 
-    planner.stalled_price = if has_stalled { planner.price } else { 0 }
+    @stalled_price = if has_stalled { @price } else { 0 }
   }
 
   groups

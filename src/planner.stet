@@ -7,7 +7,9 @@
 // But after a pass that stalls, only the runs that a higher price could help are tried again, until
 // the price is high enough for any join. If that pass stalls too, only the busier files go on.
 //
-// A file that's to be joined first gets passes of its own. Planning then begins afresh.
+// All of that is one round. Even a pass that stalls can make room for many joins, so rounds are
+// repeated until one saves nothing. A file that's to be joined first gets passes of its own, before
+// the first round.
 part first
 
 import parallel
@@ -51,7 +53,8 @@ pub fn Planner.new(
   if named is some(file) and reads_of(reads, file) > 0 and volume.fragments_of(file) > 1 {
     attempt = join_first(volume, budget, file)
     var planner = Planner { ..take attempt.planner, reads, first_groups: take attempt.groups }
-    planner.begin_afresh(files)
+    planner.layout.count_seams(files, reads)
+    planner.begin_round(files)
     return planner
   }
 
@@ -60,7 +63,7 @@ pub fn Planner.new(
     () => Prices(files, reads, file => files.of_file(file).size() - 1),
   )
 
-  Planner { layout, reads, budget, prices }
+  Planner { seams_before_round: layout.seams, layout, reads, budget, prices }
 }
 
 // Replaces `groups` with the next ones, or returns false if there are no more. `files` has to be
@@ -70,14 +73,16 @@ pub simd fn Planner.choose(edit self, files: Pieces, edit groups: Groups) -> Boo
   groups.clear()
   if @first_groups.take() is some(chosen) { groups = chosen }
   batch_size = (@budget / 2).clamp(smallest_batch, largest_batch)
-  while @budget > 0 and groups.copies < batch_size {
+  while @budget > 0 and not @is_finished and groups.copies < batch_size {
     if @offers.pop() is some(best) {
       @prefetch_upcoming()
       @try_offer(files, best, edit run, edit groups)
+    } else if @has_stalled_too_long() {
+      @is_finished = true
     } else if @is_worth_a_pass() or @turn_to_busier_files(files) {
       @begin_pass(files)
     } else {
-      break
+      @is_finished = not @turn_to_next_round(files)
     }
   }
 
@@ -103,12 +108,27 @@ inline fn reads_of(reads: Reads?, file: Int) -> Int {
   if reads is some(given) { given.counts[file] } else { 1 }
 }
 
-// From here on, the moves are those that a new planner would make of the disk as it is.
-fn Planner.begin_afresh(edit self, files: Pieces) {
+// Returns false if the last round saved nothing, or left nothing to save.
+fn Planner.turn_to_next_round(edit self, files: Pieces) -> Bool {
   @layout.count_seams(files, @reads)
+  if @layout.seams == 0 or @layout.seams == @seams_before_round { return false }
+  @begin_round(files)
+  @is_later_round = true
+  true
+}
+
+// The round's moves are those that a new planner would make of the disk as it is. The seams have to
+// be counted first.
+fn Planner.begin_round(edit self, files: Pieces) {
   @layout.holes = Holes(@layout.map)
   @prices = Prices(files, @reads, file => @layout.seams_in(files.of_file(file)))
-  @seams_before = 0
+  (@seams_before_round, @seams_before, @too_few_reads) = (@layout.seams, 0, 0)
+}
+
+fn Planner.has_stalled_too_long(self) -> Bool {
+  @is_later_round
+    and @stalled_seams >= @max_stalled_seams
+    and has_stalled(@seams_before, @layout.seams)
 }
 
 fn Planner.is_worth_a_pass(self) -> Bool {
@@ -130,7 +150,9 @@ fn Planner.turn_to_busier_files(edit self, files: Pieces) -> Bool {
 }
 
 fn Planner.begin_pass(edit self, files: Pieces) {
-  @prices.raise(@budget, @layout.seams, has_stalled(@seams_before, @layout.seams))
+  is_stalled = has_stalled(@seams_before, @layout.seams)
+  if @is_later_round and is_stalled { @stalled_seams += @layout.seams }
+  @prices.raise(@budget, @layout.seams, is_stalled)
   @seams_before = @layout.seams
 
   part_count = min(files.file_count(), files_per_round).ceil_div(files_per_part)
@@ -183,6 +205,16 @@ pub type Planner {
 
   // The named file's groups, until they're handed over.
   first_groups: Groups? = none,
+
+  // After the first round, a stall ends the run once the passes that follow one have looked at this
+  // many seams in all. With no limit, a crowded disk would take far longer, and gain little.
+  max_stalled_seams: Int = 100_000,
+  stalled_seams: Int = 0,
+  is_finished: Bool = false,
+
+  // These are about the latest round.
+  is_later_round: Bool = false,
+  seams_before_round: Int,
 
   // These are about the latest pass.
   prices: Prices,

@@ -119,9 +119,14 @@ fn waiting_among_stuck(stuck: Int) -> Volume {
   volume.parse(text) catch e { panic("{e}") }
 }
 
-fn fragments_left_in_first(before: Volume, counts: List<Count>) -> Int {
-  var disk = Disk(before, 1 << 40)
-  plan(before, 1 << 40, Reads(counts), none, (shifts, moves) => disk.run(shifts, moves))
+// By default, only the first round makes any passes.
+fn fragments_left_in_first(before: Volume, counts: List<Count>, max_stalled_seams: Int = 0) -> Int {
+  var planner = Planner { ..Planner(before, 1 << 40, Reads(counts)), max_stalled_seams }
+  var disk = Disk(before, 1 << 40), groups = Groups()
+  while planner.choose(before.pieces, edit groups) {
+    groups.each((shifts, moves) => disk.run(shifts, moves))
+  }
+
   disk.volume().fragments_of(0)
 }
 
@@ -131,6 +136,13 @@ test "a busy file gets another pass, though the last saved under 1% of the other
   expect fragments_left_in_first(crowd, [Count(2)] + List.filled(201, Count(1))) == 1
   expect fragments_left_in_first(crowd, List.filled(2, Count(1)) + List.filled(200, Count(0))) == 1
   check_against_plain(crowd, 1 << 40, Reads(List.filled_by(202, file => Count(300 - file))))
+}
+
+test "up to a limit, a run goes on after a pass that saved under 1% of the seeks" {
+  (crowd, counts) = (waiting_among_stuck(200), List.filled(202, Count(1)))
+  expect fragments_left_in_first(crowd, counts, max_stalled_seams: 1) == 1
+  expect fragments_left_in_first(crowd, counts, max_stalled_seams: 0) == 2
+  check_against_plain(crowd, 1 << 40)
 }
 
 // Draws counts that are close, or far apart, or mostly 0, or as large as they can be.
