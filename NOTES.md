@@ -1,7 +1,7 @@
 # Notes
 
 ## Open questions about the spec
-- Should `--first` join a file that has 0 reads under `--reads`? Its joins save no extra seek, so rule 11 forbids them, and the ticket doesn't lift that rule. For now the rule is kept: the moves are those of a run without `--first`, and the last line says how the file was left. Giving the file one read gets it joined.
+None.
 
 ## Rules that must always hold
 1. Every file reads the same after any move, even halfway through a group of moves.
