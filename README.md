@@ -119,13 +119,13 @@ These can keep the file from becoming whole:
 ## When it stops with budget left
 The planner makes passes over the files, and pays more for a seek in each. A pass *stalls* if it saves under 1% of the seeks that are left to save, and a round of passes ends when one that would pay any price stalls. Even that pass may have made room for many joins, so the planner begins another round, just as a second run would.
 
-It stops when the budget is spent, when no file is fragmented or no block is free, or when a whole round saves nothing. A second run with the rest of the budget then gains nothing. But so that a crowded disk stays quick, it also stops at a stall once the later rounds have looked at 100,000 seeks to save, in passes that follow one. Only then may a second run gain more. On `sample --files 100000 --full 98` with no limit to the budget, that's about 200 seeks after 507,000.
-
-A larger budget may save less. It pays more for a seek from the start, so it makes other joins first, and those may use up the only room. On 2,000 files of two pieces each with 10 free blocks (test/stopping.py), a budget of 1,000,000 saves 946 seeks, and one of 1,000,000,000 saves 53.
+It stops when the budget is spent, when no file is fragmented or no block is free, or when a whole round saves nothing. A second run with the rest of the budget, and no `--first`, then gains nothing. But so that a crowded disk stays quick, it also stops at a stall once the later rounds have looked at 100,000 seeks to save, in passes that follow one. Only then may a second run gain more. On `sample --files 100000 --full 98` with no limit to the budget, that's about 200 seeks after 507,000.
 
 With `--reads`, that's only about the files that are read, and the 1% counts each of their seeks once, so a busy file that can't be joined doesn't stop the rest. If a round's last pass saved anything, the round drops the less read half of the files, with any that tie with them, and goes on with the others by the same rule.
 
 With `--first`, the passes over the named file go on until one that would pay any price saves nothing. So that a huge file stays quick, those that follow a saving of under 1% may look at a million of its fragments in all.
+
+A larger budget may save less. It pays more for a seek from the start, so it makes other joins first, and those may use up the only room. On 2,000 files of two pieces each with 10 free blocks (test/stopping.py), a budget of 1,000,000 saves 946 seeks, and one of 1,000,000,000 saves 53.
 
 ## How it works
 The planner only proposes moves. The simulated disk carries them out on another core, and stops the program, before anything is saved, if one would break a rule.
