@@ -7,20 +7,13 @@ None.
 1. Every file reads the same after any move, even halfway through a group of moves.
 2. No more blocks are copied than my budget allows.
 3. Pinned blocks stay where they are, and nothing is written over them.
-4. Every group of moves leaves the disk with fewer fragments than it found.
-5. No group of moves leaves any file with more fragments than it found.
-6. The counts that I'm shown are true of the volume that I get.
-7. Planning stays quick with a hundred thousand files.
-8. If a volume that the program wrote is cut at any byte, losing more than its last line break, it's refused and nothing is saved.
-9. A list of moves never replaces a volume.
-10. Whatever `--out` writes, to a file or a pipe, reads back as the volume that the report describes.
-11. With `--reads`, every group of moves lowers the total of extra seeks.
-12. The reads and extra seeks that I'm shown are exact, and true of the volume that I get.
-13. The file of reads is never changed, except by the message for a mistake in the options, if standard error leads there.
-14. With `--first`, the line about the named file is true of the volume that I get.
-15. `--out` and `--moves` never replace a file that begins like my counts.
-16. No budget or count that's allowed makes a run crash.
-17. Without `--first`, volumes from `sample` never come to save fewer seeks than they have so far, and take about the same time.
+4. Every group of moves leaves the disk with fewer fragments than it found, and no file with more. With `--reads`, it also lowers the total of extra seeks.
+5. What I'm shown is exact, and true of the volume that I get: the counts, the reads, the extra seeks and the line about the named file.
+6. Whatever `--out` writes, to a file or a pipe, reads back as the volume that the report describes.
+7. If a volume that the program wrote is cut at any byte, losing more than its last line break, it's refused and nothing is saved.
+8. No output destroys my inputs. A list of moves never replaces a volume, and neither `--out` nor `--moves` replaces a file that begins like my counts. The file of reads is never changed, except by the message for a mistake in the options, if standard error leads there.
+9. Planning stays quick with a hundred thousand files.
+10. No budget or count that's allowed makes a run crash.
 
 ## Other rules
 - A fragment is a run of a file's blocks that lie in order on the disk, so a whole file counts as one fragment. Each fragment fewer is one seek saved.
@@ -38,9 +31,9 @@ None.
 - `begin` and `end` each stand alone on a line. A volume with `begin` and no `end` is said to be "cut short", unless one of its lines is wrong, as it may be after a cut in the middle of one. Then that line is reported.
 - One UTF-8 byte-order mark is skipped at the very start of a volume, and none is ever written.
 - `--out` doesn't keep a volume's comments.
-- `--moves` is refused if it names the volume or the `--out` file. That includes a volume that's given as `- < FILE`.
-- `--moves` is also refused for any plain file whose first word, after any byte-order mark, blank lines and comments, is `begin` or `blocks`. So is one that isn't empty and can't be read, since it may be a volume. The file is checked before the run, and again just before it's replaced.
-- `--out` is refused too for a file that isn't empty and can't be read, since it may be counts. Both options' files are checked for counts before the run, and again just before each save. If standard error leads to the counts that are refused, there's no message, since it would change them.
+- A run is refused, with exit code 2, if `--moves` leads to the volume (even one given as `- < FILE`) or to the `--out` file, or if either option or either standard stream leads to the file of reads.
+- It's also refused for what a plain file holds, going by its first word after any byte-order mark, blank lines and comments. `--moves` can't replace one whose word is `begin` or `blocks`, and neither option can replace one whose word is all digits, or one that isn't empty and can't be read. Each file is checked before the run, and again just before it's replaced.
+- If standard error leads to the counts that a run is refused for, there's no message, since it would change them.
 - A `--moves` file is written under a hidden name during the run, and takes its place at the end. A run that's killed may leave that behind, and the next one removes it. A pipe gets the whole list at the end.
 - A socket on standard output counts as a pipe. A terminal doesn't, so there the report follows the saved text on standard output.
 - If the report goes to standard error and the volume does too, as with `--out /dev/stdout 2>&1`, the report follows the volume, and each of its lines begins with `# `.
@@ -53,7 +46,6 @@ None.
 - Of two joins that save as much per block, the cheaper goes first, and then the one that's earlier in the volume.
 - In the file of reads, a comment takes a whole line, as in a volume. So `5 a # note` is a mistake, and `5 #a` counts reads of the file `#a`.
 - The limit of 1,000,000,000 reads also holds for a name that isn't on the volume.
-- A run whose standard output or standard error leads to the file of reads, as after `>> FILE`, exits with 2. For standard error there's no message, since it would change the file.
 - The volume is read before the file of reads, so a mistake in it is reported first, and the two can't share one pipe.
 - A name for `--first` has to match byte for byte. One that isn't on the volume saves nothing, and is reported after a mistake in the volume, and before one in the file of reads.
 - The group that shifts large obstacles is tried on the volume as it was given, and then the named file has no other. Failing that, it's tried after the file has been joined in parts.
