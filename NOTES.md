@@ -20,6 +20,8 @@ None.
 - A small obstacle is a piece that's no larger than the pieces being joined, taken together.
 - A pin may be on a file's block, or on a block that no file has, such as a bad one. Neither is ever moved or written.
 - The times and memory in README.md are acceptable, for nearly full disks and huge pieces too.
+- Ten interleaved files in 650,000 pieces, with 100 free blocks and no real budget, take minutes.
+- The budget and `blocks` may be at most 72,057,594,037,927,936. A larger `blocks` is reported as a missing size.
 - The budget counts every block copy, including those that shift an obstacle. When blocks trade places, one goes by way of a free block, and is copied twice. The ranking counts it once.
 - A copy only goes to a free block, so nothing moves on a disk that's completely full.
 - Pieces move whole. So a piece with one pinned block stays where it is.
@@ -34,9 +36,10 @@ None.
 - A run is refused, with exit code 2, if `--moves` leads to the volume (even one given as `- < FILE`) or to the `--out` file, or if either option or either standard stream leads to the file of reads.
 - It's also refused for what a plain file holds, going by its first word after any byte-order mark, blank lines and comments. `--moves` can't replace one whose word is `begin` or `blocks`, and neither option can replace one whose word is all digits, or one that isn't empty and can't be read. Each file is checked before the run, and again just before it's replaced.
 - If standard error leads to the counts that a run is refused for, there's no message, since it would change them.
-- A `--moves` file is written under a hidden name during the run, and takes its place at the end. A run that's killed may leave that behind, and the next one removes it. A pipe gets the whole list at the end.
+- A `--moves` file is written under a hidden name during the run, and takes its place at the end. A run that's killed may leave that behind, and the next one removes it. A pipe gets the whole list at the end, so it's held in memory, at about 20 bytes for each copy.
 - A socket on standard output counts as a pipe. A terminal doesn't, so there the report follows the saved text on standard output.
 - If the report goes to standard error and the volume does too, as with `--out /dev/stdout 2>&1`, the report follows the volume, and each of its lines begins with `# `.
+- If the moves go to the stream that gets the report, the report follows them unmarked.
 - With `--out r > r 2>&1` or `--moves r > r 2>&1`, both streams lead to the file that's replaced, so the report is lost. The run isn't refused.
 - The moves are saved first, then the volume, and the report is printed last. A run that fails partway keeps what it has saved, and exits with 2.
 - A line is read whole before it's judged, so a huge input with no line break takes that much memory.
@@ -46,7 +49,8 @@ None.
 - Of two joins that save as much per block, the cheaper goes first, and then the one that's earlier in the volume.
 - In the file of reads, a comment takes a whole line, as in a volume. So `5 a # note` is a mistake, and `5 #a` counts reads of the file `#a`.
 - The limit of 1,000,000,000 reads also holds for a name that isn't on the volume.
-- The volume is read before the file of reads, so a mistake in it is reported first, and the two can't share one pipe.
+- The volume is read before the file of reads, so a mistake in it is reported first. If the two share one pipe, the run finds 0 reads and exits with 0.
 - A name for `--first` has to match byte for byte. One that isn't on the volume saves nothing, and is reported after a mistake in the volume, and before one in the file of reads.
 - The group that shifts large obstacles is tried on the volume as it was given, and then the named file has no other. Failing that, it's tried after the file has been joined in parts.
+- `--first` can leave its file in pieces that the same command would join in a second run.
 - A control character in the named file's name is shown as U+FFFD in the last line, as in the table.
