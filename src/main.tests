@@ -748,3 +748,171 @@ test "a large obstacle stays if the budget is too small, or no file is named" wi
       == CommandResult { stdout: "{unchanged} 5.\n" }
   })
 }
+
+test "nothing moves on a full disk" with scenarios {
+  disk = "blocks 4\nfile a 0 2\nfile b 1 3\n"
+  expected = """
+    Before: 4 fragments, 2 of 2 files fragmented
+      0  abab
+
+    After: 4 fragments, 2 of 2 files fragmented
+      0  abab
+
+    A whole file   a fragmented file   # pinned   . free
+
+    File  Blocks  Fragments before  After
+    A a        2                 2      2
+    B b        2                 2      2
+
+    Saved 0 seeks with 0 block copies in 0 groups, of a budget of 100.
+
+    """
+  with_tool(() => {
+    expect run_command("run - -b 100", input: disk) == CommandResult { stdout: expected }
+  })
+}
+
+test "two blocks trade places by way of a free one" with scenarios {
+  disk = "blocks 4\nfile a 0 2 1\npin 0\n"
+  expected = """
+    Before: 3 fragments, 1 of 1 file fragmented
+      0  #aa.
+
+    After: 1 fragment, 0 of 1 file fragmented
+      0  #AA.
+
+    A whole file   a fragmented file   # pinned   . free
+
+    File  Blocks  Fragments before  After
+    A a        3                 3      1
+
+    Saved 2 seeks with 3 block copies in 1 group, of a budget of 3.
+
+    """
+  with_tool(() => {
+    expect run_command("run - -b 3", input: disk) == CommandResult { stdout: expected }
+  })
+}
+
+test "the table has ten rows, with the file that gained first" with scenarios {
+  whole = List.filled_by(11, block => "file f{block + 1} {block}\n").join("")
+  disk = "blocks 14\n{whole}file f12 11 13\npin 11\n"
+  expected = """
+    Before: 13 fragments, 1 of 12 files fragmented
+       0  ABCDEFGHIJK#.l
+
+    After: 12 fragments, 0 of 12 files fragmented
+       0  ABCDEFGHIJK#L.
+
+    A whole file   a fragmented file   # pinned   . free
+
+    File   Blocks  Fragments before  After
+    L f12       2                 2      1
+    A f1        1                 1      1
+    B f2        1                 1      1
+    C f3        1                 1      1
+    D f4        1                 1      1
+    E f5        1                 1      1
+    F f6        1                 1      1
+    G f7        1                 1      1
+    H f8        1                 1      1
+    I f9        1                 1      1
+    and 2 more files
+
+    Saved 1 seek with 1 block copy in 1 group, of a budget of 1.
+
+    """
+  with_tool(() => {
+    expect run_command("run - -b 1", input: disk) == CommandResult { stdout: expected }
+  })
+}
+
+test "a disk of over 1,024 blocks gets scaled maps, and no letters" with scenarios {
+  disk = "blocks 1026\nfile whole 0-3\nfile split 4-6 10\npin 4 1024-1025\n"
+  free_rows = List.filled_by(7, row => "   {128 * (row + 1)}  {".".repeat(64)}").join("\n")
+  expected = """
+    Before: 3 fragments, 1 of 2 files fragmented
+         0  ==█▒.▒..........................................................
+    {free_rows}
+      1024  #
+
+    After: 2 fragments, 0 of 2 files fragmented
+         0  ====............................................................
+    {free_rows}
+      1024  #
+
+    Each character is 2 blocks.
+    = whole files   ░▒▓█ more and more fragmented files   # pinned   . free
+
+    File   Blocks  Fragments before  After
+    split       4                 2      1
+    whole       4                 1      1
+
+    Saved 1 seek with 1 block copy in 1 group, of a budget of 1.
+
+    """
+  with_tool(() => {
+    expect run_command("run - -b 1", input: disk) == CommandResult { stdout: expected }
+  })
+}
+
+test "the others are joined if the named file has no reads" with scenarios {
+  expected = """
+    Before: 5 fragments, 2 of 3 files fragmented
+       0  #aaa....aaa.#.b.CC
+
+    After: 4 fragments, 1 of 3 files fragmented
+       0  #aaa....aaa.#B..CC
+
+    A whole file   a fragmented file   # pinned   . free
+
+    File     Blocks  Reads  Fragments before  After
+    B small       2    900                 2      1
+    A big         7      0                 2      2
+    C idle        2      0                 1      1
+
+    Saved 1 seek with 1 block copy in 1 group, of a budget of 9.
+    Extra seeks in 900 reads: 900 before, 0 after.
+    big still has 2 fragments.
+
+    """
+  with_tool(() => {
+    expect run_with_reads(big_and_small, "900 small\n", "-b 9 --first big")
+      == CommandResult { stdout: expected }
+  })
+}
+
+test "a block that two files share is a mistake" with scenarios {
+  with_tool(() => {
+    expect run_command("run - -b 9", input: "blocks 9\nfile log 0-5\nfile photo 7 4\n")
+      == CommandResult { exit_code: 1, stderr: "defrag: block 4 is in log and again in photo\n" }
+  })
+}
+
+test "a budget or a disk of over 2^56 blocks is refused" with scenarios {
+  with_tool(() => {
+    ran = run_command("run small -b 72057594037927937")
+    expect ran.exit_code == 2 and ran.stdout == "" and ran.stderr.contains("--budget")
+    message = "defrag: line 1: a volume has to begin with its size, as in \"blocks 1000\"\n"
+    expect run_command("run - -b 9", input: "blocks 72057594037927937")
+      == CommandResult { exit_code: 1, stderr: message }
+  })
+}
+
+test "of several reasons to refuse the outputs, the first is given" with scenarios {
+  like_counts = "would replace a file that begins like a file of reads"
+  (options, message) = each(
+    ("--reads counts --out counts --moves counts", "--out would replace the file of reads"),
+    ("--reads counts --out other --moves counts", "--moves would replace the file of reads"),
+    ("--reads counts --out other --moves other", "--out {like_counts}"),
+    ("--out counts --moves small", "--out {like_counts}"),
+    ("--out small --moves counts", "--moves {like_counts}"),
+    ("--moves small --first gone", "--moves needs a file of its own"),
+  )
+
+  with_tool(() => {
+    for name in ["counts", "other"] { write_file("./{name}", "5 a\n") }
+    expect run_command("run small -b 9 {options}")
+      == CommandResult { exit_code: 2, stderr: "defrag: {message}\n" }
+  })
+}

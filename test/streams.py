@@ -89,3 +89,10 @@ assert shell("--out /dev/stdout 2>&1") == (0, commented, "")
 assert shell("--out /dev/stderr --moves /dev/stdout") == (0, SAVED["--moves"], commented)
 again = subprocess.check_output([PROGRAM, "run", "-", "-b", "0"], input=commented.encode())
 assert again.startswith(b"Before: 1 fragment, 0 of 1 file fragmented\n")
+
+# A volume comes out with its pieces and pins merged, and without its comments.
+loose = "# Monday\nblocks 12\npin 10-11 3\nfile a 0 1-2 5\nfile empty\npin 9-10\n"
+words = [PROGRAM, "run", "-", "-b", "0", "--out", "/dev/stdout"]
+ran = subprocess.run(words, input=loose, text=True, capture_output=True, check=True)
+assert ran.stdout == "begin\nblocks 12\nfile a 0-2 5\nfile empty\npin 3\npin 9-11\nend\n"
+assert "Saved" in ran.stderr
