@@ -41,11 +41,11 @@ pub type Outcome {
   }
 
 // If `is_listed`, passes the list of moves to `write`, some at a time, once the disk has made them.
-// `first` is a file to join before the others.
+// `named` is a file to join before the others.
 pub fn defragment<E>(
   before: Volume,
   reads: Reads?,
-  first: Int?,
+  named: Int?,
   budget: Size,
   is_listed: Bool,
   write: nonblocking fn([u8]) fails E,
@@ -61,7 +61,7 @@ pub fn defragment<E>(
   }
 
   var (planner, progress) = parallel.both_complete(
-    () => Box.of(Planner(before, budget, reads, first)),
+    () => Box.of(Planner(before, budget, reads, named)),
     () => Box.of(Progress(before, reads, budget, is_listed)),
   )
 

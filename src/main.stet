@@ -61,7 +61,7 @@ type UnknownFile { name: Text }
 // error too, as after `2>&1`, the report follows it as comments, so that it still reads back.
 type ReportPlace = stdout | stderr | stderr_as_comments
 
-fn run(input: Path?, budget: Size, out: Path?, moves: Path?, reads_file: Path?, first_name: Text?) {
+fn run(input: Path?, budget: Size, out: Path?, moves: Path?, reads_file: Path?, name_given: Text?) {
   // What's saved and what's reported are the outcome for the volume that was read.
   claim before Volume.write(saved, _) {
     last defragment returned outcome and identical(saved, outcome.after)
@@ -72,11 +72,11 @@ fn run(input: Path?, budget: Size, out: Path?, moves: Path?, reads_file: Path?, 
   }
 
   // The report's last line is about the file that was named.
-  claim before report(reported, named) {
-    if first_name is some(name) {
-      named is some(file) and reported.after.has_name(file, system.raw_name_bytes(name))
+  claim before report(reported, subject) {
+    if name_given is some(name) {
+      subject is some(file) and reported.after.has_name(file, system.raw_name_bytes(name))
     } else {
-      named is none
+      subject is none
     }
   }
 
@@ -97,16 +97,16 @@ fn run(input: Path?, budget: Size, out: Path?, moves: Path?, reads_file: Path?, 
   }
 
   before = read_volume(input)
-  first = find_file(before, first_name)
+  named = find_file(before, name_given)
   counts = reads_for(before, reads_file)
   place = report_place(out, moves)  // This can't wait, since a file that's saved is a new one.
 
   // The volume is saved after the moves, so that a run that fails to save either can be repeated
   // even if it's saving in place.
   outcome = if moves is some(path) {
-    defragment_and_list(before, counts, first, budget, out, path)
+    defragment_and_list(before, counts, named, budget, out, path)
   } else {
-    defragment(before, counts, first, budget, is_listed: false, _ => {})
+    defragment(before, counts, named, budget, is_listed: false, _ => {})
   }
 
   check_apart(moves, out)  // A disk that ignores case only matches "a" and "A" once one exists.
@@ -115,7 +115,7 @@ fn run(input: Path?, budget: Size, out: Path?, moves: Path?, reads_file: Path?, 
     io.save_or_print(path, add => outcome.after.write(bytes => add(bytes)))
   }
 
-  print_report(report(outcome, first), place)
+  print_report(report(outcome, named), place)
 }
 
 fn report_place(out: Path?, moves: Path?) -> ReportPlace {
@@ -178,7 +178,7 @@ fn reads_for(before: Volume, file: Path?) -> Reads? {
 fn defragment_and_list(
   before: Volume,
   counts: Reads?,
-  first: Int?,
+  named: Int?,
   budget: Size,
   out: Path?,
   path: Path,
@@ -188,7 +188,7 @@ fn defragment_and_list(
   // A link is resolved first, since one to a standard stream would log a warning before the report.
   file_changes.save_by_writer(file_details.resolve_link(path), (edit writer) => {
     has_begun = true
-    outcome = defragment(before, counts, first, budget, is_listed: true, text => writer.add(text))
+    outcome = defragment(before, counts, named, budget, is_listed: true, text => writer.add(text))
     check_replaceable(out, path)
   }) catch e {
     if has_begun { fail e }
@@ -198,7 +198,7 @@ fn defragment_and_list(
 
   // It may be a pipe or a terminal. If not, this fails too, and says why.
   var listed = List<u8>()
-  held = defragment(before, counts, first, budget, is_listed: true, text => listed.extend(text))
+  held = defragment(before, counts, named, budget, is_listed: true, text => listed.extend(text))
   check_replaceable(out, path)
   io.save_or_print(path, add => add(listed))
   held

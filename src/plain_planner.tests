@@ -32,7 +32,7 @@ pub fn plain_plan(
   reads: [Int],
   pins: [Span],
   budget: Int,
-  first: Int?,
+  named: Int?,
 ) -> List<List<BlockMove>> {
   var planner = Planner { block_count, pins: copy pins, reads: copy reads, budget }
   var groups = List<List<BlockMove>>()
@@ -48,8 +48,8 @@ pub fn plain_plan(
   planner.list_holes()
   if planner.holes.is_empty() { return groups }
   dearest_join = 4 * (file_slots.map(slots => slots.size()).max() else 0)
-  if first is some(file) and reads[file] > 0 {
-    groups.append(planner.join_first(file, file_slots[file], dearest_join))
+  if named is some(file) and reads[file] > 0 {
+    groups.append(planner.join_named(file, file_slots[file], dearest_join))
   }
 
   // The real planner also has a limit on later rounds, which only a far larger volume can reach.
@@ -101,7 +101,7 @@ fn Planner.plan_round(edit self, file_slots: [Span], dearest_join: Int) -> List<
 }
 
 // Keeps the best plan for one file. Lower prices are only tried if the usual one's runs short.
-fn Planner.join_first(
+fn Planner.join_named(
   edit self,
   file: Int,
   slots: Span,

@@ -10,7 +10,7 @@
 // All of that is one round. Even a pass that stalls can make room for many joins, so rounds are
 // repeated until one saves nothing. A file that's to be joined first gets passes of its own, before
 // the first round.
-part first
+part named_file
 
 import parallel
 import ./groups { Groups }
@@ -51,8 +51,8 @@ pub fn Planner.new(
 
   // Every group has to save an extra seek, so a file that's never read can't be joined.
   if named is some(file) and reads_of(reads, file) > 0 and volume.fragments_of(file) > 1 {
-    attempt = join_first(volume, budget, file)
-    var planner = Planner { ..take attempt.planner, reads, first_groups: take attempt.groups }
+    attempt = join_named(volume, budget, file)
+    var planner = Planner { ..take attempt.planner, reads, named_groups: take attempt.groups }
     planner.layout.count_seams(files, reads)
     planner.begin_round(files)
     return planner
@@ -71,7 +71,7 @@ pub fn Planner.new(
 pub simd fn Planner.choose(edit self, files: Pieces, edit groups: Groups) -> Bool {
   var run = List<Piece>()
   groups.clear()
-  if @first_groups.take() is some(chosen) { groups = chosen }
+  if @named_groups.take() is some(chosen) { groups = chosen }
   batch_size = (@budget / 2).clamp(smallest_batch, largest_batch)
   while @budget > 0 and not @is_finished and groups.copies < batch_size {
     if @offers.pop() is some(best) {
@@ -204,7 +204,7 @@ pub type Planner {
   budget: Int,             // what's left of it
 
   // The named file's groups, until they're handed over.
-  first_groups: Groups? = none,
+  named_groups: Groups? = none,
 
   // After the first round, a stall ends the run once the passes that follow one have looked at this
   // many seams in all. With no limit, a crowded disk would take far longer, and gain little.

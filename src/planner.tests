@@ -12,20 +12,20 @@ fn plan<E>(
   volume: Volume,
   budget: Size,
   reads: Reads?,
-  first: Int?,
+  named: Int?,
   carry_out: fn([Shift], [Move]) fails E,
 ) {
-  var planner = Planner(volume, budget, reads, first), groups = Groups()
+  var planner = Planner(volume, budget, reads, named), groups = Groups()
   while planner.choose(volume.pieces, edit groups) {
     groups.each((shifts, moves) => carry_out(shifts, moves))
   }
 }
 
 // Returns the number of copies, and a picture of what they leave.
-fn planned(picture: Str, budget: Size = 99, reads: Reads? = none, first: Int? = none) -> Text {
+fn planned(picture: Str, budget: Size = 99, reads: Reads? = none, named: Int? = none) -> Text {
   volume = volume_of(picture)
   var disk = Disk(volume, budget)
-  plan(volume, budget, reads, first, (shifts, moves) => disk.run(shifts, moves))
+  plan(volume, budget, reads, named, (shifts, moves) => disk.run(shifts, moves))
   "{disk.blocks.copies}: {picture_of(disk.volume())}"
 }
 
@@ -120,7 +120,7 @@ fn waiting_among_stuck(stuck: Int) -> Volume {
 }
 
 // By default, only the first round makes any passes.
-fn fragments_left_in_first(before: Volume, counts: List<Count>, max_stalled_seams: Int = 0) -> Int {
+fn fragments_left_in_a(before: Volume, counts: List<Count>, max_stalled_seams: Int = 0) -> Int {
   var planner = Planner { ..Planner(before, 1 << 40, Reads(counts)), max_stalled_seams }
   var disk = Disk(before, 1 << 40), groups = Groups()
   while planner.choose(before.pieces, edit groups) {
@@ -132,16 +132,16 @@ fn fragments_left_in_first(before: Volume, counts: List<Count>, max_stalled_seam
 
 test "a busy file gets another pass, though the last saved under 1% of the others' seeks" {
   crowd = waiting_among_stuck(200)
-  expect fragments_left_in_first(crowd, List.filled(202, 1)) == 2
-  expect fragments_left_in_first(crowd, [Count(2)] + List.filled(201, Count(1))) == 1
-  expect fragments_left_in_first(crowd, List.filled(2, Count(1)) + List.filled(200, Count(0))) == 1
+  expect fragments_left_in_a(crowd, List.filled(202, 1)) == 2
+  expect fragments_left_in_a(crowd, [Count(2)] + List.filled(201, Count(1))) == 1
+  expect fragments_left_in_a(crowd, List.filled(2, Count(1)) + List.filled(200, Count(0))) == 1
   check_against_plain(crowd, 1 << 40, Reads(List.filled_by(202, file => Count(300 - file))))
 }
 
 test "up to a limit, a run goes on after a pass that saved under 1% of the seeks" {
   (crowd, counts) = (waiting_among_stuck(200), List.filled(202, Count(1)))
-  expect fragments_left_in_first(crowd, counts, max_stalled_seams: 1) == 1
-  expect fragments_left_in_first(crowd, counts, max_stalled_seams: 0) == 2
+  expect fragments_left_in_a(crowd, counts, max_stalled_seams: 1) == 1
+  expect fragments_left_in_a(crowd, counts, max_stalled_seams: 0) == 2
   check_against_plain(crowd, 1 << 40)
 }
 
@@ -216,10 +216,10 @@ fn Model.extra_seeks(self, counts: [Int]) -> Int {
 }
 
 // Plans, and checks every rule on the model as the moves are made.
-fn check_rules(volume: Volume, budget: Size, reads: Reads? = none, first: Int? = none) {
+fn check_rules(volume: Volume, budget: Size, reads: Reads? = none, named: Int? = none) {
   counts = counts_of(volume, reads)
   var model = model_of(volume), disk = Disk(volume, budget, reads), copies = 0
-  plan(volume, budget, reads, first, (shifts, moves) => {
+  plan(volume, budget, reads, named, (shifts, moves) => {
     (fragments_before, extra_before) = (model.fragments(), model.extra_seeks(counts))
     for move in block_moves(shifts, moves, piece => first_slot(volume, piece)) {
       expect model.cells[move.from] == model.slots[move.slot] and model.cells[move.to] is none
@@ -293,24 +293,24 @@ fn planned_moves(
   volume: Volume,
   budget: Size,
   reads: Reads?,
-  first: Int? = none,
+  named: Int? = none,
 ) -> List<List<BlockMove>> {
   var groups = List<List<BlockMove>>()
   plan(
     volume,
     budget,
     reads,
-    first,
+    named,
     (shifts, moves) => groups.push(block_moves(shifts, moves, piece => first_slot(volume, piece))),
   )
 
   groups
 }
 
-fn check_against_plain(volume: Volume, budget: Size, reads: Reads? = none, first: Int? = none) {
+fn check_against_plain(volume: Volume, budget: Size, reads: Reads? = none, named: Int? = none) {
   files = files_of(volume).map(file => file.pieces)
-  expect planned_moves(volume, budget, reads, first)
-    == plain_plan(volume.block_count, files, counts_of(volume, reads), volume.pins, budget, first)
+  expect planned_moves(volume, budget, reads, named)
+    == plain_plan(volume.block_count, files, counts_of(volume, reads), volume.pins, budget, named)
 }
 
 test "the moves are the plain planner's, on volumes of many shapes" (seed: u32, budget: u8) {
@@ -357,22 +357,22 @@ test "an obstacle that merges with another still merges with the piece after it"
 
 test "a named file goes first, and the others get what's left" {
   picture = "a0 a1 . . a2 a3 ! b0 . . ! b1 ! b2"
-  expect planned(picture, budget: 2, first: 0) == "2: a0 a1 a2 a3 . . ! b0 . . ! b1 ! b2"
-  expect planned(picture, budget: 3, first: 0) == "3: a0 a1 a2 a3 . . ! b0 b1 . ! . ! b2"
-  expect planned(picture, budget: 1, first: 0) == planned(picture, budget: 1)
+  expect planned(picture, budget: 2, named: 0) == "2: a0 a1 a2 a3 . . ! b0 . . ! b1 ! b2"
+  expect planned(picture, budget: 3, named: 0) == "3: a0 a1 a2 a3 . . ! b0 b1 . ! . ! b2"
+  expect planned(picture, budget: 1, named: 0) == planned(picture, budget: 1)
 }
 
 test "a named file that's too dear to join whole has its cheapest seeks saved" {
   picture = "a0 a1 a2 . . . ! a3 a4 a5 ! a6 . . ! a7 ! a8 ! b0 . b1"
-  expect planned(picture, budget: 2, first: 0)
+  expect planned(picture, budget: 2, named: 0)
     == "2: a0 a1 a2 . . . ! a3 a4 a5 ! a6 a7 a8 ! . ! . ! b0 . b1"
 }
 
 test "a named file is joined far from its pieces and the holes, if pins leave no room there" {
   picture = "! a0 ! a1 ! . ! b0 c0 ! . !"
   expect planned(picture) == "0: {picture}"
-  expect planned(picture, budget: 4, first: 0) == "4: ! . ! . ! c0 ! a0 a1 ! b0 !"
-  expect planned(picture, budget: 3, first: 0) == "0: {picture}"
+  expect planned(picture, budget: 4, named: 0) == "4: ! . ! . ! c0 ! a0 a1 ! b0 !"
+  expect planned(picture, budget: 3, named: 0) == "0: {picture}"
 }
 
 // Single blocks always find a place, so only the pins can be in the way.
@@ -394,18 +394,18 @@ test "among single blocks, a named file ends whole if it fits between two pins" 
 }
 
 test "a large obstacle is only shifted if that makes a named file whole, and no other way does" {
-  expect planned("a0! b0 b1 b2 b3 ! a1 ! . . . . a2!", first: 0).starts_with("1: a0! b0 b1 b2 b3")
-  expect planned("a0 b0 b1 b2 . ! a1 ! . c0 ! .", first: 0) == "3: . b0 b1 b2 . ! . ! a0 a1 ! c0"
+  expect planned("a0! b0 b1 b2 b3 ! a1 ! . . . . a2!", named: 0).starts_with("1: a0! b0 b1 b2 b3")
+  expect planned("a0 b0 b1 b2 . ! a1 ! . c0 ! .", named: 0) == "3: . b0 b1 b2 . ! . ! a0 a1 ! c0"
 }
 
 test "a large obstacle can slide into the space that the named file leaves" {
-  expect planned("! a1 b0 b1 b2 a0 ! .", first: 0) == "6: ! a0 a1 b0 b1 b2 ! ."
-  expect planned("! a1 b0 b1 b2 a0 !", first: 0) == "0: ! a1 b0 b1 b2 a0 !"
+  expect planned("! a1 b0 b1 b2 a0 ! .", named: 0) == "6: ! a0 a1 b0 b1 b2 ! ."
+  expect planned("! a1 b0 b1 b2 a0 !", named: 0) == "0: ! a1 b0 b1 b2 a0 !"
 }
 
 test "joining part of a named file doesn't use up the budget that would finish it" {
   picture = "a0! b0 b1 b2 b3 ! a1 ! a2 ! . . . ."
-  expect planned(picture, budget: 6, first: 0) == "6: a0! a1 a2 . . ! . ! . ! b0 b1 b2 b3"
+  expect planned(picture, budget: 6, named: 0) == "6: a0! a1 a2 . . ! . ! . ! b0 b1 b2 b3"
 }
 
 // Lays out the file a's pieces and some whole files in a random order, and pins one of a's pieces.
@@ -485,11 +485,11 @@ test "up to a limit, a named file gets another pass after one that saved under 1
 
 test "a named file's passes after a stall are the plain planner's" {
   set_time_limit(120s)
-  check_against_plain(mostly_stuck(), each(4, 400, 1 << 30), none, first: 1)
+  check_against_plain(mostly_stuck(), each(4, 400, 1 << 30), none, named: 1)
 }
 
 // Draws a volume, one of its files, and for half of the seeds their reads.
-fn varied_with_first(seed: u32) -> (Volume, Reads?, Int) {
+fn varied_with_named(seed: u32) -> (Volume, Reads?, Int) {
   varied = volume.parse(varied_volume(seed)) catch e { panic("{e}") }
   reads = if seed % 2 == 0 { random_reads(varied, seed) } else { none }
   (varied, reads, Int(seed) / 2 % varied.file_count())
@@ -497,9 +497,9 @@ fn varied_with_first(seed: u32) -> (Volume, Reads?, Int) {
 
 test "every rule holds on a random disk with a named file" (seed: u32, budget: u8) {
   drawn = volume_of(random_picture(seed))
-  for first in 0..drawn.file_count() {
-    check_rules(drawn, budget, none, first)
-    check_rules(drawn, budget, random_reads(drawn, seed), first)
+  for named in 0..drawn.file_count() {
+    check_rules(drawn, budget, none, named)
+    check_rules(drawn, budget, random_reads(drawn, seed), named)
   }
 }
 
@@ -510,20 +510,20 @@ test "every rule holds for budgets and counts of any size" (seed: u32) {
   reads = Reads(List.filled_by(drawn.file_count(), _ => extremes[rng.below(extremes.size)]))
   for budget in [rng.below(1 << rng.below(57)), 1 << 56] {
     check_rules(drawn, budget, reads)
-    for first in 0..drawn.file_count() { check_rules(drawn, budget, reads, first) }
+    for named in 0..drawn.file_count() { check_rules(drawn, budget, reads, named) }
   }
 }
 
 test "with a named file, the moves are the plain planner's" (seed: u32, budget: u8) {
   set_time_limit(120s)
-  (varied, reads, first) = varied_with_first(seed)
-  check_against_plain(varied, budget, reads, first)
-  check_against_plain(varied, 1_000_000, reads, first)
+  (varied, reads, named) = varied_with_named(seed)
+  check_against_plain(varied, budget, reads, named)
+  check_against_plain(varied, 1_000_000, reads, named)
 }
 
 test "naming a file that's whole, empty or never read changes no move" (seed: u32, budget: u8) {
   set_time_limit(120s)
-  (varied, reads, _) = varied_with_first(seed)
+  (varied, reads, _) = varied_with_named(seed)
   without = planned_moves(varied, budget, reads)
   for file, count in counts_of(varied, reads) {
     if count == 0 or varied.fragments_of(file) <= 1 {
@@ -534,15 +534,15 @@ test "naming a file that's whole, empty or never read changes no move" (seed: u3
 
 test "groups that help the named file come first, and then a second run's" (seed: u32, small: u8) {
   set_time_limit(120s)
-  (varied, reads, first) = varied_with_first(seed)
+  (varied, reads, named) = varied_with_named(seed)
   for budget in [Size(small), 1_000_000] {
-    moves = planned_moves(varied, budget, reads, first)
+    moves = planned_moves(varied, budget, reads, named)
     var disk = Disk(varied, budget), between = varied, done = 0
     var is_second_run = moves == planned_moves(varied, budget, reads)
-    plan(varied, budget, reads, first, (shifts, group) => {
+    plan(varied, budget, reads, named, (shifts, group) => {
       if is_second_run { return }
       disk.run(shifts, group)
-      expect disk.volume().fragments_of(first) < between.fragments_of(first)
+      expect disk.volume().fragments_of(named) < between.fragments_of(named)
       (between, done) = (disk.volume(), done + 1)
       is_second_run = moves[done..] == planned_moves(between, budget - disk.blocks.copies, reads)
     })
@@ -551,18 +551,18 @@ test "groups that help the named file come first, and then a second run's" (seed
   }
 }
 
-fn check_leaves_nothing(before: Volume, budget: Size, reads: Reads?, first: Int? = none) {
+fn check_leaves_nothing(before: Volume, budget: Size, reads: Reads?, named: Int? = none) {
   var disk = Disk(before, budget)
-  plan(before, budget, reads, first, (shifts, moves) => disk.run(shifts, moves))
+  plan(before, budget, reads, named, (shifts, moves) => disk.run(shifts, moves))
   expect planned_moves(disk.volume(), budget - disk.blocks.copies, reads).is_empty()
 }
 
 test "a second run with the rest of the budget finds nothing to join" (seed: u32, small: u8) {
   set_time_limit(120s)
-  (varied, reads, first) = varied_with_first(seed)
+  (varied, reads, named) = varied_with_named(seed)
   crowded = sample.scattered(200, 98, 20, seed)
   for budget in [Size(small), 1_000_000] {
-    check_leaves_nothing(varied, budget, reads, first)
+    check_leaves_nothing(varied, budget, reads, named)
     check_leaves_nothing(crowded, budget, none)
     check_leaves_nothing(crowded, budget, random_reads(crowded, seed))
   }

@@ -10,11 +10,13 @@ import ./volume { Volume }
 
 const max_listed_files = 10
 
-// `first` is the file that was to be joined first.
-pub fn report(outcome: Outcome, first: Int?) -> Text {
+// `named` is the file that was to be joined first.
+pub fn report(outcome: Outcome, named: Int?) -> Text {
   claim result.starts_with("Before: {summary(outcome.before)}\n")
   claim result.contains("\nAfter: {summary(outcome.after)}\n")
-  claim result.ends_with(totals(outcome) + read_totals(outcome) + first_line(outcome.after, first))
+  claim result.ends_with(
+    totals(outcome) + read_totals(outcome) + named_file_line(outcome.after, named)
+  )
   claim before file_row(was, now, given, _) {
     identical(was, outcome.before)
       and identical(now, outcome.after)
@@ -27,7 +29,7 @@ pub fn report(outcome: Outcome, first: Int?) -> Text {
   text.add("\nAfter: {summary(after)}\n")
   text.add("{disk_map.draw(after)}\n{disk_map.legend(before)}\n")
   if before.file_count() > 0 { text.add("{file_table(before, after, outcome.reads)}\n") }
-  text.add(totals(outcome) + read_totals(outcome) + first_line(after, first))
+  text.add(totals(outcome) + read_totals(outcome) + named_file_line(after, named))
   text
 }
 
@@ -98,8 +100,8 @@ fn read_totals(outcome: Outcome) -> Text {
 }
 
 // This is empty unless a file was named.
-fn first_line(after: Volume, first: Int?) -> Text {
-  claim if first is some(file) {
+fn named_file_line(after: Volume, named: Int?) -> Text {
+  claim if named is some(file) {
     count = fragments_in(after.files()[file])
     result
       == printf.replace_control_chars(after.name(file))
@@ -112,7 +114,7 @@ fn first_line(after: Volume, first: Int?) -> Text {
     result == ""
   }
 
-  file = first else return ""
+  file = named else return ""
   (name, fragments) = (printf.replace_control_chars(after.name(file)), after.fragments_of(file))
   if fragments <= 1 { return "{name} is whole.\n" }
   "{name} still has {fragments.with_commas()} fragments.\n"

@@ -11,13 +11,13 @@ from replay import check, defrag
 with open("aged", "w") as volume:
     volume.write(aged_volume(100_000))
 LARGEST = "dir47/file63776.dat"
-assert check("aged", 300_000, least_saved=90_000, first=LARGEST).endswith(" is whole.\n")
+assert check("aged", 300_000, least_saved=90_000, named=LARGEST).endswith(" is whole.\n")
 assert defrag("run", "aged", "--budget", 13_000, "--first", LARGEST).endswith(" is whole.\n")
 
 # A plain run makes this file whole, once a large obstacle has been joined somewhere else.
 with open("sample", "w") as volume:
     volume.write(defrag("sample", "--files", 2000, "--full", 90))
-assert check("sample", 10**9, least_saved=10_000, first="f305").endswith(" is whole.\n")
+assert check("sample", 10**9, least_saved=10_000, named="f305").endswith(" is whole.\n")
 
 # One file in 100,000 shuffled pieces, among 20,000 pins and 400 free blocks.
 rng = random.Random(1)
@@ -28,7 +28,7 @@ words = [f"{ends[piece] - size}-{ends[piece] - 1}" for piece, size in enumerate(
 with open("hemmed", "w") as volume:
     volume.write(f"blocks {sum(sizes)}\nfile big {' '.join(words[:100_000])}\n")
     volume.write(f"pin {' '.join(words[100_400:])}\n")
-assert check("hemmed", 100_000, least_saved=7_700, first="big").endswith(" fragments.\n")
+assert check("hemmed", 100_000, least_saved=7_700, named="big").endswith(" fragments.\n")
 
 
 def seconds(*options):

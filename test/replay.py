@@ -59,10 +59,10 @@ def save_reads(counts):
 
 # `counts` are the reads of the files f1, f2 and so on. With them, `least_saved` is a share of the
 # extra seeks, and otherwise it's a number of seeks. Returns the report.
-def check(path, budget, least_saved, counts=None, first=None):
+def check(path, budget, least_saved, counts=None, named=None):
     options = ["--budget", budget, "--out", "after", "--moves", "moves"]
-    if first:
-        options += ["--first", first]
+    if named:
+        options += ["--first", named]
     if counts:
         save_reads(counts)
         options += ["--reads", "reads"]
@@ -104,11 +104,11 @@ def check(path, budget, least_saved, counts=None, first=None):
         assert extra_before - extra_after >= least_saved * extra_before, report
     else:
         assert before - after >= least_saved, report
-    if first:
-        index = list(files).index(first)
+    if named:
+        index = list(files).index(named)
         own = range(firsts[index], firsts[index + 1])
         alone = [stamp if stamp is not None and stamp in own else None for stamp in disk]
         left = count_fragments(alone)
         state = "is whole" if left <= 1 else f"still has {left:,} fragments"
-        assert report.endswith(f"\n{first} {state}.\n"), report
+        assert report.endswith(f"\n{named} {state}.\n"), report
     return report

@@ -1,4 +1,4 @@
-// Joins the file that's to go first, in passes of its own.
+// Joins the file that --first names, in passes of its own.
 //
 // The usual price buys long joins, which is the cheapest way to finish the file. A budget that
 // can't finish it often does better to buy the cheap seeks first. So if the budget runs short, the
@@ -18,7 +18,7 @@ fn Attempt.new(volume: Volume, budget: Size, file: Int) -> Attempt {
 
 fn Attempt.seams(self) -> Int { @planner.layout.seams_in(@pieces) }
 
-fn join_first(volume: Volume, budget: Size, file: Int) -> Attempt {
+fn join_named(volume: Volume, budget: Size, file: Int) -> Attempt {
   var best = best_by_passes(volume, budget, file)
   if best.seams() == 0 { return best }
 
