@@ -10,8 +10,8 @@ fn joined(picture: Str, budget: Size = 99) -> Text? {
 
   var landings = List<Landing>(), joiner = Joiner(), groups = Groups()
   search = Search { size: size_of(run), hardest: find_hardest(run).0, spread: 0, max_cost: budget }
-  fit = layout.holes.best_fit(layout.map, size_of(run))?.start else 0
-  each_landing(layout, run, search, fit, landing => {
+  hole = layout.holes.best_fit(layout.map, size_of(run)) else layout.holes.largest
+  each_landing(layout, run, search, hole, landing => {
     landings.push(landing)
     budget
   })

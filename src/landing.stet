@@ -64,12 +64,13 @@ pub inline fn spread_of(run: [Piece]) -> Int {
 }
 
 // Passes on the landings, of which some may be repeated. `found` returns the most that the later
-// ones may cost. `fit` gives the start of the smallest hole that would hold the run.
+// ones may cost. The run lands in `roomy` if it fits there, so that has to be a hole that holds it,
+// or else the largest.
 pub inline fn each_landing(
   layout: Layout,
   run: [Piece],
   search: Search,
-  fit: Int,
+  roomy: Span,
   found: fn(Landing) -> Int,
 ) {
   size = search.size
@@ -79,12 +80,12 @@ pub inline fn each_landing(
   // Any pinned piece has to stay.
   if hardest.is_pinned {
     start = hardest.origin() + run[0].offset
-    cost = cost_at(layout.map, run, start, hardest.blocks(), limit) else return
+    cost = cost_at(layout.map, run, start, hardest.blocks(), limit, max_obstacle: size) else return
     _ = found(Landing { start, cost, anchor: hardest.blocks() })
     return
   }
 
-  has_fit = layout.holes.largest.size() >= size
+  has_fit = roomy.size() >= size
   if has_fit { limit = min(limit, size) }
 
   // The largest anchor goes first, as it's usually the cheapest.
@@ -98,7 +99,7 @@ pub inline fn each_landing(
       cost_of(layout.map, area, size - 2 * anchor.size, 0, anchor.blocks(), limit, size)
         else continue
     } else {
-      cost_at(layout.map, run, start, anchor.blocks(), limit) else continue
+      cost_at(layout.map, run, start, anchor.blocks(), limit, max_obstacle: size) else continue
     }
 
     limit = min(limit, found(Landing { start, cost, anchor: anchor.blocks() }))
@@ -107,7 +108,7 @@ pub inline fn each_landing(
   // A join that fits in a hole can't go wrong, so nothing dearer is worth a look.
   if has_fit {
     if size <= limit {
-      _ = found(Landing { start: fit, cost: size, anchor: no_anchor })
+      _ = found(Landing { start: roomy.start, cost: size, anchor: no_anchor })
     }
 
     return
@@ -126,7 +127,7 @@ pub inline fn each_landing(
     }
 
     for start in [hole.start, hole.end - size] {
-      cost = cost_at(layout.map, run, start, no_anchor, limit) else continue
+      cost = cost_at(layout.map, run, start, no_anchor, limit, max_obstacle: size) else continue
       limit = min(limit, found(Landing { start, cost, anchor: no_anchor }))
     }
   }
@@ -141,7 +142,7 @@ pub fn landings_anywhere(map: BlockMap, run: [Piece], max_cost: Int) -> List<Lan
     if stretch.size() < size { return }
     for step in 0..stretch.size().ceil_div(size) {
       start = min(stretch.start + step * size, stretch.end - size)
-      cost = cost_at(map, run, start, no_anchor, max_cost) else continue
+      cost = cost_at(map, run, start, no_anchor, max_cost, max_obstacle: size) else continue
       landings.push(Landing { start, cost, anchor: no_anchor })
     }
   })
@@ -234,14 +235,14 @@ pub inline fn is_near(piece: Piece, origin: Int, size: Size) -> Bool {
 }
 
 // `anchor` is empty, or a piece that stays. If the run has a pinned piece, it has to be pinned too.
-// An obstacle may be as large as the run, or else as `max_obstacle`.
+// No obstacle may have more than `max_obstacle` blocks.
 simd fn cost_at(
   map: BlockMap,
   run: [Piece],
   start: Int,
   anchor: Span,
   max_cost: Int,
-  max_obstacle: Int = 0,
+  max_obstacle: Int,
 ) -> Int? {
   size: Size = size_of(run)
   if start < 0 or start > map.block_count - size { return none }
@@ -259,7 +260,7 @@ simd fn cost_at(
   }
 
   if moved > max_cost { return none }
-  cost_of(map, area, moved - touching, pinned, anchor, max_cost, max(size, max_obstacle))
+  cost_of(map, area, moved - touching, pinned, anchor, max_cost, max_obstacle)
 }
 
 // This is the planner's hottest code, so it finds the cost without visiting the obstacles. They are

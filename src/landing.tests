@@ -19,7 +19,7 @@ fn plain_cost(volume: Volume, start: Int, max_obstacle: Int) -> Int? {
 
   for piece in files_of(volume)[1..].flat_map(file => file.pieces) {
     if piece.end <= start or piece.start >= end { continue }
-    if piece.size() > max(end - start, max_obstacle) { return none }
+    if piece.size() > max_obstacle { return none }
     moved.push(piece)
   }
 
@@ -32,8 +32,8 @@ fn is_pinned(volume: Volume, start: Int, end: Int) -> Bool {
 }
 
 test "a landing's cost matches a plain version's" (seed: u32, max_cost: u8) {
-  max_obstacle = each(0, Int(max_cost))
   volume = volume_of(random_picture(seed))
+  max_obstacle = each(volume.pieces.file_size(0), Int(max_cost))
   layout = Layout(volume)
   var run = List<Piece>()
   layout.list_pieces(volume.pieces.of_file(0), edit run)

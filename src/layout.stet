@@ -44,6 +44,9 @@ const pinned_flag = 1
 const file_start_flag = 2
 const flag_bits = 2
 
+// When others join a piece of at least this many blocks, only the new ones are marked in the map.
+const long_piece = 256
+
 // In a loop that reads or writes at random, how many passes ahead to fetch.
 const lead = 16
 
@@ -228,7 +231,7 @@ pub inline fn Layout.unite(edit self, run: [Piece], area: Span, unmoved: Span) {
 
   @enlarge(first, area.size(), is_pinned, next)
   @set_start(first, area.start)
-  if unmoved.size() < 256 {
+  if unmoved.size() < long_piece {
     if is_pinned { @map.make_stuck(area) } else { @map.make_piece(area) }
   } else {
     @extend(unmoved, area, is_pinned)

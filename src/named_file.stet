@@ -76,7 +76,7 @@ simd fn Attempt.make_passes(edit self, files: Pieces, quarters: Int, max_stalled
     seams_before = seams
 
     // This offer is at any cost, and is split if it can't be taken up.
-    whole = Offer { pieces: @pieces, seeks: seams, cost: planner.budget }
+    whole = Offer { pieces: @pieces, extra_seeks: seams, cost: planner.budget }
     planner.try_offer(files, whole, edit run, edit @groups)
     if is_worth_a_search and planner.layout.seams_in(@pieces) > 0 {
       planner.join_anywhere(run, edit @groups)

@@ -13,15 +13,15 @@ test "offers come out as they would from a sorted list" (steps: List<Step>, choi
         start = Int(place) * steps.size + index
         offer = Offer {
           pieces: Span { start, end: start + 2 },
-          seeks: seek_choices[rank % seek_choices.size],
+          extra_seeks: seek_choices[rank % seek_choices.size],
           cost: cost_choices[rank % cost_choices.size],
         }
 
         offers.push(offer)
         model.push(offer)
         model.sort_with((a, b) => {
-          (i128(b.seeks) * a.cost, a.cost, a.pieces.start)
-            > (i128(a.seeks) * b.cost, b.cost, b.pieces.start)
+          (i128(b.extra_seeks) * a.cost, a.cost, a.pieces.start)
+            > (i128(a.extra_seeks) * b.cost, b.cost, b.pieces.start)
         })
       }
       :pop => expect offers.pop() == model.pop()

@@ -7,7 +7,7 @@ pub data BlockMove { slot: Int, from: Int, to: Int }
 type Piece { file: Int, slot: Int, start: Int, size: Int }
 type Shift { piece: Piece, to: Int }
 type Landing { start: Int, cost: Int }
-type Offer { slots: Span, seeks: Int, cost: Int }
+type Offer { slots: Span, extra_seeks: Int, cost: Int }
 type Change = occupied(Span) | released(Span)
 
 type Planner {
@@ -143,7 +143,7 @@ fn Planner.join_alone(
     @price = min(max(2 * @price, i128(max(budget * quarters / (2 * seams), 1))), i128(budget))
     is_any_price = @price >= min(budget, dearest_join)
     if is_any_price { @stalled_price = 0 }
-    if @take_up(Offer { slots, seeks: seams, cost: budget }) is some(group) {
+    if @take_up(Offer { slots, extra_seeks: seams, cost: budget }) is some(group) {
       groups.push(group)
     } else if not has_stalled and @join_anywhere(@run(slots)) is some(group) {
       groups.push(group)
@@ -233,7 +233,8 @@ fn best_offer(offers: [Offer]) -> Int? {
   var best = 0
   for index, a in offers {
     b = offers[best]
-    if (b.seeks * a.cost, a.cost, a.slots.start) < (a.seeks * b.cost, b.cost, b.slots.start) {
+    if (b.extra_seeks * a.cost, a.cost, a.slots.start)
+        < (a.extra_seeks * b.cost, b.cost, b.slots.start) {
       best = index
     }
   }
@@ -268,7 +269,7 @@ fn Planner.offer(edit self, slots: Span) {
   if run.size < 2 { return }
   if run.all(piece => @scaled(8 * piece.size) <= @stalled_price * @reads[piece.file]) { return }
   if @landings(run).first() is some(cheapest) {
-    @offers.push(Offer { slots, seeks: @extra_seeks(run), cost: cheapest.cost })
+    @offers.push(Offer { slots, extra_seeks: @extra_seeks(run), cost: cheapest.cost })
   } else {
     @offer_parts(run)
   }
@@ -288,8 +289,8 @@ fn Planner.take_up(edit self, offer: Offer) -> List<BlockMove>? {
   run = @run(offer.slots)
   if run.size < 2 { return none }
   for landing in @landings(run) {
-    if landing.cost * offer.seeks * 8 > offer.cost * @extra_seeks(run) * 9 {
-      @offers.push(Offer { slots: offer.slots, seeks: @extra_seeks(run), cost: landing.cost })
+    if landing.cost * offer.extra_seeks * 8 > offer.cost * @extra_seeks(run) * 9 {
+      @offers.push(Offer { slots: offer.slots, extra_seeks: @extra_seeks(run), cost: landing.cost })
       return none
     }
 

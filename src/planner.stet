@@ -33,7 +33,7 @@ import ./volume { Volume }
 const short_run = 16
 
 // A pass's first offers are made for this many files at a time, in parts that the cores share.
-const files_per_round = 16_384
+const files_at_once = 16_384
 const files_per_part = 128
 
 // Groups are handed over in batches of about this many copies. Each handover holds the planner up,
@@ -155,9 +155,9 @@ fn Planner.begin_pass(edit self, files: Pieces) {
   @prices.raise(@budget, @layout.seams, is_stalled)
   @seams_before = @layout.seams
 
-  part_count = min(files.file_count(), files_per_round).ceil_div(files_per_part)
+  part_count = min(files.file_count(), files_at_once).ceil_div(files_per_part)
   var parts = padded_list(part_count, List<Offer>())
-  for first in 0..files.file_count() by files_per_round {
+  for first in 0..files.file_count() by files_at_once {
     parts.parallel_each((part, edit made) => {
       start = first + part * files_per_part
       var run = List<Piece>()
@@ -194,7 +194,7 @@ fn has_stalled(seams_before: Int, seams: Int) -> Bool {
 // An offer goes stale as other joins use up space. One that has become worse waits its turn again,
 // but only if it's by more than an eighth, so that it can't go round the queue very often.
 fn is_much_worse(now: Offer, then: Offer) -> Bool {
-  i128(now.cost) * then.seeks * 8 > i128(then.cost) * now.seeks * 9
+  i128(now.cost) * then.extra_seeks * 8 > i128(then.cost) * now.extra_seeks * 9
 }
 
 pub type Planner {
@@ -227,7 +227,7 @@ pub type Planner {
   made: List<Offer> = [],
 }
 
-inline fn extra_seeks(terms: Terms, run: [Piece]) -> Int { terms.reads * (run.size - 1) }
+inline fn extra_seeks_of(terms: Terms, run: [Piece]) -> Int { terms.reads * (run.size - 1) }
 
 // Whether the price is enough for any join of the run or a part of it. A join costs at most four
 // times its size, and saves a seek for at least every two pieces.
@@ -254,7 +254,7 @@ simd fn offer(
     may_be_cheap = (not search.is_scattered()) | (size - run[hardest].size <= search.max_cost)
     if may_be_cheap and cheapest(layout, run, search) is some(cost) {
       pieces = Span { start: run[0].number, end: run[run.size - 1].number + 1 }
-      made.push(Offer { pieces, seeks: extra_seeks(terms, run), cost })
+      made.push(Offer { pieces, extra_seeks: extra_seeks_of(terms, run), cost })
       return
     }
 
@@ -264,9 +264,10 @@ simd fn offer(
   }
 }
 
+// A landing costs the same in any hole that holds the run, so this needn't find the best fit.
 simd fn cheapest(layout: Layout, run: [Piece], search: Search) -> Int? {
   var cost: Int? = none
-  each_landing(layout, run, search, fit: 0, landing => {
+  each_landing(layout, run, search, layout.holes.largest, landing => {
     cost = landing.cost
     landing.cost - 1
   })
@@ -296,7 +297,7 @@ simd fn Planner.take_up(edit self, taken: Offer, terms: Terms, run: [Piece], edi
     max_cost: terms.max_cost(run.size - 1),
   }
 
-  dearer_cost = @list_landings(run, search, taken, extra_seeks(terms, run))
+  dearer_cost = @list_landings(run, search, taken, extra_seeks_of(terms, run))
   are_apart = not @landings.is_empty() and are_far_apart(run, search, @layout.holes.largest.size())
   for index, landing in @landings {
     if @landings[..index].any(earlier => earlier.start == landing.start) { continue }
@@ -308,7 +309,7 @@ simd fn Planner.take_up(edit self, taken: Offer, terms: Terms, run: [Piece], edi
 
   if not @landings.is_empty() { @layout.holes.find_largest(@layout.map) }
   if dearer_cost is some(cost) {
-    @offers.push(Offer { pieces: taken.pieces, seeks: extra_seeks(terms, run), cost })
+    @offers.push(Offer { pieces: taken.pieces, extra_seeks: extra_seeks_of(terms, run), cost })
   } else if split_point(run, search.hardest) is some(shared) {
     offer(@layout, terms, run[..=shared], search.spread, edit @made)
     offer(@layout, terms, run[shared..], search.spread, edit @made)
@@ -324,14 +325,17 @@ inline fn Planner.list_landings(
   run: [Piece],
   search: Search,
   taken: Offer,
-  seeks: Int,
+  extra_seeks: Int,
 ) -> Int? {
-  can_fit = search.size <= min(search.max_cost, @layout.holes.largest.size())
-  fit = if can_fit { @layout.holes.best_fit(@layout.map, search.size) } else { none }
+  var hole = @layout.holes.largest
+  if search.size <= min(search.max_cost, hole.size()) {
+    hole = @layout.holes.best_fit(@layout.map, search.size) else panic("the largest hole fits")
+  }
+
   var dearer_cost: Int? = none
   @landings.clear()
-  each_landing(@layout, run, search, fit?.start else 0, landing => {
-    if is_much_worse(Offer { ..taken, seeks, cost: landing.cost }, taken) {
+  each_landing(@layout, run, search, hole, landing => {
+    if is_much_worse(Offer { ..taken, extra_seeks, cost: landing.cost }, taken) {
       dearer_cost = landing.cost
       return landing.cost - 1
     }

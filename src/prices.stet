@@ -27,6 +27,7 @@ pub type Prices {
 type Candidate { reads: Int, seams: Int, dearest_join: Int }
 
 // A join moves at most its run, obstacles of the same size, and one more as large at each edge.
+// Only the group that shifts large obstacles for the named file can cost more, and it has no price.
 pub inline fn dearest_join_in(files: Pieces, file: Int) -> Int { 4 * files.file_size(file) }
 
 pub fn Prices.new(files: Pieces, reads: Reads?, seams_of: fn(Int) -> Int) -> Prices {
@@ -112,7 +113,9 @@ inline fn Prices.share(self, price: Price, reads: Count) -> (Int, Int) {
   (Int(min(whole, Int.max_value())), Int(price * reads - whole * @most_reads))
 }
 
-pub inline fn Terms.max_cost(self, seeks: Int) -> Int {
-  whole = min(@price.checked_mul(seeks) else @budget, @budget)
-  if @remainder == 0 { whole } else { min(whole + @remainder * seeks / @divisor, @budget) }
+// The price already allows for the file's reads, so each of the `seams` that are joined counts
+// once.
+pub inline fn Terms.max_cost(self, seams: Int) -> Int {
+  whole = min(@price.checked_mul(seams) else @budget, @budget)
+  if @remainder == 0 { whole } else { min(whole + @remainder * seams / @divisor, @budget) }
 }

@@ -38,5 +38,5 @@ test "the largest budget and counts are no trouble" {
 
 test "a fraction of a block for each seek adds up exactly" {
   prices = Prices { dearest_join: 99, candidates: [], most_reads: 3, least_reads: 1, price: 1 }
-  expect List.filled_by(7, seeks => prices.terms(2, 99).max_cost(seeks)) == [0, 0, 1, 2, 2, 3, 4]
+  expect List.filled_by(7, seams => prices.terms(2, 99).max_cost(seams)) == [0, 0, 1, 2, 2, 3, 4]
 }

@@ -1,7 +1,7 @@
 #!/bin/sh
-# Checks that the report, the new volume and the moves for large volumes are byte for byte what
-# they were before the program was tuned. Only a change to the plan or a format should alter a sum.
-# The sums leave out the volume's first and last lines. No change may save fewer seeks.
+# Checks that the report, the new volume and the moves for large volumes stay the same, byte for
+# byte. Only a change to the plan or a format should alter a sum. The sums leave out the volume's
+# first and last lines. Each row also has the fewest seeks that any new plan may save.
 set -eu
 
 for full in 75 90 98; do "$PROGRAM" sample --files 100000 --full $full > s$full; done
