@@ -6,7 +6,7 @@ import ./block_map { BlockMap, map_blocks }
 import ./holes { Holes }
 import ./numbers { Numbers }
 import ./pieces { Pieces }
-import ./reads { Reads }
+import ./reads { Reads, reads_of }
 import ./span { Span }
 import ./volume { Volume }
 
@@ -24,7 +24,9 @@ pub type Layout {
 
   // The places where one piece of a file ends and its next begins, unless that file is left out.
   pub readonly seams: Int,
-  is_left_out: Bits,  // by number
+
+  // The numbers of the files that are left out. Those only move as obstacles.
+  left_out: Bits,
 
   // A place and a shape for each number, side by side so that one fetch from memory brings a whole
   // run. A piece's place is its first block, and its shape is its size with the two flags below.
@@ -50,6 +52,7 @@ const long_piece = 256
 // In a loop that reads or writes at random, how many passes ahead to fetch.
 const lead = 16
 
+// The files that are never read are left out.
 pub fn Layout.new(volume: Volume, reads: Reads? = none) -> Layout {
   hint_shift = max(volume.pieces.count().bit_width() - 16, 0)
   (hints, ((map, holes, pinned_starts), (records, seams))) = parallel.both_complete(
@@ -57,9 +60,9 @@ pub fn Layout.new(volume: Volume, reads: Reads? = none) -> Layout {
     () => parallel.both_complete(() => map_of(volume), () => records_of(volume)),
   )
 
-  is_left_out = Bits(volume.pieces.count())
-  var layout = Layout { map, holes, seams, is_left_out, records, hints, hint_shift }
-  layout.leave_out_unread(volume.pieces, reads)
+  left_out = Bits(volume.pieces.count())
+  var layout = Layout { map, holes, seams, left_out, records, hints, hint_shift }
+  layout.leave_out(volume.pieces, reads, most_reads: 0)
   for index, start in pinned_starts {
     if pinned_starts.get(index + 2 * lead) is some(later) { layout.prefetch_hint(later) }
     if pinned_starts.get(index + lead) is some(later) { layout.prefetch_piece_at(later) }
@@ -70,28 +73,32 @@ pub fn Layout.new(volume: Volume, reads: Reads? = none) -> Layout {
   layout
 }
 
-// Counts the seams of just the files that are read, whichever have been left out so far.
-pub fn Layout.count_seams(edit self, files: Pieces, reads: Reads?) {
-  @is_left_out = Bits(files.count())
+// Makes this like a new layout of the disk as it is now, in which files are left out and which
+// holes are newest.
+pub fn Layout.refresh(edit self, files: Pieces, reads: Reads?) {
+  @left_out = Bits(files.count())
   @seams = 0
   for file in 0..files.file_count() { @seams += @seams_in(files.of_file(file)) }
-  @leave_out_unread(files, reads)
+  @leave_out(files, reads, most_reads: 0)
+
+  // This searches the whole disk, which would be wasted if there's nothing to join.
+  if @seams > 0 { @holes = Holes(@map) }
 }
 
-fn Layout.leave_out_unread(edit self, files: Pieces, reads: Reads?) {
-  given = reads else return
-  for file, count in given.counts {
-    if count == 0 { @leave_out(files.of_file(file)) }
+// Leaves out the files that have no more than `most_reads`.
+pub fn Layout.leave_out(edit self, files: Pieces, reads: Reads?, most_reads: Int) {
+  for file in 0..files.file_count() {
+    if reads_of(reads, file) > most_reads { continue }
+    numbers = files.of_file(file)
+    if not @is_to_be_joined(numbers) { continue }
+    @seams -= @seams_in(numbers)
+    _ = @left_out.add_span(numbers)
   }
 }
 
-// Stops counting the seams of the file that has these pieces.
-pub fn Layout.leave_out(edit self, numbers: Span) {
-  for number in numbers.start + 1..numbers.end {
-    if @is_retired(number) or @is_left_out.has(number) { continue }
-    @is_left_out.add(number)
-    @seams -= 1
-  }
+// Whether the file that has these pieces began with a seam, and hasn't been left out.
+pub inline fn Layout.is_to_be_joined(self, numbers: Span) -> Bool {
+  numbers.size() > 1 and not @left_out.has(numbers.start)
 }
 
 // Counts the seams of the file that has these pieces.
@@ -279,7 +286,7 @@ fn Layout.merge(edit self, first: Size, second: Size) {
 inline fn Layout.retire(edit self, number: Size, owner: Size) {
   @set_place(number, owner)
   @set_shape(number, 0)
-  @seams -= Int(not @is_left_out.has(number))
+  @seams -= Int(not @left_out.has(number))
 }
 
 // The numbers between this piece and `next` have to be retired already.

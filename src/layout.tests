@@ -61,3 +61,21 @@ test "two pieces that move in front of a third all merge" {
   for number in 0..2 { layout.merge_around(number) }
   expect layout.pieces(0, 3).map(piece => piece.blocks()) == [Span { start: 0, end: 3 }]
 }
+
+test "a file that's left out has no seams counted, until the layout is refreshed" {
+  given = volume.parse("blocks 20\nfile a 0 2\nfile empty\nfile b 4 6 8\nfile c 10 12 14 16")
+  (files, reads) = (given.pieces, Reads([0, 0, 1, 2]))
+  var layout = Layout(given, reads)
+  expect layout.seams == 5 and not layout.is_to_be_joined(files.of_file(0))
+
+  layout.leave_out(files, reads, most_reads: 1)
+  expect layout.seams == 3 and not layout.is_to_be_joined(files.of_file(2))
+
+  // As an obstacle, b's second piece happens to land after its first.
+  layout.shift(3, Span { start: 5, end: 6 })
+  layout.merge_around(3)
+  expect layout.seams == 3
+
+  layout.refresh(files, reads)
+  expect layout.seams == 4 and layout.is_to_be_joined(files.of_file(2))
+}

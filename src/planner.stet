@@ -14,7 +14,6 @@ part named_file
 
 import parallel
 import ./groups { Groups }
-import ./holes { Holes }
 import ./join { Joiner, are_far_apart }
 import ./landing {
   Landing, Search, each_landing, find_hardest, landings_anywhere, landings_past_large, size_of,
@@ -25,7 +24,7 @@ import ./offers { Offer, Offers }
 import ./padded { padded_list }
 import ./pieces { Pieces }
 import ./prices { Prices, Terms, dearest_join_in }
-import ./reads { Reads }
+import ./reads { Reads, reads_of, reads_of_piece }
 import ./span { Span }
 import ./volume { Volume }
 
@@ -53,7 +52,6 @@ pub fn Planner.new(
   if named is some(file) and reads_of(reads, file) > 0 and volume.fragments_of(file) > 1 {
     attempt = join_named(volume, budget, file)
     var planner = Planner { ..take attempt.planner, reads, named_groups: take attempt.groups }
-    planner.layout.count_seams(files, reads)
     planner.begin_round(files)
     return planner
   }
@@ -63,7 +61,7 @@ pub fn Planner.new(
     () => Prices(files, reads, file => files.of_file(file).size() - 1),
   )
 
-  Planner { seams_before_round: layout.seams, layout, reads, budget, prices }
+  Planner { budget_before_round: budget, layout, reads, budget, prices }
 }
 
 // Replaces `groups` with the next ones, or returns false if there are no more. `files` has to be
@@ -100,29 +98,23 @@ inline fn Planner.try_offer(
   start = @layout.owner_of(taken.pieces.start)
   @layout.list_pieces(Span { ..taken.pieces, start }, edit run)
   if run.size < 2 { return }
-  reads = if @reads is none { 1 } else { reads_of(@reads, files.file_of(start)) }
+  reads = reads_of_piece(@reads, files, start)
   @take_up(taken, @prices.terms(reads, @budget), run, edit groups)
 }
 
-inline fn reads_of(reads: Reads?, file: Int) -> Int {
-  if reads is some(given) { given.counts[file] } else { 1 }
-}
-
-// Returns false if the last round saved nothing, or left nothing to save.
+// Returns false if the last round saved nothing. Every group costs a copy or more.
 fn Planner.turn_to_next_round(edit self, files: Pieces) -> Bool {
-  @layout.count_seams(files, @reads)
-  if @layout.seams == 0 or @layout.seams == @seams_before_round { return false }
+  if @budget == @budget_before_round { return false }
   @begin_round(files)
   @is_later_round = true
   true
 }
 
-// The round's moves are those that a new planner would make of the disk as it is. The seams have to
-// be counted first.
+// The round's moves are those that a new planner would make of the disk as it is.
 fn Planner.begin_round(edit self, files: Pieces) {
-  @layout.holes = Holes(@layout.map)
+  @layout.refresh(files, @reads)
   @prices = Prices(files, @reads, file => @layout.seams_in(files.of_file(file)))
-  (@seams_before_round, @seams_before, @too_few_reads) = (@layout.seams, 0, 0)
+  (@budget_before_round, @seams_before) = (@budget, 0)
 }
 
 fn Planner.has_stalled_too_long(self) -> Bool {
@@ -141,11 +133,8 @@ fn Planner.is_worth_a_pass(self) -> Bool {
 // rest are left out. Returns false if there's none to try.
 fn Planner.turn_to_busier_files(edit self, files: Pieces) -> Bool {
   if @layout.seams == 0 or @layout.seams >= @seams_before { return false }
-  @too_few_reads = @prices.median_reads(above: @too_few_reads) else return false
-  for file in 0..files.file_count() {
-    if reads_of(@reads, file) <= @too_few_reads { @layout.leave_out(files.of_file(file)) }
-  }
-
+  median = @prices.median_reads(file => @layout.is_to_be_joined(files.of_file(file)))
+  @layout.leave_out(files, @reads, most_reads: median else return false)
   @layout.seams > 0
 }
 
@@ -163,11 +152,11 @@ fn Planner.begin_pass(edit self, files: Pieces) {
       var run = List<Piece>()
       made.item.clear()
       for file in start..min(start + files_per_part, files.file_count()) {
-        seams = files.of_file(file).size() - 1
-        if seams < 1 or reads_of(@reads, file) <= @too_few_reads { continue }
+        numbers = files.of_file(file)
+        if not @layout.is_to_be_joined(numbers) { continue }
         terms = @prices.terms(reads_of(@reads, file), @budget)
-        if terms.price == 0 and terms.max_cost(seams) == 0 { continue }
-        @layout.list_pieces(files.of_file(file), edit run)
+        if terms.price == 0 and terms.max_cost(numbers.size() - 1) == 0 { continue }
+        @layout.list_pieces(numbers, edit run)
         if run.size > 1 { offer(@layout, terms, run, known_spread: 0, edit made.item) }
       }
     })
@@ -200,8 +189,7 @@ fn is_much_worse(now: Offer, then: Offer) -> Bool {
 pub type Planner {
   layout: Layout,
   reads: Reads?,
-  too_few_reads: Int = 0,  // a file with no more than this is only moved as an obstacle
-  budget: Int,             // what's left of it
+  budget: Int,  // what's left of it
 
   // The named file's groups, until they're handed over.
   named_groups: Groups? = none,
@@ -214,7 +202,7 @@ pub type Planner {
 
   // These are about the latest round.
   is_later_round: Bool = false,
-  seams_before_round: Int,
+  budget_before_round: Int,
 
   // These are about the latest pass.
   prices: Prices,

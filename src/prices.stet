@@ -3,7 +3,7 @@
 // A file's price is in proportion to its reads, so that every extra seek is worth the same. The
 // prices that are kept here are the busiest file's.
 import ./pieces { Pieces }
-import ./reads { Count, Reads, max_count }
+import ./reads { Count, Reads, default_reads, max_count }
 
 // The busiest file's price is never above what gives the least read the whole budget.
 type Price = i128 where 0 <= it <= i128(1 << 56) * max_count
@@ -12,7 +12,8 @@ type SomeReads = Count where it > 0
 pub type Prices {
   dearest_join: Int,
 
-  // These are about the fragmented files that are read. If no reads are given, none is listed.
+  // These are about the fragmented files that are read. If no reads are given, every file has the
+  // same price, so for speed none is listed.
   candidates: List<Candidate>,
   most_reads: SomeReads,
   least_reads: SomeReads,
@@ -24,7 +25,7 @@ pub type Prices {
 }
 
 // A file, as it was before the first pass.
-type Candidate { reads: Int, seams: Int, dearest_join: Int }
+type Candidate { file: Int, reads: Int, seams: Int, dearest_join: Int }
 
 // A join moves at most its run, obstacles of the same size, and one more as large at each edge.
 // Only the group that shifts large obstacles for the named file can cost more, and it has no price.
@@ -35,14 +36,15 @@ pub fn Prices.new(files: Pieces, reads: Reads?, seams_of: fn(Int) -> Int) -> Pri
   for file in 0..files.file_count() {
     dearest = dearest_join_in(files, file)
     dearest_join = max(dearest_join, dearest)
+    given = reads else continue
     seams = seams_of(file)
-    if reads is some(given) and given.counts[file] > 0 and seams > 0 {
-      candidates.push(Candidate { reads: given.counts[file], seams, dearest_join: dearest })
+    if given.counts[file] > 0 and seams > 0 {
+      candidates.push(Candidate { file, reads: given.counts[file], seams, dearest_join: dearest })
     }
   }
 
-  most_reads = candidates.max_by(file => file.reads)?.reads else 1
-  least_reads = candidates.min_by(file => file.reads)?.reads else 1
+  most_reads = candidates.max_by(file => file.reads)?.reads else default_reads
+  least_reads = candidates.min_by(file => file.reads)?.reads else default_reads
   Prices { dearest_join, candidates, most_reads, least_reads }
 }
 
@@ -79,9 +81,9 @@ fn Prices.demand(self, price: i128) -> i128 {
   })
 }
 
-// Of the files with more than `above` reads, returns what the middle one has, or the lower of two.
-pub fn Prices.median_reads(self, above: Int) -> Int? {
-  var counts = @candidates.map(file => file.reads).filter(count => count > above)
+// Of the candidates that `is_counted`, returns the middle one's reads, or the lower of two.
+pub fn Prices.median_reads(self, is_counted: fn(Int) -> Bool) -> Int? {
+  var counts = @candidates.filter_map(each => if is_counted(each.file) { each.reads } else { none })
   counts.sort_by_int(count => count)
   counts.get((counts.size - 1) / 2)
 }

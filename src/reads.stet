@@ -4,6 +4,7 @@
 //   1200 index
 import printf
 import ./fragments { extra_seeks_in, total_extra_seeks }
+import ./pieces { Pieces }
 import ./volume { Volume, byte_order_mark }
 
 pub const max_count = 1_000_000_000
@@ -17,6 +18,19 @@ pub type Reads {
 
 pub fn Reads.new(take counts: List<Count>, unknown_names: Int = 0) -> Reads {
   Reads { counts, unknown_names }
+}
+
+// A file's seeks count once for each of its reads. If no counts are given, every file has this
+// many.
+pub const default_reads = 1
+
+pub inline fn reads_of(reads: Reads?, file: Int) -> Count {
+  if reads is some(given) { given.counts[file] } else { default_reads }
+}
+
+// The same, for the file that has this piece. For speed, that's only searched for if it matters.
+pub inline fn reads_of_piece(reads: Reads?, files: Pieces, piece: Int) -> Count {
+  if reads is none { default_reads } else { reads_of(reads, files.file_of(piece)) }
 }
 
 pub fn Reads.total(self) -> Int {

@@ -5,7 +5,7 @@ import unicode
 import ./defragment { Outcome }
 import ./disk_map
 import ./fragments { fragments_in, total_extra_seeks, total_fragments }
-import ./reads { Reads }
+import ./reads { Reads, reads_of }
 import ./volume { Volume }
 
 const max_listed_files = 10
@@ -127,8 +127,7 @@ spec fn counted(count: Int, singular: [u8], plural: [u8]) -> [u8] {
 // Lists the files that gained most.
 fn file_table(before: Volume, after: Volume, reads: Reads?) -> Text {
   changes = List.filled_by(before.file_count(), file => {
-    weight = if reads is some(given) { given.counts[file] } else { 1 }
-    (weight * (after.fragments_of(file) - before.fragments_of(file)), file)
+    (reads_of(reads, file) * (after.fragments_of(file) - before.fragments_of(file)), file)
   })
 
   var rows: List<List<Text>> = [["File", "Blocks", "Fragments before", "After"]]
