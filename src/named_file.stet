@@ -10,13 +10,13 @@ part of planner
 const lower_prices = [3, 2, 1]
 
 // A plan for one file, and the planner as that leaves it.
-type Attempt { planner: Planner, pieces: Span, groups: Groups = Groups() }
+type Attempt { planner: Planner, pieces: Span }
 
 fn Attempt.new(volume: Volume, budget: Size, file: Int) -> Attempt {
   Attempt { planner: Planner(volume, budget), pieces: volume.pieces.of_file(file) }
 }
 
-fn Attempt.seams(self) -> Int { @planner.layout.seams_in(@pieces) }
+fn Attempt.seams(self) -> Int { @planner.draft.layout.seams_in(@pieces) }
 
 fn join_named(volume: Volume, budget: Size, file: Int) -> Attempt {
   var best = best_by_passes(volume, budget, file)
@@ -26,7 +26,7 @@ fn join_named(volume: Volume, budget: Size, file: Int) -> Attempt {
   var at_once = Attempt(volume, budget, file)
   at_once.join_past_large()
   if at_once.seams() == 0 { return at_once }
-  if best.groups.copies > 0 { best.join_past_large() }
+  if best.planner.draft.groups.copies > 0 { best.join_past_large() }
   best
 }
 
@@ -42,7 +42,8 @@ fn best_by_passes(
   files = volume.pieces
   var best = Attempt(volume, budget, file)
   best.make_passes(files, quarters: 4, max_stalled_seams)
-  has_run_short = best.groups.copies > 0 and best.planner.budget < dearest_join_in(files, file)
+  has_run_short = best.planner.draft.groups.copies > 0
+    and best.planner.draft.budget < dearest_join_in(files, file)
   if best.seams() == 0 or not has_run_short { return best }
 
   others = parallel.map(lower_prices, quarters => {
@@ -62,8 +63,8 @@ fn best_by_passes(
 simd fn Attempt.make_passes(edit self, files: Pieces, quarters: Int, max_stalled_seams: Int) {
   edit planner = @planner
   var run = List<Piece>(), seams_before = 0, stalled_seams = 0
-  while planner.budget > 0 and planner.layout.holes.largest.size() > 0 {
-    seams = planner.layout.seams_in(@pieces)
+  while planner.draft.can_copy() {
+    seams = planner.draft.layout.seams_in(@pieces)
     if seams == 0 { return }
     is_stalled = has_stalled(seams_before, seams)
     if planner.prices.is_any_price and is_stalled {
@@ -72,49 +73,45 @@ simd fn Attempt.make_passes(edit self, files: Pieces, quarters: Int, max_stalled
     }
 
     is_worth_a_search = seams_before == 0 or not is_stalled
-    planner.prices.raise(planner.budget, seams, is_stalled, quarters)
+    planner.prices.raise(planner.draft.budget, seams, is_stalled, quarters)
     seams_before = seams
 
     // This offer is at any cost, and is split if it can't be taken up.
-    whole = Offer { pieces: @pieces, extra_seeks: seams, cost: planner.budget }
-    planner.try_offer(files, whole, edit run, edit @groups)
-    if is_worth_a_search and planner.layout.seams_in(@pieces) > 0 {
-      planner.join_anywhere(run, edit @groups)
+    whole = Offer { pieces: @pieces, extra_seeks: seams, cost: planner.draft.budget }
+    planner.try_offer(files, whole, edit run)
+    if is_worth_a_search and planner.draft.layout.seams_in(@pieces) > 0 {
+      planner.join_anywhere(run)
     }
 
-    while planner.budget > 0 and planner.offers.pop() is some(best) {
+    while planner.draft.budget > 0 and planner.offers.pop() is some(best) {
       planner.prefetch_upcoming()
-      planner.try_offer(files, best, edit run, edit @groups)
+      planner.try_offer(files, best, edit run)
     }
   }
 }
 
 // Joins the whole file in one group, if obstacles of any size can be shifted for that.
 fn Attempt.join_past_large(edit self) {
-  edit layout = @planner.layout
-  if layout.holes.largest.size() == 0 { return }
+  if not @planner.draft.can_copy() { return }
+  edit layout = @planner.draft.layout
   var run = List<Piece>()
   layout.list_pieces(@pieces, edit run)
-  landings = landings_past_large(edit layout.map, run, @planner.budget)
-  @planner.join_at_any(run, landings, edit @groups)
+  landings = landings_past_large(edit layout.map, run, @planner.draft.budget)
+  @planner.join_at_any(run, landings)
 }
 
 // Pins may rule out the few landings that a run usually tries. For one file, there's time to search
 // the whole disk.
-fn Planner.join_anywhere(edit self, run: [Piece], edit groups: Groups) {
+fn Planner.join_anywhere(edit self, run: [Piece]) {
   if run.any(piece => piece.is_pinned) { return }
-  @join_at_any(run, landings_anywhere(@layout.map, run, @budget), edit groups)
+  @join_at_any(run, landings_anywhere(@draft.layout.map, run, @draft.budget))
 }
 
 // Joins the run at the first of these landings that works, if one does.
-fn Planner.join_at_any(edit self, run: [Piece], landings: [Landing], edit groups: Groups) {
+fn Planner.join_at_any(edit self, run: [Piece], landings: [Landing]) {
   for landing in landings {
-    if @joiner.join(edit @layout, run, are_apart: false, landing, @budget, edit groups)
-        is some(copies) {
-      @budget -= copies
-      return
-    }
+    if @draft.join(run, are_apart: false, landing) { return }
   }
 
-  @layout.holes.find_largest(@layout.map)
+  @draft.layout.holes.find_largest(@draft.layout.map)
 }

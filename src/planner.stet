@@ -13,8 +13,9 @@
 part named_file
 
 import parallel
+import ./draft { Draft }
 import ./groups { Groups }
-import ./join { Joiner, are_far_apart }
+import ./join { are_far_apart }
 import ./landing {
   Landing, Search, each_landing, find_hardest, landings_anywhere, landings_past_large, size_of,
   spread_of,
@@ -51,30 +52,28 @@ pub fn Planner.new(
   // Every group has to save an extra seek, so a file that's never read can't be joined.
   if named is some(file) and reads_of(reads, file) > 0 and volume.fragments_of(file) > 1 {
     attempt = join_named(volume, budget, file)
-    var planner = Planner { ..take attempt.planner, reads, named_groups: take attempt.groups }
+    var planner = Planner { ..take attempt.planner, reads }
     planner.begin_round(files)
     return planner
   }
 
-  (layout, prices) = parallel.both_complete(
-    () => Layout(volume, reads),
+  (draft, prices) = parallel.both_complete(
+    () => Draft(volume, budget, reads),
     () => Prices(files, reads, file => files.of_file(file).size() - 1),
   )
 
-  Planner { budget_before_round: budget, layout, reads, budget, prices }
+  Planner { budget_before_round: budget, draft, reads, prices }
 }
 
 // Replaces `groups` with the next ones, or returns false if there are no more. `files` has to be
 // from the volume that the planner was made for.
 pub simd fn Planner.choose(edit self, files: Pieces, edit groups: Groups) -> Bool {
   var run = List<Piece>()
-  groups.clear()
-  if @named_groups.take() is some(chosen) { groups = chosen }
-  batch_size = (@budget / 2).clamp(smallest_batch, largest_batch)
-  while @budget > 0 and not @is_finished and groups.copies < batch_size {
+  batch_size = (@draft.budget / 2).clamp(smallest_batch, largest_batch)
+  while @draft.budget > 0 and not @is_finished and @draft.groups.copies < batch_size {
     if @offers.pop() is some(best) {
       @prefetch_upcoming()
-      @try_offer(files, best, edit run, edit groups)
+      @try_offer(files, best, edit run)
     } else if @has_stalled_too_long() {
       @is_finished = true
     } else if @is_worth_a_pass() or @turn_to_busier_files(files) {
@@ -84,27 +83,22 @@ pub simd fn Planner.choose(edit self, files: Pieces, edit groups: Groups) -> Boo
     }
   }
 
+  @draft.hand_over(edit groups)
   groups.copies > 0
 }
 
 // Other joins may have merged the offer's pieces since it was made. `run` is scratch space.
-inline fn Planner.try_offer(
-  edit self,
-  files: Pieces,
-  taken: Offer,
-  edit run: List<Piece>,
-  edit groups: Groups,
-) {
-  start = @layout.owner_of(taken.pieces.start)
-  @layout.list_pieces(Span { ..taken.pieces, start }, edit run)
+inline fn Planner.try_offer(edit self, files: Pieces, taken: Offer, edit run: List<Piece>) {
+  start = @draft.layout.owner_of(taken.pieces.start)
+  @draft.layout.list_pieces(Span { ..taken.pieces, start }, edit run)
   if run.size < 2 { return }
   reads = reads_of_piece(@reads, files, start)
-  @take_up(taken, @prices.terms(reads, @budget), run, edit groups)
+  @take_up(taken, @prices.terms(reads, @draft.budget), run)
 }
 
 // Returns false if the last round saved nothing. Every group costs a copy or more.
 fn Planner.turn_to_next_round(edit self, files: Pieces) -> Bool {
-  if @budget == @budget_before_round { return false }
+  if @draft.budget == @budget_before_round { return false }
   @begin_round(files)
   @is_later_round = true
   true
@@ -112,37 +106,36 @@ fn Planner.turn_to_next_round(edit self, files: Pieces) -> Bool {
 
 // The round's moves are those that a new planner would make of the disk as it is.
 fn Planner.begin_round(edit self, files: Pieces) {
-  @layout.refresh(files, @reads)
-  @prices = Prices(files, @reads, file => @layout.seams_in(files.of_file(file)))
-  (@budget_before_round, @seams_before) = (@budget, 0)
+  @draft.layout.refresh(files, @reads)
+  @prices = Prices(files, @reads, file => @draft.layout.seams_in(files.of_file(file)))
+  (@budget_before_round, @seams_before) = (@draft.budget, 0)
 }
 
 fn Planner.has_stalled_too_long(self) -> Bool {
   @is_later_round
     and @stalled_seams >= @max_stalled_seams
-    and has_stalled(@seams_before, @layout.seams)
+    and has_stalled(@seams_before, @draft.layout.seams)
 }
 
 fn Planner.is_worth_a_pass(self) -> Bool {
-  // A block can only be copied to a free one.
-  if @layout.seams == 0 or @layout.holes.largest.size() == 0 { return false }
-  not (@prices.is_any_price and has_stalled(@seams_before, @layout.seams))
+  if @draft.layout.seams == 0 or not @draft.can_copy() { return false }
+  not (@prices.is_any_price and has_stalled(@seams_before, @draft.layout.seams))
 }
 
 // A pass that stalls may still have made room for a busy file, which is worth another try if the
 // rest are left out. Returns false if there's none to try.
 fn Planner.turn_to_busier_files(edit self, files: Pieces) -> Bool {
-  if @layout.seams == 0 or @layout.seams >= @seams_before { return false }
-  median = @prices.median_reads(file => @layout.is_to_be_joined(files.of_file(file)))
-  @layout.leave_out(files, @reads, most_reads: median else return false)
-  @layout.seams > 0
+  if @draft.layout.seams == 0 or @draft.layout.seams >= @seams_before { return false }
+  median = @prices.median_reads(file => @draft.layout.is_to_be_joined(files.of_file(file)))
+  @draft.layout.leave_out(files, @reads, most_reads: median else return false)
+  @draft.layout.seams > 0
 }
 
 fn Planner.begin_pass(edit self, files: Pieces) {
-  is_stalled = has_stalled(@seams_before, @layout.seams)
-  if @is_later_round and is_stalled { @stalled_seams += @layout.seams }
-  @prices.raise(@budget, @layout.seams, is_stalled)
-  @seams_before = @layout.seams
+  is_stalled = has_stalled(@seams_before, @draft.layout.seams)
+  if @is_later_round and is_stalled { @stalled_seams += @draft.layout.seams }
+  @prices.raise(@draft.budget, @draft.layout.seams, is_stalled)
+  @seams_before = @draft.layout.seams
 
   part_count = min(files.file_count(), files_at_once).ceil_div(files_per_part)
   var parts = padded_list(part_count, List<Offer>())
@@ -153,11 +146,13 @@ fn Planner.begin_pass(edit self, files: Pieces) {
       made.item.clear()
       for file in start..min(start + files_per_part, files.file_count()) {
         numbers = files.of_file(file)
-        if not @layout.is_to_be_joined(numbers) { continue }
-        terms = @prices.terms(reads_of(@reads, file), @budget)
+        if not @draft.layout.is_to_be_joined(numbers) { continue }
+        terms = @prices.terms(reads_of(@reads, file), @draft.budget)
         if terms.price == 0 and terms.max_cost(numbers.size() - 1) == 0 { continue }
-        @layout.list_pieces(numbers, edit run)
-        if run.size > 1 { offer(@layout, terms, run, known_spread: 0, edit made.item) }
+        @draft.layout.list_pieces(numbers, edit run)
+        if run.size > 1 {
+          offer(@draft.layout, terms, run, known_spread: 0, edit made.item)
+        }
       }
     })
 
@@ -171,8 +166,8 @@ fn Planner.begin_pass(edit self, files: Pieces) {
 // say which parts of the map to fetch.
 inline fn Planner.prefetch_upcoming(self) {
   upcoming = @offers.upcoming()
-  if upcoming.get(upcoming.size - 6) is some(pieces) { @layout.prefetch_pieces(pieces) }
-  if upcoming.get(upcoming.size - 2) is some(pieces) { @layout.prefetch_blocks(pieces) }
+  if upcoming.get(upcoming.size - 6) is some(pieces) { @draft.layout.prefetch_pieces(pieces) }
+  if upcoming.get(upcoming.size - 2) is some(pieces) { @draft.layout.prefetch_blocks(pieces) }
 }
 
 // A pass looks at every seam, so a long series of passes that each mend a few would take too long.
@@ -187,12 +182,8 @@ fn is_much_worse(now: Offer, then: Offer) -> Bool {
 }
 
 pub type Planner {
-  layout: Layout,
+  draft: Draft,
   reads: Reads?,
-  budget: Int,  // what's left of it
-
-  // The named file's groups, until they're handed over.
-  named_groups: Groups? = none,
 
   // After the first round, a stall ends the run once the passes that follow one have looked at this
   // many seams in all. With no limit, a crowded disk would take far longer, and gain little.
@@ -210,7 +201,6 @@ pub type Planner {
   offers: Offers = Offers(),
 
   // These are scratch space.
-  joiner: Joiner = Joiner(),
   landings: List<Landing> = [],
   made: List<Offer> = [],
 }
@@ -277,7 +267,7 @@ inline fn split_point(run: [Piece], hardest: Int) -> Int? {
 }
 
 // Joins an offer's run, if the offer still holds.
-simd fn Planner.take_up(edit self, taken: Offer, terms: Terms, run: [Piece], edit groups: Groups) {
+simd fn Planner.take_up(edit self, taken: Offer, terms: Terms, run: [Piece]) {
   search = Search {
     size: size_of(run),
     hardest: find_hardest(run).0,
@@ -286,21 +276,19 @@ simd fn Planner.take_up(edit self, taken: Offer, terms: Terms, run: [Piece], edi
   }
 
   dearer_cost = @list_landings(run, search, taken, extra_seeks_of(terms, run))
-  are_apart = not @landings.is_empty() and are_far_apart(run, search, @layout.holes.largest.size())
+  are_apart =
+    not @landings.is_empty() and are_far_apart(run, search, @draft.layout.holes.largest.size())
   for index, landing in @landings {
     if @landings[..index].any(earlier => earlier.start == landing.start) { continue }
-    if @joiner.join(edit @layout, run, are_apart, landing, @budget, edit groups) is some(copies) {
-      @budget -= copies
-      return
-    }
+    if @draft.join(run, are_apart, landing) { return }
   }
 
-  if not @landings.is_empty() { @layout.holes.find_largest(@layout.map) }
+  if not @landings.is_empty() { @draft.layout.holes.find_largest(@draft.layout.map) }
   if dearer_cost is some(cost) {
     @offers.push(Offer { pieces: taken.pieces, extra_seeks: extra_seeks_of(terms, run), cost })
   } else if split_point(run, search.hardest) is some(shared) {
-    offer(@layout, terms, run[..=shared], search.spread, edit @made)
-    offer(@layout, terms, run[shared..], search.spread, edit @made)
+    offer(@draft.layout, terms, run[..=shared], search.spread, edit @made)
+    offer(@draft.layout, terms, run[shared..], search.spread, edit @made)
     for made in @made { @offers.push(made) }
     @made.clear()
   }
@@ -315,14 +303,15 @@ inline fn Planner.list_landings(
   taken: Offer,
   extra_seeks: Int,
 ) -> Int? {
-  var hole = @layout.holes.largest
+  var hole = @draft.layout.holes.largest
   if search.size <= min(search.max_cost, hole.size()) {
-    hole = @layout.holes.best_fit(@layout.map, search.size) else panic("the largest hole fits")
+    hole = @draft.layout.holes.best_fit(@draft.layout.map, search.size)
+      else panic("the largest hole fits")
   }
 
   var dearer_cost: Int? = none
   @landings.clear()
-  each_landing(@layout, run, search, hole, landing => {
+  each_landing(@draft.layout, run, search, hole, landing => {
     if is_much_worse(Offer { ..taken, extra_seeks, cost: landing.cost }, taken) {
       dearer_cost = landing.cost
       return landing.cost - 1

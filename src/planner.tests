@@ -473,7 +473,7 @@ fn mostly_stuck() -> Volume {
 fn saved_after_stall(max_stalled_seams: Int) -> Int {
   before = mostly_stuck()
   var disk = Disk(before, 4)
-  best_by_passes(before, 4, 1, max_stalled_seams).groups
+  best_by_passes(before, 4, 1, max_stalled_seams).planner.draft.groups
     .each((shifts, moves) => disk.run(shifts, moves))
   before.fragments_of(1) - disk.volume().fragments_of(1)
 }
@@ -571,11 +571,11 @@ test "a second run with the rest of the budget finds nothing to join" (seed: u32
 // Returns how many offers each pass takes up, which is where planning's time goes.
 fn offers_by_pass(volume: Volume, budget: Size) -> List<Int> {
   var planner = Planner(volume, budget), counts = List<Int>()
-  while planner.budget > 0 and planner.is_worth_a_pass() {
+  while planner.draft.budget > 0 and planner.is_worth_a_pass() {
     planner.begin_pass(volume.pieces)
-    var count = 0, run = List<Piece>(), groups = Groups()
+    var count = 0, run = List<Piece>()
     while planner.offers.pop() is some(best) {
-      planner.try_offer(volume.pieces, best, edit run, edit groups)
+      planner.try_offer(volume.pieces, best, edit run)
       count += 1
     }
 
