@@ -1,9 +1,11 @@
 import random
 import ./disk { Disk, Move, Shift }
+import ./named_file { mostly_stuck }
 import ./picture { block_moves, files_of, picture_of, random_picture, volume_of }
 import ./plain_planner { BlockMove, plain_plan }
 import ./reads { Count }
 import ./sample
+import ./span { Span }
 import ./varied { varied_volume }
 import ./volume { File }
 
@@ -462,27 +464,6 @@ test "a named file ends whole if a large obstacle can slide far enough" (seed: u
   expect is_made_whole(before, size + wall.size()) == (left + right >= size)
 }
 
-// The file a has a block that has to wait until blocks 1 to 3 have left, and 200 pinned pieces.
-fn mostly_stuck() -> Volume {
-  stuck = List.filled_by(200, piece => "{215 - piece}").join(" ")
-  text = "blocks 216\nfile b 12 14\nfile a 0 5 7 1-3 {stuck}\npin 0 4 6-7 11 15-215"
-  volume.parse(text) catch e { panic("{e}") }
-}
-
-// Returns the seeks that a saves in its own passes.
-fn saved_after_stall(max_stalled_seams: Int) -> Int {
-  before = mostly_stuck()
-  var disk = Disk(before, 4)
-  best_by_passes(before, 4, 1, max_stalled_seams).planner.draft.groups
-    .each((shifts, moves) => disk.run(shifts, moves))
-  before.fragments_of(1) - disk.volume().fragments_of(1)
-}
-
-test "up to a limit, a named file gets another pass after one that saved under 1% of its seeks" {
-  expect saved_after_stall(max_stalled_seams: 202) == 2
-  expect saved_after_stall(max_stalled_seams: 201) == 1
-}
-
 test "a named file's passes after a stall are the plain planner's" {
   set_time_limit(120s)
   check_against_plain(mostly_stuck(), each(4, 400, 1 << 30), none, named: 1)
@@ -574,8 +555,7 @@ fn offers_by_pass(volume: Volume, budget: Size) -> List<Int> {
   while planner.draft.budget > 0 and planner.is_worth_a_pass() {
     planner.begin_pass(volume.pieces)
     var count = 0, run = List<Piece>()
-    while planner.offers.pop() is some(best) {
-      planner.try_offer(volume.pieces, best, edit run)
+    while planner.pass.take_up_next(edit planner.draft, volume.pieces, none, edit run) {
       count += 1
     }
 

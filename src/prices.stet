@@ -55,7 +55,7 @@ pub fn Prices.new(files: Pieces, reads: Reads?, seams_of: fn(Int) -> Int) -> Pri
 //
 // Otherwise it's raised for as long as the files could spend no more than twice the budget in all,
 // or twice what they could in the last pass, and the least read gets no more than that even price.
-pub fn Prices.raise(edit self, budget: Int, seams: Int, has_stalled: Bool, quarters: Int = 4) {
+pub fn Prices.raise(edit self, budget: Int, seams: Int, has_stalled: Bool, quarters: Int) {
   even_price = max(2 * budget * quarters / (4 * seams), 1)
   allowance = 2 * max(@demand(@price), i128(budget) * @most_reads)
   var price = max(2 * @price, i128(even_price))

@@ -11,7 +11,7 @@ fn allowed(counts: List<Count>, budget: Int, passes: Int = 1) -> Text {
   files = (volume.parse(text) catch e { panic("{e}") }).pieces
   var prices = Prices(files, Reads(counts), _ => 1), costs = List<List<Int>>()
   for _ in 0..passes {
-    prices.raise(budget, counts.size, has_stalled: false)
+    prices.raise(budget, counts.size, has_stalled: false, quarters: 4)
     costs.push(counts.map(count => prices.terms(count, budget).max_cost(1)))
   }
 
