@@ -133,7 +133,7 @@ The planner only proposes moves. The simulated disk carries them out on another 
 | In src/ | Its job |
 |-|-|
 | defragment, groups | Pass the planner's choices to the disk, in batches |
-| planner, prices, offers | Rank the joins, and split a file that can't be joined whole |
+| planner, round, pass, draft, prices, offers | Rank the joins, and split a file that can't be joined whole |
 | named_file | Make several plans for the named file, and keep the best |
 | landing, join, schedule | Find where pieces can land, clear that area, and put the copies in order |
 | layout, block_map, holes | Find pieces and free space quickly |

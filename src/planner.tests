@@ -122,8 +122,8 @@ fn waiting_among_stuck(stuck: Int) -> Volume {
 }
 
 // By default, only the first round makes any passes.
-fn fragments_left_in_a(before: Volume, counts: List<Count>, max_stalled_seams: Int = 0) -> Int {
-  var planner = Planner { ..Planner(before, 1 << 40, Reads(counts)), max_stalled_seams }
+fn fragments_left_in_a(before: Volume, counts: List<Count>, patience: Int = 0) -> Int {
+  var planner = Planner { ..Planner(before, 1 << 40, Reads(counts)), patience }
   var disk = Disk(before, 1 << 40), groups = Groups()
   while planner.choose(before.pieces, edit groups) {
     groups.each((shifts, moves) => disk.run(shifts, moves))
@@ -142,8 +142,8 @@ test "a busy file gets another pass, though the last saved under 1% of the other
 
 test "up to a limit, a run goes on after a pass that saved under 1% of the seeks" {
   (crowd, counts) = (waiting_among_stuck(200), List.filled(202, Count(1)))
-  expect fragments_left_in_a(crowd, counts, max_stalled_seams: 1) == 1
-  expect fragments_left_in_a(crowd, counts, max_stalled_seams: 0) == 2
+  expect fragments_left_in_a(crowd, counts, patience: 1) == 1
+  expect fragments_left_in_a(crowd, counts, patience: 0) == 2
   check_against_plain(crowd, 1 << 40)
 }
 
@@ -549,20 +549,21 @@ test "a second run with the rest of the budget finds nothing to join" (seed: u32
   }
 }
 
-// Returns how many offers each pass takes up, which is where planning's time goes.
-fn offers_by_pass(volume: Volume, budget: Size) -> List<Int> {
-  var planner = Planner(volume, budget), counts = List<Int>()
-  while planner.draft.budget > 0 and planner.is_worth_a_pass() {
-    planner.begin_pass(volume.pieces)
-    var count = 0, run = List<Piece>()
-    while planner.pass.take_up_next(edit planner.draft, volume.pieces, none, edit run) {
+// Returns how many offers each pass of each round takes up, which is where planning's time goes.
+fn offers_by_round(volume: Volume, budget: Size) -> List<List<Int>> {
+  var planner = Planner(volume, budget), rounds = Map<Int, List<Int>>(), run = List<Piece>()
+  while planner.begin_pass(volume.pieces) {
+    var count = 0
+    while planner.round.pass.take_up_next(edit planner.draft, volume.pieces, none, edit run) {
       count += 1
     }
 
-    counts.push(count)
+    // No two rounds begin with the same budget.
+    rounds.get_or_insert(planner.round.budget_before, []).push(count)
   }
 
-  counts
+  expect not rounds.is_empty()
+  rounds.values()
 }
 
 // Files that have pieces of these sizes, in a random order. The disk has one free block, and after
@@ -587,8 +588,8 @@ fn crowded_volume(sizes: [List<Int>], seed: u32) -> Volume {
 
 test "one large file doesn't make a crowded disk be searched over and over" {
   small_files: List<List<Int>> = List.filled(500, [4, 5, 4])
-  counts = offers_by_pass(crowded_volume(small_files + [[50_000]], seed: 1), budget: 50_000)
-  expect counts.sum() <= 3 * counts[0]
+  crowded = crowded_volume(small_files + [[50_000]], seed: 1)
+  for counts in offers_by_round(crowded, budget: 50_000) { expect counts.sum() <= 3 * counts[0] }
 }
 
 // The budget could pay for any join of the small pieces, and can't move a large one.
@@ -606,6 +607,7 @@ test "where there's no room to join anything, planning gives up within a few sea
     file.insert(rng.below(file.size + 1), 40_001 + rng.below(9999))
   }
 
-  counts = offers_by_pass(crowded_volume(sizes, seed), budget: 40_000)
-  expect counts.sum() <= 4 * counts[0]
+  for counts in offers_by_round(crowded_volume(sizes, seed), budget: 40_000) {
+    expect counts.sum() <= 4 * counts[0]
+  }
 }
