@@ -1,4 +1,6 @@
 // The defrag command. This is the only module that reads or writes anything outside the program.
+part guards
+
 import cli
 import file_changes
 import file_details
@@ -44,14 +46,19 @@ Run is cli.Cli {
 
 Sample is cli.Cli { full as "--full PERCENT", pinned as "--pinned PERCENT" }
 
-// The list of moves would replace a volume.
-type MovesClash {}
+// What `run` is asked to do. With no `input`, the volume is read from standard input.
+type Job { input: Path?, budget: Size, out: Path?, moves: Path?, reads: Path?, named: Text? }
 
-// This output would change the file of reads.
-type ReadsClash = out | moves | stdout | stderr
-
-// This option would replace a file that begins like a file of reads.
-type CountsClash { option: Text }
+fn Job.new(input: cli.FileOrDash, options: Run) -> Job {
+  Job {
+    input: input.path(),
+    budget: options.budget,
+    out: options.out?.path(),
+    moves: options.moves?.path(),
+    reads: options.reads?.path(),
+    named: options.first,
+  }
+}
 
 type InvalidReads { file: Text, invalid: reads.Invalid }
 
@@ -61,7 +68,7 @@ type UnknownFile { name: Text }
 // error too, as after `2>&1`, the report follows it as comments, so that it still reads back.
 type ReportPlace = stdout | stderr | stderr_as_comments
 
-fn run(input: Path?, budget: Size, out: Path?, moves: Path?, reads_file: Path?, name_given: Text?) {
+fn run(job: Job) {
   // What's saved and what's reported are the outcome for the volume that was read.
   claim before Volume.write(saved, _) {
     last defragment returned outcome and identical(saved, outcome.after)
@@ -73,54 +80,50 @@ fn run(input: Path?, budget: Size, out: Path?, moves: Path?, reads_file: Path?, 
 
   // The report's last line is about the file that was named.
   claim before report(reported, subject) {
-    if name_given is some(name) {
+    if job.named is some(name) {
       subject is some(file) and reported.after.has_name(file, system.raw_name_bytes(name))
     } else {
       subject is none
     }
   }
 
-  claim before defragment(_, _, _, _, is_listed, _) { is_listed == (moves is not none) }
+  claim before defragment(_, _, _, _, is_listed, _) { is_listed == (job.moves is not none) }
   claim before defragment(given, _, _, allowed, _, _) {
-    last read_volume returned volume_read and identical(given, volume_read) and allowed == budget
+    last read_volume returned volume_read
+      and identical(given, volume_read)
+      and allowed == job.budget
   }
 
   claim before defragment(_, given, _, _, _, _) {
     last reads_for returned reads_read and identical(given, reads_read)
   }
 
-  if reads_file is some(path) { check_spares_reads(path, out, moves) }
-  check_replaceable(out, moves)
-  if moves is not none {
-    check_apart(moves, input else stdin_file())
-    check_apart(moves, out)
-  }
-
-  before = read_volume(input)
-  named = find_file(before, name_given)
-  counts = reads_for(before, reads_file)
-  place = report_place(out, moves)  // This can't wait, since a file that's saved is a new one.
+  check_before_run(job)
+  before = read_volume(job.input)
+  named = find_file(before, job.named)
+  counts = reads_for(before, job.reads)
+  place = report_place(job)  // This can't wait, since a file that's saved is a new one.
 
   // The volume is saved after the moves, so that a run that fails to save either can be repeated
   // even if it's saving in place.
-  outcome = if moves is some(path) {
-    defragment_and_list(before, counts, named, budget, out, path)
+  outcome = if job.moves is some(path) {
+    defragment_and_list(job, before, counts, named, path)
   } else {
-    defragment(before, counts, named, budget, is_listed: false, _ => {})
+    defragment(before, counts, named, job.budget, is_listed: false, _ => {})
   }
 
-  check_apart(moves, out)  // A disk that ignores case only matches "a" and "A" once one exists.
-  if out is some(path) {
-    check_holds_no_counts(path, "--out")
+  if job.out is some(path) {
+    check_before_saving_volume(job)
     io.save_or_print(path, add => outcome.after.write(bytes => add(bytes)))
   }
 
   print_report(report(outcome, named), place)
 }
 
-fn report_place(out: Path?, moves: Path?) -> ReportPlace {
-  if not leads_to(out, "/dev/stdout") and not leads_to(moves, "/dev/stdout") { return :stdout }
-  if leads_to(out, "/dev/stderr") { :stderr_as_comments } else { :stderr }
+fn report_place(job: Job) -> ReportPlace {
+  is_stdout_taken = leads_to(job.out, "/dev/stdout") or leads_to(job.moves, "/dev/stdout")
+  if not is_stdout_taken { return :stdout }
+  if leads_to(job.out, "/dev/stderr") { :stderr_as_comments } else { :stderr }
 }
 
 // Only a pipe or a plain file counts, and not a terminal. Some shells make pipes from sockets.
@@ -173,14 +176,12 @@ fn reads_for(before: Volume, file: Path?) -> Reads? {
 }
 
 // The list can be far larger than the volume. So if it's for a plain file, it's written as it's
-// made, to a hidden file that takes that one's place at the end. A volume or counts may have been
-// saved by then, as by `tee`, so both outputs are checked again just before.
+// made, to a hidden file that takes that one's place at the end.
 fn defragment_and_list(
+  job: Job,
   before: Volume,
   counts: Reads?,
   named: Int?,
-  budget: Size,
-  out: Path?,
   path: Path,
 ) -> Outcome {
   var outcome: Outcome? = none, has_begun = false
@@ -188,8 +189,9 @@ fn defragment_and_list(
   // A link is resolved first, since one to a standard stream would log a warning before the report.
   file_changes.save_by_writer(file_details.resolve_link(path), (edit writer) => {
     has_begun = true
-    outcome = defragment(before, counts, named, budget, is_listed: true, text => writer.add(text))
-    check_replaceable(out, path)
+    outcome =
+      defragment(before, counts, named, job.budget, is_listed: true, text => writer.add(text))
+    check_before_saving_moves(job)
   }) catch e {
     if has_begun { fail e }
   }
@@ -198,65 +200,10 @@ fn defragment_and_list(
 
   // It may be a pipe or a terminal. If not, this fails too, and says why.
   var listed = List<u8>()
-  held = defragment(before, counts, named, budget, is_listed: true, text => listed.extend(text))
-  check_replaceable(out, path)
+  held = defragment(before, counts, named, job.budget, is_listed: true, text => listed.extend(text))
+  check_before_saving_moves(job)
   io.save_or_print(path, add => add(listed))
   held
-}
-
-// Returns a name for the file that standard input is redirected from, if it is.
-fn stdin_file() -> Path? {
-  path: Path = "/dev/stdin"
-  if io.stat(path)?.kind == :file { path } else { none }
-}
-
-fn check_replaceable(out: Path?, moves: Path?) {
-  if out is some(path) { check_holds_no_counts(path, "--out") }
-  if moves is some(path) {
-    check_holds_no_counts(path, "--moves")
-    if opening_at(path) is :keyword { fail MovesClash {} }
-  }
-}
-
-fn check_holds_no_counts(saved: Path, option: Str) {
-  if opening_at(saved) is not :digits { return }
-  if leads_to(saved, "/dev/stderr") { fail ReadsClash.stderr }
-  fail CountsClash { option }
-}
-
-// Only a plain file is read. This fails for one that can't be, unless it's empty.
-fn opening_at(path: Path) -> volume.Opening {
-  stat = io.stat(path) else return :other
-  if stat.kind != :file or stat.size == 0 { return :other }
-
-  file = io.open(path)
-  var at: Size = 0
-  volume.opening_of(() => file.next_at(edit at))
-}
-
-fn check_apart(moves: Path?, volume_path: Path?) {
-  if moves is some(first) and volume_path is some(second) and is_one_file(first, second) {
-    fail MovesClash {}
-  }
-}
-
-// Standard error comes first, since any other refusal would be written to it.
-fn check_spares_reads(reads_file: Path, out: Path?, moves: Path?) {
-  is_plain = io.stat(reads_file)?.kind == :file
-  if is_plain and leads_to(reads_file, "/dev/stderr") { fail ReadsClash.stderr }
-  if out is some(path) and is_one_file(path, reads_file) { fail ReadsClash.out }
-  if moves is some(path) and is_one_file(path, reads_file) { fail ReadsClash.moves }
-  if is_plain and leads_to(reads_file, "/dev/stdout") { fail ReadsClash.stdout }
-}
-
-// The file needn't exist yet.
-fn is_one_file(first: Path, second: Path) -> Bool {
-  if io.stat(first) is not none or io.stat(second) is not none {
-    return io.is_same_file(first, second)
-  }
-
-  (one, other) = (file_details.resolve_link(first), file_details.resolve_link(second))
-  io.is_within(one, other) and io.is_within(other, one)
 }
 
 fn print_sample(options: Sample) {
@@ -266,14 +213,7 @@ fn print_sample(options: Sample) {
 
 fn execute(command: Command) {
   match command {
-    :run(input, options) => run(
-      input.path(),
-      options.budget,
-      options.out?.path(),
-      options.moves?.path(),
-      options.reads?.path(),
-      options.first,
-    )
+    :run(input, options) => run(Job(input, options))
     :sample(options) => print_sample(options)
   }
 }
@@ -289,13 +229,11 @@ fn main() -> u8 {
       volume.Invalid(invalid) => report_error(1, "{invalid}")
       InvalidReads(bad) => report_error(1, "{bad.file}: {bad.invalid}")
       UnknownFile(unknown) => report_error(2, "the volume has no file named {unknown.name}")
-      MovesClash(_) => report_error(2, "--moves needs a file of its own")
-      CountsClash(clash) =>
-        report_error(2, "{clash.option} would replace a file that begins like a file of reads")
-      ReadsClash(:out) => report_error(2, "--out would replace the file of reads")
-      ReadsClash(:moves) => report_error(2, "--moves would replace the file of reads")
-      ReadsClash(:stdout) => report_error(2, "standard output leads to the file of reads")
-      ReadsClash(:stderr) => 2
+      Refusal(refusal) => if refusal.message is some(message) {
+        report_error(2, message)
+      } else {
+        2
+      }
       io.Error(error) => report_error(2, "{error}")
     }
   }
