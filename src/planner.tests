@@ -1,35 +1,17 @@
 import random
-import ./disk { Disk, Move, Shift }
+import ./disk { Disk }
 import ./named_file { mostly_stuck }
-import ./picture { block_moves, files_of, picture_of, random_picture, volume_of }
-import ./plain_planner { BlockMove, plain_plan }
+import ./picture { block_moves, files_of, random_picture, volume_of }
+import ./plain_planner { plain_plan }
+import ./planning {
+  counts_of, disk_after, each_group, first_slot, planned, planned_disk, planned_moves, random_reads,
+  varied_with_named,
+}
 import ./reads { Count }
 import ./sample
 import ./span { Span }
 import ./varied { varied_volume }
 import ./volume { File }
-
-// Passes each group of moves to `carry_out` as it's chosen.
-fn plan<E>(
-  volume: Volume,
-  budget: Size,
-  reads: Reads?,
-  named: Int?,
-  carry_out: fn([Shift], [Move]) fails E,
-) {
-  var planner = Planner(volume, budget, reads, named), groups = Groups()
-  while planner.choose(volume.pieces, edit groups) {
-    groups.each((shifts, moves) => carry_out(shifts, moves))
-  }
-}
-
-// Returns the number of copies, and a picture of what they leave.
-fn planned(picture: Str, budget: Size = 99, reads: Reads? = none, named: Int? = none) -> Text {
-  volume = volume_of(picture)
-  var disk = Disk(volume, budget)
-  plan(volume, budget, reads, named, (shifts, moves) => disk.run(shifts, moves))
-  "{disk.blocks.copies}: {picture_of(disk.volume())}"
-}
 
 test "the budget goes to the file that saves the most seeks per block" {
   // a saves one seek for two blocks, and b saves two.
@@ -75,8 +57,7 @@ test "a small budget buys the cheap parts of files before any whole one" {
     file b 30-35 45-50 55 57 59
     file c 60-65 75-80 85 87 89
     """)
-  var disk = Disk(before, 9)
-  plan(before, 9, none, none, (shifts, moves) => disk.run(shifts, moves))
+  disk = planned_disk(before, 9)
   expect before.fragments() - disk.fragments == 9
 }
 
@@ -103,8 +84,7 @@ test "a busy file is joined in parts, if the rest of it is worth less than other
     file b 40 42 44 46 48 50 52 54
     """)
   reads = Reads([10, 2])
-  var disk = Disk(before, 10)
-  plan(before, 10, reads, none, (shifts, moves) => disk.run(shifts, moves))
+  disk = planned_disk(before, 10, reads)
   expect reads.extra_seeks(before) == 54 and reads.extra_seeks(disk.volume()) == 10
 }
 
@@ -121,15 +101,11 @@ fn waiting_among_stuck(stuck: Int) -> Volume {
   volume.parse(text) catch e { panic("{e}") }
 }
 
-// By default, only the first round makes any passes.
+// Returns the fragments that a is left with. With no patience, only the first round makes passes.
 fn fragments_left_in_a(before: Volume, counts: List<Count>, patience: Int = 0) -> Int {
-  var planner = Planner { ..Planner(before, 1 << 40, Reads(counts)), patience }
-  var disk = Disk(before, 1 << 40), groups = Groups()
-  while planner.choose(before.pieces, edit groups) {
-    groups.each((shifts, moves) => disk.run(shifts, moves))
-  }
-
-  disk.volume().fragments_of(0)
+  (budget, reads) = (1 << 40, Reads(counts))
+  planner = Planner { ..Planner(before, budget, reads), patience }
+  disk_after(planner, before, budget, reads).volume().fragments_of(0)
 }
 
 test "a busy file gets another pass, though the last saved under 1% of the others' seeks" {
@@ -145,31 +121,6 @@ test "up to a limit, a run goes on after a pass that saved under 1% of the seeks
   expect fragments_left_in_a(crowd, counts, patience: 1) == 1
   expect fragments_left_in_a(crowd, counts, patience: 0) == 2
   check_against_plain(crowd, 1 << 40)
-}
-
-// Draws counts that are close, or far apart, or mostly 0, or as large as they can be.
-fn random_reads(volume: Volume, seed: u32) -> Reads {
-  var rng = random.new(seed)
-  kind = rng.below(5)
-  Reads(List.filled_by(volume.file_count(), _ => {
-    count = match kind {
-      0 => rng.below(4)
-      1 => rng.below(100)
-      2 => rng.below(1 << rng.below(30))
-      3 => rng.below(3) / 2
-      else => if rng.chance(0.3) { 1_000_000_000 } else { 1 }
-    }
-
-    Count(count)
-  }))
-}
-
-fn counts_of(volume: Volume, reads: Reads?) -> List<Int> {
-  if reads is some(given) {
-    given.counts.map(count => Int(count))
-  } else {
-    List.filled(volume.file_count(), 1)
-  }
 }
 
 // This is a plain disk, written from the spec's words. A block is free, or has a file's block.
@@ -221,7 +172,7 @@ fn Model.extra_seeks(self, counts: [Int]) -> Int {
 fn check_rules(volume: Volume, budget: Size, reads: Reads? = none, named: Int? = none) {
   counts = counts_of(volume, reads)
   var model = model_of(volume), disk = Disk(volume, budget, reads), copies = 0
-  plan(volume, budget, reads, named, (shifts, moves) => {
+  each_group(Planner(volume, budget, reads, named), volume, (shifts, moves) => {
     (fragments_before, extra_before) = (model.fragments(), model.extra_seeks(counts))
     for move in block_moves(shifts, moves, piece => first_slot(volume, piece)) {
       expect model.cells[move.from] == model.slots[move.slot] and model.cells[move.to] is none
@@ -266,8 +217,7 @@ test "pieces that only touch while a group is being settled don't count as joine
 test "with no pins and plenty of room and budget, every file ends up whole" (seed: u32) {
   unpinned = random_picture(seed).replace(" !", " .").trim_prefix("!").replace("!", "")
   before = volume_of(unpinned + " .".repeat(400))
-  var disk = Disk(before, 9999)
-  plan(before, 9999, none, none, (shifts, moves) => disk.run(shifts, moves))
+  disk = planned_disk(before, 9999)
   expect disk.fragments == before.file_count()
 }
 
@@ -285,28 +235,6 @@ test "every rule holds for every arrangement of a tiny disk" {
       for budget in [2, 99] { check_rules(volume_of(picture), budget) }
     }
   }
-}
-
-fn first_slot(volume: Volume, piece: Int) -> Int {
-  List.filled_by(piece, earlier => volume.pieces.sizes.get(earlier)).sum()
-}
-
-fn planned_moves(
-  volume: Volume,
-  budget: Size,
-  reads: Reads?,
-  named: Int? = none,
-) -> List<List<BlockMove>> {
-  var groups = List<List<BlockMove>>()
-  plan(
-    volume,
-    budget,
-    reads,
-    named,
-    (shifts, moves) => groups.push(block_moves(shifts, moves, piece => first_slot(volume, piece))),
-  )
-
-  groups
 }
 
 fn check_against_plain(volume: Volume, budget: Size, reads: Reads? = none, named: Int? = none) {
@@ -388,8 +316,7 @@ test "among single blocks, a named file ends whole if it fits between two pins" 
   for block in pins { text.add("pin {block}\n") }
 
   before = volume.parse(text)
-  var disk = Disk(before, 9999)
-  plan(before, 9999, none, 0, (shifts, moves) => disk.run(shifts, moves))
+  disk = planned_disk(before, 9999, named: 0)
   var fits = false
   for start in 0..=150 - size { fits |= not pins.any(pin => start <= pin < start + size) }
   expect (disk.volume().fragments_of(0) == 1) == fits
@@ -436,9 +363,7 @@ fn anchored_among_walls(seed: u32) -> Volume {
 }
 
 fn is_made_whole(before: Volume, budget: Size) -> Bool {
-  var disk = Disk(before, budget)
-  plan(before, budget, none, 0, (shifts, moves) => disk.run(shifts, moves))
-  disk.volume().fragments_of(0) == 1
+  planned_disk(before, budget, named: 0).volume().fragments_of(0) == 1
 }
 
 test "a named file ends whole if its obstacles have room, whatever their size" (seed: u32) {
@@ -467,13 +392,6 @@ test "a named file ends whole if a large obstacle can slide far enough" (seed: u
 test "a named file's passes after a stall are the plain planner's" {
   set_time_limit(120s)
   check_against_plain(mostly_stuck(), each(4, 400, 1 << 30), none, named: 1)
-}
-
-// Draws a volume, one of its files, and for half of the seeds their reads.
-fn varied_with_named(seed: u32) -> (Volume, Reads?, Int) {
-  varied = volume.parse(varied_volume(seed)) catch e { panic("{e}") }
-  reads = if seed % 2 == 0 { random_reads(varied, seed) } else { none }
-  (varied, reads, Int(seed) / 2 % varied.file_count())
 }
 
 test "every rule holds on a random disk with a named file" (seed: u32, budget: u8) {
@@ -520,7 +438,7 @@ test "groups that help the named file come first, and then a second run's" (seed
     moves = planned_moves(varied, budget, reads, named)
     var disk = Disk(varied, budget), between = varied, done = 0
     var is_second_run = moves == planned_moves(varied, budget, reads)
-    plan(varied, budget, reads, named, (shifts, group) => {
+    each_group(Planner(varied, budget, reads, named), varied, (shifts, group) => {
       if is_second_run { return }
       disk.run(shifts, group)
       expect disk.volume().fragments_of(named) < between.fragments_of(named)
@@ -533,8 +451,7 @@ test "groups that help the named file come first, and then a second run's" (seed
 }
 
 fn check_leaves_nothing(before: Volume, budget: Size, reads: Reads?, named: Int? = none) {
-  var disk = Disk(before, budget)
-  plan(before, budget, reads, named, (shifts, moves) => disk.run(shifts, moves))
+  disk = planned_disk(before, budget, reads, named)
   expect planned_moves(disk.volume(), budget - disk.blocks.copies, reads).is_empty()
 }
 
