@@ -4,8 +4,9 @@
 # was meant for it.
 import itertools
 import os
-import subprocess
 import tempfile
+
+from program import read, shell, write
 
 BEFORE = "blocks 4\nfile a 0 2\n"
 AFTER = "begin\nblocks 4\nfile a 0-1\nend\n"
@@ -36,28 +37,27 @@ def set_up(top):
     for name, target in LINKS.items():
         os.symlink(target, f"{top}/{name}")
     for name, text in FILES.items():
-        with open(f"{top}/{name}", "w") as file:
-            file.write(text)
+        write(f"{top}/{name}", text)
 
 
 def files_in(top):
     paths = [f"{folder}/{name}" for folder, _, names in os.walk(top) for name in names]
     plain = [path for path in paths if not os.path.islink(path)]
-    return {os.path.relpath(path, top): open(path).read() for path in plain}
+    return {os.path.relpath(path, top): read(path) for path in plain}
 
 
 def check(given, out, moves):
-    command = f'cat volume | "$PROGRAM" run {given} -b 9 --moves {moves}' + (f" --out {out}" if out else "")
+    options = f"--moves {moves}" + (f" --out {out}" if out else "")
     with tempfile.TemporaryDirectory(dir=".") as top:
         set_up(top)
-        status = subprocess.run(command, shell=True, cwd=top, capture_output=True).returncode
+        status = shell(options, feed="cat volume |", volume=given, folder=top)[0]
         files = files_in(top)
 
     if NAMES[moves] in ["volume", "other", NAMES.get(out)]:
-        assert (status, files) == (2, FILES), (command, status, files)
+        assert (status, files) == (2, FILES), (given, options, status, files)
     else:
         saved = {NAMES[moves]: MOVES} | ({NAMES[out]: AFTER} if out else {})
-        assert (status, files) == (0, FILES | saved), (command, status, files)
+        assert (status, files) == (0, FILES | saved), (given, options, status, files)
 
 
 for case in itertools.product(INPUTS, [None, *NAMES], NAMES):

@@ -4,7 +4,8 @@
 import random
 
 from aged import aged_volume
-from replay import blocks_of, defrag
+from program import defrag
+from replay import blocks_of
 
 with open("aged", "w") as volume:
     volume.write(aged_volume(100_000))

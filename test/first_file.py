@@ -2,10 +2,10 @@
 # Tries --first on large volumes: the rules, the last line and the time.
 import itertools
 import random
-import time
 
 from aged import aged_volume
-from replay import check, defrag
+from program import defrag, timed_defrag, write
+from replay import check
 
 # The largest file on an aged volume is made whole, even by a budget that has little to spare.
 with open("aged", "w") as volume:
@@ -15,8 +15,7 @@ assert check("aged", 300_000, least_saved=90_000, named=LARGEST).endswith(" is w
 assert defrag("run", "aged", "--budget", 13_000, "--first", LARGEST).endswith(" is whole.\n")
 
 # A plain run makes this file whole, once a large obstacle has been joined somewhere else.
-with open("sample", "w") as volume:
-    volume.write(defrag("sample", "--files", 2000, "--full", 90))
+write("sample", defrag("sample", "--files", 2000, "--full", 90))
 assert check("sample", 10**9, least_saved=10_000, named="f305").endswith(" is whole.\n")
 
 # One file in 100,000 shuffled pieces, among 20,000 pins and 400 free blocks.
@@ -32,9 +31,7 @@ assert check("hemmed", 100_000, least_saved=7_700, named="big").endswith(" fragm
 
 
 def seconds(*options):
-    start = time.monotonic()
-    defrag("run", "hemmed", "--budget", 10**9, *options)
-    return time.monotonic() - start
+    return timed_defrag("run", "hemmed", "--budget", 10**9, *options)[1]
 
 
 # Its passes go on saving a few seeks each for a long time.

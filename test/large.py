@@ -1,33 +1,28 @@
 #!/usr/bin/env python3
 # Runs the built program on large volumes, and replays its moves.
 import random
-import time
 
-from replay import check, defrag, save_reads
+from program import defrag, save_reads, timed_defrag, write
+from replay import check
 
-with open("many", "w") as volume:
-    volume.write(defrag("sample", "--files", 100_000, "--full", 85, "--pinned", 2))
+write("many", defrag("sample", "--files", 100_000, "--full", 85, "--pinned", 2))
 check("many", budget=1_000_000, least_saved=280_000)
 
 # One file in 200,000 shuffled pieces, with a single free block to work in.
 order = list(range(200_000))
 random.Random(1).shuffle(order)
-with open("tight", "w") as volume:
-    volume.write(f"blocks {len(order) + 1}\nfile shuffled {' '.join(map(str, order))}\n")
+write("tight", f"blocks {len(order) + 1}\nfile shuffled {' '.join(map(str, order))}\n")
 check("tight", budget=1_000_000, least_saved=199_000)
 
 # The owner's targets, for files whose reads fall off with their rank.
-with open("sample", "w") as volume:
-    volume.write(defrag("sample", "--files", 100_000))
+write("sample", defrag("sample", "--files", 100_000))
 ranks = range(1, 100_001)
 for budget, least_saved in [(10_000, 0.50), (100_000, 0.67), (1_000_000, 0.82)]:
     check("sample", budget, least_saved, counts=[100_000 // rank for rank in ranks])
 
 
 def moves_and_seconds(budget, *options):
-    start = time.monotonic()
-    moves = defrag("run", "sample", "--budget", budget, "--moves", "/dev/stdout", *options)
-    return moves, time.monotonic() - start
+    return timed_defrag("run", "sample", "--budget", budget, "--moves", "/dev/stdout", *options)
 
 
 # One read each changes no move, and uneven counts don't make planning much slower.

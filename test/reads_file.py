@@ -1,14 +1,14 @@
 #!/usr/bin/env python3
 # Tries each way of giving the file of reads, with each way that an output could lead to it.
 import os
-import subprocess
+
+from program import read, shell, write
 
 VOLUME, READS = "blocks 8\nfile a 0 2\n", "5 a\n"
 TOTALS = "Extra seeks in 5 reads: 5 before, 0 after.\n"
 
-for name, text in [("volume", VOLUME), ("reads", READS)]:
-    with open(name, "w") as file:
-        file.write(text)
+write("volume", VOLUME)
+write("reads", READS)
 os.symlink("reads", "link")
 os.link("reads", "hard_link")
 os.mkdir("folder")
@@ -16,20 +16,20 @@ os.mkfifo("fifo")
 NAMES = ["reads", "folder/../reads", "link", "hard_link"]
 
 
-def shell(options, feed=""):
-    command = f'{feed} "$PROGRAM" run volume -b 9 {options}'
-    ran = subprocess.run(command, shell=True, capture_output=True, timeout=60)
-    assert open("reads").read() == READS and open("hard_link").read() == READS, command
-    return ran.returncode, ran.stdout.decode(), ran.stderr.decode()
+# No run may change the counts.
+def run(options, feed=""):
+    result = shell(options, feed)
+    assert read("reads") == READS and read("hard_link") == READS, (feed, options)
+    return result
 
 
 def check_refused(options, message):
-    assert shell(options) == (2, "", message and f"defrag: {message} the file of reads\n"), options
+    assert run(options) == (2, "", message and f"defrag: {message} the file of reads\n"), options
     assert not os.path.exists("new"), options
 
 
 for given in [f"--reads {name}" for name in NAMES] + ["--reads /dev/stdin < reads"]:
-    assert shell(given)[1].endswith(TOTALS), given
+    assert run(given)[1].endswith(TOTALS), given
     for option, other in [("--out", "--moves"), ("--moves", "--out")]:
         for name in NAMES + ["/dev/stdout >> reads"]:
             check_refused(f"{given} {other} new {option} {name}", f"{option} would replace")
@@ -38,27 +38,27 @@ for given in [f"--reads {name}" for name in NAMES] + ["--reads /dev/stdin < read
         check_refused(f"{given} {option} /dev/stdout 2>> reads", "")
 
 # The counts may come through a pipe, and a mistake is reported without reading on to the end.
-report = shell("--reads reads")[1]
-assert shell("--reads /dev/stdin", feed="cat reads |") == (0, report, "")
-assert shell("--reads fifo", feed="cat reads > fifo &") == (0, report, "")
-status, _, message = shell("--reads /dev/stdin", feed="{ cat reads; yes; } |")
+report = run("--reads reads")[1]
+assert run("--reads /dev/stdin", feed="cat reads |") == (0, report, "")
+assert run("--reads fifo", feed="cat reads > fifo &") == (0, report, "")
+status, _, message = run("--reads /dev/stdin", feed="{ cat reads; yes; } |")
 assert status == 1 and message.startswith("defrag: /dev/stdin: line 2: "), message
 
 # The run can't tell which file such counts came from, and still doesn't replace it.
 for option, other in [("--out", "--moves"), ("--moves", "--out")]:
     piped = f"--reads /dev/stdin {other} new {option}"
     for name in NAMES + ["/dev/stdout >> reads"]:
-        status, printed, message = shell(f"{piped} {name}", feed="cat reads |")
+        status, printed, message = run(f"{piped} {name}", feed="cat reads |")
         assert (status, printed) == (2, "") and "reads" in message, (option, name)
-    assert shell(f"{piped} /dev/stderr 2>> reads", feed="cat reads |") == (2, "", ""), option
+    assert run(f"{piped} /dev/stderr 2>> reads", feed="cat reads |") == (2, "", ""), option
 
     # Nor one that's saved during the run. The comments fill the pipe, so the run has begun by then.
     feed = "{ yes '#' | head -n 1000000; tee late < reads; } |"
-    status, _, message = shell(f"{piped} late", feed)
-    assert status == 2 and "reads" in message and open("late").read() == READS, option
+    status, _, message = run(f"{piped} late", feed)
+    assert status == 2 and "reads" in message and read("late") == READS, option
     assert not os.path.exists("new"), option
     os.remove("late")
 
 # The lines about reads go with the rest of the report.
-assert shell("--reads reads --moves /dev/stdout") == (0, "group 1\ncopy 2 to 1\n", report)
-assert shell("--reads reads --out /dev/stdout 2>&1")[1].endswith(f"\n# {TOTALS}")
+assert run("--reads reads --moves /dev/stdout") == (0, "group 1\ncopy 2 to 1\n", report)
+assert run("--reads reads --out /dev/stdout 2>&1")[1].endswith(f"\n# {TOTALS}")

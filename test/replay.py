@@ -1,14 +1,8 @@
-# Runs the built program, and replays its list of moves on a disk that shares no code with it. The
-# time limit is loose, and is there to catch planning that has gone quadratic.
+# Runs the built program, and replays its list of moves on a disk that shares no code with it.
 import bisect
 import itertools
-import os
-import subprocess
 
-
-def defrag(*arguments):
-    command = [os.environ["PROGRAM"], *map(str, arguments)]
-    return subprocess.run(command, check=True, capture_output=True, timeout=60).stdout.decode()
+from program import defrag, save_reads
 
 
 def blocks_of(word):
@@ -50,11 +44,6 @@ def count_extra_seeks(disk, firsts, reads_at):
     pairs = zip([None] + disk, disk)
     starts = [stamp for previous, stamp in pairs if stamp is not None and previous != stamp - 1]
     return sum(map(reads_at, set(starts) - set(firsts)))
-
-
-def save_reads(counts):
-    with open("reads", "w") as file:
-        file.writelines(f"{count:7} f{number}\n" for number, count in enumerate(counts, 1))
 
 
 # `counts` are the reads of the files f1, f2 and so on. With them, `least_saved` is a share of the

@@ -2,7 +2,7 @@
 # Tries volumes on which a pass that saves very little can open the way to many more joins.
 import re
 
-from replay import defrag, save_reads
+from program import defrag, save_reads
 
 
 # Each file's first piece lies just before the next file's, and so does its second.

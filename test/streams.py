@@ -8,27 +8,17 @@ import subprocess
 import tempfile
 import tty
 
-PROGRAM = os.environ["PROGRAM"]
-SAVED = {"--out": "begin\nblocks 8\nfile é 0-1\npin 7\nend\n", "--moves": "group 1\ncopy 2 to 1\n"}
-RUN = [PROGRAM, "run", "volume", "-b", "1"]
+from program import PROGRAM, read, shell, write
 
-with open("volume", "w", encoding="utf-8") as volume:
-    volume.write("blocks 8\nfile é 0 2\npin 7\n")
+SAVED = {"--out": "begin\nblocks 8\nfile é 0-1\npin 7\nend\n", "--moves": "group 1\ncopy 2 to 1\n"}
+RUN = [PROGRAM, "run", "volume", "-b", "9"]
+
+write("volume", "blocks 8\nfile é 0 2\npin 7\n")
 os.symlink("/dev/stdout", "link_to_stdout")
 os.symlink("plain", "link_to_plain")
 os.mkfifo("fifo")
 REPORT = subprocess.check_output(RUN).decode()
 STDOUT_NAMES = ["/dev/stdout", "/dev/fd/1", "link_to_stdout"]
-
-
-def shell(command):
-    words = ["sh", "-c", f'"$@" {command}', "sh", *RUN]
-    ran = subprocess.run(words, capture_output=True, timeout=60)
-    return ran.returncode, ran.stdout.decode(), ran.stderr.decode()
-
-
-def read(path):
-    return open(path, encoding="utf-8").read()
 
 
 def errors_of(options, stdout):
