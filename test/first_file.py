@@ -5,18 +5,20 @@ import random
 
 from aged import aged_volume
 from program import defrag, timed_defrag, write
-from replay import check
+from replay import replay
 
 # The largest file on an aged volume is made whole, even by a budget that has little to spare.
 with open("aged", "w") as volume:
     volume.write(aged_volume(100_000))
 LARGEST = "dir47/file63776.dat"
-assert check("aged", 300_000, least_saved=90_000, named=LARGEST).endswith(" is whole.\n")
+result = replay("aged", 300_000, named=LARGEST)
+assert result.seeks >= 90_000 and result.report.endswith(" is whole.\n"), result
 assert defrag("run", "aged", "--budget", 13_000, "--first", LARGEST).endswith(" is whole.\n")
 
 # A plain run makes this file whole, once a large obstacle has been joined somewhere else.
 write("sample", defrag("sample", "--files", 2000, "--full", 90))
-assert check("sample", 10**9, least_saved=10_000, named="f305").endswith(" is whole.\n")
+result = replay("sample", 10**9, named="f305")
+assert result.seeks >= 10_000 and result.report.endswith(" is whole.\n"), result
 
 # One file in 100,000 shuffled pieces, among 20,000 pins and 400 free blocks.
 rng = random.Random(1)
@@ -27,7 +29,8 @@ words = [f"{ends[piece] - size}-{ends[piece] - 1}" for piece, size in enumerate(
 with open("hemmed", "w") as volume:
     volume.write(f"blocks {sum(sizes)}\nfile big {' '.join(words[:100_000])}\n")
     volume.write(f"pin {' '.join(words[100_400:])}\n")
-assert check("hemmed", 100_000, least_saved=7_700, named="big").endswith(" fragments.\n")
+result = replay("hemmed", 100_000, named="big")
+assert result.seeks >= 7_700 and result.report.endswith(" fragments.\n"), result
 
 
 def seconds(*options):

@@ -3,22 +3,25 @@
 import random
 
 from program import defrag, save_reads, timed_defrag, write
-from replay import check
+from replay import replay
 
 write("many", defrag("sample", "--files", 100_000, "--full", 85, "--pinned", 2))
-check("many", budget=1_000_000, least_saved=280_000)
+result = replay("many", budget=1_000_000)
+assert result.seeks >= 280_000, result
 
 # One file in 200,000 shuffled pieces, with a single free block to work in.
 order = list(range(200_000))
 random.Random(1).shuffle(order)
 write("tight", f"blocks {len(order) + 1}\nfile shuffled {' '.join(map(str, order))}\n")
-check("tight", budget=1_000_000, least_saved=199_000)
+result = replay("tight", budget=1_000_000)
+assert result.seeks >= 199_000, result
 
 # The owner's targets, for files whose reads fall off with their rank.
 write("sample", defrag("sample", "--files", 100_000))
 ranks = range(1, 100_001)
-for budget, least_saved in [(10_000, 0.50), (100_000, 0.67), (1_000_000, 0.82)]:
-    check("sample", budget, least_saved, counts=[100_000 // rank for rank in ranks])
+for budget, least_share in [(10_000, 0.50), (100_000, 0.67), (1_000_000, 0.82)]:
+    result = replay("sample", budget, counts=[100_000 // rank for rank in ranks])
+    assert result.share_of_extra_seeks >= least_share, result
 
 
 def moves_and_seconds(budget, *options):
