@@ -103,7 +103,7 @@ On `sample --files 100000`, with file fN read 100,000 / N times, budgets of 10,0
     Saved 4 seeks with 8 block copies in 3 groups, of a budget of 8.
     photo is whole.
 
-If the budget runs short before the file is whole, three more plans are made for it, which buy its cheapest seeks first. The one that leaves the fewest fragments is carried out, so there's no need to split a short window by hand. On `python3 test/aged.py 100000`, budgets of 6,000, 8,000, 10,000 and 12,000 take dir57/file95699.dat from 1,397 fragments to 311, 170, 106 and 12. Those plans are made side by side, so the file takes two or three times as long to plan, and up to four times the memory. The named file's moves are always held until its plan is chosen, at about 40 bytes for each piece that they shift.
+If the budget runs short before the file is whole, three more plans are made for it, which buy its cheapest seeks first. The one that leaves the fewest fragments is carried out, so there's no need to split a short window by hand. On `python3 test/aged.py`, budgets of 6,000, 8,000, 10,000 and 12,000 take dir57/file95699.dat from 1,397 fragments to 311, 170, 106 and 12. Those plans are made side by side, so the file takes two or three times as long to plan, and up to four times the memory. The named file's moves are always held until its plan is chosen, at about 40 bytes for each piece that they shift.
 
 Other joins never shift a piece that's larger than those being joined. But if small obstacles alone don't make the named file whole, it may shift obstacles of any size, in one group that makes it whole within the budget. They still move whole, and pinned pieces stay. Trying that takes up to twice the memory.
 

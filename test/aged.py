@@ -1,21 +1,22 @@
 # Makes up an aged volume that's 95% full, with a pinned swap area and some bad blocks. Most files
 # are small and whole, a third are fragmented, and a few are in a thousand pieces or so.
 #
-#   python3 test/aged.py 100000 > aged.txt
+#   python3 test/aged.py > aged.txt
 import random
 import sys
 
+FILE_COUNT = 100_000
 HOLE, PINNED = -1, -2
 
 
-def aged_volume(file_count):
+def aged_volume():
     rng = random.Random(1)
 
     def small():
         return 1 + rng.randrange(2 << rng.randrange(5))
 
     files, stretches = [], []
-    for file in range(file_count):
+    for file in range(FILE_COUNT):
         kind = rng.random()
         if kind < 0.0008:
             sizes = [rng.randint(1, 8) for _ in range(rng.randint(600, 1400))]
@@ -51,4 +52,4 @@ def aged_volume(file_count):
 
 
 if __name__ == "__main__":
-    sys.stdout.write(aged_volume(int(sys.argv[1])))
+    sys.stdout.write(aged_volume())

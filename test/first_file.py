@@ -1,19 +1,10 @@
 #!/usr/bin/env python3
-# Tries --first on large volumes: the rules, the last line and the time.
+# Tries --first on a sample and on one huge file: the rules, the last line and the time.
 import itertools
 import random
 
-from aged import aged_volume
 from program import defrag, timed_defrag, write
 from replay import replay
-
-# The largest file on an aged volume is made whole, even by a budget that has little to spare.
-with open("aged", "w") as volume:
-    volume.write(aged_volume(100_000))
-LARGEST = "dir47/file63776.dat"
-result = replay("aged", 300_000, named=LARGEST)
-assert result.seeks >= 90_000 and result.report.endswith(" is whole.\n"), result
-assert defrag("run", "aged", "--budget", 13_000, "--first", LARGEST).endswith(" is whole.\n")
 
 # A plain run makes this file whole, once a large obstacle has been joined somewhere else.
 write("sample", defrag("sample", "--files", 2000, "--full", 90))

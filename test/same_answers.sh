@@ -5,7 +5,7 @@
 set -eu
 
 for full in 75 90 98; do "$PROGRAM" sample --files 100000 --full $full > s$full; done
-python3 "$(dirname "$0")/aged.py" 100000 > aged
+python3 "$(dirname "$0")/aged.py" > aged
 
 while read -r volume budget least_saved expected; do
   "$PROGRAM" run $volume --budget $budget --out after --moves moves > report

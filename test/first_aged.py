@@ -1,14 +1,19 @@
 #!/usr/bin/env python3
-# Tries --first on an aged volume, with budgets that are too small to finish the file, or only just
-# large enough.
+# Tries --first on the aged volume, mostly with budgets that are too small to finish the file, or
+# only just large enough.
 import random
 
 from aged import aged_volume
-from program import defrag
-from replay import blocks_of
+from program import defrag, read, write
+from replay import blocks_of, replay
 
-with open("aged", "w") as volume:
-    volume.write(aged_volume(100_000))
+write("aged", aged_volume())
+
+# The largest file is made whole, even by a budget that has little to spare.
+LARGEST = "dir47/file63776.dat"
+result = replay("aged", 300_000, named=LARGEST)
+assert result.seeks >= 90_000 and result.report.endswith(" is whole.\n"), result
+assert defrag("run", "aged", "--budget", 13_000, "--first", LARGEST).endswith(" is whole.\n")
 
 
 def fragments_left(path, name, budget, *options):
@@ -29,7 +34,7 @@ def left_by_four_runs(name, budget):
 
 
 # Nobody should gain much by splitting a budget by hand. A file takes about twice its size to finish.
-large = [words[1:] for words in map(str.split, open("aged")) if len(words) > 500]
+large = [words[1:] for words in map(str.split, read("aged").splitlines()) if len(words) > 500]
 for name, *pieces in random.Random(1).sample(large, 8):
     size = sum(len(blocks_of(piece)) for piece in pieces)
     for share in [0.5, 1, 1.3, 1.6, 1.9]:
