@@ -6,11 +6,12 @@ import itertools
 import os
 import tempfile
 
-from program import read, shell, write
+from program import defrag, read, shell, write
 
 BEFORE = "blocks 4\nfile a 0 2\n"
 AFTER = "begin\nblocks 4\nfile a 0-1\nend\n"
 MOVES = "group 1\ncopy 2 to 1\n"
+REFUSAL = "defrag: --moves needs a file of its own\n"
 
 # The command's operand, and how the shell redirects its standard input, which is otherwise a pipe.
 INPUTS = ["volume", "link", "-", "- < volume", "- < link", "- <> volume", "/dev/stdin < volume"]
@@ -50,11 +51,12 @@ def check(given, out, moves):
     options = f"--moves {moves}" + (f" --out {out}" if out else "")
     with tempfile.TemporaryDirectory(dir=".") as top:
         set_up(top)
-        status = shell(options, feed="cat volume |", volume=given, folder=top)[0]
+        status, _, message = shell(options, feed="cat volume |", volume=given, folder=top)
         files = files_in(top)
 
     if NAMES[moves] in ["volume", "other", NAMES.get(out)]:
         assert (status, files) == (2, FILES), (given, options, status, files)
+        assert message == REFUSAL, (given, options, message)
     else:
         saved = {NAMES[moves]: MOVES} | ({NAMES[out]: AFTER} if out else {})
         assert (status, files) == (0, FILES | saved), (given, options, status, files)
@@ -62,3 +64,12 @@ def check(given, out, moves):
 
 for case in itertools.product(INPUTS, [None, *NAMES], NAMES):
     check(*case)
+
+# Nor do the moves replace a volume that's saved during the run. The comments fill the pipe, so the
+# run has begun by then.
+write("sample", defrag("sample", "--files", 2000))
+feed = "{ yes '#' | head -n 1000000; tee late < sample; } |"
+for moves in ["late", "/dev/stdout"]:
+    assert shell(f"--moves {moves} --out unsaved >> late", feed, volume="-") == (2, "", REFUSAL)
+    assert read("late") == read("sample") and not os.path.exists("unsaved"), moves
+    os.remove("late")
