@@ -1,8 +1,11 @@
 // Chooses what to join, and in what order.
 //
-// A run is made of rounds, and a round is made of passes. `Planner.begin_pass` says when the run
-// ends, `Round.begin_pass` when a round does, and `Pass.take_up_next` when a pass does. A named
-// file is planned on its own, before the first round.
+// A run of the planner is made of rounds, and a round is made of passes. `Planner.begin_pass` says
+// when the run ends, `Round.begin_pass` when a round does, and `Pass.take_up_next` when a pass
+// does. A named file is planned on its own, before the first round.
+//
+// plain_planner.tests makes the same plan slowly, and is the easiest place to read what it is. To
+// change the plan, change both, and the sums in test/same_answers.sh.
 import ./draft { Draft }
 import ./groups { Groups }
 import ./layout { Piece }

@@ -21,7 +21,8 @@ def seeks_and_copies(path, budget, *options):
     return tuple(map(int, re.search(r"Saved (\d+) seeks? with (\d+)", report).groups()))
 
 
-# The owner's target.
+# The owner's target. A budget of 1,000,000,000 saves far less here, since its dearer joins come
+# first and use up the only room.
 save_staircase(2000, free=10)
 seeks, _ = seeks_and_copies("stairs", 1_000_000)
 assert seeks >= 900, seeks
